@@ -1,0 +1,93 @@
+// Reads the moved folder and the backups. Nothing here changes a file.
+import cores
+import file_details
+import io
+import sha256 { Sha256 }
+import unix { Metadata }
+import ./tree { Digest, File, FileId, Mode, Tree }
+
+// `problems` says what couldn't be read. The trees hold everything else.
+pub data Scan { moved: Tree, backups: List<Tree>, problems: List<Text> }
+
+pub fn scan(folder: io.Folder, backup_folders: [io.Folder]) -> Scan {
+  var problems = List<Text>()
+  var moved = list_files(folder, edit problems)
+  var backups = List<Tree>(), backup_sizes = Set<Int>()
+  moved_sizes = Set.of(moved.files.map(file => file.size))
+
+  // Snapshots often share files by hard links, so each of those is only read once.
+  var digests = Map<FileId, Digest>()
+  for backup_folder in backup_folders {
+    var backup = list_files(backup_folder, edit problems)
+    add_digests(backup_folder, edit backup, moved_sizes, edit digests, edit problems)
+    backup_sizes.extend(backup.files.map(file => file.size))
+    backups.push(backup)
+  }
+
+  add_digests(folder, edit moved, backup_sizes, edit digests, edit problems)
+  Scan { moved, backups, problems }
+}
+
+// Lists the regular files below a folder, in the order of their paths. No link is followed.
+fn list_files(folder: io.Folder, edit problems: List<Text>) -> Tree {
+  entries = folder.walk(enter: _ => true, on_failure: (_, e) => problems.push(e.unquoted()))
+  var files = List<File>()
+  for entry in entries {
+    if entry.stat.kind is not :file { continue }
+    found = file_details.metadata_in(folder, entry.name) catch e {
+      problems.push(e.unquoted())
+      continue
+    }
+
+    if found is some(metadata) and metadata.kind is :file {
+      files.push(file_of(entry.name, metadata))
+    }
+  }
+
+  Tree { name: folder.name, files }
+}
+
+fn file_of(path: Str, metadata: Metadata) -> File {
+  File {
+    path,
+    size: metadata.size,
+    date: metadata.modified,
+    mode: Mode(metadata.mode),
+    id: (metadata.device, metadata.inode),
+    links: metadata.links,
+  }
+}
+
+type Reading = digest(Digest) | problem(Text)
+
+// Gives a digest to each file that has one of `sizes`. No other file can have an identical copy.
+fn add_digests(
+  folder: io.Folder,
+  edit tree: Tree,
+  sizes: Set<Int>,
+  edit digests: Map<FileId, Digest>,
+  edit problems: List<Text>,
+) {
+  unread = tree.files.filter(file => sizes.has(file.size) and not digests.has(file.id))
+  readings = cores.map(unread, file => {
+    Reading.digest(digest_of(folder, file.path)) catch e { Reading.problem(e.unquoted()) }
+  })
+
+  for at, reading in readings {
+    match reading {
+      :digest(digest) => digests[unread[at].id] = digest
+      :problem(message) => problems.push(message)
+    }
+  }
+
+  for edit file in tree.files { file.digest = digests.get(file.id) }
+}
+
+fn digest_of(folder: io.Folder, path: Str) -> Digest {
+  file = folder.open(path)
+  file.fail_if_changed(() => {
+    var hash = Sha256.new()
+    file.read_with(chunk => hash.add(chunk))
+    hash.digest()
+  })
+}

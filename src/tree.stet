@@ -1,0 +1,23 @@
+// What is known about the files below one folder.
+import system { FileTime }
+
+// A file's permission bits, with set-user-ID, set-group-ID and sticky.
+pub type Mode = u16 where it <= 0o7777
+
+// The SHA-256 of a file's contents.
+pub type Digest = [u8; 32]
+
+// A file's device and inode, which all of its hard links share.
+pub type FileId = (Int, Int)
+
+pub data File {
+  path: Text,  // relative to the top of its tree
+  size: Int,
+  date: FileTime,
+  mode: Mode,
+  id: FileId,
+  links: Int = 1,
+  digest: Digest? = none,  // none if nothing on the other side has this size, or it's unreadable
+}
+
+pub data Tree { name: Text, files: List<File> }
