@@ -21,3 +21,15 @@ pub data File {
 }
 
 pub data Tree { name: Text, files: List<File> }
+
+// Splits a path into its folder, which is "" at the top, and its last name.
+pub fn split_path(path: Str) -> (Str, Str) {
+  (folder, name) = path.cut_last('/')
+  if name is some(last) { (folder, last) } else { ("", path) }
+}
+
+pub fn File.folder(self) -> Str { split_path(@path).0 }
+pub fn File.name(self) -> Str { split_path(@path).1 }
+
+expect split_path("a/b/c") == ("a/b", "c")
+expect split_path("c") == ("", "c")

@@ -1,0 +1,115 @@
+// Finds bursts: runs of dates so close together that a copy wrote them, and not people.
+import system { FileTime }
+import ./tree { Digest, File }
+
+// Fewer files than this could have been saved together by hand.
+const min_burst = 3
+
+// A copy that's running doesn't stop for longer than this, apart from the time that a file takes.
+const short_pause = 2m
+const slowest_bytes_per_ms = 1000
+
+// Someone who copies files one at a time, or over a bad line, may stop for this long.
+const long_pause = 45m
+
+// Batches that are further apart than this aren't the same move.
+const break_between_batches = 3h
+
+// The dates from `first` to `last`, with both included.
+pub data Span { first: FileTime, last: FileTime }
+
+pub fn Span.has(self, date: FileTime) -> Bool { @first <= date <= @last }
+
+// Some files in order of date.
+type Run = List<File> where it.size > 0
+
+fn span_of(run: Run) -> Span { Span { first: run[0].date, last: run[run.size - 1].date } }
+
+// A file is dated when its last byte is written, so a large one excuses a long gap before it.
+fn idle_time(before: File, file: File) -> Duration {
+  file.date.moment() - before.date.moment() - Duration.from_ms(file.size / slowest_bytes_per_ms)
+}
+
+// Cuts files that are in order of date wherever nothing was written for longer than `pause`.
+fn split_runs(files: [File], pause: Duration) -> List<Run> {
+  var runs = List<Run>(), start = 0
+  for end in 1..=files.size {
+    if end == files.size or idle_time(files[end - 1], files[end]) > pause {
+      runs.push(copy files[start..end])
+      start = end
+    }
+  }
+
+  runs
+}
+
+// Returns the dates in a backup that look like the work of a copy. It errs toward yes, since the
+// only effect is that an older date for the same contents wins.
+pub fn copy_dates(backup: [File]) -> Set<FileTime> {
+  // Snapshots hold the same file many times with its true date, which isn't a burst.
+  var files = List<File>(), seen = Set<(FileTime, Text, Int, Digest?)>()
+  for file in backup.sorted_by(file => file.date) {
+    key = (file.date, Text(file.name()), file.size, file.digest)
+    if seen.has(key) { continue }
+    seen.add(key)
+    files.push(file)
+  }
+
+  fast = split_runs(files, short_pause).filter(run => run.size >= min_burst)
+  slow = split_runs(files, long_pause).filter(run => run.size > 1 and run.size > files.size / 2)
+  Set.of((fast + slow).flat_map(run => run.map(file => file.date)))
+}
+
+// A burst is `doubtful` if it leaves more files with older dates than it has itself. A careless
+// move leaves hardly any, so it's more likely that someone duplicated a few files.
+pub type Finding = found(Span) | doubtful(Span) | no_burst
+
+// Finds the burst that the backups contradict the most. `oldest` has the oldest date that they give
+// for each digest. A burst that they don't contradict, such as a download, isn't a move.
+pub fn find_move(moved: [File], oldest: Map<Digest, FileTime>) -> Finding {
+  files = moved.sorted_by(file => file.date)
+  var finding = Finding.no_burst, best = (false, 0)
+  for sitting in split_runs(files, break_between_batches) {
+    span = span_of_copy(sitting, oldest) else continue
+    start = files.partition_point(file => file.date < span.first)
+    end = files.partition_point(file => file.date <= span.last)
+    is_convincing = end - start >= start
+    strength = (is_convincing, count_contradicted(files[start..end], oldest))
+    if strength > best {
+      best = strength
+      finding = if is_convincing { :found(span) } else { :doubtful(span) }
+    }
+  }
+
+  finding
+}
+
+// Returns the part of a sitting that was a copy. That leaves out the files that people saved later
+// in the same afternoon, but takes in any further batches.
+fn span_of_copy(sitting: Run, oldest: Map<Digest, FileTime>) -> Span? {
+  runs = split_runs(sitting, longest_pause(sitting)).filter(run => run.size > 1)
+  counts = runs.map(run => count_contradicted(run, oldest))
+  largest = try counts.find_min_by(count => -count)
+  if counts[largest] == 0 { return none }
+
+  first = runs[..largest].find_where(run => run.size >= min_burst) else largest
+  last = max(counts.find_last_where(count => count >= min_burst) else largest, largest)
+  Span { first: span_of(runs[first]).first, last: span_of(runs[last]).last }
+}
+
+// Returns how long a gap can be before it's out of step with the pace of this copy.
+fn longest_pause(sitting: Run) -> Duration {
+  gaps = List.filled_by(sitting.size - 1, at => idle_time(sitting[at], sitting[at + 1])).sorted()
+  if gaps.is_empty() { return short_pause }
+  min(max(gaps[(gaps.size - 1) / 4] * 20, short_pause), long_pause)
+}
+
+// Counts the files whose contents already existed before the first of these files was written.
+fn count_contradicted(run: [File], oldest: Map<Digest, FileTime>) -> Size {
+  run.count(file => {
+    file.size > 0
+      and file.digest is some(digest)
+      and oldest.get(digest) is some(date)
+      and date < run[0].date
+  })
+}

@@ -1,0 +1,76 @@
+import ./samples { at, day, file, hour, minute }
+
+// Makes a file for each time, with contents of its own.
+fn files_at(times: [Int], kind: Str = "old") -> List<File> {
+  List.filled_by(times.size, n => file("{kind}{n}", "{kind}{n}", times[n]))
+}
+
+// The backups have a year-old copy of each file in `backed_up`, and none of those in `others`.
+fn move_of(backed_up: [File], others: [File] = []) -> Finding {
+  oldest = Map.of(backed_up.filter_map(file => file.digest), digest => (digest, at(-365 * day)))
+  find_move(backed_up + others, oldest)
+}
+
+fn span(first: Int, last: Int) -> Span { Span { first: at(first), last: at(last) } }
+
+test "a burst that a backup contradicts is the move" {
+  expect move_of(files_at([2, 0, 1])) == :found(span(0, 2))
+  expect move_of(files_at([0, 0])) == :found(span(0, 0))
+  expect move_of(files_at([1]), files_at([0, 2], "new")) == :found(span(0, 2))
+}
+
+test "there's no move without a burst, or without a backup to contradict it" {
+  expect move_of([]) == :no_burst
+  expect move_of(files_at([0])) == :no_burst
+  expect move_of(files_at([0, day, 2 * day])) == :no_burst
+  expect move_of([], files_at([0, 1, 2])) == :no_burst
+  expect move_of([file("a", "", 0), file("b", "", 0), file("c", "", 0)]) == :no_burst
+}
+
+test "files saved later that afternoon aren't part of the move" {
+  expect move_of(files_at([0, 1, 2, 3 * minute])) == :found(span(0, 2))
+  expect move_of(files_at([0, 1, 2, hour, hour])) == :found(span(0, 2))
+  expect move_of(files_at([0, 1, 2, hour, 2 * hour, 3 * hour])) == :found(span(0, 2))
+}
+
+test "a move may be slow, or come in batches" {
+  expect move_of(files_at([0, 15 * minute, 40 * minute, hour])) == :found(span(0, hour))
+  expect move_of(files_at([0, 1, 2, 3, 2 * hour, 2 * hour, 2 * hour])) == :found(span(0, 2 * hour))
+  expect move_of(files_at([hour, hour]), files_at([0, 1, 2], "new")) == :found(span(0, hour))
+}
+
+test "a large file excuses the gap before it" {
+  rushes = File { ..file("rushes.mov", "…", 20 * minute), size: 4_000_000_000 }
+  expect move_of(files_at([0, 1, 2]) + [rushes]) == :found(span(0, 20 * minute))
+}
+
+test "a larger burst on a later day isn't taken for the move" {
+  photos = files_at(List.filled(20, 7 * day), "photo")
+  expect move_of(files_at([0, 1, 2]), photos) == :found(span(0, 2))
+}
+
+test "a few duplicates in a healthy folder are doubtful" {
+  healthy = files_at([-day, -2 * day, -3 * day, -4 * day], "healthy")
+  expect move_of(files_at([0, 1, 2]), healthy) == :doubtful(span(0, 2))
+}
+
+test "any dates at all can be searched" (seconds: List<Int>) {
+  files = List.filled_by(seconds.size, n => {
+    File { ..file("f{n}", "f{n}", 0), date: FileTime.from_seconds(seconds[n]) }
+  })
+
+  expect copy_dates(files).all(date => files.any(file => file.date == date))
+  if move_of(files) is :found(found) { expect files.count(file => found.has(file.date)) > 1 }
+}
+
+test "a backup's copy dates are its fast runs, and a slow one that has most of its files" {
+  expect copy_dates(files_at([0, day, 2 * day])) == Set()
+  expect copy_dates(files_at([-day, 0, 1, 2, day, 2 * day, 3 * day]))
+    == Set.of([at(0), at(1), at(2)])
+  expect copy_dates(files_at([-day, 0, 30 * minute])) == Set.of([at(0), at(30 * minute)])
+  expect copy_dates(files_at([-day, 0, 1, day])) == Set()
+}
+
+test "one file in several snapshots isn't a burst" {
+  expect copy_dates(["mon/a", "tue/a", "wed/a"].map(path => file(path, "a", 0))) == Set()
+}

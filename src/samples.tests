@@ -1,0 +1,22 @@
+// Dates and files for tests.
+import sha256
+import system { FileTime }
+import ./tree { File, Mode }
+
+pub const minute = 60
+pub const hour = 3600
+pub const day = 86_400
+
+// Tests count in seconds from the start of the move, at 2026-03-14 14:00 UTC.
+pub fn at(seconds: Int) -> FileTime { FileTime.from_seconds(1_773_496_800 + seconds) }
+
+pub fn file(path: Str, contents: Str, seconds: Int, mode: Mode = 0o644) -> File {
+  File {
+    path,
+    size: contents.size,
+    date: at(seconds),
+    mode,
+    id: (0, Int(sha256.sha256(path).be32(0) else panic("a digest has four bytes"))),
+    digest: sha256.sha256(contents),
+  }
+}
