@@ -31,5 +31,9 @@ pub fn split_path(path: Str) -> (Str, Str) {
 pub fn File.folder(self) -> Str { split_path(@path).0 }
 pub fn File.name(self) -> Str { split_path(@path).1 }
 
+pub fn join_path(folder: Str, name: Str) -> Text {
+  if folder.is_empty() { name } else { "{folder}/{name}" }
+}
+
 expect split_path("a/b/c") == ("a/b", "c")
 expect split_path("c") == ("", "c")
