@@ -1,12 +1,4 @@
-import ./samples { file }
-
-// Each file is written as PATH=CONTENTS.
-fn files(listing: Str) -> List<File> {
-  listing.words().map(word => {
-    (path, contents) = word.cut('=')
-    file(path, contents else panic("no contents"), 0)
-  })
-}
+import ./samples { files }
 
 // Returns the places of the first of the moved files, as FOLDER:NEIGHBORS.
 fn places(moved: Str, backup: Str) -> Text {

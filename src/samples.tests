@@ -20,3 +20,13 @@ pub fn file(path: Str, contents: Str, seconds: Int, mode: Mode = 0o644) -> File 
     digest: sha256.sha256(contents),
   }
 }
+
+// Makes files from words like PATH=CONTENTS. Each is a day newer than the one before, and all of
+// them are older than the move.
+pub fn files(listing: Str) -> List<File> {
+  words = listing.words().list()
+  List.filled_by(words.size, n => {
+    (path, contents) = words[n].cut('=')
+    file(path, contents else panic("no contents"), (n - 100) * day)
+  })
+}

@@ -1,0 +1,53 @@
+// Decides which of a backup's files and dates can be used as evidence.
+import system { FileTime }
+import ./bursts { Span }
+import ./neighbors { Homes }
+import ./tree { Digest, File, Tree }
+
+const seconds_per_day = 86_400
+const start_of_1980 = 315_532_800
+
+// Unix writes 1970 for a date that it doesn't know, zip and FAT write 1980, and others write an
+// earlier year. A day either way allows for time zones.
+pub fn is_placeholder(date: FileTime) -> Bool {
+  date.seconds <= seconds_per_day
+    or start_of_1980 - seconds_per_day <= date.seconds <= start_of_1980 + seconds_per_day
+}
+
+expect is_placeholder(FileTime.from_seconds(each(-11_644_473_600, 0, 3600, start_of_1980 - 3600)))
+expect not is_placeholder(FileTime.from_seconds(each(200_000_000, 1_700_000_000)))
+
+// Returns the oldest real date that any backup gives for each digest.
+pub fn oldest_dates(trees: [Tree]) -> Map<Digest, FileTime> {
+  var oldest = Map<Digest, FileTime>()
+  for backup in trees {
+    for file in backup.files {
+      if file.digest is some(digest) and not is_placeholder(file.date) {
+        edit date = oldest.get_or_insert(digest, file.date)
+        date = min(date, file.date)
+      }
+    }
+  }
+
+  oldest
+}
+
+pub data Backup {
+  name: Text,
+  files: List<File>,  // only those with a real date from before the move, oldest first
+  copy_dates: Set<FileTime>,
+  homes: Homes,
+}
+
+pub fn Backup.new(saved: Tree, moved: [File], move: Span) -> Backup {
+  files = saved.files
+    .filter(file => file.date < move.first and not is_placeholder(file.date))
+    .sorted_by(file => file.date)
+
+  Backup {
+    name: saved.name,
+    copy_dates: bursts.copy_dates(files),
+    homes: Homes.new(moved, files),
+    files,
+  }
+}
