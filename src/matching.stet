@@ -30,6 +30,7 @@ type Index = Map<(Digest, Text), Size>
 
 // Returns the leads for each moved file, in the same order: the copy that fits it best, and then
 // the oldest copy if that's another. Each is a lookup, since thousands of files may be identical.
+// All empty files are, so only a path can match one of those.
 pub fn find_leads(moved: [File], backup: Backup) -> List<List<Lead>> {
   var pairings: List<Pairing?> = List.filled(moved.size, none)
   taken = pair_by_path(moved, backup, edit pairings)
@@ -39,9 +40,9 @@ pub fn find_leads(moved: [File], backup: Backup) -> List<List<Lead>> {
   List.filled_by(moved.size, at => {
     var found = List<Pairing>()
     if pairings[at] is some(best) { found.push(best) }
-    if look_up(oldest, moved[at], "") is some(saved_at)
-        and found.all(best => best.saved_at != saved_at)
-        and (moved[at].size > 0 or not found.is_empty()) {
+    if moved[at].size > 0
+        and look_up(oldest, moved[at], "") is some(saved_at)
+        and found.all(best => best.saved_at != saved_at) {
       found.push(Pairing { saved_at, clue: :duplicate })
     }
 
@@ -113,7 +114,6 @@ fn pair_the_rest(moved: [File], backup: Backup, taken: Set<Size>, edit pairings:
   by_name = index_by(backup.files, taken, file => file.name())
   by_contents = index_by(backup.files, taken, _ => "")
   for at, file in moved {
-    // All empty files are identical, so only a path can match one.
     if pairings[at] is not none or file.size == 0 { continue }
     renamed = backup.homes.places(file).filter_map(place => {
       saved_at = try look_up(by_folder, file, place.folder)
