@@ -2,23 +2,36 @@
 import cli
 import io
 import printf
-import system
-import ./scan
+import system { FileTime }
+import zone { Zone }
+import ./bursts { Span }
+import ./plans
+import ./report
+import ./scan { Scan }
 
 // Restores the dates and modes that files lost in a careless copy, from older backups.
 type Command =
-  | plan(folder: cli.File, backup: Backups)  // list the repairs, and change nothing
+  | plan(folder: cli.File, backup: Backups, Dates)  // list the repairs, and change nothing
 
 type Backups = List<cli.File> where it.size > 0
 
+data Dates {
+  from: Moment?,   // when the move began, such as 2026-03-14T15:00:00+01:00, if you know better
+  until: Moment?,  // when it ended, up to the end of that second
+}
+  where (from is none) == (until is none), "--from and --until go together",
+    not (from is some(first) and until is some(last) and first > last), "--from is after --until"
+
 Command is cli.Cli
+Dates is cli.Cli
+
+fn Dates.span(self) -> Span? {
+  last_second = FileTime.of(try @until).seconds
+  Span { first: FileTime.of(try @from), last: FileTime.from_seconds(last_second, 999_999_999) }
+}
 
 // The command can't be carried out, and has changed nothing.
 data Refusal { reason: Text }
-
-Refusal is Shown {
-  fn text(self) -> Text { @reason }
-}
 
 fn open_backups(folder: Path, backups: [cli.File]) -> List<io.Folder> {
   var opened = List<io.Folder>()
@@ -32,15 +45,28 @@ fn open_backups(folder: Path, backups: [cli.File]) -> List<io.Folder> {
   opened
 }
 
-fn plan(path: Path, backups: [cli.File]) -> List<Text> {
-  found = scan.scan(io.Folder.open_to_read(path), open_backups(path, backups))
-  var saved = Set<[u8; 32]>()
-  for backup in found.backups { saved.extend(backup.files.filter_map(file => file.digest)) }
-  for file in found.moved.files {
-    is_saved = file.digest is some(digest) and saved.has(digest)
-    print("{file.path}: {if is_saved { "in a backup" } else { "no match" }}")
+// Returns the move that the backups point to, or else says why there's none.
+fn detect_move(found: Scan, local: Zone) -> Span? {
+  match plans.find_move(found.moved, found.backups) {
+    :found(move) => return move
+    :no_burst => print("No move found: the backups don't contradict any burst of dates.")
+    :doubtful(span) => {
+      print("No move found. The backups contradict the dates {report.show_span(span, local)},")
+      print("but more files than those have older dates. If that was a move, add:")
+      print("  {report.as_options(span, local)}")
+    }
   }
 
+  none
+}
+
+fn plan(path: Path, backups: [cli.File], given: Span?, local: Zone) -> List<Text> {
+  found = scan.scan(io.Folder.open_to_read(path), open_backups(path, backups))
+  move = given else detect_move(found, local) else return found.problems
+  planned = plans.make(found.moved, found.backups, move)
+  for line in report.lines(planned, local) { print(line) }
+  print("")
+  print(report.summary(planned, "would be repaired", planned.verdicts.count(v => v.is_repair())))
   found.problems
 }
 
@@ -51,8 +77,9 @@ fn complain(message: Str) { Log.line("dates-back: {system.unquoted_line(message)
 
 // Returns the problems that it met and went past.
 fn run(command: Command) -> List<Text> {
+  local = zone.local(system.time_zone())
   match command {
-    :plan(folder, backups) => plan(folder.path(), backups)
+    :plan(folder, backups, dates) => plan(folder.path(), backups, dates.span(), local)
   }
 }
 
@@ -61,6 +88,7 @@ fn main() -> u8 {
   problems = run(command) catch e {
     complain(match e {
       io.Error(error) => error.unquoted()
+      zone.UnknownZone(unknown) => "{unknown}"
       Refusal(refusal) => refusal.reason
     })
 

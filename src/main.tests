@@ -1,30 +1,122 @@
 // These tests run the real main on a simulated machine.
 import file_details
 import server/scenarios { CommandResult, main_host, run_command, write_file }
+import ./samples { at, day, hour }
+import ./tree { Mode }
 
-fn on_machine(scene: fn()) { scenarios.run(main, autostart: false, scene) }
+fn on_machine(scene: fn()) {
+  scenarios.run(main, autostart: false, settings: ["TZ=WAT-1"], scene)
+}
 
-test "contents are found under any name" with scenarios {
+fn put(path: Path, contents: Str, seconds: Int, mode: Mode = 0o644) {
+  write_file(path.display(), contents)
+  main_host().run_function(() => {
+    file_details.chmod(path, mode)
+    file_details.set_times(path, at(seconds), at(seconds))
+  })
+}
+
+// The folder `new` after the move, and two backups. `copied` was itself made by a careless copy.
+fn writers_room() {
+  put("old/ep1/draft", "INT. DANFO - DAY", -400 * day)
+  put("old/ep1/form", "CALL SHEET", -390 * day)
+  put("old/ep2/form", "CALL SHEET", -300 * day)
+  put("old/bible", "Ada runs a buka.", -500 * day)
+
+  put("copied/pilot/draft", "INT. DANFO - DAY", -30 * day)
+  put("copied/ep2/draft", "EXT. BALOGUN - NIGHT", -30 * day + 1)
+  put("copied/bible", "Ada runs a buka.", -30 * day + 2)
+
+  put("new/pilot/draft", "INT. DANFO - DAY", 0)
+  put("new/pilot/form", "CALL SHEET", 1)
+  put("new/ep2/draft", "EXT. BALOGUN - NIGHT", 2)
+  put("new/ep2/form", "CALL SHEET", 3)
+  put("new/ideas", "A goat testifies.", 4)
+  put("new/bible", "Ada runs a buka.", 2 * hour)
+}
+
+test "a plan lists each repair with its evidence" with scenarios {
   on_machine(() => {
-    write_file("new/a", "one")
-    write_file("new/sub/b", "two")
-    write_file("old/renamed/c", "two")
-    write_file("old/a", "eno")
-    expect run_command("plan new old")
-      == CommandResult { stdout: "a: no match\nsub/b: in a backup\n" }
+    writers_room()
+    expect run_command("plan new copied old") == CommandResult {
+      stdout: """
+        The move: 5 files dated 2026-03-14 15:00:00 to 2026-03-14 15:00:04 +0100
+
+        bible
+          date kept: it was saved since the move
+
+        ep2/draft
+          date 2026-03-14 15:00:02 -> 2026-02-12 15:00:01
+            same contents as copied/ep2/draft (same path)
+            that's a copy date too, but no backup has an older one
+
+        ep2/form
+          date 2026-03-14 15:00:03 -> 2025-05-18 15:00:00
+            same contents as old/ep2/form (same path)
+            passed over 2025-02-17 15:00:00 of old/ep1/form
+
+        ideas
+          left alone: no match
+
+        pilot/draft
+          date 2026-03-14 15:00:00 -> 2025-02-07 15:00:00
+            same contents as old/ep1/draft (same name, in another folder)
+            passed over the copy date 2026-02-12 15:00:00 of copied/pilot/draft
+
+        pilot/form
+          date 2026-03-14 15:00:01 -> 2025-02-17 15:00:00
+            same contents as old/ep1/form (same name, in a moved folder, with 1 neighbor)
+
+        4 of 6 files would be repaired.
+
+        """,
+    }
+  })
+}
+
+test "a doubtful burst is only repaired if it's named" with scenarios {
+  on_machine(() => {
+    put("old/a", "A", -9 * day)
+    for n in 1..=3 { put("new/healthy{n}", "H", -n * day) }
+    put("new/a", "A", 0)
+    put("new/b", "B", 1)
+    options = "--from 2026-03-14T15:00:00+01:00 --until 2026-03-14T15:00:01+01:00"
+    expect run_command("plan new old").stdout.ends_with("If that was a move, add:\n  {options}\n")
+    expect run_command("plan new old {options}").stdout
+      .ends_with("1 of 5 files would be repaired. 3 had dates from before the move.\n")
+  })
+}
+
+test "--from and --until make a span" with scenarios {
+  on_machine(() => {
+    writers_room()
+    options = each("", "--until 2026-03-13T00:00:00Z")
+    expect run_command("plan new old --from 2026-03-14T00:00:00Z {options}").exit_code == 2
+  })
+}
+
+test "hard links are one file, which is left alone if it has a name elsewhere" with scenarios {
+  on_machine(() => {
+    writers_room()
+    main_host().run_function(() => {
+      file_details.make_hard_link("new/ep2/form", "new/ep2/form2")
+      file_details.make_hard_link("new/pilot/draft", "copied/linked")
+    })
+
+    output = run_command("plan new copied old").stdout
+    expect output.contains("pilot/draft\n  left alone: it has a hard link outside the folder\n")
+    expect output.ends_with("3 of 6 files would be repaired.\n")
   })
 }
 
 test "what can't be read is reported, and the rest goes on" with scenarios {
   on_machine(() => {
-    write_file("new/a", "one")
-    write_file("old/a", "one")
-    write_file("old/b", "two")
-    main_host().run_function(() => file_details.chmod("old/b", 0))
+    writers_room()
+    put("old/bible", "Ada runs a buka.", -500 * day, mode: 0)
     result = run_command("plan new old")
     expect result.exit_code == 1
-    expect result.stderr == "dates-back: old/b: access is denied\n"
-    expect result.stdout.contains("a: in a backup")
+    expect result.stderr == "dates-back: old/bible: access is denied\n"
+    expect result.stdout.ends_with("3 of 6 files would be repaired.\n")
   })
 }
 

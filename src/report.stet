@@ -1,0 +1,78 @@
+// Words a plan for people: each repair with its evidence, and each file that's left alone.
+import system { FileTime }
+import zone { Zone }
+import ./bursts { Span }
+import ./matching { Lead }
+import ./plans { Plan, Verdict }
+
+pub fn show_date(date: FileTime, local: Zone) -> Text { local.format("%F %T", date.moment()) }
+
+pub fn show_span(span: Span, local: Zone) -> Text {
+  "{show_date(span.first, local)} to {local.format("%F %T %z", span.last.moment())}"
+}
+
+pub fn as_options(span: Span, local: Zone) -> Text {
+  pattern = "%FT%T%:z"
+  "--from {local.format(pattern, span.first.moment())} --until {local.format(pattern, span.last.moment())}"
+}
+
+pub fn lines(plan: Plan, local: Zone) -> List<Text> {
+  in_move = plan.verdicts.count(verdict => plan.move.has(verdict.file.date))
+  var out = List<Text>()
+  out.push("The move: {in_move.with_noun("file", "files")} dated {show_span(plan.move, local)}")
+  for verdict in plan.verdicts {
+    if verdict.file.date < plan.move.first { continue }
+    out.push("")
+    out.push(verdict.file.path)
+    out.extend(date_lines(verdict, plan.move, local).map(line => "  {line}"))
+  }
+
+  out
+}
+
+fn date_lines(verdict: Verdict, move: Span, local: Zone) -> List<Text> {
+  if verdict.has_outside_name { return ["left alone: it has a hard link outside the folder"] }
+  if verdict.leads.is_empty() { return ["left alone: no match"] }
+  chosen = verdict.date_from else return ["date kept: {why_date_is_kept(verdict, move)}"]
+  var out: List<Text> = [
+    "date {show_date(verdict.file.date, local)} -> {show_date(chosen.saved.date, local)}",
+    "  {evidence(chosen)}",
+  ]
+
+  if chosen.has_copy_date {
+    out.push("  that's a copy date too, but no backup has an older one")
+  }
+
+  for lead in verdict.leads {
+    if lead.saved.digest == verdict.file.digest and lead.saved.date != chosen.saved.date {
+      kind = if lead.has_copy_date { "the copy date " } else { "" }
+      out.push("  passed over {kind}{show_date(lead.saved.date, local)} of {location(lead)}")
+    }
+  }
+
+  out
+}
+
+fn why_date_is_kept(verdict: Verdict, move: Span) -> Str {
+  if verdict.file.date > move.last { return "it was saved since the move" }
+  "it's empty, and the backups only have a copy date for it"
+}
+
+fn location(lead: Lead) -> Text { "{lead.backup.trim_suffix("/")}/{lead.saved.path}" }
+
+fn evidence(lead: Lead) -> Text {
+  var text = "same contents as {location(lead)} ({lead.clue.words}"
+  if lead.neighbors > 0 {
+    text.add(", with {lead.neighbors.with_noun("neighbor", "neighbors")}")
+  }
+
+  text + ")"
+}
+
+// Counts what a plan holds. `verb` says whether the repairs were made.
+pub fn summary(plan: Plan, verb: Str, repairs: Int) -> Text {
+  older = plan.verdicts.count(verdict => verdict.file.date < plan.move.first)
+  var text = "{repairs} of {plan.verdicts.size.with_noun("file", "files")} {verb}."
+  if older > 0 { text.add(" {older} had dates from before the move.") }
+  text
+}
