@@ -32,10 +32,17 @@ pub fn oldest_dates(trees: [Tree]) -> Map<Digest, FileTime> {
   oldest
 }
 
+// FAT, exFAT and many shares store no modes, and show every file with the same executable one. A
+// handful of files like that could be real programs.
+fn has_modes(files: [File]) -> Bool {
+  files.size < 5 or (files[0].mode & 0o100) == 0 or files.any(file => file.mode != files[0].mode)
+}
+
 pub data Backup {
   name: Text,
   files: List<File>,  // only those with a real date from before the move, oldest first
   copy_dates: Set<FileTime>,
+  has_modes: Bool,
   homes: Homes,
 }
 
@@ -47,6 +54,7 @@ pub fn Backup.new(saved: Tree, moved: [File], move: Span) -> Backup {
   Backup {
     name: saved.name,
     copy_dates: bursts.copy_dates(files),
+    has_modes: has_modes(saved.files),
     homes: Homes.new(moved, files),
     files,
   }

@@ -5,7 +5,13 @@ import ./samples { at, day, file }
 const move = Span { first: at(0), last: at(10) }
 
 fn lead(clue: Clue, days_ago: Int, has_copy_date: Bool = false) -> Lead {
-  Lead { backup: "old", saved: file("a", "A", -days_ago * day), clue, has_copy_date }
+  Lead {
+    backup: "old",
+    backup_date: at(-1),
+    saved: file("a", "A", -days_ago * day),
+    clue,
+    has_copy_date,
+  }
 }
 
 fn days_ago(leads: [Lead], seconds: Int = 5) -> Int? {

@@ -18,10 +18,10 @@ fn put(path: Path, contents: Str, seconds: Int, mode: Mode = 0o644) {
 
 // The folder `new` after the move, and two backups. `copied` was itself made by a careless copy.
 fn writers_room() {
-  put("old/ep1/draft", "INT. DANFO - DAY", -400 * day)
+  put("old/ep1/draft", "INT. DANFO - DAY", -400 * day, mode: 0o664)
   put("old/ep1/form", "CALL SHEET", -390 * day)
   put("old/ep2/form", "CALL SHEET", -300 * day)
-  put("old/bible", "Ada runs a buka.", -500 * day)
+  put("old/bible", "Ada runs a buka.", -500 * day, mode: 0o600)
 
   put("copied/pilot/draft", "INT. DANFO - DAY", -30 * day)
   put("copied/ep2/draft", "EXT. BALOGUN - NIGHT", -30 * day + 1)
@@ -44,6 +44,8 @@ test "a plan lists each repair with its evidence" with scenarios {
 
         bible
           date kept: it was saved since the move
+          mode 644 -> 600
+            same contents as old/bible (same path)
 
         ep2/draft
           date 2026-03-14 15:00:02 -> 2026-02-12 15:00:01
@@ -62,15 +64,29 @@ test "a plan lists each repair with its evidence" with scenarios {
           date 2026-03-14 15:00:00 -> 2025-02-07 15:00:00
             same contents as old/ep1/draft (same name, in another folder)
             passed over the copy date 2026-02-12 15:00:00 of copied/pilot/draft
+          mode 644 -> 664
+            from the same copy
 
         pilot/form
           date 2026-03-14 15:00:01 -> 2025-02-17 15:00:00
             same contents as old/ep1/form (same name, in a moved folder, with 1 neighbor)
 
-        4 of 6 files would be repaired.
+        5 of 6 files would be repaired.
 
         """,
     }
+  })
+}
+
+test "a backup on a disk without modes gives dates, but no modes" with scenarios {
+  on_machine(() => {
+    for n in 1..=5 {
+      put("stick/{n}", "draft {n}", -n * day, mode: 0o777)
+      put("new/{n}", "draft {n}", n)
+    }
+
+    output = run_command("plan new stick").stdout
+    expect output.ends_with("5 of 5 files would be repaired.\n") and not output.contains("mode")
   })
 }
 
@@ -105,7 +121,7 @@ test "hard links are one file, which is left alone if it has a name elsewhere" w
 
     output = run_command("plan new copied old").stdout
     expect output.contains("pilot/draft\n  left alone: it has a hard link outside the folder\n")
-    expect output.ends_with("3 of 6 files would be repaired.\n")
+    expect output.ends_with("4 of 6 files would be repaired.\n")
   })
 }
 

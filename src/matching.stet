@@ -1,4 +1,5 @@
 // Finds the copies in a backup that each moved file may have come from.
+import system { FileTime }
 import ./backups { Backup }
 import ./neighbors { Place }
 import ./tree { Digest, File, join_path }
@@ -16,10 +17,12 @@ pub table Clue | rank: Int | words: Str {
 // A file in a backup that's evidence about a moved file.
 pub data Lead {
   backup: Text,
+  backup_date: FileTime,  // that of its newest file
   saved: File,
   clue: Clue,
   neighbors: Int = 0,  // the other files that their two folders share
   has_copy_date: Bool = false,
+  has_mode: Bool = true,  // false if the backup's disk stores no modes
 }
 
 // A copy's position in the backup's files, so that a smaller one is older.
@@ -54,10 +57,12 @@ fn lead_of(backup: Backup, pairing: Pairing) -> Lead {
   saved = backup.files[pairing.saved_at]
   Lead {
     backup: backup.name,
+    backup_date: backup.files[backup.files.size - 1].date,
     saved,
     clue: pairing.clue,
     neighbors: pairing.neighbors,
     has_copy_date: backup.copy_dates.has(saved.date),
+    has_mode: backup.has_modes,
   }
 }
 

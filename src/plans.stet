@@ -3,16 +3,18 @@ import ./backups { Backup }
 import ./bursts { Span }
 import ./dates
 import ./matching { Lead }
-import ./tree { File, FileId, Tree }
+import ./modes
+import ./tree { File, FileId, Mode, Tree }
 
 pub data Verdict {
   file: File,
   leads: List<Lead>,
   date_from: Lead? = none,
+  mode: modes.Choice = :no_evidence,
   has_outside_name: Bool = false,  // a hard link from elsewhere, which a repair would change too
 }
 
-pub fn Verdict.is_repair(self) -> Bool { @date_from is not none }
+pub fn Verdict.is_repair(self) -> Bool { @date_from is not none or @mode is :restore(_, _) }
 
 pub data Plan { move: Span, verdicts: List<Verdict> }
 
@@ -28,12 +30,13 @@ pub fn make(moved: Tree, saved: [Tree], move: Span) -> Plan {
     for at, found in matching.find_leads(files, backup) { leads[at].extend(found) }
   }
 
+  usual_mode = modes.usual_mode(files, move)
   var names = Map<FileId, Int>()
   for file in moved.files { names.increment(file.id) }
   verdicts = List.filled_by(files.size, at => {
     file = files[at]
     names_here = names.get(file.id) else panic("every file was counted")
-    decide(file, move, leads[at], has_outside_name: file.links > names_here)
+    decide(file, move, usual_mode, leads[at], has_outside_name: file.links > names_here)
   })
 
   Plan { move, verdicts }
@@ -46,10 +49,21 @@ fn first_names(files: [File]) -> List<File> {
   first.values()
 }
 
-fn decide(file: File, move: Span, leads: [Lead], has_outside_name: Bool) -> Verdict {
+fn decide(
+  file: File,
+  move: Span,
+  usual_mode: Mode,
+  leads: [Lead],
+  has_outside_name: Bool,
+) -> Verdict {
   // A file without a match is left alone, and so is one that may be part of a backup.
   claim if leads.is_empty() or has_outside_name { not result.is_repair() }
 
   if has_outside_name { return Verdict { file, leads, has_outside_name } }
-  Verdict { file, leads, date_from: dates.choose(file, move, leads) }
+  Verdict {
+    file,
+    leads,
+    date_from: dates.choose(file, move, leads),
+    mode: modes.choose(file, move, usual_mode, leads),
+  }
 }

@@ -4,8 +4,11 @@ import zone { Zone }
 import ./bursts { Span }
 import ./matching { Lead }
 import ./plans { Plan, Verdict }
+import ./tree { Mode }
 
 pub fn show_date(date: FileTime, local: Zone) -> Text { local.format("%F %T", date.moment()) }
+
+pub fn show_mode(mode: Mode) -> Text { Int(mode).to_radix(8, 3) }
 
 pub fn show_span(span: Span, local: Zone) -> Text {
   "{show_date(span.first, local)} to {local.format("%F %T %z", span.last.moment())}"
@@ -24,15 +27,19 @@ pub fn lines(plan: Plan, local: Zone) -> List<Text> {
     if verdict.file.date < plan.move.first { continue }
     out.push("")
     out.push(verdict.file.path)
-    out.extend(date_lines(verdict, plan.move, local).map(line => "  {line}"))
+    out.extend(verdict_lines(verdict, plan.move, local).map(line => "  {line}"))
   }
 
   out
 }
 
-fn date_lines(verdict: Verdict, move: Span, local: Zone) -> List<Text> {
+fn verdict_lines(verdict: Verdict, move: Span, local: Zone) -> List<Text> {
   if verdict.has_outside_name { return ["left alone: it has a hard link outside the folder"] }
   if verdict.leads.is_empty() { return ["left alone: no match"] }
+  date_lines(verdict, move, local) + mode_lines(verdict)
+}
+
+fn date_lines(verdict: Verdict, move: Span, local: Zone) -> List<Text> {
   chosen = verdict.date_from else return ["date kept: {why_date_is_kept(verdict, move)}"]
   var out: List<Text> = [
     "date {show_date(verdict.file.date, local)} -> {show_date(chosen.saved.date, local)}",
@@ -56,6 +63,24 @@ fn date_lines(verdict: Verdict, move: Span, local: Zone) -> List<Text> {
 fn why_date_is_kept(verdict: Verdict, move: Span) -> Str {
   if verdict.file.date > move.last { return "it was saved since the move" }
   "it's empty, and the backups only have a copy date for it"
+}
+
+fn mode_lines(verdict: Verdict) -> List<Text> {
+  now = show_mode(verdict.file.mode)
+  match verdict.mode {
+    :no_evidence | :already_right => []
+    :locked(lead) => [
+      "mode kept: {now} looks deliberate, though {location(lead)} has {show_mode(lead.saved.mode)}",
+    ]
+    :restore(mode, lead) => {
+      var out: List<Text> = ["mode {now} -> {show_mode(mode)}"]
+      out.push(
+        if verdict.date_from == lead { "  from the same copy" } else { "  {evidence(lead)}" }
+      )
+      if mode != lead.saved.mode { out.push("  without its set-user-ID and set-group-ID bits") }
+      out
+    }
+  }
 }
 
 fn location(lead: Lead) -> Text { "{lead.backup.trim_suffix("/")}/{lead.saved.path}" }
