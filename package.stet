@@ -1,5 +1,6 @@
 stet 55 sha384:26ddffcae810c9e652173bd82c143449b901fbec22662ef3d37be99e9c436ea6b13803723d2f2c6d0cbd96cded67af8a
 
-// All that this program may access. Its operands are a command, the folder and the backups.
+// All that this program may access. The first operand is the folder, so no backup can be changed.
 limits src/main.stet
   may read args, /etc/localtime, /usr/share/zoneinfo
+  may edit $1, $--record

@@ -1,17 +1,21 @@
 // dates-back: restores the dates and modes that files lost in a careless copy.
 import cli
 import io
+import json
 import printf
 import system { FileTime }
 import zone { Zone }
 import ./bursts { Span }
-import ./plans
+import ./plans { Plan }
+import ./records { Change, Record, State }
+import ./repairs
 import ./report
 import ./scan { Scan }
 
 // Restores the dates and modes that files lost in a careless copy, from older backups.
 type Command =
   | plan(folder: cli.File, backup: Backups, Dates)  // list the repairs, and change nothing
+  | apply(folder: cli.File, backup: Backups, Applying, Dates)  // make the repairs
 
 type Backups = List<cli.File> where it.size > 0
 
@@ -22,7 +26,12 @@ data Dates {
   where (from is none) == (until is none), "--from and --until go together",
     not (from is some(first) and until is some(last) and first > last), "--from is after --until"
 
+data Applying {
+  record: cli.File,  // where to save the undo record
+}
+
 Command is cli.Cli
+Applying is cli.Cli { record as "--record FILE" }
 Dates is cli.Cli
 
 fn Dates.span(self) -> Span? {
@@ -64,10 +73,60 @@ fn plan(path: Path, backups: [cli.File], given: Span?, local: Zone) -> List<Text
   found = scan.scan(io.Folder.open_to_read(path), open_backups(path, backups))
   move = given else detect_move(found, local) else return found.problems
   planned = plans.make(found.moved, found.backups, move)
-  for line in report.lines(planned, local) { print(line) }
+  for line in report.lines(planned, Map(), local) { print(line) }
   print("")
   print(report.summary(planned, "would be repaired", planned.verdicts.count(v => v.is_repair())))
   found.problems
+}
+
+fn changes_of(planned: Plan, local: Zone) -> List<Change> {
+  planned.verdicts.filter(verdict => verdict.is_repair()).map(verdict => Change {
+    path: verdict.file.path,
+    size: verdict.file.size,
+    digest: verdict.file.digest,
+    before: State { date: verdict.file.date, mode: verdict.file.mode },
+    after: verdict.state(),
+    evidence: report.verdict_lines(verdict, planned.move, local),
+  })
+}
+
+fn apply(
+  path: Path,
+  backups: [cli.File],
+  record_path: Path,
+  given: Span?,
+  local: Zone,
+) -> List<Text> {
+  folder = io.Folder.open_to_edit(path)
+  backup_folders = open_backups(path, backups)
+  if io.is_within(record_path, path)
+      or backups.any(backup => io.is_within(record_path, backup.path())) {
+    fail Refusal { reason: "the record has to be outside the folder and the backups" }
+  }
+
+  _lock = folder.lock()
+  found = scan.scan(folder, backup_folders)
+  move = given else detect_move(found, local) else return found.problems
+  planned = plans.make(found.moved, found.backups, move)
+  changes = changes_of(planned, local)
+  if not changes.is_empty() {
+    record = Record { folder: io.real_path(path), changes }
+    io.save_new(record_path, json.pretty(json.encode(record)))
+  }
+
+  var troubles = Map<Text, Text>(), problems = found.problems
+  for at, outcome in repairs.apply(folder, changes) {
+    trouble = outcome else continue
+    troubles[changes[at].path] = trouble
+    problems.push("{folder.name_of(changes[at].path)}: {trouble}")
+  }
+
+  done = changes.map(change => change.path).filter(changed => not troubles.has(changed))
+  folder.sync_all(done) catch e { problems.push(e.unquoted()) }
+  for line in report.lines(planned, troubles, local) { print(line) }
+  print("")
+  print(report.summary(planned, "repaired", done.size))
+  problems
 }
 
 // File names may hold anything, so they're made safe for a terminal.
@@ -80,6 +139,8 @@ fn run(command: Command) -> List<Text> {
   local = zone.local(system.time_zone())
   match command {
     :plan(folder, backups, dates) => plan(folder.path(), backups, dates.span(), local)
+    :apply(folder, backups, options, dates) =>
+      apply(folder.path(), backups, options.record.path(), dates.span(), local)
   }
 }
 

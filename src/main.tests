@@ -1,6 +1,8 @@
 // These tests run the real main on a simulated machine.
 import file_details
-import server/scenarios { CommandResult, main_host, run_command, write_file }
+import io
+import sim
+import server/scenarios { CommandResult, main_host, read_file, run_command, write_file }
 import ./samples { at, day, hour }
 import ./tree { Mode }
 
@@ -13,6 +15,19 @@ fn put(path: Path, contents: Str, seconds: Int, mode: Mode = 0o644) {
   main_host().run_function(() => {
     file_details.chmod(path, mode)
     file_details.set_times(path, at(seconds), at(seconds))
+  })
+}
+
+// Returns each file's path, date, mode and contents. Dates count seconds from the move.
+fn listing(top: Path) -> List<Text> {
+  main_host().run_function(() => {
+    folder = io.Folder.open_to_read(top)
+    folder.walk(enter: _ => true).filter(entry => entry.stat.kind is :file).map(entry => {
+      found = file_details.metadata_in(folder, entry.name) else panic("it was just listed")
+      seconds = found.modified.seconds - at(0).seconds
+      date = if seconds < 0 { "{seconds / day}d" } else { "{seconds}s" }
+      "{entry.name} {date} {found.mode.to_radix(8, 3)} {folder.read_text(entry.name)}"
+    })
   })
 }
 
@@ -33,6 +48,62 @@ fn writers_room() {
   put("new/ep2/form", "CALL SHEET", 3)
   put("new/ideas", "A goat testifies.", 4)
   put("new/bible", "Ada runs a buka.", 2 * hour)
+}
+
+const apply_command = "apply new copied old --record undo.json"
+
+const repaired: List<Text> = [
+  "bible 7200s 600 Ada runs a buka.",
+  "ep2/draft -29d 644 EXT. BALOGUN - NIGHT",
+  "ep2/form -300d 644 CALL SHEET",
+  "ideas 4s 644 A goat testifies.",
+  "pilot/draft -400d 664 INT. DANFO - DAY",
+  "pilot/form -390d 644 CALL SHEET",
+]
+
+test "apply makes the repairs that were planned, and changes nothing else" with scenarios {
+  on_machine(() => {
+    writers_room()
+    before = (listing("new"), listing("old"), listing("copied"))
+    planned = run_command("plan new copied old").stdout
+    expect (listing("new"), listing("old"), listing("copied")) == before
+
+    applied = run_command(apply_command)
+    expect applied.exit_code == 0
+    expect applied.stdout.starts_with(planned.replace("would be repaired", "repaired"))
+    expect (listing("new"), listing("old"), listing("copied")) == (repaired, before.1, before.2)
+    expect (read_file("undo.json") else "").contains("same contents as old/ep1/draft")
+  })
+}
+
+test "nothing is repaired unless the record can be saved, outside the folders" with scenarios {
+  on_machine(() => {
+    writers_room()
+    write_file("precious", "Not a record.")
+    before = listing(".")
+    record = each("precious", "missing/undo.json", "new/undo.json", "old/undo.json")
+    expect run_command("apply new copied old --record {record}").exit_code == 2
+    expect listing(".") == before
+  })
+}
+
+test "a file that's saved at any point of a repair keeps a newer date" with scenarios {
+  on_machine(() => {
+    put("old/a", "draft 1", -9 * day)
+    put("new/a", "draft 1", 0)
+    put("new/b", "b", 1)
+    operation = each(1..=90)
+    (_, save) = sim.pause_at_file_operation(
+      operation,
+      1m,
+      () => run_command("apply new old --record undo.json"),
+      _ => put("new/a", "draft 2", day),
+    )
+
+    if operation == 90 { expect save is none }  // So no operation was left out.
+    now = listing("new")[0]
+    expect if save is none { now == "a -9d 644 draft 1" } else { not now.starts_with("a -") }
+  })
 }
 
 test "a plan lists each repair with its evidence" with scenarios {

@@ -4,6 +4,7 @@ import ./bursts { Span }
 import ./dates
 import ./matching { Lead }
 import ./modes
+import ./records { State }
 import ./tree { File, FileId, Mode, Tree }
 
 pub data Verdict {
@@ -15,6 +16,14 @@ pub data Verdict {
 }
 
 pub fn Verdict.is_repair(self) -> Bool { @date_from is not none or @mode is :restore(_, _) }
+
+// The date and the mode that the file should end up with.
+pub fn Verdict.state(self) -> State {
+  State {
+    date: @date_from?.saved.date else @file.date,
+    mode: if @mode is :restore(mode, _) { mode } else { @file.mode },
+  }
+}
 
 pub data Plan { move: Span, verdicts: List<Verdict> }
 

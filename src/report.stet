@@ -19,7 +19,8 @@ pub fn as_options(span: Span, local: Zone) -> Text {
   "--from {local.format(pattern, span.first.moment())} --until {local.format(pattern, span.last.moment())}"
 }
 
-pub fn lines(plan: Plan, local: Zone) -> List<Text> {
+// `troubles` says what went wrong with some repairs, by path.
+pub fn lines(plan: Plan, troubles: Map<Text, Text>, local: Zone) -> List<Text> {
   in_move = plan.verdicts.count(verdict => plan.move.has(verdict.file.date))
   var out = List<Text>()
   out.push("The move: {in_move.with_noun("file", "files")} dated {show_span(plan.move, local)}")
@@ -28,12 +29,13 @@ pub fn lines(plan: Plan, local: Zone) -> List<Text> {
     out.push("")
     out.push(verdict.file.path)
     out.extend(verdict_lines(verdict, plan.move, local).map(line => "  {line}"))
+    if troubles.get(verdict.file.path) is some(trouble) { out.push("  NOT DONE: {trouble}") }
   }
 
   out
 }
 
-fn verdict_lines(verdict: Verdict, move: Span, local: Zone) -> List<Text> {
+pub fn verdict_lines(verdict: Verdict, move: Span, local: Zone) -> List<Text> {
   if verdict.has_outside_name { return ["left alone: it has a hard link outside the folder"] }
   if verdict.leads.is_empty() { return ["left alone: no match"] }
   date_lines(verdict, move, local) + mode_lines(verdict)

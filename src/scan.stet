@@ -70,7 +70,7 @@ fn add_digests(
 ) {
   unread = tree.files.filter(file => sizes.has(file.size) and not digests.has(file.id))
   readings = cores.map(unread, file => {
-    Reading.digest(digest_of(folder, file.path)) catch e { Reading.problem(e.unquoted()) }
+    Reading.digest(digest_of(folder.open(file.path))) catch e { Reading.problem(e.unquoted()) }
   })
 
   for at, reading in readings {
@@ -83,8 +83,7 @@ fn add_digests(
   for edit file in tree.files { file.digest = digests.get(file.id) }
 }
 
-fn digest_of(folder: io.Folder, path: Str) -> Digest {
-  file = folder.open(path)
+pub fn digest_of(file: io.File) -> Digest {
   file.fail_if_changed(() => {
     var hash = Sha256.new()
     file.read_with(chunk => hash.add(chunk))

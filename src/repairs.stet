@@ -1,0 +1,71 @@
+// Changes dates and modes on the disk. No other module changes a file in the moved folder.
+import cores
+import file_details
+import io
+import system { FileTime }
+import ./records { Change, State }
+import ./scan
+import ./tree { Digest, Mode }
+
+// Why a file wasn't changed, or wasn't changed in full.
+table Mishap    | words: Str {
+  changed       | "it changed during the run"
+  date_not_kept | "the disk didn't keep the date"
+  mode_not_kept | "the mode couldn't be set"
+}
+
+// Makes each change, and returns what went wrong with it, if anything did.
+pub fn apply(folder: io.Folder, changes: [Change]) -> List<Text?> {
+  cores.map(changes, change => trouble_with(() => {
+    // Everything goes through one handle, so a file that takes this name meanwhile isn't touched.
+    file = folder.open(change.path)
+    if file.size() != change.size or state_of(file) != change.before { fail Mishap.changed }
+    set_state(file, change.digest, change.before, change.after)
+  }))
+}
+
+fn trouble_with(work: fn() fails Mishap | io.Error) -> Text? {
+  work() catch e {
+    return match e {
+      Mishap(mishap) => Text(mishap.words)
+      io.Error(error) => "{error.reason}"
+    }
+  }
+
+  none
+}
+
+fn state_of(file: io.File) -> State {
+  metadata = file_details.metadata_of(file)
+  State { date: metadata.modified, mode: Mode(metadata.mode) }
+}
+
+fn set_state(file: io.File, digest: Digest?, now: State, wanted: State) {
+  // The mode goes first, since a file that has its date back no longer looks in need of repair.
+  if wanted.mode != now.mode {
+    file_details.set_metadata(file, mode: Int(wanted.mode)) catch e {
+      // A disk without modes can still take the date. The mode is reported below.
+      if e.reason is not :denied | :unsupported { fail e }
+    }
+  }
+
+  if wanted.date != now.date { set_date(file, digest, wanted.date) }
+  if state_of(file).mode != wanted.mode { fail Mishap.mode_not_kept }
+}
+
+// Linux can't set a date only if the file is unchanged, so a save could come just before it's set.
+// The contents are checked afterward, and such a save gets a new date again.
+fn set_date(file: io.File, digest: Digest?, date: FileTime) {
+  file_details.set_metadata(file, modified: date)
+  is_intact = scan.digest_of(file) == digest
+  has_date = records.is_stored_form(state_of(file).date, date)
+  if not is_intact {
+    if has_date {
+      file_details.set_metadata(file, modified: FileTime.of(Clock.now()))
+    }
+
+    fail Mishap.changed
+  }
+
+  if not has_date { fail Mishap.date_not_kept }
+}
