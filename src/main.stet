@@ -8,7 +8,7 @@ import zone { Zone }
 import ./bursts { Span }
 import ./plans { Plan }
 import ./records { Change, Record, State }
-import ./repairs
+import ./repairs { Outcome }
 import ./report
 import ./scan { Scan }
 
@@ -16,6 +16,7 @@ import ./scan { Scan }
 type Command =
   | plan(folder: cli.File, backup: Backups, Dates)  // list the repairs, and change nothing
   | apply(folder: cli.File, backup: Backups, Applying, Dates)  // make the repairs
+  | undo(folder: cli.File, Undoing)  // take the repairs back
 
 type Backups = List<cli.File> where it.size > 0
 
@@ -30,7 +31,12 @@ data Applying {
   record: cli.File,  // where to save the undo record
 }
 
+data Undoing {
+  record: cli.File,  // the record that apply saved
+}
+
 Command is cli.Cli
+Undoing is cli.Cli { record as "--record FILE" }
 Applying is cli.Cli { record as "--record FILE" }
 Dates is cli.Cli
 
@@ -114,18 +120,56 @@ fn apply(
     io.save_new(record_path, json.pretty(json.encode(record)))
   }
 
-  var troubles = Map<Text, Text>(), problems = found.problems
-  for at, outcome in repairs.apply(folder, changes) {
-    trouble = outcome else continue
-    troubles[changes[at].path] = trouble
-    problems.push("{folder.name_of(changes[at].path)}: {trouble}")
+  paths = changes.map(change => change.path)
+  outcomes = repairs.apply(folder, changes)
+  problems = found.problems + finish(folder, paths, outcomes)
+  var troubles = Map<Text, Text>()
+  for at, outcome in outcomes {
+    if outcome is :trouble(trouble) { troubles[paths[at]] = trouble }
   }
 
-  done = changes.map(change => change.path).filter(changed => not troubles.has(changed))
-  folder.sync_all(done) catch e { problems.push(e.unquoted()) }
   for line in report.lines(planned, troubles, local) { print(line) }
   print("")
-  print(report.summary(planned, "repaired", done.size))
+  print(report.summary(planned, "repaired", changes.size - troubles.size))
+  problems
+}
+
+fn undo(path: Path, record_path: Path, local: Zone) -> List<Text> {
+  folder = io.Folder.open_to_edit(path)
+  _lock = folder.lock()
+  record = load_record(record_path, path)
+  paths = record.changes.map(change => change.path)
+  outcomes = repairs.undo(folder, record.changes)
+  problems = finish(folder, paths, outcomes)
+  for line in report.undo_lines(paths, outcomes, local) { print(line) }
+  problems
+}
+
+// A backup's files look just like repaired ones, so a record is refused for any folder but its own.
+fn load_record(path: Path, folder: Path) -> Record {
+  record = json.decode_saved<Record>(io.read(path)) catch json.Error(e) {
+    fail Refusal { reason: "{path.display()} isn't an undo record: {e}" }
+  }
+
+  if record.folder != io.real_path(folder) {
+    fail Refusal { reason: "{path.display()} is the record of another folder, {record.folder}" }
+  }
+
+  record
+}
+
+// Makes the changes durable, and returns the problems with them.
+fn finish(folder: io.Folder, paths: [Text], outcomes: [Outcome]) -> List<Text> {
+  var problems = List<Text>(), done = List<Text>()
+  for at, outcome in outcomes {
+    match outcome {
+      :changed(_, _) | :unchanged => done.push(paths[at])
+      :edited => {}
+      :trouble(trouble) => problems.push("{folder.name_of(paths[at])}: {trouble}")
+    }
+  }
+
+  folder.sync_all(done) catch e { problems.push(e.unquoted()) }
   problems
 }
 
@@ -141,6 +185,7 @@ fn run(command: Command) -> List<Text> {
     :plan(folder, backups, dates) => plan(folder.path(), backups, dates.span(), local)
     :apply(folder, backups, options, dates) =>
       apply(folder.path(), backups, options.record.path(), dates.span(), local)
+    :undo(folder, options) => undo(folder.path(), options.record.path(), local)
   }
 }
 

@@ -2,7 +2,9 @@
 import file_details
 import io
 import sim
-import server/scenarios { CommandResult, main_host, read_file, run_command, write_file }
+import server/scenarios {
+  CommandResult, main_host, read_file, remove_file, run_command, write_file,
+}
 import ./samples { at, day, hour }
 import ./tree { Mode }
 
@@ -103,6 +105,58 @@ test "a file that's saved at any point of a repair keeps a newer date" with scen
     if operation == 90 { expect save is none }  // So no operation was left out.
     now = listing("new")[0]
     expect if save is none { now == "a -9d 644 draft 1" } else { not now.starts_with("a -") }
+  })
+}
+
+const undo_command = "undo new --record undo.json"
+
+test "undo puts back what was there, and a second one changes nothing" with scenarios {
+  on_machine(() => {
+    writers_room()
+    before = listing("new")
+    expect run_command(apply_command).exit_code == 0
+    undone = run_command(undo_command)
+    expect undone.exit_code == 0
+    expect undone.stdout.contains(
+      "pilot/draft\n  date 2025-02-07 15:00:00 -> 2026-03-14 15:00:00\n  mode 664 -> 644\n"
+    )
+
+    expect listing("new") == before
+    expect run_command(undo_command) == CommandResult { stdout: "0 of 5 files put back.\n" }
+    expect listing("new") == before
+  })
+}
+
+test "undo leaves later work alone, and reports a file that has gone" with scenarios {
+  on_machine(() => {
+    writers_room()
+    expect run_command(apply_command).exit_code == 0
+    put("new/bible", "Ada owns a buka.", 9 * day, mode: 0o600)
+    put("new/ep2/form", "CALL SHEEP", -300 * day)
+    put("new/pilot/draft", "INT. DANFO - DAY", -400 * day, mode: 0o400)
+    remove_file("new/ep2/draft")
+    undone = run_command(undo_command)
+    expect undone.exit_code == 1
+    expect undone.stderr == "dates-back: new/ep2/draft: no such file or folder\n"
+    expect listing("new") == [
+      "bible {9 * day}s 600 Ada owns a buka.",
+      "ep2/form -300d 644 CALL SHEEP",
+      "ideas 4s 644 A goat testifies.",
+      "pilot/draft 0s 400 INT. DANFO - DAY",
+      "pilot/form 1s 644 CALL SHEET",
+    ]
+  })
+}
+
+test "undo refuses another folder, and a record that's damaged or missing" with scenarios {
+  on_machine(() => {
+    writers_room()
+    expect run_command(apply_command).exit_code == 0
+    write_file("torn.json", (read_file("undo.json") else "").first_bytes(300))
+    before = listing(".")
+    (folder, record) = each(("old", "undo.json"), ("new", "torn.json"), ("new", "none.json"))
+    expect run_command("undo {folder} --record {record}").exit_code == 2
+    expect listing(".") == before
   })
 }
 

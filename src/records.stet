@@ -21,6 +21,23 @@ pub data Record {
 
 pub Record is Json { is_saved = true }
 
+// Returns the state that a file had before this change, or none if it has been edited or replaced
+// since. A change that was cut short, or never made, is undone as far as it went.
+pub fn Change.undo(self, size: Int, digest: Digest, now: State) -> State? {
+  // A repaired file gets back exactly what it had.
+  claim if size == @size and (@digest is none or @digest == digest) and now == @after {
+    result == @before
+  }
+
+  // A file that was edited since keeps its date.
+  claim if result is some(state) and state.date != now.date { @digest == digest }
+
+  if size != @size or (@digest is some(recorded) and recorded != digest) { return none }
+  is_redated = @before.date != @after.date and is_stored_form(now.date, @after.date)
+  if now.date != @before.date and not is_redated { return none }
+  State { date: @before.date, mode: if now.mode == @after.mode { @before.mode } else { now.mode } }
+}
+
 // FAT rounds a date to two seconds, and other disks to less.
 pub fn is_stored_form(stored: FileTime, wanted: FileTime) -> Bool {
   stored == wanted or -2s < stored.moment() - wanted.moment() < 2s

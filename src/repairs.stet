@@ -14,25 +14,42 @@ table Mishap    | words: Str {
   mode_not_kept | "the mode couldn't be set"
 }
 
-// Makes each change, and returns what went wrong with it, if anything did.
-pub fn apply(folder: io.Folder, changes: [Change]) -> List<Text?> {
-  cores.map(changes, change => trouble_with(() => {
-    // Everything goes through one handle, so a file that takes this name meanwhile isn't touched.
-    file = folder.open(change.path)
+pub type Outcome =
+  | changed(from: State, to: State)
+  | unchanged
+  | edited  // since its repair, so that there's nothing to undo
+  | trouble(Text)
+
+// Makes each change, and returns how it went.
+pub fn apply(folder: io.Folder, changes: [Change]) -> List<Outcome> {
+  cores.map(changes, change => with_file(folder, change.path, file => {
     if file.size() != change.size or state_of(file) != change.before { fail Mishap.changed }
     set_state(file, change.digest, change.before, change.after)
   }))
 }
 
-fn trouble_with(work: fn() fails Mishap | io.Error) -> Text? {
-  work() catch e {
-    return match e {
-      Mishap(mishap) => Text(mishap.words)
-      io.Error(error) => "{error.reason}"
+// Undoes each change, and returns how it went.
+pub fn undo(folder: io.Folder, changes: [Change]) -> List<Outcome> {
+  cores.map(changes, change => with_file(folder, change.path, file => {
+    now = state_of(file)
+    digest = scan.digest_of(file)
+    wanted = change.undo(file.size(), digest, now) else return :edited
+    set_state(file, digest, now, wanted)
+  }))
+}
+
+// All the work goes through one handle, so a file that takes this name meanwhile isn't touched.
+fn with_file(
+  folder: io.Folder,
+  path: Str,
+  work: fn(io.File) -> Outcome fails Mishap | io.Error,
+) -> Outcome {
+  work(folder.open(path)) catch e {
+    match e {
+      Mishap(mishap) => :trouble(mishap.words)
+      io.Error(error) => :trouble("{error.reason}")
     }
   }
-
-  none
 }
 
 fn state_of(file: io.File) -> State {
@@ -40,7 +57,9 @@ fn state_of(file: io.File) -> State {
   State { date: metadata.modified, mode: Mode(metadata.mode) }
 }
 
-fn set_state(file: io.File, digest: Digest?, now: State, wanted: State) {
+fn set_state(file: io.File, digest: Digest?, now: State, wanted: State) -> Outcome {
+  if wanted == now { return :unchanged }
+
   // The mode goes first, since a file that has its date back no longer looks in need of repair.
   if wanted.mode != now.mode {
     file_details.set_metadata(file, mode: Int(wanted.mode)) catch e {
@@ -51,6 +70,7 @@ fn set_state(file: io.File, digest: Digest?, now: State, wanted: State) {
 
   if wanted.date != now.date { set_date(file, digest, wanted.date) }
   if state_of(file).mode != wanted.mode { fail Mishap.mode_not_kept }
+  :changed(from: now, to: wanted)
 }
 
 // Linux can't set a date only if the file is unchanged, so a save could come just before it's set.

@@ -4,11 +4,18 @@ import zone { Zone }
 import ./bursts { Span }
 import ./matching { Lead }
 import ./plans { Plan, Verdict }
+import ./repairs { Outcome }
 import ./tree { Mode }
 
-pub fn show_date(date: FileTime, local: Zone) -> Text { local.format("%F %T", date.moment()) }
+fn show_date(date: FileTime, local: Zone) -> Text { local.format("%F %T", date.moment()) }
 
-pub fn show_mode(mode: Mode) -> Text { Int(mode).to_radix(8, 3) }
+fn show_mode(mode: Mode) -> Text { Int(mode).to_radix(8, 3) }
+
+fn date_change(from: FileTime, to: FileTime, local: Zone) -> Text {
+  "date {show_date(from, local)} -> {show_date(to, local)}"
+}
+
+fn mode_change(from: Mode, to: Mode) -> Text { "mode {show_mode(from)} -> {show_mode(to)}" }
 
 pub fn show_span(span: Span, local: Zone) -> Text {
   "{show_date(span.first, local)} to {local.format("%F %T %z", span.last.moment())}"
@@ -44,7 +51,7 @@ pub fn verdict_lines(verdict: Verdict, move: Span, local: Zone) -> List<Text> {
 fn date_lines(verdict: Verdict, move: Span, local: Zone) -> List<Text> {
   chosen = verdict.date_from else return ["date kept: {why_date_is_kept(verdict, move)}"]
   var out: List<Text> = [
-    "date {show_date(verdict.file.date, local)} -> {show_date(chosen.saved.date, local)}",
+    date_change(verdict.file.date, chosen.saved.date, local),
     "  {evidence(chosen)}",
   ]
 
@@ -75,7 +82,7 @@ fn mode_lines(verdict: Verdict) -> List<Text> {
       "mode kept: {now} looks deliberate, though {location(lead)} has {show_mode(lead.saved.mode)}",
     ]
     :restore(mode, lead) => {
-      var out: List<Text> = ["mode {now} -> {show_mode(mode)}"]
+      var out: List<Text> = [mode_change(verdict.file.mode, mode)]
       out.push(
         if verdict.date_from == lead { "  from the same copy" } else { "  {evidence(lead)}" }
       )
@@ -102,4 +109,24 @@ pub fn summary(plan: Plan, verb: Str, repairs: Int) -> Text {
   var text = "{repairs} of {plan.verdicts.size.with_noun("file", "files")} {verb}."
   if older > 0 { text.add(" {older} had dates from before the move.") }
   text
+}
+
+pub fn undo_lines(paths: [Text], outcomes: [Outcome], local: Zone) -> List<Text> {
+  var out = List<Text>()
+  for at, outcome in outcomes {
+    if outcome is not :unchanged { out.push(paths[at]) }
+    match outcome {
+      :changed(from, to) => {
+        if from.date != to.date { out.push("  {date_change(from.date, to.date, local)}") }
+        if from.mode != to.mode { out.push("  {mode_change(from.mode, to.mode)}") }
+      }
+      :unchanged => {}
+      :edited => out.push("  left alone: it was saved since the repair")
+      :trouble(trouble) => out.push("  NOT DONE: {trouble}")
+    }
+  }
+
+  undone = outcomes.count(outcome => outcome is :changed(_, _))
+  out.push("{undone} of {paths.size.with_noun("file", "files")} put back.")
+  out
 }

@@ -1,0 +1,20 @@
+import sha256
+import ./samples { at, day }
+
+const digest = sha256.sha256("A")
+
+fn state(seconds: Int, mode: Mode) -> State { State { date: at(seconds), mode } }
+
+fn change(after: State) -> Change {
+  Change { path: "a", size: 1, digest, before: state(0, 0o644), after, evidence: [] }
+}
+
+test "a change is undone however far it got, even on a disk that rounds dates" {
+  now = state(each(0, -day, -day + 1, -day - 1), each(0o644, 0o600))
+  expect change(state(-day, 0o600)).undo(1, digest, now) == state(0, 0o644)
+}
+
+test "a file that was saved again isn't undone, even with the same contents" {
+  expect change(state(-day, 0o600)).undo(1, digest, state(each(1, day), 0o600)) is none
+  expect change(state(0, 0o600)).undo(1, digest, state(1, 0o600)) is none
+}
