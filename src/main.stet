@@ -28,7 +28,8 @@ data Dates {
     not (from is some(first) and until is some(last) and first > last), "--from is after --until"
 
 data Applying {
-  record: cli.File,  // where to save the undo record
+  record: cli.File,       // where to save the undo record, or one to go on from
+  skip_unreadable: Bool,  // repair even if some files or folders can't be read
 }
 
 data Undoing {
@@ -76,7 +77,9 @@ fn detect_move(found: Scan, local: Zone) -> Span? {
 }
 
 fn plan(path: Path, backups: [cli.File], given: Span?, local: Zone) -> List<Text> {
-  found = scan.scan(io.Folder.open_to_read(path), open_backups(path, backups))
+  folder = io.Folder.open_to_read(path)
+  _lock = folder.lock(shared: true)
+  found = scan.scan(folder, open_backups(path, backups))
   move = given else detect_move(found, local) else return found.problems
   planned = plans.make(found.moved, found.backups, move)
   for line in report.lines(planned, Map(), local) { print(line) }
@@ -99,10 +102,11 @@ fn changes_of(planned: Plan, local: Zone) -> List<Change> {
 fn apply(
   path: Path,
   backups: [cli.File],
-  record_path: Path,
+  options: Applying,
   given: Span?,
   local: Zone,
 ) -> List<Text> {
+  record_path = options.record.path()
   folder = io.Folder.open_to_edit(path)
   backup_folders = open_backups(path, backups)
   if io.is_within(record_path, path)
@@ -111,22 +115,31 @@ fn apply(
   }
 
   _lock = folder.lock()
+  earlier = if io.exists(record_path) { load_record(record_path, path) } else { none }
   found = scan.scan(folder, backup_folders)
-  move = given else detect_move(found, local) else return found.problems
-  planned = plans.make(found.moved, found.backups, move)
-  changes = changes_of(planned, local)
-  if not changes.is_empty() {
-    record = Record { folder: io.real_path(path), changes }
-    io.save_new(record_path, json.pretty(json.encode(record)))
+
+  // What couldn't be read may hold a better date, and a file is only repaired once.
+  if not found.problems.is_empty() and not options.skip_unreadable {
+    for problem in found.problems { complain(problem) }
+    fail Refusal { reason: "nothing was changed. To go on without those, add --skip-unreadable" }
   }
 
-  paths = changes.map(change => change.path)
-  outcomes = repairs.apply(folder, changes)
-  problems = found.problems + finish(folder, paths, outcomes)
-  var troubles = Map<Text, Text>()
-  for at, outcome in outcomes {
-    if outcome is :trouble(trouble) { troubles[paths[at]] = trouble }
+  move = given else earlier?.move else detect_move(found, local) else return found.problems
+  known_mode = if earlier?.move == move { earlier?.usual_mode } else { none }
+  planned = plans.make(found.moved, found.backups, move, known_mode)
+  changes = changes_of(planned, local)
+  record = Record {
+    folder: io.real_path(path),
+    move,
+    usual_mode: planned.usual_mode,
+    changes: (earlier?.changes else []) + changes,
   }
+
+  if not changes.is_empty() { save_record(record_path, record, is_new: earlier is none) }
+  troubles = troubles_of(changes.map(change => change.path), repairs.apply(folder, changes))
+  recorded = Set.of(record.changes.map(change => change.path))
+  present = found.moved.files.map(file => file.path).filter(name => recorded.has(name))
+  problems = found.problems + finish(folder, present, troubles)
 
   for line in report.lines(planned, troubles, local) { print(line) }
   print("")
@@ -138,9 +151,10 @@ fn undo(path: Path, record_path: Path, local: Zone) -> List<Text> {
   folder = io.Folder.open_to_edit(path)
   _lock = folder.lock()
   record = load_record(record_path, path)
-  paths = record.changes.map(change => change.path)
-  outcomes = repairs.undo(folder, record.changes)
-  problems = finish(folder, paths, outcomes)
+  by_path = record.changes.group_by(change => change.path)
+  paths = by_path.keys()
+  outcomes = repairs.undo(folder, by_path)
+  problems = finish(folder, paths, troubles_of(paths, outcomes))
   for line in report.undo_lines(paths, outcomes, local) { print(line) }
   problems
 }
@@ -158,19 +172,29 @@ fn load_record(path: Path, folder: Path) -> Record {
   record
 }
 
-// Makes the changes durable, and returns the problems with them.
-fn finish(folder: io.Folder, paths: [Text], outcomes: [Outcome]) -> List<Text> {
-  var problems = List<Text>(), done = List<Text>()
-  for at, outcome in outcomes {
-    match outcome {
-      :changed(_, _) | :unchanged => done.push(paths[at])
-      :edited => {}
-      :trouble(trouble) => problems.push("{folder.name_of(paths[at])}: {trouble}")
-    }
+fn save_record(path: Path, record: Record, is_new: Bool) {
+  text = json.pretty(json.encode(record)) + "\n"
+  if is_new { io.save_new(path, text) } else { io.save(path, text) }
+}
+
+// Syncs the files that a record names, and returns the problems with this run's changes. That
+// includes an earlier run's files, since it may have been killed before it synced them.
+fn finish(folder: io.Folder, recorded: [Text], troubles: Map<Text, Text>) -> List<Text> {
+  var problems = troubles.map((path, trouble) => "{folder.name_of(path)}: {trouble}")
+  folder.sync_all(recorded.filter(path => not troubles.has(path))) catch e {
+    problems.push(e.unquoted())
   }
 
-  folder.sync_all(done) catch e { problems.push(e.unquoted()) }
   problems
+}
+
+fn troubles_of(paths: [Text], outcomes: [Outcome]) -> Map<Text, Text> {
+  var troubles = Map<Text, Text>()
+  for at, outcome in outcomes {
+    if outcome is :trouble(trouble) { troubles[paths[at]] = trouble }
+  }
+
+  troubles
 }
 
 // File names may hold anything, so they're made safe for a terminal.
@@ -184,7 +208,7 @@ fn run(command: Command) -> List<Text> {
   match command {
     :plan(folder, backups, dates) => plan(folder.path(), backups, dates.span(), local)
     :apply(folder, backups, options, dates) =>
-      apply(folder.path(), backups, options.record.path(), dates.span(), local)
+      apply(folder.path(), backups, options, dates.span(), local)
     :undo(folder, options) => undo(folder.path(), options.record.path(), local)
   }
 }

@@ -3,7 +3,7 @@ import file_details
 import io
 import sim
 import server/scenarios {
-  CommandResult, main_host, read_file, remove_file, run_command, write_file,
+  CommandResult, check_concurrent, main_host, read_file, remove_file, run_command, write_file,
 }
 import ./samples { at, day, hour }
 import ./tree { Mode }
@@ -15,8 +15,9 @@ fn on_machine(scene: fn()) {
 fn put(path: Path, contents: Str, seconds: Int, mode: Mode = 0o644) {
   write_file(path.display(), contents)
   main_host().run_function(() => {
-    file_details.chmod(path, mode)
-    file_details.set_times(path, at(seconds), at(seconds))
+    file = io.open_to_write(path)
+    file_details.set_metadata(file, mode: Int(mode), modified: at(seconds))
+    file.sync()
   })
 }
 
@@ -160,6 +161,77 @@ test "undo refuses another folder, and a record that's damaged or missing" with 
   })
 }
 
+test "a second run changes nothing, with the same record or another" with scenarios {
+  on_machine(() => {
+    writers_room()
+    expect run_command(apply_command).exit_code == 0
+    record = read_file("undo.json")
+    expect run_command("apply new copied old --record {each("undo.json", "other.json")}").exit_code
+      == 0
+    expect listing("new") == repaired
+    expect read_file("undo.json") == record and read_file("other.json") is none
+  })
+}
+
+test "another backup can be added later, and one undo takes back both runs" with scenarios {
+  on_machine(() => {
+    writers_room()
+    before = listing("new")
+    expect run_command("apply new old --record undo.json").exit_code == 0
+    expect run_command("apply new copied --record undo.json").exit_code == 0
+    expect listing("new") == repaired
+    expect run_command(undo_command).exit_code == 0
+    expect listing("new") == before
+  })
+}
+
+test "whatever fails during apply, it can be finished or undone" with scenarios {
+  on_machine(() => {
+    writers_room()
+    before = listing("new")
+    simulate(() => { _ = run_command(apply_command) })
+    if each(true, false) {
+      expect run_command(apply_command).exit_code == 0
+      expect listing("new") == repaired
+    }
+
+    if read_file("undo.json") is not none { expect run_command(undo_command).exit_code == 0 }
+    expect listing("new") == before
+  })
+}
+
+test "whatever fails during undo, a second one finishes it" with scenarios {
+  on_machine(() => {
+    writers_room()
+    before = listing("new")
+    expect run_command(apply_command).exit_code == 0
+    simulate(() => { _ = run_command(undo_command) })
+    expect run_command(undo_command).exit_code == 0
+    main_host().power_loss()
+    expect listing("new") == before
+  })
+}
+
+table Concurrent | arguments: Str {
+  plan           | "plan new old"
+  apply          | "apply new old --record undo.json"
+  undo           | "undo new --record undo.json"
+}
+
+test "two commands at once act as if one ran after the other" (
+  first: Concurrent,
+  second: Concurrent,
+) with scenarios {
+  on_machine(() => {
+    put("old/a", "A", -9 * day, mode: 0o600)
+    put("new/a", "A", 0)
+    put("new/b", "B", 1)
+    expect run_command("apply new old --record undo.json").exit_code == 0
+    put("old/b", "B", -5 * day)
+    check_concurrent(first.arguments, second.arguments, reads: ["plan new old"])
+  })
+}
+
 test "a plan lists each repair with its evidence" with scenarios {
   on_machine(() => {
     writers_room()
@@ -258,6 +330,19 @@ test "what can't be read is reported, and the rest goes on" with scenarios {
     expect result.exit_code == 1
     expect result.stderr == "dates-back: old/bible: access is denied\n"
     expect result.stdout.ends_with("3 of 6 files would be repaired.\n")
+  })
+}
+
+test "apply won't choose dates from a backup that it couldn't read in full, unless it's told to"
+    with scenarios {
+  on_machine(() => {
+    writers_room()
+    put("old/ep2/form", "CALL SHEET", -300 * day, mode: 0)
+    before = listing("new")
+    expect run_command(apply_command).exit_code == 2
+    expect listing("new") == before
+    expect run_command("{apply_command} --skip-unreadable").exit_code == 1
+    expect listing("new").has("pilot/draft -400d 664 INT. DANFO - DAY")
   })
 }
 

@@ -25,13 +25,14 @@ pub fn Verdict.state(self) -> State {
   }
 }
 
-pub data Plan { move: Span, verdicts: List<Verdict> }
+pub data Plan { move: Span, usual_mode: Mode, verdicts: List<Verdict> }
 
 pub fn find_move(moved: Tree, saved: [Tree]) -> bursts.Finding {
   bursts.find_move(first_names(moved.files), backups.oldest_dates(saved))
 }
 
-pub fn make(moved: Tree, saved: [Tree], move: Span) -> Plan {
+// `known_mode` is the mode that the move gave most files, if an earlier run has worked it out.
+pub fn make(moved: Tree, saved: [Tree], move: Span, known_mode: Mode? = none) -> Plan {
   files = first_names(moved.files)
   var leads = List.filled(files.size, List<Lead>())
   for each in saved {
@@ -39,7 +40,7 @@ pub fn make(moved: Tree, saved: [Tree], move: Span) -> Plan {
     for at, found in matching.find_leads(files, backup) { leads[at].extend(found) }
   }
 
-  usual_mode = modes.usual_mode(files, move)
+  usual_mode = known_mode else modes.usual_mode(files, move)
   var names = Map<FileId, Int>()
   for file in moved.files { names.increment(file.id) }
   verdicts = List.filled_by(files.size, at => {
@@ -48,7 +49,7 @@ pub fn make(moved: Tree, saved: [Tree], move: Span) -> Plan {
     decide(file, move, usual_mode, leads[at], has_outside_name: file.links > names_here)
   })
 
-  Plan { move, verdicts }
+  Plan { move, usual_mode, verdicts }
 }
 
 // Hard links share one date and one mode, so only the first of them stands for the file.

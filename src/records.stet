@@ -1,6 +1,7 @@
 // The undo record: what each repair changes, and why.
 import json { Json }
 import system { FileTime }
+import ./bursts { Span }
 import ./tree { Digest, Mode }
 
 pub data State { date: FileTime, mode: Mode }
@@ -14,9 +15,12 @@ pub data Change {
   evidence: List<Text>,
 } where before.date == after.date or digest is not none, "a change of date needs a digest"
 
+// A later run goes on from a record, since a half-repaired folder no longer shows how it was moved.
 pub data Record {
   folder: Text,  // its full path, so that the record isn't used on any other
-  changes: List<Change>,
+  move: Span,
+  usual_mode: Mode,
+  changes: List<Change>,  // oldest first, so a file may have several
 }
 
 pub Record is Json { is_saved = true }
@@ -36,6 +40,16 @@ pub fn Change.undo(self, size: Int, digest: Digest, now: State) -> State? {
   is_redated = @before.date != @after.date and is_stored_form(now.date, @after.date)
   if now.date != @before.date and not is_redated { return none }
   State { date: @before.date, mode: if now.mode == @after.mode { @before.mode } else { now.mode } }
+}
+
+// Undoes all of one file's changes, from the newest. Returns none if none of them fits the file.
+pub fn undo_all(changes: [Change], size: Int, digest: Digest, now: State) -> State? {
+  var undone: State? = none
+  for change in reverse changes {
+    undone = change.undo(size, digest, undone else now) else undone
+  }
+
+  undone
 }
 
 // FAT rounds a date to two seconds, and other disks to less.

@@ -28,12 +28,12 @@ pub fn apply(folder: io.Folder, changes: [Change]) -> List<Outcome> {
   }))
 }
 
-// Undoes each change, and returns how it went.
-pub fn undo(folder: io.Folder, changes: [Change]) -> List<Outcome> {
-  cores.map(changes, change => with_file(folder, change.path, file => {
+// Undoes each file's changes, and returns how it went.
+pub fn undo(folder: io.Folder, by_path: Map<Text, List<Change>>) -> List<Outcome> {
+  cores.map(by_path.entry_list(), entry => with_file(folder, entry.key, file => {
     now = state_of(file)
     digest = scan.digest_of(file)
-    wanted = change.undo(file.size(), digest, now) else return :edited
+    wanted = records.undo_all(entry.value, file.size(), digest, now) else return :edited
     set_state(file, digest, now, wanted)
   }))
 }

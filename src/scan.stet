@@ -30,7 +30,11 @@ pub fn scan(folder: io.Folder, backup_folders: [io.Folder]) -> Scan {
 
 // Lists the regular files below a folder, in the order of their paths. No link is followed.
 fn list_files(folder: io.Folder, edit problems: List<Text>) -> Tree {
-  entries = folder.walk(enter: _ => true, on_failure: (_, e) => problems.push(e.unquoted()))
+  // Only root can read a disk's lost+found, and nobody's work is there.
+  entries = folder.walk(
+    enter: path => path != "lost+found",
+    on_failure: (_, e) => problems.push(e.unquoted()),
+  )
   var files = List<File>()
   for entry in entries {
     if entry.stat.kind is not :file { continue }
