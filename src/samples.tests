@@ -1,4 +1,5 @@
 // Dates and files for tests.
+import random
 import sha256
 import system { FileTime }
 import ./tree { File, Mode }
@@ -29,4 +30,10 @@ pub fn files(listing: Str) -> List<File> {
     (path, contents) = words[n].cut('=')
     file(path, contents else panic("no contents"), (n - 100) * day)
   })
+}
+
+// Makes up a text of this many words. Texts with different seeds share little.
+pub fn prose(seed: Int, words: Size) -> Text {
+  var rng = random.new(u64(seed))
+  List.filled_by(words, _ => rng.below(1_000_000).to_radix(36, 1)).join(" ")
 }
