@@ -20,9 +20,22 @@ pub data Lead {
   backup_date: FileTime,  // that of its newest file
   saved: File,
   clue: Clue,
-  neighbors: Int = 0,  // the other files that their two folders share
+  likeness: Int? = none,  // a percentage for an earlier version, and none for an identical copy
+  neighbors: Int = 0,     // the other files that their two folders share
   has_copy_date: Bool = false,
   has_mode: Bool = true,  // false if the backup's disk stores no modes
+}
+
+pub fn Lead.new(backup: Backup, saved: File, clue: Clue, neighbors: Int) -> Lead {
+  Lead {
+    backup: backup.name,
+    backup_date: backup.files[backup.files.size - 1].date,
+    saved,
+    clue,
+    neighbors,
+    has_copy_date: backup.copy_dates.has(saved.date),
+    has_mode: backup.has_modes,
+  }
 }
 
 // A copy's position in the backup's files, so that a smaller one is older.
@@ -49,21 +62,10 @@ pub fn find_leads(moved: [File], backup: Backup) -> List<List<Lead>> {
       found.push(Pairing { saved_at, clue: :duplicate })
     }
 
-    found.map(pairing => lead_of(backup, pairing))
+    found.map(
+      pairing => Lead.new(backup, backup.files[pairing.saved_at], pairing.clue, pairing.neighbors)
+    )
   })
-}
-
-fn lead_of(backup: Backup, pairing: Pairing) -> Lead {
-  saved = backup.files[pairing.saved_at]
-  Lead {
-    backup: backup.name,
-    backup_date: backup.files[backup.files.size - 1].date,
-    saved,
-    clue: pairing.clue,
-    neighbors: pairing.neighbors,
-    has_copy_date: backup.copy_dates.has(saved.date),
-    has_mode: backup.has_modes,
-  }
 }
 
 // Keeps the oldest copy for each key, apart from those that are `taken`.

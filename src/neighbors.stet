@@ -15,7 +15,7 @@ pub type Homes {
 }
 
 pub fn Homes.new(moved: [File], backup: [File]) -> Homes {
-  voters = unique_contents(moved)
+  voters = unique_contents(moved).intersection(Set.of(backup.filter_map(file => file.digest)))
   votes = count_votes(moved, backup, voters)
   backup_folders = folders_of(backup)
   var by_folder = Map<Text, List<Home>>()
