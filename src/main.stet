@@ -6,11 +6,13 @@ import printf
 import system { FileTime }
 import zone { Zone }
 import ./bursts { Span }
-import ./plans { Plan }
+import ./plans { Evidence, Plan }
 import ./records { Change, Record, State }
 import ./repairs { Outcome }
 import ./report
 import ./scan { Scan }
+import ./tree { Mode }
+import ./versions { Sketches }
 
 // Restores the dates and modes that files lost in a careless copy, from older backups.
 type Command =
@@ -76,12 +78,33 @@ fn detect_move(found: Scan, local: Zone) -> Span? {
   none
 }
 
+// Reads what else is needed to match edited files, and adds any problems to the scan's.
+fn make_plan(
+  folder: io.Folder,
+  backups: [io.Folder],
+  edit found: Scan,
+  move: Span,
+  known_mode: Mode?,
+) -> Plan {
+  evidence = Evidence.new(found.moved, found.backups, move)
+  var sketches = Sketches()
+  scan.add_sketches(folder, evidence.unmatched(), edit sketches, edit found.problems)
+  for at, candidates in evidence.candidates() {
+    scan.add_sketches(backups[at], candidates, edit sketches, edit found.problems)
+  }
+
+  // A file that couldn't be read for its digest has just failed again.
+  found.problems = Set.of(found.problems).keys()
+  evidence.plan(sketches, known_mode)
+}
+
 fn plan(path: Path, backups: [cli.File], given: Span?, local: Zone) -> List<Text> {
   folder = io.Folder.open_to_read(path)
   _lock = folder.lock(shared: true)
-  found = scan.scan(folder, open_backups(path, backups))
+  backup_folders = open_backups(path, backups)
+  var found = scan.scan(folder, backup_folders)
   move = given else detect_move(found, local) else return found.problems
-  planned = plans.make(found.moved, found.backups, move)
+  planned = make_plan(folder, backup_folders, edit found, move, none)
   for line in report.lines(planned, Map(), local) { print(line) }
   print("")
   print(report.summary(planned, "would be repaired", planned.verdicts.count(v => v.is_repair())))
@@ -116,7 +139,10 @@ fn apply(
 
   _lock = folder.lock()
   earlier = if io.exists(record_path) { load_record(record_path, path) } else { none }
-  found = scan.scan(folder, backup_folders)
+  var found = scan.scan(folder, backup_folders)
+  move = given else earlier?.move else detect_move(found, local) else return found.problems
+  known_mode = if earlier?.move == move { earlier?.usual_mode } else { none }
+  planned = make_plan(folder, backup_folders, edit found, move, known_mode)
 
   // What couldn't be read may hold a better date, and a file is only repaired once.
   if not found.problems.is_empty() and not options.skip_unreadable {
@@ -124,9 +150,6 @@ fn apply(
     fail Refusal { reason: "nothing was changed. To go on without those, add --skip-unreadable" }
   }
 
-  move = given else earlier?.move else detect_move(found, local) else return found.problems
-  known_mode = if earlier?.move == move { earlier?.usual_mode } else { none }
-  planned = plans.make(found.moved, found.backups, move, known_mode)
   changes = changes_of(planned, local)
   record = Record {
     folder: io.real_path(path),

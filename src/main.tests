@@ -5,7 +5,7 @@ import sim
 import server/scenarios {
   CommandResult, check_concurrent, main_host, read_file, remove_file, run_command, write_file,
 }
-import ./samples { at, day, hour }
+import ./samples { at, day, hour, prose }
 import ./tree { Mode }
 
 fn on_machine(scene: fn()) {
@@ -272,6 +272,35 @@ test "a plan lists each repair with its evidence" with scenarios {
 
         """,
     }
+  })
+}
+
+test "an edited file gets its mode back, but never an earlier version's date" with scenarios {
+  on_machine(() => {
+    (pilot, finale) = (prose(1, 300), prose(2, 300))
+    put("old/bible", "Ada runs a buka.", -30 * day)
+    put("old/pilot", pilot, -20 * day, mode: 0o600)
+    put("old/finale", finale, -10 * day, mode: 0o640)
+    put("new/bible", "Ada runs a buka.", 0)
+    put("new/pilot", pilot + " FADE OUT.", 1)
+    put("new/locked/ep13", "COLD OPEN. " + finale, day)
+    put("new/new idea", prose(3, 300), day)
+
+    // A backup from after the move has the edits, but also the move's mode.
+    put("later/locked/ep13", "COLD OPEN. " + finale, day)
+    output = run_command("apply new later old --record undo.json").stdout
+    expect output.contains("""
+      locked/ep13
+        date kept: it was saved since the move
+        mode 644 -> 640
+          edited from old/finale (about 98% alike, under another name and folder)
+      """)
+
+    expect output.contains("pilot\n  date kept: it was edited after the backups were made")
+    expected = ["bible -30d 644", "locked/ep13 86400s 640", "new idea 86400s 644", "pilot 1s 600"]
+    for n, line in listing("new") { expect line.starts_with(expected[n]) }
+    expect run_command(undo_command).exit_code == 0
+    expect listing("new")[3].starts_with("pilot 1s 644")
   })
 }
 

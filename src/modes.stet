@@ -1,5 +1,4 @@
 // The rules for which mode a file gets back.
-import system { FileTime }
 import ./bursts { Span }
 import ./matching { Lead }
 import ./tree { File, Mode }
@@ -42,13 +41,13 @@ pub fn choose(file: File, move: Span, usual: Mode, leads: [Lead]) -> Choice {
 }
 
 // The least is the most credible. A copy that lost its date may have lost its mode too, so the
-// oldest date wins. But chmod keeps a file's date, so the latest backup of that date wins, and then
-// the more private mode.
-fn credibility(lead: Lead) -> (Bool, Int, FileTime, Int, Int) {
+// oldest of identical copies wins, though the latest of earlier versions does. chmod keeps a file's
+// date, so the latest backup of that date wins, and then the more private mode.
+fn credibility(lead: Lead) -> (Bool, Int, Int, Int, Int) {
   (
     lead.has_copy_date,
     lead.clue.rank,
-    lead.saved.date,
+    if lead.likeness is none { lead.saved.date.seconds } else { -lead.saved.date.seconds },
     -lead.backup_date.seconds,
     Int(lead.saved.mode.count_ones()),
   )

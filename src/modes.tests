@@ -52,6 +52,11 @@ test "the best clue wins, then the oldest date, the latest backup and the more p
   expect mode_after(0o644, [lead(0o664), lead(0o600)]) == 0o600
 }
 
+test "the latest of a file's earlier versions gives its mode" {
+  leads = [lead(0o600, days_ago: 20), lead(0o664)].map(each => Lead { ..each, likeness: 80 })
+  expect mode_after(0o644, leads) == 0o664
+}
+
 test "the usual mode is the commonest in the move" {
   files = [file("a", "", 0, 0o600), file("b", "", 1, 0o644), file("c", "", day, 0o600)]
   expect usual_mode(files, move) == 0o644

@@ -6,6 +6,7 @@ import ./matching { Lead }
 import ./modes
 import ./records { State }
 import ./tree { File, FileId, Mode, Tree }
+import ./versions { Sketches }
 
 pub data Verdict {
   file: File,
@@ -31,25 +32,63 @@ pub fn find_move(moved: Tree, saved: [Tree]) -> bursts.Finding {
   bursts.find_move(first_names(moved.files), backups.oldest_dates(saved))
 }
 
-// `known_mode` is the mode that the move gave most files, if an earlier run has worked it out.
-pub fn make(moved: Tree, saved: [Tree], move: Span, known_mode: Mode? = none) -> Plan {
+// What the identical copies say. Its methods list the files whose sketches would add to that.
+pub type Evidence {
+  move: Span,
+  files: List<File>,
+  leads: List<List<Lead>>,  // for each of `files`
+  names: Map<FileId, Int>,  // how many of each file's hard links are in the folder
+  backups: List<Backup>,
+}
+
+pub fn Evidence.new(moved: Tree, saved: [Tree], move: Span) -> Evidence {
   files = first_names(moved.files)
+  usable = saved.map(tree => Backup.new(tree, files, move))
   var leads = List.filled(files.size, List<Lead>())
-  for each in saved {
-    backup = Backup.new(each, files, move)
+  for backup in usable {
     for at, found in matching.find_leads(files, backup) { leads[at].extend(found) }
   }
 
-  usual_mode = known_mode else modes.usual_mode(files, move)
   var names = Map<FileId, Int>()
   for file in moved.files { names.increment(file.id) }
-  verdicts = List.filled_by(files.size, at => {
-    file = files[at]
-    names_here = names.get(file.id) else panic("every file was counted")
-    decide(file, move, usual_mode, leads[at], has_outside_name: file.links > names_here)
+  Evidence { move, files, leads, names, backups: usable }
+}
+
+// Returns the moved files that have no identical copy, and so may have been edited.
+pub fn Evidence.unmatched(self) -> List<File> {
+  var found = List<File>()
+  for at, file in @files {
+    if @leads[at].is_empty() and file.size > 0 and file.date >= @move.first { found.push(file) }
+  }
+
+  found
+}
+
+// Returns the files that may be their earlier versions, for each backup.
+pub fn Evidence.candidates(self) -> List<List<File>> {
+  edited = @unmatched()
+  @backups.map(backup => versions.candidates(@files, edited, backup))
+}
+
+// `known_mode` is the mode that the move gave most files, if an earlier run has worked it out.
+pub fn Evidence.plan(self, sketches: Sketches, known_mode: Mode?) -> Plan {
+  edited = @unmatched()
+  var earlier = Map<FileId, List<Lead>>()
+  for backup in @backups {
+    for at, found in versions.find_leads(@files, edited, backup, sketches) {
+      if found is some(lead) { earlier.get_or_insert(edited[at].id, []).push(lead) }
+    }
+  }
+
+  usual_mode = known_mode else modes.usual_mode(@files, @move)
+  verdicts = List.filled_by(@files.size, at => {
+    file = @files[at]
+    leads = earlier.get(file.id) else @leads[at]
+    names_here = @names.get(file.id) else panic("every file was counted")
+    decide(file, @move, usual_mode, leads, has_outside_name: file.links > names_here)
   })
 
-  Plan { move, usual_mode, verdicts }
+  Plan { move: @move, usual_mode, verdicts }
 }
 
 // Hard links share one date and one mode, so only the first of them stands for the file.

@@ -71,6 +71,10 @@ fn date_lines(verdict: Verdict, move: Span, local: Zone) -> List<Text> {
 
 fn why_date_is_kept(verdict: Verdict, move: Span) -> Str {
   if verdict.file.date > move.last { return "it was saved since the move" }
+  if verdict.leads.any(lead => lead.likeness is not none) {
+    return "it was edited after the backups were made, so none has its date"
+  }
+
   "it's empty, and the backups only have a copy date for it"
 }
 
@@ -95,7 +99,12 @@ fn mode_lines(verdict: Verdict) -> List<Text> {
 fn location(lead: Lead) -> Text { "{lead.backup.trim_suffix("/")}/{lead.saved.path}" }
 
 fn evidence(lead: Lead) -> Text {
-  var text = "same contents as {location(lead)} ({lead.clue.words}"
+  var text = match lead.likeness {
+    none => "same contents as {location(lead)} ("
+    some(percent) => "edited from {location(lead)} (about {percent}% alike, "
+  }
+
+  text.add(lead.clue.words)
   if lead.neighbors > 0 {
     text.add(", with {lead.neighbors.with_noun("neighbor", "neighbors")}")
   }

@@ -4,6 +4,7 @@ import file_details
 import io
 import sha256 { Sha256 }
 import unix { Metadata }
+import ./sketches { Sketch }
 import ./tree { Digest, File, FileId, Mode, Tree }
 
 // `problems` says what couldn't be read. The trees hold everything else.
@@ -62,8 +63,6 @@ fn file_of(path: Str, metadata: Metadata) -> File {
   }
 }
 
-type Reading = digest(Digest) | problem(Text)
-
 // Gives a digest to each file that has one of `sizes`. No other file can have an identical copy.
 fn add_digests(
   folder: io.Folder,
@@ -72,19 +71,45 @@ fn add_digests(
   edit digests: Map<FileId, Digest>,
   edit problems: List<Text>,
 ) {
-  unread = tree.files.filter(file => sizes.has(file.size) and not digests.has(file.id))
+  wanted = tree.files.filter(file => sizes.has(file.size))
+  read_each(folder, wanted, edit digests, edit problems, digest_of)
+  for edit file in tree.files { file.digest = digests.get(file.id) }
+}
+
+pub fn add_sketches(
+  folder: io.Folder,
+  files: [File],
+  edit found: Map<FileId, Sketch>,
+  edit problems: List<Text>,
+) {
+  read_each(folder, files, edit found, edit problems, file => {
+    var start = List<u8>()
+    file.read_with(max_bytes: sketches.sampled_bytes, chunk => start.extend(chunk))
+    Sketch.new(start)
+  })
+}
+
+type Reading<T> = done(T) | problem(Text)
+
+// Reads the files that aren't in `found` yet, on all cores.
+fn read_each<T: Copy + Owned>(
+  folder: io.Folder,
+  files: [File],
+  edit found: Map<FileId, T>,
+  edit problems: List<Text>,
+  summarize: concurrent fn(io.File) -> T fails io.Error,
+) {
+  unread = files.filter(file => not found.has(file.id))
   readings = cores.map(unread, file => {
-    Reading.digest(digest_of(folder.open(file.path))) catch e { Reading.problem(e.unquoted()) }
+    Reading.done(summarize(folder.open(file.path))) catch e { :problem(e.unquoted()) }
   })
 
   for at, reading in readings {
     match reading {
-      :digest(digest) => digests[unread[at].id] = digest
+      :done(summary) => found[unread[at].id] = summary
       :problem(message) => problems.push(message)
     }
   }
-
-  for edit file in tree.files { file.digest = digests.get(file.id) }
 }
 
 pub fn digest_of(file: io.File) -> Digest {
