@@ -1,0 +1,192 @@
+// The three commands. Each prints its report, and returns the problems that it went past.
+import cli
+import io
+import json
+import printf
+import system
+import zone { Zone }
+import ./bursts { Span }
+import ./plans { Evidence, Plan }
+import ./records { Change, Record, State }
+import ./repairs { Outcome }
+import ./report
+import ./scan { Scan }
+import ./tree { Mode }
+import ./versions { Sketches }
+
+// The command can't be carried out, and has changed nothing.
+pub data Refusal { reason: Text }
+
+pub fn plan(path: Path, backups: [cli.File], given: Span?, local: Zone) -> List<Text> {
+  folder = io.Folder.open_to_read(path)
+  _lock = folder.lock(shared: true)
+  backup_folders = open_backups(path, backups)
+  var found = scan.scan(folder, backup_folders)
+  move = given else detect_move(found, local) else return found.problems
+  planned = make_plan(folder, backup_folders, edit found, move, none)
+  for line in report.lines(planned, Map(), local) { print(line) }
+  print("")
+  print(report.summary(planned, "would be repaired", planned.verdicts.count(v => v.is_repair())))
+  found.problems
+}
+
+pub fn apply(
+  path: Path,
+  backups: [cli.File],
+  record_path: Path,
+  skips_unreadable: Bool,
+  given: Span?,
+  local: Zone,
+) -> List<Text> {
+  folder = io.Folder.open_to_edit(path)
+  backup_folders = open_backups(path, backups)
+  if io.is_within(record_path, path)
+      or backups.any(backup => io.is_within(record_path, backup.path())) {
+    fail Refusal { reason: "the record has to be outside the folder and the backups" }
+  }
+
+  _lock = folder.lock()
+  earlier = if io.exists(record_path) { load_record(record_path, path) } else { none }
+  var found = scan.scan(folder, backup_folders)
+  move = given else earlier?.move else detect_move(found, local) else return found.problems
+  known_mode = if earlier?.move == move { earlier?.usual_mode } else { none }
+  planned = make_plan(folder, backup_folders, edit found, move, known_mode)
+
+  // What couldn't be read may hold a better date, and a file is only repaired once.
+  if not found.problems.is_empty() and not skips_unreadable {
+    for problem in found.problems { complain(problem) }
+    fail Refusal { reason: "nothing was changed. To go on without those, add --skip-unreadable" }
+  }
+
+  changes = changes_of(planned, local)
+  record = Record {
+    folder: io.real_path(path),
+    move,
+    usual_mode: planned.usual_mode,
+    changes: (earlier?.changes else []) + changes,
+  }
+
+  if not changes.is_empty() { save_record(record_path, record, is_new: earlier is none) }
+  troubles = troubles_of(changes.map(change => change.path), repairs.apply(folder, changes))
+  recorded = Set.of(record.changes.map(change => change.path))
+  present = found.moved.files.map(file => file.path).filter(name => recorded.has(name))
+  problems = found.problems + finish(folder, present, troubles)
+
+  for line in report.lines(planned, troubles, local) { print(line) }
+  print("")
+  print(report.summary(planned, "repaired", changes.size - troubles.size))
+  problems
+}
+
+pub fn undo(path: Path, record_path: Path, local: Zone) -> List<Text> {
+  folder = io.Folder.open_to_edit(path)
+  _lock = folder.lock()
+  record = load_record(record_path, path)
+  by_path = record.changes.group_by(change => change.path)
+  paths = by_path.keys()
+  outcomes = repairs.undo(folder, by_path)
+  problems = finish(folder, paths, troubles_of(paths, outcomes))
+  for line in report.undo_lines(paths, outcomes, local) { print(line) }
+  problems
+}
+
+fn open_backups(folder: Path, backups: [cli.File]) -> List<io.Folder> {
+  var opened = List<io.Folder>()
+  for backup in backups {
+    opened.push(io.Folder.open_to_read(backup.path()))
+    if io.is_within(backup.path(), folder) or io.is_within(folder, backup.path()) {
+      fail Refusal { reason: "{backup.text()}: a backup can't overlap the folder to repair" }
+    }
+  }
+
+  opened
+}
+
+// Returns the move that the backups point to, or else says why there's none.
+fn detect_move(found: Scan, local: Zone) -> Span? {
+  match plans.find_move(found.moved, found.backups) {
+    :found(move) => return move
+    :no_burst => print("No move found: the backups don't contradict any burst of dates.")
+    :doubtful(span) => {
+      print("No move found. The backups contradict the dates {report.show_span(span, local)},")
+      print("but more files than those have older dates. If that was a move, add:")
+      print("  {report.as_options(span, local)}")
+    }
+  }
+
+  none
+}
+
+// Reads what else is needed to match edited files, and adds any problems to the scan's.
+fn make_plan(
+  folder: io.Folder,
+  backups: [io.Folder],
+  edit found: Scan,
+  move: Span,
+  known_mode: Mode?,
+) -> Plan {
+  evidence = Evidence.new(found.moved, found.backups, move)
+  var sketches = Sketches()
+  scan.add_sketches(folder, evidence.unmatched(), edit sketches, edit found.problems)
+  for at, candidates in evidence.candidates() {
+    scan.add_sketches(backups[at], candidates, edit sketches, edit found.problems)
+  }
+
+  // A file that couldn't be read for its digest has just failed again.
+  found.problems = Set.of(found.problems).keys()
+  evidence.plan(sketches, known_mode)
+}
+
+fn changes_of(planned: Plan, local: Zone) -> List<Change> {
+  planned.verdicts.filter(verdict => verdict.is_repair()).map(verdict => Change {
+    path: verdict.file.path,
+    size: verdict.file.size,
+    digest: verdict.file.digest,
+    before: State { date: verdict.file.date, mode: verdict.file.mode },
+    after: verdict.state(),
+    evidence: report.verdict_lines(verdict, planned.move, local),
+  })
+}
+
+// A backup's files look just like repaired ones, so a record is refused for any folder but its own.
+fn load_record(path: Path, folder: Path) -> Record {
+  record = json.decode_saved<Record>(io.read(path)) catch json.Error(e) {
+    fail Refusal { reason: "{path.display()} isn't an undo record: {e}" }
+  }
+
+  if record.folder != io.real_path(folder) {
+    fail Refusal { reason: "{path.display()} is the record of another folder, {record.folder}" }
+  }
+
+  record
+}
+
+fn save_record(path: Path, record: Record, is_new: Bool) {
+  text = json.pretty(json.encode(record)) + "\n"
+  if is_new { io.save_new(path, text) } else { io.save(path, text) }
+}
+
+// Syncs the files that a record names, and returns the problems with this run's changes. That
+// includes an earlier run's files, since it may have been killed before it synced them.
+fn finish(folder: io.Folder, recorded: [Text], troubles: Map<Text, Text>) -> List<Text> {
+  var problems = troubles.map((path, trouble) => "{folder.name_of(path)}: {trouble}")
+  folder.sync_all(recorded.filter(path => not troubles.has(path))) catch e {
+    problems.push(e.unquoted())
+  }
+
+  problems
+}
+
+fn troubles_of(paths: [Text], outcomes: [Outcome]) -> Map<Text, Text> {
+  var troubles = Map<Text, Text>()
+  for at, outcome in outcomes {
+    if outcome is :trouble(trouble) { troubles[paths[at]] = trouble }
+  }
+
+  troubles
+}
+
+// File names may hold anything, so they're made safe for a terminal.
+fn print(line: Str) { Console.print(printf.replace_control_chars(line)) }
+
+pub fn complain(message: Str) { Log.line("dates-back: {system.unquoted_line(message)}") }
