@@ -1,5 +1,6 @@
 // The three commands. Each prints its report, and returns the problems that it went past.
 import cli
+import file_details
 import io
 import json
 import printf
@@ -18,6 +19,8 @@ import ./versions { Sketches }
 pub data Refusal { reason: Text }
 
 pub fn plan(path: Path, backups: [cli.File], given: Span?, local: Zone) -> List<Text> {
+  claim never uses files except [files.read, io.Folder.lock]
+
   folder = io.Folder.open_to_read(path)
   _lock = folder.lock(shared: true)
   backup_folders = open_backups(path, backups)
@@ -38,6 +41,15 @@ pub fn apply(
   given: Span?,
   local: Zone,
 ) -> List<Text> {
+  // Every repair is in the undo record before it's made.
+  claim before repairs.apply(_, made) {
+    made.is_empty() or any save_record(_, saved, _) returned _ {
+      every change in made { saved.changes.has(change) }
+    }
+  }
+
+  claim never uses file_details.set_metadata except [repairs.apply]
+
   folder = io.Folder.open_to_edit(path)
   backup_folders = open_backups(path, backups)
   if io.is_within(record_path, path)
@@ -161,7 +173,12 @@ fn load_record(path: Path, folder: Path) -> Record {
   record
 }
 
-fn save_record(path: Path, record: Record, is_new: Bool) {
+pub fn save_record(path: Path, record: Record, is_new: Bool) {
+  claim if succeeds { io.save_new returned _ or io.save returned _ }
+  claim before io.save(to, _, durable) { to == path and durable }
+  claim before io.save_new(to, _, _) { to == path }
+  claim never uses files except [io.save, io.save_new]
+
   text = json.pretty(json.encode(record)) + "\n"
   if is_new { io.save_new(path, text) } else { io.save(path, text) }
 }

@@ -1,10 +1,21 @@
 // dates-back: restores the dates and modes that files lost in a careless copy.
 import cli
+import file_details
 import io
 import system { FileTime }
 import zone
 import ./bursts { Span }
 import ./commands { Refusal, complain }
+
+// No file's bytes change: the program sets metadata and saves its record, and writes nothing else.
+claim never uses files except [
+  files.read,
+  file_details.set_metadata,
+  commands.save_record,
+  io.Folder.open_to_edit,
+  io.Folder.lock,
+  io.Folder.sync_all,
+]
 
 // Restores the dates and modes that files lost in a careless copy, from older backups.
 type Command =

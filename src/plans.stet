@@ -106,7 +106,13 @@ fn decide(
   has_outside_name: Bool,
 ) -> Verdict {
   // A file without a match is left alone, and so is one that may be part of a backup.
-  claim if leads.is_empty() or has_outside_name { not result.is_repair() }
+  claim if leads.is_empty() or has_outside_name {
+    not result.is_repair() and result.state() == State { date: file.date, mode: file.mode }
+  }
+
+  // Nobody's work comes to look newer than it did, and later work doesn't come to look older.
+  claim result.state().date <= file.date
+  claim if file.date > move.last { result.state().date == file.date }
 
   if has_outside_name { return Verdict { file, leads, has_outside_name } }
   Verdict {
