@@ -1,11 +1,73 @@
 #!/bin/sh
 # Runs the built program, $PROGRAM, on a real disk. It starts in an empty folder.
 set -eu
+export TZ=UTC
+umask 022
 
-mkdir old
-echo 'INT. LAGOS DANFO - DAY' > old/pilot.fountain
-echo 'EXT. BALOGUN MARKET - NIGHT' > old/finale.fountain
-touch -d '2023-05-02 09:14:55' old/pilot.fountain
-touch -d '2024-01-20 18:00:00' old/finale.fountain
-cp -r old new
-"$PROGRAM" plan new old | grep -q -- '-> 2023-05-02 09:14:55'
+# write PATH DATE MODE, with the contents on standard input
+write() {
+  mkdir -p "$(dirname "$1")"
+  cat > "$1"
+  chmod "$3" "$1"
+  touch -d "$2" "$1"
+}
+
+# expect PATH 'DATE MODE'
+expect() {
+  found=$(stat -c '%y %a' "$1" | sed 's/\.000000000//; s/ +0000//')
+  [ "$found" = "$2" ] || { echo "$1: expected $2, but found $found"; exit 1; }
+}
+
+states() { find "$@" -printf '%p %y %T@ %m\n' | sort; }
+contents() { find "$@" -type f -exec sha256sum {} + | sort; }
+scenes() { seq -f "$1 %g: ADA COUNTS THE TAKINGS" "$2" "$3"; }
+
+not_utf8=$(printf 'caf\351\n\033[31m')
+scenes PILOT 100 300 | write old/ep1/pilot.fountain '2023-05-02 09:14:55.123456789' 444
+scenes FINALE 1000 1200 | write old/finale.fountain '2024-01-20 18:00:00' 640
+echo 'CALL SHEET' | write old/ep1/form '2023-06-01 08:00:00' 664
+echo 'CALL SHEET' | write old/ep2/form '2023-09-01 08:00:00' 600
+echo 'Ọ̀rẹ́ mi' | write "old/$not_utf8" '2022-02-02 02:02:02' 644
+echo '#!/bin/sh' | write old/export.sh '2021-01-01 12:00:00' 4755
+echo 'Ada runs a buka.' | write old/bible '2020-03-03 10:00:00' 644
+
+# One careless copy is a backup, and a later one is the move.
+cp -r --no-preserve=all old usb
+find usb -type f -exec touch -d '2025-07-01 11:00:00' {} +
+cp -r --no-preserve=all old new
+echo 'A goat testifies.' > new/idea
+find new -type f -exec touch -d '2026-03-14 15:00:00' {} +
+
+# Life goes on.
+mv new/ep1 new/pilot
+mv new/finale.fountain new/ep13.fountain
+echo 'FADE OUT.' >> new/ep13.fountain
+touch -d '2026-03-14 17:30:00' new/ep13.fountain new/bible
+mkfifo new/pipe
+echo '#!/bin/sh' | write outside '2026-03-14 15:00:00' 644
+ln -s ../outside new/link
+
+states new > moved.states
+states old usb outside > others.states
+contents new old usb > all.contents
+
+"$PROGRAM" plan new usb old > plan.out
+states new | diff moved.states -
+
+"$PROGRAM" apply --record undo.json new usb old > apply.out
+grep -q 'passed over the copy date 2025-07-01 11:00:00 of usb/ep1/pilot.fountain' apply.out
+if grep -q "$(printf '\033')" apply.out; then echo 'a name reached the terminal raw'; exit 1; fi
+expect new/pilot/pilot.fountain '2023-05-02 09:14:55.123456789 444'
+expect new/pilot/form '2023-06-01 08:00:00 664'
+expect new/ep2/form '2023-09-01 08:00:00 600'
+expect "new/$not_utf8" '2022-02-02 02:02:02 644'
+expect new/export.sh '2021-01-01 12:00:00 755'
+expect new/ep13.fountain '2026-03-14 17:30:00 640'
+expect new/bible '2026-03-14 17:30:00 644'
+expect new/idea '2026-03-14 15:00:00 644'
+states old usb outside | diff others.states -
+contents new old usb | diff all.contents -
+
+"$PROGRAM" undo new --record undo.json > undo.out
+states new | diff moved.states -
+contents new old usb | diff all.contents -
