@@ -1,6 +1,10 @@
 // Works out which folder of a backup each moved folder used to be, from the files that they share.
 import ./tree { Digest, File, join_path, split_path }
 
+// A folder that was gathered from thousands of others ties with them all. That says little, and
+// trying each of them for each of its files would take minutes.
+const max_homes = 64
+
 // The files that two folders share: directly, and in their subfolders. The first count outranks the
 // second.
 type Votes = (Int, Int)
@@ -106,5 +110,5 @@ fn elect(expected: [Text], votes: Map<Text, Votes>) -> List<Home> {
   }) + votes.map((folder, count) => Home { folder, votes: count, is_expected: false })
 
   best = homes.map(home => (home.votes, home.is_expected)).max() else return []
-  homes.filter(home => (home.votes, home.is_expected) == best)
+  homes.filter(home => (home.votes, home.is_expected) == best).first_items(max_homes)
 }

@@ -31,6 +31,11 @@ test "snapshots tie" {
   expect places("a/t=T a/x=X", "mon/a/t=T mon/a/x=X tue/a/t=T tue/a/x=X") == "mon/a:1 tue/a:1"
 }
 
+test "a folder that ties with very many keeps only some of them" {
+  backup = List.filled_by(100, n => "d{n}/x=X").join(" ")
+  expect places("a/t=T a/x=X", backup).words().count() == 64
+}
+
 test "a file can't vouch for itself, and an empty one for nothing" {
   expect places("new/t=T", "a/t=T b/t=T") == ""
   expect places("new/t=T new/e=", "a/e=") == ""

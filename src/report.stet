@@ -115,8 +115,11 @@ fn evidence(lead: Lead) -> Text {
 // Counts what a plan holds. `verb` says whether the repairs were made.
 pub fn summary(plan: Plan, verb: Str, repairs: Int) -> Text {
   older = plan.verdicts.count(verdict => verdict.file.date < plan.move.first)
-  var text = "{repairs} of {plan.verdicts.size.with_noun("file", "files")} {verb}."
-  if older > 0 { text.add(" {older} had dates from before the move.") }
+  var text = "{repairs.with_commas()} of {plan.verdicts.size.with_noun("file", "files")} {verb}."
+  if older > 0 {
+    text.add(" {older.with_commas()} had dates from before the move.")
+  }
+
   text
 }
 
@@ -136,6 +139,6 @@ pub fn undo_lines(paths: [Text], outcomes: [Outcome], local: Zone) -> List<Text>
   }
 
   undone = outcomes.count(outcome => outcome is :changed(_, _))
-  out.push("{undone} of {paths.size.with_noun("file", "files")} put back.")
+  out.push("{undone.with_commas()} of {paths.size.with_noun("file", "files")} put back.")
   out
 }

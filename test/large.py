@@ -1,7 +1,9 @@
 #!/usr/bin/env python3
 """Repairs a large folder with the built program: many files, many identical ones, and a huge one.
 
-It starts in an empty folder. An argument sets the number of files.
+It starts in an empty folder.
+An argument sets the number of files, and the huge one grows with it.
+Past 400,000, the hourly dates reach 1 January 1980, which the program takes for a placeholder.
 """
 import os
 import random
@@ -40,7 +42,7 @@ for n in range(COUNT):
     folder, kind = divmod(n, 10)
     contents = {0: b"CALL SHEET", 1: b"CALL SHEET", 2: b""}.get(kind, rng.randbytes(500).hex().encode())
     if n == 9:
-        contents = 1 << 30
+        contents = COUNT * 4096
     true_date, true_mode = MOVE - (n + 100) * HOUR, rng.choice([0o600, 0o664, 0o755])
     write(f"old/ep{folder}/{kind}", contents, true_date, true_mode)
 
