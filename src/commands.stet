@@ -87,6 +87,7 @@ pub fn apply(
   for line in report.lines(planned, troubles, local) { print(line) }
   print("")
   print(report.summary(planned, "repaired", changes.size - troubles.size))
+  if not record.changes.is_empty() { print("The undo record is {record_path.display()}") }
   problems
 }
 

@@ -73,7 +73,8 @@ test "apply makes the repairs that were planned, and changes nothing else" with 
 
     applied = run_command(apply_command)
     expect applied.exit_code == 0
-    expect applied.stdout.starts_with(planned.replace("would be repaired", "repaired"))
+    expect applied.stdout
+      == planned.replace("would be repaired", "repaired") + "The undo record is undo.json\n"
     expect (listing("new"), listing("old"), listing("copied")) == (repaired, before.1, before.2)
     expect (read_file("undo.json") else "").contains("same contents as old/ep1/draft")
   })
@@ -87,6 +88,20 @@ test "nothing is repaired unless the record can be saved, outside the folders" w
     record = each("precious", "missing/undo.json", "new/undo.json", "old/undo.json")
     expect run_command("apply new copied old --record {record}").exit_code == 2
     expect listing(".") == before
+  })
+}
+
+test "a disk without modes still gets its dates, and the modes are reported" with scenarios {
+  on_machine(() => {
+    put("old/a", "A", -9 * day, mode: 0o600)
+    put("new/a", "A", 0)
+    put("new/b", "B", 1)
+    main_host().edit_disk(disk => { disk.fixed_mode = 0o644 })
+    result = run_command("apply new old --record undo.json")
+    expect result.exit_code == 1
+    expect result.stderr == "dates-back: new/a: the mode couldn't be set\n"
+    expect result.stdout.contains("  FAILED: the mode couldn't be set\n")
+    expect listing("new") == ["a -9d 644 A", "b 1s 644 B"]
   })
 }
 

@@ -36,7 +36,7 @@ pub fn lines(plan: Plan, troubles: Map<Text, Text>, local: Zone) -> List<Text> {
     out.push("")
     out.push(verdict.file.path)
     out.extend(verdict_lines(verdict, plan.move, local).map(line => "  {line}"))
-    if troubles.get(verdict.file.path) is some(trouble) { out.push("  NOT DONE: {trouble}") }
+    if troubles.get(verdict.file.path) is some(trouble) { out.push("  FAILED: {trouble}") }
   }
 
   out
@@ -134,7 +134,7 @@ pub fn undo_lines(paths: [Text], outcomes: [Outcome], local: Zone) -> List<Text>
       }
       :unchanged => {}
       :edited => out.push("  left alone: it was saved since the repair")
-      :trouble(trouble) => out.push("  NOT DONE: {trouble}")
+      :trouble(trouble) => out.push("  FAILED: {trouble}")
     }
   }
 
