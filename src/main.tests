@@ -361,7 +361,7 @@ test "hard links are one file, which is left alone if it has a name elsewhere" w
     })
 
     output = run_command("plan new copied old").stdout
-    expect output.contains("pilot/draft\n  left alone: it has a hard link outside the folder\n")
+    expect output.contains("pilot/draft\n  left alone: it has another name outside the folder\n")
     expect output.ends_with("4 of 6 files would be repaired.\n")
   })
 }

@@ -13,7 +13,7 @@ pub data Verdict {
   leads: List<Lead>,
   date_from: Lead? = none,
   mode: modes.Choice = :no_evidence,
-  has_outside_name: Bool = false,  // a hard link from elsewhere, which a repair would change too
+  has_outside_name: Bool = false,  // a repair would change a file outside the folder too
 }
 
 pub fn Verdict.is_repair(self) -> Bool { @date_from is not none or @mode is :restore(_, _) }
@@ -37,7 +37,7 @@ pub type Evidence {
   move: Span,
   files: List<File>,
   leads: List<List<Lead>>,  // for each of `files`
-  names: Map<FileId, Int>,  // how many of each file's hard links are in the folder
+  outside: Set<FileId>,     // the files that can also be reached from outside the folder
   backups: List<Backup>,
 }
 
@@ -49,9 +49,20 @@ pub fn Evidence.new(moved: Tree, saved: [Tree], move: Span) -> Evidence {
     for at, found in matching.find_leads(files, backup) { leads[at].extend(found) }
   }
 
+  Evidence { move, files, leads, outside: shared_files(moved, saved), backups: usable }
+}
+
+// Finds the files with a hard link elsewhere, and those that a mount also puts in a backup.
+fn shared_files(moved: Tree, saved: [Tree]) -> Set<FileId> {
   var names = Map<FileId, Int>()
   for file in moved.files { names.increment(file.id) }
-  Evidence { move, files, leads, names, backups: usable }
+  linked = moved.files.filter(file => names.get(file.id) is some(count) and file.links > count)
+  var found = Set.of(linked.map(file => file.id))
+  for backup in saved {
+    found.extend(backup.files.map(file => file.id).filter(id => names.has(id)))
+  }
+
+  found
 }
 
 // Returns the moved files that have no identical copy, and so may have been edited.
@@ -84,8 +95,7 @@ pub fn Evidence.plan(self, sketches: Sketches, known_mode: Mode?) -> Plan {
   verdicts = List.filled_by(@files.size, at => {
     file = @files[at]
     leads = earlier.get(file.id) else @leads[at]
-    names_here = @names.get(file.id) else panic("every file was counted")
-    decide(file, @move, usual_mode, leads, has_outside_name: file.links > names_here)
+    decide(file, @move, usual_mode, leads, has_outside_name: @outside.has(file.id))
   })
 
   Plan { move: @move, usual_mode, verdicts }

@@ -32,7 +32,10 @@ fn copied(files: [File], seconds: Int) -> List<File> {
 }
 
 fn plan_for(moved: [File], saved: [List<File>]) -> Plan {
-  trees = saved.map(files => Tree { name: "backup", files })
+  trees = saved.map(files => {
+    Tree { name: "backup", files: files.map(each => File { ..each, id: (1, each.id.1) }) }
+  })
+
   evidence =
     Evidence.new(Tree { name: "new", files: moved }, trees, Span { first: at(0), last: at(0) })
   evidence.plan(Sketches(), 0o644)
@@ -85,4 +88,14 @@ test "whatever happened since, no rule is broken" (all_scripts: List<Script>, lo
       expect true_dates.has(state.date)
     }
   }
+}
+
+test "a file that a mount also shows in a backup is left alone" {
+  moved = Tree { name: "new", files: [file("a", "A", 0)] }
+  older = Tree { name: "old", files: [file("b", "A", -day)] }
+  move = Span { first: at(0), last: at(0) }
+  expect Evidence.new(moved, [older], move).plan(Sketches(), none).verdicts[0].is_repair()
+  expect not Evidence.new(moved, [older, moved], move)
+    .plan(Sketches(), none).verdicts[0]
+    .is_repair()
 }

@@ -43,7 +43,10 @@ pub fn lines(plan: Plan, troubles: Map<Text, Text>, local: Zone) -> List<Text> {
 }
 
 pub fn verdict_lines(verdict: Verdict, move: Span, local: Zone) -> List<Text> {
-  if verdict.has_outside_name { return ["left alone: it has a hard link outside the folder"] }
+  if verdict.has_outside_name {
+    return ["left alone: it has another name outside the folder"]
+  }
+
   if verdict.leads.is_empty() { return ["left alone: no match"] }
   date_lines(verdict, move, local) + mode_lines(verdict)
 }
