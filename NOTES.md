@@ -16,4 +16,49 @@
 4. A restored date is earlier than the move, and comes from a backup of the very same contents.
 5. A backup's own copy date is never preferred over an older date for identical contents.
 6. Every repair is in the undo record before it's made, and undo puts back what was there.
-7. A repair never reopens a file that I locked since the move, or makes a file set-user-ID.
+7. A repair never reopens a file that I've locked more tightly than the move left the rest, or makes
+   a file set-user-ID.
+
+## Other rules
+**The move**
+- It's the burst of two or more dates in which the most files have an older identical copy. Only one
+  move is repaired in a run.
+- It ends at a gap of 20 times the copy's own pace, which is between 2 and 45 minutes, plus a second
+  for each MB of the next file. A file that's saved unchanged within that gap counts as moved.
+- Further batches of three or more files belong to it, if no break is longer than three hours.
+- A burst with fewer files than are dated before it isn't repaired unless `--from` and `--until` name
+  it. The program prints those options.
+- A file dated before the move is left alone, and is only counted in the report.
+
+**Backups**
+- A backup's burst is three or more files at most two minutes apart, or most of its files at most 45
+  minutes apart.
+- A copy is ignored if it's dated in or after the move, before 2 January 1970, or within a day of
+  1 January 1980. Those last two are placeholders.
+- A backup of five or more files that all have one executable mode, as on FAT, gives no modes.
+
+**Matches**
+- Among identical copies, the order is: the same name in the folder that the file's neighbors came
+  from or at the same path, another name in that folder, the same name elsewhere, any other, and last
+  a copy that belongs to another file. The oldest wins a tie.
+- An empty file only matches by its name and folder, and never takes a copy date.
+- An edited file matches a version in its own place if they share a quarter of the smaller one. It
+  matches one elsewhere if they share half of the larger one, and that version is otherwise gone.
+  That's estimated from the first 256 KiB. A PDF or a zip file, such as a .docx, only matches another
+  in its own place.
+
+**Modes**
+- A mode comes from a copy outside any burst if there is one, then by the order above, and then from
+  the latest backup. A burst's mode only replaces the move's usual one.
+- A mode that was loosened on purpose since the move is restored like any other.
+- A duplicate that was made since the move keeps its mode.
+- Owners, ACLs and access times aren't restored.
+
+**Files and the record**
+- Hard links are one file, listed under the first name. One with a name outside the folder is left
+  alone. A `lost+found` at the top of a folder is passed over.
+- The record is JSON, has to be outside the folder and the backups, and is only written if there's a
+  repair. It only works for the full path in its `folder` field, so edit that if the folder moves.
+- Undo leaves alone a file that was saved since its repair, and keeps a mode that was set since. It
+  reports a file that was renamed or removed, and exits with 1.
+- Commands on one folder wait for each other. Times are shown in the local zone.
