@@ -120,6 +120,16 @@ fn decide(
     not result.is_repair() and result.state() == State { date: file.date, mode: file.mode }
   }
 
+  // Any other file gets what the rules choose, so their claims hold for its new state.
+  claim if not has_outside_name {
+    result.state().date == (dates.choose(file, move, leads)?.saved.date else file.date)
+  }
+
+  claim if not has_outside_name {
+    choice = modes.choose(file, move, usual_mode, leads)
+    result.state().mode == if choice is :restore(mode, _) { mode } else { file.mode }
+  }
+
   // Nobody's work comes to look newer than it did, and later work doesn't come to look older.
   claim result.state().date <= file.date
   claim if file.date > move.last { result.state().date == file.date }
