@@ -7,6 +7,10 @@
   backup knows its true date, so it keeps the move's, and the report says so.
 - **What if the only date for some contents is a backup's copy date?** It's used, since it's nearer
   to the truth than the move's, and the report marks it as a copy date.
+- **Was a file locked, or was another one opened up?** Four files at 600 and three at 644 could be
+  either, and rule 7 wins. So if even one file with the move's date was opened up to 666, those at
+  644 count as locked, and don't get a 664 or a 755 back. The report lists each. But if every file
+  with the move's date was locked alike, that looks like the move's own work, and they're reopened.
 - **Are folders and symbolic links repaired?** No. The spec speaks of files with contents.
 
 ## Rules that must always hold
@@ -50,6 +54,9 @@
 **Modes**
 - A mode comes from a copy outside any burst if there is one, then by the order above, and then from
   the latest backup. A burst's mode only replaces the move's usual one.
+- A file counts as locked if it lacks a right of the move's commonest mode, or a right to read or
+  write that any file with the move's date has, or had before its repair. It then only takes a mode
+  that adds no right.
 - A mode that was loosened on purpose since the move is restored like any other.
 - A duplicate that was made since the move keeps its mode.
 - Owners, ACLs and access times aren't restored.

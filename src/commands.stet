@@ -12,7 +12,6 @@ import ./records { Change, Record, State }
 import ./repairs { Outcome }
 import ./report
 import ./scan { Scan }
-import ./tree { Mode }
 import ./versions { Sketches }
 
 // The command can't be carried out, and has changed nothing.
@@ -61,8 +60,7 @@ pub fn apply(
   earlier = if io.exists(record_path) { load_record(record_path, path) } else { none }
   var found = scan.scan(folder, backup_folders)
   move = given else earlier?.move else detect_move(found, local) else return found.problems
-  known_mode = if earlier?.move == move { earlier?.usual_mode } else { none }
-  planned = make_plan(folder, backup_folders, edit found, move, known_mode)
+  planned = make_plan(folder, backup_folders, edit found, move, earlier)
 
   // What couldn't be read may hold a better date, and a file is only repaired once.
   if not found.problems.is_empty() and not skips_unreadable {
@@ -136,7 +134,7 @@ fn make_plan(
   backups: [io.Folder],
   edit found: Scan,
   move: Span,
-  known_mode: Mode?,
+  earlier: Record?,
 ) -> Plan {
   evidence = Evidence.new(found.moved, found.backups, move)
   var sketches = Sketches()
@@ -147,7 +145,7 @@ fn make_plan(
 
   // A file that couldn't be read for its digest has just failed again.
   found.problems = Set.of(found.problems).keys()
-  evidence.plan(sketches, known_mode)
+  evidence.plan(sketches, earlier)
 }
 
 fn changes_of(planned: Plan, local: Zone) -> List<Change> {

@@ -331,6 +331,43 @@ test "a backup on a disk without modes gives dates, but no modes" with scenarios
   })
 }
 
+test "locked files stay locked, even if they're most of the move" with scenarios {
+  on_machine(() => {
+    locked = each(1, 4, 6)
+    for n in 1..=7 {
+      put("old/{n}", "draft {n}", -n * day, mode: 0o664)
+      if n > locked { put("partial/{n}", "draft {n}", -n * day, mode: 0o664) }
+      put("new/{n}", "draft {n}", n, mode: if n <= locked { 0o600 } else { 0o644 })
+    }
+
+    // After this run, only the record shows how the move left the others.
+    if each(true, false) {
+      expect run_command("apply new partial --record undo.json").exit_code == 0
+    }
+
+    expect run_command("apply new old --record undo.json").exit_code == 0
+    expect listing("new") == List.filled_by(7, index => {
+      n = index + 1
+      "{n} -{n}d {if n <= locked { 600 } else { 664 }} draft {n}"
+    })
+  })
+}
+
+test "a mode that an earlier run restored doesn't make the rest look locked" with scenarios {
+  on_machine(() => {
+    put("old/a", "A", -9 * day)
+    put("old/edited", prose(1, 50), -7 * day, mode: 0o664)
+    put("other/b", "B", -5 * day, mode: 0o664)
+    put("new/a", "A", 0)
+    put("new/b", "B", 1)
+    put("new/edited", prose(1, 60), 2)
+    expect run_command("apply new old --record undo.json").exit_code == 0
+    expect listing("new")[2].starts_with("edited 2s 664")
+    expect run_command("apply new other --record undo.json").exit_code == 0
+    expect listing("new")[1] == "b -5d 664 B"
+  })
+}
+
 test "a doubtful burst is only repaired if it's named" with scenarios {
   on_machine(() => {
     put("old/a", "A", -9 * day)

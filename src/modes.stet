@@ -8,11 +8,33 @@ const set_id_bits: u16 = 0o6000
 pub type Choice =
   | no_evidence
   | already_right
-  | locked(Lead)  // someone has taken away access that the backup's mode would give back
+  | locked(Lead)  // someone has taken access away, and the backup's mode would give some
   | restore(Mode, Lead)
 
-// `usual` is the mode that the move gave to most files.
-pub fn choose(file: File, move: Span, usual: Mode, leads: [Lead]) -> Choice {
+// How the move left the modes, as far as its files still show.
+pub data Baseline {
+  usual: Mode,   // the commonest
+  rights: Mode,  // a file that lacks any of these has been locked
+}
+
+// Most files may have been locked since, so a single one can show that the move gave a right to
+// read or write. That doesn't go for running, or one program would make every script look locked.
+pub fn Baseline.new(usual: Mode, seen: [Mode]) -> Baseline {
+  claim (usual & ~result.rights & 0o777) == 0
+  claim every mode in seen { (mode & ~result.rights & 0o666) == 0 }
+
+  var rights: Mode = usual & 0o777
+  for at, mode in seen {
+    invariant (usual & ~rights & 0o777) == 0
+    invariant every earlier in seen[..at] { (earlier & ~rights & 0o666) == 0 }
+
+    rights |= mode & 0o666
+  }
+
+  Baseline { usual, rights }
+}
+
+pub fn choose(file: File, move: Span, baseline: Baseline, leads: [Lead]) -> Choice {
   claim if leads.is_empty() or file.date < move.first { result is :no_evidence }
 
   // A restored mode is a backup's, apart from set-user-ID and set-group-ID.
@@ -23,8 +45,15 @@ pub fn choose(file: File, move: Span, usual: Mode, leads: [Lead]) -> Choice {
   // No file comes to run with its owner's or its group's rights.
   claim if result is :restore(mode, _) { (mode & ~file.mode & 0o6000) == 0 }
 
-  // If the move let most files be read or written in some way, and not this one, it stays locked.
-  claim if result is :restore(mode, _) { (mode & ~file.mode & usual & 0o666) == 0 }
+  // A file that lacks any of the move's rights gains no right at all.
+  claim if result is :restore(mode, _) and (baseline.rights & ~file.mode) != 0 {
+    (mode & ~file.mode & 0o777) == 0
+  }
+
+  // A file that's still as the move left it does get a mode, if there's one to be had.
+  claim if move.has(file.date) and file.mode == baseline.usual and baseline.rights == file.mode {
+    if leads.any(lead => lead.has_mode) { result is :restore(_, _) | :already_right }
+  }
 
   if file.date < move.first { return :no_evidence }
 
@@ -35,8 +64,9 @@ pub fn choose(file: File, move: Span, usual: Mode, leads: [Lead]) -> Choice {
   if mode == file.mode { return :already_right }
 
   // A careless copy's mode is only better than one that the move certainly made up.
-  if lead.has_copy_date and file.mode != usual { return :no_evidence }
-  if (mode & ~file.mode & usual & 0o666) != 0 { return :locked(lead) }
+  if lead.has_copy_date and file.mode != baseline.usual { return :no_evidence }
+  is_locked = (baseline.rights & ~file.mode) != 0
+  if is_locked and (mode & ~file.mode & 0o777) != 0 { return :locked(lead) }
   :restore(mode, lead)
 }
 

@@ -9,14 +9,14 @@ fn lead(mode: Mode, clue: Clue = :same_path, days_ago: Int = 9) -> Lead {
 
 // Returns the mode that a file ends up with, after a move that gave most files 644.
 fn mode_after(mode: Mode, leads: [Lead], seconds: Int = 5) -> Mode {
-  choice = choose(file("a", "A", seconds, mode), move, 0o644, leads)
+  choice = choose(file("a", "A", seconds, mode), move, Baseline.new(0o644, []), leads)
   if choice is :restore(restored, _) { restored } else { mode }
 }
 
 test "a lost mode comes back" {
   wanted: Mode = each(0o600, 0o755, 0o444, 0o664)
   expect mode_after(each(0o644, 0o777), [lead(wanted)]) == wanted
-  expect mode_after(0o750, [lead(0o770)]) == 0o770
+  expect mode_after(0o755, [lead(0o775)]) == 0o775
 }
 
 test "a mode comes back to a file saved since the move, but not to a new duplicate" {
@@ -29,6 +29,17 @@ test "a file that was locked stays locked" {
   locked: Mode = each(0o600, 0o640, 0o444)
   expect mode_after(locked, [lead(0o664)]) == locked
   expect mode_after(0o640, [lead(0o600)]) == 0o600
+}
+
+test "a locked file doesn't gain a right that the usual mode lacks either" {
+  expect mode_after(0o600, [lead(each(0o620, 0o602, 0o611, 0o700))]) == 0o600
+  expect mode_after(0o750, [lead(0o770)]) == 0o750
+}
+
+test "one file shows that the move gave a right to read or write, but not to run" {
+  expect Baseline.new(0o600, [0o600, 0o600, 0o644]).rights == 0o644
+  expect Baseline.new(0o644, [0o644, 0o644, 0o4755]).rights == 0o644
+  expect Baseline.new(0o2755, []).rights == 0o755
 }
 
 test "set-user-ID and set-group-ID are kept, but never added" {

@@ -3,8 +3,8 @@ import ./backups { Backup }
 import ./bursts { Span }
 import ./dates
 import ./matching { Lead }
-import ./modes
-import ./records { State }
+import ./modes { Baseline }
+import ./records { Change, Record, State }
 import ./tree { File, FileId, Mode, Tree }
 import ./versions { Sketches }
 
@@ -81,8 +81,8 @@ pub fn Evidence.candidates(self) -> List<List<File>> {
   @backups.map(backup => versions.candidates(@files, edited, backup))
 }
 
-// `known_mode` is the mode that the move gave most files, if an earlier run has worked it out.
-pub fn Evidence.plan(self, sketches: Sketches, known_mode: Mode?) -> Plan {
+// `record` is that of the earlier runs, if this one goes on from them.
+pub fn Evidence.plan(self, sketches: Sketches, record: Record?) -> Plan {
   edited = @unmatched()
   var earlier = Map<FileId, List<Lead>>()
   for backup in @backups {
@@ -91,14 +91,30 @@ pub fn Evidence.plan(self, sketches: Sketches, known_mode: Mode?) -> Plan {
     }
   }
 
+  known_mode = if record?.move == @move { record?.usual_mode } else { none }
   usual_mode = known_mode else modes.usual_mode(@files, @move)
+  baseline = Baseline.new(usual_mode, modes_of_move(@files, @move, record?.changes else []))
   verdicts = List.filled_by(@files.size, at => {
     file = @files[at]
     leads = earlier.get(file.id) else @leads[at]
-    decide(file, @move, usual_mode, leads, has_outside_name: @outside.has(file.id))
+    decide(file, @move, baseline, leads, has_outside_name: @outside.has(file.id))
   })
 
   Plan { move: @move, usual_mode, verdicts }
+}
+
+// Returns the modes that the move's files have, or had before a repair. A mode that a repair set
+// says nothing about the move, so it's left out.
+fn modes_of_move(files: [File], move: Span, changes: [Change]) -> List<Mode> {
+  restored = Set.of(changes.filter_map(change => {
+    if change.after.mode != change.before.mode { (change.path, change.after.mode) } else { none }
+  }))
+
+  states = files.map(file => (file.path, file.date, file.mode))
+    + changes.map(change => (change.path, change.before.date, change.before.mode))
+  states.filter_map(((path, date, mode)) => {
+    if move.has(date) and not restored.has((path, mode)) { mode } else { none }
+  })
 }
 
 // Hard links share one date and one mode, so only the first of them stands for the file.
@@ -111,7 +127,7 @@ fn first_names(files: [File]) -> List<File> {
 fn decide(
   file: File,
   move: Span,
-  usual_mode: Mode,
+  baseline: Baseline,
   leads: [Lead],
   has_outside_name: Bool,
 ) -> Verdict {
@@ -126,7 +142,7 @@ fn decide(
   }
 
   claim if not has_outside_name {
-    choice = modes.choose(file, move, usual_mode, leads)
+    choice = modes.choose(file, move, baseline, leads)
     result.state().mode == if choice is :restore(mode, _) { mode } else { file.mode }
   }
 
@@ -139,6 +155,6 @@ fn decide(
     file,
     leads,
     date_from: dates.choose(file, move, leads),
-    mode: modes.choose(file, move, usual_mode, leads),
+    mode: modes.choose(file, move, baseline, leads),
   }
 }

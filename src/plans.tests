@@ -38,7 +38,7 @@ fn plan_for(moved: [File], saved: [List<File>]) -> Plan {
 
   evidence =
     Evidence.new(Tree { name: "new", files: moved }, trees, Span { first: at(0), last: at(0) })
-  evidence.plan(Sketches(), 0o644)
+  evidence.plan(Sketches(), none)
 }
 
 test "a copy is reversed exactly, even if its folders were renamed" (scripts: List<Script>) {
