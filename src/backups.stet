@@ -1,6 +1,6 @@
 // Decides which of a backup's files and dates can be used as evidence.
 import system { FileTime }
-import ./bursts { Span }
+import ./bursts { Move }
 import ./neighbors { Homes }
 import ./tree { Digest, File, Tree }
 
@@ -46,7 +46,7 @@ pub data Backup {
   homes: Homes,
 }
 
-pub fn Backup.new(saved: Tree, moved: [File], move: Span) -> Backup {
+pub fn Backup.new(saved: Tree, moved: [File], move: Move) -> Backup {
   files = saved.files
     .filter(file => file.date < move.first and not is_placeholder(file.date))
     .sorted_by(file => file.date)

@@ -18,7 +18,25 @@ const break_between_batches = 3h
 // The dates from `first` to `last`, with both included.
 pub data Span { first: FileTime, last: FileTime }
 
-pub fn Span.has(self, date: FileTime) -> Bool { @first <= date <= @last }
+fn Span.has(self, date: FileTime) -> Bool { @first <= date <= @last }
+
+// People go on working between a move's batches, so those dates aren't part of it.
+pub data Move {
+  first: FileTime,
+  last: FileTime,
+  batches: List<Span>? = none,  // none if the user named the move, so that all of it counts
+}
+
+pub fn Move.has(self, date: FileTime) -> Bool {
+  claim result
+    == (@first <= date <= @last
+      and if @batches is some(batches) {
+        any batch in batches { batch.first <= date <= batch.last }
+      })
+
+  if date < @first or date > @last { return false }
+  if @batches is some(batches) { batches.any(batch => batch.has(date)) } else { true }
+}
 
 // Some files in order of date.
 type Run = List<File> where it.size > 0
@@ -62,7 +80,7 @@ pub fn copy_dates(backup: [File]) -> Set<FileTime> {
 
 // A burst is `doubtful` if it leaves more files with older dates than it has itself. A careless
 // move leaves hardly any, so it's more likely that someone duplicated a few files.
-pub type Finding = found(Span) | doubtful(Span) | no_burst
+pub type Finding = found(Move) | doubtful(Move) | no_burst
 
 // Finds the burst that the backups contradict the most. `oldest` has the oldest date that they give
 // for each digest. A burst that they don't contradict, such as a download, isn't a move.
@@ -70,31 +88,35 @@ pub fn find_move(moved: [File], oldest: Map<Digest, FileTime>) -> Finding {
   files = moved.sorted_by(file => file.date)
   var finding = Finding.no_burst, best = (false, 0)
   for sitting in split_runs(files, break_between_batches) {
-    span = span_of_copy(sitting, oldest) else continue
-    start = files.partition_point(file => file.date < span.first)
-    end = files.partition_point(file => file.date <= span.last)
+    move = move_in(sitting, oldest) else continue
+    start = files.partition_point(file => file.date < move.first)
+    end = files.partition_point(file => file.date <= move.last)
     is_convincing = end - start >= start
     strength = (is_convincing, count_contradicted(files[start..end], oldest))
     if strength > best {
       best = strength
-      finding = if is_convincing { :found(span) } else { :doubtful(span) }
+      finding = if is_convincing { :found(move) } else { :doubtful(move) }
     }
   }
 
   finding
 }
 
-// Returns the part of a sitting that was a copy. That leaves out the files that people saved later
-// in the same afternoon, but takes in any further batches.
-fn span_of_copy(sitting: Run, oldest: Map<Digest, FileTime>) -> Span? {
+// Returns the part of a sitting that was a copy. That leaves out the files that people saved
+// between its batches, or later in the same afternoon.
+fn move_in(sitting: Run, oldest: Map<Digest, FileTime>) -> Move? {
   runs = split_runs(sitting, longest_pause(sitting)).filter(run => run.size > 1)
   counts = runs.map(run => count_contradicted(run, oldest))
   largest = try counts.find_min_by(count => -count)
   if counts[largest] == 0 { return none }
 
   first = runs[..largest].find_where(run => run.size >= min_burst) else largest
-  last = max(counts.find_last_where(count => count >= min_burst) else largest, largest)
-  Span { first: span_of(runs[first]).first, last: span_of(runs[last]).last }
+  var batches: List<Span> = [span_of(runs[first])]
+  for at in first + 1..runs.size {
+    if at == largest or counts[at] >= min_burst { batches.push(span_of(runs[at])) }
+  }
+
+  Move { first: batches[0].first, last: batches[batches.size - 1].last, batches }
 }
 
 // Returns how long a gap can be before it's out of step with the pace of this copy.

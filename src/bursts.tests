@@ -11,7 +11,12 @@ fn move_of(backed_up: [File], others: [File] = []) -> Finding {
   find_move(backed_up + others, oldest)
 }
 
-fn span(first: Int, last: Int) -> Span { Span { first: at(first), last: at(last) } }
+fn batches(times: [(Int, Int)]) -> Move {
+  spans = times.map(((first, last)) => Span { first: at(first), last: at(last) })
+  Move { first: spans[0].first, last: spans[spans.size - 1].last, batches: spans }
+}
+
+fn span(first: Int, last: Int) -> Move { batches([(first, last)]) }
 
 test "a burst that a backup contradicts is the move" {
   expect move_of(files_at([2, 0, 1])) == :found(span(0, 2))
@@ -35,8 +40,20 @@ test "files saved later that afternoon aren't part of the move" {
 
 test "a move may be slow, or come in batches" {
   expect move_of(files_at([0, 15 * minute, 40 * minute, hour])) == :found(span(0, hour))
-  expect move_of(files_at([0, 1, 2, 3, 2 * hour, 2 * hour, 2 * hour])) == :found(span(0, 2 * hour))
-  expect move_of(files_at([hour, hour]), files_at([0, 1, 2], "new")) == :found(span(0, hour))
+  expect move_of(files_at([0, 1, 2, 3, 2 * hour, 2 * hour, 2 * hour]))
+    == :found(batches([(0, 3), (2 * hour, 2 * hour)]))
+  expect move_of(files_at([hour, hour]), files_at([0, 1, 2], "new"))
+    == :found(batches([(0, 2), (hour, hour)]))
+}
+
+test "files saved between two batches aren't part of the move, unless they're a batch too" {
+  copied = files_at([0, 1, 2, 3, 2 * hour, 2 * hour, 2 * hour])
+  both = Finding.found(batches([(0, 3), (2 * hour, 2 * hour)]))
+  time = each(3 * minute, hour, 2 * hour - 3 * minute)
+  expect move_of(copied + files_at([time], "saved")) == both
+  expect move_of(copied + files_at([time, time], "saved"), files_at([time, time], "new")) == both
+  expect move_of(copied + files_at([time, time, time], "more"))
+    == :found(batches([(0, 3), (time, time), (2 * hour, 2 * hour)]))
 }
 
 test "a large file excuses the gap before it" {

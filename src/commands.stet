@@ -6,7 +6,7 @@ import json
 import printf
 import system
 import zone { Zone }
-import ./bursts { Span }
+import ./bursts { Move }
 import ./plans { Evidence, Plan }
 import ./records { Change, Record, State }
 import ./repairs { Outcome }
@@ -17,7 +17,7 @@ import ./versions { Sketches }
 // The command can't be carried out, and has changed nothing.
 pub data Refusal { reason: Text }
 
-pub fn plan(path: Path, backups: [cli.File], given: Span?, local: Zone) -> List<Text> {
+pub fn plan(path: Path, backups: [cli.File], given: Move?, local: Zone) -> List<Text> {
   claim never uses files except [files.read, io.Folder.lock]
 
   folder = io.Folder.open_to_read(path)
@@ -37,7 +37,7 @@ pub fn apply(
   backups: [cli.File],
   record_path: Path,
   skips_unreadable: Bool,
-  given: Span?,
+  given: Move?,
   local: Zone,
 ) -> List<Text> {
   // Every repair is in the undo record before it's made.
@@ -114,14 +114,16 @@ fn open_backups(folder: Path, backups: [cli.File]) -> List<io.Folder> {
 }
 
 // Returns the move that the backups point to, or else says why there's none.
-fn detect_move(found: Scan, local: Zone) -> Span? {
+fn detect_move(found: Scan, local: Zone) -> Move? {
   match plans.find_move(found.moved, found.backups) {
     :found(move) => return move
     :no_burst => print("No move found: the backups don't contradict any burst of dates.")
-    :doubtful(span) => {
-      print("No move found. The backups contradict the dates {report.show_span(span, local)},")
-      print("but more files than those have older dates. If that was a move, add:")
-      print("  {report.as_options(span, local)}")
+    :doubtful(move) => {
+      batches = move.batches else panic("a move that was detected has batches")
+      how = if batches.size > 1 { "run once with each of these" } else { "add" }
+      print("No move found. The backups contradict the dates {report.show_span(move, local)},")
+      print("but more files than those have older dates. If that was a move, {how}:")
+      for batch in batches { print("  {report.as_options(batch, local)}") }
     }
   }
 
@@ -133,7 +135,7 @@ fn make_plan(
   folder: io.Folder,
   backups: [io.Folder],
   edit found: Scan,
-  move: Span,
+  move: Move,
   earlier: Record?,
 ) -> Plan {
   evidence = Evidence.new(found.moved, found.backups, move)

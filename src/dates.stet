@@ -1,12 +1,14 @@
 // The rules for which date a file gets back.
-import ./bursts { Span }
+import ./bursts { Move }
 import ./matching { Lead }
 import ./tree { File }
 
 // Returns the lead whose date the file should get, or none if it should keep its own.
-pub fn choose(file: File, move: Span, leads: [Lead]) -> Lead? {
+pub fn choose(file: File, move: Move, leads: [Lead]) -> Lead? {
   // A file that was edited since the move, or that the move didn't touch, keeps its date.
-  claim if file.date > move.last or file.date < move.first { result is none }
+  claim if file.date > move.last or file.date < move.first or not move.has(file.date) {
+    result is none
+  }
 
   // A date comes from a backup of the same contents, and is earlier than the move.
   claim if result is some(chosen) {
@@ -25,7 +27,7 @@ pub fn choose(file: File, move: Span, leads: [Lead]) -> Lead? {
   }
 
   // A file in the move does get a date, if there's one to be had.
-  claim if move.first <= file.date <= move.last and file.size > 0 and file.digest is not none {
+  claim if move.has(file.date) and file.size > 0 and file.digest is not none {
     every lead in leads {
       if lead.saved.digest == file.digest and lead.saved.date < move.first { result is not none }
     }

@@ -4,7 +4,7 @@ import file_details
 import io
 import system { FileTime }
 import zone
-import ./bursts { Span }
+import ./bursts { Move }
 import ./commands { Refusal, complain }
 
 // No file's bytes change: the program sets metadata and saves its record, and writes nothing else.
@@ -46,22 +46,22 @@ Undoing is cli.Cli { record as "--record FILE" }
 Applying is cli.Cli { record as "--record FILE" }
 Dates is cli.Cli
 
-fn Dates.span(self) -> Span? {
+fn Dates.move(self) -> Move? {
   last_second = FileTime.of(try @until).seconds
-  Span { first: FileTime.of(try @from), last: FileTime.from_seconds(last_second, 999_999_999) }
+  Move { first: FileTime.of(try @from), last: FileTime.from_seconds(last_second, 999_999_999) }
 }
 
 // Returns the problems that it met and went past.
 fn run(command: Command) -> List<Text> {
   local = zone.local(system.time_zone())
   match command {
-    :plan(folder, backups, dates) => commands.plan(folder.path(), backups, dates.span(), local)
+    :plan(folder, backups, dates) => commands.plan(folder.path(), backups, dates.move(), local)
     :apply(folder, backups, options, dates) => commands.apply(
       folder.path(),
       backups,
       options.record.path(),
       options.skip_unreadable,
-      dates.span(),
+      dates.move(),
       local,
     )
     :undo(folder, options) => commands.undo(folder.path(), options.record.path(), local)

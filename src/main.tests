@@ -368,6 +368,45 @@ test "a mode that an earlier run restored doesn't make the rest look locked" wit
   })
 }
 
+// The move had batches at 15:00 and 17:00. At 16:00, a script was put back to an earlier draft.
+fn two_batches() {
+  for n in 1..=6 {
+    put("old/{n}", "draft {n}", -n * day)
+    put("new/{n}", "draft {n}", if n <= 3 { n } else { 2 * hour + n })
+  }
+
+  put("drafts/reverted", "first draft", -90 * day)
+  put("new/reverted", "first draft", hour)
+}
+
+test "a script that was edited between two batches keeps its date, in any run" with scenarios {
+  on_machine(() => {
+    two_batches()
+    if each(true, false) {
+      expect run_command("apply new old --record undo.json").exit_code == 0
+    }
+
+    expect run_command("apply new old drafts --record undo.json").stdout
+      .contains("reverted\n  date kept: it was saved between the move's batches\n")
+    expect listing("new")
+      == List.filled_by(6, n => "{n + 1} -{n + 1}d 644 draft {n + 1}")
+        + [Text("reverted 3600s 644 first draft")]
+  })
+}
+
+test "the options for a doubtful move leave out what's between its batches" with scenarios {
+  on_machine(() => {
+    two_batches()
+    for n in 1..=8 { put("new/healthy{n}", "H", -n * day) }
+    expect run_command("plan new old drafts").stdout.ends_with("""
+      run once with each of these:
+        --from 2026-03-14T15:00:01+01:00 --until 2026-03-14T15:00:03+01:00
+        --from 2026-03-14T17:00:04+01:00 --until 2026-03-14T17:00:06+01:00
+
+      """)
+  })
+}
+
 test "a doubtful burst is only repaired if it's named" with scenarios {
   on_machine(() => {
     put("old/a", "A", -9 * day)

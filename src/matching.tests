@@ -1,9 +1,9 @@
-import ./bursts { Span }
+import ./bursts { Move }
 import ./samples { at, day, file, files }
 import ./tree { Tree }
 
 fn leads_in(moved: [File], saved: [File]) -> List<List<Lead>> {
-  move = Span { first: at(0), last: at(10) }
+  move = Move { first: at(0), last: at(10) }
   find_leads(moved, Backup.new(Tree { name: "old", files: saved }, moved, move))
 }
 

@@ -1,5 +1,5 @@
 // The rules for which mode a file gets back.
-import ./bursts { Span }
+import ./bursts { Move }
 import ./matching { Lead }
 import ./tree { File, Mode }
 
@@ -34,7 +34,7 @@ pub fn Baseline.new(usual: Mode, seen: [Mode]) -> Baseline {
   Baseline { usual, rights }
 }
 
-pub fn choose(file: File, move: Span, baseline: Baseline, leads: [Lead]) -> Choice {
+pub fn choose(file: File, move: Move, baseline: Baseline, leads: [Lead]) -> Choice {
   claim if leads.is_empty() or file.date < move.first { result is :no_evidence }
 
   // A restored mode is a backup's, apart from set-user-ID and set-group-ID.
@@ -84,7 +84,7 @@ fn credibility(lead: Lead) -> (Bool, Int, Int, Int, Int) {
 }
 
 // Returns the commonest mode among the files of the move, or 0 if it has none.
-pub fn usual_mode(files: [File], move: Span) -> Mode {
+pub fn usual_mode(files: [File], move: Move) -> Mode {
   var counts = Map<Mode, Int>()
   for file in files {
     if move.has(file.date) { counts.increment(file.mode) }

@@ -1,6 +1,6 @@
 // Puts the evidence together, and decides what happens to each file.
 import ./backups { Backup }
-import ./bursts { Span }
+import ./bursts { Move }
 import ./dates
 import ./matching { Lead }
 import ./modes { Baseline }
@@ -26,7 +26,7 @@ pub fn Verdict.state(self) -> State {
   }
 }
 
-pub data Plan { move: Span, usual_mode: Mode, verdicts: List<Verdict> }
+pub data Plan { move: Move, usual_mode: Mode, verdicts: List<Verdict> }
 
 pub fn find_move(moved: Tree, saved: [Tree]) -> bursts.Finding {
   bursts.find_move(first_names(moved.files), backups.oldest_dates(saved))
@@ -34,14 +34,14 @@ pub fn find_move(moved: Tree, saved: [Tree]) -> bursts.Finding {
 
 // What the identical copies say. Its methods list the files whose sketches would add to that.
 pub type Evidence {
-  move: Span,
+  move: Move,
   files: List<File>,
   leads: List<List<Lead>>,  // for each of `files`
   outside: Set<FileId>,     // the files that can also be reached from outside the folder
   backups: List<Backup>,
 }
 
-pub fn Evidence.new(moved: Tree, saved: [Tree], move: Span) -> Evidence {
+pub fn Evidence.new(moved: Tree, saved: [Tree], move: Move) -> Evidence {
   files = first_names(moved.files)
   usable = saved.map(tree => Backup.new(tree, files, move))
   var leads = List.filled(files.size, List<Lead>())
@@ -105,7 +105,7 @@ pub fn Evidence.plan(self, sketches: Sketches, record: Record?) -> Plan {
 
 // Returns the modes that the move's files have, or had before a repair. A mode that a repair set
 // says nothing about the move, so it's left out.
-fn modes_of_move(files: [File], move: Span, changes: [Change]) -> List<Mode> {
+fn modes_of_move(files: [File], move: Move, changes: [Change]) -> List<Mode> {
   restored = Set.of(changes.filter_map(change => {
     if change.after.mode != change.before.mode { (change.path, change.after.mode) } else { none }
   }))
@@ -126,7 +126,7 @@ fn first_names(files: [File]) -> List<File> {
 
 fn decide(
   file: File,
-  move: Span,
+  move: Move,
   baseline: Baseline,
   leads: [Lead],
   has_outside_name: Bool,
@@ -148,7 +148,7 @@ fn decide(
 
   // Nobody's work comes to look newer than it did, and later work doesn't come to look older.
   claim result.state().date <= file.date
-  claim if file.date > move.last { result.state().date == file.date }
+  claim if file.date > move.last or not move.has(file.date) { result.state().date == file.date }
 
   if has_outside_name { return Verdict { file, leads, has_outside_name } }
   Verdict {

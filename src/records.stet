@@ -1,7 +1,7 @@
 // The undo record: what each repair changes, and why.
 import json { Json }
 import system { FileTime }
-import ./bursts { Span }
+import ./bursts { Move }
 import ./tree { Digest, Mode }
 
 pub data State { date: FileTime, mode: Mode }
@@ -18,7 +18,7 @@ pub data Change {
 // A later run goes on from a record, since a half-repaired folder no longer shows how it was moved.
 pub data Record {
   folder: Text,  // its full path, so that the record isn't used on any other
-  move: Span,
+  move: Move,
   usual_mode: Mode,
   changes: List<Change>,  // oldest first, so a file may have several
 }

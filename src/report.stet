@@ -1,7 +1,7 @@
 // Words a plan for people: each repair with its evidence, and each file that's left alone.
 import system { FileTime }
 import zone { Zone }
-import ./bursts { Span }
+import ./bursts { Move, Span }
 import ./matching { Lead }
 import ./plans { Plan, Verdict }
 import ./repairs { Outcome }
@@ -17,8 +17,8 @@ fn date_change(from: FileTime, to: FileTime, local: Zone) -> Text {
 
 fn mode_change(from: Mode, to: Mode) -> Text { "mode {show_mode(from)} -> {show_mode(to)}" }
 
-pub fn show_span(span: Span, local: Zone) -> Text {
-  "{show_date(span.first, local)} to {local.format("%F %T %z", span.last.moment())}"
+pub fn show_span(move: Move, local: Zone) -> Text {
+  "{show_date(move.first, local)} to {local.format("%F %T %z", move.last.moment())}"
 }
 
 pub fn as_options(span: Span, local: Zone) -> Text {
@@ -42,7 +42,7 @@ pub fn lines(plan: Plan, troubles: Map<Text, Text>, local: Zone) -> List<Text> {
   out
 }
 
-pub fn verdict_lines(verdict: Verdict, move: Span, local: Zone) -> List<Text> {
+pub fn verdict_lines(verdict: Verdict, move: Move, local: Zone) -> List<Text> {
   if verdict.has_outside_name {
     return ["left alone: it has another name outside the folder"]
   }
@@ -51,7 +51,7 @@ pub fn verdict_lines(verdict: Verdict, move: Span, local: Zone) -> List<Text> {
   date_lines(verdict, move, local) + mode_lines(verdict)
 }
 
-fn date_lines(verdict: Verdict, move: Span, local: Zone) -> List<Text> {
+fn date_lines(verdict: Verdict, move: Move, local: Zone) -> List<Text> {
   chosen = verdict.date_from else return ["date kept: {why_date_is_kept(verdict, move)}"]
   var out: List<Text> = [
     date_change(verdict.file.date, chosen.saved.date, local),
@@ -72,8 +72,9 @@ fn date_lines(verdict: Verdict, move: Span, local: Zone) -> List<Text> {
   out
 }
 
-fn why_date_is_kept(verdict: Verdict, move: Span) -> Str {
+fn why_date_is_kept(verdict: Verdict, move: Move) -> Str {
   if verdict.file.date > move.last { return "it was saved since the move" }
+  if not move.has(verdict.file.date) { return "it was saved between the move's batches" }
   if verdict.leads.any(lead => lead.likeness is not none) {
     return "it was edited after the backups were made, so none has its date"
   }
