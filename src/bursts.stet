@@ -1,4 +1,6 @@
 // Finds bursts: runs of dates so close together that a copy wrote them, and not people.
+part proofs/bursts
+
 import system { FileTime }
 import ./tree { Digest, File }
 
@@ -41,6 +43,13 @@ pub fn Move.has(self, date: FileTime) -> Bool {
 // Some files in order of date.
 type Run = List<File> where it.size > 0
 
+fn by_date(files: [File]) -> List<File> {
+  claim is_permutation(result, files)
+  claim every at in 1..result.size { result[at - 1].date <= result[at].date }
+
+  files.sorted_by(file => file.date)
+}
+
 fn span_of(run: Run) -> Span { Span { first: run[0].date, last: run[run.size - 1].date } }
 
 // A file is dated when its last byte is written, so a large one excuses a long gap before it.
@@ -48,11 +57,30 @@ fn idle_time(before: File, file: File) -> Duration {
   file.date.moment() - before.date.moment() - Duration.from_ms(file.size / slowest_bytes_per_ms)
 }
 
+// Whether something was being written at this date: it's from one file's date to the next one's,
+// and those are at most 45 minutes apart, plus a second for each MB of the later file.
+spec fn is_busy(files: [File], date: FileTime) -> Bool {
+  any at in 1..files.size { is_bridged(files[at - 1], files[at], date) }
+}
+
+spec fn is_bridged(before: File, file: File, date: FileTime) -> Bool {
+  before.date <= date <= file.date
+    and file.date.moment() - before.date.moment() - Duration.from_ms(file.size / 1000) <= 45m
+}
+
 // Cuts files that are in order of date wherever nothing was written for longer than `pause`.
 fn split_runs(files: [File], pause: Duration) -> List<Run> {
+  claim every run in result { is_steady(run, pause) and is_part_of(run, files) }
+
   var runs = List<Run>(), start = 0
   for end in 1..=files.size {
+    invariant every run in runs { is_steady(run, pause) and is_part_of(run, files) }
+    invariant every at in start + 1..min(end, files.size) {
+      idle_time(files[at - 1], files[at]) <= pause
+    }
+
     if end == files.size or idle_time(files[end - 1], files[end]) > pause {
+      proof slice_is_part(files, start, end)
       runs.push(copy files[start..end])
       start = end
     }
@@ -66,7 +94,7 @@ fn split_runs(files: [File], pause: Duration) -> List<Run> {
 pub fn copy_dates(backup: [File]) -> Set<FileTime> {
   // Snapshots hold the same file many times with its true date, which isn't a burst.
   var files = List<File>(), seen = Set<(FileTime, Text, Int, Digest?)>()
-  for file in backup.sorted_by(file => file.date) {
+  for file in by_date(backup) {
     key = (file.date, Text(file.name()), file.size, file.digest)
     if seen.has(key) { continue }
     seen.add(key)
@@ -85,9 +113,22 @@ pub type Finding = found(Move) | doubtful(Move) | no_burst
 // Finds the burst that the backups contradict the most. `oldest` has the oldest date that they give
 // for each digest. A burst that they don't contradict, such as a download, isn't a move.
 pub fn find_move(moved: [File], oldest: Map<Digest, FileTime>) -> Finding {
-  files = moved.sorted_by(file => file.date)
+  // A file that was saved on its own is never taken for part of the move, even between its batches.
+  claim if result is :found(move) | :doubtful(move) {
+    every date: FileTime {
+      if move.has(date) { is_busy(by_date(moved), date) }
+    }
+  }
+
+  files = by_date(moved)
   var finding = Finding.no_burst, best = (false, 0)
   for sitting in split_runs(files, break_between_batches) {
+    invariant if finding is :found(earlier) | :doubtful(earlier) {
+      every date: FileTime {
+        if earlier.has(date) { is_busy(files, date) }
+      }
+    }
+
     move = move_in(sitting, oldest) else continue
     start = files.partition_point(file => file.date < move.first)
     end = files.partition_point(file => file.date <= move.last)
@@ -105,7 +146,17 @@ pub fn find_move(moved: [File], oldest: Map<Digest, FileTime>) -> Finding {
 // Returns the part of a sitting that was a copy. That leaves out the files that people saved
 // between its batches, or later in the same afternoon.
 fn move_in(sitting: Run, oldest: Map<Digest, FileTime>) -> Move? {
+  claim if result is some(move) {
+    every date: FileTime {
+      if move.has(date) { is_busy(sitting, date) }
+    }
+  }
+
   runs = split_runs(sitting, longest_pause(sitting)).filter(run => run.size > 1)
+  prove every run in runs { is_busy_throughout(sitting, span_of(run)) } by {
+    steady_run_is_busy(run, longest_pause(sitting), run.size - 1)
+  }
+
   counts = runs.map(run => count_contradicted(run, oldest))
   largest = try counts.find_min_by(count => -count)
   if counts[largest] == 0 { return none }
@@ -113,6 +164,8 @@ fn move_in(sitting: Run, oldest: Map<Digest, FileTime>) -> Move? {
   first = runs[..largest].find_where(run => run.size >= min_burst) else largest
   var batches: List<Span> = [span_of(runs[first])]
   for at in first + 1..runs.size {
+    invariant every batch in batches { is_busy_throughout(sitting, batch) }
+
     if at == largest or counts[at] >= min_burst { batches.push(span_of(runs[at])) }
   }
 
@@ -121,6 +174,8 @@ fn move_in(sitting: Run, oldest: Map<Digest, FileTime>) -> Move? {
 
 // Returns how long a gap can be before it's out of step with the pace of this copy.
 fn longest_pause(sitting: Run) -> Duration {
+  claim result <= 45m
+
   gaps = List.filled_by(sitting.size - 1, at => idle_time(sitting[at], sitting[at + 1])).sorted()
   if gaps.is_empty() { return short_pause }
   min(max(gaps[(gaps.size - 1) / 4] * 20, short_pause), long_pause)
