@@ -34,11 +34,13 @@
   date. With `--from` and `--until`, every date between the two counts as the move's.
 - A burst with fewer files than are dated before it isn't repaired unless `--from` and `--until` name
   it. The program prints those options.
-- A file dated before the move is left alone, and is only counted in the report.
+- A file dated before the move is left alone, and is only counted in the report. The exception is one
+  with a copy date that the record gave to those contents: if an older date turns up, it's repaired
+  again, under any name. A tighter mode that it got in the first run then counts as locked.
 
 **Backups**
 - A backup's burst is three or more files at most two minutes apart, or most of its files at most 45
-  minutes apart.
+  minutes apart. A copy with the same contents and date in another backup has a copy date too.
 - A copy is ignored if it's dated in or after the move, before 2 January 1970, or within a day of
   1 January 1980. Those last two are placeholders.
 - A backup of five or more files that all have one executable mode, as on FAT, gives no modes.

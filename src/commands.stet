@@ -62,7 +62,7 @@ pub fn apply(
   move = given else earlier?.move else detect_move(found, local) else return found.problems
   planned = make_plan(folder, backup_folders, edit found, move, earlier)
 
-  // What couldn't be read may hold a better date, and a file is only repaired once.
+  // What couldn't be read may hold a better date, and a later run only replaces a copy date.
   if not found.problems.is_empty() and not skips_unreadable {
     for problem in found.problems { complain(problem) }
     fail Refusal { reason: "nothing was changed. To go on without those, add --skip-unreadable" }
@@ -158,6 +158,7 @@ fn changes_of(planned: Plan, local: Zone) -> List<Change> {
     before: State { date: verdict.file.date, mode: verdict.file.mode },
     after: verdict.state(),
     evidence: report.verdict_lines(verdict, planned.move, local),
+    has_copy_date: verdict.has_copy_date(),
   })
 }
 

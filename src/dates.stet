@@ -20,7 +20,7 @@ pub fn choose(file: File, move: Move, leads: [Lead]) -> Lead? {
   }
 
   // A copy date is never preferred over an older date for identical contents.
-  claim if result is some(chosen) and chosen.has_copy_date {
+  claim if result is some(chosen) and is_copy_date(chosen, leads) {
     every lead in leads {
       if lead.saved.digest == file.digest { chosen.saved.date <= lead.saved.date }
     }
@@ -47,15 +47,27 @@ pub fn choose(file: File, move: Move, leads: [Lead]) -> Lead? {
 fn most_credible(leads: [Lead]) -> Lead? {
   claim (result is none) == leads.is_empty()
   claim if result is some(chosen) { leads.has(chosen) }
-  claim if result is some(chosen) and chosen.has_copy_date {
+  claim if result is some(chosen) and is_copy_date(chosen, leads) {
     every lead in leads { chosen.saved.date <= lead.saved.date }
   }
 
   ranked = leads.sorted_by(lead => (lead.clue.rank, lead.saved.date))
   var best = try ranked.first()
   for lead in ranked {
-    if best.has_copy_date and lead.saved.date < best.saved.date { best = lead }
+    if lead.saved.date < best.saved.date and is_copy_date(best, leads) { best = lead }
   }
 
   best
+}
+
+// A careful backup of a few files from a careless one has its dates, but not its burst. So a date
+// is a copy date if any backup shows that it is.
+pub fn is_copy_date(lead: Lead, leads: [Lead]) -> Bool {
+  claim if lead.has_copy_date { result }
+
+  lead.has_copy_date or leads.any(other => {
+    other.has_copy_date
+      and other.saved.date == lead.saved.date
+      and other.saved.digest == lead.saved.digest
+  })
 }

@@ -31,6 +31,11 @@ test "a copy date gives way to the best of the older dates" {
   expect days_ago([copied, lead(:renamed, 7, has_copy_date: true), lead(:contents, 8)]) == 8
 }
 
+test "a copy date gives way even if another backup has it too, outside any burst" {
+  copied = lead(:same_path, 5, has_copy_date: true)
+  expect days_ago([lead(:same_path, 5), copied, lead(:renamed, 9)]) == 9
+}
+
 test "a copy date is used if nothing is older, except for an empty file" {
   copied = lead(:same_path, 5, has_copy_date: true)
   expect days_ago([copied, lead(:same_path, 1)]) == 5

@@ -200,6 +200,65 @@ test "another backup can be added later, and one undo takes back both runs" with
   })
 }
 
+// The first run only has the careless backup, so it gives each file a copy date.
+fn repair_with_copy_dates() {
+  for n in 1..=3 {
+    put("old/{n}", "draft {n}", -100 * n * day, mode: 0o664)
+    put("copied/{n}", "draft {n}", -30 * day - n)
+    put("new/{n}", "draft {n}", n)
+  }
+
+  expect run_command("apply new copied --record undo.json").exit_code == 0
+  expect listing("new") == ["1 -30d 644 draft 1", "2 -30d 644 draft 2", "3 -30d 644 draft 3"]
+}
+
+const as_moved: List<Text> = ["1 1s 644 draft 1", "2 2s 644 draft 2", "3 3s 644 draft 3"]
+const as_written: List<Text> = ["1 -100d 664 draft 1", "2 -200d 664 draft 2", "3 -300d 664 draft 3"]
+
+test "an earlier run's copy dates give way to a backup that turns up later" with scenarios {
+  on_machine(() => {
+    repair_with_copy_dates()
+    output = run_command("apply new {each("copied old", "old")} --record undo.json").stdout
+    expect output.contains("""
+      1
+        date 2026-02-12 14:59:59 -> 2025-12-04 15:00:00
+          same contents as old/1 (same path, with 2 neighbors)
+          that replaces the copy date from an earlier run
+      """)
+
+    expect output.ends_with("3 of 3 files repaired.\nThe undo record is undo.json\n")
+    expect listing("new") == as_written
+    expect run_command(undo_command).exit_code == 0
+    expect listing("new") == as_moved
+  })
+}
+
+test "a copy date is replaced after a rename or a chmod, but not after a save" with scenarios {
+  on_machine(() => {
+    repair_with_copy_dates()
+    put("new/1", "draft 1", day)
+    put("new/2", "draft 2", -30 * day - 2, mode: 0o600)
+    main_host().run_function(() => io.rename("new/3", "new/final"))
+    expect run_command(apply_command).exit_code == 0
+    expect listing("new")
+      == ["1 86400s 664 draft 1", "2 -200d 600 draft 2", "final -300d 664 draft 3"]
+  })
+}
+
+test "whatever fails while copy dates are replaced, it can be finished or undone" with scenarios {
+  on_machine(() => {
+    repair_with_copy_dates()
+    simulate(() => { _ = run_command("apply new old --record undo.json") })
+    if each(true, false) {
+      expect run_command("apply new old --record undo.json").exit_code == 0
+      expect listing("new") == as_written
+    }
+
+    expect run_command(undo_command).exit_code == 0
+    expect listing("new") == as_moved
+  })
+}
+
 test "whatever fails during apply, it can be finished or undone" with scenarios {
   on_machine(() => {
     writers_room()

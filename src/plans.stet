@@ -5,6 +5,7 @@ import ./dates
 import ./matching { Lead }
 import ./modes { Baseline }
 import ./records { Change, Record, State }
+import ./stopgaps { Stopgaps }
 import ./tree { File, FileId, Mode, Tree }
 import ./versions { Sketches }
 
@@ -17,6 +18,10 @@ pub data Verdict {
 }
 
 pub fn Verdict.is_repair(self) -> Bool { @date_from is not none or @mode is :restore(_, _) }
+
+pub fn Verdict.has_copy_date(self) -> Bool {
+  @date_from is some(chosen) and dates.is_copy_date(chosen, @leads)
+}
 
 // The date and the mode that the file should end up with.
 pub fn Verdict.state(self) -> State {
@@ -93,14 +98,26 @@ pub fn Evidence.plan(self, sketches: Sketches, record: Record?) -> Plan {
 
   known_mode = if record?.move == @move { record?.usual_mode } else { none }
   usual_mode = known_mode else modes.usual_mode(@files, @move)
-  baseline = Baseline.new(usual_mode, modes_of_move(@files, @move, record?.changes else []))
+  changes: [Change] = if record is some(found) { found.changes } else { [] }
+  baseline = Baseline.new(usual_mode, modes_of_move(@files, @move, changes))
+  given = stopgaps.recorded_in(changes)
   verdicts = List.filled_by(@files.size, at => {
     file = @files[at]
     leads = earlier.get(file.id) else @leads[at]
-    decide(file, @move, baseline, leads, has_outside_name: @outside.has(file.id))
+    move = move_for(file, @move, given, leads)
+    decide(file, move, baseline, leads, has_outside_name: @outside.has(file.id))
   })
 
   Plan { move: @move, usual_mode, verdicts }
+}
+
+// A stopgap is as false as the move's date was. So if an older date has turned up, the stopgap is
+// treated as that file's move.
+fn move_for(file: File, move: Move, given: Stopgaps, leads: [Lead]) -> Move {
+  if file.date >= move.first { return move }
+  stopgap = stopgaps.date_of(file, given) else return move
+  copying = Move { first: min(stopgap, file.date), last: file.date }
+  if dates.choose(file, copying, leads) is none { move } else { copying }
 }
 
 // Returns the modes that the move's files have, or had before a repair. A mode that a repair set

@@ -13,7 +13,35 @@ pub data Change {
   before: State,
   after: State,
   evidence: List<Text>,
+  has_copy_date: Bool = false,  // so its new date gives way if an older one turns up
 } where before.date == after.date or digest is not none, "a change of date needs a digest"
+
+pub Change is Json {
+  version = 2
+  fn upgrade(take old: ChangeV1) -> Change {
+    Change {
+      path: old.path,
+      size: old.size,
+      digest: old.digest,
+      before: old.before,
+      after: old.after,
+      has_copy_date: old.evidence.has("  that's a copy date too, but no backup has an older one"),
+      evidence: old.evidence,
+    }
+  }
+}
+
+// The first version only marked a copy date in the words of its evidence.
+data ChangeV1 {
+  path: Text,
+  size: Int,
+  digest: Digest?,
+  before: State,
+  after: State,
+  evidence: List<Text>,
+} where before.date == after.date or digest is not none, "a change of date needs a digest"
+
+pub ChangeV1 is Json
 
 // A later run goes on from a record, since a half-repaired folder no longer shows how it was moved.
 pub data Record {

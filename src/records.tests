@@ -18,3 +18,13 @@ test "a file that was saved again isn't undone, even with the same contents" {
   expect change(state(-day, 0o600)).undo(1, digest, state(each(1, day), 0o600)) is none
   expect change(state(0, 0o600)).undo(1, digest, state(1, 0o600)) is none
 }
+
+// The first version of the program wrote this. Only its second change has a copy date.
+const first_version: [u8] = embed "golden/record-v1.json"
+
+test "a record that the first version saved still reads, and shows its copy dates" {
+  record = json.decode_saved<Record>(first_version)
+  expect record.move == Move { first: at(0), last: at(0) }
+  expect record.changes.map(each => each.has_copy_date) == [false, true]
+  expect record.changes[0].undo(1, digest, state(-9 * day, 0o600)) == state(0, 0o644)
+}

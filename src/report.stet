@@ -26,13 +26,18 @@ pub fn as_options(span: Span, local: Zone) -> Text {
   "--from {local.format(pattern, span.first.moment())} --until {local.format(pattern, span.last.moment())}"
 }
 
+// Whether a file is left alone for being older than the move.
+fn is_older(verdict: Verdict, move: Move) -> Bool {
+  verdict.file.date < move.first and not verdict.is_repair()
+}
+
 // `troubles` says what went wrong with some repairs, by path.
 pub fn lines(plan: Plan, troubles: Map<Text, Text>, local: Zone) -> List<Text> {
   in_move = plan.verdicts.count(verdict => plan.move.has(verdict.file.date))
   var out = List<Text>()
   out.push("The move: {in_move.with_noun("file", "files")} dated {show_span(plan.move, local)}")
   for verdict in plan.verdicts {
-    if verdict.file.date < plan.move.first { continue }
+    if is_older(verdict, plan.move) { continue }
     out.push("")
     out.push(verdict.file.path)
     out.extend(verdict_lines(verdict, plan.move, local).map(line => "  {line}"))
@@ -58,7 +63,11 @@ fn date_lines(verdict: Verdict, move: Move, local: Zone) -> List<Text> {
     "  {evidence(chosen)}",
   ]
 
-  if chosen.has_copy_date {
+  if verdict.file.date < move.first {
+    out.push("  that replaces the copy date from an earlier run")
+  }
+
+  if verdict.has_copy_date() {
     out.push("  that's a copy date too, but no backup has an older one")
   }
 
@@ -118,7 +127,7 @@ fn evidence(lead: Lead) -> Text {
 
 // Counts what a plan holds. `verb` says whether the repairs were made.
 pub fn summary(plan: Plan, verb: Str, repairs: Int) -> Text {
-  older = plan.verdicts.count(verdict => verdict.file.date < plan.move.first)
+  older = plan.verdicts.count(verdict => is_older(verdict, plan.move))
   var text = "{repairs.with_commas()} of {plan.verdicts.size.with_noun("file", "files")} {verb}."
   if older > 0 {
     text.add(" {older.with_commas()} had dates from before the move.")
