@@ -17,15 +17,22 @@ import ./versions { Sketches }
 // The command can't be carried out, and has changed nothing.
 pub data Refusal { reason: Text }
 
-pub fn plan(path: Path, backups: [cli.File], given: Move?, local: Zone) -> List<Text> {
+pub fn plan(
+  path: Path,
+  backups: [cli.File],
+  record_path: Path?,
+  given: Move?,
+  local: Zone,
+) -> List<Text> {
   claim never uses files except [files.read, io.Folder.lock]
 
   folder = io.Folder.open_to_read(path)
   _lock = folder.lock(shared: true)
   backup_folders = open_backups(path, backups)
+  earlier = if record_path is some(named) { earlier_record(named, path) } else { none }
   var found = scan.scan(folder, backup_folders)
-  move = given else detect_move(found, local) else return found.problems
-  planned = make_plan(folder, backup_folders, edit found, move, none)
+  move = choose_move(given, earlier, found, local) else return found.problems
+  planned = make_plan(folder, backup_folders, edit found, move, earlier)
   for line in report.lines(planned, Map(), local) { print(line) }
   print("")
   print(report.summary(planned, "would be repaired", planned.verdicts.count(v => v.is_repair())))
@@ -57,9 +64,9 @@ pub fn apply(
   }
 
   _lock = folder.lock()
-  earlier = if io.exists(record_path) { load_record(record_path, path) } else { none }
+  earlier = earlier_record(record_path, path)
   var found = scan.scan(folder, backup_folders)
-  move = given else earlier?.move else detect_move(found, local) else return found.problems
+  move = choose_move(given, earlier, found, local) else return found.problems
   planned = make_plan(folder, backup_folders, edit found, move, earlier)
 
   // What couldn't be read may hold a better date, and a later run only replaces a copy date.
@@ -113,6 +120,10 @@ fn open_backups(folder: Path, backups: [cli.File]) -> List<io.Folder> {
   opened
 }
 
+fn choose_move(given: Move?, earlier: Record?, found: Scan, local: Zone) -> Move? {
+  given else earlier?.move else detect_move(found, local)
+}
+
 // Returns the move that the backups point to, or else says why there's none.
 fn detect_move(found: Scan, local: Zone) -> Move? {
   match plans.find_move(found.moved, found.backups) {
@@ -160,6 +171,10 @@ fn changes_of(planned: Plan, local: Zone) -> List<Change> {
     evidence: report.verdict_lines(verdict, planned.move, local),
     has_copy_date: verdict.has_copy_date(),
   })
+}
+
+fn earlier_record(path: Path, folder: Path) -> Record? {
+  if io.exists(path) { load_record(path, folder) } else { none }
 }
 
 // A backup's files look just like repaired ones, so a record is refused for any folder but its own.

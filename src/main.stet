@@ -19,9 +19,10 @@ claim never uses files except [
 
 // Restores the dates and modes that files lost in a careless copy, from older backups.
 type Command =
-  | plan(folder: cli.File, backup: Backups, Dates)  // list the repairs, and change nothing
+  // list the repairs, and change nothing
+  | plan(folder: cli.File, backup: Backups, Planning, Dates)
   | apply(folder: cli.File, backup: Backups, Applying, Dates)  // make the repairs
-  | undo(folder: cli.File, Undoing)  // take the repairs back
+  | undo(folder: cli.File, Undoing)                            // take the repairs back
 
 type Backups = List<cli.File> where it.size > 0
 
@@ -31,6 +32,10 @@ data Dates {
 }
   where (from is none) == (until is none), "--from and --until go together",
     not (from is some(first) and until is some(last) and first > last), "--from is after --until"
+
+data Planning {
+  record: cli.File?,  // an undo record to go on from, as apply would
+}
 
 data Applying {
   record: cli.File,       // where to save the undo record, or one to go on from
@@ -42,6 +47,7 @@ data Undoing {
 }
 
 Command is cli.Cli
+Planning is cli.Cli { record as "--record FILE" }
 Undoing is cli.Cli { record as "--record FILE" }
 Applying is cli.Cli { record as "--record FILE" }
 Dates is cli.Cli
@@ -55,7 +61,8 @@ fn Dates.move(self) -> Move? {
 fn run(command: Command) -> List<Text> {
   local = zone.local(system.time_zone())
   match command {
-    :plan(folder, backups, dates) => commands.plan(folder.path(), backups, dates.move(), local)
+    :plan(folder, backups, options, dates) =>
+      commands.plan(folder.path(), backups, options.record?.path(), dates.move(), local)
     :apply(folder, backups, options, dates) => commands.apply(
       folder.path(),
       backups,

@@ -233,6 +233,18 @@ test "an earlier run's copy dates give way to a backup that turns up later" with
   })
 }
 
+test "a plan that goes on from a record lists just what apply then does" with scenarios {
+  on_machine(() => {
+    repair_with_copy_dates()
+    before = listing(".")
+    arguments = "new {each("copied", "old", "copied old")} --record undo.json"
+    planned = run_command("plan {arguments}").stdout
+    expect listing(".") == before
+    expect run_command("apply {arguments}").stdout
+      == planned.replace("would be repaired", "repaired") + "The undo record is undo.json\n"
+  })
+}
+
 test "a copy date is replaced after a rename or a chmod, but not after a save" with scenarios {
   on_machine(() => {
     repair_with_copy_dates()
