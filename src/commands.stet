@@ -54,6 +54,17 @@ pub fn apply(
     }
   }
 
+  // The record is saved once, at the path that was given.
+  claim save_record.calls.size <= 1
+  claim before save_record(to, _, _) { to == record_path }
+
+  // It only replaces a record that was read from there, and starts with all of that one's changes.
+  claim before save_record(_, saved, is_new) {
+    is_new or any load_record(from, _) returned loaded {
+      from == record_path and loaded.changes.is_prefix_of(saved.changes)
+    }
+  }
+
   claim never uses file_details.set_metadata except [repairs.apply]
 
   folder = io.Folder.open_to_edit(path)
@@ -179,6 +190,16 @@ fn earlier_record(path: Path, folder: Path) -> Record? {
 
 // A backup's files look just like repaired ones, so a record is refused for any folder but its own.
 fn load_record(path: Path, folder: Path) -> Record {
+  claim if succeeds {
+    any io.read(from, _) returned text {
+      from == path and json.decode_saved<Record>(text) returns decoded and decoded == result
+    }
+  }
+
+  claim if succeeds {
+    any io.real_path(of) returned full { of == folder and full == result.folder }
+  }
+
   record = json.decode_saved<Record>(io.read(path)) catch json.Error(e) {
     fail Refusal { reason: "{path.display()} isn't an undo record: {e}" }
   }
@@ -192,8 +213,11 @@ fn load_record(path: Path, folder: Path) -> Record {
 
 pub fn save_record(path: Path, record: Record, is_new: Bool) {
   claim if succeeds { io.save_new returned _ or io.save returned _ }
-  claim before io.save(to, _, durable) { to == path and durable }
-  claim before io.save_new(to, _, _) { to == path }
+  claim before io.save(to, text, durable) {
+    to == path and json.means_as_saved(text, record) and durable and not is_new
+  }
+
+  claim before io.save_new(to, text, _) { to == path and json.means_as_saved(text, record) }
   claim never uses files except [io.save, io.save_new]
 
   text = json.pretty(json.encode(record)) + "\n"

@@ -17,6 +17,9 @@ claim never uses files except [
   io.Folder.sync_all,
 ]
 
+// Only apply saves a record, so its claims cover every save.
+claim never uses commands.save_record except [commands.apply]
+
 // Restores the dates and modes that files lost in a careless copy, from older backups.
 type Command =
   // list the repairs, and change nothing
