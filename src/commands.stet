@@ -91,7 +91,7 @@ pub fn apply(
     folder: io.real_path(path),
     move,
     usual_mode: planned.usual_mode,
-    changes: (earlier?.changes else []) + changes,
+    changes: records.changes_in(earlier) + changes,
   }
 
   if not changes.is_empty() { save_record(record_path, record, is_new: earlier is none) }

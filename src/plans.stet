@@ -1,10 +1,11 @@
 // Puts the evidence together, and decides what happens to each file.
+import system { FileTime }
 import ./backups { Backup }
 import ./bursts { Move }
 import ./dates
 import ./matching { Lead }
 import ./modes { Baseline }
-import ./records { Change, Record, State }
+import ./records { Change, Record, State, changes_in }
 import ./stopgaps { Stopgaps }
 import ./tree { File, FileId, Mode, Tree }
 import ./versions { Sketches }
@@ -29,6 +30,50 @@ pub fn Verdict.state(self) -> State {
     date: @date_from?.saved.date else @file.date,
     mode: if @mode is :restore(mode, _) { mode } else { @file.mode },
   }
+}
+
+// Rules 2 to 5 in NOTES.md, for the date that a file ends up with.
+pub spec fn is_fair_date(date: FileTime, file: File, move: Move, leads: [Lead]) -> Bool {
+  date == file.date
+    or ((move.has(file.date) or file.date < move.first)
+      and date < file.date
+      and date < move.first
+      and any lead in leads { is_copy_of(file, lead) and lead.saved.date == date }
+      and if is_copy_date(date, file, leads) { not has_older_copy(date, file, leads) })
+}
+
+spec fn is_copy_of(file: File, lead: Lead) -> Bool {
+  file.digest is not none and lead.saved.digest == file.digest
+}
+
+pub spec fn is_copy_date(date: FileTime, file: File, leads: [Lead]) -> Bool {
+  any lead in leads {
+    is_copy_of(file, lead) and lead.has_copy_date and lead.saved.date == date
+  }
+}
+
+spec fn has_older_copy(date: FileTime, file: File, leads: [Lead]) -> Bool {
+  any lead in leads { is_copy_of(file, lead) and lead.saved.date < date }
+}
+
+// Whether the file still has a backup's copy date that one of these changes gave its contents.
+spec fn has_stopgap(file: File, changes: [Change]) -> Bool {
+  any change in changes {
+    change.has_copy_date and change.digest == file.digest and change.after.date == file.date
+  }
+}
+
+// Whether one of these changes gave this mode to this path.
+spec fn is_restored(path: Text, mode: Mode, changes: [Change]) -> Bool {
+  any change in changes {
+    change.path == path and change.after.mode == mode and change.before.mode != mode
+  }
+}
+
+// If the file lacks a right to read or write that `other` has, it gains no right.
+spec fn stays_locked(verdict: Verdict, other: Mode) -> Bool {
+  (other & ~verdict.file.mode & 0o666) == 0
+    or (verdict.state().mode & ~verdict.file.mode & 0o777) == 0
 }
 
 pub data Plan { move: Move, usual_mode: Mode, verdicts: List<Verdict> }
@@ -88,6 +133,50 @@ pub fn Evidence.candidates(self) -> List<List<File>> {
 
 // `record` is that of the earlier runs, if this one goes on from them.
 pub fn Evidence.plan(self, sketches: Sketches, record: Record?) -> Plan {
+  spec earlier_changes = changes_in(record)
+
+  claim result.move == @move and result.verdicts.map(verdict => verdict.file) == @files
+  claim every verdict in result.verdicts {
+    is_fair_date(verdict.state().date, verdict.file, @move, verdict.leads)
+  }
+
+  // A file without a match is left alone, and none becomes set-user-ID or set-group-ID.
+  claim every verdict in result.verdicts {
+    (verdict.state().mode & ~verdict.file.mode & 0o6000) == 0
+      and if verdict.leads.is_empty() { not verdict.is_repair() }
+  }
+
+  // Neither the move's date nor an earlier run's copy date stays if there's an older copy.
+  claim every verdict in result.verdicts {
+    file = verdict.file
+    is_false =
+      @move.has(file.date) or (file.date < @move.first and has_stopgap(file, earlier_changes))
+    if is_false
+        and file.size > 0
+        and not @outside.has(file.id)
+        and has_older_copy(min(file.date, @move.first), file, verdict.leads) {
+      verdict.state().date < file.date
+    }
+  }
+
+  // A file stays locked if it's tighter than any file of the move is, or was before its repair.
+  claim every verdict in result.verdicts {
+    every other in @files {
+      if @move.has(other.date) and not is_restored(other.path, other.mode, earlier_changes) {
+        stays_locked(verdict, other.mode)
+      }
+    }
+  }
+
+  claim every verdict in result.verdicts {
+    every change in changes_in(record) {
+      if @move.has(change.before.date)
+          and not is_restored(change.path, change.before.mode, earlier_changes) {
+        stays_locked(verdict, change.before.mode)
+      }
+    }
+  }
+
   edited = @unmatched()
   var earlier = Map<FileId, List<Lead>>()
   for backup in @backups {
@@ -98,7 +187,7 @@ pub fn Evidence.plan(self, sketches: Sketches, record: Record?) -> Plan {
 
   known_mode = if record?.move == @move { record?.usual_mode } else { none }
   usual_mode = known_mode else modes.usual_mode(@files, @move)
-  changes: [Change] = if record is some(found) { found.changes } else { [] }
+  changes = changes_in(record)
   baseline = Baseline.new(usual_mode, modes_of_move(@files, @move, changes))
   given = stopgaps.recorded_in(changes)
   verdicts = List.filled_by(@files.size, at => {
@@ -123,6 +212,18 @@ fn move_for(file: File, move: Move, given: Stopgaps, leads: [Lead]) -> Move {
 // Returns the modes that the move's files have, or had before a repair. A mode that a repair set
 // says nothing about the move, so it's left out.
 fn modes_of_move(files: [File], move: Move, changes: [Change]) -> List<Mode> {
+  claim every file in files {
+    if move.has(file.date) and not is_restored(file.path, file.mode, changes) {
+      result.has(file.mode)
+    }
+  }
+
+  claim every change in changes {
+    if move.has(change.before.date) and not is_restored(change.path, change.before.mode, changes) {
+      result.has(change.before.mode)
+    }
+  }
+
   restored = Set.of(changes.filter_map(change => {
     if change.after.mode != change.before.mode { (change.path, change.after.mode) } else { none }
   }))
@@ -166,6 +267,10 @@ fn decide(
   // Nobody's work comes to look newer than it did, and later work doesn't come to look older.
   claim result.state().date <= file.date
   claim if file.date > move.last or not move.has(file.date) { result.state().date == file.date }
+
+  claim every other: Mode {
+    if (other & ~baseline.rights & 0o666) == 0 { stays_locked(result, other) }
+  }
 
   if has_outside_name { return Verdict { file, leads, has_outside_name } }
   Verdict {

@@ -53,6 +53,12 @@ pub data Record {
 
 pub Record is Json { is_saved = true }
 
+pub fn changes_in(record: Record?) -> [Change] {
+  claim if record is some(found) { result == found.changes } else { result.is_empty() }
+
+  if record is some(found) { found.changes } else { [] }
+}
+
 // Returns the state that a file had before this change, or none if it has been edited or replaced
 // since. A change that was cut short, or never made, is undone as far as it went.
 pub fn Change.undo(self, size: Int, digest: Digest, now: State) -> State? {

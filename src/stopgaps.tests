@@ -16,6 +16,11 @@ fn given(has_copy_date: Bool) -> Stopgaps {
   ])
 }
 
+test "a file's exact date wins over a stopgap that it could have been rounded from" {
+  stopgaps = Map.of(given(true).keys(), digest => (digest, copy [at(-day - 1), at(-day)][..]))
+  expect date_of(file("a", "A", -day), stopgaps) == at(-day)
+}
+
 test "a stopgap is known by its contents and its date, even on a disk that rounds dates" {
   expect date_of(file(each("a", "b"), "A", -day + each(-1, 0, 1)), given(true)) == at(-day)
   expect date_of(file("a", "A", -day + each(-2, 2)), given(true)) is none
