@@ -7,7 +7,7 @@ import printf
 import system
 import zone { Zone }
 import ./bursts { Move }
-import ./plans { Evidence, Plan }
+import ./plans { Evidence, Plan, Verdict }
 import ./records { Change, Record, State }
 import ./repairs { Outcome }
 import ./report
@@ -47,10 +47,41 @@ pub fn apply(
   given: Move?,
   local: Zone,
 ) -> List<Text> {
+  // The plan goes on from the record that was read, and uses the move that was named or recorded.
+  claim before Evidence.plan(_, _, record) {
+    any earlier_record(from, _) returned loaded { from == record_path and loaded == record }
+  }
+
+  claim before Evidence.new(_, _, used) {
+    any earlier_record(_, _) returned loaded {
+      if (given else loaded?.move) is some(known) {
+        used == known
+      } else {
+        bursts.find_move returned :found(used)
+      }
+    }
+  }
+
+  // The changes that are made are all of the plan's repairs, and no others.
+  claim before repairs.apply(_, made) {
+    any Evidence.plan(_, _, _) returned decided { are_repairs_of(made, decided) }
+  }
+
+  claim if succeeds { Evidence.plan never called or repairs.apply called }
+
   // Every repair is in the undo record before it's made.
   claim before repairs.apply(_, made) {
     made.is_empty() or any save_record(_, saved, _) returned _ {
       every change in made { saved.changes.has(change) }
+    }
+  }
+
+  // The record holds the earlier changes, then this run's, and nothing else.
+  claim before repairs.apply(_, made) {
+    every save_record(_, saved, _) returned _ {
+      any earlier_record(_, _) returned loaded {
+        saved.changes == records.changes_in(loaded) + made
+      }
     }
   }
 
@@ -172,7 +203,25 @@ fn make_plan(
   evidence.plan(sketches, earlier)
 }
 
+spec fn are_repairs_of(changes: [Change], planned: Plan) -> Bool {
+  wanted = planned.verdicts.filter(verdict => verdict.is_repair())
+  changes.size == wanted.size and every at, change in changes { carries_out(change, wanted[at]) }
+}
+
+spec fn carries_out(change: Change, verdict: Verdict) -> Bool {
+  file = verdict.file
+  change.path == file.path
+    and change.size == file.size
+    and change.digest == file.digest
+    and change.before.date == file.date
+    and change.before.mode == file.mode
+    and change.after == verdict.state()
+    and change.has_copy_date == verdict.has_copy_date()
+}
+
 fn changes_of(planned: Plan, local: Zone) -> List<Change> {
+  claim are_repairs_of(result, planned)
+
   planned.verdicts.filter(verdict => verdict.is_repair()).map(verdict => Change {
     path: verdict.file.path,
     size: verdict.file.size,

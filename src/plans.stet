@@ -18,9 +18,17 @@ pub data Verdict {
   has_outside_name: Bool = false,  // a repair would change a file outside the folder too
 }
 
-pub fn Verdict.is_repair(self) -> Bool { @date_from is not none or @mode is :restore(_, _) }
+pub fn Verdict.is_repair(self) -> Bool {
+  claim result or @state() == State { date: @file.date, mode: @file.mode }
+
+  @date_from is not none or @mode is :restore(_, _)
+}
 
 pub fn Verdict.has_copy_date(self) -> Bool {
+  claim if @date_from is some(chosen) and is_copy_of(@file, chosen) and @leads.has(chosen) {
+    result == is_copy_date(chosen.saved.date, @file, @leads)
+  }
+
   @date_from is some(chosen) and dates.is_copy_date(chosen, @leads)
 }
 
@@ -33,7 +41,7 @@ pub fn Verdict.state(self) -> State {
 }
 
 // Rules 2 to 5 in NOTES.md, for the date that a file ends up with.
-pub spec fn is_fair_date(date: FileTime, file: File, move: Move, leads: [Lead]) -> Bool {
+spec fn is_fair_date(date: FileTime, file: File, move: Move, leads: [Lead]) -> Bool {
   date == file.date
     or ((move.has(file.date) or file.date < move.first)
       and date < file.date
@@ -46,7 +54,7 @@ spec fn is_copy_of(file: File, lead: Lead) -> Bool {
   file.digest is not none and lead.saved.digest == file.digest
 }
 
-pub spec fn is_copy_date(date: FileTime, file: File, leads: [Lead]) -> Bool {
+spec fn is_copy_date(date: FileTime, file: File, leads: [Lead]) -> Bool {
   any lead in leads {
     is_copy_of(file, lead) and lead.has_copy_date and lead.saved.date == date
   }

@@ -22,10 +22,29 @@ pub type Outcome =
 
 // Makes each change, and returns how it went.
 pub fn apply(folder: io.Folder, changes: [Change]) -> List<Outcome> {
-  cores.map(changes, change => with_file(folder, change.path, file => {
+  claim never uses file_details.set_metadata except [apply_one]
+  claim before apply_one(_, change) { changes.has(change) }
+
+  cores.map(changes, change => apply_one(folder, change))
+}
+
+fn apply_one(folder: io.Folder, change: Change) -> Outcome {
+  claim never uses file_details.set_metadata except [set_state]
+  claim before io.Folder.open(_, path) { path == change.path }
+
+  // A file only gets the recorded state, and only if it was just seen to have the planned one.
+  claim before set_state(_, digest, now, wanted) {
+    digest == change.digest
+      and now == change.before
+      and wanted == change.after
+      and last state_of returned seen
+      and seen == change.before
+  }
+
+  with_file(folder, change.path, file => {
     if file.size() != change.size or state_of(file) != change.before { fail Mishap.changed }
     set_state(file, change.digest, change.before, change.after)
-  }))
+  })
 }
 
 // Undoes each file's changes, and returns how it went.
@@ -58,6 +77,26 @@ fn state_of(file: io.File) -> State {
 }
 
 fn set_state(file: io.File, digest: Digest?, now: State, wanted: State) -> Outcome {
+  // Only the wanted mode and date are set, unless the contents turn out to have changed.
+  claim before file_details.set_metadata(_, below, mode, modified, accessed, user, group) {
+    below == ""
+      and accessed is none
+      and user is none
+      and group is none
+      and (mode is none or mode == Int(wanted.mode))
+      and (modified is none
+        or modified == wanted.date
+        or (last scan.digest_of returned found and found != digest))
+  }
+
+  // A change is only reported if the disk then showed it, and a new date if the contents did too.
+  claim if succeeds and wanted != now { last state_of returned seen and seen.mode == wanted.mode }
+  claim if succeeds and wanted.date != now.date {
+    (any state_of(_) returned seen { records.is_stored_form(seen.date, wanted.date) })
+      and last scan.digest_of returned found
+      and found == digest
+  }
+
   if wanted == now { return :unchanged }
 
   // The mode goes first, since a file that has its date back no longer looks in need of repair.
