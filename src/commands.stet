@@ -139,6 +139,20 @@ pub fn apply(
 }
 
 pub fn undo(path: Path, record_path: Path, local: Zone) -> List<Text> {
+  claim never uses file_details.set_metadata except [repairs.undo]
+  claim if succeeds { repairs.undo called }
+
+  // Each file in the record that was named is undone by all of its changes there, in their order.
+  claim before repairs.undo(_, by_path) {
+    any load_record(from, _) returned record {
+      from == record_path
+        and (every change in record.changes { by_path.has(change.path) })
+        and every name, changes in by_path {
+          changes == record.changes.filter(change => change.path == name)
+        }
+    }
+  }
+
   folder = io.Folder.open_to_edit(path)
   _lock = folder.lock()
   record = load_record(record_path, path)

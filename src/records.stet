@@ -76,10 +76,55 @@ pub fn Change.undo(self, size: Int, digest: Digest, now: State) -> State? {
   State { date: @before.date, mode: if now.mode == @after.mode { @before.mode } else { now.mode } }
 }
 
+// Whether a change could have left a file like this, if it was made in full, in part or not at all.
+spec fn may_leave(change: Change, state: State) -> Bool {
+  (state.date == change.before.date or state.date == change.after.date)
+    and (state.mode == change.before.mode or state.mode == change.after.mode)
+}
+
+// Whether nothing but these changes has happened to a file.
+spec fn is_whole_history(changes: [Change], size: Int, digest: Digest, now: State) -> Bool {
+  every at, change in changes {
+    change.size == size
+      and (change.digest is none or change.digest == digest)
+      and may_leave(change, if at + 1 < changes.size { changes[at + 1].before } else { now })
+  }
+}
+
+// A date or a mode only goes from one that a repair set to one that a repair found. A date also
+// needs the contents that were repaired.
+spec fn keeps_later_work(changes: [Change], digest: Digest, now: State, state: State) -> Bool {
+  is_fair_date = state.date == now.date
+    or ((any change in changes {
+      change.digest == digest and is_stored_form(now.date, change.after.date)
+    }) and any change in changes { change.digest == digest and change.before.date == state.date })
+
+  is_fair_mode = state.mode == now.mode
+    or ((any change in changes { change.after.mode == now.mode })
+      and any change in changes { change.before.mode == state.mode })
+  is_fair_date and is_fair_mode
+}
+
 // Undoes all of one file's changes, from the newest. Returns none if none of them fits the file.
 pub fn undo_all(changes: [Change], size: Int, digest: Digest, now: State) -> State? {
+  // A file gets back just what it had at first, however many runs there were or were cut short.
+  claim if not changes.is_empty() and is_whole_history(changes, size, digest, now) {
+    result == changes[0].before
+  }
+
+  // A file that was saved since keeps its date, and one whose mode was set since keeps that.
+  claim if result is some(state) { keeps_later_work(changes, digest, now, state) }
+
   var undone: State? = none
-  for change in reverse changes {
+  for at, change in reverse changes {
+    invariant if at == changes.size {
+      undone is none
+    } else if is_whole_history(changes, size, digest, now) {
+      undone == changes[at].before
+    }
+
+    invariant if undone is some(state) { keeps_later_work(changes, digest, now, state) }
+
     undone = change.undo(size, digest, undone else now) else undone
   }
 

@@ -19,6 +19,14 @@ test "a file that was saved again isn't undone, even with the same contents" {
   expect change(state(0, 0o600)).undo(1, digest, state(1, 0o600)) is none
 }
 
+test "several runs are undone together, but not past a save that came between them" {
+  first = change(state(-day, 0o644))
+  second = Change { ..change(state(-9 * day, 0o600)), before: first.after }
+  expect undo_all([first, second], 1, digest, second.after) == first.before
+  after_save = Change { ..second, before: state(day, 0o644) }
+  expect undo_all([first, after_save], 1, digest, second.after) == after_save.before
+}
+
 // The first version of the program wrote this. Only its second change has a copy date.
 const first_version: [u8] = embed "golden/record-v1.json"
 

@@ -49,12 +49,39 @@ fn apply_one(folder: io.Folder, change: Change) -> Outcome {
 
 // Undoes each file's changes, and returns how it went.
 pub fn undo(folder: io.Folder, by_path: Map<Text, List<Change>>) -> List<Outcome> {
-  cores.map(by_path.entry_list(), entry => with_file(folder, entry.key, file => {
+  claim never uses file_details.set_metadata except [undo_one]
+  claim before undo_one(_, path, changes) {
+    by_path.get(path) is some(recorded) and recorded == changes
+  }
+
+  cores.map(by_path.entry_list(), entry => undo_one(folder, entry.key, entry.value))
+}
+
+fn undo_one(folder: io.Folder, path: Str, changes: [Change]) -> Outcome {
+  claim never uses file_details.set_metadata except [set_state]
+  claim before io.Folder.open(_, opened) { opened == path }
+
+  // A file gets the state that undo_all gives for its changes, and for what was just read from it.
+  claim before records.undo_all(undone, _, digest, now) {
+    undone == changes
+      and (last scan.digest_of returned found and found == digest)
+      and (last state_of returned seen and seen == now)
+  }
+
+  claim before set_state(_, digest, now, wanted) {
+    any records.undo_all(_, _, found, seen) returned state {
+      state == wanted and digest == found and now == seen
+    }
+  }
+
+  claim after records.undo_all returned some(_) { set_state called }
+
+  with_file(folder, path, file => {
     now = state_of(file)
     digest = scan.digest_of(file)
-    wanted = records.undo_all(entry.value, file.size(), digest, now) else return :edited
+    wanted = records.undo_all(changes, file.size(), digest, now) else return :edited
     set_state(file, digest, now, wanted)
-  }))
+  })
 }
 
 // All the work goes through one handle, so a file that takes this name meanwhile isn't touched.
