@@ -5,6 +5,7 @@ import sim
 import server/scenarios {
   CommandResult, check_concurrent, main_host, read_file, remove_file, run_command, write_file,
 }
+import ./histories { Entry, History }
 import ./samples { at, day, hour, prose }
 import ./tree { Mode }
 
@@ -21,16 +22,26 @@ fn put(path: Path, contents: Str, seconds: Int, mode: Mode = 0o644) {
   })
 }
 
-// Returns each file's path, date, mode and contents. Dates count seconds from the move.
-fn listing(top: Path) -> List<Text> {
+fn entries_in(top: Path) -> List<Entry> {
   main_host().run_function(() => {
     folder = io.Folder.open_to_read(top)
     folder.walk(enter: _ => true).filter(entry => entry.stat.kind is :file).map(entry => {
       found = file_details.metadata_in(folder, entry.name) else panic("it was just listed")
-      seconds = found.modified.seconds - at(0).seconds
-      date = if seconds < 0 { "{seconds / day}d" } else { "{seconds}s" }
-      "{entry.name} {date} {found.mode.to_radix(8, 3)} {folder.read_text(entry.name)}"
+      Entry {
+        path: entry.name,
+        contents: folder.read_text(entry.name),
+        seconds: found.modified.seconds - at(0).seconds,
+        mode: Mode(found.mode),
+      }
     })
+  })
+}
+
+// Returns each file's path, date, mode and contents. Dates count seconds from the move.
+fn listing(top: Path) -> List<Text> {
+  entries_in(top).map(entry => {
+    date = if entry.seconds < 0 { "{entry.seconds / day}d" } else { "{entry.seconds}s" }
+    "{entry.path} {date} {Int(entry.mode).to_radix(8, 3)} {entry.contents}"
   })
 }
 
@@ -549,5 +560,50 @@ test "a backup has to exist, and to be apart from the folder" with scenarios {
       exit_code: 2,
       stderr: "dates-back: {backup}: a backup can't overlap the folder to repair\n",
     }
+  })
+}
+
+fn put_all(top: Path, entries: [Entry]) {
+  for entry in entries {
+    path = top.inside(entry.path) else panic("a history's paths are relative")
+    put(path, entry.contents, entry.seconds, entry.mode)
+  }
+}
+
+fn expect_entries(top: Path, expected: [Entry]) {
+  found = entries_in(top)
+  expect found.size == expected.size
+  for entry in expected {
+    expect found.first_where(each => each.path == entry.path) == entry
+  }
+}
+
+// The backups that each run is given.
+table Runs       | backups: Str {
+  careful_first  | "careful careless"
+  careless_first | "careless careful"
+  careful_added  | "careless,careless careful"
+  careful_later  | "careless,careful"
+  careless_later | "careful,careless"
+}
+
+test "a made-up history is repaired to what really happened, and undone" (
+  history: History,
+  runs: Runs,
+) with scenarios {
+  on_machine(() => {
+    folders = history.folders()
+    put_all("careful", folders.careful)
+    put_all("careless", folders.careless)
+    put_all("new", folders.moved)
+    for backups in runs.backups.split(',') {
+      expect run_command("apply new {backups} --record undo.json").exit_code == 0
+    }
+
+    expect_entries("new", folders.repaired)
+    expect run_command(undo_command).exit_code == 0
+    expect_entries("new", folders.moved)
+    expect_entries("careful", folders.careful)
+    expect_entries("careless", folders.careless)
   })
 }
