@@ -29,6 +29,7 @@
   move is repaired in a run.
 - It ends at a gap of 20 times the copy's own pace, which is between 2 and 45 minutes, plus a second
   for each MB of the next file. A file that's saved unchanged within that gap counts as moved.
+  The pace is that of all the files, or of those with an older copy if that's quicker.
 - It may have further batches, if no break is longer than three hours. The first needs three files,
   and any other needs three with an older identical copy. A file saved between batches keeps its
   date. With `--from` and `--until`, every date between the two counts as the move's.

@@ -152,9 +152,10 @@ fn move_in(sitting: Run, oldest: Map<Digest, FileTime>) -> Move? {
     }
   }
 
-  runs = split_runs(sitting, longest_pause(sitting)).filter(run => run.size > 1)
+  pause = longest_pause(sitting, oldest)
+  runs = split_runs(sitting, pause).filter(run => run.size > 1)
   prove every run in runs { is_busy_throughout(sitting, span_of(run)) } by {
-    steady_run_is_busy(run, longest_pause(sitting), run.size - 1)
+    steady_run_is_busy(run, pause, run.size - 1)
   }
 
   counts = runs.map(run => count_contradicted(run, oldest))
@@ -172,21 +173,34 @@ fn move_in(sitting: Run, oldest: Map<Digest, FileTime>) -> Move? {
   Move { first: batches[0].first, last: batches[batches.size - 1].last, batches }
 }
 
-// Returns how long a gap can be before it's out of step with the pace of this copy.
-fn longest_pause(sitting: Run) -> Duration {
+// Returns how long a gap can be before it's out of step with the pace of this copy. New work
+// may outnumber the copy's files, so those that the backups contradict can show a quicker pace.
+fn longest_pause(sitting: Run, oldest: Map<Digest, FileTime>) -> Duration {
   claim result <= 45m
 
-  gaps = List.filled_by(sitting.size - 1, at => idle_time(sitting[at], sitting[at + 1])).sorted()
-  if gaps.is_empty() { return short_pause }
-  min(max(gaps[(gaps.size - 1) / 4] * 20, short_pause), long_pause)
+  var gaps = List<Duration>(), before_copies = List<Duration>()
+  for at in 1..sitting.size {
+    gap = idle_time(sitting[at - 1], sitting[at])
+    gaps.push(gap)
+    if existed_before(sitting[at], sitting[0].date, oldest) { before_copies.push(gap) }
+  }
+
+  min(pause_for(gaps), pause_for(before_copies))
+}
+
+fn pause_for(gaps: [Duration]) -> Duration {
+  if gaps.is_empty() { return long_pause }
+  min(max(gaps.sorted()[(gaps.size - 1) / 4] * 20, short_pause), long_pause)
 }
 
 // Counts the files whose contents already existed before the first of these files was written.
 fn count_contradicted(run: [File], oldest: Map<Digest, FileTime>) -> Size {
-  run.count(file => {
-    file.size > 0
-      and file.digest is some(digest)
-      and oldest.get(digest) is some(date)
-      and date < run[0].date
-  })
+  run.count(file => existed_before(file, run[0].date, oldest))
+}
+
+fn existed_before(file: File, start: FileTime, oldest: Map<Digest, FileTime>) -> Bool {
+  file.size > 0
+    and file.digest is some(digest)
+    and oldest.get(digest) is some(date)
+    and date < start
 }

@@ -38,6 +38,11 @@ test "files saved later that afternoon aren't part of the move" {
   expect move_of(files_at([0, 1, 2, hour, 2 * hour, 3 * hour])) == :found(span(0, 2))
 }
 
+test "a long afternoon of new work doesn't make a small move look slow" {
+  work = files_at(List.filled_by(12, n => (n + 1) * 10 * minute), "new")
+  expect move_of(files_at([0, 1, 2, 65 * minute]), work) == :found(span(0, 2))
+}
+
 test "a move may be slow, or come in batches" {
   expect move_of(files_at([0, 15 * minute, 40 * minute, hour])) == :found(span(0, hour))
   expect move_of(files_at([0, 1, 2, 3, 2 * hour, 2 * hour, 2 * hour]))
