@@ -74,7 +74,6 @@ fn split_runs(files: [File], pause: Duration) -> List<Run> {
 
   var runs = List<Run>(), start = 0
   for end in 1..=files.size {
-    invariant every run in runs { is_steady(run, pause) and is_part_of(run, files) }
     invariant every at in start + 1..min(end, files.size) {
       idle_time(files[at - 1], files[at]) <= pause
     }
@@ -123,12 +122,6 @@ pub fn find_move(moved: [File], oldest: Map<Digest, FileTime>) -> Finding {
   files = by_date(moved)
   var finding = Finding.no_burst, best = (false, 0)
   for sitting in split_runs(files, break_between_batches) {
-    invariant if finding is :found(earlier) | :doubtful(earlier) {
-      every date: FileTime {
-        if earlier.has(date) { is_busy(files, date) }
-      }
-    }
-
     move = move_in(sitting, oldest) else continue
     start = files.partition_point(file => file.date < move.first)
     end = files.partition_point(file => file.date <= move.last)

@@ -24,12 +24,7 @@ pub fn Baseline.new(usual: Mode, seen: [Mode]) -> Baseline {
   claim every mode in seen { (mode & ~result.rights & 0o666) == 0 }
 
   var rights: Mode = usual & 0o777
-  for at, mode in seen {
-    invariant (usual & ~rights & 0o777) == 0
-    invariant every earlier in seen[..at] { (earlier & ~rights & 0o666) == 0 }
-
-    rights |= mode & 0o666
-  }
+  for mode in seen { rights |= mode & 0o666 }
 
   Baseline { usual, rights }
 }

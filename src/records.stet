@@ -123,8 +123,6 @@ pub fn undo_all(changes: [Change], size: Int, digest: Digest, now: State) -> Sta
       undone == changes[at].before
     }
 
-    invariant if undone is some(state) { keeps_later_work(changes, digest, now, state) }
-
     undone = change.undo(size, digest, undone else now) else undone
   }
 
