@@ -73,4 +73,6 @@
   repair. It only works for the full path in its `folder` field, so edit that if the folder moves.
 - Undo leaves alone a file that was saved since its repair, and keeps a mode that was set since. It
   reports a file that was renamed or removed, and exits with 1.
+- Undo doesn't change the record. So if you then set by hand the very mode that a repair had set,
+  another undo with that record takes it back too.
 - Commands on one folder wait for each other. Times are shown in the local zone.

@@ -112,7 +112,7 @@ pub type Finding = found(Move) | doubtful(Move) | no_burst
 // Finds the burst that the backups contradict the most. `oldest` has the oldest date that they give
 // for each digest. A burst that they don't contradict, such as a download, isn't a move.
 pub fn find_move(moved: [File], oldest: Map<Digest, FileTime>) -> Finding {
-  // A file that was saved on its own is never taken for part of the move, even between its batches.
+  // A file saved over 45 minutes from any other is never in the move, even between its batches.
   claim if result is :found(move) | :doubtful(move) {
     every date: FileTime {
       if move.has(date) { is_busy(by_date(moved), date) }

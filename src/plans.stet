@@ -154,6 +154,13 @@ pub fn Evidence.plan(self, sketches: Sketches, record: Record?) -> Plan {
       and if verdict.leads.is_empty() { not verdict.is_repair() }
   }
 
+  // A restored mode is a match's.
+  claim every verdict in result.verdicts {
+    mode = verdict.state().mode
+    mode == verdict.file.mode
+      or any lead in verdict.leads { (mode & 0o1777) == (lead.saved.mode & 0o1777) }
+  }
+
   // Neither the move's date nor an earlier run's copy date stays if there's an older copy.
   claim every verdict in result.verdicts {
     file = verdict.file
