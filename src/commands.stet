@@ -85,6 +85,13 @@ pub fn apply(
     }
   }
 
+  // It has the plan's move, with its batches, for a later run to go on from.
+  claim before save_record(_, saved, _) {
+    any Evidence.plan(_, _, _) returned decided {
+      saved.move == decided.move and saved.usual_mode == decided.usual_mode
+    }
+  }
+
   // The record is saved once, at the path that was given.
   claim save_record.calls.size <= 1
   claim before save_record(to, _, _) { to == record_path }

@@ -62,8 +62,9 @@ fn undo_one(folder: io.Folder, path: Str, changes: [Change]) -> Outcome {
   claim before io.Folder.open(_, opened) { opened == path }
 
   // A file gets the state that undo_all gives for its changes, and for what was just read from it.
-  claim before records.undo_all(undone, _, digest, now) {
+  claim before records.undo_all(undone, size, digest, now) {
     undone == changes
+      and (last io.File.size returned measured and measured == size)
       and (last scan.digest_of returned found and found == digest)
       and (last state_of returned seen and seen == now)
   }
