@@ -435,6 +435,16 @@ test "locked files stay locked, even if they're most of the move" with scenarios
   })
 }
 
+test "a locked file stays locked if --from and --until miss the move" with scenarios {
+  on_machine(() => {
+    writers_room()
+    put("new/pilot/draft", "INT. DANFO - DAY", 0, mode: 0o600)
+    an_hour_early = "--from 2026-03-14T14:00:00+01:00 --until 2026-03-14T14:10:00+01:00"
+    expect run_command("{apply_command} {an_hour_early}").exit_code == 0
+    expect listing("new")[4] == "pilot/draft 0s 600 INT. DANFO - DAY"
+  })
+}
+
 test "a mode that an earlier run restored doesn't make the rest look locked" with scenarios {
   on_machine(() => {
     put("old/a", "A", -9 * day)
