@@ -192,6 +192,12 @@ pub fn Evidence.plan(self, sketches: Sketches, record: Record?) -> Plan {
     }
   }
 
+  // If nothing shows how the move left the modes, any file may be locked, so none gains a right.
+  claim if (every file in @files { not @move.has(file.date) })
+      and (every change in earlier_changes { not @move.has(change.before.date) }) {
+    every verdict in result.verdicts { (verdict.state().mode & ~verdict.file.mode & 0o777) == 0 }
+  }
+
   edited = @unmatched()
   var earlier = Map<FileId, List<Lead>>()
   for backup in @backups {
