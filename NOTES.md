@@ -61,7 +61,7 @@
   the latest backup. A burst's mode only replaces the move's usual one.
 - A file counts as locked if it lacks a right of the move's commonest mode, or a right to read or
   write that any file with the move's date has, or had before its repair. It then only takes a mode
-  that adds no right.
+  that adds no right. If no file has or had that date, every file counts as locked.
 - A mode that was loosened on purpose since the move is restored like any other.
 - A duplicate that was made since the move keeps its mode.
 - Owners, ACLs and access times aren't restored.

@@ -9,7 +9,7 @@ fn lead(mode: Mode, clue: Clue = :same_path, days_ago: Int = 9) -> Lead {
 
 // Returns the mode that a file ends up with, after a move that gave most files 644.
 fn mode_after(mode: Mode, leads: [Lead], seconds: Int = 5) -> Mode {
-  choice = choose(file("a", "A", seconds, mode), move, Baseline.new(0o644, []), leads)
+  choice = choose(file("a", "A", seconds, mode), move, Baseline.new(0o644, [0o644]), leads)
   if choice is :restore(restored, _) { restored } else { mode }
 }
 
@@ -39,7 +39,7 @@ test "a locked file doesn't gain a right that the usual mode lacks either" {
 test "one file shows that the move gave a right to read or write, but not to run" {
   expect Baseline.new(0o600, [0o600, 0o600, 0o644]).rights == 0o644
   expect Baseline.new(0o644, [0o644, 0o644, 0o4755]).rights == 0o644
-  expect Baseline.new(0o2755, []).rights == 0o755
+  expect Baseline.new(0o2755, [0o2755]).rights == 0o755
 }
 
 test "set-user-ID and set-group-ID are kept, but never added" {

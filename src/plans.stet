@@ -245,6 +245,10 @@ fn modes_of_move(files: [File], move: Move, changes: [Change]) -> List<Mode> {
     }
   }
 
+  claim result.is_empty()
+    or (any file in files { move.has(file.date) })
+    or any change in changes { move.has(change.before.date) }
+
   restored = Set.of(changes.filter_map(change => {
     if change.after.mode != change.before.mode { (change.path, change.after.mode) } else { none }
   }))
