@@ -401,6 +401,22 @@ test "an edited file gets its mode back, but never an earlier version's date" wi
   })
 }
 
+test "a careful backup of a careless one is trusted no more than that one" with scenarios {
+  on_machine(() => {
+    put("old/first", "A", -90 * day, mode: 0o600)
+    for n, (name, contents) in [("a", "A"), ("b", "B"), ("empty", "")] {
+      put("copied/{name}", contents, -30 * day - n)
+      put("new/{name}", contents, n)
+    }
+
+    put("one/a", "A", -30 * day)
+    put("other/empty", "", -30 * day - 2)
+    output = run_command("apply new one other copied old --record undo.json").stdout
+    expect listing("new") == ["a -90d 600 A", "b -30d 644 B", "empty 2s 644 "]
+    expect output.contains("passed over the copy date 2026-02-12 15:00:00 of one/a\n")
+  })
+}
+
 test "a backup on a disk without modes gives dates, but no modes" with scenarios {
   on_machine(() => {
     for n in 1..=5 {
