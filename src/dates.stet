@@ -26,6 +26,9 @@ pub fn choose(file: File, move: Move, leads: [Lead]) -> Lead? {
     }
   }
 
+  // An empty file never takes a copy date.
+  claim if result is some(chosen) and file.size == 0 { not is_copy_date(chosen, leads) }
+
   // A file in the move does get a date, if there's one to be had.
   claim if move.has(file.date) and file.size > 0 and file.digest is not none {
     every lead in leads {

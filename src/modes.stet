@@ -31,6 +31,15 @@ pub fn Baseline.new(usual: Mode, seen: [Mode]) -> Baseline {
   Baseline { usual, rights }
 }
 
+// Whether a copy has a mode, and no backup shows its date to be a copy date.
+spec fn is_careful(lead: Lead, leads: [Lead]) -> Bool {
+  lead.has_mode and every other in leads {
+    if other.saved.digest == lead.saved.digest and other.saved.date == lead.saved.date {
+      not other.has_copy_date
+    }
+  }
+}
+
 pub fn choose(file: File, move: Move, baseline: Baseline, leads: [Lead]) -> Choice {
   claim if leads.is_empty() or file.date < move.first { result is :no_evidence }
 
@@ -50,6 +59,15 @@ pub fn choose(file: File, move: Move, baseline: Baseline, leads: [Lead]) -> Choi
   // A file that's still as the move left it does get a mode, if there's one to be had.
   claim if move.has(file.date) and file.mode == baseline.usual and baseline.rights == file.mode {
     if leads.any(lead => lead.has_mode) { result is :restore(_, _) | :already_right }
+  }
+
+  // A careless copy never decides the mode of a file in the move that has a careful one.
+  claim if move.has(file.date) and any lead in leads { is_careful(lead, leads) } {
+    mode = if result is :restore(restored, _) { restored } else { file.mode }
+    any lead in leads {
+      is_careful(lead, leads)
+        and (result == :locked(lead) or (mode & 0o1777) == (lead.saved.mode & 0o1777))
+    }
   }
 
   if file.date < move.first { return :no_evidence }
