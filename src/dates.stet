@@ -42,7 +42,7 @@ pub fn choose(file: File, move: Move, leads: [Lead]) -> Lead? {
   chosen = try most_credible(identical)
 
   // Some unrelated empty file is nearly always older, but its date is no use either.
-  if chosen.has_copy_date and file.size == 0 { return none }
+  if file.size == 0 and is_copy_date(chosen, leads) { return none }
   chosen
 }
 

@@ -21,8 +21,8 @@ pub data Lead {
   saved: File,
   clue: Clue,
   likeness: Int? = none,  // a percentage for an earlier version, and none for an identical copy
-  neighbors: Int = 0,     // the other files that their two folders share
-  has_copy_date: Bool = false,
+  neighbors: Int = 0,  // the other files that their two folders share
+  has_copy_date: Bool = false,  // as its own backup shows. Rules should ask dates.is_copy_date
   has_mode: Bool = true,  // false if the backup's disk stores no modes
 }
 

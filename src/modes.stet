@@ -1,5 +1,6 @@
 // The rules for which mode a file gets back.
 import ./bursts { Move }
+import ./dates
 import ./matching { Lead }
 import ./tree { File, Mode }
 
@@ -74,12 +75,12 @@ pub fn choose(file: File, move: Move, baseline: Baseline, leads: [Lead]) -> Choi
 
   // A duplicate that was made since the move never had a mode to lose.
   own = leads.filter(lead => lead.has_mode and (move.has(file.date) or lead.clue is not :duplicate))
-  lead = own.min_by(credibility) else return :no_evidence
+  lead = own.min_by(each => credibility(each, leads)) else return :no_evidence
   mode = lead.saved.mode & (file.mode | ~set_id_bits)
   if mode == file.mode { return :already_right }
 
   // A careless copy's mode is only better than one that the move certainly made up.
-  if lead.has_copy_date and file.mode != baseline.usual { return :no_evidence }
+  if dates.is_copy_date(lead, leads) and file.mode != baseline.usual { return :no_evidence }
   is_locked = (baseline.rights & ~file.mode) != 0
   if is_locked and (mode & ~file.mode & 0o777) != 0 { return :locked(lead) }
   :restore(mode, lead)
@@ -88,9 +89,9 @@ pub fn choose(file: File, move: Move, baseline: Baseline, leads: [Lead]) -> Choi
 // The least is the most credible. A copy that lost its date may have lost its mode too, so the
 // oldest of identical copies wins, though the latest of earlier versions does. chmod keeps a file's
 // date, so the latest backup of that date wins, and then the more private mode.
-fn credibility(lead: Lead) -> (Bool, Int, Int, Int, Int) {
+fn credibility(lead: Lead, leads: [Lead]) -> (Bool, Int, Int, Int, Int) {
   (
-    lead.has_copy_date,
+    dates.is_copy_date(lead, leads),
     lead.clue.rank,
     if lead.likeness is none { lead.saved.date.seconds } else { -lead.saved.date.seconds },
     -lead.backup_date.seconds,

@@ -2,6 +2,7 @@
 import system { FileTime }
 import zone { Zone }
 import ./bursts { Move, Span }
+import ./dates
 import ./matching { Lead }
 import ./plans { Plan, Verdict }
 import ./repairs { Outcome }
@@ -73,7 +74,7 @@ fn date_lines(verdict: Verdict, move: Move, local: Zone) -> List<Text> {
 
   for lead in verdict.leads {
     if lead.saved.digest == verdict.file.digest and lead.saved.date != chosen.saved.date {
-      kind = if lead.has_copy_date { "the copy date " } else { "" }
+      kind = if dates.is_copy_date(lead, verdict.leads) { "the copy date " } else { "" }
       out.push("  passed over {kind}{show_date(lead.saved.date, local)} of {location(lead)}")
     }
   }
