@@ -429,6 +429,18 @@ test "a backup on a disk without modes gives dates, but no modes" with scenarios
   })
 }
 
+test "a read-only file doesn't make a disk without modes look as if it had them" with scenarios {
+  on_machine(() => {
+    for n in 1..=5 {
+      put("stick/{n}", "draft {n}", -n * day, mode: if n == 3 { 0o555 } else { 0o777 })
+      put("new/{n}", "draft {n}", n)
+    }
+
+    expect run_command("apply new stick --record undo.json").exit_code == 0
+    expect listing("new") == List.filled_by(5, n => "{n + 1} -{n + 1}d 644 draft {n + 1}")
+  })
+}
+
 test "locked files stay locked, even if they're most of the move" with scenarios {
   on_machine(() => {
     locked = each(1, 4, 6)
