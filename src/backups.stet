@@ -2,7 +2,7 @@
 import system { FileTime }
 import ./bursts { Move }
 import ./neighbors { Homes }
-import ./tree { Digest, File, Tree }
+import ./tree { Digest, File, Mode, Tree }
 
 const seconds_per_day = 86_400
 const start_of_1980 = 315_532_800
@@ -47,6 +47,24 @@ pub data Backup {
 }
 
 pub fn Backup.new(saved: Tree, moved: [File], move: Move) -> Backup {
+  // A disk gives no modes if it shows them all as its mount's, less the rights to write for some.
+  claim every mount: Mode {
+    if saved.files.size >= 5
+        and (mount & 0o100) != 0
+        and every file in saved.files { file.mode == mount or file.mode == (mount & 0o7555) } {
+      not result.has_modes
+    }
+  }
+
+  // One does give them if it has a file that can't be run, or two writable ones that differ.
+  claim every file in saved.files {
+    if (file.mode & 0o100) == 0 or any other in saved.files {
+      other.mode != file.mode and (other.mode & file.mode & 0o200) != 0
+    } {
+      result.has_modes
+    }
+  }
+
   files = saved.files
     .filter(file => file.date < move.first and not is_placeholder(file.date))
     .sorted_by(file => file.date)
