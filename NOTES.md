@@ -45,6 +45,7 @@
 - A copy is ignored if it's dated in or after the move, before 2 January 1970, or within a day of
   1 January 1980. Those last two are placeholders.
 - A backup of five or more files that all have one executable mode, as on FAT, gives no modes.
+  That goes even if some of them are read-only.
 
 **Matches**
 - Among identical copies, the order is: the same name in the folder that the file's neighbors came

@@ -32,10 +32,13 @@ pub fn oldest_dates(trees: [Tree]) -> Map<Digest, FileTime> {
   oldest
 }
 
-// FAT, exFAT and many shares store no modes, and show every file with the same executable one. A
-// handful of files like that could be real programs.
+// FAT, exFAT and many shares store no modes, and show every file with the same executable one, less
+// the rights to write if it's marked read-only. A handful of files like that could be real
+// programs.
 fn has_modes(files: [File]) -> Bool {
-  files.size < 5 or (files[0].mode & 0o100) == 0 or files.any(file => file.mode != files[0].mode)
+  if files.size < 5 { return true }
+  shown = files.map(file => file.mode).max() else panic("there are some files")
+  (shown & 0o100) == 0 or files.any(file => file.mode != shown and file.mode != (shown & ~0o222))
 }
 
 pub data Backup {
