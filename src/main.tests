@@ -401,6 +401,19 @@ test "an edited file gets its mode back, but never an earlier version's date" wi
   })
 }
 
+test "a careless backup that was made alongside the move still has copy dates" with scenarios {
+  on_machine(() => {
+    put("old/first", "draft 1", -90 * day)
+    for n in 1..=4 {
+      put("copied/{n}", "draft {n}", n - 2)
+      put("new/{n}", "draft {n}", n - 1)
+    }
+
+    expect run_command(apply_command).exit_code == 0
+    expect listing("new")[0] == "1 -90d 644 draft 1"
+  })
+}
+
 test "a careful backup of a careless one is trusted no more than that one" with scenarios {
   on_machine(() => {
     put("old/first", "A", -90 * day, mode: 0o600)
