@@ -68,13 +68,16 @@ pub fn Backup.new(saved: Tree, moved: [File], move: Move) -> Backup {
     }
   }
 
-  files = saved.files
-    .filter(file => file.date < move.first and not is_placeholder(file.date))
-    .sorted_by(file => file.date)
+  dated = saved.files.filter(file => not is_placeholder(file.date))
+  files = dated.filter(file => file.date < move.first).sorted_by(file => file.date)
+
+  // A burst may run on into the move. But later files may also outnumber a slow one, and hide it.
+  var copy_dates = bursts.copy_dates(files)
+  if dated.size > files.size { copy_dates.add_all(bursts.copy_dates(dated)) }
 
   Backup {
     name: saved.name,
-    copy_dates: bursts.copy_dates(files),
+    copy_dates,
     has_modes: has_modes(saved.files),
     homes: Homes.new(moved, files),
     files,

@@ -89,7 +89,7 @@ fn split_runs(files: [File], pause: Duration) -> List<Run> {
 }
 
 // Returns the dates in a backup that look like the work of a copy. It errs toward yes, since the
-// only effect is that an older date for the same contents wins.
+// main effect is that an older date for the same contents wins, as does another copy's mode.
 pub fn copy_dates(backup: [File]) -> Set<FileTime> {
   // Snapshots hold the same file many times with its true date, which isn't a burst.
   var files = List<File>(), seen = Set<(FileTime, Text, Int, Digest?)>()
