@@ -175,6 +175,32 @@ test "undo leaves later work alone, and reports a file that has gone" with scena
   })
 }
 
+test "undo keeps a lock that's set while it reads the file" with scenarios {
+  on_machine(() => {
+    put("old/a", "A", -9 * day, mode: 0o664)
+    put("new/b", "B", 1)
+    var losses = 0, operation = 0
+    loop {
+      operation += 1
+      put("new/a", "A", 0)
+      expect run_command("apply new old --record undo.json").exit_code == 0
+      (_, lock) = sim.pause_at_file_operation(
+        operation,
+        1m,
+        () => run_command(undo_command),
+        _ => main_host().run_function(() => file_details.chmod("new/a", 0o600)),
+      )
+
+      if lock is none { break }
+      if entries_in("new")[0].mode != 0o600 { losses += 1 }
+      remove_file("undo.json")
+    }
+
+    // Linux can't set a mode only if it's unchanged, so the instant before it's set is still open.
+    expect losses == 1
+  })
+}
+
 test "undo refuses another folder, and a record that's damaged or missing" with scenarios {
   on_machine(() => {
     writers_room()
