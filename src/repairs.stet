@@ -75,6 +75,9 @@ fn undo_one(folder: io.Folder, path: Str, changes: [Change]) -> Outcome {
     }
   }
 
+  // Reading a file may take long, so its date and its mode are looked at afterward.
+  claim before state_of(_) { scan.digest_of returned _ }
+
   claim after records.undo_all returned some(_) { set_state called }
 
   with_file(folder, path, file => {
