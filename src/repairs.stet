@@ -81,9 +81,10 @@ fn undo_one(folder: io.Folder, path: Str, changes: [Change]) -> Outcome {
   claim after records.undo_all returned some(_) { set_state called }
 
   with_file(folder, path, file => {
-    now = state_of(file)
     digest = scan.digest_of(file)
-    wanted = records.undo_all(changes, file.size(), digest, now) else return :edited
+    size = file.size()
+    now = state_of(file)
+    wanted = records.undo_all(changes, size, digest, now) else return :edited
     set_state(file, digest, now, wanted)
   })
 }
