@@ -1,0 +1,19 @@
+import system { Disk, FakeDisk, Fs }
+import unix { FileControl, FileInfo }
+
+with Fs, Disk, FileInfo, FileControl = FakeDisk.new()
+
+fn reads_in_scan() -> Int {
+  before = Disk.read_at_yielding.calls.size
+  found = scan(io.Folder.open_to_read("new"), [io.Folder.open_to_read("old")])
+  expect found.backups[0].files.all(file => file.digest == found.moved.files[0].digest)
+  Disk.read_at_yielding.calls.size - before
+}
+
+test "a file that a backup's snapshots share by hard links is only read once" {
+  Fs.write_file("new/a", "A")
+  Fs.write_file("old/a", "A")
+  alone = reads_in_scan()
+  for n in 0..9 { file_details.make_hard_link("old/a", "old/{n}") }
+  expect alone > 0 and reads_in_scan() == alone
+}
