@@ -17,3 +17,21 @@ test "a file that a backup's snapshots share by hard links is only read once" {
   for n in 0..9 { file_details.make_hard_link("old/a", "old/{n}") }
   expect alone > 0 and reads_in_scan() == alone
 }
+
+type Name = a | b | c
+
+test "however files are listed, each is read just once" (first: List<Name>, second: List<Name>) {
+  for name in Name.all { Fs.write_file("old/{name}", name.name) }
+  folder = io.Folder.open_to_read("old")
+  var problems = List<Text>(), found = Map<FileId, List<u8>?>()
+  files = list_files(folder, edit problems).files
+  for names in [first, second] {
+    listed = names.map(name => files[Int(name)])
+    read_each(folder, listed, edit found, edit problems, file => file.read_exact(0, 1))
+  }
+
+  expect Disk.read_at.calls.size == Set.of(first + second).size
+  for name in first + second {
+    expect found.get(files[Int(name)].id) == copy name.name.bytes
+  }
+}
