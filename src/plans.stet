@@ -7,7 +7,7 @@ import ./matching { Lead }
 import ./modes { Baseline }
 import ./records { Change, Record, State, changes_in }
 import ./stopgaps { Stopgaps }
-import ./tree { File, FileId, Mode, Tree }
+import ./tree { File, FileId, Mode, Tree, first_names }
 import ./versions { Sketches }
 
 pub data Verdict {
@@ -258,13 +258,6 @@ fn modes_of_move(files: [File], move: Move, changes: [Change]) -> List<Mode> {
   states.filter_map(((path, date, mode)) => {
     if move.has(date) and not restored.has((path, mode)) { mode } else { none }
   })
-}
-
-// Hard links share one date and one mode, so only the first of them stands for the file.
-fn first_names(files: [File]) -> List<File> {
-  var first = Map<FileId, File>()
-  for file in files { _ = first.get_or_insert(file.id, file) }
-  first.values()
 }
 
 fn decide(

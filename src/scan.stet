@@ -5,7 +5,7 @@ import io
 import sha256 { Sha256 }
 import unix { Metadata }
 import ./sketches { Sketch }
-import ./tree { Digest, File, FileId, Mode, Tree }
+import ./tree { Digest, File, FileId, Mode, Tree, first_names }
 
 // `problems` says what couldn't be read. The trees hold everything else.
 pub data Scan { moved: Tree, backups: List<Tree>, problems: List<Text> }
@@ -99,7 +99,7 @@ fn read_each<T: Copy + Owned>(
   edit problems: List<Text>,
   summarize: concurrent fn(io.File) -> T fails io.Error,
 ) {
-  unread = files.filter(file => not found.has(file.id))
+  unread = first_names(files.filter(file => not found.has(file.id)))
   readings = cores.map(unread, file => {
     Reading.done(summarize(folder.open(file.path))) catch e { :problem(e.unquoted()) }
   })

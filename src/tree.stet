@@ -22,6 +22,13 @@ pub data File {
 
 pub data Tree { name: Text, files: List<File> }
 
+// Hard links share one date and one mode, so only the first of them stands for the file.
+pub fn first_names(files: [File]) -> List<File> {
+  var first = Map<FileId, File>()
+  for file in files { _ = first.get_or_insert(file.id, file) }
+  first.values()
+}
+
 // Splits a path into its folder, which is "" at the top, and its last name.
 pub fn split_path(path: Str) -> (Str, Str) {
   (folder, name) = path.cut_last('/')
