@@ -71,3 +71,12 @@ contents new old usb | diff all.contents -
 "$PROGRAM" undo new --record undo.json > undo.out
 states new | diff moved.states -
 contents new old usb | diff all.contents -
+
+# A record that would never end is refused, and not read.
+for command in 'plan new old' 'apply new old' 'undo new'; do
+  status=0
+  mkfifo endless
+  timeout 20 "$PROGRAM" $command --record endless 2> refused.out || status=$?
+  [ "$status" = 2 ] || { echo "$command with a pipe for a record: exit code $status"; exit 1; }
+  rm endless
+done
