@@ -270,6 +270,11 @@ fn load_record(path: Path, folder: Path) -> Record {
     any io.real_path(of) returned full { of == folder and full == result.folder }
   }
 
+  // A device or a pipe may never end, so it isn't read.
+  claim before io.read(from, _) {
+    any io.stat(of) returned found { of == from and (found is none or found?.kind == :file) }
+  }
+
   record = json.decode_saved<Record>(io.read(path)) catch json.Error(e) {
     fail Refusal { reason: "{path.display()} isn't an undo record: {e}" }
   }
