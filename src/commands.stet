@@ -275,6 +275,10 @@ fn load_record(path: Path, folder: Path) -> Record {
     any io.stat(of) returned found { of == from and (found is none or found?.kind == :file) }
   }
 
+  if io.stat(path) is some(stat) and stat.kind is not :file {
+    fail Refusal { reason: "{path.display()}: the record has to be an ordinary file" }
+  }
+
   record = json.decode_saved<Record>(io.read(path)) catch json.Error(e) {
     fail Refusal { reason: "{path.display()} isn't an undo record: {e}" }
   }
