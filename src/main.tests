@@ -22,6 +22,10 @@ fn put(path: Path, contents: Str, seconds: Int, mode: Mode = 0o644) {
   })
 }
 
+fn chmod(path: Path, mode: Mode) {
+  main_host().run_function(() => file_details.chmod(path, Int(mode)))
+}
+
 fn entries_in(top: Path) -> List<Entry> {
   main_host().run_function(() => {
     folder = io.Folder.open_to_read(top)
@@ -175,6 +179,17 @@ test "undo leaves later work alone, and reports a file that has gone" with scena
   })
 }
 
+test "a repair that has been undone isn't undone again" with scenarios {
+  on_machine(() => {
+    writers_room()
+    for command in [apply_command, undo_command] { expect run_command(command).exit_code == 0 }
+    chmod("new/bible", 0o600)
+    before = listing("new")
+    for command in [apply_command, undo_command] { expect run_command(command).exit_code == 0 }
+    expect listing("new") == before
+  })
+}
+
 test "undo keeps a lock that's set while it reads the file" with scenarios {
   on_machine(() => {
     put("old/a", "A", -9 * day, mode: 0o664)
@@ -188,7 +203,7 @@ test "undo keeps a lock that's set while it reads the file" with scenarios {
         operation,
         1m,
         () => run_command(undo_command),
-        _ => main_host().run_function(() => file_details.chmod("new/a", 0o600)),
+        _ => chmod("new/a", 0o600),
       )
 
       if lock is none { break }
