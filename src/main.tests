@@ -5,7 +5,7 @@ import sim
 import server/scenarios {
   CommandResult, check_concurrent, main_host, read_file, remove_file, run_command, write_file,
 }
-import ./histories { Entry, History }
+import ./histories { Access, Entry, History }
 import ./samples { at, day, hour, prose }
 import ./tree { Mode }
 
@@ -187,6 +187,31 @@ test "a repair that has been undone isn't undone again" with scenarios {
     before = listing("new")
     for command in [apply_command, undo_command] { expect run_command(command).exit_code == 0 }
     expect listing("new") == before
+  })
+}
+
+data Attempt { set_by_hand: Access, is_repaired: Bool }
+type Attempts = List<Attempt> where it.size <= 4
+
+test "each undo takes back just the repairs since the one before" (
+  saved: Access,
+  attempts: Attempts,
+) with scenarios {
+  on_machine(() => {
+    for n, (name, seconds) in [("a", 0), ("b", 1), ("edited", day)] {
+      put("old/{name}", name, -(n + 1) * day, saved.mode)
+      put("new/{name}", name, seconds)
+    }
+
+    apply = "apply new old --record undo.json"
+    for command in [apply, undo_command] { expect run_command(command).exit_code == 0 }
+    for attempt in attempts {
+      for name in ["a", "edited"] { chmod("new/{name}", attempt.set_by_hand.mode) }
+      before = listing("new")
+      if attempt.is_repaired { expect run_command(apply).exit_code == 0 }
+      expect run_command(undo_command).exit_code == 0
+      expect listing("new") == before
+    }
   })
 }
 
