@@ -70,10 +70,11 @@
 **Files and the record**
 - Hard links are one file, listed under the first name. One with a name outside the folder is left
   alone. A `lost+found` at the top of a folder is passed over.
-- The record is JSON, has to be outside the folder and the backups, and is only written if there's a
-  repair. It only works for the full path in its `folder` field, so edit that if the folder moves.
+- The record is an ordinary file of JSON. `apply` wants it outside the folder and the backups, and
+  only writes it if there's a repair. It only works for the full path in its `folder` field, so edit
+  that if the folder moves.
 - Undo leaves alone a file that was saved since its repair, and keeps a mode that was set since. It
   reports a file that was renamed or removed, and exits with 1.
-- Undo doesn't change the record. So if you then set by hand the very mode that a repair had set,
-  another undo with that record takes it back too.
+- Undo marks in the record what it has put back, and a later undo passes over that. If it can't
+  write the record, it still puts the files back, and exits with 1.
 - Commands on one folder wait for each other. Times are shown in the local zone.

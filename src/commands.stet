@@ -136,7 +136,8 @@ pub fn apply(
   troubles = troubles_of(changes.map(change => change.path), repairs.apply(folder, changes))
   recorded = Set.of(record.changes.map(change => change.path))
   present = found.moved.files.map(file => file.path).filter(name => recorded.has(name))
-  problems = found.problems + finish(folder, present, troubles)
+  var problems = found.problems + problems_of(folder, troubles)
+  sync(folder, present, troubles) catch e { problems.push(e.unquoted()) }
 
   for line in report.lines(planned, troubles, local) { print(line) }
   print("")
@@ -149,25 +150,48 @@ pub fn undo(path: Path, record_path: Path, local: Zone) -> List<Text> {
   claim never uses file_details.set_metadata except [repairs.undo]
   claim if succeeds { repairs.undo called }
 
-  // Each file in the record that was named is undone by all of its changes there, in their order.
+  // Each file in the record that was named is undone by all of its changes that still stand, in
+  // their order.
   claim before repairs.undo(_, by_path) {
     any load_record(from, _) returned record {
+      kept = record.changes.filter(change => not change.is_undone)
       from == record_path
-        and (every change in record.changes { by_path.has(change.path) })
-        and every name, changes in by_path {
-          changes == record.changes.filter(change => change.path == name)
-        }
+        and (every change in kept { by_path.has(change.path) })
+        and every name, changes in by_path { changes == kept.filter(change => change.path == name) }
     }
+  }
+
+  // The record only gains marks, and only once the files that were put back are safe on the disk.
+  claim before save_record(to, saved, _) {
+    to == record_path
+      and repairs.undo returned _
+      and io.Folder.sync_all returned _
+      and any load_record(_, _) returned loaded { records.is_marked_from(saved, loaded) }
   }
 
   folder = io.Folder.open_to_edit(path)
   _lock = folder.lock()
   record = load_record(record_path, path)
-  by_path = record.changes.group_by(change => change.path)
+  recorded = Set.of(record.changes.map(change => change.path)).size
+  by_path = record.changes.filter(change => not change.is_undone).group_by(change => change.path)
   paths = by_path.keys()
   outcomes = repairs.undo(folder, by_path)
-  problems = finish(folder, paths, troubles_of(paths, outcomes))
-  for line in report.undo_lines(paths, outcomes, local) { print(line) }
+  troubles = troubles_of(paths, outcomes)
+  var problems = problems_of(folder, troubles), put_back = Set<Text>()
+  for at, outcome in outcomes {
+    if outcome is :changed(_, _) | :unchanged { put_back.add(paths[at]) }
+  }
+
+  {
+    sync(folder, paths, troubles)
+    if not put_back.is_empty() {
+      save_record(record_path, record.with_undone(put_back), is_new: false)
+    }
+  } catch e {
+    problems.push(e.unquoted())
+  }
+
+  for line in report.undo_lines(paths, outcomes, recorded, local) { print(line) }
   problems
 }
 
@@ -303,15 +327,14 @@ pub fn save_record(path: Path, record: Record, is_new: Bool) {
   if is_new { io.save_new(path, text) } else { io.save(path, text) }
 }
 
-// Syncs the files that a record names, and returns the problems with this run's changes. That
-// includes an earlier run's files, since it may have been killed before it synced them.
-fn finish(folder: io.Folder, recorded: [Text], troubles: Map<Text, Text>) -> List<Text> {
-  var problems = troubles.map((path, trouble) => "{folder.name_of(path)}: {trouble}")
-  folder.sync_all(recorded.filter(path => not troubles.has(path))) catch e {
-    problems.push(e.unquoted())
-  }
+// Syncs the files that a record names. That includes an earlier run's files, since it may have been
+// killed before it synced them.
+fn sync(folder: io.Folder, recorded: [Text], troubles: Map<Text, Text>) {
+  folder.sync_all(recorded.filter(path => not troubles.has(path)))
+}
 
-  problems
+fn problems_of(folder: io.Folder, troubles: Map<Text, Text>) -> List<Text> {
+  troubles.map((path, trouble) => "{folder.name_of(path)}: {trouble}")
 }
 
 fn troubles_of(paths: [Text], outcomes: [Outcome]) -> Map<Text, Text> {

@@ -17,8 +17,8 @@ claim never uses files except [
   io.Folder.sync_all,
 ]
 
-// Only apply saves a record, so its claims cover every save.
-claim never uses commands.save_record except [commands.apply]
+// Only apply and undo save a record, so their claims cover every save.
+claim never uses commands.save_record except [commands.apply, commands.undo]
 
 // Restores the dates and modes that files lost in a careless copy, from older backups.
 type Command =

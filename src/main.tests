@@ -190,6 +190,21 @@ test "a repair that has been undone isn't undone again" with scenarios {
   })
 }
 
+test "undo can go on once a file is found again, and works from a read-only record" with scenarios {
+  on_machine(() => {
+    writers_room()
+    before = listing("new")
+    expect run_command(apply_command).exit_code == 0
+    main_host().run_function(() => io.rename("new/pilot", "new/mislaid"))
+    expect run_command(undo_command).exit_code == 1
+    main_host().run_function(() => io.rename("new/mislaid", "new/pilot"))
+    chmod("undo.json", 0o444)
+    undone = run_command(undo_command)
+    expect (undone.exit_code, undone.stderr) == (1, "dates-back: undo.json: access is denied\n")
+    expect listing("new") == before
+  })
+}
+
 data Attempt { set_by_hand: Access, is_repaired: Bool }
 type Attempts = List<Attempt> where it.size <= 4
 

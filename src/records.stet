@@ -14,6 +14,7 @@ pub data Change {
   after: State,
   evidence: List<Text>,
   has_copy_date: Bool = false,  // so its new date gives way if an older one turns up
+  is_undone: Bool = false,      // so a later undo passes over it
 } where before.date == after.date or digest is not none, "a change of date needs a digest"
 
 pub Change is Json {
@@ -57,6 +58,29 @@ pub fn changes_in(record: Record?) -> [Change] {
   claim if record is some(found) { result == found.changes } else { result.is_empty() }
 
   if record is some(found) { found.changes } else { [] }
+}
+
+// Whether two records differ only in which changes are marked as undone.
+pub spec fn is_marked_from(marked: Record, record: Record) -> Bool {
+  Record { ..marked, changes: record.changes } == record
+    and marked.changes.size == record.changes.size
+    and every at, change in record.changes {
+      Change { ..marked.changes[at], is_undone: change.is_undone } == change
+    }
+}
+
+pub fn Record.with_undone(self, paths: Set<Text>) -> Record {
+  claim is_marked_from(result, self)
+  claim every at, change in @changes {
+    result.changes[at].is_undone == (change.is_undone or paths.has(change.path))
+  }
+
+  changes = @changes.map(change => Change {
+    ..change,
+    is_undone: change.is_undone or paths.has(change.path),
+  })
+
+  Record { ..self, changes }
 }
 
 // Returns the state that a file had before this change, or none if it has been edited or replaced

@@ -137,7 +137,8 @@ pub fn summary(plan: Plan, verb: Str, repairs: Int) -> Text {
   text
 }
 
-pub fn undo_lines(paths: [Text], outcomes: [Outcome], local: Zone) -> List<Text> {
+// `recorded` counts the record's files, including those that an earlier undo put back.
+pub fn undo_lines(paths: [Text], outcomes: [Outcome], recorded: Int, local: Zone) -> List<Text> {
   var out = List<Text>()
   for at, outcome in outcomes {
     if outcome is not :unchanged { out.push(paths[at]) }
@@ -153,6 +154,6 @@ pub fn undo_lines(paths: [Text], outcomes: [Outcome], local: Zone) -> List<Text>
   }
 
   undone = outcomes.count(outcome => outcome is :changed(_, _))
-  out.push("{undone.with_commas()} of {paths.size.with_noun("file", "files")} put back.")
+  out.push("{undone.with_commas()} of {recorded.with_noun("file", "files")} put back.")
   out
 }
