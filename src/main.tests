@@ -292,14 +292,17 @@ test "another backup can be added later, and one undo takes back both runs" with
   })
 }
 
-// The first run only has the careless backup, so it gives each file a copy date.
-fn repair_with_copy_dates() {
+fn three_drafts() {
   for n in 1..=3 {
     put("old/{n}", "draft {n}", -100 * n * day, mode: 0o664)
     put("copied/{n}", "draft {n}", -30 * day - n)
     put("new/{n}", "draft {n}", n)
   }
+}
 
+// The first run only has the careless backup, so it gives each file a copy date.
+fn repair_with_copy_dates() {
+  three_drafts()
   expect run_command("apply new copied --record undo.json").exit_code == 0
   expect listing("new") == ["1 -30d 644 draft 1", "2 -30d 644 draft 2", "3 -30d 644 draft 3"]
 }
@@ -322,6 +325,16 @@ test "an earlier run's copy dates give way to a backup that turns up later" with
     expect listing("new") == as_written
     expect run_command(undo_command).exit_code == 0
     expect listing("new") == as_moved
+  })
+}
+
+test "a date that only a later backup shows to be a copy date gives way too" with scenarios {
+  on_machine(() => {
+    three_drafts()
+    put("one/1", "draft 1", -30 * day - 1)
+    expect run_command("apply new one --record undo.json").exit_code == 0
+    expect run_command("apply new one copied old --record undo.json").exit_code == 0
+    expect listing("new") == as_written
   })
 }
 
