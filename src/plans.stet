@@ -64,10 +64,14 @@ spec fn has_older_copy(date: FileTime, file: File, leads: [Lead]) -> Bool {
   any lead in leads { is_copy_of(file, lead) and lead.saved.date < date }
 }
 
-// Whether the file still has a backup's copy date that one of these changes gave its contents.
-spec fn has_stopgap(file: File, changes: [Change]) -> Bool {
+// Whether the file still has a backup's copy date that one of these changes gave its contents,
+// whether it was known for one then or only is now.
+spec fn has_stopgap(file: File, changes: [Change], leads: [Lead]) -> Bool {
   any change in changes {
-    change.has_copy_date and change.digest == file.digest and change.after.date == file.date
+    change.digest == file.digest
+      and change.after.date == file.date
+      and (change.has_copy_date
+        or (change.before.date != file.date and is_copy_date(file.date, file, leads)))
   }
 }
 
@@ -164,8 +168,8 @@ pub fn Evidence.plan(self, sketches: Sketches, record: Record?) -> Plan {
   // Neither the move's date nor an earlier run's copy date stays if there's an older copy.
   claim every verdict in result.verdicts {
     file = verdict.file
-    is_false =
-      @move.has(file.date) or (file.date < @move.first and has_stopgap(file, earlier_changes))
+    is_false = @move.has(file.date)
+      or (file.date < @move.first and has_stopgap(file, earlier_changes, verdict.leads))
     if is_false
         and file.size > 0
         and not @outside.has(file.id)
