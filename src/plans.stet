@@ -6,7 +6,7 @@ import ./dates
 import ./matching { Lead }
 import ./modes { Baseline }
 import ./records { Change, Record, State, changes_in }
-import ./stopgaps { Stopgaps }
+import ./stopgaps { GivenDates }
 import ./tree { File, FileId, Mode, Tree, first_names }
 import ./versions { Sketches }
 
@@ -70,8 +70,8 @@ spec fn has_stopgap(file: File, changes: [Change], leads: [Lead]) -> Bool {
   any change in changes {
     change.digest == file.digest
       and change.after.date == file.date
-      and (change.has_copy_date
-        or (change.before.date != file.date and is_copy_date(file.date, file, leads)))
+      and change.before.date != file.date
+      and (change.has_copy_date or is_copy_date(file.date, file, leads))
   }
 }
 
@@ -227,9 +227,9 @@ pub fn Evidence.plan(self, sketches: Sketches, record: Record?) -> Plan {
 
 // A stopgap is as false as the move's date was. So if an older date has turned up, the stopgap is
 // treated as that file's move.
-fn move_for(file: File, move: Move, given: Stopgaps, leads: [Lead]) -> Move {
+fn move_for(file: File, move: Move, given: GivenDates, leads: [Lead]) -> Move {
   if file.date >= move.first { return move }
-  stopgap = stopgaps.date_of(file, given) else return move
+  stopgap = stopgaps.date_of(file, given, leads) else return move
   copying = Move { first: min(stopgap, file.date), last: file.date }
   if dates.choose(file, copying, leads) is none { move } else { copying }
 }

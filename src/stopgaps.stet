@@ -1,37 +1,78 @@
 // A stopgap is a backup's copy date that an earlier run gave a file, for want of an older one.
 import system { FileTime }
+import ./matching { Lead }
 import ./records { Change }
 import ./tree { Digest, File }
 
-// They're found by contents, since a file may have been renamed between the runs.
-pub type Stopgaps = Map<Digest, List<FileTime>>
+// A date that an earlier run gave, and what it knew of it.
+pub data Given { date: FileTime, has_copy_date: Bool }
 
-pub spec fn lists(stopgaps: Stopgaps, digest: Digest?, date: FileTime) -> Bool {
-  digest is some(known) and stopgaps.get(known) is some(dates) and dates.has(date)
+// They're found by contents, since a file may have been renamed between the runs, and by their
+// second, since thousands of files may be identical.
+pub type GivenDates = Map<(Digest, Int), List<Given>>
+
+pub spec fn lists(dates: GivenDates, digest: Digest?, given: Given) -> Bool {
+  digest is some(known) and dates.get((known, given.date.seconds)) is some(all) and all.has(given)
 }
 
-pub fn recorded_in(changes: [Change]) -> Stopgaps {
+pub fn given_by(change: Change) -> Given {
+  Given { date: change.after.date, has_copy_date: change.has_copy_date }
+}
+
+pub fn recorded_in(changes: [Change]) -> GivenDates {
   claim every change in changes {
-    if change.has_copy_date and change.digest is not none {
-      lists(result, change.digest, change.after.date)
-    }
+    if change.after.date != change.before.date { lists(result, change.digest, given_by(change)) }
   }
 
-  var stopgaps = Stopgaps()
+  var dates = GivenDates()
   for change in changes {
-    if change.has_copy_date and change.digest is some(digest) {
-      _ = stopgaps.get_or_insert(digest, []).push_unique(change.after.date)
+    if change.after.date != change.before.date and change.digest is some(digest) {
+      _ = dates.get_or_insert((digest, change.after.date.seconds), []).push_unique(given_by(change))
     }
   }
 
-  stopgaps
+  dates
 }
 
-// Returns the stopgap that this file still has, which its disk may have rounded.
-pub fn date_of(file: File, stopgaps: Stopgaps) -> FileTime? {
-  claim if lists(stopgaps, file.digest, file.date) { result == file.date }
+// Returns the given dates that this file still has, which its disk may have rounded.
+fn given_to(file: File, dates: GivenDates) -> List<Given> {
+  claim every given: Given {
+    if lists(dates, file.digest, given) and given.date == file.date {
+      result.has(given) and every other in result { other.date == file.date }
+    }
+  }
 
-  dates = try stopgaps.get(try file.digest)
-  if dates.has(file.date) { return file.date }
-  dates.first_where(date => records.is_stored_form(file.date, date))
+  digest = file.digest else return []
+  if dates.get((digest, file.date.seconds)) is some(near) {
+    exact = near.filter(given => given.date == file.date)
+    if not exact.is_empty() { return exact }
+  }
+
+  var rounded = List<Given>()
+  for offset in -2..=2 {
+    second = file.date.seconds.checked_add(offset) else continue
+    near = dates.get((digest, second)) else continue
+    rounded.append(near.filter(given => records.is_stored_form(file.date, given.date)))
+  }
+
+  rounded
+}
+
+// Returns the stopgap that this file still has. It may only be a new backup that shows it for one.
+pub fn date_of(file: File, dates: GivenDates, leads: [Lead]) -> FileTime? {
+  claim every given: Given {
+    if lists(dates, file.digest, given)
+        and given.date == file.date
+        and is_stopgap(given, file, leads) {
+      result == file.date
+    }
+  }
+
+  given_to(file, dates).first_where(given => is_stopgap(given, file, leads))?.date
+}
+
+pub fn is_stopgap(given: Given, file: File, leads: [Lead]) -> Bool {
+  given.has_copy_date or leads.any(lead => {
+    lead.has_copy_date and lead.saved.digest == file.digest and lead.saved.date == given.date
+  })
 }
