@@ -536,6 +536,21 @@ test "a backup on a disk without modes gives dates, but no modes" with scenarios
   })
 }
 
+test "a later backup gives the modes that the first one didn't have" with scenarios {
+  on_machine(() => {
+    for n in 1..=5 {
+      put("stick/{n}", "draft {n}", -n * day, mode: 0o777)
+      put("old/{n}", "draft {n}", -n * day, mode: 0o600)
+      put("new/{n}", "draft {n}", n)
+    }
+
+    expect run_command("apply new stick --record undo.json").exit_code == 0
+    output = run_command("apply new stick old --record undo.json").stdout
+    expect listing("new") == List.filled_by(5, n => "{n + 1} -{n + 1}d 600 draft {n + 1}")
+    expect output.contains("1\n  date kept: an earlier run restored it\n  mode 644 -> 600\n")
+  })
+}
+
 test "a read-only file doesn't make a disk without modes look as if it had them" with scenarios {
   on_machine(() => {
     for n in 1..=5 {
