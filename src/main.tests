@@ -745,6 +745,8 @@ table Runs       | backups: Str {
   careful_added  | "careless,careless careful"
   careful_later  | "careless,careful"
   careless_later | "careful,careless"
+  stick_first    | "stick,stick careless,stick careless careful"
+  stick_last     | "careful careless,stick"
 }
 
 test "a made-up history is repaired to what really happened, and undone" (
@@ -755,6 +757,7 @@ test "a made-up history is repaired to what really happened, and undone" (
     folders = history.folders()
     put_all("careful", folders.careful)
     put_all("careless", folders.careless)
+    put_all("stick", folders.careful.map(entry => Entry { ..entry, mode: 0o777 }))
     put_all("new", folders.moved)
     for backups in runs.backups.split(',') {
       expect run_command("apply new {backups} --record undo.json").exit_code == 0
