@@ -37,7 +37,8 @@
   it. The program prints those options.
 - A file dated before the move is left alone, and is only counted in the report. The exception is one
   with a copy date that the record gave to those contents: if an older date turns up, it's repaired
-  again, under any name. A tighter mode that it got in the first run then counts as locked.
+  again, under any name. A tighter mode that it got in the first run then counts as locked. Likewise,
+  a file that got its date but had no careful copy for its mode takes a later backup's mode.
 
 **Backups**
 - A backup's burst is three or more files at most two minutes apart, or most of its files at most 45

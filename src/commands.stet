@@ -262,6 +262,7 @@ spec fn carries_out(change: Change, verdict: Verdict) -> Bool {
     and change.before.mode == file.mode
     and change.after == verdict.state()
     and change.has_copy_date == verdict.has_copy_date()
+    and change.lacks_mode == verdict.lacks_mode()
 }
 
 fn changes_of(planned: Plan, local: Zone) -> List<Change> {
@@ -275,6 +276,7 @@ fn changes_of(planned: Plan, local: Zone) -> List<Change> {
     after: verdict.state(),
     evidence: report.verdict_lines(verdict, planned.move, local),
     has_copy_date: verdict.has_copy_date(),
+    lacks_mode: verdict.lacks_mode(),
   })
 }
 

@@ -41,6 +41,10 @@ spec fn is_careful(lead: Lead, leads: [Lead]) -> Bool {
   }
 }
 
+pub fn has_careful_copy(leads: [Lead]) -> Bool {
+  leads.any(lead => lead.has_mode and not dates.is_copy_date(lead, leads))
+}
+
 pub fn choose(file: File, move: Move, baseline: Baseline, leads: [Lead]) -> Choice {
   claim if leads.is_empty() or file.date < move.first { result is :no_evidence }
 

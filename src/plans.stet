@@ -32,6 +32,8 @@ pub fn Verdict.has_copy_date(self) -> Bool {
   @date_from is some(chosen) and dates.is_copy_date(chosen, @leads)
 }
 
+pub fn Verdict.lacks_mode(self) -> Bool { not modes.has_careful_copy(@leads) }
+
 // The date and the mode that the file should end up with.
 pub fn Verdict.state(self) -> State {
   State {
@@ -218,8 +220,9 @@ pub fn Evidence.plan(self, sketches: Sketches, record: Record?) -> Plan {
   verdicts = List.filled_by(@files.size, at => {
     file = @files[at]
     leads = earlier.get(file.id) else @leads[at]
-    move = move_for(file, @move, given, leads)
-    decide(file, move, baseline, leads, has_outside_name: @outside.has(file.id))
+    date_move = move_for_date(file, @move, given, leads)
+    mode_move = move_for_mode(file, date_move, given)
+    decide(file, date_move, mode_move, baseline, leads, has_outside_name: @outside.has(file.id))
   })
 
   Plan { move: @move, usual_mode, verdicts }
@@ -227,11 +230,17 @@ pub fn Evidence.plan(self, sketches: Sketches, record: Record?) -> Plan {
 
 // A stopgap is as false as the move's date was. So if an older date has turned up, the stopgap is
 // treated as that file's move.
-fn move_for(file: File, move: Move, given: GivenDates, leads: [Lead]) -> Move {
+fn move_for_date(file: File, move: Move, given: GivenDates, leads: [Lead]) -> Move {
   if file.date >= move.first { return move }
   stopgap = stopgaps.date_of(file, given, leads) else return move
   copying = Move { first: min(stopgap, file.date), last: file.date }
   if dates.choose(file, copying, leads) is none { move } else { copying }
+}
+
+// A file that has only got its date back still counts as moved, as far as its mode goes.
+fn move_for_mode(file: File, move: Move, given: GivenDates) -> Move {
+  is_waiting = file.date < move.first and stopgaps.awaits_mode(file, given)
+  if is_waiting { Move { first: file.date, last: file.date } } else { move }
 }
 
 // Returns the modes that the move's files have, or had before a repair. A mode that a repair set
@@ -266,7 +275,8 @@ fn modes_of_move(files: [File], move: Move, changes: [Change]) -> List<Mode> {
 
 fn decide(
   file: File,
-  move: Move,
+  date_move: Move,
+  mode_move: Move,
   baseline: Baseline,
   leads: [Lead],
   has_outside_name: Bool,
@@ -278,17 +288,19 @@ fn decide(
 
   // Any other file gets what the rules choose, so their claims hold for its new state.
   claim if not has_outside_name {
-    result.state().date == (dates.choose(file, move, leads)?.saved.date else file.date)
+    result.state().date == (dates.choose(file, date_move, leads)?.saved.date else file.date)
   }
 
   claim if not has_outside_name {
-    choice = modes.choose(file, move, baseline, leads)
+    choice = modes.choose(file, mode_move, baseline, leads)
     result.state().mode == if choice is :restore(mode, _) { mode } else { file.mode }
   }
 
   // Nobody's work comes to look newer than it did, and later work doesn't come to look older.
   claim result.state().date <= file.date
-  claim if file.date > move.last or not move.has(file.date) { result.state().date == file.date }
+  claim if file.date > date_move.last or not date_move.has(file.date) {
+    result.state().date == file.date
+  }
 
   claim every other: Mode {
     if (other & ~baseline.rights & 0o666) == 0 { stays_locked(result, other) }
@@ -298,7 +310,7 @@ fn decide(
   Verdict {
     file,
     leads,
-    date_from: dates.choose(file, move, leads),
-    mode: modes.choose(file, move, baseline, leads),
+    date_from: dates.choose(file, date_move, leads),
+    mode: modes.choose(file, mode_move, baseline, leads),
   }
 }

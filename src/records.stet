@@ -14,6 +14,7 @@ pub data Change {
   after: State,
   evidence: List<Text>,
   has_copy_date: Bool = false,  // so its new date gives way if an older one turns up
+  lacks_mode: Bool = false,     // no careful copy showed its mode, so a later backup still may
   is_undone: Bool = false,      // so a later undo passes over it
 } where before.date == after.date or digest is not none, "a change of date needs a digest"
 

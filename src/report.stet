@@ -83,6 +83,7 @@ fn date_lines(verdict: Verdict, move: Move, local: Zone) -> List<Text> {
 }
 
 fn why_date_is_kept(verdict: Verdict, move: Move) -> Str {
+  if verdict.file.date < move.first { return "an earlier run restored it" }
   if verdict.file.date > move.last { return "it was saved since the move" }
   if not move.has(verdict.file.date) { return "it was saved between the move's batches" }
   if verdict.leads.any(lead => lead.likeness is not none) {

@@ -1,11 +1,12 @@
-// A stopgap is a backup's copy date that an earlier run gave a file, for want of an older one.
+// Finds what earlier runs left unsettled: a mode that no careful copy showed, or a stopgap, which
+// is a backup's copy date that a file was given for want of an older one.
 import system { FileTime }
 import ./matching { Lead }
 import ./records { Change }
 import ./tree { Digest, File }
 
 // A date that an earlier run gave, and what it knew of it.
-pub data Given { date: FileTime, has_copy_date: Bool }
+pub data Given { date: FileTime, has_copy_date: Bool, lacks_mode: Bool }
 
 // They're found by contents, since a file may have been renamed between the runs, and by their
 // second, since thousands of files may be identical.
@@ -16,7 +17,11 @@ pub spec fn lists(dates: GivenDates, digest: Digest?, given: Given) -> Bool {
 }
 
 pub fn given_by(change: Change) -> Given {
-  Given { date: change.after.date, has_copy_date: change.has_copy_date }
+  Given {
+    date: change.after.date,
+    has_copy_date: change.has_copy_date,
+    lacks_mode: change.lacks_mode,
+  }
 }
 
 pub fn recorded_in(changes: [Change]) -> GivenDates {
@@ -75,4 +80,9 @@ pub fn is_stopgap(given: Given, file: File, leads: [Lead]) -> Bool {
   given.has_copy_date or leads.any(lead => {
     lead.has_copy_date and lead.saved.digest == file.digest and lead.saved.date == given.date
   })
+}
+
+// Whether this file has a date from a run that had no careful copy to take its mode from.
+pub fn awaits_mode(file: File, dates: GivenDates) -> Bool {
+  given_to(file, dates).any(given => given.lacks_mode)
 }
