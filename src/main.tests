@@ -495,6 +495,17 @@ test "an edited file gets its mode back, but never an earlier version's date" wi
   })
 }
 
+test "a careless copy of an edited file doesn't hide its earlier version's mode" with scenarios {
+  on_machine(() => {
+    three_drafts()
+    put("old/pilot", prose(1, 100), -90 * day, mode: 0o600)
+    put("copied/pilot", prose(1, 110), -30 * day)
+    put("new/pilot", prose(1, 110), 0)
+    expect run_command(apply_command).exit_code == 0
+    expect listing("new")[3] == "pilot -30d 600 {prose(1, 110)}"
+  })
+}
+
 test "a careless backup that was made alongside the move still has copy dates" with scenarios {
   on_machine(() => {
     put("old/first", "draft 1", -90 * day)
