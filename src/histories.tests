@@ -25,13 +25,15 @@ pub table Coverage | is_in_careful: Bool | is_in_careless: Bool {
   neither          | false               | false
 }
 
-pub table Fate       | is_saved_since: Bool {
-  kept               | false
-  edited_before_move | false
-  saved_again        | true
-  edited             | true
-  reverted           | true  // to the text of an earlier draft
-  replaced           | true  // by an unrelated text
+pub table Fate           | is_saved_since: Bool {
+  kept                   | false
+  edited_between_backups | false
+  edited_before_move     | false
+  saved_again            | true
+  edited                 | true
+  reverted               | true  // to the text of an earlier draft
+  copied_back            | true  // likewise, but if it's in place, the draft is there too
+  replaced               | true  // by an unrelated text
 }
 
 pub type Folder = pilot | finale
@@ -76,16 +78,24 @@ fn Folders.add(edit self, n: Int, script: Script, copied_mode: Mode) {
     mode: script.access.mode,
   }
 
-  copied = Entry { ..written, seconds: -30 * day - n, mode: copied_mode }
+  revised = written.contents + " FADE OUT."
+  draft = Entry {
+    ..written,
+    path: "drafts/{n}-first",
+    contents: first_draft,
+    seconds: written.seconds - day,
+  }
+
+  var copied = Entry { ..written, seconds: -30 * day - n, mode: copied_mode }
+  if script.fate is :edited_between_backups { copied.contents = revised }
   if script.coverage.is_in_careless { @careless.push(copied) }
   if script.coverage.is_in_careful {
     @careful.push(written)
-    @careful.push(Entry {
-      ..written,
-      path: "drafts/{n}-first",
-      contents: first_draft,
-      seconds: written.seconds - day,
-    })
+    @careful.push(draft)
+    if script.fate is :copied_back and script.whereabouts is :in_place {
+      @moved.push(Entry { ..draft, seconds: 0, mode: copied_mode })
+      @repaired.push(draft)
+    }
   }
 
   batch_start = if script.is_in_second_batch { 2 * hour } else { 0 }
@@ -97,8 +107,8 @@ fn Folders.add(edit self, n: Int, script: Script, copied_mode: Mode) {
     },
     contents: match script.fate {
       :kept | :saved_again => written.contents
-      :edited | :edited_before_move => written.contents + " FADE OUT."
-      :reverted => first_draft
+      :edited | :edited_before_move | :edited_between_backups => revised
+      :reverted | :copied_back => first_draft
       :replaced => prose(200 + n, 80)
     },
     seconds: batch_start + if script.fate.is_saved_since { (n - 5) * 10 * minute } else { n },
@@ -109,6 +119,10 @@ fn Folders.add(edit self, n: Int, script: Script, copied_mode: Mode) {
   if script.coverage is not :neither and script.fate is not :replaced {
     best = if script.coverage.is_in_careful { written } else { copied }
     if script.fate is :kept { repaired.seconds = best.seconds }
+    if script.fate is :edited_between_backups and script.coverage.is_in_careless {
+      repaired.seconds = copied.seconds
+    }
+
     if not script.is_locked_since { repaired.mode = best.mode }
   }
 
