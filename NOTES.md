@@ -57,6 +57,8 @@
   matches one elsewhere if they share half of the larger one, and that version is otherwise gone.
   That's estimated from the first 256 KiB. A PDF or a zip file, such as a .docx, only matches another
   in its own place.
+- Earlier versions count unless the file has a careful identical copy of its own. One that only
+  duplicates another file can just match a version in its own place.
 
 **Modes**
 - A mode comes from a copy outside any burst if there is one, then by the order above, and then from

@@ -238,8 +238,9 @@ fn make_plan(
 ) -> Plan {
   evidence = Evidence.new(found.moved, found.backups, move)
   var sketches = Sketches()
-  scan.add_sketches(folder, evidence.unmatched(), edit sketches, edit found.problems)
-  for at, candidates in evidence.candidates() {
+  comparison = evidence.to_compare(earlier)
+  scan.add_sketches(folder, comparison.edited, edit sketches, edit found.problems)
+  for at, candidates in comparison.candidates {
     scan.add_sketches(backups[at], candidates, edit sketches, edit found.problems)
   }
 

@@ -506,6 +506,18 @@ test "a careless copy of an edited file doesn't hide its earlier version's mode"
   })
 }
 
+test "a new duplicate doesn't take the mode of a draft that it resembles" with scenarios {
+  on_machine(() => {
+    three_drafts()
+    put("old/discarded", prose(1, 100), -90 * day, mode: 0o666)
+    put("old/pilot", prose(1, 110), -80 * day)
+    put("new/pilot", prose(1, 110), 0)
+    put("new/spare", prose(1, 110), day)
+    expect run_command(apply_command).exit_code == 0
+    expect listing("new")[4] == "spare {day}s 644 {prose(1, 110)}"
+  })
+}
+
 test "a careless backup that was made alongside the move still has copy dates" with scenarios {
   on_machine(() => {
     put("old/first", "draft 1", -90 * day)

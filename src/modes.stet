@@ -41,8 +41,9 @@ spec fn is_careful(lead: Lead, leads: [Lead]) -> Bool {
   }
 }
 
-pub fn has_careful_copy(leads: [Lead]) -> Bool {
-  leads.any(lead => lead.has_mode and not dates.is_copy_date(lead, leads))
+// Whether this one of a file's leads shows the mode that it really had.
+pub fn shows_mode(lead: Lead, leads: [Lead]) -> Bool {
+  lead.has_mode and not dates.is_copy_date(lead, leads)
 }
 
 pub fn choose(file: File, move: Move, baseline: Baseline, leads: [Lead]) -> Choice {
@@ -91,13 +92,17 @@ pub fn choose(file: File, move: Move, baseline: Baseline, leads: [Lead]) -> Choi
 }
 
 // The least is the most credible. A copy that lost its date may have lost its mode too, so the
-// oldest of identical copies wins, though the latest of earlier versions does. chmod keeps a file's
+// oldest of identical copies wins, or else the latest of earlier versions. chmod keeps a file's
 // date, so the latest backup of that date wins, and then the more private mode.
-fn credibility(lead: Lead, leads: [Lead]) -> (Bool, Int, Int, Int, Int) {
+fn credibility(lead: Lead, leads: [Lead]) -> (Bool, Int, (Bool, Int), Int, Int) {
   (
     dates.is_copy_date(lead, leads),
     lead.clue.rank,
-    if lead.likeness is none { lead.saved.date.seconds } else { -lead.saved.date.seconds },
+    if lead.likeness is none {
+      (false, lead.saved.date.seconds)
+    } else {
+      (true, -lead.saved.date.seconds)
+    },
     -lead.backup_date.seconds,
     Int(lead.saved.mode.count_ones()),
   )

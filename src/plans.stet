@@ -32,7 +32,7 @@ pub fn Verdict.has_copy_date(self) -> Bool {
   @date_from is some(chosen) and dates.is_copy_date(chosen, @leads)
 }
 
-pub fn Verdict.lacks_mode(self) -> Bool { not modes.has_careful_copy(@leads) }
+pub fn Verdict.lacks_mode(self) -> Bool { not @leads.any(lead => modes.shows_mode(lead, @leads)) }
 
 // The date and the mode that the file should end up with.
 pub fn Verdict.state(self) -> State {
@@ -96,7 +96,7 @@ pub fn find_move(moved: Tree, saved: [Tree]) -> bursts.Finding {
   bursts.find_move(first_names(moved.files), backups.oldest_dates(saved))
 }
 
-// What the identical copies say. Its methods list the files whose sketches would add to that.
+// What the identical copies say. `to_compare` lists the files whose sketches would add to that.
 pub type Evidence {
   move: Move,
   files: List<File>,
@@ -129,20 +129,61 @@ fn shared_files(moved: Tree, saved: [Tree]) -> Set<FileId> {
   found
 }
 
-// Returns the moved files that have no identical copy, and so may have been edited.
-pub fn Evidence.unmatched(self) -> List<File> {
+// Returns the moved files that may have been edited since this backup, and so may have an earlier
+// version there. That's only of use if no careful copy of their own shows their mode.
+fn Evidence.edited_since(self, backup: Backup, given: GivenDates) -> List<File> {
   var found = List<File>()
   for at, file in @files {
-    if @leads[at].is_empty() and file.size > 0 and file.date >= @move.first { found.push(file) }
+    is_settled = @leads[at].any(lead => {
+      lead.clue is not :duplicate
+        and (lead.backup == backup.name or modes.shows_mode(lead, @leads[at]))
+    })
+
+    if is_settled or file.size == 0 { continue }
+    if file.date >= @move.first or stopgaps.awaits_mode(file, given) { found.push(file) }
   }
 
   found
 }
 
-// Returns the files that may be their earlier versions, for each backup.
-pub fn Evidence.candidates(self) -> List<List<File>> {
-  edited = @unmatched()
-  @backups.map(backup => versions.candidates(@files, edited, backup))
+// The moved files that may have been edited, and for each backup, what may be their earlier
+// versions.
+pub data Comparison { edited: List<File>, candidates: List<List<File>> }
+
+pub fn Evidence.to_compare(self, record: Record?) -> Comparison {
+  given = stopgaps.recorded_in(changes_in(record))
+  var ids = Set<FileId>(), candidates = List<List<File>>()
+  for backup in @backups {
+    edited = @edited_since(backup, given)
+    ids.extend(edited.map(file => file.id))
+    candidates.push(versions.candidates(@files, edited, backup))
+  }
+
+  Comparison { edited: @files.filter(file => ids.has(file.id)), candidates }
+}
+
+fn Evidence.earlier_versions(
+  self,
+  sketches: Sketches,
+  given: GivenDates,
+) -> Map<FileId, List<Lead>> {
+  var earlier = Map<FileId, List<Lead>>()
+  for backup in @backups {
+    edited = @edited_since(backup, given)
+    for at, found in versions.find_leads(@files, edited, backup, sketches) {
+      lead = found else continue
+      is_identical = lead.saved.digest is some(digest) and edited[at].digest == digest
+      if not is_identical { earlier.get_or_insert(edited[at].id, []).push(lead) }
+    }
+  }
+
+  earlier
+}
+
+// A mere duplicate resembles whatever its original does, so only its place can tie it to a version.
+fn with_versions(copies: [Lead], earlier: [Lead]) -> List<Lead> {
+  is_duplicate = not copies.is_empty() and copies.all(lead => lead.clue is :duplicate)
+  copies + earlier.filter(lead => not is_duplicate or lead.clue is :same_path | :moved_folder)
 }
 
 // `record` is that of the earlier runs, if this one goes on from them.
@@ -204,22 +245,15 @@ pub fn Evidence.plan(self, sketches: Sketches, record: Record?) -> Plan {
     every verdict in result.verdicts { (verdict.state().mode & ~verdict.file.mode & 0o777) == 0 }
   }
 
-  edited = @unmatched()
-  var earlier = Map<FileId, List<Lead>>()
-  for backup in @backups {
-    for at, found in versions.find_leads(@files, edited, backup, sketches) {
-      if found is some(lead) { earlier.get_or_insert(edited[at].id, []).push(lead) }
-    }
-  }
-
   known_mode = if record?.move == @move { record?.usual_mode } else { none }
   usual_mode = known_mode else modes.usual_mode(@files, @move)
   changes = changes_in(record)
   baseline = Baseline.new(usual_mode, modes_of_move(@files, @move, changes))
   given = stopgaps.recorded_in(changes)
+  earlier = @earlier_versions(sketches, given)
   verdicts = List.filled_by(@files.size, at => {
     file = @files[at]
-    leads = earlier.get(file.id) else @leads[at]
+    leads = with_versions(@leads[at], earlier.get(file.id) else [])
     date_move = move_for_date(file, @move, given, leads)
     mode_move = move_for_mode(file, date_move, given)
     decide(file, date_move, mode_move, baseline, leads, has_outside_name: @outside.has(file.id))
