@@ -659,6 +659,19 @@ test "a script that was edited between two batches keeps its date, in any run" w
   })
 }
 
+test "a batch that only a later backup shows is repaired too" with scenarios {
+  on_machine(() => {
+    two_batches()
+    for n in 1..=3 { put("first/{n}", "draft {n}", -n * day) }
+    expect run_command("apply new first --record undo.json").exit_code == 0
+    if each(false, true) { expect run_command(undo_command).exit_code == 0 }
+    expect run_command("apply new first old drafts --record undo.json").exit_code == 0
+    expect listing("new")
+      == List.filled_by(6, n => "{n + 1} -{n + 1}d 644 draft {n + 1}")
+        + [Text("reverted 3600s 644 first draft")]
+  })
+}
+
 test "the options for a doubtful move leave out what's between its batches" with scenarios {
   on_machine(() => {
     two_batches()
