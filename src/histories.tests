@@ -57,6 +57,8 @@ pub data Entry { path: Text, contents: Text, seconds: Int, mode: Mode }
 pub data Folders {
   careful: List<Entry> = [],
   careless: List<Entry> = [],
+  first_half: List<Entry> = [],  // the careful backup of the first batch
+  second_half: List<Entry> = [],
   moved: List<Entry> = [],
   repaired: List<Entry> = [],
 }
@@ -92,6 +94,8 @@ fn Folders.add(edit self, n: Int, script: Script, copied_mode: Mode) {
   if script.coverage.is_in_careful {
     @careful.push(written)
     @careful.push(draft)
+    edit half = if script.is_in_second_batch { @second_half } else { @first_half }
+    half.extend([written, draft])
     if script.fate is :copied_back and script.whereabouts is :in_place {
       @moved.push(Entry { ..draft, seconds: 0, mode: copied_mode })
       @repaired.push(draft)

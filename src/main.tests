@@ -775,14 +775,16 @@ fn expect_entries(top: Path, expected: [Entry]) {
 }
 
 // The backups that each run is given.
-table Runs       | backups: Str {
-  careful_first  | "careful careless"
-  careless_first | "careless careful"
-  careful_added  | "careless,careless careful"
-  careful_later  | "careless,careful"
-  careless_later | "careful,careless"
-  stick_first    | "stick,stick careless,stick careless careful"
-  stick_last     | "careful careless,stick"
+table Runs           | backups: Str {
+  careful_first      | "careful careless"
+  careless_first     | "careless careful"
+  careful_added      | "careless,careless careful"
+  careful_later      | "careless,careful"
+  careless_later     | "careful,careless"
+  by_halves          | "first_half,second_half,careless"
+  by_halves_reversed | "second_half,first_half,careless"
+  stick_first        | "stick,stick careless,stick careless careful"
+  stick_last         | "careful careless,stick"
 }
 
 test "a made-up history is repaired to what really happened, and undone" (
@@ -793,6 +795,8 @@ test "a made-up history is repaired to what really happened, and undone" (
     folders = history.folders()
     put_all("careful", folders.careful)
     put_all("careless", folders.careless)
+    put_all("first_half", folders.first_half)
+    put_all("second_half", folders.second_half)
     put_all("stick", folders.careful.map(entry => Entry { ..entry, mode: 0o777 }))
     put_all("new", folders.moved)
     for backups in runs.backups.split(',') {
