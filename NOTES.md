@@ -33,6 +33,8 @@
 - It may have further batches, if no break is longer than three hours. The first needs three files,
   and any other needs three with an older identical copy. A file saved between batches keeps its
   date. With `--from` and `--until`, every date between the two counts as the move's.
+- A later run takes the move from the record, and adds any batch that its backups now show. If the
+  move was named, it uses the last span that was named, as it is.
 - A burst with fewer files than are dated before it isn't repaired unless `--from` and `--until` name
   it. The program prints those options.
 - A file dated before the move is left alone, and is only counted in the report. The exception is one

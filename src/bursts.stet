@@ -136,6 +136,26 @@ pub fn find_move(moved: [File], oldest: Map<Digest, FileTime>) -> Finding {
   finding
 }
 
+// Adds the batches that the backups show now, but didn't when this move was detected. Its start
+// needed no backup to be found, so that stays.
+pub fn Move.with_new_batches(self, moved: [File], oldest: Map<Digest, FileTime>) -> Move {
+  claim if @batches is none { result == self }
+  claim result.first == @first
+  claim every date: FileTime {
+    if @has(date) { result.has(date) }
+  }
+
+  known = @batches else return self
+  files = by_date(moved.filter(file => file.date >= @first))
+  sittings = split_runs(files, break_between_batches)
+  sitting = sittings.first_where(run => run[0].date <= @last) else return self
+  found = move_in(sitting, oldest)?.batches else return self
+  added =
+    found.filter(batch => known.all(other => batch.last < other.first or other.last < batch.first))
+  last = max(@last, added.last()?.last else @last)
+  Move { first: @first, last, batches: (known + added).sorted_by(batch => batch.first) }
+}
+
 // Returns the part of a sitting that was a copy. That leaves out the files that people saved
 // between its batches, or later in the same afternoon.
 fn move_in(sitting: Run, oldest: Map<Digest, FileTime>) -> Move? {

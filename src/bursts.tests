@@ -61,6 +61,14 @@ test "files saved between two batches aren't part of the move, unless they're a 
     == :found(batches([(0, 3), (time, time), (2 * hour, 2 * hour)]))
 }
 
+test "a known move gains later batches, but not later work or another day's copy" {
+  copied = files_at([0, 1, 2, hour, hour, 2 * hour, 2 * hour, 2 * hour, day, day, day, day])
+  oldest = Map.of(copied.filter_map(file => file.digest), digest => (digest, at(-365 * day)))
+  expect span(0, 2).with_new_batches(copied, oldest) == batches([(0, 2), (2 * hour, 2 * hour)])
+  expect span(0, 2).with_new_batches(copied[8..], oldest) == span(0, 2)
+  expect span(0, 2).with_new_batches(copied, Map()) == span(0, 2)
+}
+
 test "a large file excuses the gap before it" {
   rushes = File { ..file("rushes.mov", "…", 20 * minute), size: 4_000_000_000 }
   expect move_of(files_at([0, 1, 2]) + [rushes]) == :found(span(0, 20 * minute))

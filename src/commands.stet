@@ -47,15 +47,20 @@ pub fn apply(
   given: Move?,
   local: Zone,
 ) -> List<Text> {
-  // The plan goes on from the record that was read, and uses the move that was named or recorded.
+  // The plan goes on from the record that was read, and uses the move that was named, or else the
+  // record's with any new batches.
   claim before Evidence.plan(_, _, record) {
     any earlier_record(from, _) returned loaded { from == record_path and loaded == record }
   }
 
   claim before Evidence.new(_, _, used) {
     any earlier_record(_, _) returned loaded {
-      if (given else loaded?.move) is some(known) {
-        used == known
+      if given is some(named) {
+        used == named
+      } else if loaded is some(record) {
+        any bursts.Move.with_new_batches(known, _, _) returned widened {
+          known == record.move and widened == used
+        }
       } else {
         bursts.find_move returned :found(used)
       }
@@ -208,7 +213,9 @@ fn open_backups(folder: Path, backups: [cli.File]) -> List<io.Folder> {
 }
 
 fn choose_move(given: Move?, earlier: Record?, found: Scan, local: Zone) -> Move? {
-  given else earlier?.move else detect_move(found, local)
+  given
+    else earlier.map(record => plans.resume_move(record, found.moved, found.backups))
+    else detect_move(found, local)
 }
 
 // Returns the move that the backups point to, or else says why there's none.

@@ -96,6 +96,31 @@ pub fn find_move(moved: Tree, saved: [Tree]) -> bursts.Finding {
   bursts.find_move(first_names(moved.files), backups.oldest_dates(saved))
 }
 
+// Returns a record's move, with any batch that only these backups show. The files that were redated
+// no longer show the move, so the record stands in for them, and for the backups that it used.
+pub fn resume_move(record: Record, moved: Tree, saved: [Tree]) -> Move {
+  var files = Map.of(first_names(moved.files), file => ((file.path, file.date), file))
+  var oldest = backups.oldest_dates(saved)
+  for change in record.changes {
+    Change { path, size, digest, before, after, .. } = change
+    if after.date != before.date and digest is some(contents) {
+      files[(path, before.date)] = File {
+        path,
+        size,
+        date: before.date,
+        mode: before.mode,
+        id: (0, 0),
+        digest,
+      }
+
+      edit date = oldest.get_or_insert(contents, after.date)
+      date = min(date, after.date)
+    }
+  }
+
+  record.move.with_new_batches(files.values(), oldest)
+}
+
 // What the identical copies say. `to_compare` lists the files whose sketches would add to that.
 pub type Evidence {
   move: Move,
