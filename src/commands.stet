@@ -30,7 +30,7 @@ pub fn plan(
   _lock = folder.lock(shared: true)
   backup_folders = open_backups(path, backups)
   earlier = if record_path is some(named) { earlier_record(named, path) } else { none }
-  var found = scan.scan(folder, backup_folders)
+  var found = scan.scan(folder, backup_folders, records.changes_in(earlier))
   move = choose_move(given, earlier, found, local) else return found.problems
   planned = make_plan(folder, backup_folders, edit found, move, earlier)
   for line in report.lines(planned, Map(), local) { print(line) }
@@ -119,7 +119,7 @@ pub fn apply(
 
   _lock = folder.lock()
   earlier = earlier_record(record_path, path)
-  var found = scan.scan(folder, backup_folders)
+  var found = scan.scan(folder, backup_folders, records.changes_in(earlier))
   move = choose_move(given, earlier, found, local) else return found.problems
   planned = make_plan(folder, backup_folders, edit found, move, earlier)
 

@@ -501,7 +501,10 @@ test "a careless copy of an edited file doesn't hide its earlier version's mode"
     put("old/pilot", prose(1, 100), -90 * day, mode: 0o600)
     put("copied/pilot", prose(1, 110), -30 * day)
     put("new/pilot", prose(1, 110), 0)
-    expect run_command(apply_command).exit_code == 0
+    for backups in each("copied old", "copied,old").split(',') {
+      expect run_command("apply new {backups} --record undo.json").exit_code == 0
+    }
+
     expect listing("new")[3] == "pilot -30d 600 {prose(1, 110)}"
   })
 }

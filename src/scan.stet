@@ -4,16 +4,18 @@ import file_details
 import io
 import sha256 { Sha256 }
 import unix { Metadata }
+import ./records { Change }
 import ./sketches { Sketch }
 import ./tree { Digest, File, FileId, Mode, Tree, first_names }
 
 // `problems` says what couldn't be read. The trees hold everything else.
 pub data Scan { moved: Tree, backups: List<Tree>, problems: List<Text> }
 
-pub fn scan(folder: io.Folder, backup_folders: [io.Folder]) -> Scan {
+// A moved file gets a digest if it could match a backup's file, or one of the `earlier` changes.
+pub fn scan(folder: io.Folder, backup_folders: [io.Folder], earlier: [Change]) -> Scan {
   var problems = List<Text>()
   var moved = list_files(folder, edit problems)
-  var backups = List<Tree>(), backup_sizes = Set<Int>()
+  var backups = List<Tree>(), known_sizes = Set.of(earlier.map(change => change.size))
   moved_sizes = Set.of(moved.files.map(file => file.size))
 
   // Snapshots often share files by hard links, so each of those is only read once.
@@ -21,11 +23,11 @@ pub fn scan(folder: io.Folder, backup_folders: [io.Folder]) -> Scan {
   for backup_folder in backup_folders {
     var backup = list_files(backup_folder, edit problems)
     add_digests(backup_folder, edit backup, moved_sizes, edit digests, edit problems)
-    backup_sizes.extend(backup.files.map(file => file.size))
+    known_sizes.extend(backup.files.map(file => file.size))
     backups.push(backup)
   }
 
-  add_digests(folder, edit moved, backup_sizes, edit digests, edit problems)
+  add_digests(folder, edit moved, known_sizes, edit digests, edit problems)
   Scan { moved, backups, problems }
 }
 

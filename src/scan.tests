@@ -5,7 +5,7 @@ with Fs, Disk, FileInfo, FileControl = FakeDisk.new()
 
 fn reads_in_scan() -> Int {
   before = Disk.read_at_yielding.calls.size
-  found = scan(io.Folder.open_to_read("new"), [io.Folder.open_to_read("old")])
+  found = scan(io.Folder.open_to_read("new"), [io.Folder.open_to_read("old")], [])
   expect found.backups[0].files.all(file => file.digest == found.moved.files[0].digest)
   Disk.read_at_yielding.calls.size - before
 }
