@@ -60,7 +60,8 @@
   That's estimated from the first 256 KiB. A PDF or a zip file, such as a .docx, only matches another
   in its own place.
 - Earlier versions count unless the file has a careful identical copy of its own. One that only
-  duplicates another file can just match a version in its own place.
+  duplicates another file can just match a version in its own place. A version gives no right that
+  the file's own copy lacks, if that copy is tighter than the move's usual mode.
 
 **Modes**
 - A mode comes from a copy outside any burst if there is one, then by the order above, and then from

@@ -509,6 +509,18 @@ test "a careless copy of an edited file doesn't hide its earlier version's mode"
   })
 }
 
+test "an earlier version doesn't open up a file whose own copy is private" with scenarios {
+  on_machine(() => {
+    three_drafts()
+    (earlier, expected): (Mode, Int) = each((0o664, 640), (0o644, 640), (0o600, 600))
+    put("old/pilot", prose(1, 100), -90 * day, earlier)
+    put("copied/pilot", prose(1, 110), -30 * day, mode: 0o640)
+    put("new/pilot", prose(1, 110), 0)
+    expect run_command(apply_command).exit_code == 0
+    expect listing("new")[3] == "pilot -30d {expected} {prose(1, 110)}"
+  })
+}
+
 test "a new duplicate doesn't take the mode of a draft that it resembles" with scenarios {
   on_machine(() => {
     three_drafts()

@@ -205,10 +205,17 @@ fn Evidence.earlier_versions(
   earlier
 }
 
-// A mere duplicate resembles whatever its original does, so only its place can tie it to a version.
-fn with_versions(copies: [Lead], earlier: [Lead]) -> List<Lead> {
-  is_duplicate = not copies.is_empty() and copies.all(lead => lead.clue is :duplicate)
-  copies + earlier.filter(lead => not is_duplicate or lead.clue is :same_path | :moved_folder)
+// Adds the earlier versions that count beside a file's identical copies. A mere duplicate resembles
+// whatever its original does, so only its place can tie it to a version. And a copy that's tighter
+// than the move's usual mode may have been made private since that version.
+fn with_versions(copies: [Lead], earlier: [Lead], usual: Mode) -> List<Lead> {
+  own = copies.filter(lead => lead.clue is not :duplicate)
+  is_duplicate = own.is_empty() and not copies.is_empty()
+  private = own.filter(lead => lead.has_mode and (usual & ~lead.saved.mode) != 0)
+  copies + earlier.filter(version => {
+    (not is_duplicate or version.clue is :same_path | :moved_folder)
+      and private.all(lead => (version.saved.mode & ~lead.saved.mode) == 0)
+  })
 }
 
 // `record` is that of the earlier runs, if this one goes on from them.
@@ -278,7 +285,7 @@ pub fn Evidence.plan(self, sketches: Sketches, record: Record?) -> Plan {
   earlier = @earlier_versions(sketches, given)
   verdicts = List.filled_by(@files.size, at => {
     file = @files[at]
-    leads = with_versions(@leads[at], earlier.get(file.id) else [])
+    leads = with_versions(@leads[at], earlier.get(file.id) else [], usual_mode)
     date_move = move_for_date(file, @move, given, leads)
     mode_move = move_for_mode(file, date_move, given)
     decide(file, date_move, mode_move, baseline, leads, has_outside_name: @outside.has(file.id))
