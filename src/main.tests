@@ -687,6 +687,22 @@ test "a batch that only a later backup shows is repaired too" with scenarios {
   })
 }
 
+test "a move that gains a batch keeps the usual mode from its record" with scenarios {
+  on_machine(() => {
+    two_batches()
+    put("first/1", "draft 1", -day)
+    for n in 1..=6 {
+      put("first/tool{n}", prose(n, 50), -(n + 9) * day, mode: 0o755)
+      put("new/tool{n}", prose(n, 60), 2)
+    }
+
+    chmod("old/4", 0o664)
+    expect run_command("apply new first --record undo.json").exit_code == 0
+    expect run_command("apply new first old --record undo.json").exit_code == 0
+    expect listing("new")[3] == "4 -4d 664 draft 4"
+  })
+}
+
 test "the options for a doubtful move leave out what's between its batches" with scenarios {
   on_machine(() => {
     two_batches()

@@ -277,7 +277,10 @@ pub fn Evidence.plan(self, sketches: Sketches, record: Record?) -> Plan {
     every verdict in result.verdicts { (verdict.state().mode & ~verdict.file.mode & 0o777) == 0 }
   }
 
-  known_mode = if record?.move == @move { record?.usual_mode } else { none }
+  // A detected move is still the record's if it has gained a batch.
+  is_recorded =
+    record?.move == @move or (@move.batches is not none and record?.move.first == @move.first)
+  known_mode = if is_recorded { record?.usual_mode } else { none }
   usual_mode = known_mode else modes.usual_mode(@files, @move)
   changes = changes_in(record)
   baseline = Baseline.new(usual_mode, modes_of_move(@files, @move, changes))
