@@ -11,6 +11,23 @@
   either, and rule 7 wins. So if even one file with the move's date was opened up to 666, those at
   644 count as locked, and don't get a 664 or a 755 back. The report lists each. But if every file
   with the move's date was locked alike, that looks like the move's own work, and they're reopened.
+  Their change times could tell the two apart, but then a rename would count as a lock too.
+- **Are three files that were rolled back together a batch of the move?** Within three hours of it,
+  yes, if all three have an older identical copy. So they lose their newer dates, as do three that
+  were saved unchanged or duplicated. `--from` and `--until` avoid that. The alternative is to repair
+  a further batch only if it's named.
+- **How small can a move be?** If a healthy folder's two oldest files were saved within 45 minutes,
+  and one is a copy of an older template, that's taken for a move. The alternative is to ask for
+  `--from` and `--until` whenever later work outnumbers the burst.
+- **Should a named move have batches?** It's one span, and a file saved within it counts as moved.
+  Each batch needs a run of its own, and again for a new backup, as the record keeps only the last.
+  The alternative is to let `--from` and `--until` repeat.
+- **Should one backup be split into its snapshots?** It isn't. So if a careless snapshot fits best,
+  identical files all get the date and the mode of the oldest copy, even if one was more private.
+- **Should undo follow a renamed file?** It goes by path, and reports the file as missing. It could
+  search by contents and date, but might then change a duplicate that was never repaired.
+- **Is a tighter mode from an earlier run a lock?** It counts as one, since I may now rely on it. So
+  a careless backup's 600 isn't replaced by a later backup's 664, unless I undo first.
 - **Are folders and symbolic links repaired?** No. The spec speaks of files with contents.
 
 ## Rules that must always hold
@@ -45,6 +62,7 @@
 **Backups**
 - A backup's burst is three or more files at most two minutes apart, or most of its files at most 45
   minutes apart. A copy with the same contents and date in another backup has a copy date too.
+  A careful copy is any other, if its backup gives modes.
 - A copy is ignored if it's dated in or after the move, before 2 January 1970, or within a day of
   1 January 1980. Those last two are placeholders.
 - A backup of five or more files that all have one executable mode, as on FAT, gives no modes.

@@ -166,7 +166,7 @@ pub fn undo(path: Path, record_path: Path, local: Zone) -> List<Text> {
     }
   }
 
-  // The record only gains marks, and only once the files that were put back are safe on the disk.
+  // The record only gains marks, and only after the undo and a sync that succeeded.
   claim before save_record(to, saved, _) {
     to == record_path
       and repairs.undo returned _

@@ -17,7 +17,7 @@ pub data File {
   mode: Mode,
   id: FileId,
   links: Int = 1,
-  digest: Digest? = none,  // none if nothing on the other side has this size, or it's unreadable
+  digest: Digest? = none,  // none if nothing it could match has this size, or it's unreadable
 }
 
 pub data Tree { name: Text, files: List<File> }
