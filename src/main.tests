@@ -841,3 +841,105 @@ test "a made-up history is repaired to what really happened, and undone" (
     expect_entries("careless", folders.careless)
   })
 }
+
+// The tests below are in UTC, where the move begins at 15:00 on 2026-03-14.
+fn in_utc(scene: fn()) {
+  scenarios.run(main, autostart: false, settings: ["TZ=UTC"], scene)
+}
+
+fn o_clock(hours: Int) -> Int { (hours - 14) * hour }
+
+// Puts a script in `new`, and in a backup at 664, with a day of 2025 that depends on its name.
+fn script(name: Str, seconds: Int, mode: Mode = 0o644, backup: Path = "old") {
+  put("{backup}/{name}", "INT. {name}", written(name), mode: 0o664)
+  put("new/{name}", "INT. {name}", seconds, mode)
+}
+
+fn written(name: Str) -> Int {
+  -(80 + 10 * (Int(name[0]) - Int('a')) + Int(name[name.size - 1]) % 10) * day
+}
+
+// Makes scripts such as d0 to d2, a second apart. Those `on_usb` aren't in `old`.
+fn batch(letter: Str, count: Int, start: Int, mode: Mode = 0o644, on_usb: [Int] = []) {
+  for n in 0..count {
+    script("{letter}{n}", start + n, mode, backup: if on_usb.has(n) { "usb" } else { "old" })
+  }
+}
+
+// Returns the names in `new` that have their true dates.
+fn redated() -> Text {
+  entries_in("new")
+    .filter(entry => entry.seconds == written(entry.path))
+    .map(entry => entry.path)
+    .join(" ")
+}
+
+fn entry(name: Str) -> Entry {
+  entries_in("new").first_where(found => found.path == name) else panic("no such file")
+}
+
+// Runs a command that has to succeed, and returns what it prints.
+fn output_of(command: Str) -> Text {
+  result = run_command(command)
+  expect (result.exit_code, result.stderr) == (0, "")
+  result.stdout
+}
+
+const first_day = "--from 2026-03-14T15:00:00+00:00 --until 2026-03-14T15:00:05+00:00"
+const second_day = "--from 2026-03-15T09:00:00+00:00 --until 2026-03-15T09:00:03+00:00"
+const both_days = "d0 d1 d2 d3 s0 s1 s2 s3 s4 s5"
+
+// The move went on the next morning, and the pilot was saved in between.
+fn two_days(has_usb: Bool = false) {
+  batch("s", 6, o_clock(15), on_usb: if has_usb { [5][..] } else { [] })
+  batch("d", 4, day + o_clock(9), on_usb: if has_usb { [3][..] } else { [] })
+  script("pilot", o_clock(20))
+}
+
+test "every span that's named is repaired, in any order" with scenarios {
+  in_utc(() => {
+    two_days()
+    pairs = each(
+      "{first_day} {second_day}",
+      "{second_day} {first_day}",
+      "{first_day} {second_day} {first_day}",
+    )
+
+    expect output_of("apply new old --record u {pairs}")
+      .starts_with("The move: 10 files dated 2026-03-14 15:00:00 to 2026-03-15 09:00:03 +0000\n")
+    expect redated() == both_days
+    expect entry("pilot").seconds == o_clock(20)
+  })
+}
+
+test "a later run uses all of the record's spans, and one undo takes back both" with scenarios {
+  in_utc(() => {
+    two_days(has_usb: true)
+    before = listing("new")
+    _ = output_of("apply new old --record u {first_day} {second_day}")
+    expect redated() == "d0 d1 d2 s0 s1 s2 s3 s4"
+    _ = output_of("apply new old usb --record u")
+    expect redated() == both_days
+    expect entry("pilot").seconds == o_clock(20)
+    _ = output_of("undo new --record u")
+    expect listing("new") == before
+  })
+}
+
+test "an odd --from or --until is refused, and so is any backward pair" with scenarios {
+  in_utc(() => {
+    two_days()
+    before = listing(".")
+    backward = "--from 2026-03-15T09:00:03+00:00 --until 2026-03-15T09:00:00+00:00"
+    options = each(
+      "{first_day} --from 2026-03-14T15:00:01+00:00",
+      "{first_day} --from 2026-03-15T09:00:00+00:00",
+      "{first_day} --until 2026-03-15T09:00:03+00:00",
+      "{first_day} {backward}",
+      "{backward} {first_day}",
+    )
+
+    expect run_command("{each("plan", "apply")} new old --record u {options}").exit_code == 2
+    expect listing(".") == before
+  })
+}
