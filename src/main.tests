@@ -943,3 +943,33 @@ test "an odd --from or --until is refused, and so is any backward pair" with sce
     expect listing(".") == before
   })
 }
+
+type Hour = Int where 0 <= it < 6
+data Naming { pairs: List<(Hour, Hour)>, has_usb: Bool } where pairs.size <= 3
+type Namings = List<Naming> where it.size <= 3
+
+test "each run redates just the files in the spans that were last named" (namings: Namings)
+    with scenarios {
+  in_utc(() => {
+    for n in 0..6 {
+      script("s{n}", o_clock(10 + n), backup: if n % 2 == 0 { "old" } else { "usb" })
+    }
+
+    var spans = List<(Int, Int)>(), expected = List.filled_by(6, n => o_clock(10 + n))
+    for naming in namings {
+      named = naming.pairs.map(((a, b)) => (Int(min(a, b)), Int(max(a, b))))
+      if not named.is_empty() { spans = named } else if read_file("u") is none { continue }
+      options = named.map(((from, _)) => "--from 2026-03-14T1{from}:00:00Z")
+        + named.map(((_, until)) => "--until 2026-03-14T1{until}:00:00Z")
+      backups = if naming.has_usb { "old usb" } else { "old" }
+      _ = output_of("apply new {backups} --record u {options.join(" ")}")
+      for n in 0..6 {
+        if (naming.has_usb or n % 2 == 0) and spans.any(((from, until)) => from <= n <= until) {
+          expected[n] = written("s{n}")
+        }
+      }
+
+      expect entries_in("new").map(found => found.seconds) == expected
+    }
+  })
+}
