@@ -13,6 +13,6 @@ test "every date of a careless copy is recognized, whenever it ran and whatever 
   copied = List.filled_by(gaps.size, n => file("copied/{n}", "{n}", start + gaps[..n].sum()))
   beside = List.filled_by(others.size, n => file("other/{n}", "other {n}", others[n] * day))
   saved = Tree { name: "old", files: copied + beside }
-  backup = Backup.new(saved, [], Move { first: at(0), last: at(10) })
+  backup = Backup.new(saved, [], Move(at(0), at(10)))
   expect copied.all(each => each.date >= at(0) or backup.copy_dates.has(each.date))
 }

@@ -1,6 +1,7 @@
 // Finds bursts: runs of dates so close together that a copy wrote them, and not people.
 part proofs/bursts
 
+import json { Json }
 import system { FileTime }
 import ./tree { Digest, File }
 
@@ -22,22 +23,57 @@ pub data Span { first: FileTime, last: FileTime }
 
 fn Span.has(self, date: FileTime) -> Bool { @first <= date <= @last }
 
-// People go on working between a move's batches, so those dates aren't part of it.
+// People go on working between a move's spans, so those dates aren't part of it.
 pub data Move {
   first: FileTime,
   last: FileTime,
-  batches: List<Span>? = none,  // none if the user named the move, so that all of it counts
+  spans: List<Span>,  // in order of date, though named ones may overlap
+  is_named: Bool = false,
+}
+
+pub Move is Json {
+  version = 2
+  fn upgrade(take old: MoveV1) -> Move {
+    Move {
+      first: old.first,
+      last: old.last,
+      is_named: old.batches is none,
+      spans: old.batches else [Span { first: old.first, last: old.last }],
+    }
+  }
+}
+
+// A named move used to be a single span, and had no batches.
+data MoveV1 { first: FileTime, last: FileTime, batches: List<Span>? = none }
+
+pub MoveV1 is Json
+
+pub fn Move.new(first: FileTime, last: FileTime) -> Move {
+  Move { first, last, spans: [Span { first, last }] }
+}
+
+// Returns the move that the user named, if there are any spans.
+pub fn Move.named(spans: [Span]) -> Move? {
+  claim (result is none) == spans.is_empty()
+  claim if result is some(move) {
+    (every span in spans { move.first <= span.first }) and every date: FileTime {
+      move.has(date) == any span in spans { span.first <= date <= span.last }
+    }
+  }
+
+  Move {
+    first: try spans.map(span => span.first).min(),
+    last: try spans.map(span => span.last).max(),
+    spans: Set.of(spans).keys().sorted_by(span => (span.first, span.last)),
+    is_named: true,
+  }
 }
 
 pub fn Move.has(self, date: FileTime) -> Bool {
   claim result
-    == (@first <= date <= @last
-      and if @batches is some(batches) {
-        any batch in batches { batch.first <= date <= batch.last }
-      })
+    == (@first <= date <= @last and any span in @spans { span.first <= date <= span.last })
 
-  if date < @first or date > @last { return false }
-  if @batches is some(batches) { batches.any(batch => batch.has(date)) } else { true }
+  @first <= date <= @last and @spans.any(span => span.has(date))
 }
 
 // Some files in order of date.
@@ -139,21 +175,21 @@ pub fn find_move(moved: [File], oldest: Map<Digest, FileTime>) -> Finding {
 // Adds the batches that the backups show now, but didn't when this move was detected. Its start
 // needed no backup to be found, so that stays.
 pub fn Move.with_new_batches(self, moved: [File], oldest: Map<Digest, FileTime>) -> Move {
-  claim if @batches is none { result == self }
+  claim if @is_named { result == self }
   claim result.first == @first
   claim every date: FileTime {
     if @has(date) { result.has(date) }
   }
 
-  known = @batches else return self
+  if @is_named { return self }
   files = by_date(moved.filter(file => file.date >= @first))
   sittings = split_runs(files, break_between_batches)
   sitting = sittings.first_where(run => run[0].date <= @last) else return self
-  found = move_in(sitting, oldest)?.batches else return self
+  found = move_in(sitting, oldest)?.spans else return self
   added =
-    found.filter(batch => known.all(other => batch.last < other.first or other.last < batch.first))
+    found.filter(batch => @spans.all(other => batch.last < other.first or other.last < batch.first))
   last = max(@last, added.last()?.last else @last)
-  Move { first: @first, last, batches: (known + added).sorted_by(batch => batch.first) }
+  Move { first: @first, last, spans: (@spans + added).sorted_by(batch => batch.first) }
 }
 
 // Returns the part of a sitting that was a copy. That leaves out the files that people saved
@@ -183,7 +219,7 @@ fn move_in(sitting: Run, oldest: Map<Digest, FileTime>) -> Move? {
     if at == largest or counts[at] >= min_burst { batches.push(span_of(runs[at])) }
   }
 
-  Move { first: batches[0].first, last: batches[batches.size - 1].last, batches }
+  Move { first: batches[0].first, last: batches[batches.size - 1].last, spans: batches }
 }
 
 // Returns how long a gap can be before it's out of step with the pace of this copy. New work

@@ -13,7 +13,7 @@ fn move_of(backed_up: [File], others: [File] = []) -> Finding {
 
 fn batches(times: [(Int, Int)]) -> Move {
   spans = times.map(((first, last)) => Span { first: at(first), last: at(last) })
-  Move { first: spans[0].first, last: spans[spans.size - 1].last, batches: spans }
+  Move { first: spans[0].first, last: spans[spans.size - 1].last, spans }
 }
 
 fn span(first: Int, last: Int) -> Move { batches([(first, last)]) }

@@ -90,10 +90,17 @@ pub fn apply(
     }
   }
 
-  // It has the plan's move, with its batches, for a later run to go on from.
+  // It has the plan's move, with its spans, for a later run to go on from.
   claim before save_record(_, saved, _) {
     any Evidence.plan(_, _, _) returned decided {
       saved.move == decided.move and saved.usual_mode == decided.usual_mode
+    }
+  }
+
+  // That goes even if there's nothing to repair.
+  claim before repairs.apply(_, _) {
+    save_record returned _ or any earlier_record(_, _) returned loaded {
+      any Evidence.plan(_, _, _) returned decided { loaded is none or loaded?.move == decided.move }
     }
   }
 
@@ -137,7 +144,9 @@ pub fn apply(
     changes: records.changes_in(earlier) + changes,
   }
 
-  if not changes.is_empty() { save_record(record_path, record, is_new: earlier is none) }
+  // A run that repairs nothing may still have named something that a later one has to know.
+  is_news = if earlier is some(known) { record != known } else { not changes.is_empty() }
+  if is_news { save_record(record_path, record, is_new: earlier is none) }
   troubles = troubles_of(changes.map(change => change.path), repairs.apply(folder, changes))
   recorded = Set.of(record.changes.map(change => change.path))
   present = found.moved.files.map(file => file.path).filter(name => recorded.has(name))
@@ -224,11 +233,10 @@ fn detect_move(found: Scan, local: Zone) -> Move? {
     :found(move) => return move
     :no_burst => print("No move found: the backups don't contradict any burst of dates.")
     :doubtful(move) => {
-      batches = move.batches else panic("a move that was detected has batches")
-      how = if batches.size > 1 { "run once with each of these" } else { "add" }
+      how = if move.spans.size > 1 { "run once with each of these" } else { "add" }
       print("No move found. The backups contradict the dates {report.show_span(move, local)},")
       print("but more files than those have older dates. If that was a move, {how}:")
-      for batch in batches { print("  {report.as_options(batch, local)}") }
+      for batch in move.spans { print("  {report.as_options(batch, local)}") }
     }
   }
 

@@ -2,7 +2,7 @@ import system
 import ./matching { Clue }
 import ./samples { at, day, file }
 
-const move = Move { first: at(0), last: at(10) }
+const move = Move(at(0), at(10))
 
 fn lead(clue: Clue, days_ago: Int, has_copy_date: Bool = false) -> Lead {
   Lead {

@@ -4,7 +4,7 @@ import file_details
 import io
 import system { FileTime }
 import zone
-import ./bursts { Move }
+import ./bursts { Move, Span }
 import ./commands { Refusal, complain }
 
 // No file's bytes change: the program sets metadata and saves its record, and writes nothing else.
@@ -30,11 +30,11 @@ type Command =
 type Backups = List<cli.File> where it.size > 0
 
 data Dates {
-  from: Moment?,   // when the move began, such as 2026-03-14T15:00:00+01:00, if you know better
-  until: Moment?,  // when it ended, up to the end of that second
+  from: List<Moment>,   // when the move or a batch of it began, such as 2026-03-14T15:00:00+01:00
+  until: List<Moment>,  // when that ended, up to the end of that second
 }
-  where (from is none) == (until is none), "--from and --until go together",
-    not (from is some(first) and until is some(last) and first > last), "--from is after --until"
+  where from.size == until.size, "each --from needs an --until of its own",
+    (every at, first in from { first <= until[at] }), "--from is after --until"
 
 data Planning {
   record: cli.File?,  // an undo record to go on from, as apply would
@@ -56,8 +56,10 @@ Applying is cli.Cli { record as "--record FILE" }
 Dates is cli.Cli
 
 fn Dates.move(self) -> Move? {
-  last_second = FileTime.of(try @until).seconds
-  Move { first: FileTime.of(try @from), last: FileTime.from_seconds(last_second, 999_999_999) }
+  Move.named(List.filled_by(@from.size, at => Span {
+    first: FileTime.of(@from[at]),
+    last: FileTime.from_seconds(FileTime.of(@until[at]).seconds, 999_999_999),
+  }))
 }
 
 // Returns the problems that it met and went past.

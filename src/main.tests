@@ -973,3 +973,45 @@ test "each run redates just the files in the spans that were last named" (naming
     }
   })
 }
+
+test "a later run's spans replace the record's, even if it repairs nothing" with scenarios {
+  in_utc(() => {
+    two_days(has_usb: true)
+    _ = output_of("apply new old --record u {first_day} {second_day}")
+    expect output_of("apply new old --record u {second_day}").contains("0 of 11 files repaired.")
+    _ = output_of("apply new old usb --record u")
+    expect redated() == "d0 d1 d2 d3 s0 s1 s2 s3 s4"
+  })
+}
+
+test "a restored date is earlier than all of the spans" with scenarios {
+  in_utc(() => {
+    two_days()
+    put("old/d0", "INT. d0", o_clock(20))
+    _ = output_of("apply new old --record u {second_day} {first_day}")
+    expect entry("d0").seconds == day + o_clock(9)
+  })
+}
+
+// An earlier version wrote this. It took d0 to d3 for a second batch, had no copy of d3, and kept
+// every 644 as deliberate, since s2 was at 666.
+const older_record: [u8] = embed "golden/record-v2.json"
+
+// Leaves `new` and its record as that version did.
+fn repaired_by_older_version() {
+  for name in ["s0", "s1", "d0", "d1", "d2"] { script(name, written(name)) }
+  script("s2", written("s2"), mode: 0o664)
+  script("d3", o_clock(17) + 3, backup: "usb")
+  folder = main_host().run_function(() => io.real_path("new"))
+  write_file("u", older_record.replace("/scripts", folder))
+}
+
+test "an older record keeps the batches that it has" with scenarios {
+  in_utc(() => {
+    repaired_by_older_version()
+    _ = output_of("apply new old usb --record u")
+    expect redated() == "d0 d1 d2 d3 s0 s1 s2"
+    _ = output_of("undo new --record u")
+    expect redated() == ""
+  })
+}

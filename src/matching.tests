@@ -3,7 +3,7 @@ import ./samples { at, day, file, files }
 import ./tree { Tree }
 
 fn leads_in(moved: [File], saved: [File]) -> List<List<Lead>> {
-  move = Move { first: at(0), last: at(10) }
+  move = Move(at(0), at(10))
   find_leads(moved, Backup.new(Tree { name: "old", files: saved }, moved, move))
 }
 

@@ -1,7 +1,7 @@
 import ./matching { Clue }
 import ./samples { at, day, file }
 
-const move = Move { first: at(0), last: at(10) }
+const move = Move(at(0), at(10))
 
 fn lead(mode: Mode, clue: Clue = :same_path, days_ago: Int = 9) -> Lead {
   Lead { backup: "old", saved: file("a", "A", -days_ago * day, mode), clue, backup_date: at(-day) }

@@ -278,8 +278,7 @@ pub fn Evidence.plan(self, sketches: Sketches, record: Record?) -> Plan {
   }
 
   // A detected move is still the record's if it has gained a batch.
-  is_recorded =
-    record?.move == @move or (@move.batches is not none and record?.move.first == @move.first)
+  is_recorded = record?.move == @move or (not @move.is_named and record?.move.first == @move.first)
   known_mode = if is_recorded { record?.usual_mode } else { none }
   usual_mode = known_mode else modes.usual_mode(@files, @move)
   changes = changes_in(record)
@@ -302,14 +301,14 @@ pub fn Evidence.plan(self, sketches: Sketches, record: Record?) -> Plan {
 fn move_for_date(file: File, move: Move, given: GivenDates, leads: [Lead]) -> Move {
   if file.date >= move.first { return move }
   stopgap = stopgaps.date_of(file, given, leads) else return move
-  copying = Move { first: min(stopgap, file.date), last: file.date }
+  copying = Move(min(stopgap, file.date), file.date)
   if dates.choose(file, copying, leads) is none { move } else { copying }
 }
 
 // A file that has only got its date back still counts as moved, as far as its mode goes.
 fn move_for_mode(file: File, move: Move, given: GivenDates) -> Move {
   is_waiting = file.date < move.first and stopgaps.awaits_mode(file, given)
-  if is_waiting { Move { first: file.date, last: file.date } } else { move }
+  if is_waiting { Move(file.date, file.date) } else { move }
 }
 
 // Returns the modes that the move's files have, or had before a repair. A mode that a repair set

@@ -36,8 +36,7 @@ fn plan_for(moved: [File], saved: [List<File>]) -> Plan {
     Tree { name: "backup", files: files.map(each => File { ..each, id: (1, each.id.1) }) }
   })
 
-  evidence =
-    Evidence.new(Tree { name: "new", files: moved }, trees, Move { first: at(0), last: at(0) })
+  evidence = Evidence.new(Tree { name: "new", files: moved }, trees, Move(at(0), at(0)))
   evidence.plan(Sketches(), none)
 }
 
@@ -93,7 +92,7 @@ test "whatever happened since, no rule is broken" (all_scripts: List<Script>, lo
 test "a file that a mount also shows in a backup is left alone" {
   moved = Tree { name: "new", files: [file("a", "A", 0)] }
   older = Tree { name: "old", files: [file("b", "A", -day)] }
-  move = Move { first: at(0), last: at(0) }
+  move = Move(at(0), at(0))
   expect Evidence.new(moved, [older], move).plan(Sketches(), none).verdicts[0].is_repair()
   expect not Evidence.new(moved, [older, moved], move)
     .plan(Sketches(), none).verdicts[0]

@@ -32,7 +32,7 @@ const first_version: [u8] = embed "golden/record-v1.json"
 
 test "a record that the first version saved still reads, and shows its copy dates" {
   record = json.decode_saved<Record>(first_version)
-  expect record.move == Move { first: at(0), last: at(0) }
+  expect record.move == Move { ..Move(at(0), at(0)), is_named: true }
   expect record.changes.map(each => each.has_copy_date) == [false, true]
   expect record.changes[0].undo(1, digest, state(-9 * day, 0o600)) == state(0, 0o644)
 }

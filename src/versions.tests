@@ -7,7 +7,7 @@ fn version(moved_texts: [(Str, Str)], saved_texts: [(Str, Str)]) -> Text? {
   var sketches = Sketches()
   moved = files_of(moved_texts, 0, edit sketches)
   saved = Tree { name: "old", files: files_of(saved_texts, -100, edit sketches) }
-  backup = Backup.new(saved, moved, Move { first: at(0), last: at(10) })
+  backup = Backup.new(saved, moved, Move(at(0), at(10)))
   wanted = candidates(moved, moved[..1], backup) + [moved[0]]
   sketches.retain((id, _) => wanted.any(file => file.id == id))
   find_leads(moved, moved[..1], backup, sketches)[0]
