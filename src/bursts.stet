@@ -23,6 +23,8 @@ pub data Span { first: FileTime, last: FileTime }
 
 fn Span.has(self, date: FileTime) -> Bool { @first <= date <= @last }
 
+fn Span.overlaps(self, other: Span) -> Bool { @first <= other.last and other.first <= @last }
+
 // People go on working between a move's spans, so those dates aren't part of it.
 pub data Move {
   first: FileTime,
@@ -74,6 +76,15 @@ pub fn Move.has(self, date: FileTime) -> Bool {
     == (@first <= date <= @last and any span in @spans { span.first <= date <= span.last })
 
   @first <= date <= @last and @spans.any(span => span.has(date))
+}
+
+// A detected move is still the same one if it has gained a batch.
+pub fn Move.is_same_as(self, earlier: Move) -> Bool {
+  self == earlier or (not @is_named and @first == earlier.first)
+}
+
+pub fn Move.overlaps(self, other: Move) -> Bool {
+  @spans.any(span => other.spans.any(each => span.overlaps(each)))
 }
 
 // Some files in order of date.
@@ -186,8 +197,7 @@ pub fn Move.with_new_batches(self, moved: [File], oldest: Map<Digest, FileTime>)
   sittings = split_runs(files, break_between_batches)
   sitting = sittings.first_where(run => run[0].date <= @last) else return self
   found = move_in(sitting, oldest)?.spans else return self
-  added =
-    found.filter(batch => @spans.all(other => batch.last < other.first or other.last < batch.first))
+  added = found.filter(batch => not @spans.any(span => span.overlaps(batch)))
   last = max(@last, added.last()?.last else @last)
   Move { first: @first, last, spans: (@spans + added).sorted_by(batch => batch.first) }
 }

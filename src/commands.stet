@@ -93,7 +93,9 @@ pub fn apply(
   // It has the plan's move, with its spans, for a later run to go on from.
   claim before save_record(_, saved, _) {
     any Evidence.plan(_, _, _) returned decided {
-      saved.move == decided.move and saved.usual_mode == decided.usual_mode
+      saved.move == decided.move
+        and saved.usual_mode == decided.usual_mode
+        and saved.shown_rights == decided.shown_rights
     }
   }
 
@@ -141,6 +143,7 @@ pub fn apply(
     folder: io.real_path(path),
     move,
     usual_mode: planned.usual_mode,
+    shown_rights: planned.shown_rights,
     changes: records.changes_in(earlier) + changes,
   }
 

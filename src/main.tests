@@ -1015,3 +1015,24 @@ test "an older record keeps the batches that it has" with scenarios {
     expect redated() == ""
   })
 }
+
+test "modes that an earlier run restored don't count when a span is added" with scenarios {
+  in_utc(() => {
+    two_days(has_usb: true)
+    _ = output_of("apply new old --record u {first_day}")
+    expect entry("d0").mode == 0o664
+    _ = output_of("apply new old usb --record u {first_day} {second_day}")
+    expect entries_in("new").all(found => found.mode == 0o664)
+  })
+}
+
+test "naming the move again doesn't unlock a file, when the rest no longer show it" with scenarios {
+  in_utc(() => {
+    batch("s", 5, o_clock(15), mode: 0o755)
+    script("s5", o_clock(15) + 5, backup: "usb")
+    _ = output_of("apply new old --record u")
+    _ = output_of("apply new old --record u {first_day}")
+    _ = output_of("apply new old usb --record u")
+    expect (entry("s5").seconds, entry("s5").mode) == (written("s5"), 0o644)
+  })
+}

@@ -20,13 +20,14 @@ pub data Baseline {
 
 // Most files may have been locked since, so a single one can show that the move gave a right to
 // read or write. That doesn't go for running, or one program would make every script look locked.
-// If no file shows what the move gave, it may have given every right.
-pub fn Baseline.new(usual: Mode, seen: [Mode]) -> Baseline {
-  claim (usual & ~result.rights & 0o777) == 0
+// If no file shows what the move gave, it may have given every right. `shown` has the rights that
+// earlier runs saw.
+pub fn Baseline.new(usual: Mode, seen: [Mode], shown: Mode = 0) -> Baseline {
+  claim ((usual | shown) & ~result.rights & 0o777) == 0
   claim every mode in seen { (mode & ~result.rights & 0o666) == 0 }
   claim if seen.is_empty() { result.rights == 0o777 }
 
-  var rights: Mode = if seen.is_empty() { 0o777 } else { usual & 0o777 }
+  var rights: Mode = if seen.is_empty() { 0o777 } else { (usual | shown) & 0o777 }
   for mode in seen { rights |= mode & 0o666 }
 
   Baseline { usual, rights }

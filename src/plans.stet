@@ -7,7 +7,7 @@ import ./matching { Lead }
 import ./modes { Baseline }
 import ./records { Change, Record, State, changes_in }
 import ./stopgaps { GivenDates }
-import ./tree { File, FileId, Mode, Tree, first_names }
+import ./tree { Digest, File, FileId, Mode, Tree, first_names }
 import ./versions { Sketches }
 
 pub data Verdict {
@@ -90,35 +90,45 @@ spec fn stays_locked(verdict: Verdict, other: Mode) -> Bool {
     or (verdict.state().mode & ~verdict.file.mode & 0o777) == 0
 }
 
-pub data Plan { move: Move, usual_mode: Mode, verdicts: List<Verdict> }
+pub data Plan { move: Move, usual_mode: Mode, shown_rights: Mode, verdicts: List<Verdict> }
 
 pub fn find_move(moved: Tree, saved: [Tree]) -> bursts.Finding {
   bursts.find_move(first_names(moved.files), backups.oldest_dates(saved))
 }
 
-// Returns a record's move, with any batch that only these backups show. The files that were redated
-// no longer show the move, so the record stands in for them, and for the backups that it used.
+// Returns a record's move, with any batch that only these backups show.
 pub fn resume_move(record: Record, moved: Tree, saved: [Tree]) -> Move {
-  var files = Map.of(first_names(moved.files), file => ((file.path, file.date), file))
-  var oldest = backups.oldest_dates(saved)
-  for change in record.changes {
-    Change { path, size, digest, before, after, .. } = change
-    if after.date != before.date and digest is some(contents) {
-      files[(path, before.date)] = File {
-        path,
-        size,
-        date: before.date,
-        mode: before.mode,
-        id: (0, 0),
-        digest,
-      }
+  files = before_repairs(first_names(moved.files), record.changes)
+  record.move.with_new_batches(files, oldest_dates(saved, record.changes))
+}
 
-      edit date = oldest.get_or_insert(contents, after.date)
-      date = min(date, after.date)
+// The files that were repaired no longer show the move, so the record stands in for them.
+fn before_repairs(files: [File], changes: [Change]) -> List<File> {
+  var found = Map.of(files, file => ((file.path, file.date), file))
+  for change in reverse changes {
+    Change { path, size, digest, before, after, .. } = change
+    key = (path, before.date)
+    if after.date != before.date {
+      found[key] = File { path, size, date: before.date, mode: before.mode, id: (0, 0), digest }
+    } else if edit found.get(key) is some(file) {
+      file.mode = before.mode
     }
   }
 
-  record.move.with_new_batches(files.values(), oldest)
+  found.values()
+}
+
+// The record also stands in for the backups that it used.
+fn oldest_dates(saved: [Tree], changes: [Change]) -> Map<Digest, FileTime> {
+  var oldest = backups.oldest_dates(saved)
+  for change in changes {
+    if change.after.date != change.before.date and change.digest is some(contents) {
+      edit date = oldest.get_or_insert(contents, change.after.date)
+      date = min(date, change.after.date)
+    }
+  }
+
+  oldest
 }
 
 // What the identical copies say. `to_compare` lists the files whose sketches would add to that.
@@ -277,12 +287,10 @@ pub fn Evidence.plan(self, sketches: Sketches, record: Record?) -> Plan {
     every verdict in result.verdicts { (verdict.state().mode & ~verdict.file.mode & 0o777) == 0 }
   }
 
-  // A detected move is still the record's if it has gained a batch.
-  is_recorded = record?.move == @move or (not @move.is_named and record?.move.first == @move.first)
-  known_mode = if is_recorded { record?.usual_mode } else { none }
-  usual_mode = known_mode else modes.usual_mode(@files, @move)
+  usual_mode = @usual_mode(record)
+  shown_rights = @shown_rights(record)
   changes = changes_in(record)
-  baseline = Baseline.new(usual_mode, modes_of_move(@files, @move, changes))
+  baseline = Baseline.new(usual_mode, modes_of_move(@files, @move, changes), shown_rights)
   given = stopgaps.recorded_in(changes)
   earlier = @earlier_versions(sketches, given)
   verdicts = List.filled_by(@files.size, at => {
@@ -293,7 +301,27 @@ pub fn Evidence.plan(self, sketches: Sketches, record: Record?) -> Plan {
     decide(file, date_move, mode_move, baseline, leads, has_outside_name: @outside.has(file.id))
   })
 
-  Plan { move: @move, usual_mode, verdicts }
+  Plan { move: @move, usual_mode, shown_rights, verdicts }
+}
+
+fn Evidence.usual_mode(self, record: Record?) -> Mode {
+  earlier = record else return modes.usual_mode(@files, @move)
+  if @move.is_same_as(earlier.move) { return earlier.usual_mode }
+
+  // A span that's added may hold files whose modes were restored, as if they were saved since.
+  if @move.spans.size > 1 {
+    return modes.usual_mode(before_repairs(@files, earlier.changes), @move)
+  }
+
+  modes.usual_mode(@files, @move)
+}
+
+// Returns the rights that the move gave, and that its files may no longer show. If it's named
+// afresh, only the files that are left give its usual mode, and those may all be locked.
+fn Evidence.shown_rights(self, record: Record?) -> Mode {
+  earlier = record else return 0
+  if @move.is_same_as(earlier.move) { return earlier.shown_rights }
+  if @move.overlaps(earlier.move) { earlier.shown_rights | earlier.usual_mode } else { 0 }
 }
 
 // A stopgap is as false as the move's date was. So if an older date has turned up, the stopgap is
