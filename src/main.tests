@@ -1036,3 +1036,15 @@ test "naming the move again doesn't unlock a file, when the rest no longer show 
     expect (entry("s5").seconds, entry("s5").mode) == (written("s5"), 0o644)
   })
 }
+
+test "a copy date is still replaced once it's between two spans" with scenarios {
+  in_utc(() => {
+    two_days()
+    for n in 0..4 { put("copied/d{n}", "INT. d{n}", o_clock(22) + n) }
+    _ = output_of("apply new copied --record u {second_day}")
+    expect entry("d0").seconds == o_clock(22)
+    expect output_of("apply new copied old --record u {first_day} {second_day}")
+      .contains("that replaces the copy date from an earlier run")
+    expect redated() == both_days
+  })
+}

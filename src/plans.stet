@@ -45,7 +45,7 @@ pub fn Verdict.state(self) -> State {
 // Rules 2 to 5 in NOTES.md, for the date that a file ends up with.
 spec fn is_fair_date(date: FileTime, file: File, move: Move, leads: [Lead]) -> Bool {
   date == file.date
-    or ((move.has(file.date) or file.date < move.first)
+    or (file.date <= move.last
       and date < file.date
       and date < move.first
       and any lead in leads { is_copy_of(file, lead) and lead.saved.date == date }
@@ -74,6 +74,15 @@ spec fn has_stopgap(file: File, changes: [Change], leads: [Lead]) -> Bool {
       and change.after.date == file.date
       and change.before.date != file.date
       and (change.has_copy_date or is_copy_date(file.date, file, leads))
+  }
+}
+
+// Whether one of these changes gave the file's contents its date, which its disk may have rounded.
+spec fn is_redated(file: File, changes: [Change]) -> Bool {
+  any change in changes {
+    change.digest == file.digest
+      and change.after.date != change.before.date
+      and records.is_stored_form(file.date, change.after.date)
   }
 }
 
@@ -237,6 +246,12 @@ pub fn Evidence.plan(self, sketches: Sketches, record: Record?) -> Plan {
     is_fair_date(verdict.state().date, verdict.file, @move, verdict.leads)
   }
 
+  // A file outside the move keeps its date, unless that's one that an earlier run gave it.
+  claim every verdict in result.verdicts {
+    file = verdict.file
+    verdict.state().date == file.date or @move.has(file.date) or is_redated(file, earlier_changes)
+  }
+
   // A file without a match is left alone, and none becomes set-user-ID or set-group-ID.
   claim every verdict in result.verdicts {
     (verdict.state().mode & ~verdict.file.mode & 0o6000) == 0
@@ -254,7 +269,7 @@ pub fn Evidence.plan(self, sketches: Sketches, record: Record?) -> Plan {
   claim every verdict in result.verdicts {
     file = verdict.file
     is_false = @move.has(file.date)
-      or (file.date < @move.first and has_stopgap(file, earlier_changes, verdict.leads))
+      or (file.date <= @move.last and has_stopgap(file, earlier_changes, verdict.leads))
     if is_false
         and file.size > 0
         and not @outside.has(file.id)
@@ -325,11 +340,11 @@ fn Evidence.shown_rights(self, record: Record?) -> Mode {
 }
 
 // A stopgap is as false as the move's date was. So if an older date has turned up, the stopgap is
-// treated as that file's move.
+// treated as that file's move. It may be between two spans, if the first was named since.
 fn move_for_date(file: File, move: Move, given: GivenDates, leads: [Lead]) -> Move {
-  if file.date >= move.first { return move }
+  if move.has(file.date) or file.date > move.last { return move }
   stopgap = stopgaps.date_of(file, given, leads) else return move
-  copying = Move(min(stopgap, file.date), file.date)
+  copying = Move(min(min(stopgap, file.date), move.first), file.date)
   if dates.choose(file, copying, leads) is none { move } else { copying }
 }
 

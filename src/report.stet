@@ -64,7 +64,7 @@ fn date_lines(verdict: Verdict, move: Move, local: Zone) -> List<Text> {
     "  {evidence(chosen)}",
   ]
 
-  if verdict.file.date < move.first {
+  if not move.has(verdict.file.date) {
     out.push("  that replaces the copy date from an earlier run")
   }
 
