@@ -1048,3 +1048,40 @@ test "a copy date is still replaced once it's between two spans" with scenarios 
     expect redated() == both_days
   })
 }
+
+// Two hours after the move, three scripts were put back to their earlier drafts.
+fn rolled_back(drafts: Path = "old/drafts") {
+  batch("s", 6, o_clock(15))
+  for n in 0..3 {
+    put("old/e{n}", "EXT. e{n}", written("e{n}"), mode: 0o664)
+    put("{drafts}/e{n}", "DRAFT e{n}", written("f{n}"), mode: 0o664)
+    put("new/e{n}", "DRAFT e{n}", o_clock(17) + n)
+  }
+}
+
+const first_batch = "s0 s1 s2 s3 s4 s5"
+
+test "scripts that were rolled back together keep their dates" with scenarios {
+  in_utc(() => {
+    rolled_back()
+    output = output_of("apply new old --record u")
+    expect output.starts_with(
+      "The move: 6 files dated 2026-03-14 15:00:00 to 2026-03-14 15:00:05 +0000\n"
+    )
+    expect output.contains("e0\n  date kept: it was saved since the move\n")
+    expect redated() == first_batch
+    for n in 0..3 { expect entry("e{n}").seconds == o_clock(17) + n }
+
+    before = listing(".")
+    _ = output_of("apply new old --record u")
+    expect listing(".") == before
+  })
+}
+
+test "they also keep them when their drafts only turn up in a later run" with scenarios {
+  in_utc(() => {
+    rolled_back(drafts: "usb")
+    for backups in ["old", "old usb"] { _ = output_of("apply new {backups} --record u") }
+    for n in 0..3 { expect entry("e{n}").seconds == o_clock(17) + n }
+  })
+}
