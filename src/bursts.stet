@@ -159,10 +159,10 @@ pub type Finding = found(Move) | doubtful(Move) | no_burst
 // Finds the burst that the backups contradict the most. `oldest` has the oldest date that they give
 // for each digest. A burst that they don't contradict, such as a download, isn't a move.
 pub fn find_move(moved: [File], oldest: Map<Digest, FileTime>) -> Finding {
-  // A file saved over 45 minutes from any other is never in the move, even between its batches.
+  // Once nothing has been written for 45 minutes, the move is over, whatever is saved after that.
   claim if result is :found(move) | :doubtful(move) {
     every date: FileTime {
-      if move.has(date) { is_busy(by_date(moved), date) }
+      if move.first <= date <= move.last { is_busy(by_date(moved), date) }
     }
   }
 
@@ -188,9 +188,9 @@ pub fn find_move(moved: [File], oldest: Map<Digest, FileTime>) -> Finding {
 pub fn Move.with_new_batches(self, moved: [File], oldest: Map<Digest, FileTime>) -> Move {
   claim if @is_named { result == self }
   claim result.first == @first
-  claim every date: FileTime {
-    if @has(date) { result.has(date) }
-  }
+
+  // A later run neither drops a date from the record's move nor adds one.
+  claim every date: FileTime { result.has(date) == @has(date) }
 
   if @is_named { return self }
   files = by_date(moved.filter(file => file.date >= @first))
