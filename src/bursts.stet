@@ -31,6 +31,10 @@ pub data Move {
   last: FileTime,
   spans: List<Span>,  // in order of date, though named ones may overlap
   is_named: Bool = false,
+
+  // Later batches of a detected move. They may be people's work, so they keep their dates. But they
+  // may be the move's, so they can show that a file was locked.
+  further: List<Span> = [],
 }
 
 pub Move is Json {
@@ -78,9 +82,11 @@ pub fn Move.has(self, date: FileTime) -> Bool {
   @first <= date <= @last and @spans.any(span => span.has(date))
 }
 
-// A detected move is still the same one if it has gained a batch.
-pub fn Move.is_same_as(self, earlier: Move) -> Bool {
-  self == earlier or (not @is_named and @first == earlier.first)
+// Whether this date is in the move, or in a further batch.
+pub fn Move.may_have(self, date: FileTime) -> Bool {
+  claim result == (@has(date) or any batch in @further { batch.first <= date <= batch.last })
+
+  @has(date) or @further.any(batch => batch.has(date))
 }
 
 pub fn Move.overlaps(self, other: Move) -> Bool {
@@ -157,7 +163,8 @@ pub fn copy_dates(backup: [File]) -> Set<FileTime> {
 pub type Finding = found(Move) | doubtful(Move) | no_burst
 
 // Finds the burst that the backups contradict the most. `oldest` has the oldest date that they give
-// for each digest. A burst that they don't contradict, such as a download, isn't a move.
+// for each digest. A burst that they don't contradict, such as a download, isn't a move. Only
+// its first batch is taken for the move.
 pub fn find_move(moved: [File], oldest: Map<Digest, FileTime>) -> Finding {
   // Once nothing has been written for 45 minutes, the move is over, whatever is saved after that.
   claim if result is :found(move) | :doubtful(move) {
@@ -169,9 +176,11 @@ pub fn find_move(moved: [File], oldest: Map<Digest, FileTime>) -> Finding {
   files = by_date(moved)
   var finding = Finding.no_burst, best = (false, 0)
   for sitting in split_runs(files, break_between_batches) {
-    move = move_in(sitting, oldest) else continue
+    batches = batches_in(sitting, oldest)
+    last = batches.last()?.last else continue
+    move = Move { ..Move(batches[0].first, batches[0].last), further: batches[1..] }
     start = files.partition_point(file => file.date < move.first)
-    end = files.partition_point(file => file.date <= move.last)
+    end = files.partition_point(file => file.date <= last)
     is_convincing = end - start >= start
     strength = (is_convincing, count_contradicted(files[start..end], oldest))
     if strength > best {
@@ -183,33 +192,31 @@ pub fn find_move(moved: [File], oldest: Map<Digest, FileTime>) -> Finding {
   finding
 }
 
-// Adds the batches that the backups show now, but didn't when this move was detected. Its start
-// needed no backup to be found, so that stays.
+// Adds the further batches that the backups show now, but didn't when this move was detected.
 pub fn Move.with_new_batches(self, moved: [File], oldest: Map<Digest, FileTime>) -> Move {
   claim if @is_named { result == self }
   claim result.first == @first
 
   // A later run neither drops a date from the record's move nor adds one.
   claim every date: FileTime { result.has(date) == @has(date) }
+  claim every date: FileTime {
+    if @may_have(date) { result.may_have(date) }
+  }
 
   if @is_named { return self }
+  known = @spans + @further
   files = by_date(moved.filter(file => file.date >= @first))
   sittings = split_runs(files, break_between_batches)
-  sitting = sittings.first_where(run => run[0].date <= @last) else return self
-  found = move_in(sitting, oldest)?.spans else return self
-  added = found.filter(batch => not @spans.any(span => span.overlaps(batch)))
-  last = max(@last, added.last()?.last else @last)
-  Move { first: @first, last, spans: (@spans + added).sorted_by(batch => batch.first) }
+  sitting =
+    sittings.first_where(run => known.any(span => run[0].date <= span.last)) else return self
+  added = batches_in(sitting, oldest).filter(batch => not known.any(span => span.overlaps(batch)))
+  Move { ..self, further: @further + added }
 }
 
-// Returns the part of a sitting that was a copy. That leaves out the files that people saved
+// Returns the parts of a sitting that look like a copy. That leaves out the files that people saved
 // between its batches, or later in the same afternoon.
-fn move_in(sitting: Run, oldest: Map<Digest, FileTime>) -> Move? {
-  claim if result is some(move) {
-    every date: FileTime {
-      if move.has(date) { is_busy(sitting, date) }
-    }
-  }
+fn batches_in(sitting: Run, oldest: Map<Digest, FileTime>) -> List<Span> {
+  claim every batch in result { is_busy_throughout(sitting, batch) }
 
   pause = longest_pause(sitting, oldest)
   runs = split_runs(sitting, pause).filter(run => run.size > 1)
@@ -218,8 +225,8 @@ fn move_in(sitting: Run, oldest: Map<Digest, FileTime>) -> Move? {
   }
 
   counts = runs.map(run => count_contradicted(run, oldest))
-  largest = try counts.find_min_by(count => -count)
-  if counts[largest] == 0 { return none }
+  largest = counts.find_min_by(count => -count) else return []
+  if counts[largest] == 0 { return [] }
 
   first = runs[..largest].find_where(run => run.size >= min_burst) else largest
   var batches: List<Span> = [span_of(runs[first])]
@@ -229,7 +236,7 @@ fn move_in(sitting: Run, oldest: Map<Digest, FileTime>) -> Move? {
     if at == largest or counts[at] >= min_burst { batches.push(span_of(runs[at])) }
   }
 
-  Move { first: batches[0].first, last: batches[batches.size - 1].last, spans: batches }
+  batches
 }
 
 // Returns how long a gap can be before it's out of step with the pace of this copy. New work

@@ -11,9 +11,10 @@ fn move_of(backed_up: [File], others: [File] = []) -> Finding {
   find_move(backed_up + others, oldest)
 }
 
+// The first batch is the move, and the rest are further ones.
 fn batches(times: [(Int, Int)]) -> Move {
   spans = times.map(((first, last)) => Span { first: at(first), last: at(last) })
-  Move { first: spans[0].first, last: spans[spans.size - 1].last, spans }
+  Move { ..Move(spans[0].first, spans[0].last), further: spans[1..] }
 }
 
 fn span(first: Int, last: Int) -> Move { batches([(first, last)]) }
@@ -61,7 +62,7 @@ test "files saved between two batches aren't part of the move, unless they're a 
     == :found(batches([(0, 3), (time, time), (2 * hour, 2 * hour)]))
 }
 
-test "a known move gains later batches, but not later work or another day's copy" {
+test "a known move gains further batches, but not later work or another day's copy" {
   copied = files_at([0, 1, 2, hour, hour, 2 * hour, 2 * hour, 2 * hour, day, day, day, day])
   oldest = Map.of(copied.filter_map(file => file.digest), digest => (digest, at(-365 * day)))
   expect span(0, 2).with_new_batches(copied, oldest) == batches([(0, 2), (2 * hour, 2 * hour)])

@@ -48,7 +48,7 @@ pub fn apply(
   local: Zone,
 ) -> List<Text> {
   // The plan goes on from the record that was read, and uses the move that was named, or else the
-  // record's with any new batches.
+  // record's with any new further batches.
   claim before Evidence.plan(_, _, record) {
     any earlier_record(from, _) returned loaded { from == record_path and loaded == record }
   }
@@ -236,10 +236,11 @@ fn detect_move(found: Scan, local: Zone) -> Move? {
     :found(move) => return move
     :no_burst => print("No move found: the backups don't contradict any burst of dates.")
     :doubtful(move) => {
-      how = if move.spans.size > 1 { "run once with each of these" } else { "add" }
-      print("No move found. The backups contradict the dates {report.show_span(move, local)},")
+      how = if move.further.is_empty() { "add" } else { "add each of these that was part of it" }
+      whole = Move(move.first, move.further.last()?.last else move.last)
+      print("No move found. The backups contradict the dates {report.show_span(whole, local)},")
       print("but more files than those have older dates. If that was a move, {how}:")
-      for batch in move.spans { print("  {report.as_options(batch, local)}") }
+      for batch in move.spans + move.further { print("  {report.as_options(batch, local)}") }
     }
   }
 

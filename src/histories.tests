@@ -1,5 +1,6 @@
 // Makes up what really happened to a folder, and says what a repair should come to. It uses none of
-// the program's rules. The move has two batches, two hours apart.
+// the program's rules. The move has two batches, two hours apart. The second only gets its dates
+// back if it's named.
 import ./samples { day, hour, minute, prose }
 import ./tree { Mode }
 
@@ -49,7 +50,7 @@ pub data Script {
   is_locked_since: Bool = false,
 }
 
-pub data History { copier: Copier, scripts: List<Script> } where scripts.size <= 10
+pub data History { copier: Copier, is_named: Bool, scripts: List<Script> } where scripts.size <= 10
 
 // A file, whose date counts seconds from the start of the move.
 pub data Entry { path: Text, contents: Text, seconds: Int, mode: Mode }
@@ -67,11 +68,11 @@ pub fn History.folders(self) -> Folders {
   // Three files in each batch are left as they were copied, which is the least that shows a batch.
   untouched = List.filled_by(6, n => Script { is_in_second_batch: n >= 3 })
   var folders = Folders {}
-  for n, script in untouched + @scripts { folders.add(n, script, @copier.mode) }
+  for n, script in untouched + @scripts { folders.add(n, script, @copier.mode, @is_named) }
   folders
 }
 
-fn Folders.add(edit self, n: Int, script: Script, copied_mode: Mode) {
+fn Folders.add(edit self, n: Int, script: Script, copied_mode: Mode, is_named: Bool) {
   first_draft = prose(n, 60)
   written = Entry {
     path: "{script.folder}/{n}",
@@ -127,6 +128,7 @@ fn Folders.add(edit self, n: Int, script: Script, copied_mode: Mode) {
       repaired.seconds = copied.seconds
     }
 
+    if script.is_in_second_batch and not is_named { repaired.seconds = now.seconds }
     if not script.is_locked_since { repaired.mode = best.mode }
   }
 

@@ -659,14 +659,19 @@ fn two_batches() {
   put("new/reverted", "first draft", hour)
 }
 
+const both_batches = "--from 2026-03-14T15:00:00+01:00 --until 2026-03-14T15:01:00+01:00"
+  + " --from 2026-03-14T17:00:00+01:00 --until 2026-03-14T17:01:00+01:00"
+
 test "a script that was edited between two batches keeps its date, in any run" with scenarios {
   on_machine(() => {
     two_batches()
-    if each(true, false) {
-      expect run_command("apply new old --record undo.json").exit_code == 0
+    is_later = each(true, false)
+    if is_later {
+      expect run_command("apply new old --record undo.json {both_batches}").exit_code == 0
     }
 
-    expect run_command("apply new old drafts --record undo.json").stdout
+    options = if is_later { "" } else { both_batches }
+    expect run_command("apply new old drafts --record undo.json {options}").stdout
       .contains("reverted\n  date kept: it was saved between the move's batches\n")
     expect listing("new")
       == List.filled_by(6, n => "{n + 1} -{n + 1}d 644 draft {n + 1}")
@@ -674,13 +679,16 @@ test "a script that was edited between two batches keeps its date, in any run" w
   })
 }
 
-test "a batch that only a later backup shows is repaired too" with scenarios {
+test "a batch that only a later backup shows is repaired once it's named" with scenarios {
   on_machine(() => {
     two_batches()
     for n in 1..=3 { put("first/{n}", "draft {n}", -n * day) }
     expect run_command("apply new first --record undo.json").exit_code == 0
     if each(false, true) { expect run_command(undo_command).exit_code == 0 }
     expect run_command("apply new first old drafts --record undo.json").exit_code == 0
+    expect listing("new")[3] == "4 7204s 644 draft 4"
+    expect run_command("apply new first old drafts --record undo.json {both_batches}").exit_code
+      == 0
     expect listing("new")
       == List.filled_by(6, n => "{n + 1} -{n + 1}d 644 draft {n + 1}")
         + [Text("reverted 3600s 644 first draft")]
@@ -699,6 +707,8 @@ test "a move that gains a batch keeps the usual mode from its record" with scena
     chmod("old/4", 0o664)
     expect run_command("apply new first --record undo.json").exit_code == 0
     expect run_command("apply new first old --record undo.json").exit_code == 0
+    expect listing("new")[3] == "4 7204s 664 draft 4"
+    expect run_command("apply new first old --record undo.json {both_batches}").exit_code == 0
     expect listing("new")[3] == "4 -4d 664 draft 4"
   })
 }
@@ -708,7 +718,7 @@ test "the options for a doubtful move leave out what's between its batches" with
     two_batches()
     for n in 1..=8 { put("new/healthy{n}", "H", -n * day) }
     expect run_command("plan new old drafts").stdout.ends_with("""
-      run once with each of these:
+      add each of these that was part of it:
         --from 2026-03-14T15:00:01+01:00 --until 2026-03-14T15:00:03+01:00
         --from 2026-03-14T17:00:04+01:00 --until 2026-03-14T17:00:06+01:00
 
@@ -830,8 +840,10 @@ test "a made-up history is repaired to what really happened, and undone" (
     put_all("second_half", folders.second_half)
     put_all("stick", folders.careful.map(entry => Entry { ..entry, mode: 0o777 }))
     put_all("new", folders.moved)
+    var options = if history.is_named { both_batches } else { "" }
     for backups in runs.backups.split(',') {
-      expect run_command("apply new {backups} --record undo.json").exit_code == 0
+      expect run_command("apply new {backups} --record undo.json {options}").exit_code == 0
+      options = ""
     }
 
     expect_entries("new", folders.repaired)
@@ -1083,5 +1095,31 @@ test "they also keep them when their drafts only turn up in a later run" with sc
     rolled_back(drafts: "usb")
     for backups in ["old", "old usb"] { _ = output_of("apply new {backups} --record u") }
     for n in 0..3 { expect entry("e{n}").seconds == o_clock(17) + n }
+  })
+}
+
+test "a further batch keeps its dates, and still shows that the first was locked" with scenarios {
+  in_utc(() => {
+    batch("s", 6, o_clock(15), mode: 0o600)
+    batch("d", 3, o_clock(17))
+    _ = output_of("apply new old --record u")
+    expect redated() == first_batch
+    for n in 0..6 { expect entry("s{n}").mode == 0o600 }
+    for n in 0..3 { expect entry("d{n}").seconds == o_clock(17) + n }
+  })
+}
+
+test "it shows that to a later run too, whatever has become of it" with scenarios {
+  in_utc(() => {
+    batch("s", 6, o_clock(15), mode: 0o600, on_usb: [5])
+    batch("d", 3, o_clock(17))
+    for n in 0..3 { chmod("old/d{n}", 0o644) }
+    _ = output_of("apply new old --record u")
+    if each(false, true) {
+      for n in 0..3 { remove_file("new/d{n}") }
+    }
+
+    _ = output_of("apply new {each("usb", "old usb")} --record u {each("", first_day)}")
+    expect (entry("s5").seconds, entry("s5").mode) == (written("s5"), 0o600)
   })
 }

@@ -109,11 +109,11 @@ fn credibility(lead: Lead, leads: [Lead]) -> (Bool, Int, (Bool, Int), Int, Int) 
   )
 }
 
-// Returns the commonest mode among the files of the move, or 0 if it has none.
+// Returns the commonest mode among the files of the move and its further batches, or else 0.
 pub fn usual_mode(files: [File], move: Move) -> Mode {
   var counts = Map<Mode, Int>()
   for file in files {
-    if move.has(file.date) { counts.increment(file.mode) }
+    if move.may_have(file.date) { counts.increment(file.mode) }
   }
 
   // A tie goes to the more open mode, since it's the other that someone would have chosen.

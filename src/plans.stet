@@ -105,7 +105,7 @@ pub fn find_move(moved: Tree, saved: [Tree]) -> bursts.Finding {
   bursts.find_move(first_names(moved.files), backups.oldest_dates(saved))
 }
 
-// Returns a record's move, with any batch that only these backups show.
+// Returns a record's move, with any further batch that only these backups show.
 pub fn resume_move(record: Record, moved: Tree, saved: [Tree]) -> Move {
   files = before_repairs(first_names(moved.files), record.changes)
   record.move.with_new_batches(files, oldest_dates(saved, record.changes))
@@ -281,7 +281,7 @@ pub fn Evidence.plan(self, sketches: Sketches, record: Record?) -> Plan {
   // A file stays locked if it's tighter than any file of the move is, or was before its repair.
   claim every verdict in result.verdicts {
     every other in @files {
-      if @move.has(other.date) and not is_restored(other.path, other.mode, earlier_changes) {
+      if @move.may_have(other.date) and not is_restored(other.path, other.mode, earlier_changes) {
         stays_locked(verdict, other.mode)
       }
     }
@@ -289,7 +289,7 @@ pub fn Evidence.plan(self, sketches: Sketches, record: Record?) -> Plan {
 
   claim every verdict in result.verdicts {
     every change in changes_in(record) {
-      if @move.has(change.before.date)
+      if @move.may_have(change.before.date)
           and not is_restored(change.path, change.before.mode, earlier_changes) {
         stays_locked(verdict, change.before.mode)
       }
@@ -297,15 +297,15 @@ pub fn Evidence.plan(self, sketches: Sketches, record: Record?) -> Plan {
   }
 
   // If nothing shows how the move left the modes, any file may be locked, so none gains a right.
-  claim if (every file in @files { not @move.has(file.date) })
-      and (every change in earlier_changes { not @move.has(change.before.date) }) {
+  claim if (every file in @files { not @move.may_have(file.date) })
+      and (every change in earlier_changes { not @move.may_have(change.before.date) }) {
     every verdict in result.verdicts { (verdict.state().mode & ~verdict.file.mode & 0o777) == 0 }
   }
 
   usual_mode = @usual_mode(record)
-  shown_rights = @shown_rights(record)
+  shown = @shown_rights(record)
   changes = changes_in(record)
-  baseline = Baseline.new(usual_mode, modes_of_move(@files, @move, changes), shown_rights)
+  baseline = Baseline.new(usual_mode, modes_of_move(@files, @move, changes), shown)
   given = stopgaps.recorded_in(changes)
   earlier = @earlier_versions(sketches, given)
   verdicts = List.filled_by(@files.size, at => {
@@ -316,12 +316,14 @@ pub fn Evidence.plan(self, sketches: Sketches, record: Record?) -> Plan {
     decide(file, date_move, mode_move, baseline, leads, has_outside_name: @outside.has(file.id))
   })
 
+  // A further batch isn't redated, so the record's changes won't show its modes to a later run.
+  shown_rights = if @move.further.is_empty() { shown } else { baseline.rights }
   Plan { move: @move, usual_mode, shown_rights, verdicts }
 }
 
 fn Evidence.usual_mode(self, record: Record?) -> Mode {
   earlier = record else return modes.usual_mode(@files, @move)
-  if @move.is_same_as(earlier.move) { return earlier.usual_mode }
+  if @move.spans == earlier.move.spans { return earlier.usual_mode }
 
   // A span that's added may hold files whose modes were restored, as if they were saved since.
   if @move.spans.size > 1 {
@@ -335,7 +337,7 @@ fn Evidence.usual_mode(self, record: Record?) -> Mode {
 // afresh, only the files that are left give its usual mode, and those may all be locked.
 fn Evidence.shown_rights(self, record: Record?) -> Mode {
   earlier = record else return 0
-  if @move.is_same_as(earlier.move) { return earlier.shown_rights }
+  if @move.spans == earlier.move.spans { return earlier.shown_rights }
   if @move.overlaps(earlier.move) { earlier.shown_rights | earlier.usual_mode } else { 0 }
 }
 
@@ -354,24 +356,25 @@ fn move_for_mode(file: File, move: Move, given: GivenDates) -> Move {
   if is_waiting { Move(file.date, file.date) } else { move }
 }
 
-// Returns the modes that the move's files have, or had before a repair. A mode that a repair set
-// says nothing about the move, so it's left out.
+// Returns the modes that the files of the move and its further batches have, or had before a
+// repair. A mode that a repair set says nothing about the move, so it's left out.
 fn modes_of_move(files: [File], move: Move, changes: [Change]) -> List<Mode> {
   claim every file in files {
-    if move.has(file.date) and not is_restored(file.path, file.mode, changes) {
+    if move.may_have(file.date) and not is_restored(file.path, file.mode, changes) {
       result.has(file.mode)
     }
   }
 
   claim every change in changes {
-    if move.has(change.before.date) and not is_restored(change.path, change.before.mode, changes) {
+    if move.may_have(change.before.date)
+        and not is_restored(change.path, change.before.mode, changes) {
       result.has(change.before.mode)
     }
   }
 
   claim result.is_empty()
-    or (any file in files { move.has(file.date) })
-    or any change in changes { move.has(change.before.date) }
+    or (any file in files { move.may_have(file.date) })
+    or any change in changes { move.may_have(change.before.date) }
 
   restored = Set.of(changes.filter_map(change => {
     if change.after.mode != change.before.mode { (change.path, change.after.mode) } else { none }
@@ -380,7 +383,7 @@ fn modes_of_move(files: [File], move: Move, changes: [Change]) -> List<Mode> {
   states = files.map(file => (file.path, file.date, file.mode))
     + changes.map(change => (change.path, change.before.date, change.before.mode))
   states.filter_map(((path, date, mode)) => {
-    if move.has(date) and not restored.has((path, mode)) { mode } else { none }
+    if move.may_have(date) and not restored.has((path, mode)) { mode } else { none }
   })
 }
 
