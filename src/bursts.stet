@@ -213,6 +213,25 @@ pub fn Move.with_new_batches(self, moved: [File], oldest: Map<Digest, FileTime>)
   Move { ..self, further: @further + added }
 }
 
+pub data Burst { span: Span, files: Size }
+
+// Returns the bursts outside the move that the backups contradict, oldest first. The move's own
+// files count toward the pace of their sitting, as they did when it was detected.
+pub fn Move.other_bursts(self, moved: [File], oldest: Map<Digest, FileTime>) -> List<Burst> {
+  var found = List<Burst>()
+  for sitting in split_runs(by_date(moved), break_between_batches) {
+    outside = sitting.filter(file => not @has(file.date))
+    if outside.size < min_burst { continue }
+    for run in split_runs(outside, longest_pause(sitting, oldest)) {
+      if count_contradicted(run, oldest) >= min_burst {
+        found.push(Burst { span: span_of(run), files: run.size })
+      }
+    }
+  }
+
+  found
+}
+
 // Returns the parts of a sitting that look like a copy. That leaves out the files that people saved
 // between its batches, or later in the same afternoon.
 fn batches_in(sitting: Run, oldest: Map<Digest, FileTime>) -> List<Span> {

@@ -32,10 +32,12 @@ pub fn plan(
   earlier = if record_path is some(named) { earlier_record(named, path) } else { none }
   var found = scan.scan(folder, backup_folders, records.changes_in(earlier))
   move = choose_move(given, earlier, found, local) else return found.problems
+  others = plans.other_bursts(move, found.moved, found.backups, records.changes_in(earlier))
   planned = make_plan(folder, backup_folders, edit found, move, earlier)
   for line in report.lines(planned, Map(), local) { print(line) }
   print("")
   print(report.summary(planned, "would be repaired", planned.verdicts.count(v => v.is_repair())))
+  for line in report.advice(planned, others, local) { print(line) }
   found.problems
 }
 
@@ -130,6 +132,7 @@ pub fn apply(
   earlier = earlier_record(record_path, path)
   var found = scan.scan(folder, backup_folders, records.changes_in(earlier))
   move = choose_move(given, earlier, found, local) else return found.problems
+  others = plans.other_bursts(move, found.moved, found.backups, records.changes_in(earlier))
   planned = make_plan(folder, backup_folders, edit found, move, earlier)
 
   // What couldn't be read may hold a better date, and a later run only replaces a copy date.
@@ -159,6 +162,7 @@ pub fn apply(
   for line in report.lines(planned, troubles, local) { print(line) }
   print("")
   print(report.summary(planned, "repaired", changes.size - troubles.size))
+  for line in report.advice(planned, others, local) { print(line) }
   if not record.changes.is_empty() { print("The undo record is {record_path.display()}") }
   problems
 }

@@ -1123,3 +1123,97 @@ test "it shows that to a later run too, whatever has become of it" with scenario
     expect (entry("s5").seconds, entry("s5").mode) == (written("s5"), 0o600)
   })
 }
+
+fn burst_line(files: Int, options: Str) -> Text {
+  "Another burst: {files} files. If it was part of the move, use: {options}"
+}
+
+fn bursts_in(output: Str) -> List<Text> {
+  output.lines().filter(line => line.starts_with("Another burst")).map(line => Text(line))
+}
+
+test "a further batch is listed after the summary, in every run" with scenarios {
+  in_utc(() => {
+    rolled_back()
+    options = "{first_day} --from 2026-03-14T17:00:00+00:00 --until 2026-03-14T17:00:02+00:00"
+    ending = "{burst_line(3, options)}\nThe undo record is u\n"
+    expect output_of("apply new old --record u").ends_with("9 of 9 files repaired.\n{ending}")
+    expect output_of("apply new old --record u").ends_with("from before the move.\n{ending}")
+  })
+}
+
+test "a burst on a later day is listed until it's named" with scenarios {
+  in_utc(() => {
+    two_days()
+    output = output_of("plan new old")
+    expect output.count("  date 2026-03-14 15:00:0") == 6 and output.count("  date 2026") == 6
+    expect bursts_in(output) == [burst_line(4, "{first_day} {second_day}")]
+    expect bursts_in(output_of("plan new old {first_day} {first_day}")) == bursts_in(output)
+    expect bursts_in(output_of("apply new old --record u {first_day} {second_day}")).is_empty()
+
+    // Nor does a batch that was repaired come back as a burst, if it's no longer named.
+    expect bursts_in(output_of("plan new old --record u {first_day}")).is_empty()
+  })
+}
+
+test "so is one on an earlier day" with scenarios {
+  in_utc(() => {
+    batch("s", 6, o_clock(15))
+    batch("d", 4, o_clock(21) - day)
+    output = output_of("plan new old")
+    expect output.starts_with("The move: 6 files dated 2026-03-14 15:00:00 to 2026-03-14 15:00:05")
+    options = "--from 2026-03-13T21:00:00+00:00 --until 2026-03-13T21:00:03+00:00 {first_day}"
+    expect bursts_in(output) == [burst_line(4, options)]
+  })
+}
+
+test "the dates that a record gave make no burst, even after a rename" with scenarios {
+  on_machine(() => {
+    repair_with_copy_dates()
+    main_host().run_function(() => io.rename("new/3", "new/final"))
+    expect bursts_in(output_of("plan new copied old --record undo.json")).is_empty()
+  })
+}
+
+test "slow work just after a quick move isn't a burst, in any run" with scenarios {
+  in_utc(() => {
+    batch("s", 6, o_clock(15))
+    for n in 0..3 { script("e{n}", o_clock(16) + n * 600) }
+    for _ in 0..2 {
+      expect bursts_in(output_of("apply new old --record u")).is_empty()
+    }
+  })
+}
+
+type Few = Int where 0 <= it <= 4
+data Saving { with_copies: Few, without: Few }
+
+test "each burst with three older copies is listed, and its options repair just that one" (
+  savings: [Saving; 4],
+) with scenarios {
+  in_utc(() => {
+    batch("s", 6, o_clock(15))
+    var expected = List<Text>(), names = List<List<Text>>()
+    for n, (letter, hours, clock) in [
+      ("a", -9, "13T15"),
+      ("b", 14, "14T14"),
+      ("c", 16, "14T16"),
+      ("d", 33, "15T09"),
+    ] {
+      Saving { with_copies, without } = savings[n]
+      size = with_copies + without
+      batch(letter, size, o_clock(hours), on_usb: List.filled_by(without, k => with_copies + k))
+      if with_copies < 3 { continue }
+      pair = "--from 2026-03-{clock}:00:00+00:00 --until 2026-03-{clock}:00:0{size - 1}+00:00"
+      options = if hours < 15 { "{pair} {first_day}" } else { "{first_day} {pair}" }
+      expected.push(burst_line(size, options))
+      names.push(List.filled_by(with_copies, k => "{letter}{k}"))
+    }
+
+    expect bursts_in(output_of("apply new old --record u {first_day}")) == expected
+    line = expected.last() else return
+    options = line.cut_text("use: ").1 else panic("the line has options")
+    expect bursts_in(output_of("apply new old --record u {options}")).size == expected.size - 1
+    expect redated() == "{names[names.size - 1].join(" ")} {first_batch}"
+  })
+}

@@ -1,7 +1,7 @@
 // Puts the evidence together, and decides what happens to each file.
 import system { FileTime }
 import ./backups { Backup }
-import ./bursts { Move }
+import ./bursts { Burst, Move }
 import ./dates
 import ./matching { Lead }
 import ./modes { Baseline }
@@ -107,17 +107,25 @@ pub fn find_move(moved: Tree, saved: [Tree]) -> bursts.Finding {
 
 // Returns a record's move, with any further batch that only these backups show.
 pub fn resume_move(record: Record, moved: Tree, saved: [Tree]) -> Move {
-  files = before_repairs(first_names(moved.files), record.changes)
+  files = before_repairs(first_names(moved.files), record.move, record.changes)
   record.move.with_new_batches(files, oldest_dates(saved, record.changes))
 }
 
+// Returns the bursts that may be part of the move too. The dates that `changes` gave make none.
+pub fn other_bursts(move: Move, moved: Tree, saved: [Tree], changes: [Change]) -> List<Burst> {
+  given = stopgaps.recorded_in(changes)
+  files = first_names(moved.files).filter(file => not stopgaps.has_given_date(file, given))
+  move.other_bursts(before_repairs(files, move, changes), oldest_dates(saved, changes))
+}
+
 // The files that were repaired no longer show the move, so the record stands in for them.
-fn before_repairs(files: [File], changes: [Change]) -> List<File> {
+fn before_repairs(files: [File], move: Move, changes: [Change]) -> List<File> {
+  if changes.is_empty() { return files }
   var found = Map.of(files, file => ((file.path, file.date), file))
   for change in reverse changes {
     Change { path, size, digest, before, after, .. } = change
     key = (path, before.date)
-    if after.date != before.date {
+    if after.date != before.date and move.has(before.date) {
       found[key] = File { path, size, date: before.date, mode: before.mode, id: (0, 0), digest }
     } else if edit found.get(key) is some(file) {
       file.mode = before.mode
@@ -327,7 +335,7 @@ fn Evidence.usual_mode(self, record: Record?) -> Mode {
 
   // A span that's added may hold files whose modes were restored, as if they were saved since.
   if @move.spans.size > 1 {
-    return modes.usual_mode(before_repairs(@files, earlier.changes), @move)
+    return modes.usual_mode(before_repairs(@files, @move, earlier.changes), @move)
   }
 
   modes.usual_mode(@files, @move)

@@ -1,7 +1,7 @@
 // Words a plan for people: each repair with its evidence, and each file that's left alone.
 import system { FileTime }
 import zone { Zone }
-import ./bursts { Move, Span }
+import ./bursts { Burst, Move, Span }
 import ./dates
 import ./matching { Lead }
 import ./plans { Plan, Verdict }
@@ -136,6 +136,16 @@ pub fn summary(plan: Plan, verb: Str, repairs: Int) -> Text {
   }
 
   text
+}
+
+// Says what the disk can't show, and how to name it.
+pub fn advice(plan: Plan, others: [Burst], local: Zone) -> List<Text> {
+  others.map(burst => {
+    spans = (copy plan.move.spans + [burst.span]).sorted_by(span => span.first)
+    options = spans.map(span => as_options(span, local)).join(" ")
+    count = burst.files.with_noun("file", "files")
+    "Another burst: {count}. If it was part of the move, use: {options}"
+  })
 }
 
 // `recorded` counts the record's files, including those that an earlier undo put back.

@@ -63,6 +63,10 @@ fn given_to(file: File, dates: GivenDates) -> List<Given> {
   rounded
 }
 
+pub fn has_given_date(file: File, dates: GivenDates) -> Bool {
+  not given_to(file, dates).is_empty()
+}
+
 // Returns the stopgap that this file still has. It may only be a new backup that shows it for one.
 pub fn date_of(file: File, dates: GivenDates, leads: [Lead]) -> FileTime? {
   claim every given: Given {
