@@ -1217,3 +1217,37 @@ test "each burst with three older copies is listed, and its options repair just 
     expect redated() == "{names[names.size - 1].join(" ")} {first_batch}"
   })
 }
+
+// The move left everything at 644. Then the rota was opened up, and the deal was locked.
+fn opened_up() {
+  batch("s", 6, o_clock(15))
+  script("rota", o_clock(15) + 5, mode: 0o666)
+  script("print.sh", o_clock(15) + 5)
+  script("deal", o_clock(15) + 5, mode: 0o600)
+  chmod("old/rota", 0o644)
+  chmod("old/print.sh", 0o755)
+}
+
+// Returns the modes in `new`, in the order of their names.
+fn modes_now() -> Text {
+  entries_in("new").map(found => Int(found.mode).to_radix(8, 3)).join(" ")
+}
+
+test "one opened-up file costs the rest nothing if the move's mode is named" with scenarios {
+  in_utc(() => {
+    opened_up()
+    _ = output_of("apply new old --record u --moved-mode 644")
+    expect modes_now() == "600 755 644 664 664 664 664 664 664"
+  })
+}
+
+test "files that were all locked alike stay so if it's named, in a later run too" with scenarios {
+  in_utc(() => {
+    batch("s", 6, o_clock(15), mode: 0o600, on_usb: [5])
+    _ = output_of("apply new old --record u --moved-mode 644")
+    expect redated() == "s0 s1 s2 s3 s4"
+    _ = output_of("apply new old usb --record u")
+    expect redated() == first_batch
+    expect modes_now() == "600 600 600 600 600 600"
+  })
+}
