@@ -1251,3 +1251,31 @@ test "files that were all locked alike stay so if it's named, in a later run too
     expect modes_now() == "600 600 600 600 600 600"
   })
 }
+
+type Rights = Mode where it <= 0o777
+
+// The owner can always read a file, so that the program can too.
+data Modes { saved: Rights, now: Rights, is_on_usb: Bool, is_saved_since: Bool }
+
+test "a file gets its mode back unless it lacks a named right and would gain one" (
+  named: Rights,
+  files: [Modes; 4],
+) with scenarios {
+  in_utc(() => {
+    batch("z", 2, o_clock(15))
+    for n, file in files {
+      backup: Path = if file.is_on_usb { "usb" } else { "old" }
+      script("s{n}", o_clock(if file.is_saved_since { 20 } else { 15 }), file.now | 0o400, backup)
+      chmod("{backup}/s{n}", file.saved | 0o400)
+    }
+
+    script("a", o_clock(15), backup: "usb")
+    _ = output_of("apply new old --record u --moved-mode {Int(named).to_radix(8, 3)}")
+    _ = output_of("apply new old usb --record u")
+    for n, file in files {
+      (now, saved) = (file.now | 0o400, file.saved | 0o400)
+      is_kept = (named & ~now) != 0 and (saved & ~now) != 0
+      expect entry("s{n}").mode == if is_kept { now } else { saved }
+    }
+  })
+}
