@@ -12,6 +12,7 @@ import ./records { Change, Record, State }
 import ./repairs { Outcome }
 import ./report
 import ./scan { Scan }
+import ./tree { Mode }
 import ./versions { Sketches }
 
 // The command can't be carried out, and has changed nothing.
@@ -22,6 +23,7 @@ pub fn plan(
   backups: [cli.File],
   record_path: Path?,
   given: Move?,
+  given_mode: Mode?,
   local: Zone,
 ) -> List<Text> {
   claim never uses files except [files.read, io.Folder.lock]
@@ -33,7 +35,7 @@ pub fn plan(
   var found = scan.scan(folder, backup_folders, records.changes_in(earlier))
   move = choose_move(given, earlier, found, local) else return found.problems
   others = plans.other_bursts(move, found.moved, found.backups, records.changes_in(earlier))
-  planned = make_plan(folder, backup_folders, edit found, move, earlier)
+  planned = make_plan(folder, backup_folders, edit found, move, given_mode, earlier)
   for line in report.lines(planned, Map(), local) { print(line) }
   print("")
   print(report.summary(planned, "would be repaired", planned.verdicts.count(v => v.is_repair())))
@@ -47,6 +49,7 @@ pub fn apply(
   record_path: Path,
   skips_unreadable: Bool,
   given: Move?,
+  given_mode: Mode?,
   local: Zone,
 ) -> List<Text> {
   // The plan goes on from the record that was read, and uses the move that was named, or else the
@@ -55,7 +58,7 @@ pub fn apply(
     any earlier_record(from, _) returned loaded { from == record_path and loaded == record }
   }
 
-  claim before Evidence.new(_, _, used) {
+  claim before Evidence.new(_, _, used, _) {
     any earlier_record(_, _) returned loaded {
       if given is some(named) {
         used == named
@@ -67,6 +70,11 @@ pub fn apply(
         bursts.find_move returned :found(used)
       }
     }
+  }
+
+  // Likewise, it uses the mode that was named, or else the one that the record keeps.
+  claim before Evidence.new(_, _, _, mode) {
+    any earlier_record(_, _) returned loaded { mode == (given_mode else loaded?.named_mode) }
   }
 
   // The changes that are made are all of the plan's repairs, and no others.
@@ -97,6 +105,7 @@ pub fn apply(
     any Evidence.plan(_, _, _) returned decided {
       saved.move == decided.move
         and saved.usual_mode == decided.usual_mode
+        and saved.named_mode == decided.named_mode
         and saved.shown_rights == decided.shown_rights
     }
   }
@@ -104,7 +113,10 @@ pub fn apply(
   // That goes even if there's nothing to repair.
   claim before repairs.apply(_, _) {
     save_record returned _ or any earlier_record(_, _) returned loaded {
-      any Evidence.plan(_, _, _) returned decided { loaded is none or loaded?.move == decided.move }
+      any Evidence.plan(_, _, _) returned decided {
+        (loaded is none or loaded?.move == decided.move)
+          and loaded?.named_mode == decided.named_mode
+      }
     }
   }
 
@@ -133,7 +145,7 @@ pub fn apply(
   var found = scan.scan(folder, backup_folders, records.changes_in(earlier))
   move = choose_move(given, earlier, found, local) else return found.problems
   others = plans.other_bursts(move, found.moved, found.backups, records.changes_in(earlier))
-  planned = make_plan(folder, backup_folders, edit found, move, earlier)
+  planned = make_plan(folder, backup_folders, edit found, move, given_mode, earlier)
 
   // What couldn't be read may hold a better date, and a later run only replaces a copy date.
   if not found.problems.is_empty() and not skips_unreadable {
@@ -146,12 +158,17 @@ pub fn apply(
     folder: io.real_path(path),
     move,
     usual_mode: planned.usual_mode,
+    named_mode: planned.named_mode,
     shown_rights: planned.shown_rights,
     changes: records.changes_in(earlier) + changes,
   }
 
   // A run that repairs nothing may still have named something that a later one has to know.
-  is_news = if earlier is some(known) { record != known } else { not changes.is_empty() }
+  is_news = match earlier {
+    some(known) => record != known
+    none => not changes.is_empty() or given_mode is not none
+  }
+
   if is_news { save_record(record_path, record, is_new: earlier is none) }
   troubles = troubles_of(changes.map(change => change.path), repairs.apply(folder, changes))
   recorded = Set.of(record.changes.map(change => change.path))
@@ -163,7 +180,7 @@ pub fn apply(
   print("")
   print(report.summary(planned, "repaired", changes.size - troubles.size))
   for line in report.advice(planned, others, local) { print(line) }
-  if not record.changes.is_empty() { print("The undo record is {record_path.display()}") }
+  if is_news or earlier is not none { print("The undo record is {record_path.display()}") }
   problems
 }
 
@@ -257,9 +274,10 @@ fn make_plan(
   backups: [io.Folder],
   edit found: Scan,
   move: Move,
+  given_mode: Mode?,
   earlier: Record?,
 ) -> Plan {
-  evidence = Evidence.new(found.moved, found.backups, move)
+  evidence = Evidence.new(found.moved, found.backups, move, given_mode else earlier?.named_mode)
   var sketches = Sketches()
   comparison = evidence.to_compare(earlier)
   scan.add_sketches(folder, comparison.edited, edit sketches, edit found.problems)

@@ -6,6 +6,7 @@ import system { FileTime }
 import zone
 import ./bursts { Move, Span }
 import ./commands { Refusal, complain }
+import ./tree { Mode }
 
 // No file's bytes change: the program sets metadata and saves its record, and writes nothing else.
 claim never uses files except [
@@ -23,18 +24,24 @@ claim never uses commands.save_record except [commands.apply, commands.undo]
 // Restores the dates and modes that files lost in a careless copy, from older backups.
 type Command =
   // list the repairs, and change nothing
-  | plan(folder: cli.File, backup: Backups, Planning, Dates)
-  | apply(folder: cli.File, backup: Backups, Applying, Dates)  // make the repairs
+  | plan(folder: cli.File, backup: Backups, Planning, Known)
+  | apply(folder: cli.File, backup: Backups, Applying, Known)  // make the repairs
   | undo(folder: cli.File, Undoing)                            // take the repairs back
 
 type Backups = List<cli.File> where it.size > 0
 
-data Dates {
+// What the user knows of the move.
+data Known {
   from: List<Moment>,   // when the move or a batch of it began, such as 2026-03-14T15:00:00+01:00
   until: List<Moment>,  // when that ended, up to the end of that second
+  moved_mode: Octal?,   // the mode that the move gave, such as 644
 }
   where from.size == until.size, "each --from needs an --until of its own",
     (every at, first in from { first <= until[at] }), "--from is after --until"
+
+type Octal = Text
+  where it.size == 3 and it.bytes.all(digit => digit is '0'..='7'),
+    "has to be three octal digits, such as 644"
 
 data Planning {
   record: cli.File?,  // an undo record to go on from, as apply would
@@ -53,27 +60,39 @@ Command is cli.Cli
 Planning is cli.Cli { record as "--record FILE" }
 Undoing is cli.Cli { record as "--record FILE" }
 Applying is cli.Cli { record as "--record FILE" }
-Dates is cli.Cli
+Known is cli.Cli { moved_mode as "--moved-mode MODE" }
 
-fn Dates.move(self) -> Move? {
+fn Known.move(self) -> Move? {
   Move.named(List.filled_by(@from.size, at => Span {
     first: FileTime.of(@from[at]),
     last: FileTime.from_seconds(FileTime.of(@until[at]).seconds, 999_999_999),
   }))
 }
 
+fn Known.mode(self) -> Mode? {
+  digits = try @moved_mode
+  Mode(digits.parse_digits(8) else panic("it's three octal digits"))
+}
+
 // Returns the problems that it met and went past.
 fn run(command: Command) -> List<Text> {
   local = zone.local(system.time_zone())
   match command {
-    :plan(folder, backups, options, dates) =>
-      commands.plan(folder.path(), backups, options.record?.path(), dates.move(), local)
-    :apply(folder, backups, options, dates) => commands.apply(
+    :plan(folder, backups, options, known) => commands.plan(
+      folder.path(),
+      backups,
+      options.record?.path(),
+      known.move(),
+      known.mode(),
+      local,
+    )
+    :apply(folder, backups, options, known) => commands.apply(
       folder.path(),
       backups,
       options.record.path(),
       options.skip_unreadable,
-      dates.move(),
+      known.move(),
+      known.mode(),
       local,
     )
     :undo(folder, options) => commands.undo(folder.path(), options.record.path(), local)

@@ -1279,3 +1279,26 @@ test "a file gets its mode back unless it lacks a named right and would gain one
     }
   })
 }
+
+test "the record keeps the last mode that was named, even by a run with no repair" with scenarios {
+  in_utc(() => {
+    batch("s", 6, o_clock(15), mode: 0o600, on_usb: [5])
+    put("other/x", "X", -day)
+    if each(true, false) { _ = output_of("apply new old --record u --moved-mode 600") }
+    expect output_of("apply new other --record u {first_day} --moved-mode 644")
+      .ends_with("The undo record is u\n")
+    _ = output_of("apply new usb --record u")
+    expect (entry("s5").seconds, entry("s5").mode) == (written("s5"), 0o600)
+  })
+}
+
+test "a mode has to be three octal digits" with scenarios {
+  in_utc(() => {
+    opened_up()
+    before = listing(".")
+    mode = each("64", "648", "4755", "0644", "+64", "rw-r--r--", "")
+    expect run_command("{each("plan", "apply")} new old --record u --moved-mode={mode}").exit_code
+      == 2
+    expect listing(".") == before
+  })
+}

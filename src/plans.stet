@@ -99,7 +99,13 @@ spec fn stays_locked(verdict: Verdict, other: Mode) -> Bool {
     or (verdict.state().mode & ~verdict.file.mode & 0o777) == 0
 }
 
-pub data Plan { move: Move, usual_mode: Mode, shown_rights: Mode, verdicts: List<Verdict> }
+pub data Plan {
+  move: Move,
+  usual_mode: Mode,
+  named_mode: Mode?,
+  shown_rights: Mode,
+  verdicts: List<Verdict>,
+}
 
 pub fn find_move(moved: Tree, saved: [Tree]) -> bursts.Finding {
   bursts.find_move(first_names(moved.files), backups.oldest_dates(saved))
@@ -151,13 +157,14 @@ fn oldest_dates(saved: [Tree], changes: [Change]) -> Map<Digest, FileTime> {
 // What the identical copies say. `to_compare` lists the files whose sketches would add to that.
 pub type Evidence {
   move: Move,
+  named_mode: Mode?,  // the mode that the move gave, if the user has named it
   files: List<File>,
   leads: List<List<Lead>>,  // for each of `files`
   outside: Set<FileId>,     // the files that can also be reached from outside the folder
   backups: List<Backup>,
 }
 
-pub fn Evidence.new(moved: Tree, saved: [Tree], move: Move) -> Evidence {
+pub fn Evidence.new(moved: Tree, saved: [Tree], move: Move, named_mode: Mode? = none) -> Evidence {
   files = first_names(moved.files)
   usable = saved.map(tree => Backup.new(tree, files, move))
   var leads = List.filled(files.size, List<Lead>())
@@ -165,7 +172,7 @@ pub fn Evidence.new(moved: Tree, saved: [Tree], move: Move) -> Evidence {
     for at, found in matching.find_leads(files, backup) { leads[at].extend(found) }
   }
 
-  Evidence { move, files, leads, outside: shared_files(moved, saved), backups: usable }
+  Evidence { move, named_mode, files, leads, outside: shared_files(moved, saved), backups: usable }
 }
 
 // Finds the files with a hard link elsewhere, and those that a mount also puts in a backup.
@@ -249,7 +256,8 @@ fn with_versions(copies: [Lead], earlier: [Lead], usual: Mode) -> List<Lead> {
 pub fn Evidence.plan(self, sketches: Sketches, record: Record?) -> Plan {
   spec earlier_changes = changes_in(record)
 
-  claim result.move == @move and result.verdicts.map(verdict => verdict.file) == @files
+  claim result.move == @move and result.named_mode == @named_mode
+  claim result.verdicts.map(verdict => verdict.file) == @files
   claim every verdict in result.verdicts {
     is_fair_date(verdict.state().date, verdict.file, @move, verdict.leads)
   }
@@ -286,10 +294,25 @@ pub fn Evidence.plan(self, sketches: Sketches, record: Record?) -> Plan {
     }
   }
 
-  // A file stays locked if it's tighter than any file of the move is, or was before its repair.
+  // If the move's mode is named, a file that lacks one of its rights gains no right. And only such
+  // a file has its mode kept as deliberate.
+  claim if @named_mode is some(named) {
+    every verdict in result.verdicts {
+      if (named & ~verdict.file.mode) != 0 {
+        (verdict.state().mode & ~verdict.file.mode & 0o777) == 0
+      } else {
+        verdict.mode is not :locked(_)
+      }
+    }
+  }
+
+  // If it isn't, a file stays locked if it's tighter than any file of the move or of a further
+  // batch is, or was before its repair.
   claim every verdict in result.verdicts {
     every other in @files {
-      if @move.may_have(other.date) and not is_restored(other.path, other.mode, earlier_changes) {
+      if @named_mode is none
+          and @move.may_have(other.date)
+          and not is_restored(other.path, other.mode, earlier_changes) {
         stays_locked(verdict, other.mode)
       }
     }
@@ -297,7 +320,8 @@ pub fn Evidence.plan(self, sketches: Sketches, record: Record?) -> Plan {
 
   claim every verdict in result.verdicts {
     every change in changes_in(record) {
-      if @move.may_have(change.before.date)
+      if @named_mode is none
+          and @move.may_have(change.before.date)
           and not is_restored(change.path, change.before.mode, earlier_changes) {
         stays_locked(verdict, change.before.mode)
       }
@@ -305,15 +329,20 @@ pub fn Evidence.plan(self, sketches: Sketches, record: Record?) -> Plan {
   }
 
   // If nothing shows how the move left the modes, any file may be locked, so none gains a right.
-  claim if (every file in @files { not @move.may_have(file.date) })
+  claim if @named_mode is none
+      and (every file in @files { not @move.may_have(file.date) })
       and (every change in earlier_changes { not @move.may_have(change.before.date) }) {
     every verdict in result.verdicts { (verdict.state().mode & ~verdict.file.mode & 0o777) == 0 }
   }
 
-  usual_mode = @usual_mode(record)
+  usual_mode = @named_mode else @usual_mode(record)
   shown = @shown_rights(record)
   changes = changes_in(record)
-  baseline = Baseline.new(usual_mode, modes_of_move(@files, @move, changes), shown)
+  baseline = match @named_mode {
+    some(mode) => Baseline { usual: mode, rights: mode }
+    none => Baseline.new(usual_mode, modes_of_move(@files, @move, changes), shown)
+  }
+
   given = stopgaps.recorded_in(changes)
   earlier = @earlier_versions(sketches, given)
   verdicts = List.filled_by(@files.size, at => {
@@ -326,7 +355,7 @@ pub fn Evidence.plan(self, sketches: Sketches, record: Record?) -> Plan {
 
   // A further batch isn't redated, so the record's changes won't show its modes to a later run.
   shown_rights = if @move.further.is_empty() { shown } else { baseline.rights }
-  Plan { move: @move, usual_mode, shown_rights, verdicts }
+  Plan { move: @move, usual_mode, named_mode: @named_mode, shown_rights, verdicts }
 }
 
 fn Evidence.usual_mode(self, record: Record?) -> Mode {

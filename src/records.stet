@@ -50,8 +50,9 @@ pub data Record {
   folder: Text,  // its full path, so that the record isn't used on any other
   move: Move,
   usual_mode: Mode,
-  shown_rights: Mode = 0,  // more rights that the move gave, which its files may no longer show
-  changes: List<Change>,   // oldest first, so a file may have several
+  named_mode: Mode? = none,  // the last that --moved-mode gave
+  shown_rights: Mode = 0,    // more rights that the move gave, which its files may no longer show
+  changes: List<Change>,     // oldest first, so a file may have several
 }
 
 pub Record is Json { is_saved = true }
