@@ -305,6 +305,7 @@ spec fn carries_out(change: Change, verdict: Verdict) -> Bool {
     and change.after == verdict.state()
     and change.has_copy_date == verdict.has_copy_date()
     and change.lacks_mode == verdict.lacks_mode()
+    and change.is_mode_kept == verdict.is_mode_kept()
 }
 
 fn changes_of(planned: Plan, local: Zone) -> List<Change> {
@@ -319,6 +320,7 @@ fn changes_of(planned: Plan, local: Zone) -> List<Change> {
     evidence: report.verdict_lines(verdict, planned.move, local),
     has_copy_date: verdict.has_copy_date(),
     lacks_mode: verdict.lacks_mode(),
+    is_mode_kept: verdict.is_mode_kept(),
   })
 }
 

@@ -1302,3 +1302,76 @@ test "a mode has to be three octal digits" with scenarios {
     expect listing(".") == before
   })
 }
+
+test "a later run that names the mode restores those that were kept" with scenarios {
+  in_utc(() => {
+    opened_up()
+    before = listing("new")
+    for _ in 0..2 {
+      _ = output_of("apply new old --record u")
+      expect redated() == "deal print.sh rota {first_batch}"
+      expect modes_now() == "600 644 644 644 644 644 644 644 644"
+    }
+
+    _ = output_of("apply new old --record u --moved-mode 644")
+    expect modes_now() == "600 755 644 664 664 664 664 664 664"
+    _ = output_of("undo new --record u")
+    expect listing("new") == before
+  })
+}
+
+test "it follows a rename, but leaves alone a mode that was set since" with scenarios {
+  in_utc(() => {
+    opened_up()
+    _ = output_of("apply new old --record u")
+    main_host().run_function(() => io.rename("new/s5", "new/s9"))
+    chmod("new/rota", 0o666)
+    chmod("new/s0", 0o600)
+    chmod("new/s1", 0o755)
+    _ = output_of("apply new old --record u --moved-mode 644")
+    expect modes_now() == "600 755 666 600 755 664 664 664 664"
+  })
+}
+
+test "a kept mode waits for its careful copy, or its earlier version" with scenarios {
+  in_utc(() => {
+    opened_up()
+    put("old/t", prose(1, 100), -90 * day, mode: 0o664)
+    put("new/t", prose(1, 110), o_clock(15))
+    put("copied/t", prose(1, 110), -30 * day)
+    for n in 0..3 { put("copied/s{n}", "INT. s{n}", -30 * day + n, mode: 0o666) }
+    _ = output_of("apply new old copied --record u")
+    _ = output_of("apply new copied --record u --moved-mode 644")
+    expect modes_now() == "600 644 644 644 644 644 644 644 644 644"
+    _ = output_of("apply new old copied --record u")
+    expect modes_now() == "600 755 644 664 664 664 664 664 664 664"
+  })
+}
+
+test "the modes that an older version kept are restored too" with scenarios {
+  in_utc(() => {
+    repaired_by_older_version()
+    _ = output_of("apply new old usb --record u --moved-mode 644")
+    expect modes_now() == "664 664 664 664 664 664 664"
+    _ = output_of("undo new --record u")
+    expect modes_now() == "644 644 644 644 644 644 666"
+  })
+}
+
+test "whatever fails while kept modes are restored, it can be finished or undone" with scenarios {
+  in_utc(() => {
+    script("a", o_clock(15))
+    script("b", o_clock(15), mode: 0o666)
+    before = listing("new")
+    _ = output_of("apply new old --record u")
+    command = "apply new old --record u --moved-mode 644"
+    simulate(() => { _ = run_command(command) })
+    if each(true, false) {
+      _ = output_of(command)
+      expect modes_now() == "664 664"
+    }
+
+    _ = output_of("undo new --record u")
+    expect listing("new") == before
+  })
+}

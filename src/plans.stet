@@ -34,6 +34,8 @@ pub fn Verdict.has_copy_date(self) -> Bool {
 
 pub fn Verdict.lacks_mode(self) -> Bool { not @leads.any(lead => modes.shows_mode(lead, @leads)) }
 
+pub fn Verdict.is_mode_kept(self) -> Bool { @mode is :locked(_) }
+
 // The date and the mode that the file should end up with.
 pub fn Verdict.state(self) -> State {
   State {
@@ -199,10 +201,17 @@ fn Evidence.edited_since(self, backup: Backup, given: GivenDates) -> List<File> 
     })
 
     if is_settled or file.size == 0 { continue }
-    if file.date >= @move.first or stopgaps.awaits_mode(file, given) { found.push(file) }
+    if file.date >= @move.first or @awaits_mode(file, given) { found.push(file) }
   }
 
   found
+}
+
+// Whether an earlier run gave this file its date, but left its mode open. A mode that was kept as
+// deliberate is only judged again if the move's is named.
+fn Evidence.awaits_mode(self, file: File, given: GivenDates) -> Bool {
+  stopgaps.lacks_mode(file, given)
+    or (@named_mode is not none and stopgaps.has_kept_mode(file, given))
 }
 
 // The moved files that may have been edited, and for each backup, what may be their earlier
@@ -349,7 +358,7 @@ pub fn Evidence.plan(self, sketches: Sketches, record: Record?) -> Plan {
     file = @files[at]
     leads = with_versions(@leads[at], earlier.get(file.id) else [], usual_mode)
     date_move = move_for_date(file, @move, given, leads)
-    mode_move = move_for_mode(file, date_move, given)
+    mode_move = @move_for_mode(file, date_move, given, leads)
     decide(file, date_move, mode_move, baseline, leads, has_outside_name: @outside.has(file.id))
   })
 
@@ -387,9 +396,12 @@ fn move_for_date(file: File, move: Move, given: GivenDates, leads: [Lead]) -> Mo
   if dates.choose(file, copying, leads) is none { move } else { copying }
 }
 
-// A file that has only got its date back still counts as moved, as far as its mode goes.
-fn move_for_mode(file: File, move: Move, given: GivenDates) -> Move {
-  is_waiting = file.date < move.first and stopgaps.awaits_mode(file, given)
+// A file that has only got its date back still counts as moved, as far as its mode goes. But if
+// an earlier run had a careful copy, it doesn't settle for a careless one now.
+fn Evidence.move_for_mode(self, file: File, move: Move, given: GivenDates, leads: [Lead]) -> Move {
+  is_waiting = file.date < move.first
+    and @awaits_mode(file, given)
+    and (stopgaps.lacks_mode(file, given) or leads.any(lead => modes.shows_mode(lead, leads)))
   if is_waiting { Move(file.date, file.date) } else { move }
 }
 

@@ -15,13 +15,45 @@ pub data Change {
   evidence: List<Text>,
   has_copy_date: Bool = false,  // so its new date gives way if an older one turns up
   lacks_mode: Bool = false,     // no careful copy showed its mode, so a later backup still may
+  is_mode_kept: Bool = false,   // as deliberate, so naming the move's mode may still restore it
   is_undone: Bool = false,      // so a later undo passes over it
 } where before.date == after.date or digest is not none, "a change of date needs a digest"
 
 pub Change is Json {
-  version = 2
-  fn upgrade(take old: ChangeV1) -> Change {
+  version = 3
+  fn upgrade(take old: ChangeV2) -> Change {
     Change {
+      path: old.path,
+      size: old.size,
+      digest: old.digest,
+      before: old.before,
+      after: old.after,
+      has_copy_date: old.has_copy_date,
+      lacks_mode: old.lacks_mode,
+      is_mode_kept: old.evidence.any(line => line.starts_with("mode kept: ")),
+      is_undone: old.is_undone,
+      evidence: old.evidence,
+    }
+  }
+}
+
+// The second version only marked a mode that was kept in the words of its evidence.
+data ChangeV2 {
+  path: Text,
+  size: Int,
+  digest: Digest?,
+  before: State,
+  after: State,
+  evidence: List<Text>,
+  has_copy_date: Bool = false,
+  lacks_mode: Bool = false,
+  is_undone: Bool = false,
+} where before.date == after.date or digest is not none, "a change of date needs a digest"
+
+pub ChangeV2 is Json {
+  version = 2
+  fn upgrade(take old: ChangeV1) -> ChangeV2 {
+    ChangeV2 {
       path: old.path,
       size: old.size,
       digest: old.digest,

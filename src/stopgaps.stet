@@ -1,12 +1,13 @@
-// Finds what earlier runs left unsettled: a mode that no careful copy showed, or a stopgap, which
-// is a backup's copy date that a file was given for want of an older one.
+// Finds what earlier runs left unsettled: a mode that no careful copy showed, a mode that was kept
+// as deliberate, or a stopgap, which is a backup's copy date that a file was given for want of an
+// older one.
 import system { FileTime }
 import ./matching { Lead }
 import ./records { Change }
-import ./tree { Digest, File }
+import ./tree { Digest, File, Mode }
 
 // A date that an earlier run gave, and what it knew of it.
-pub data Given { date: FileTime, has_copy_date: Bool, lacks_mode: Bool }
+pub data Given { date: FileTime, has_copy_date: Bool, lacks_mode: Bool, kept_mode: Mode? }
 
 // They're found by contents, since a file may have been renamed between the runs, and by their
 // second, since thousands of files may be identical.
@@ -21,6 +22,7 @@ pub fn given_by(change: Change) -> Given {
     date: change.after.date,
     has_copy_date: change.has_copy_date,
     lacks_mode: change.lacks_mode,
+    kept_mode: if change.is_mode_kept { change.after.mode } else { none },
   }
 }
 
@@ -87,6 +89,11 @@ pub fn is_stopgap(given: Given, file: File, leads: [Lead]) -> Bool {
 }
 
 // Whether this file has a date from a run that had no careful copy to take its mode from.
-pub fn awaits_mode(file: File, dates: GivenDates) -> Bool {
+pub fn lacks_mode(file: File, dates: GivenDates) -> Bool {
   given_to(file, dates).any(given => given.lacks_mode)
+}
+
+// Whether this file still has the mode that was kept as deliberate when it got its date.
+pub fn has_kept_mode(file: File, dates: GivenDates) -> Bool {
+  given_to(file, dates).any(given => given.kept_mode == file.mode)
 }
