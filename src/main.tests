@@ -1375,3 +1375,20 @@ test "whatever fails while kept modes are restored, it can be finished or undone
     expect listing("new") == before
   })
 }
+
+test "a kept mode brings a hint after any bursts, unless the move's mode is known" with scenarios {
+  in_utc(() => {
+    opened_up()
+    batch("d", 4, day + o_clock(9))
+    burst = burst_line(4, "{first_day} {second_day}")
+    hint = "If you know the mode that the move gave, name it with --moved-mode."
+    expect output_of("plan new old").ends_with("would be repaired.\n{burst}\n{hint}\n")
+    expect output_of("apply new old --record u")
+      .ends_with("repaired.\n{burst}\n{hint}\nThe undo record is u\n")
+    chmod("new/d0", 0o600)
+    for options in ["--moved-mode 644", ""] {
+      output = output_of("apply new old --record u {options}")
+      expect output.contains("mode kept: 600") and not output.contains(hint)
+    }
+  })
+}

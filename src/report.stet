@@ -140,12 +140,18 @@ pub fn summary(plan: Plan, verb: Str, repairs: Int) -> Text {
 
 // Says what the disk can't show, and how to name it.
 pub fn advice(plan: Plan, others: [Burst], local: Zone) -> List<Text> {
-  others.map(burst => {
+  var out = others.map(burst => {
     spans = (copy plan.move.spans + [burst.span]).sorted_by(span => span.first)
     options = spans.map(span => as_options(span, local)).join(" ")
     count = burst.files.with_noun("file", "files")
     "Another burst: {count}. If it was part of the move, use: {options}"
   })
+
+  if plan.named_mode is none and plan.verdicts.any(verdict => verdict.is_mode_kept()) {
+    out.push("If you know the mode that the move gave, name it with --moved-mode.")
+  }
+
+  out
 }
 
 // `recorded` counts the record's files, including those that an earlier undo put back.
