@@ -469,6 +469,8 @@ fn decide(
     if (other & ~baseline.rights & 0o666) == 0 { stays_locked(result, other) }
   }
 
+  claim if baseline.rights == 0o777 { (result.state().mode & ~file.mode & 0o777) == 0 }
+
   if has_outside_name { return Verdict { file, leads, has_outside_name } }
   Verdict {
     file,

@@ -17,6 +17,19 @@ pub spec fn lists(dates: GivenDates, digest: Digest?, given: Given) -> Bool {
   digest is some(known) and dates.get((known, given.date.seconds)) is some(all) and all.has(given)
 }
 
+pub spec fn is_given_by(changes: [Change], digest: Digest?, date: FileTime) -> Bool {
+  any change in changes {
+    change.digest == digest and change.after.date == date and change.before.date != date
+  }
+}
+
+// Whether a date is listed for the file's contents, and is the file's, or was rounded to it.
+pub spec fn still_has(file: File, date: FileTime, dates: GivenDates) -> Bool {
+  records.is_stored_form(file.date, date) and any key, all in dates {
+    key.0 == file.digest and any given in all { given.date == date }
+  }
+}
+
 pub fn given_by(change: Change) -> Given {
   Given {
     date: change.after.date,
@@ -29,6 +42,10 @@ pub fn given_by(change: Change) -> Given {
 pub fn recorded_in(changes: [Change]) -> GivenDates {
   claim every change in changes {
     if change.after.date != change.before.date { lists(result, change.digest, given_by(change)) }
+  }
+
+  claim every key, all in result {
+    every given in all { is_given_by(changes, key.0, given.date) }
   }
 
   var dates = GivenDates()
@@ -48,6 +65,8 @@ fn given_to(file: File, dates: GivenDates) -> List<Given> {
       result.has(given) and every other in result { other.date == file.date }
     }
   }
+
+  claim every given in result { still_has(file, given.date, dates) }
 
   digest = file.digest else return []
   if dates.get((digest, file.date.seconds)) is some(near) {
@@ -78,6 +97,8 @@ pub fn date_of(file: File, dates: GivenDates, leads: [Lead]) -> FileTime? {
       result == file.date
     }
   }
+
+  claim if result is some(date) { still_has(file, date, dates) }
 
   given_to(file, dates).first_where(given => is_stopgap(given, file, leads))?.date
 }
