@@ -12,9 +12,13 @@ None.
 4. A restored date is earlier than all of the move, and comes from a backup of the very same contents.
 5. A backup's own copy date is never preferred over an older date for identical contents.
 6. Every repair is in the undo record before it's made, and one undo puts back what was there before
-   all of the record's runs.
+   all of the record's runs, folders included.
 7. A repair never reopens a file that I've locked more tightly than the move left the rest, or makes
    a file set-user-ID. If I name the move's mode, a file that lacks one of its rights gains no right.
+8. Nothing gains a right while a folder above it is still waiting to lose one, even if the run fails
+   or is cut short.
+9. A folder that changed more than two seconds after the move keeps its date, and a locked one gains
+   no right.
 
 ## Other rules
 **The move**
@@ -87,8 +91,43 @@ None.
 - A duplicate that was made since the move keeps its mode.
 - Owners, ACLs and access times aren't restored.
 
+**Folders**
+- Every folder below FOLDER is covered. Folders play no part in finding the move or the bursts, or in
+  what's planned for a file. One without a match is left alone, as is one that's also in a backup.
+- In each backup, a folder matches the one that its files came from, as neighbors tell, if it holds
+  identical copies of more than half of that one's files, at any depth and of any date. Failing that,
+  or in a tie, it matches the one at its own path, allowing for renamed folders above it.
+- If a renamed folder had no subfolder of that name, the path as it stands counts, unless it leads
+  through a folder that another one came from.
+- A backup's top is never a match, and a match is ignored if a file with its date would be. Both
+  still show where the folders below them were.
+- A folder counts as moved if it's dated in, or within two seconds of, a span of the move. It gets
+  the oldest date among the matches that directly hold exactly the same names, of whatever kind. No
+  date moves forward. A later run replaces a date that the record gave if an older one turns up, even
+  after a rename.
+- A matched folder gets its mode back, whatever its date or names. Matches with the usual mode are
+  passed over, as are backups that give no modes. It gets only the rights that the rest share. It's
+  set-group-ID if all of them are, and sticky if any is.
+- A repair never removes a sticky bit or the owner's right to list or enter, or adds set-user-ID.
+- The usual mode is the moved folders' commonest before any repair, and the highest in a tie. With
+  `--moved-mode`, it's that mode plus the right to enter for whoever may read.
+- Locks work as they do for files, but folders are only compared with folders. The record remembers
+  the rights that they showed, until a run names spans that don't overlap its own.
+- A folder is listed if it's repaired, has its mode kept as deliberate, or is left with the move's
+  date. The folders' summary is only printed if one is listed.
+
+**Order**
+- A folder that's to lose a right loses it before anything below it gains one, in `undo` too. Making
+  a folder sticky takes a right away if others than its owner may write there.
+- If it can't, whatever was to gain a right below it keeps its whole mode, gets its date, and is
+  reported as failed. The exit code is 1, and the same command finishes the job later.
+- Undo reopens a folder only after dealing with what's below it. It doesn't if something there failed
+  to lose a right. What's gone or was changed since doesn't hold it up.
+- If undo is both to give a folder a right and to take one, it first sets the rights that the two
+  modes share. It adds that step to the record beforehand, so that another undo can go on from there.
+
 **Files and the record**
-- Folders and symbolic links aren't repaired.
+- Symbolic links aren't repaired.
 - Hard links are one file, listed under the first name. One with a name outside the folder is left
   alone. A `lost+found` at the top of a folder is passed over.
 - The record is an ordinary file of JSON. `apply` wants it outside the folder and the backups, and
@@ -96,7 +135,8 @@ None.
   repair saves what it names. It only works for the full path in its `folder` field, so edit that if
   the folder moves.
 - Undo leaves alone a file that was saved since its repair, and keeps a mode that was set since. It
-  reports a file that was renamed or removed, and exits with 1.
+  reports a file that was renamed or removed, and exits with 1. It leaves alone a folder whose date
+  has changed since its repair, and otherwise treats it as it does a file.
 - Undo marks in the record what it has put back, and a later undo passes over that. If it can't
   write the record, it still puts the files back, and exits with 1.
 - Commands on one folder wait for each other. Times are shown in the local zone.
