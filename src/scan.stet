@@ -6,7 +6,7 @@ import sha256 { Sha256 }
 import unix { Metadata }
 import ./records { Change }
 import ./sketches { Sketch }
-import ./tree { Digest, File, FileId, Mode, Tree, first_names }
+import ./tree { Digest, File, FileId, Folder, Mode, Tree, first_names, split_path }
 
 // `problems` says what couldn't be read. The trees hold everything else.
 pub data Scan { moved: Tree, backups: List<Tree>, problems: List<Text> }
@@ -31,27 +31,41 @@ pub fn scan(folder: io.Folder, backup_folders: [io.Folder], earlier: [Change]) -
   Scan { moved, backups, problems }
 }
 
-// Lists the regular files below a folder, in the order of their paths. No link is followed.
+// Lists the regular files and the folders below a folder, in the order of their paths. No link is
+// followed.
 fn list_files(folder: io.Folder, edit problems: List<Text>) -> Tree {
+  var unread = Set<Text>()
+
   // Only root can read a disk's lost+found, and nobody's work is there.
-  entries = folder.walk(
-    enter: path => path != "lost+found",
-    on_failure: (_, e) => problems.push(e.unquoted()),
-  )
-  var files = List<File>()
+  entries = folder.walk(enter: path => path != "lost+found", on_failure: (path, e) => {
+    unread.add(path)
+    problems.push(e.unquoted())
+  })
+
+  var files = List<File>(), folders = List<Folder>(), names = Map<Text, List<Text>>()
   for entry in entries {
-    if entry.stat.kind is not :file { continue }
+    (parent, name) = split_path(entry.name)
+    names.get_or_insert(parent, []).push(name)
+    is_folder = entry.stat.kind is :folder and entry.name != "lost+found"
+    if entry.stat.kind is not :file and not is_folder { continue }
     found = file_details.metadata_in(folder, entry.name) catch e {
       problems.push(e.unquoted())
       continue
     }
 
-    if found is some(metadata) and metadata.kind is :file {
-      files.push(file_of(entry.name, metadata))
+    metadata = found else continue
+    if metadata.kind is :file { files.push(file_of(entry.name, metadata)) }
+    if metadata.kind is :folder {
+      folders.push(File { ..file_of(entry.name, metadata), size: 0 })
     }
   }
 
-  Tree { name: folder.name, files }
+  for edit each in folders {
+    if not unread.has(each.path) { each.digest = digest_of_names(names.get(each.path) else []) }
+  }
+
+  top = file_details.metadata_of(folder)
+  Tree { name: folder.name, files, folders, top: (top.device, top.inode) }
 }
 
 fn file_of(path: Str, metadata: Metadata) -> File {
@@ -121,3 +135,6 @@ pub fn digest_of(file: io.File) -> Digest {
     hash.digest()
   })
 }
+
+// No name is empty or has a slash, so no other names join to the same text.
+fn digest_of_names(names: [Text]) -> Digest { sha256.sha256(names.sorted().join("/")) }

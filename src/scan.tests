@@ -35,3 +35,20 @@ test "however files are listed, each is read just once" (first: List<Name>, seco
     expect found.get(files[Int(name)].id) == copy name.name.bytes
   }
 }
+
+test "folders are listed with the names that they directly hold, of any kind" {
+  for path in ["a/x", "a/sub/y", "a-b/x", "a-b/sub", "c/x", "lost+found/z"] {
+    Fs.write_file("old/{path}", path)
+  }
+
+  file_details.make_symlink("x", "old/c/sub")
+  io.make_folders("old/empty")
+  file_details.make_folder("old/shut", 0)
+  var problems = List<Text>()
+  folders = list_files(io.Folder.open_to_read("old"), edit problems).folders
+  both = digest_of_names(["x", "sub"])
+  expect folders.map(each => each.path) == ["a", "a-b", "a/sub", "c", "empty", "shut"]
+  expect folders.map(each => each.digest)
+    == [both, both, digest_of_names(["y"]), both, digest_of_names([]), none]
+  expect problems == ["old/shut: access is denied"]
+}

@@ -1,4 +1,4 @@
-// What is known about the files below one folder.
+// What is known about the files and folders below one folder.
 import system { FileTime }
 
 // A file's permission bits, with set-user-ID, set-group-ID and sticky.
@@ -20,7 +20,16 @@ pub data File {
   digest: Digest? = none,  // none if nothing it could match has this size, or it's unreadable
 }
 
-pub data Tree { name: Text, files: List<File> }
+// A folder is described as a file of size 0, whose contents are the names that it directly holds.
+// It has no digest if those couldn't be read.
+pub type Folder = File
+
+pub data Tree {
+  name: Text,
+  files: List<File>,
+  folders: List<Folder> = [],  // those below the top, each after its parent
+  top: FileId? = none,
+}
 
 // Hard links share one date and one mode, so only the first of them stands for the file.
 pub fn first_names(files: [File]) -> List<File> {
