@@ -16,6 +16,8 @@ data Home { folder: Text, votes: Votes, is_expected: Bool }
 pub type Homes {
   by_folder: Map<Text, List<Home>>,  // more than one if they tie, as snapshots do
   voters: Set<Digest>,
+  // where each folder's files came from, unless that's a tie
+  pub readonly sources: Map<Text, Text>,
 }
 
 pub fn Homes.new(moved: [File], backup: [File]) -> Homes {
@@ -36,7 +38,15 @@ pub fn Homes.new(moved: [File], backup: [File]) -> Homes {
     by_folder[folder] = elect(expected, votes.get(folder) else Map())
   }
 
-  Homes { by_folder, voters }
+  sources = Map.of_pairs(votes.filter_map((folder, counts) => (folder, try sole_winner(counts))))
+  Homes { by_folder, voters, sources }
+}
+
+fn sole_winner(votes: Map<Text, Votes>) -> Text? {
+  most = try votes.values().max()
+  [winner] =
+    votes.filter_map((folder, count) => if count == most { folder } else { none }) else return none
+  winner
 }
 
 // A folder of the backup where a file belongs, and how many of its neighbors are there too.

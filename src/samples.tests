@@ -2,7 +2,7 @@
 import random
 import sha256
 import system { FileTime }
-import ./tree { File, Mode }
+import ./tree { File, Mode, Tree }
 
 pub const minute = 60
 pub const hour = 3600
@@ -30,6 +30,22 @@ pub fn files(listing: Str) -> List<File> {
     (path, contents) = words[n].cut('=')
     file(path, contents else panic("no contents"), (n - 100) * day)
   })
+}
+
+// Likewise, with the folders that hold them. A word like PATH/ is an empty folder.
+pub fn tree_of(listing: Str) -> Tree {
+  var paths = Set<Text>()
+  for word in listing.words() {
+    for end, byte in word.bytes {
+      if byte == '/' { paths.add(word[..end]) }
+    }
+  }
+
+  Tree {
+    name: "tree",
+    files: files(listing.words().filter(word => word.has('=')).join(" ")),
+    folders: paths.keys().sorted().map(path => file(path, "", -day)),
+  }
 }
 
 // Makes up a text of this many words. Texts with different seeds share little.

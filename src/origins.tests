@@ -1,0 +1,50 @@
+import system { FileTime }
+import ./samples { at, tree_of }
+
+fn matches_in(moved: Tree, saved: Tree) -> Text {
+  found = find_matches(moved, saved, Homes.new(moved.files, saved.files), Move(at(0), at(5)))
+  found.map((path, folder) => "{path}<{folder.path}").join(" ")
+}
+
+fn matches(moved: Str, saved: Str) -> Text { matches_in(tree_of(moved), tree_of(saved)) }
+
+test "a folder matches the one that its files came from, if it has more than half of them" {
+  expect matches("b/x=X b/y=Y", "a/x=X a/y=Y a/z=Z") == "b<a"
+  expect matches("b/x=X b/y=Y", "a/x=X a/y=Y a/z=Z a/deep/w=W") == ""
+  expect matches("b/x=X b/y=Y b/w=W", "a/x=X a/y=Y a/z=Z a/deep/w=W") == "b<a"
+  expect matches("b/x=X b/deep/y=Y", "a/x=X a/y=Y a/z=Z") == "b<a"
+  expect matches("a/y=Y b/x=X", "a/x=X b/y=Y") == "a<b b<a"
+}
+
+test "files in a folder with a similar name don't count, and nor does a second copy" {
+  expect matches("b/x=X", "a/x=X a-1/y=Y a0/z=Z a.txt=W") == "b<a"
+  expect matches("b/x=X b0/y=Y b-1/z=Z", "a/x=X a/y=Y a/z=Z") == ""
+  expect matches("b/x=X b/y=Y b/y2=Y", "a/x=X a/y=Y a/z=Z a/w=W") == ""
+}
+
+test "failing that, or in a tie, it matches the one at its own path" {
+  expect matches("b/x=X", "a/x=X a/y=Y b/") == "b<b"
+  expect matches("c/x=X c/y=Y", "a/x=X b/y=Y c/") == "c<c"
+  expect matches("c/x=X c/y=Y", "a/x=X b/y=Y") == ""
+  expect matches("b/x=X", "a/x=X b/x=X") == "b<b"
+}
+
+test "its own path allows for renamed folders above it, and for no others" {
+  expect matches("b/x=X b/e/f/", "a/x=X a/e/f/ b/e/f/") == "b<a b/e<a/e b/e/f<a/e/f"
+  expect matches("b/x=X b/e/", "a/x=X a/y=Y a/e/") == ""
+  expect matches("b/x=X b/e/", "a/x=X a/y=Y a/e/ b/e/") == "b<b b/e<b/e"
+  expect matches("b/x=X b/e/", "a/x=X b/e/") == "b<a b/e<b/e"
+  expect matches("b/x=X b/e/ c/y=Y", "a/x=X b/y=Y b/e/") == "b<a c<b"
+  expect matches("x=X e/ f/", "2024/x=X 2024/e/ f/") == "e<2024/e f<f"
+}
+
+test "a backup's top is never a match, but the folders in it may be" {
+  expect matches("a/x=X a/e/", "x=X e/") == "a/e<e"
+  expect matches("a/x=X", "x=X a/") == "a<a"
+}
+
+test "a match with a placeholder or a late date is ignored, and no other takes its place" {
+  var saved = tree_of("a/x=X a/e/ b/")
+  saved.folders[0].date = each(at(0), at(9), FileTime.from_seconds(0))
+  expect matches_in(tree_of("b/x=X b/e/"), saved) == "b/e<a/e"
+}
