@@ -93,6 +93,25 @@ pub fn Move.overlaps(self, other: Move) -> Bool {
   @spans.any(span => other.spans.any(each => span.overlaps(each)))
 }
 
+// Returns this move with two seconds more at both ends of each span and further batch.
+pub fn Move.within_two_seconds(self) -> Move {
+  whole = Span { first: @first, last: @last }.widened()
+  Move {
+    ..self,
+    first: whole.first,
+    last: whole.last,
+    spans: @spans.map(span => span.widened()),
+    further: @further.map(batch => batch.widened()),
+  }
+}
+
+fn Span.widened(self) -> Span { Span { first: shifted(@first, -2), last: shifted(@last, 2) } }
+
+// A date at the very end of the range stays where it is.
+fn shifted(date: FileTime, seconds: Int) -> FileTime {
+  FileTime { ..date, seconds: date.seconds.checked_add(seconds) else return date }
+}
+
 // Some files in order of date.
 type Run = List<File> where it.size > 0
 

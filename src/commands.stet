@@ -6,7 +6,8 @@ import json
 import printf
 import system
 import zone { Zone }
-import ./bursts { Move }
+import ./bursts { Burst, Move }
+import ./folder_plans { FolderEvidence, FolderPlan }
 import ./plans { Evidence, Plan, Verdict }
 import ./records { Change, Record, State }
 import ./repairs { Outcome }
@@ -35,11 +36,8 @@ pub fn plan(
   var found = scan.scan(folder, backup_folders, records.changes_in(earlier))
   move = choose_move(given, earlier, found, local) else return found.problems
   others = plans.other_bursts(move, found.moved, found.backups, records.changes_in(earlier))
-  planned = make_plan(folder, backup_folders, edit found, move, given_mode, earlier)
-  for line in report.lines(planned, Map(), local) { print(line) }
-  print("")
-  print(report.summary(planned, "would be repaired", planned.verdicts.count(v => v.is_repair())))
-  for line in report.advice(planned, others, local) { print(line) }
+  (planned, for_folders) = make_plan(folder, backup_folders, edit found, move, given_mode, earlier)
+  print_report(planned, for_folders, "would be repaired", Map(), others, local)
   found.problems
 }
 
@@ -145,7 +143,7 @@ pub fn apply(
   var found = scan.scan(folder, backup_folders, records.changes_in(earlier))
   move = choose_move(given, earlier, found, local) else return found.problems
   others = plans.other_bursts(move, found.moved, found.backups, records.changes_in(earlier))
-  planned = make_plan(folder, backup_folders, edit found, move, given_mode, earlier)
+  (planned, _) = make_plan(folder, backup_folders, edit found, move, given_mode, earlier)
 
   // What couldn't be read may hold a better date, and a later run only replaces a copy date.
   if not found.problems.is_empty() and not skips_unreadable {
@@ -176,10 +174,7 @@ pub fn apply(
   var problems = found.problems + problems_of(folder, troubles)
   sync(folder, present, troubles) catch e { problems.push(e.unquoted()) }
 
-  for line in report.lines(planned, troubles, local) { print(line) }
-  print("")
-  print(report.summary(planned, "repaired", changes.size - troubles.size))
-  for line in report.advice(planned, others, local) { print(line) }
+  print_report(planned, FolderPlan { verdicts: [] }, "repaired", troubles, others, local)
   if is_news or earlier is not none { print("The undo record is {record_path.display()}") }
   problems
 }
@@ -276,8 +271,11 @@ fn make_plan(
   move: Move,
   given_mode: Mode?,
   earlier: Record?,
-) -> Plan {
-  evidence = Evidence.new(found.moved, found.backups, move, given_mode else earlier?.named_mode)
+) -> (Plan, FolderPlan) {
+  named_mode = given_mode else earlier?.named_mode
+  evidence = Evidence.new(found.moved, found.backups, move, named_mode)
+  for_folders =
+    FolderEvidence.new(found.moved, found.backups, evidence.backups, move, named_mode).plan()
   var sketches = Sketches()
   comparison = evidence.to_compare(earlier)
   scan.add_sketches(folder, comparison.edited, edit sketches, edit found.problems)
@@ -287,7 +285,24 @@ fn make_plan(
 
   // A file that couldn't be read for its digest has just failed again.
   found.problems = Set.of(found.problems).keys()
-  evidence.plan(sketches, earlier)
+  (evidence.plan(sketches, earlier), for_folders)
+}
+
+// `verb` says whether the repairs were made, and `troubles` what went wrong with some, by path.
+fn print_report(
+  planned: Plan,
+  for_folders: FolderPlan,
+  verb: Str,
+  troubles: Map<Text, Text>,
+  others: [Burst],
+  local: Zone,
+) {
+  for line in report.lines(planned, troubles, local) { print(line) }
+  for line in report.folder_lines(for_folders, planned.move, troubles, local) { print(line) }
+  print("")
+  print(report.summary(planned, verb, troubles))
+  if report.folder_summary(for_folders, verb, troubles) is some(line) { print(line) }
+  for line in report.advice(planned, for_folders, others, local) { print(line) }
 }
 
 spec fn are_repairs_of(changes: [Change], planned: Plan) -> Bool {

@@ -1392,3 +1392,91 @@ test "a kept mode brings a hint after any bursts, unless the move's mode is know
     }
   })
 }
+
+// The tests below are about folders. These dates are at 10:00 on the first of a month of 2025.
+const march = o_clock(10) - 378 * day
+const may = o_clock(10) - 317 * day
+const june = o_clock(10) - 286 * day
+const july = o_clock(10) - 256 * day
+
+// Makes a folder if it's missing, and sets its date and its mode.
+fn put_folder(path: Path, seconds: Int, mode: Mode = 0o755) {
+  main_host().run_function(() => {
+    io.make_folders(path)
+    folder = io.Folder.open_to_edit(path)
+    file_details.set_metadata(folder, mode: Int(mode), modified: at(seconds))
+    folder.sync()
+  })
+}
+
+// Returns the date and the mode of a file or a folder.
+fn state(path: Path) -> (Int, Int) {
+  found = main_host().run_function(() => file_details.metadata(path, follow: false))
+    else panic("it's missing")
+  (found.modified.seconds - at(0).seconds, found.mode)
+}
+
+// Likewise for a folder and all that's below it.
+fn states(top: Path) -> List<(Text, (Int, Int))> {
+  below = main_host().run_function(() => io.walk(top, enter: _ => true).map(found => found.name))
+  [(Text(""), state(top))]
+    + below.map(name => (name, state(top.inside(name) else panic("it's below"))))
+}
+
+// Puts a, b and c in the episode's folder, and x, y and z in contracts.
+fn six_scripts(top: Path, first: Int, step: Int, mode: Mode, episode: Str = "ep1") {
+  for n, name in ["a", "b", "c", "x", "y", "z"] {
+    folder = if n < 3 { episode } else { "contracts" }
+    put("{top}/{folder}/{name}", "INT. {name}", first + n * step, mode)
+  }
+}
+
+fn careful_backup(top: Path, episode: Str = "ep1", mode: Mode = 0o664) {
+  six_scripts(top, -430 * day, day, mode, episode)
+  put_folder("{top}/{episode}", june, 0o2775)
+  put_folder("{top}/contracts", july, 0o700)
+  put_folder(top, march, 0o700)
+}
+
+fn two_folders(old_episode: Str = "ep1") {
+  careful_backup("old", old_episode)
+  six_scripts("new", o_clock(15), 1, 0o644)
+  put_folder("new/ep1", o_clock(15) + 2)
+  put_folder("new/contracts", o_clock(15) + 5)
+  put_folder("new", o_clock(15) + 3)
+}
+
+const both_entries = """
+  contracts/
+    date 2026-03-14 15:00:05 -> 2025-07-01 10:00:00
+      same names as old/contracts/
+    mode 755 -> 700
+      from old/contracts/
+
+  ep1/
+    date 2026-03-14 15:00:02 -> 2025-06-01 10:00:00
+      same names as old/ep1/
+    mode 755 -> 2775
+      from old/ep1/
+  """
+
+test "a plan lists the folders after the files" with scenarios {
+  in_utc(() => {
+    two_folders()
+    before = states("new")
+    summary = "6 of 6 files would be repaired.\n2 of 2 folders would be repaired.\n"
+    expect output_of("plan new old").ends_with("the same copy\n\n{both_entries}\n\n{summary}")
+    expect states("new") == before
+  })
+}
+
+test "a folder without a match is only listed if it has the move's date" with scenarios {
+  in_utc(() => {
+    two_folders()
+    (offset, is_listed) = each((-3, false), (-2, true), (7, true), (8, false))
+    put_folder("new/ideas", o_clock(15) + offset)
+    output = output_of("plan new old")
+    expect output.contains("ideas/\n  left alone: no match\n") == is_listed
+    expect output.ends_with("2 of 3 folders would be repaired.\n")
+  })
+}

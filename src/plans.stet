@@ -163,7 +163,7 @@ pub type Evidence {
   files: List<File>,
   leads: List<List<Lead>>,  // for each of `files`
   outside: Set<FileId>,     // the files that can also be reached from outside the folder
-  backups: List<Backup>,
+  pub readonly backups: List<Backup>,
 }
 
 pub fn Evidence.new(moved: Tree, saved: [Tree], move: Move, named_mode: Mode? = none) -> Evidence {
@@ -407,7 +407,7 @@ fn Evidence.move_for_mode(self, file: File, move: Move, given: GivenDates, leads
 
 // Returns the modes that the files of the move and its further batches have, or had before a
 // repair. A mode that a repair set says nothing about the move, so it's left out.
-fn modes_of_move(files: [File], move: Move, changes: [Change]) -> List<Mode> {
+pub fn modes_of_move(files: [File], move: Move, changes: [Change]) -> List<Mode> {
   claim every file in files {
     if move.may_have(file.date) and not is_restored(file.path, file.mode, changes) {
       result.has(file.mode)

@@ -3,6 +3,8 @@ import system { FileTime }
 import zone { Zone }
 import ./bursts { Burst, Move, Span }
 import ./dates
+import ./folder_plans { FolderPlan }
+import ./folders { Match }
 import ./matching { Lead }
 import ./plans { Plan, Verdict }
 import ./repairs { Outcome }
@@ -127,8 +129,90 @@ fn evidence(lead: Lead) -> Text {
   text + ")"
 }
 
+fn is_listed(verdict: folders.Verdict) -> Bool {
+  verdict.is_repair() or verdict.is_mode_kept() or verdict.is_moved
+}
+
+pub fn folder_lines(
+  plan: FolderPlan,
+  move: Move,
+  troubles: Map<Text, Text>,
+  local: Zone,
+) -> List<Text> {
+  var out = List<Text>()
+  for verdict in plan.verdicts {
+    if not is_listed(verdict) { continue }
+    out.push("")
+    out.push("{verdict.folder.path}/")
+    out.extend(folder_verdict_lines(verdict, move, local).map(line => "  {line}"))
+    if troubles.get(verdict.folder.path) is some(trouble) { out.push("  FAILED: {trouble}") }
+  }
+
+  out
+}
+
+pub fn folder_verdict_lines(verdict: folders.Verdict, move: Move, local: Zone) -> List<Text> {
+  if verdict.is_in_backup { return ["left alone: it's also part of a backup"] }
+  if verdict.matches.is_empty() { return ["left alone: no match"] }
+  now = verdict.folder
+  var out = List<Text>()
+  if verdict.date_from is some(chosen) {
+    out.push(date_change(now.date, chosen.saved.date, local))
+    out.push("  same names as {folder_location(chosen)}")
+  } else {
+    out.push("date kept: {why_folder_date_is_kept(verdict, move)}")
+  }
+
+  sources = verdict.mode_from.map(folder_location).join(" and ")
+  is_one = verdict.mode_from.size == 1
+  match verdict.mode {
+    :as_it_is => {}
+    :locked(mode) => {
+      theirs = if is_one {
+        "has {show_mode(verdict.mode_from[0].saved.mode)}"
+      } else {
+        "give {show_mode(mode)}"
+      }
+
+      out.push("mode kept: {show_mode(now.mode)} looks deliberate, though {sources} {theirs}")
+    }
+    :restore(mode) => {
+      out.push(mode_change(now.mode, mode))
+      out.push("  from {sources}")
+      if verdict.mode_from.any(found => found.saved.mode != verdict.mode_from[0].saved.mode) {
+        out.push("  they differ, so it gets only the rights that they share")
+      }
+    }
+  }
+
+  out
+}
+
+fn why_folder_date_is_kept(verdict: folders.Verdict, move: Move) -> Str {
+  now = verdict.folder
+  if not verdict.is_moved {
+    if now.date < move.first { return "it's from before the move" }
+    return if now.date > move.last {
+      "it changed since the move"
+    } else {
+      "it changed between the move's batches"
+    }
+  }
+
+  if now.digest is none { return "its names couldn't be read" }
+  if verdict.matches.any(found => found.saved.digest == now.digest) {
+    return "no backup has an older date for it"
+  }
+
+  "no backup has it with the same names"
+}
+
+fn folder_location(found: Match) -> Text { "{found.backup.trim_suffix("/")}/{found.saved.path}/" }
+
 // Counts what a plan holds. `verb` says whether the repairs were made.
-pub fn summary(plan: Plan, verb: Str, repairs: Int) -> Text {
+pub fn summary(plan: Plan, verb: Str, troubles: Map<Text, Text>) -> Text {
+  repairs =
+    plan.verdicts.count(verdict => verdict.is_repair() and not troubles.has(verdict.file.path))
   older = plan.verdicts.count(verdict => is_older(verdict, plan.move))
   var text = "{repairs.with_commas()} of {plan.verdicts.size.with_noun("file", "files")} {verb}."
   if older > 0 {
@@ -138,8 +222,16 @@ pub fn summary(plan: Plan, verb: Str, repairs: Int) -> Text {
   text
 }
 
+// Returns none if no folder is listed.
+pub fn folder_summary(plan: FolderPlan, verb: Str, troubles: Map<Text, Text>) -> Text? {
+  if not plan.verdicts.any(is_listed) { return none }
+  repairs =
+    plan.verdicts.count(verdict => verdict.is_repair() and not troubles.has(verdict.folder.path))
+  "{repairs.with_commas()} of {plan.verdicts.size.with_noun("folder", "folders")} {verb}."
+}
+
 // Says what the disk can't show, and how to name it.
-pub fn advice(plan: Plan, others: [Burst], local: Zone) -> List<Text> {
+pub fn advice(plan: Plan, for_folders: FolderPlan, others: [Burst], local: Zone) -> List<Text> {
   var out = others.map(burst => {
     spans = (copy plan.move.spans + [burst.span]).sorted_by(span => span.first)
     options = spans.map(span => as_options(span, local)).join(" ")
@@ -147,7 +239,9 @@ pub fn advice(plan: Plan, others: [Burst], local: Zone) -> List<Text> {
     "Another burst: {count}. If it was part of the move, use: {options}"
   })
 
-  if plan.named_mode is none and plan.verdicts.any(verdict => verdict.is_mode_kept()) {
+  keeps_a_mode = plan.verdicts.any(verdict => verdict.is_mode_kept())
+    or for_folders.verdicts.any(verdict => verdict.is_mode_kept())
+  if plan.named_mode is none and keeps_a_mode {
     out.push("If you know the mode that the move gave, name it with --moved-mode.")
   }
 
