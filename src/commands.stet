@@ -8,12 +8,13 @@ import system
 import zone { Zone }
 import ./bursts { Burst, Move }
 import ./folder_plans { FolderEvidence, FolderPlan }
+import ./folder_repairs
 import ./plans { Evidence, Plan, Verdict }
 import ./records { Change, Record, State }
 import ./repairs { Outcome }
 import ./report
 import ./scan { Scan }
-import ./tree { Mode }
+import ./tree { File, Mode }
 import ./versions { Sketches }
 
 // The command can't be carried out, and has changed nothing.
@@ -76,21 +77,21 @@ pub fn apply(
   }
 
   // The changes that are made are all of the plan's repairs, and no others.
-  claim before repairs.apply(_, made) {
+  claim before repairs.apply(_, made, _) {
     any Evidence.plan(_, _, _) returned decided { are_repairs_of(made, decided) }
   }
 
   claim if succeeds { Evidence.plan never called or repairs.apply called }
 
   // Every repair is in the undo record before it's made.
-  claim before repairs.apply(_, made) {
+  claim before repairs.apply(_, made, _) {
     made.is_empty() or any save_record(_, saved, _) returned _ {
       every change in made { saved.changes.has(change) }
     }
   }
 
   // The record holds the earlier changes, then this run's, and nothing else.
-  claim before repairs.apply(_, made) {
+  claim before repairs.apply(_, made, _) {
     every save_record(_, saved, _) returned _ {
       any earlier_record(_, _) returned loaded {
         saved.changes == records.changes_in(loaded) + made
@@ -109,7 +110,7 @@ pub fn apply(
   }
 
   // That goes even if there's nothing to repair.
-  claim before repairs.apply(_, _) {
+  claim before repairs.apply(_, _, _) {
     save_record returned _ or any earlier_record(_, _) returned loaded {
       any Evidence.plan(_, _, _) returned decided {
         (loaded is none or loaded?.move == decided.move)
@@ -129,7 +130,7 @@ pub fn apply(
     }
   }
 
-  claim never uses file_details.set_metadata except [repairs.apply]
+  claim never uses file_details.set_metadata except [repairs.apply, folder_repairs.change_downward]
 
   folder = io.Folder.open_to_edit(path)
   backup_folders = open_backups(path, backups)
@@ -143,7 +144,7 @@ pub fn apply(
   var found = scan.scan(folder, backup_folders, records.changes_in(earlier))
   move = choose_move(given, earlier, found, local) else return found.problems
   others = plans.other_bursts(move, found.moved, found.backups, records.changes_in(earlier))
-  (planned, _) = make_plan(folder, backup_folders, edit found, move, given_mode, earlier)
+  (planned, for_folders) = make_plan(folder, backup_folders, edit found, move, given_mode, earlier)
 
   // What couldn't be read may hold a better date, and a later run only replaces a copy date.
   if not found.problems.is_empty() and not skips_unreadable {
@@ -152,6 +153,7 @@ pub fn apply(
   }
 
   changes = changes_of(planned, local)
+  folder_changes = folder_changes_of(for_folders, move, local)
   record = Record {
     folder: io.real_path(path),
     move,
@@ -159,22 +161,28 @@ pub fn apply(
     named_mode: planned.named_mode,
     shown_rights: planned.shown_rights,
     changes: records.changes_in(earlier) + changes,
+    folder_changes: records.folder_changes_in(earlier) + folder_changes,
   }
 
   // A run that repairs nothing may still have named something that a later one has to know.
   is_news = match earlier {
     some(known) => record != known
-    none => not changes.is_empty() or given_mode is not none
+    none => not changes.is_empty() or not folder_changes.is_empty() or given_mode is not none
   }
 
   if is_news { save_record(record_path, record, is_new: earlier is none) }
-  troubles = troubles_of(changes.map(change => change.path), repairs.apply(folder, changes))
-  recorded = Set.of(record.changes.map(change => change.path))
-  present = found.moved.files.map(file => file.path).filter(name => recorded.has(name))
+  progress = folder_repairs.change_downward(folder, folder_changes)
+  outcomes = repairs.apply(folder, changes, progress.waiting)
+  troubles = troubles_of(
+    changes.map(change => change.path) + progress.outcomes.keys(),
+    outcomes + progress.outcomes.values(),
+  )
+  present = recorded_paths(found.moved.files, record.changes)
+    + recorded_paths(found.moved.folders, record.folder_changes)
   var problems = found.problems + problems_of(folder, troubles)
   sync(folder, present, troubles) catch e { problems.push(e.unquoted()) }
 
-  print_report(planned, FolderPlan { verdicts: [] }, "repaired", troubles, others, local)
+  print_report(planned, for_folders, "repaired", troubles, others, local)
   if is_news or earlier is not none { print("The undo record is {record_path.display()}") }
   problems
 }
@@ -339,6 +347,18 @@ fn changes_of(planned: Plan, local: Zone) -> List<Change> {
   })
 }
 
+fn folder_changes_of(planned: FolderPlan, move: Move, local: Zone) -> List<Change> {
+  planned.verdicts.filter(verdict => verdict.is_repair()).map(verdict => Change {
+    path: verdict.folder.path,
+    size: 0,
+    digest: verdict.folder.digest,
+    before: State { date: verdict.folder.date, mode: verdict.folder.mode },
+    after: verdict.state(),
+    evidence: report.folder_verdict_lines(verdict, move, local),
+    is_mode_kept: verdict.is_mode_kept(),
+  })
+}
+
 fn earlier_record(path: Path, folder: Path) -> Record? {
   if io.exists(path) { load_record(path, folder) } else { none }
 }
@@ -388,7 +408,12 @@ pub fn save_record(path: Path, record: Record, is_new: Bool) {
   if is_new { io.save_new(path, text) } else { io.save(path, text) }
 }
 
-// Syncs the files that a record names. That includes an earlier run's files, since it may have been
+fn recorded_paths(present: [File], changes: [Change]) -> List<Text> {
+  recorded = Set.of(changes.map(change => change.path))
+  present.map(file => file.path).filter(name => recorded.has(name))
+}
+
+// Syncs what a record names. That includes an earlier run's repairs, since it may have been
 // killed before it synced them.
 fn sync(folder: io.Folder, recorded: [Text], troubles: Map<Text, Text>) {
   folder.sync_all(recorded.filter(path => not troubles.has(path)))

@@ -1480,3 +1480,118 @@ test "a folder without a match is only listed if it has the move's date" with sc
     expect output.ends_with("2 of 3 folders would be repaired.\n")
   })
 }
+
+const repair_command = "apply new old --record u"
+
+// Whether everything below `new` has the date and the mode that it has in `old`.
+fn is_as_in_old() -> Bool { states("new")[1..] == states("old")[1..] }
+
+test "folders get their dates and modes back, but the top is left alone" with scenarios {
+  in_utc(() => {
+    two_folders()
+    backup = states("old")
+    summary = "6 of 6 files repaired.\n2 of 2 folders repaired.\nThe undo record is u\n"
+    expect output_of(repair_command).ends_with("{both_entries}\n\n{summary}")
+    record = read_file("u")
+    for _ in 0..2 {
+      expect is_as_in_old() and states("old") == backup and read_file("u") == record
+      expect state("new") == (o_clock(15) + 3, 0o755)
+      again = output_of(repair_command)
+      expect not again.contains("/") and not again.contains("folder")
+    }
+  })
+}
+
+test "a renamed folder is repaired, and so is an empty one in it" with scenarios {
+  in_utc(() => {
+    two_folders(old_episode: "draft")
+    (offset, date) = each((6, may), (7, may), (8, o_clock(15) + 8))
+    put_folder("old/draft/stills", may, 0o750)
+    put_folder("old/draft", june, 0o2775)
+    put_folder("new/ep1/stills", o_clock(15) + offset)
+    put_folder("new/ep1", o_clock(15) + 2)
+    expect output_of(repair_command).contains("\n3 of 3 folders repaired.\n")
+    expect (state("new/ep1"), state("new/ep1/stills")) == ((june, 0o2775), (date, 0o750))
+  })
+}
+
+test "a folder with other names only gets its mode, and a new one gets nothing" with scenarios {
+  in_utc(() => {
+    two_folders()
+    later = 6 * day + o_clock(12)
+    remove_file("new/contracts/z")
+    put("new/out/z", "INT. z", o_clock(15) + 5)
+    put("new/ep1/d", "INT. d", o_clock(15) + 2)
+    for name in ["out", "contracts"] { put_folder("new/{name}", later) }
+    put_folder("new/ep1", o_clock(15) + 2)
+    output = output_of(repair_command)
+    expect (state("new/contracts"), state("new/out")) == ((later, 0o700), (later, 0o755))
+    expect state("new/ep1") == (o_clock(15) + 2, 0o2775)
+    expect output.contains("\nep1/\n  date kept: no backup has it with the same names\n")
+    expect output.contains("\n2 of 3 folders repaired.\n") and not output.contains("\nout/\n")
+  })
+}
+
+test "a folder gets its backups' oldest date, and the rights that they share" with scenarios {
+  in_utc(() => {
+    two_folders()
+    careful_backup("jan")
+    put_folder("jan/contracts", march, 0o770)
+    _ = output_of("apply new {each("jan old", "old jan")} --record u")
+    expect state("new/contracts") == (march, 0o700)
+  })
+}
+
+test "a locked folder only gets its date" with scenarios {
+  in_utc(() => {
+    two_folders()
+    chmod("new/ep1", 0o750)
+    output = output_of(repair_command)
+    expect (state("new/ep1"), state("new/contracts")) == ((june, 0o750), (july, 0o700))
+    expect output.contains("  mode kept: 750 looks deliberate, though old/ep1/ has 2775\n")
+    expect output.ends_with("name it with --moved-mode.\nThe undo record is u\n")
+  })
+}
+
+test "folders that were all locked alike stay so if the move's mode is named" with scenarios {
+  in_utc(() => {
+    two_folders()
+    for name in ["ep1", "contracts"] { chmod("new/{name}", 0o700) }
+    for options in ["--moved-mode 644", ""] {
+      expect not output_of("{repair_command} {options}").contains("--moved-mode")
+      expect (state("new/ep1"), state("new/contracts")) == ((june, 0o700), (july, 0o700))
+    }
+  })
+}
+
+test "a backup without modes only gives folders their dates" with scenarios {
+  in_utc(() => {
+    two_folders()
+    careful_backup("old", mode: 0o777)
+    for name in ["ep1", "contracts"] { chmod("old/{name}", 0o777) }
+    _ = output_of(repair_command)
+    expect (state("new/ep1"), state("new/contracts")) == ((june, 0o755), (july, 0o755))
+  })
+}
+
+// Runs a command on a disk that refuses just the first change after the record is saved. That's
+// the mode of the first folder.
+fn run_with_refusal(command: Str) -> CommandResult {
+  changes_to_save = 5
+  main_host().edit_disk(disk => { disk.failing_changes = [changes_to_save] })
+  run_command(command)
+}
+
+test "nothing gains a right below a folder that can't lose one" with scenarios {
+  in_utc(() => {
+    two_folders()
+    result = run_with_refusal(repair_command)
+    expect result.exit_code == 1
+    expect result.stdout.contains("    from old/contracts/\n  FAILED: ")
+    expect result.stdout.contains("3 of 6 files repaired.\n1 of 2 folders repaired.\n")
+    expect states("new/ep1") == states("old/ep1")
+    for name in ["x", "y", "z"] {
+      expect state("new/contracts/{name}") == (state("old/contracts/{name}").0, 0o644)
+    }
+  })
+}

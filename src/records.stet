@@ -83,16 +83,48 @@ pub data Record {
   move: Move,
   usual_mode: Mode,
   named_mode: Mode? = none,  // the last that --moved-mode gave
-  shown_rights: Mode = 0,    // more rights that the move gave, which its files may no longer show
-  changes: List<Change>,     // oldest first, so a file may have several
+  shown_rights: Mode = 0,  // more rights that the move gave, which its files may no longer show
+  changes: List<Change>,  // oldest first, so a file may have several
+  folder_changes: List<Change> = [],  // likewise
 }
 
-pub Record is Json { is_saved = true }
+// An earlier program mustn't read this version, since it would drop the folders from it.
+pub Record is Json {
+  is_saved = true
+  version = 2
+  fn upgrade(take old: RecordV1) -> Record {
+    Record {
+      folder: old.folder,
+      move: old.move,
+      usual_mode: old.usual_mode,
+      named_mode: old.named_mode,
+      shown_rights: old.shown_rights,
+      changes: old.changes,
+    }
+  }
+}
+
+data RecordV1 {
+  folder: Text,
+  move: Move,
+  usual_mode: Mode,
+  named_mode: Mode? = none,
+  shown_rights: Mode = 0,
+  changes: List<Change>,
+}
+
+pub RecordV1 is Json
 
 pub fn changes_in(record: Record?) -> [Change] {
   claim if record is some(found) { result == found.changes } else { result.is_empty() }
 
   if record is some(found) { found.changes } else { [] }
+}
+
+pub fn folder_changes_in(record: Record?) -> [Change] {
+  claim if record is some(found) { result == found.folder_changes } else { result.is_empty() }
+
+  if record is some(found) { found.folder_changes } else { [] }
 }
 
 // Whether two records differ only in which changes are marked as undone.

@@ -1,17 +1,27 @@
-// Changes dates and modes on the disk. No other module changes a file in the moved folder.
+// Changes dates and modes on the disk. No other module changes anything in the moved folder.
 import cores
-import file_details
+import file_details { Opened }
 import io
 import system { FileTime }
+import ./order
 import ./records { Change, State }
-import ./scan
+import ./scan { Contents }
 import ./tree { Digest, Mode }
 
-// Why a file wasn't changed, or wasn't changed in full.
+// Why a file or a folder wasn't changed, or wasn't changed in full.
 table Mishap    | words: Str {
   changed       | "it changed during the run"
   date_not_kept | "the disk didn't keep the date"
   mode_not_kept | "the mode couldn't be set"
+}
+
+// Why a file or a folder may not gain a right yet.
+pub table Hold | words: Str {
+  above        | "its mode has to wait until a folder above it has lost a right"
+}
+
+pub fn Hold.if_below(path: Str, waiting: Set<Text>) -> Hold? {
+  if order.is_below(path, waiting) { :above } else { none }
 }
 
 pub type Outcome =
@@ -20,30 +30,40 @@ pub type Outcome =
   | edited  // since its repair, so that there's nothing to undo
   | trouble(Text)
 
-// Makes each change, and returns how it went.
-pub fn apply(folder: io.Folder, changes: [Change]) -> List<Outcome> {
+// Makes each file's change, and returns how it went. The `waiting` folders have yet to lose a
+// right.
+pub fn apply(folder: io.Folder, changes: [Change], waiting: Set<Text>) -> List<Outcome> {
   claim never uses file_details.set_metadata except [apply_one]
-  claim before apply_one(_, change) { changes.has(change) }
+  claim before apply_one(_, change, _) { changes.has(change) }
 
-  cores.map(changes, change => apply_one(folder, change))
+  cores.map(changes, change => apply_one(folder, change, Hold.if_below(change.path, waiting)))
 }
 
-fn apply_one(folder: io.Folder, change: Change) -> Outcome {
+fn apply_one(folder: io.Folder, change: Change, hold: Hold?) -> Outcome {
   claim never uses file_details.set_metadata except [set_state]
   claim before io.Folder.open(_, path) { path == change.path }
 
   // A file only gets the recorded state, and only if it was just seen to have the planned one.
+  // If it has to wait for that mode, it only gets the date.
   claim before set_state(_, digest, now, wanted) {
     digest == change.digest
       and now == change.before
-      and wanted == change.after
+      and wanted == allowed(change.before, change.after, hold)
       and last state_of returned seen
       and seen == change.before
   }
 
   with_file(folder, change.path, file => {
     if file.size() != change.size or state_of(file) != change.before { fail Mishap.changed }
-    set_state(file, change.digest, change.before, change.after)
+    set_allowed(file, change.digest, change.before, change.after, hold)
+  })
+}
+
+pub fn apply_to_folder(top: io.Folder, change: Change, hold: Hold?) -> Outcome {
+  attempt(() => {
+    folder = top.subfolder(change.path)
+    if state_of(folder) != change.before { fail Mishap.changed }
+    set_allowed(folder, change.digest, change.before, change.after, hold)
   })
 }
 
@@ -93,22 +113,55 @@ fn undo_one(folder: io.Folder, path: Str, changes: [Change]) -> Outcome {
 fn with_file(
   folder: io.Folder,
   path: Str,
-  work: fn(io.File) -> Outcome fails Mishap | io.Error,
+  work: fn(io.File) -> Outcome fails Hold | Mishap | io.Error,
 ) -> Outcome {
-  work(folder.open(path)) catch e {
+  attempt(() => work(folder.open(path)))
+}
+
+fn attempt(work: fn() -> Outcome fails Hold | Mishap | io.Error) -> Outcome {
+  work() catch e {
     match e {
+      Hold(hold) => :trouble(hold.words)
       Mishap(mishap) => :trouble(mishap.words)
       io.Error(error) => :trouble("{error.reason}")
     }
   }
 }
 
-fn state_of(file: io.File) -> State {
+fn state_of(file: any Opened) -> State {
   metadata = file_details.metadata_of(file)
   State { date: metadata.modified, mode: Mode(metadata.mode) }
 }
 
-fn set_state(file: io.File, digest: Digest?, now: State, wanted: State) -> Outcome {
+// Returns none if nothing has this path.
+pub fn mode_at(top: io.Folder, path: Str) -> Mode? {
+  file_details.metadata_in(top, path).map(metadata => Mode(metadata.mode))
+}
+
+spec fn allowed(now: State, wanted: State, hold: Hold?) -> State {
+  if hold is not none and order.gains(now.mode, wanted.mode) {
+    State { ..wanted, mode: now.mode }
+  } else {
+    wanted
+  }
+}
+
+fn set_allowed(
+  file: any Opened + Contents,
+  digest: Digest?,
+  now: State,
+  wanted: State,
+  hold: Hold?,
+) -> Outcome {
+  if hold is some(reason) and order.gains(now.mode, wanted.mode) {
+    _ = set_state(file, digest, now, State { ..wanted, mode: now.mode })
+    fail reason
+  }
+
+  set_state(file, digest, now, wanted)
+}
+
+fn set_state(file: any Opened + Contents, digest: Digest?, now: State, wanted: State) -> Outcome {
   // Only the wanted mode and date are set, unless the contents turn out to have changed.
   claim before file_details.set_metadata(_, below, mode, modified, accessed, user, group) {
     below == ""
@@ -146,7 +199,7 @@ fn set_state(file: io.File, digest: Digest?, now: State, wanted: State) -> Outco
 
 // Linux can't set a date only if the file is unchanged, so a save could come just before it's set.
 // The contents are checked afterward, and such a save gets a new date again.
-fn set_date(file: io.File, digest: Digest?, date: FileTime) {
+fn set_date(file: any Opened + Contents, digest: Digest?, date: FileTime) {
   file_details.set_metadata(file, modified: date)
   is_intact = scan.digest_of(file) == digest
   has_date = records.is_stored_form(state_of(file).date, date)

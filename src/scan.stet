@@ -88,7 +88,7 @@ fn add_digests(
   edit problems: List<Text>,
 ) {
   wanted = tree.files.filter(file => sizes.has(file.size))
-  read_each(folder, wanted, edit digests, edit problems, digest_of)
+  read_each(folder, wanted, edit digests, edit problems, file => digest_of(file))
   for edit file in tree.files { file.digest = digests.get(file.id) }
 }
 
@@ -128,13 +128,24 @@ fn read_each<T: Copy + Owned>(
   }
 }
 
-pub fn digest_of(file: io.File) -> Digest {
-  file.fail_if_changed(() => {
-    var hash = Sha256.new()
-    file.read_with(chunk => hash.add(chunk))
-    hash.digest()
-  })
+// An open file or folder.
+pub trait Contents { read_digest(self) -> Digest fails io.Error }
+
+pub io.File is Contents {
+  fn read_digest(self) -> Digest {
+    @fail_if_changed(() => {
+      var hash = Sha256.new()
+      @read_with(chunk => hash.add(chunk))
+      hash.digest()
+    })
+  }
 }
+
+pub io.Folder is Contents {
+  fn read_digest(self) -> Digest { digest_of_names(@list_names()) }
+}
+
+pub fn digest_of(item: any Contents) -> Digest { item.read_digest() }
 
 // No name is empty or has a slash, so no other names join to the same text.
 fn digest_of_names(names: [Text]) -> Digest { sha256.sha256(names.sorted().join("/")) }

@@ -1,0 +1,53 @@
+// Changes the folders in a safe order.
+import cores
+import io
+import ./order
+import ./records { Change }
+import ./repairs { Hold, Outcome }
+
+pub data Progress {
+  outcomes: Map<Text, Outcome>,  // by path
+  waiting: Set<Text>,            // the folders that have yet to lose a right
+}
+
+// Makes the changes from the top down. A folder stops waiting once it's seen to have lost its
+// rights, and that would survive a power cut.
+pub fn change_downward(top: io.Folder, changes: [Change]) -> Progress {
+  var waiting = Set.of(changes.filter(order.takes_a_right).map(change => change.path))
+  var outcomes = Map<Text, Outcome>()
+  for level in by_depth(changes) {
+    results = cores.map(level, change => {
+      repairs.apply_to_folder(top, change, Hold.if_below(change.path, waiting))
+    })
+
+    var closed = List<Text>()
+    for at, change in level {
+      outcomes[change.path] = results[at]
+      if order.takes_a_right(change) and has_lost_rights(top, change, results[at]) {
+        closed.push(change.path)
+      }
+    }
+
+    top.sync_all(closed) catch e {
+      for path in closed { outcomes[path] = :trouble("{e.reason}") }
+      continue
+    }
+
+    for path in closed { _ = waiting.swap_remove(path) }
+  }
+
+  Progress { outcomes, waiting }
+}
+
+// A folder may have taken its mode even if something else went wrong.
+fn has_lost_rights(top: io.Folder, change: Change, outcome: Outcome) -> Bool {
+  if outcome is :changed(_, _) { return true }
+  seen = repairs.mode_at(top, change.path) catch _ { return false }
+  seen is some(mode) and not order.gains(change.after.mode, mode)
+}
+
+// Groups the changes by how deep their folders are, from the top.
+fn by_depth(changes: [Change]) -> List<List<Change>> {
+  levels = changes.group_by(change => change.path.count("/"))
+  levels.entry_list().sorted_by(level => level.key).map(level => level.value)
+}
