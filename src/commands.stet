@@ -162,6 +162,8 @@ pub fn apply(
     shown_rights: planned.shown_rights,
     changes: records.changes_in(earlier) + changes,
     folder_changes: records.folder_changes_in(earlier) + folder_changes,
+    usual_folder_mode: for_folders.usual_mode,
+    shown_folder_rights: for_folders.shown_rights,
   }
 
   // A run that repairs nothing may still have named something that a later one has to know.
@@ -283,7 +285,7 @@ fn make_plan(
   named_mode = given_mode else earlier?.named_mode
   evidence = Evidence.new(found.moved, found.backups, move, named_mode)
   for_folders =
-    FolderEvidence.new(found.moved, found.backups, evidence.backups, move, named_mode).plan()
+    FolderEvidence.new(found.moved, found.backups, evidence.backups, move, named_mode).plan(earlier)
   var sketches = Sketches()
   comparison = evidence.to_compare(earlier)
   scan.add_sketches(folder, comparison.edited, edit sketches, edit found.problems)

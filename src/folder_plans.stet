@@ -1,13 +1,16 @@
 // Decides what happens to each folder. Nothing here bears on the move, or on what any file gets.
+import system { FileTime }
 import ./backups { Backup }
 import ./bursts { Move }
 import ./folders { Match, Verdict }
 import ./modes { Baseline }
 import ./origins
 import ./plans
+import ./records { Record, folder_changes_in }
+import ./stopgaps { GivenDates }
 import ./tree { FileId, Folder, Mode, Tree }
 
-pub data FolderPlan { verdicts: List<Verdict> }
+pub data FolderPlan { usual_mode: Mode?, shown_rights: Mode, verdicts: List<Verdict> }
 
 pub type FolderEvidence {
   move: Move,
@@ -39,41 +42,74 @@ pub fn FolderEvidence.new(
   FolderEvidence { move, named_mode, folders: moved.folders, matches, in_backups }
 }
 
-pub fn FolderEvidence.plan(self) -> FolderPlan {
+// `record` is that of the earlier runs, if this one goes on from them.
+pub fn FolderEvidence.plan(self, record: Record?) -> FolderPlan {
   // A folder is dated when a name is put in it, which is a little before or after a file is.
   near = @move.within_two_seconds()
+  changes = folder_changes_in(record)
   named = @named_mode.map(folders.mode_for_folders)
-  usual_mode = named else commonest_mode(@folders, near)
-  seen = plans.modes_of_move(@folders, near, [])
-  rights = named else Baseline.new(modes.usual_mode(@folders, near), seen, usual_mode else 0).rights
-  verdicts = @folders.map(folder => @decide(folder, near.has(folder.date), usual_mode, rights))
-  FolderPlan { verdicts }
+  unrepaired = plans.before_repairs(@folders, near, changes)
+  usual_mode = named else @usual_mode(unrepaired, near, record)
+  shown = @shown_rights(record)
+  seen = plans.modes_of_move(@folders, near, changes)
+  baseline = Baseline.new(modes.usual_mode(unrepaired, near), seen, shown | (usual_mode else 0))
+  rights = named else baseline.rights
+  given = stopgaps.recorded_in(changes)
+  FolderPlan {
+    usual_mode,
+    shown_rights: if seen.is_empty() { shown } else { rights },
+    verdicts: @folders.map(folder => @decide(folder, near, usual_mode, rights, given)),
+  }
 }
 
-// Returns the commonest mode of the moved folders, leaving out any further batch's.
-fn commonest_mode(all: [Folder], near: Move) -> Mode? {
-  moved = all.filter(folder => near.has(folder.date))
-  if moved.is_empty() { none } else { modes.usual_mode(moved, near) }
+// Returns the commonest mode that the moved folders had, leaving out any further batch's.
+fn FolderEvidence.usual_mode(self, unrepaired: [Folder], near: Move, record: Record?) -> Mode? {
+  known = record?.usual_folder_mode
+  if known is not none and record?.move.spans == @move.spans { return known }
+  moved = unrepaired.filter(folder => near.has(folder.date))
+  if moved.is_empty() { known } else { modes.usual_mode(moved, near) }
+}
+
+// Any new file redates its folder, so the rights that an earlier run saw may no longer show.
+fn FolderEvidence.shown_rights(self, record: Record?) -> Mode {
+  earlier = record else return 0
+  if @move.overlaps(earlier.move) { earlier.shown_folder_rights } else { 0 }
 }
 
 // A folder that lacks any of `rights` has been locked.
 fn FolderEvidence.decide(
   self,
   folder: Folder,
-  is_moved: Bool,
+  near: Move,
   usual_mode: Mode?,
   rights: Mode,
+  given: GivenDates,
 ) -> Verdict {
+  is_moved = near.has(folder.date)
   if @in_backups.has(folder.id) { return Verdict { folder, is_moved, is_in_backup: true } }
   matches = @matches.get(folder.path) else return Verdict { folder, is_moved }
-  is_locked = (rights & ~folder.mode) != 0
+
+  // As for a file, a mode that was kept as deliberate is only judged again if the move's is named.
+  is_locked =
+    (rights & ~folder.mode) != 0 or (@named_mode is none and stopgaps.has_kept_mode(folder, given))
   mode_from = folders.showing_modes(matches, usual_mode)
   Verdict {
     folder,
     is_moved,
     matches,
-    date_from: if is_moved { folders.choose_date(folder, folder.date, matches) } else { none },
+    date_from: if false_date(folder, near, given) is some(date) {
+      folders.choose_date(folder, date, matches)
+    } else {
+      none
+    },
     mode: folders.choose_mode(folder.mode, is_locked, mode_from),
     mode_from,
   }
+}
+
+// Returns the date that the move or an earlier run gave the folder, if it still has that.
+fn false_date(folder: Folder, near: Move, given: GivenDates) -> FileTime? {
+  if near.has(folder.date) { return folder.date }
+  if folder.date > near.last { return none }
+  min(try stopgaps.given_date(folder, given), folder.date)
 }

@@ -1595,3 +1595,128 @@ test "nothing gains a right below a folder that can't lose one" with scenarios {
     }
   })
 }
+
+const february_20 = o_clock(9) - 22 * day
+
+fn careless_usb() {
+  six_scripts("usb", february_20, 0, 0o644)
+  for name in ["ep1", "contracts"] { put_folder("usb/{name}", february_20) }
+}
+
+test "a later run replaces the dates that folders got from a careless backup" with scenarios {
+  in_utc(() => {
+    two_folders()
+    careless_usb()
+    _ = output_of("apply new usb --record u")
+    for name in ["ep1", "contracts"] { expect state("new/{name}") == (february_20, 0o755) }
+    _ = output_of("apply new usb old --record u")
+    expect is_as_in_old()
+  })
+}
+
+test "that follows a rename, but leaves a date that the record didn't give" with scenarios {
+  in_utc(() => {
+    two_folders()
+    careless_usb()
+    put_folder("new/contracts", february_20)
+    _ = output_of("apply new usb --record u")
+    main_host().run_function(() => io.rename("new/ep1", "new/pilot"))
+    _ = output_of("apply new usb old --record u")
+    expect (state("new/pilot"), state("new/contracts")) == ((june, 0o2775), (february_20, 0o700))
+  })
+}
+
+test "a folder stays locked in a later run, whatever became of the others" with scenarios {
+  in_utc(() => {
+    two_folders()
+    put_folder("new/ep1", each(o_clock(15), day), 0o700)
+    chmod("new/contracts", 0o700)
+    put_folder("new/ideas", o_clock(15))
+    _ = output_of(repair_command)
+    put_folder("new/ideas", day)
+    _ = output_of("{repair_command} {each("", first_day, second_day)}")
+    expect state("new/ep1").1 == 0o700
+  })
+}
+
+test "so does one whose mode was kept, if another move is named" with scenarios {
+  in_utc(() => {
+    two_folders()
+    chmod("new/ep1", 0o700)
+    put_folder("new/private", day + o_clock(9), 0o700)
+    for options in ["", second_day] { _ = output_of("{repair_command} {options}") }
+    expect state("new/ep1") == (june, 0o700)
+  })
+}
+
+test "a tighter mode from an earlier run is a lock on a folder too" with scenarios {
+  in_utc(() => {
+    two_folders()
+    careful_backup("jan")
+    put_folder("jan/contracts", march, 0o770)
+    for backup in ["old", "jan"] { _ = output_of("apply new {backup} --record u") }
+    expect state("new/contracts") == (march, 0o700)
+  })
+}
+
+test "a restored mode doesn't make other folders look locked, and nor does a file" with scenarios {
+  in_utc(() => {
+    two_folders()
+    chmod("new/ep1/a", 0o666)
+    put_folder("new/ep1/stills", o_clock(15))
+    put_folder("new/ep1", o_clock(15))
+    put_folder("jan/ep1/stills", may, 0o775)
+    _ = output_of(repair_command)
+    expect state("new/ep1") == (o_clock(15), 0o2775)
+    _ = output_of("apply new old jan --record u {each("", first_day)}")
+    expect state("new/ep1/stills") == (may, 0o775)
+  })
+}
+
+test "a further batch's folder keeps its date, but shows that others were locked" with scenarios {
+  in_utc(() => {
+    two_folders()
+    for name in ["ep1", "contracts"] { chmod("new/{name}", 0o700) }
+    batch("d", 3, o_clock(17))
+    put_folder("old/stills", may)
+    put_folder("new/stills", o_clock(17))
+    _ = output_of(repair_command)
+    expect (state("new/ep1"), state("new/stills")) == ((june, 0o700), (o_clock(17), 0o755))
+  })
+}
+
+test "a later run that names the mode restores a folder's that was kept" with scenarios {
+  in_utc(() => {
+    two_folders()
+    put_folder("new/inbox", o_clock(15), 0o777)
+    _ = output_of(repair_command)
+    expect state("new/ep1") == (june, 0o755)
+    _ = output_of("{repair_command} --moved-mode 644")
+    expect state("new/ep1") == (june, 0o2775)
+  })
+}
+
+// The last version that knew nothing of folders wrote this, as it repaired the six scripts.
+const files_only_record: [u8] = embed "golden/record-v3.json"
+
+test "a run with a record of files alone repairs the folders that it left" with scenarios {
+  in_utc(() => {
+    two_folders()
+    for found in entries_in("old") {
+      main_host().run_function(() => {
+        file_details.set_metadata(
+          io.Folder.open_to_edit("new"),
+          found.path,
+          mode: Int(found.mode),
+          modified: at(found.seconds),
+        )
+      })
+    }
+
+    folder = main_host().run_function(() => io.real_path("new"))
+    write_file("u", files_only_record.replace("/scripts", folder))
+    output = output_of(repair_command)
+    expect output.contains("{both_entries}\n\n0 of 6 files repaired.")
+    expect output.contains("\n2 of 2 folders repaired.\n") and is_as_in_old()
+  })
+}

@@ -127,7 +127,7 @@ pub fn other_bursts(move: Move, moved: Tree, saved: [Tree], changes: [Change]) -
 }
 
 // The files that were repaired no longer show the move, so the record stands in for them.
-fn before_repairs(files: [File], move: Move, changes: [Change]) -> List<File> {
+pub fn before_repairs(files: [File], move: Move, changes: [Change]) -> List<File> {
   if changes.is_empty() { return files }
   var found = Map.of(files, file => ((file.path, file.date), file))
   for change in reverse changes {

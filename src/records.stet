@@ -86,6 +86,8 @@ pub data Record {
   shown_rights: Mode = 0,  // more rights that the move gave, which its files may no longer show
   changes: List<Change>,  // oldest first, so a file may have several
   folder_changes: List<Change> = [],  // likewise
+  usual_folder_mode: Mode? = none,  // none until a run has seen a moved folder
+  shown_folder_rights: Mode = 0,  // a folder that lacks one of these has been locked
 }
 
 // An earlier program mustn't read this version, since it would drop the folders from it.

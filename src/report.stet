@@ -159,6 +159,7 @@ pub fn folder_verdict_lines(verdict: folders.Verdict, move: Move, local: Zone) -
   if verdict.date_from is some(chosen) {
     out.push(date_change(now.date, chosen.saved.date, local))
     out.push("  same names as {folder_location(chosen)}")
+    if not verdict.is_moved { out.push("  that replaces the date from an earlier run") }
   } else {
     out.push("date kept: {why_folder_date_is_kept(verdict, move)}")
   }

@@ -88,6 +88,12 @@ pub fn has_given_date(file: File, dates: GivenDates) -> Bool {
   not given_to(file, dates).is_empty()
 }
 
+pub fn given_date(file: File, dates: GivenDates) -> FileTime? {
+  claim if result is some(date) { still_has(file, date, dates) }
+
+  given_to(file, dates).first()?.date
+}
+
 // Returns the stopgap that this file still has. It may only be a new backup that shows it for one.
 pub fn date_of(file: File, dates: GivenDates, leads: [Lead]) -> FileTime? {
   claim every given: Given {
