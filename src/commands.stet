@@ -94,7 +94,7 @@ pub fn apply(
   claim before repairs.apply(_, made, _) {
     every save_record(_, saved, _) returned _ {
       any earlier_record(_, _) returned loaded {
-        saved.changes == records.changes_in(loaded) + made
+        goes_on_from(saved.changes, records.changes_in(loaded), made)
       }
     }
   }
@@ -119,14 +119,18 @@ pub fn apply(
     }
   }
 
-  // The record is saved once, at the path that was given.
-  claim save_record.calls.size <= 1
+  // The record is saved at the path that was given, and once more at most, after the folders.
+  claim save_record.calls.size <= 2
+  claim before folder_repairs.change_downward(_, _) { save_record.calls.size <= 1 }
   claim before save_record(to, _, _) { to == record_path }
 
-  // It only replaces a record that was read from there, and starts with all of that one's changes.
+  // It only replaces a record that it started, or else one that was read from there, and then it
+  // starts with all of that one's changes.
   claim before save_record(_, saved, is_new) {
-    is_new or any load_record(from, _) returned loaded {
-      from == record_path and loaded.changes.is_prefix_of(saved.changes)
+    is_new or save_record(is_new: true) returned _ or any load_record(from, _) returned loaded {
+      from == record_path
+        and loaded.changes.is_prefix_of(saved.changes)
+        and loaded.folder_changes.is_prefix_of(saved.folder_changes)
     }
   }
 
@@ -174,14 +178,34 @@ pub fn apply(
 
   if is_news { save_record(record_path, record, is_new: earlier is none) }
   progress = folder_repairs.change_downward(folder, folder_changes)
-  outcomes = repairs.apply(folder, changes, progress.waiting)
+  var problems = found.problems
+
+  // A file that has its date back looks repaired, so the record has to say first that it isn't.
+  outcomes = {
+    if progress.outcomes.any((_, outcome) => outcome is :trouble(_)) {
+      noted = Record {
+        ..record,
+        changes: records.changes_in(earlier) + progress.mark_held(changes),
+        folder_changes: records.folder_changes_in(earlier)
+          + progress.as_taken(folder, folder_changes),
+      }
+
+      if noted != record { save_record(record_path, noted, is_new: false) }
+    }
+
+    repairs.apply(folder, changes, progress.waiting)
+  } catch e {
+    problems.push(e.unquoted())
+    changes.map(_ => Outcome.trouble("the record couldn't be saved"))
+  }
+
   troubles = troubles_of(
     changes.map(change => change.path) + progress.outcomes.keys(),
     outcomes + progress.outcomes.values(),
   )
   present = recorded_paths(found.moved.files, record.changes)
     + recorded_paths(found.moved.folders, record.folder_changes)
-  var problems = found.problems + problems_of(folder, troubles)
+  problems += problems_of(folder, troubles)
   sync(folder, present, troubles) catch e { problems.push(e.unquoted()) }
 
   print_report(planned, for_folders, "repaired", troubles, others, local)
@@ -313,6 +337,10 @@ fn print_report(
   print(report.summary(planned, verb, troubles))
   if report.folder_summary(for_folders, verb, troubles) is some(line) { print(line) }
   for line in report.advice(planned, for_folders, others, local) { print(line) }
+}
+
+spec fn goes_on_from(saved: [Change], earlier: [Change], made: [Change]) -> Bool {
+  earlier.is_prefix_of(saved) and records.are_noted_from(saved[earlier.size..], made)
 }
 
 spec fn are_repairs_of(changes: [Change], planned: Plan) -> Bool {

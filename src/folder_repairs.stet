@@ -46,6 +46,29 @@ fn has_lost_rights(top: io.Folder, change: Change, outcome: Outcome) -> Bool {
   seen is some(mode) and not order.gains(change.after.mode, mode)
 }
 
+// Returns the changes as the disk took them. Linux drops the set-group-ID bit for a user who isn't
+// in the folder's group, and undo would take what's left for a mode that was set since.
+pub fn Progress.as_taken(self, top: io.Folder, changes: [Change]) -> List<Change> {
+  claim records.are_noted_from(result, changes)
+
+  changes.map(change => {
+    if @outcomes.get(change.path) is not some(:trouble(_)) { return change }
+    lesser = change.without_set_group_id()
+    seen = repairs.mode_at(top, change.path) catch _ { return change }
+    if seen == lesser.after.mode { lesser } else { change }
+  })
+}
+
+// Marks the changes of files whose modes have to wait.
+pub fn Progress.mark_held(self, changes: [Change]) -> List<Change> {
+  claim records.are_noted_from(result, changes)
+
+  changes.map(change => {
+    is_held = order.gives_a_right(change) and order.is_below(change.path, @waiting)
+    if is_held { Change { ..change, is_mode_held: true } } else { change }
+  })
+}
+
 // Groups the changes by how deep their folders are, from the top.
 fn by_depth(changes: [Change]) -> List<List<Change>> {
   levels = changes.group_by(change => change.path.count("/"))

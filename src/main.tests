@@ -1574,15 +1574,15 @@ test "a backup without modes only gives folders their dates" with scenarios {
   })
 }
 
-// Runs a command on a disk that refuses just the first change after the record is saved. That's
-// the mode of the first folder.
-fn run_with_refusal(command: Str) -> CommandResult {
+// Runs a command on a disk that refuses the first change after the record is saved. That's
+// the mode of the first folder. `then_after` counts the changes up to any further refusal.
+fn run_with_refusal(command: Str, then_after: [Int] = []) -> CommandResult {
   changes_to_save = 5
-  main_host().edit_disk(disk => { disk.failing_changes = [changes_to_save] })
+  main_host().edit_disk(disk => { disk.failing_changes = [changes_to_save] + then_after })
   run_command(command)
 }
 
-test "nothing gains a right below a folder that can't lose one" with scenarios {
+test "nothing gains a right below a folder until it has lost one" with scenarios {
   in_utc(() => {
     two_folders()
     result = run_with_refusal(repair_command)
@@ -1593,6 +1593,10 @@ test "nothing gains a right below a folder that can't lose one" with scenarios {
     for name in ["x", "y", "z"] {
       expect state("new/contracts/{name}") == (state("old/contracts/{name}").0, 0o644)
     }
+
+    if each(false, true) { chmod("new/contracts", 0o700) }
+    _ = output_of(repair_command)
+    expect is_as_in_old()
   })
 }
 
@@ -1718,5 +1722,23 @@ test "a run with a record of files alone repairs the folders that it left" with 
     output = output_of(repair_command)
     expect output.contains("{both_entries}\n\n0 of 6 files repaired.")
     expect output.contains("\n2 of 2 folders repaired.\n") and is_as_in_old()
+  })
+}
+
+// Whether anyone could read a contract that its group may change, which never was so.
+fn is_exposed() -> Bool {
+  (state("new/contracts").1 & 0o005) != 0
+    and entries_in("new/contracts").any(found => found.mode == 0o664)
+}
+
+test "whatever else fails after a folder refuses its mode, the repair can be finished"
+    with scenarios {
+  in_utc(() => {
+    two_folders()
+    _ = run_with_refusal(repair_command, then_after: [each(0..30)])
+    expect not is_exposed()
+    main_host().edit_disk(disk => { disk.failing_changes = [] })
+    _ = output_of(repair_command)
+    expect is_as_in_old()
   })
 }

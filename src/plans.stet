@@ -211,6 +211,7 @@ fn Evidence.edited_since(self, backup: Backup, given: GivenDates) -> List<File> 
 // deliberate is only judged again if the move's is named.
 fn Evidence.awaits_mode(self, file: File, given: GivenDates) -> Bool {
   stopgaps.lacks_mode(file, given)
+    or stopgaps.has_held_mode(file, given)
     or (@named_mode is not none and stopgaps.has_kept_mode(file, given))
 }
 

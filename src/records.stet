@@ -16,6 +16,7 @@ pub data Change {
   has_copy_date: Bool = false,  // so its new date gives way if an older one turns up
   lacks_mode: Bool = false,     // no careful copy showed its mode, so a later backup still may
   is_mode_kept: Bool = false,   // as deliberate, so naming the move's mode may still restore it
+  is_mode_held: Bool = false,   // by a folder above it, so a later run has to restore it
   is_undone: Bool = false,      // so a later undo passes over it
 } where before.date == after.date or digest is not none, "a change of date needs a digest"
 
@@ -127,6 +128,19 @@ pub fn folder_changes_in(record: Record?) -> [Change] {
   claim if record is some(found) { result == found.folder_changes } else { result.is_empty() }
 
   if record is some(found) { found.folder_changes } else { [] }
+}
+
+// Whether these are the `planned` changes, apart from notes of how far their modes got.
+pub spec fn are_noted_from(changes: [Change], planned: [Change]) -> Bool {
+  changes.size == planned.size and every at, change in planned {
+    changes[at] == change
+      or changes[at] == Change { ..change, is_mode_held: true }
+      or changes[at] == change.without_set_group_id()
+  }
+}
+
+pub fn Change.without_set_group_id(self) -> Change {
+  Change { ..self, after: State { date: @after.date, mode: @after.mode & 0o5777 } }
 }
 
 // Whether two records differ only in which changes are marked as undone.

@@ -1,13 +1,19 @@
 // Finds what earlier runs left unsettled: a mode that no careful copy showed, a mode that was kept
-// as deliberate, or a stopgap, which is a backup's copy date that a file was given for want of an
-// older one.
+// as deliberate or held up by a folder, or a stopgap, which is a backup's copy date that a file was
+// given for want of an older one.
 import system { FileTime }
 import ./matching { Lead }
 import ./records { Change }
 import ./tree { Digest, File, Mode }
 
 // A date that an earlier run gave, and what it knew of it.
-pub data Given { date: FileTime, has_copy_date: Bool, lacks_mode: Bool, kept_mode: Mode? }
+pub data Given {
+  date: FileTime,
+  has_copy_date: Bool,
+  lacks_mode: Bool,
+  kept_mode: Mode?,
+  held_mode: Mode?,
+}
 
 // They're found by contents, since a file may have been renamed between the runs, and by their
 // second, since thousands of files may be identical.
@@ -36,6 +42,7 @@ pub fn given_by(change: Change) -> Given {
     has_copy_date: change.has_copy_date,
     lacks_mode: change.lacks_mode,
     kept_mode: if change.is_mode_kept { change.after.mode } else { none },
+    held_mode: if change.is_mode_held { change.before.mode } else { none },
   }
 }
 
@@ -123,4 +130,9 @@ pub fn lacks_mode(file: File, dates: GivenDates) -> Bool {
 // Whether this file still has the mode that was kept as deliberate when it got its date.
 pub fn has_kept_mode(file: File, dates: GivenDates) -> Bool {
   given_to(file, dates).any(given => given.kept_mode == file.mode)
+}
+
+// Whether this file still has the mode that a folder made it keep when it got its date.
+pub fn has_held_mode(file: File, dates: GivenDates) -> Bool {
+  given_to(file, dates).any(given => given.held_mode == file.mode)
 }
