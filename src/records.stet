@@ -183,6 +183,15 @@ pub fn Change.undo(self, size: Int, digest: Digest, now: State) -> State? {
   State { date: @before.date, mode: if now.mode == @after.mode { @before.mode } else { now.mode } }
 }
 
+// An undo that couldn't set the mode may have put back the date from before an `earlier` change.
+fn Change.undo_mode(self, size: Int, digest: Digest, now: State, earlier: [Change]) -> State? {
+  has_old_date =
+    earlier.any(change => change.before.date == now.date and change.after.date != now.date)
+  if not has_old_date { return none }
+  undone = try @undo(size, digest, State { ..now, date: @before.date })
+  State { ..now, mode: undone.mode }
+}
+
 // Whether a change could have left a file like this, if it was made in full, in part or not at all.
 spec fn may_leave(change: Change, state: State) -> Bool {
   (state.date == change.before.date or state.date == change.after.date)
@@ -230,7 +239,10 @@ pub fn undo_all(changes: [Change], size: Int, digest: Digest, now: State) -> Sta
       undone == changes[at].before
     }
 
-    undone = change.undo(size, digest, undone else now) else undone
+    state = undone else now
+    undone = change.undo(size, digest, state)
+      else change.undo_mode(size, digest, state, changes[..at])
+      else undone
   }
 
   undone

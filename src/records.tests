@@ -27,6 +27,13 @@ test "several runs are undone together, but not past a save that came between th
   expect undo_all([first, after_save], 1, digest, second.after) == after_save.before
 }
 
+test "a later run's mode is still undone if an undo has only put back the date" {
+  first = change(state(-day, 0o644))
+  second = Change { ..change(state(each(-day, -9 * day), 0o600)), before: first.after }
+  expect undo_all([first, second], 1, digest, state(0, 0o600)) == first.before
+  expect undo_all([first, second], 1, digest, state(0, 0o640)) == state(0, 0o640)
+}
+
 // The first version of the program wrote this. Only its second change has a copy date.
 const first_version: [u8] = embed "golden/record-v1.json"
 
