@@ -13,6 +13,7 @@ import ./plans { Evidence, Plan, Verdict }
 import ./records { Change, Record, State }
 import ./repairs { Outcome }
 import ./report
+import ./reversals { Reversal }
 import ./scan { Scan }
 import ./tree { File, Mode }
 import ./versions { Sketches }
@@ -199,10 +200,8 @@ pub fn apply(
     changes.map(_ => Outcome.trouble("the record couldn't be saved"))
   }
 
-  troubles = troubles_of(
-    changes.map(change => change.path) + progress.outcomes.keys(),
-    outcomes + progress.outcomes.values(),
-  )
+  paths = changes.map(change => change.path) + progress.outcomes.keys()
+  troubles = troubles_of(outcomes_by_path(paths, outcomes + progress.outcomes.values()))
   present = recorded_paths(found.moved.files, record.changes)
     + recorded_paths(found.moved.folders, record.folder_changes)
   problems += problems_of(folder, troubles)
@@ -214,12 +213,12 @@ pub fn apply(
 }
 
 pub fn undo(path: Path, record_path: Path, local: Zone) -> List<Text> {
-  claim never uses file_details.set_metadata except [repairs.undo]
+  claim never uses file_details.set_metadata except [repairs.undo, Reversal.close, Reversal.reopen]
   claim if succeeds { repairs.undo called }
 
   // Each file in the record that was named is undone by all of its changes that still stand, in
   // their order.
-  claim before repairs.undo(_, by_path) {
+  claim before repairs.undo(_, by_path, _) {
     any load_record(from, _) returned record {
       kept = record.changes.filter(change => not change.is_undone)
       from == record_path
@@ -228,38 +227,72 @@ pub fn undo(path: Path, record_path: Path, local: Zone) -> List<Text> {
     }
   }
 
-  // The record only gains marks, and only after the undo and a sync that succeeded.
+  // The record only gains the folders' halfway steps, and marks. It only gains those after the undo
+  // and a sync that succeeded.
+  claim before Record.with_folder_changes(record, added) {
+    (any load_record(_, _) returned loaded { loaded == record })
+      and any Reversal.halfway(_) returned steps { steps == added }
+  }
+
   claim before save_record(to, saved, _) {
     to == record_path
-      and repairs.undo returned _
-      and io.Folder.sync_all returned _
-      and any load_record(_, _) returned loaded { records.is_marked_from(saved, loaded) }
+      and any Record.with_folder_changes(_, _) returned begun {
+        saved == begun
+          or (repairs.undo returned _
+            and Reversal.reopen returned _
+            and last io.Folder.sync_all returned _
+            and records.is_marked_from(saved, begun))
+      }
   }
 
   folder = io.Folder.open_to_edit(path)
   _lock = folder.lock()
-  record = load_record(record_path, path)
-  recorded = Set.of(record.changes.map(change => change.path)).size
-  by_path = record.changes.filter(change => not change.is_undone).group_by(change => change.path)
-  paths = by_path.keys()
-  outcomes = repairs.undo(folder, by_path)
-  troubles = troubles_of(paths, outcomes)
-  var problems = problems_of(folder, troubles), put_back = Set<Text>()
-  for at, outcome in outcomes {
-    if outcome is :changed(_, _) | :unchanged { put_back.add(paths[at]) }
+  loaded = load_record(record_path, path)
+  reversal = Reversal.new(folder, records.standing(loaded.folder_changes))
+  halfway = reversal.halfway()
+  record = loaded.with_folder_changes(halfway)
+  var failures = Set<Text>()
+  if not halfway.is_empty() {
+    save_record(record_path, record, is_new: false) catch e { failures.add(e.unquoted()) }
   }
 
+  closing = reversal.close(folder)
+  by_path = records.standing(record.changes)
+  files = outcomes_by_path(by_path.keys(), repairs.undo(folder, by_path, closing.waiting))
+  troubles = troubles_of(files)
+  var is_synced = true
+  sync(folder, files.keys(), troubles) catch e {
+    failures.add(e.unquoted())
+    is_synced = false
+  }
+
+  exposed = by_path.filter_map((name, changes) => {
+    is_exposed =
+      not is_synced or (troubles.has(name) and reversals.may_keep_a_right(folder, name, changes))
+    if is_exposed { Text(name) } else { none }
+  })
+
+  folders = reversal.reopen(folder, closing, exposed)
   {
-    sync(folder, paths, troubles)
-    if not put_back.is_empty() {
-      save_record(record_path, record.with_undone(put_back), is_new: false)
+    sync(folder, folders.keys(), troubles_of(folders))
+    (paths, folder_paths) = (put_back(files), put_back(folders))
+    if is_synced and not (paths.is_empty() and folder_paths.is_empty()) {
+      save_record(record_path, record.with_undone(paths, folder_paths), is_new: false)
     }
   } catch e {
-    problems.push(e.unquoted())
+    failures.add(e.unquoted())
   }
 
-  for line in report.undo_lines(paths, outcomes, recorded, local) { print(line) }
-  problems
+  for line in report.undo_lines(record, files, folders, local) { print(line) }
+  problems_of(folder, troubles) + problems_of(folder, troubles_of(folders)) + failures.keys()
+}
+
+fn put_back(outcomes: Map<Text, Outcome>) -> Set<Text> {
+  Set.of(outcomes.filter_map((path, outcome) => if outcome is :changed(_, _) | :unchanged {
+    path
+  } else {
+    none
+  }))
 }
 
 fn open_backups(folder: Path, backups: [cli.File]) -> List<io.Folder> {
@@ -453,10 +486,14 @@ fn problems_of(folder: io.Folder, troubles: Map<Text, Text>) -> List<Text> {
   troubles.map((path, trouble) => "{folder.name_of(path)}: {trouble}")
 }
 
-fn troubles_of(paths: [Text], outcomes: [Outcome]) -> Map<Text, Text> {
+fn outcomes_by_path(paths: [Text], outcomes: [Outcome]) -> Map<Text, Outcome> {
+  Map.of_pairs(List.filled_by(paths.size, at => (paths[at], outcomes[at])))
+}
+
+fn troubles_of(outcomes: Map<Text, Outcome>) -> Map<Text, Text> {
   var troubles = Map<Text, Text>()
-  for at, outcome in outcomes {
-    if outcome is :trouble(trouble) { troubles[paths[at]] = trouble }
+  for path, outcome in outcomes {
+    if outcome is :trouble(trouble) { troubles[path] = trouble }
   }
 
   troubles

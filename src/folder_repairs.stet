@@ -70,7 +70,7 @@ pub fn Progress.mark_held(self, changes: [Change]) -> List<Change> {
 }
 
 // Groups the changes by how deep their folders are, from the top.
-fn by_depth(changes: [Change]) -> List<List<Change>> {
+pub fn by_depth(changes: [Change]) -> List<List<Change>> {
   levels = changes.group_by(change => change.path.count("/"))
   levels.entry_list().sorted_by(level => level.key).map(level => level.value)
 }

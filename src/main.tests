@@ -1611,10 +1611,13 @@ test "a later run replaces the dates that folders got from a careless backup" wi
   in_utc(() => {
     two_folders()
     careless_usb()
+    before = states("new")
     _ = output_of("apply new usb --record u")
     for name in ["ep1", "contracts"] { expect state("new/{name}") == (february_20, 0o755) }
     _ = output_of("apply new usb old --record u")
     expect is_as_in_old()
+    _ = output_of("undo new --record u")
+    expect states("new") == before
   })
 }
 
@@ -1706,6 +1709,7 @@ const files_only_record: [u8] = embed "golden/record-v3.json"
 test "a run with a record of files alone repairs the folders that it left" with scenarios {
   in_utc(() => {
     two_folders()
+    before = states("new")
     for found in entries_in("old") {
       main_host().run_function(() => {
         file_details.set_metadata(
@@ -1722,6 +1726,8 @@ test "a run with a record of files alone repairs the folders that it left" with 
     output = output_of(repair_command)
     expect output.contains("{both_entries}\n\n0 of 6 files repaired.")
     expect output.contains("\n2 of 2 folders repaired.\n") and is_as_in_old()
+    _ = output_of("undo new --record u")
+    expect states("new") == before
   })
 }
 
@@ -1740,5 +1746,60 @@ test "whatever else fails after a folder refuses its mode, the repair can be fin
     main_host().edit_disk(disk => { disk.failing_changes = [] })
     _ = output_of(repair_command)
     expect is_as_in_old()
+  })
+}
+
+test "undo puts the folders back too, and only once" with scenarios {
+  in_utc(() => {
+    two_folders()
+    chmod("old/contracts", each(0o700, 0o770))
+    before = states("new")
+    _ = output_of(repair_command)
+    expect output_of("undo new --record u").ends_with("""
+      ep1/
+        date 2025-06-01 10:00:00 -> 2026-03-14 15:00:02
+        mode 2775 -> 755
+      6 of 6 files put back.
+      2 of 2 folders put back.
+
+      """)
+
+    expect states("new") == before
+    chmod("new/ep1", 0o2775)
+    expect output_of("undo new --record u") == "0 of 6 files put back.\n0 of 2 folders put back.\n"
+  })
+}
+
+test "undo leaves alone a folder that has changed since its repair" with scenarios {
+  in_utc(() => {
+    two_folders()
+    before = (listing("new"), state("new/contracts"))
+    _ = output_of(repair_command)
+    put("new/ep1/d", "INT. d", day)
+    changed = state("new/ep1").0
+    expect output_of("undo new --record u").ends_with("""
+      ep1/
+        left alone: it has changed since the repair
+      6 of 6 files put back.
+      1 of 2 folders put back.
+
+      """)
+
+    expect listing("new")[..6] == before.0 and state("new/contracts") == before.1
+    expect state("new/ep1") == (changed, 0o2775)
+  })
+}
+
+test "undo keeps a folder's mode that was set since, and reports one that has gone" with scenarios {
+  in_utc(() => {
+    two_folders()
+    chmod("old/contracts", 0o770)
+    _ = output_of(repair_command)
+    chmod("new/contracts", 0o750)
+    main_host().run_function(() => io.rename("new/ep1", "new/pilot"))
+    undone = run_command("undo new --record u")
+    expect undone.exit_code == 1
+    expect undone.stdout.contains("\nep1/\n  FAILED: no such file or folder\n")
+    expect state("new/contracts") == (o_clock(15) + 5, 0o750)
   })
 }

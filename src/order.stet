@@ -20,6 +20,13 @@ test gains {
   0o777, 0o1777 => false
 }
 
+// Returns how far a mode can go toward another without giving any right.
+pub fn narrowed(from: Mode, to: Mode) -> Mode {
+  claim not gains(from, result) and not gains(to, result)
+
+  if gains(from, to) { (from & to) | ((from | to) & 0o1000) } else { to }
+}
+
 pub fn gives_a_right(change: Change) -> Bool { gains(change.before.mode, change.after.mode) }
 
 pub fn takes_a_right(change: Change) -> Bool { gains(change.after.mode, change.before.mode) }

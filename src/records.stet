@@ -145,25 +145,45 @@ pub fn Change.without_set_group_id(self) -> Change {
 
 // Whether two records differ only in which changes are marked as undone.
 pub spec fn is_marked_from(marked: Record, record: Record) -> Bool {
-  Record { ..marked, changes: record.changes } == record
-    and marked.changes.size == record.changes.size
-    and every at, change in record.changes {
-      Change { ..marked.changes[at], is_undone: change.is_undone } == change
-    }
+  Record { ..marked, changes: record.changes, folder_changes: record.folder_changes } == record
+    and are_marked_from(marked.changes, record.changes)
+    and are_marked_from(marked.folder_changes, record.folder_changes)
 }
 
-pub fn Record.with_undone(self, paths: Set<Text>) -> Record {
+pub spec fn are_marked_from(marked: [Change], changes: [Change]) -> Bool {
+  marked.size == changes.size and every at, change in changes {
+    Change { ..marked[at], is_undone: change.is_undone } == change
+  }
+}
+
+pub fn Record.with_undone(self, paths: Set<Text>, folder_paths: Set<Text>) -> Record {
   claim is_marked_from(result, self)
   claim every at, change in @changes {
     result.changes[at].is_undone == (change.is_undone or paths.has(change.path))
   }
 
-  changes = @changes.map(change => Change {
-    ..change,
-    is_undone: change.is_undone or paths.has(change.path),
-  })
+  claim every at, change in @folder_changes {
+    result.folder_changes[at].is_undone == (change.is_undone or folder_paths.has(change.path))
+  }
 
-  Record { ..self, changes }
+  Record {
+    ..self,
+    changes: mark_undone(@changes, paths),
+    folder_changes: mark_undone(@folder_changes, folder_paths),
+  }
+}
+
+fn mark_undone(changes: [Change], paths: Set<Text>) -> List<Change> {
+  changes.map(change => Change { ..change, is_undone: change.is_undone or paths.has(change.path) })
+}
+
+pub fn Record.with_folder_changes(take self, added: [Change]) -> Record {
+  Record { ..self, folder_changes: @folder_changes + added }
+}
+
+// Returns the changes that haven't been undone, by path.
+pub fn standing(changes: [Change]) -> Map<Text, List<Change>> {
+  changes.filter(change => not change.is_undone).group_by(change => change.path)
 }
 
 // Returns the state that a file had before this change, or none if it has been edited or replaced
@@ -246,6 +266,11 @@ pub fn undo_all(changes: [Change], size: Int, digest: Digest, now: State) -> Sta
   }
 
   undone
+}
+
+// Likewise for a folder. Only its date says whether it has changed, whatever `names` it now holds.
+pub fn undo_folder(changes: [Change], names: Digest, now: State) -> State? {
+  undo_all(changes.map(change => Change { ..change, size: 0, digest: names }), 0, names, now)
 }
 
 // FAT rounds a date to two seconds, and other disks to less.

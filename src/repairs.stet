@@ -18,6 +18,7 @@ table Mishap    | words: Str {
 // Why a file or a folder may not gain a right yet.
 pub table Hold | words: Str {
   above        | "its mode has to wait until a folder above it has lost a right"
+  below        | "it stays closed until what's below it has been put back"
 }
 
 pub fn Hold.if_below(path: Str, waiting: Set<Text>) -> Hold? {
@@ -68,16 +69,23 @@ pub fn apply_to_folder(top: io.Folder, change: Change, hold: Hold?) -> Outcome {
 }
 
 // Undoes each file's changes, and returns how it went.
-pub fn undo(folder: io.Folder, by_path: Map<Text, List<Change>>) -> List<Outcome> {
+pub fn undo(
+  folder: io.Folder,
+  by_path: Map<Text, List<Change>>,
+  waiting: Set<Text>,
+) -> List<Outcome> {
   claim never uses file_details.set_metadata except [undo_one]
-  claim before undo_one(_, path, changes) {
+  claim before undo_one(_, path, changes, _) {
     by_path.get(path) is some(recorded) and recorded == changes
   }
 
-  cores.map(by_path.entry_list(), entry => undo_one(folder, entry.key, entry.value))
+  cores.map(
+    by_path.entry_list(),
+    entry => undo_one(folder, entry.key, entry.value, Hold.if_below(entry.key, waiting)),
+  )
 }
 
-fn undo_one(folder: io.Folder, path: Str, changes: [Change]) -> Outcome {
+fn undo_one(folder: io.Folder, path: Str, changes: [Change], hold: Hold?) -> Outcome {
   claim never uses file_details.set_metadata except [set_state]
   claim before io.Folder.open(_, opened) { opened == path }
 
@@ -91,7 +99,10 @@ fn undo_one(folder: io.Folder, path: Str, changes: [Change]) -> Outcome {
 
   claim before set_state(_, digest, now, wanted) {
     any records.undo_all(_, _, found, seen) returned state {
-      state == wanted and digest == found and now == seen
+      state is some(undone)
+        and wanted == allowed(now, undone, hold)
+        and digest == found
+        and now == seen
     }
   }
 
@@ -105,7 +116,7 @@ fn undo_one(folder: io.Folder, path: Str, changes: [Change]) -> Outcome {
     size = file.size()
     now = state_of(file)
     wanted = records.undo_all(changes, size, digest, now) else return :edited
-    set_state(file, digest, now, wanted)
+    set_allowed(file, digest, now, wanted, hold)
   })
 }
 
@@ -128,7 +139,7 @@ fn attempt(work: fn() -> Outcome fails Hold | Mishap | io.Error) -> Outcome {
   }
 }
 
-fn state_of(file: any Opened) -> State {
+pub fn state_of(file: any Opened) -> State {
   metadata = file_details.metadata_of(file)
   State { date: metadata.modified, mode: Mode(metadata.mode) }
 }

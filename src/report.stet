@@ -7,6 +7,7 @@ import ./folder_plans { FolderPlan }
 import ./folders { Match }
 import ./matching { Lead }
 import ./plans { Plan, Verdict }
+import ./records { Change, Record }
 import ./repairs { Outcome }
 import ./tree { Mode }
 
@@ -249,23 +250,47 @@ pub fn advice(plan: Plan, for_folders: FolderPlan, others: [Burst], local: Zone)
   out
 }
 
-// `recorded` counts the record's files, including those that an earlier undo put back.
-pub fn undo_lines(paths: [Text], outcomes: [Outcome], recorded: Int, local: Zone) -> List<Text> {
+pub fn undo_lines(
+  record: Record,
+  files: Map<Text, Outcome>,
+  subfolders: Map<Text, Outcome>,
+  local: Zone,
+) -> List<Text> {
   var out = List<Text>()
-  for at, outcome in outcomes {
-    if outcome is not :unchanged { out.push(paths[at]) }
-    match outcome {
-      :changed(from, to) => {
-        if from.date != to.date { out.push("  {date_change(from.date, to.date, local)}") }
-        if from.mode != to.mode { out.push("  {mode_change(from.mode, to.mode)}") }
-      }
-      :unchanged => {}
-      :edited => out.push("  left alone: it was saved since the repair")
-      :trouble(trouble) => out.push("  FAILED: {trouble}")
-    }
+  for path, outcome in files {
+    out.append(outcome_lines(path, outcome, "it was saved", local))
   }
 
-  undone = outcomes.count(outcome => outcome is :changed(_, _))
-  out.push("{undone.with_commas()} of {recorded.with_noun("file", "files")} put back.")
+  for path, outcome in subfolders {
+    out.append(outcome_lines("{path}/", outcome, "it has changed", local))
+  }
+
+  out.push(undo_summary(record.changes, files, "file", "files"))
+  if not record.folder_changes.is_empty() {
+    out.push(undo_summary(record.folder_changes, subfolders, "folder", "folders"))
+  }
+
   out
+}
+
+fn outcome_lines(name: Str, outcome: Outcome, why_left: Str, local: Zone) -> List<Text> {
+  var out: List<Text> = [name]
+  match outcome {
+    :changed(from, to) => {
+      if from.date != to.date { out.push("  {date_change(from.date, to.date, local)}") }
+      if from.mode != to.mode { out.push("  {mode_change(from.mode, to.mode)}") }
+    }
+    :unchanged => return []
+    :edited => out.push("  left alone: {why_left} since the repair")
+    :trouble(trouble) => out.push("  FAILED: {trouble}")
+  }
+
+  out
+}
+
+// The total includes what an earlier undo put back.
+fn undo_summary(changes: [Change], outcomes: Map<Text, Outcome>, one: Str, many: Str) -> Text {
+  recorded = Set.of(changes.map(change => change.path)).size
+  undone = outcomes.count((_, outcome) => outcome is :changed(_, _))
+  "{undone.with_commas()} of {recorded.with_noun(one, many)} put back."
 }
