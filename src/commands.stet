@@ -252,10 +252,7 @@ pub fn undo(path: Path, record_path: Path, local: Zone) -> List<Text> {
   halfway = reversal.halfway()
   record = loaded.with_folder_changes(halfway)
   var failures = Set<Text>()
-  if not halfway.is_empty() {
-    save_record(record_path, record, is_new: false) catch e { failures.add(e.unquoted()) }
-  }
-
+  is_recorded = halfway.is_empty() or try_to_save(record_path, record, edit failures)
   closing = reversal.close(folder)
   by_path = records.standing(record.changes)
   files = outcomes_by_path(by_path.keys(), repairs.undo(folder, by_path, closing.waiting))
@@ -273,6 +270,9 @@ pub fn undo(path: Path, record_path: Path, local: Zone) -> List<Text> {
   })
 
   folders = reversal.reopen(folder, closing, exposed)
+
+  // A folder may have been left halfway, so it's worth another try.
+  if not is_recorded { _ = try_to_save(record_path, record, edit failures) }
   {
     sync(folder, folders.keys(), troubles_of(folders))
     (paths, folder_paths) = (put_back(files), put_back(folders))
@@ -285,6 +285,15 @@ pub fn undo(path: Path, record_path: Path, local: Zone) -> List<Text> {
 
   for line in report.undo_lines(record, files, folders, local) { print(line) }
   problems_of(folder, troubles) + problems_of(folder, troubles_of(folders)) + failures.keys()
+}
+
+fn try_to_save(path: Path, record: Record, edit failures: Set<Text>) -> Bool {
+  save_record(path, record, is_new: false) catch e {
+    failures.add(e.unquoted())
+    return false
+  }
+
+  true
 }
 
 fn put_back(outcomes: Map<Text, Outcome>) -> Set<Text> {

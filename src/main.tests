@@ -1803,3 +1803,126 @@ test "undo keeps a folder's mode that was set since, and reports one that has go
     expect state("new/contracts") == (o_clock(15) + 5, 0o750)
   })
 }
+
+test "wherever apply or undo is cut short, no contract is exposed" with scenarios {
+  in_utc(() => {
+    two_folders()
+    is_undo = each(false, true)
+    if is_undo { _ = output_of(repair_command) }
+    simulate(() => {
+      _ = run_command(if is_undo { "undo new --record u" } else { repair_command })
+    })
+
+    expect not is_exposed()
+  })
+}
+
+// Makes the folders a and a/b and the file a/b/c, with these modes in the backup.
+fn nested(saved: [Mode; 3]) {
+  for n, (name, mode) in [("a/b/c", saved[2]), ("z", Mode(0o644))] {
+    put_all("old", [Entry { path: name, contents: name, seconds: -(n + 1) * day, mode }])
+    put_all("new", [Entry { path: name, contents: name, seconds: n, mode: 0o644 }])
+  }
+
+  put_folder("old/a", may, saved[0])
+  put_folder("old/a/b", june, saved[1])
+  put_folder("new/a", 0)
+  put_folder("new/a/b", 0)
+}
+
+type States = List<(Text, (Int, Int))>
+
+// Checks `new` on its way from one state to another, and then lets the command finish.
+fn check_order_and_finish(command: Str, from: States, to: States) {
+  now = states("new")
+  has_gained = List.filled_by(now.size, n => (now[n].1.1 & ~from[n].1.1 & 0o777) != 0)
+  has_to_lose = List.filled_by(now.size, n => (now[n].1.1 & ~to[n].1.1 & 0o777) != 0)
+  for above, (folder, _) in now {
+    for below, (path, _) in now {
+      if not path.starts_with("{folder}/") { continue }
+      expect not (has_gained[below] and has_to_lose[above])
+      if command.starts_with("undo") { expect not (has_gained[above] and has_to_lose[below]) }
+    }
+  }
+
+  _ = output_of(command)
+  main_host().power_loss()
+  expect states("new") == to
+}
+
+// `run` is given the command that's to go wrong.
+fn check_order(saved: [Mode; 3], is_undo: Bool, run: fn(Str)) {
+  nested(saved)
+  moved = states("new")
+  mended = copy moved[..1] + states("old")[1..]
+  if is_undo {
+    _ = output_of(repair_command)
+    run("undo new --record u")
+    check_order_and_finish("undo new --record u", mended, moved)
+  } else {
+    run(repair_command)
+    check_order_and_finish(repair_command, moved, mended)
+    _ = output_of("undo new --record u")
+    expect states("new") == moved
+  }
+}
+
+test "whatever fails, rights are lost above before they're gained below" with scenarios {
+  set_time_limit(120s)
+  in_utc(() => {
+    saved: [Mode; 3] = each([0o770, 0o770, 0o660], [0o700, 0o775, 0o664], [0o775, 0o700, 0o600])
+    check_order(saved, each(false, true), command => simulate(() => { _ = run_command(command) }))
+  })
+}
+
+type Passed = Int where 0 <= it < 24
+
+fn run_with_two_refusals(command: Str, refusals: (Passed, Passed)) {
+  main_host().edit_disk(disk => { disk.failing_changes = [refusals.0, refusals.1] })
+  _ = run_command(command)
+  main_host().edit_disk(disk => { disk.failing_changes = [] })
+}
+
+test "that holds for any modes, and any two changes that the disk refuses" (
+  rights: [Rights; 3],
+  is_undo: Bool,
+  refusals: (Passed, Passed),
+) with scenarios {
+  in_utc(() => {
+    saved: [Mode; 3] = [rights[0] | 0o500, rights[1] | 0o500, rights[2] | 0o400]
+    check_order(saved, is_undo, command => run_with_two_refusals(command, refusals))
+  })
+}
+
+test "a folder isn't stranded halfway if undo's first save fails, and then something else"
+    with scenarios {
+  in_utc(() => {
+    check_order(
+      [0o500, 0o502, 0o400],
+      is_undo: true,
+      command => run_with_two_refusals(command, (0, each(0..24))),
+    )
+  })
+}
+
+test "a folder that gets a new file at any point of its repair keeps a newer date" with scenarios {
+  in_utc(() => {
+    batch("s", 2, 0)
+    put_folder("old/a", may)
+    var operation = 0
+    loop {
+      operation += 1
+      put_folder("new/a", 0)
+      (_, save) = sim.pause_at_file_operation(
+        operation,
+        1m,
+        () => run_command(repair_command),
+        _ => put("new/a/idea", "A goat testifies.", day),
+      )
+
+      expect if save is none { state("new/a").0 == may } else { state("new/a").0 > day }
+      if save is none { break }
+      remove_file("new/a/idea")
+    }
+  })
+}

@@ -19,7 +19,9 @@ pub fn find_matches(moved: Tree, saved: Tree, homes: Homes, move: Move) -> Map<T
   places[""] = [sources.get("") else "", ""]
   for folder in moved.folders {
     (parent, name) = split_path(folder.path)
-    above = places.get(parent) else panic("a folder comes after its parent")
+
+    // A parent that couldn't be looked at isn't listed, so nothing shows that it was renamed.
+    above = places.get(parent) else [parent]
     own_paths = above.map(place => join_path(place, name)).filter(path => by_path.has(path))
     source: List<Text> = if sources.get(folder.path) is some(path) { [path] } else { [] }
     var here = List<Text>()

@@ -48,3 +48,9 @@ test "a match with a placeholder or a late date is ignored, and no other takes i
   saved.folders[0].date = each(at(0), at(9), FileTime.from_seconds(0))
   expect matches_in(tree_of("b/x=X b/e/"), saved) == "b/e<a/e"
 }
+
+test "a folder still matches if its parent couldn't be looked at" {
+  var moved = tree_of("a/e/")
+  _ = moved.folders.remove(0)
+  expect matches_in(moved, tree_of("a/e/")) == "a/e<a/e"
+}

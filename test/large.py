@@ -24,6 +24,10 @@ def write(path, contents, date, mode):
             file.truncate(contents)
         else:
             file.write(contents)
+    set_state(path, date, mode)
+
+
+def set_state(path, date, mode):
     os.chmod(path, mode)
     os.utime(path, ns=(date, date))
 
@@ -54,6 +58,18 @@ for n in range(COUNT):
         true_date = date = MOVE + (n + 100) * HOUR
     write(path, contents, date, 0o644)
     moved[path], repaired[path] = (date, 0o644), (true_date, true_mode)
+
+for folder in range(COUNT // 10):
+    true_state = MOVE - (folder + 1) * HOUR, rng.choice([0o700, 0o770, 0o2775])
+    path = f"new/ep{folder + 1}"
+    for name, state in (f"old/ep{folder}", true_state), (path, (MOVE, 0o755)):
+        os.mkdir(f"{name}/stills")
+        set_state(f"{name}/stills", *state)
+        set_state(name, *state)
+
+    # Its files were renamed, so it keeps its date, unlike the empty folder in it.
+    moved[path], repaired[path] = (MOVE, 0o755), (MOVE, true_state[1])
+    moved[f"{path}/stills"], repaired[f"{path}/stills"] = (MOVE, 0o755), true_state
 
 run(moved, "plan", "new", "old")
 run(repaired, "apply", "new", "old", "--record", "undo.json")

@@ -30,13 +30,20 @@ echo 'CALL SHEET' | write old/ep2/form '2023-09-01 08:00:00' 600
 echo 'Ọ̀rẹ́ mi' | write "old/$not_utf8" '2022-02-02 02:02:02' 644
 echo '#!/bin/sh' | write old/export.sh '2021-01-01 12:00:00' 4755
 echo 'Ada runs a buka.' | write old/bible '2020-03-03 10:00:00' 644
+mkdir old/ep1/stills
+chmod 2775 old/ep1
+chmod 1770 old/ep1/stills
+chmod 700 old/ep2
+touch -d '2023-10-01 08:00:00.123456789' old/ep1 old/ep1/stills old/ep2
 
-# One careless copy is a backup, and a later one is the move.
+# One careless copy is a backup, and a later one is the move. cp itself keeps sticky bits.
 cp -r --no-preserve=all old usb
-find usb -type f -exec touch -d '2025-07-01 11:00:00' {} +
+chmod -R -t usb
+find usb -exec touch -d '2025-07-01 11:00:00' {} +
 cp -r --no-preserve=all old new
+chmod -R -t new
 echo 'A goat testifies.' > new/idea
-find new -type f -exec touch -d '2026-03-14 15:00:00' {} +
+find new -exec touch -d '2026-03-14 15:00:00' {} +
 
 # Life goes on.
 mv new/ep1 new/pilot
@@ -65,6 +72,9 @@ expect new/export.sh '2021-01-01 12:00:00 755'
 expect new/ep13.fountain '2026-03-14 17:30:00 640'
 expect new/bible '2026-03-14 17:30:00 644'
 expect new/idea '2026-03-14 15:00:00 644'
+expect new/pilot '2023-10-01 08:00:00.123456789 2775'
+expect new/pilot/stills '2023-10-01 08:00:00.123456789 1770'
+expect new/ep2 '2023-10-01 08:00:00.123456789 700'
 states old usb outside | diff others.states -
 contents new old usb | diff all.contents -
 
