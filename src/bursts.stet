@@ -93,8 +93,28 @@ pub fn Move.overlaps(self, other: Move) -> Bool {
   @spans.any(span => other.spans.any(each => span.overlaps(each)))
 }
 
+// Whether a date is more than two seconds after another.
+pub spec fn is_well_after(date: FileTime, other: FileTime) -> Bool {
+  date.seconds > other.seconds + 2
+    or (date.seconds == other.seconds + 2 and date.subsecond_nanos > other.subsecond_nanos)
+}
+
+pub spec fn is_near(date: FileTime, move: Move) -> Bool {
+  any span in move.spans {
+    not is_well_after(date, span.last) and not is_well_after(span.first, date)
+  }
+}
+
 // Returns this move with two seconds more at both ends of each span and further batch.
 pub fn Move.within_two_seconds(self) -> Move {
+  claim every date: FileTime {
+    if date <= result.last { not is_well_after(date, @last) }
+  }
+
+  claim every date: FileTime {
+    if result.has(date) { is_near(date, self) }
+  }
+
   whole = Span { first: @first, last: @last }.widened()
   Move {
     ..self,

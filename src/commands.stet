@@ -82,7 +82,9 @@ pub fn apply(
     any Evidence.plan(_, _, _) returned decided { are_repairs_of(made, decided) }
   }
 
-  claim if succeeds { Evidence.plan never called or repairs.apply called }
+  claim if succeeds {
+    Evidence.plan never called or repairs.apply called or save_record failed _
+  }
 
   // Every repair is in the undo record before it's made.
   claim before repairs.apply(_, made, _) {
@@ -98,6 +100,22 @@ pub fn apply(
         goes_on_from(saved.changes, records.changes_in(loaded), made)
       }
     }
+  }
+
+  // Likewise, the folders' changes are the plan's repairs, and are saved before they're made.
+  claim before folder_repairs.change_downward(_, made) {
+    any FolderEvidence.plan(_, _) returned decided { are_folder_repairs_of(made, decided) }
+  }
+
+  claim before folder_repairs.change_downward(_, made) {
+    made.is_empty() or any save_record(_, saved, _) returned _ {
+      every change in made { saved.folder_changes.has(change) }
+    }
+  }
+
+  // The files come after the folders, and wait for any that has yet to lose a right.
+  claim before repairs.apply(_, _, waiting) {
+    any folder_repairs.change_downward(_, _) returned done { done.waiting == waiting }
   }
 
   // It has the plan's move, with its spans, for a later run to go on from.
@@ -177,6 +195,9 @@ pub fn apply(
     none => not changes.is_empty() or not folder_changes.is_empty() or given_mode is not none
   }
 
+  prove is_news
+    or ((earlier is none or earlier?.move == planned.move)
+      and earlier?.named_mode == planned.named_mode)
   if is_news { save_record(record_path, record, is_new: earlier is none) }
   progress = folder_repairs.change_downward(folder, folder_changes)
   var problems = found.problems
@@ -226,6 +247,13 @@ pub fn undo(path: Path, record_path: Path, local: Zone) -> List<Text> {
         and every name, changes in by_path { changes == kept.filter(change => change.path == name) }
     }
   }
+
+  // Folders lose their rights before the files are put back, and are reopened after.
+  claim before repairs.undo(_, _, waiting) {
+    any Reversal.close(_, _) returned done { done.waiting == waiting }
+  }
+
+  claim before Reversal.reopen(_, _, _, _) { repairs.undo returned _ }
 
   // The record only gains the folders' halfway steps, and marks. It only gains those after the undo
   // and a sync that succeeded.
@@ -419,7 +447,20 @@ fn changes_of(planned: Plan, local: Zone) -> List<Change> {
   })
 }
 
+spec fn are_folder_repairs_of(changes: [Change], planned: FolderPlan) -> Bool {
+  wanted = planned.verdicts.filter(verdict => verdict.is_repair())
+  changes.size == wanted.size and every at, change in changes {
+    now = wanted[at].folder
+    change.path == now.path
+      and change.before.date == now.date
+      and change.before.mode == now.mode
+      and change.after == wanted[at].state()
+  }
+}
+
 fn folder_changes_of(planned: FolderPlan, move: Move, local: Zone) -> List<Change> {
+  claim are_folder_repairs_of(result, planned)
+
   planned.verdicts.filter(verdict => verdict.is_repair()).map(verdict => Change {
     path: verdict.folder.path,
     size: 0,

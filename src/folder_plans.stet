@@ -42,8 +42,55 @@ pub fn FolderEvidence.new(
   FolderEvidence { move, named_mode, folders: moved.folders, matches, in_backups }
 }
 
+spec fn gains_no_right(verdict: Verdict) -> Bool {
+  (verdict.state().mode & ~verdict.folder.mode & 0o777) == 0
+}
+
+// A new date is older, and is that of a match with the same names.
+spec fn has_fair_date(verdict: Verdict) -> Bool {
+  date = verdict.state().date
+  date == verdict.folder.date
+    or (date < verdict.folder.date and any found in verdict.matches {
+      folders.has_same_names(verdict.folder, found) and found.saved.date == date
+    })
+}
+
 // `record` is that of the earlier runs, if this one goes on from them.
 pub fn FolderEvidence.plan(self, record: Record?) -> FolderPlan {
+  claim result.verdicts.map(verdict => verdict.folder) == @folders
+  claim every verdict in result.verdicts {
+    has_fair_date(verdict) and if not @matches.has(verdict.folder.path) { not verdict.is_repair() }
+  }
+
+  // A folder that changed since the move keeps its date. So does any other that's outside it,
+  // unless an earlier run gave it that date.
+  claim every verdict in result.verdicts {
+    now = verdict.folder
+    verdict.state().date == now.date
+      or (not bursts.is_well_after(now.date, @move.last)
+        and (bursts.is_near(now.date, @move) or plans.is_redated(now, folder_changes_in(record))))
+  }
+
+  // If the move's mode is named, a folder that lacks one of its rights gains no right.
+  claim if @named_mode is some(mode) {
+    every verdict in result.verdicts {
+      if (folders.mode_for_folders(mode) & ~verdict.folder.mode) != 0 { gains_no_right(verdict) }
+    }
+  }
+
+  // If it isn't, that goes for one that lacks a right to read or write that a moved folder has or
+  // had.
+  claim if @named_mode is none {
+    shown_modes =
+      plans.modes_of_move(@folders, @move.within_two_seconds(), folder_changes_in(record))
+    every verdict in result.verdicts {
+      if shown_modes.is_empty()
+          or any other in shown_modes { (other & ~verdict.folder.mode & 0o666) != 0 } {
+        gains_no_right(verdict)
+      }
+    }
+  }
+
   // A folder is dated when a name is put in it, which is a little before or after a file is.
   near = @move.within_two_seconds()
   changes = folder_changes_in(record)
@@ -85,6 +132,15 @@ fn FolderEvidence.decide(
   rights: Mode,
   given: GivenDates,
 ) -> Verdict {
+  claim result.folder == folder and has_fair_date(result)
+  claim result.state().date == folder.date or false_date(folder, near, given) is not none
+  claim if (rights & ~folder.mode) != 0 or rights == 0o777 { gains_no_right(result) }
+  claim every other: Mode {
+    if (other & ~rights & 0o666) == 0 and (other & ~folder.mode & 0o666) != 0 {
+      gains_no_right(result)
+    }
+  }
+
   is_moved = near.has(folder.date)
   if @in_backups.has(folder.id) { return Verdict { folder, is_moved, is_in_backup: true } }
   matches = @matches.get(folder.path) else return Verdict { folder, is_moved }

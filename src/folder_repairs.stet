@@ -13,6 +13,28 @@ pub data Progress {
 // Makes the changes from the top down. A folder stops waiting once it's seen to have lost its
 // rights, and that would survive a power cut.
 pub fn change_downward(top: io.Folder, changes: [Change]) -> Progress {
+  // A folder that's to lose a right holds up the folders and the files below it until it's synced.
+  claim before repairs.apply_to_folder(_, change, hold) {
+    hold is not none or every other in changes {
+      if order.takes_a_right(other) and order.is_above(other.path, change.path) {
+        any io.Folder.sync_all(_, paths) returned _ { paths.has(other.path) }
+      }
+    }
+  }
+
+  claim every change in changes {
+    if order.takes_a_right(change) and not result.waiting.has(change.path) {
+      any io.Folder.sync_all(_, paths) returned _ { paths.has(change.path) }
+    }
+  }
+
+  // And it's only synced once it has been seen to have lost its rights.
+  claim before io.Folder.sync_all(_, paths) {
+    every path in paths {
+      any has_lost_rights(_, change, _) returned true { change.path == path }
+    }
+  }
+
   var waiting = Set.of(changes.filter(order.takes_a_right).map(change => change.path))
   var outcomes = Map<Text, Outcome>()
   for level in by_depth(changes) {

@@ -80,7 +80,7 @@ spec fn has_stopgap(file: File, changes: [Change], leads: [Lead]) -> Bool {
 }
 
 // Whether one of these changes gave the file's contents its date, which its disk may have rounded.
-spec fn is_redated(file: File, changes: [Change]) -> Bool {
+pub spec fn is_redated(file: File, changes: [Change]) -> Bool {
   any change in changes {
     change.digest == file.digest
       and change.after.date != change.before.date
@@ -89,7 +89,7 @@ spec fn is_redated(file: File, changes: [Change]) -> Bool {
 }
 
 // Whether one of these changes gave this mode to this path.
-spec fn is_restored(path: Text, mode: Mode, changes: [Change]) -> Bool {
+pub spec fn is_restored(path: Text, mode: Mode, changes: [Change]) -> Bool {
   any change in changes {
     change.path == path and change.after.mode == mode and change.before.mode != mode
   }

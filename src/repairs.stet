@@ -21,7 +21,14 @@ pub table Hold | words: Str {
   below        | "it stays closed until what's below it has been put back"
 }
 
+// Whether there's a hold, if any of these folders is above the path.
+pub spec fn heeds(hold: Hold?, path: Str, waiting: Set<Text>) -> Bool {
+  hold is not none or every folder in waiting { not order.is_above(folder, path) }
+}
+
 pub fn Hold.if_below(path: Str, waiting: Set<Text>) -> Hold? {
+  claim heeds(result, path, waiting)
+
   if order.is_below(path, waiting) { :above } else { none }
 }
 
@@ -36,6 +43,7 @@ pub type Outcome =
 pub fn apply(folder: io.Folder, changes: [Change], waiting: Set<Text>) -> List<Outcome> {
   claim never uses file_details.set_metadata except [apply_one]
   claim before apply_one(_, change, _) { changes.has(change) }
+  claim before apply_one(_, change, hold) { heeds(hold, change.path, waiting) }
 
   cores.map(changes, change => apply_one(folder, change, Hold.if_below(change.path, waiting)))
 }
@@ -61,6 +69,15 @@ fn apply_one(folder: io.Folder, change: Change, hold: Hold?) -> Outcome {
 }
 
 pub fn apply_to_folder(top: io.Folder, change: Change, hold: Hold?) -> Outcome {
+  claim never uses file_details.set_metadata except [set_state]
+  claim before io.Folder.subfolder(_, path) { path == change.path }
+  claim before set_state(_, _, now, wanted) {
+    now == change.before
+      and wanted == allowed(change.before, change.after, hold)
+      and last state_of returned seen
+      and seen == change.before
+  }
+
   attempt(() => {
     folder = top.subfolder(change.path)
     if state_of(folder) != change.before { fail Mishap.changed }
@@ -78,6 +95,8 @@ pub fn undo(
   claim before undo_one(_, path, changes, _) {
     by_path.get(path) is some(recorded) and recorded == changes
   }
+
+  claim before undo_one(_, path, _, hold) { heeds(hold, path, waiting) }
 
   cores.map(
     by_path.entry_list(),
@@ -150,6 +169,10 @@ pub fn mode_at(top: io.Folder, path: Str) -> Mode? {
 }
 
 spec fn allowed(now: State, wanted: State, hold: Hold?) -> State {
+  // Whatever is held gains no right, and still gets its date.
+  claim result.date == wanted.date
+  claim if hold is none { result == wanted } else { (result.mode & ~now.mode & 0o777) == 0 }
+
   if hold is not none and order.gains(now.mode, wanted.mode) {
     State { ..wanted, mode: now.mode }
   } else {
