@@ -103,11 +103,11 @@ pub fn apply(
   }
 
   // Likewise, the folders' changes are the plan's repairs, and are saved before they're made.
-  claim before folder_repairs.change_downward(_, made) {
+  claim before folder_repairs.change_downward(_, made, _) {
     any FolderEvidence.plan(_, _) returned decided { are_folder_repairs_of(made, decided) }
   }
 
-  claim before folder_repairs.change_downward(_, made) {
+  claim before folder_repairs.change_downward(_, made, _) {
     made.is_empty() or any save_record(_, saved, _) returned _ {
       every change in made { saved.folder_changes.has(change) }
     }
@@ -115,7 +115,7 @@ pub fn apply(
 
   // The files come after the folders, and wait for any that has yet to lose a right.
   claim before repairs.apply(_, _, waiting) {
-    any folder_repairs.change_downward(_, _) returned done { done.waiting == waiting }
+    any folder_repairs.change_downward(_, _, _) returned done { done.waiting == waiting }
   }
 
   // It has the plan's move, with its spans, for a later run to go on from.
@@ -140,7 +140,7 @@ pub fn apply(
 
   // The record is saved at the path that was given, and once more at most, after the folders.
   claim save_record.calls.size <= 2
-  claim before folder_repairs.change_downward(_, _) { save_record.calls.size <= 1 }
+  claim before folder_repairs.change_downward(_, _, _) { save_record.calls.size <= 1 }
   claim before save_record(to, _, _) { to == record_path }
 
   // It only replaces a record that it started, or else one that was read from there, and then it
@@ -199,12 +199,12 @@ pub fn apply(
     or ((earlier is none or earlier?.move == planned.move)
       and earlier?.named_mode == planned.named_mode)
   if is_news { save_record(record_path, record, is_new: earlier is none) }
-  progress = folder_repairs.change_downward(folder, folder_changes)
+  progress = folder_repairs.change_downward(folder, folder_changes, for_folders.still_waiting)
   var problems = found.problems
 
   // A file that has its date back looks repaired, so the record has to say first that it isn't.
   outcomes = {
-    if progress.outcomes.any((_, outcome) => outcome is :trouble(_)) {
+    if progress.has_setback() {
       noted = Record {
         ..record,
         changes: records.changes_in(earlier) + progress.mark_held(changes),

@@ -4,13 +4,19 @@ import ./backups { Backup }
 import ./bursts { Move }
 import ./folders { Match, Verdict }
 import ./modes { Baseline }
+import ./order
 import ./origins
 import ./plans
-import ./records { Record, folder_changes_in }
+import ./records { Change, Record, folder_changes_in }
 import ./stopgaps { GivenDates }
 import ./tree { FileId, Folder, Mode, Tree }
 
-pub data FolderPlan { usual_mode: Mode?, shown_rights: Mode, verdicts: List<Verdict> }
+pub data FolderPlan {
+  usual_mode: Mode?,
+  shown_rights: Mode,
+  verdicts: List<Verdict>,
+  still_waiting: Set<Text>,  // to lose a right that an earlier run set out to take
+}
 
 pub type FolderEvidence {
   move: Move,
@@ -102,11 +108,24 @@ pub fn FolderEvidence.plan(self, record: Record?) -> FolderPlan {
   baseline = Baseline.new(modes.usual_mode(unrepaired, near), seen, shown | (usual_mode else 0))
   rights = named else baseline.rights
   given = stopgaps.recorded_in(changes)
+  verdicts = @folders.map(folder => @decide(folder, near, usual_mode, rights, given))
   FolderPlan {
     usual_mode,
     shown_rights: if seen.is_empty() { shown } else { rights },
-    verdicts: @folders.map(folder => @decide(folder, near, usual_mode, rights, given)),
+    still_waiting: still_waiting(verdicts, changes),
+    verdicts,
   }
+}
+
+// This run may lack the backup that showed a folder's mode, and then it can't finish that repair.
+fn still_waiting(verdicts: [Verdict], changes: [Change]) -> Set<Text> {
+  closings = changes.filter(change => not change.is_undone and order.takes_a_right(change))
+  too_open = Set.of(closings.map(change => (change.path, change.before.mode)))
+  undecided = verdicts.filter(verdict => {
+    verdict.mode_from.is_empty() and too_open.has((verdict.folder.path, verdict.folder.mode))
+  })
+
+  Set.of(undecided.map(verdict => verdict.folder.path))
 }
 
 // Returns the commonest mode that the moved folders had, leaving out any further batch's.

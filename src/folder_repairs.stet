@@ -11,8 +11,8 @@ pub data Progress {
 }
 
 // Makes the changes from the top down. A folder stops waiting once it's seen to have lost its
-// rights, and that would survive a power cut.
-pub fn change_downward(top: io.Folder, changes: [Change]) -> Progress {
+// rights, and that would survive a power cut. The `stuck` folders wait throughout.
+pub fn change_downward(top: io.Folder, changes: [Change], stuck: Set<Text>) -> Progress {
   // A folder that's to lose a right holds up the folders and the files below it until it's synced.
   claim before repairs.apply_to_folder(_, change, hold) {
     hold is not none or every other in changes {
@@ -35,7 +35,7 @@ pub fn change_downward(top: io.Folder, changes: [Change]) -> Progress {
     }
   }
 
-  var waiting = Set.of(changes.filter(order.takes_a_right).map(change => change.path))
+  var waiting = Set.of(changes.filter(order.takes_a_right).map(change => change.path)).union(stuck)
   var outcomes = Map<Text, Outcome>()
   for level in by_depth(changes) {
     results = cores.map(level, change => {
@@ -66,6 +66,10 @@ fn has_lost_rights(top: io.Folder, change: Change, outcome: Outcome) -> Bool {
   if outcome is :changed(_, _) { return true }
   seen = repairs.mode_at(top, change.path) catch _ { return false }
   seen is some(mode) and not order.gains(change.after.mode, mode)
+}
+
+pub fn Progress.has_setback(self) -> Bool {
+  not @waiting.is_empty() or @outcomes.any((_, outcome) => outcome is :trouble(_))
 }
 
 // Returns the changes as the disk took them. Linux drops the set-group-ID bit for a user who isn't

@@ -1731,6 +1731,28 @@ test "a run with a record of files alone repairs the folders that it left" with 
   })
 }
 
+test "it's still waiting in a later run that lacks the backup of its mode" with scenarios {
+  in_utc(() => {
+    two_folders()
+    careful_backup("jan")
+    chmod("jan/contracts", 0o755)
+    expect run_with_refusal(repair_command).exit_code == 1
+    expect run_command("apply new jan --record u").exit_code == 1
+    expect not is_exposed()
+    _ = output_of("apply new jan old --record u")
+    expect is_as_in_old()
+  })
+}
+
+test "a disk that can't sync a folder holds nothing up" with scenarios {
+  in_utc(() => {
+    two_folders()
+    main_host().edit_disk(disk => { disk.can_sync_folders = false })
+    _ = output_of(repair_command)
+    expect is_as_in_old()
+  })
+}
+
 // Whether anyone could read a contract that its group may change, which never was so.
 fn is_exposed() -> Bool {
   (state("new/contracts").1 & 0o005) != 0

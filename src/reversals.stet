@@ -10,10 +10,10 @@ import ./scan
 
 pub type Reversal {
   // from each folder's present state to the one before its repairs
-  pub readonly steps: List<Change>,
+  steps: List<Change>,
   outcomes: Map<Text, Outcome>,  // by path. A folder with a step is unchanged as yet
   // the folders that couldn't be read, and may have a right to lose
-  pub readonly unseen: Set<Text>,
+  unseen: Set<Text>,
 }
 
 // Looks at each folder, and changes nothing.
@@ -65,8 +65,7 @@ fn narrowing(step: Change) -> Change {
 }
 
 pub fn Reversal.close(self, top: io.Folder) -> Progress {
-  progress = folder_repairs.change_downward(top, @steps.filter(order.takes_a_right).map(narrowing))
-  Progress { ..progress, waiting: progress.waiting.union(@unseen) }
+  folder_repairs.change_downward(top, @steps.filter(order.takes_a_right).map(narrowing), @unseen)
 }
 
 // Finishes the steps from the bottom up, and returns how each folder fared, in order of path. The
