@@ -121,6 +121,9 @@ None.
   a folder sticky takes a right away if others than its owner may write there.
 - If it can't, whatever was to gain a right below it keeps its whole mode, gets its date, and is
   reported as failed. The exit code is 1, and the same command finishes the job later.
+- The record notes those files before any file is changed. If that can't be saved, none is.
+- A folder goes on waiting in a later run that has no mode for it, if it has the mode that a recorded
+  repair was to tighten.
 - Undo reopens a folder only after dealing with what's below it. It doesn't if something there failed
   to lose a right. What's gone or was changed since doesn't hold it up.
 - If undo is both to give a folder a right and to take one, it first sets the rights that the two
