@@ -113,6 +113,16 @@ pub fn apply(
     }
   }
 
+  claim before repairs.apply(_, _, _) {
+    every save_record(_, saved, _) returned _ {
+      any earlier_record(_, _) returned loaded {
+        any folder_repairs.change_downward(_, made, _) returned _ {
+          goes_on_from(saved.folder_changes, records.folder_changes_in(loaded), made)
+        }
+      }
+    }
+  }
+
   // The files come after the folders, and wait for any that has yet to lose a right.
   claim before repairs.apply(_, _, waiting) {
     any folder_repairs.change_downward(_, _, _) returned done { done.waiting == waiting }

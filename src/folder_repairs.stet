@@ -1,5 +1,6 @@
 // Changes the folders in a safe order.
 import cores
+import file_details
 import io
 import ./order
 import ./records { Change }
@@ -13,6 +14,9 @@ pub data Progress {
 // Makes the changes from the top down. A folder stops waiting once it's seen to have lost its
 // rights, and that would survive a power cut. The `stuck` folders wait throughout.
 pub fn change_downward(top: io.Folder, changes: [Change], stuck: Set<Text>) -> Progress {
+  claim never uses file_details.set_metadata except [repairs.apply_to_folder]
+  claim before repairs.apply_to_folder(_, change, _) { changes.has(change) }
+
   // A folder that's to lose a right holds up the folders and the files below it until it's synced.
   claim before repairs.apply_to_folder(_, change, hold) {
     hold is not none or every other in changes {

@@ -42,10 +42,6 @@ pub fn folders_above(path: Str) -> List<Text> {
 
   var found = List<Text>()
   for at, byte in path.bytes {
-    invariant every folder: Text {
-      if is_above(folder, path) and folder.size < at { found.has(folder) }
-    }
-
     if byte == '/' { found.push(path[..at]) }
   }
 

@@ -89,7 +89,7 @@ pub spec fn is_redated(file: File, changes: [Change]) -> Bool {
 }
 
 // Whether one of these changes gave this mode to this path.
-pub spec fn is_restored(path: Text, mode: Mode, changes: [Change]) -> Bool {
+spec fn is_restored(path: Text, mode: Mode, changes: [Change]) -> Bool {
   any change in changes {
     change.path == path and change.after.mode == mode and change.before.mode != mode
   }
