@@ -19,6 +19,9 @@ None.
    or is cut short.
 9. A folder that changed more than two seconds after the move keeps its date, and a locked one gains
    no right.
+10. With `--only`, a file or a folder that I didn't choose keeps its date and its mode.
+11. Repairing some parts and then the whole, with the same backups and one record, ends as one whole
+    run would. One undo takes back all of those runs.
 
 ## Other rules
 **The move**
@@ -128,6 +131,16 @@ None.
   to lose a right. What's gone or was changed since doesn't hold it up.
 - If undo is both to give a folder a right and to take one, it first sets the rights that the two
   modes share. It adds that step to the record beforehand, so that another undo can go on from there.
+
+**Chosen paths**
+- A PATH is spelled as in the report, apart from one leading `./` and a folder's one trailing `/`. So
+  `ep1//a` and `ep1/.` are refused. So are the top's `lost+found`, and a path that couldn't be listed.
+- Rule 8 outranks `--only`. A folder that's to lose a right but wasn't chosen is left alone, and counts
+  as waiting. So what's chosen below it, under any of its names, is held up as under Order, until a
+  run takes in that folder. `plan` shows that too, and both commands name the folder.
+- The record remembers the rights that the move gave to files whose repairs were left out, so that a
+  locked file stays locked even if those are saved before the next run.
+- What can't be read stops `apply` even if it wasn't chosen, since it may bear on the matches.
 
 **Files and the record**
 - Symbolic links aren't repaired.
