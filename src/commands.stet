@@ -15,6 +15,7 @@ import ./repairs { Outcome }
 import ./report
 import ./reversals { Reversal }
 import ./scan { Scan }
+import ./selections { Selection }
 import ./tree { File, Mode }
 import ./versions { Sketches }
 
@@ -25,6 +26,7 @@ pub fn plan(
   path: Path,
   backups: [cli.File],
   record_path: Path?,
+  only: [Text],
   given: Move?,
   given_mode: Mode?,
   local: Zone,
@@ -36,9 +38,11 @@ pub fn plan(
   backup_folders = open_backups(path, backups)
   earlier = if record_path is some(named) { earlier_record(named, path) } else { none }
   var found = scan.scan(folder, backup_folders, records.changes_in(earlier))
+  selection = select(only, found)
   move = choose_move(given, earlier, found, local) else return found.problems
   others = plans.other_bursts(move, found.moved, found.backups, records.changes_in(earlier))
-  (planned, for_folders) = make_plan(folder, backup_folders, edit found, move, given_mode, earlier)
+  (planned, for_folders) =
+    make_plan(folder, backup_folders, edit found, move, given_mode, earlier, selection)
   print_report(planned, for_folders, "would be repaired", Map(), others, local)
   found.problems
 }
@@ -48,6 +52,7 @@ pub fn apply(
   backups: [cli.File],
   record_path: Path,
   skips_unreadable: Bool,
+  only: [Text],
   given: Move?,
   given_mode: Mode?,
   local: Zone,
@@ -175,9 +180,11 @@ pub fn apply(
   _lock = folder.lock()
   earlier = earlier_record(record_path, path)
   var found = scan.scan(folder, backup_folders, records.changes_in(earlier))
+  selection = select(only, found)
   move = choose_move(given, earlier, found, local) else return found.problems
   others = plans.other_bursts(move, found.moved, found.backups, records.changes_in(earlier))
-  (planned, for_folders) = make_plan(folder, backup_folders, edit found, move, given_mode, earlier)
+  (planned, for_folders) =
+    make_plan(folder, backup_folders, edit found, move, given_mode, earlier, selection)
 
   // What couldn't be read may hold a better date, and a later run only replaces a copy date.
   if not found.problems.is_empty() and not skips_unreadable {
@@ -354,6 +361,16 @@ fn open_backups(folder: Path, backups: [cli.File]) -> List<io.Folder> {
   opened
 }
 
+fn select(only: [Text], found: Scan) -> Selection {
+  Selection.new(only, found.moved) catch e {
+    // The path may be in a folder that couldn't be read.
+    for problem in found.problems { complain(problem) }
+    fail Refusal {
+      reason: "--only \"{e.typed}\": no ordinary file or folder has that path in {found.moved.name}",
+    }
+  }
+}
+
 fn choose_move(given: Move?, earlier: Record?, found: Scan, local: Zone) -> Move? {
   given
     else earlier.map(record => plans.resume_move(record, found.moved, found.backups))
@@ -377,7 +394,8 @@ fn detect_move(found: Scan, local: Zone) -> Move? {
   none
 }
 
-// Reads what else is needed to match edited files, and adds any problems to the scan's.
+// Plans for the whole folder, and returns the part that's chosen. It reads what else is needed to
+// match edited files, and adds any problems to the scan's.
 fn make_plan(
   folder: io.Folder,
   backups: [io.Folder],
@@ -385,6 +403,7 @@ fn make_plan(
   move: Move,
   given_mode: Mode?,
   earlier: Record?,
+  selection: Selection,
 ) -> (Plan, FolderPlan) {
   named_mode = given_mode else earlier?.named_mode
   evidence = Evidence.new(found.moved, found.backups, move, named_mode)
@@ -399,7 +418,7 @@ fn make_plan(
 
   // A file that couldn't be read for its digest has just failed again.
   found.problems = Set.of(found.problems).keys()
-  (evidence.plan(sketches, earlier), for_folders)
+  (evidence.plan(sketches, earlier).within(selection), for_folders.within(selection))
 }
 
 // `verb` says whether the repairs were made, and `troubles` what went wrong with some, by path.

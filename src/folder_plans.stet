@@ -8,6 +8,7 @@ import ./order
 import ./origins
 import ./plans
 import ./records { Change, Record, folder_changes_in }
+import ./selections { Selection }
 import ./stopgaps { GivenDates }
 import ./tree { FileId, Folder, Mode, Tree }
 
@@ -15,7 +16,20 @@ pub data FolderPlan {
   usual_mode: Mode?,
   shown_rights: Mode,
   verdicts: List<Verdict>,
-  still_waiting: Set<Text>,  // to lose a right that an earlier run set out to take
+  still_waiting: Set<Text>,  // to lose a right that this run won't take
+}
+
+// A folder that's left out goes on waiting, if it was to lose a right.
+pub fn FolderPlan.within(take self, selection: Selection) -> FolderPlan {
+  for verdict in @verdicts {
+    now = verdict.folder
+    if not selection.has_folder(now.path) and order.gains(verdict.state().mode, now.mode) {
+      @still_waiting.add(now.path)
+    }
+  }
+
+  @verdicts.retain(verdict => selection.has_folder(verdict.folder.path))
+  self
 }
 
 pub type FolderEvidence {

@@ -45,11 +45,13 @@ type Octal = Text
 
 data Planning {
   record: cli.File?,  // an undo record to go on from, as apply would
+  only: List<Text>,   // list just this file or folder, whose path is relative to FOLDER
 }
 
 data Applying {
   record: cli.File,       // where to save the undo record, or one to go on from
   skip_unreadable: Bool,  // repair even if some files or folders can't be read
+  only: List<Text>,       // repair just this file or folder, whose path is relative to FOLDER
 }
 
 data Undoing {
@@ -57,9 +59,9 @@ data Undoing {
 }
 
 Command is cli.Cli
-Planning is cli.Cli { record as "--record FILE" }
+Planning is cli.Cli { record as "--record FILE", only as "--only PATH" }
 Undoing is cli.Cli { record as "--record FILE" }
-Applying is cli.Cli { record as "--record FILE" }
+Applying is cli.Cli { record as "--record FILE", only as "--only PATH" }
 Known is cli.Cli { moved_mode as "--moved-mode MODE" }
 
 fn Known.move(self) -> Move? {
@@ -82,6 +84,7 @@ fn run(command: Command) -> List<Text> {
       folder.path(),
       backups,
       options.record?.path(),
+      options.only,
       known.move(),
       known.mode(),
       local,
@@ -91,6 +94,7 @@ fn run(command: Command) -> List<Text> {
       backups,
       options.record.path(),
       options.skip_unreadable,
+      options.only,
       known.move(),
       known.mode(),
       local,

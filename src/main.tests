@@ -1948,3 +1948,186 @@ test "a folder that gets a new file at any point of its repair keeps a newer dat
     }
   })
 }
+
+// The tests below are about --only.
+const whole_move = "The move: 6 files dated 2026-03-14 15:00:00 to 2026-03-14 15:00:05 +0000\n"
+const all_of_ep1 = "ep1 ep1/a ep1/b ep1/c"
+const episode_summary = "\n3 of 3 files repaired.\n1 of 1 folder repaired.\nThe undo record is u\n"
+
+// Checks that these paths are as in `old`, and that the rest of `new` is as it was `before`.
+fn expect_just(paths: Str, before: States) {
+  saved = Map.of_pairs(states("old"))
+  expect states("new") == before.map(((path, was)) => {
+    (path, if paths.words().has(path) { saved.get(path) else panic("it's in old") } else { was })
+  })
+}
+
+test "one folder can be repaired first, and the rest later" with scenarios {
+  in_utc(() => {
+    two_folders()
+    before = states("new")
+    planned = output_of("plan new old --only ep1")
+    expect states("new") == before
+    output = output_of("{repair_command} --only ep1")
+    expect output == planned.replace("would be repaired", "repaired") + "The undo record is u\n"
+    expect output.starts_with(whole_move) and output.ends_with(episode_summary)
+    expect not output.contains("contracts")
+    expect_just(all_of_ep1, before)
+
+    expect output_of(repair_command).contains(
+      "\n3 of 6 files repaired. 3 had dates from before the move.\n1 of 2 folders repaired.\n"
+    )
+    expect is_as_in_old()
+    expect output_of("undo new --record u")
+      .ends_with("\n6 of 6 files put back.\n2 of 2 folders put back.\n")
+    expect states("new") == before
+  })
+}
+
+test "a file can be chosen without its folder, and a later run may choose others" with scenarios {
+  in_utc(() => {
+    two_folders()
+    before = states("new")
+    output = output_of("{repair_command} --only ep1/a")
+    expect output.starts_with(whole_move)
+    expect output.ends_with("\n1 of 1 file repaired.\nThe undo record is u\n")
+    expect_just("ep1/a", before)
+    expect output_of("{repair_command} --only contracts --only ep1/b")
+      .contains("\n4 of 4 files repaired.\n1 of 1 folder repaired.\n")
+    expect_just("ep1/a ep1/b contracts contracts/x contracts/y contracts/z", before)
+  })
+}
+
+test "paths may overlap, and don't choose a folder whose name begins alike" with scenarios {
+  in_utc(() => {
+    two_folders()
+    april = march + 31 * day
+    put("old/ep10/d", "INT. d", april, 0o664)
+    put_folder("old/ep10", april, 0o2775)
+    put("new/ep10/d", "INT. d", o_clock(15) + 2)
+    put_folder("new/ep10", o_clock(15) + 2)
+    before = states("new")
+    only = each("ep1/", "./ep1", "ep1/a --only ep1 --only ep1")
+    expect output_of("{repair_command} --only {only}").ends_with(episode_summary)
+    expect_just(all_of_ep1, before)
+  })
+}
+
+test "neighbors that weren't chosen still settle a match" with scenarios {
+  in_utc(() => {
+    two_folders(old_episode: "draft")
+    february_10 = o_clock(8) - 397 * day
+    put("old/draft/form", "CALL SHEET", february_10, 0o664)
+    put("old/contracts/form", "CALL SHEET", february_10 - 366 * day, 0o600)
+    for name in ["ep1", "contracts"] { put("new/{name}/form", "CALL SHEET", o_clock(15) + 2) }
+    two_folders(old_episode: "draft")  // The new files redated their folders.
+    var expected = Map.of_pairs(states("new"))
+    expected["ep1/form"] = (february_10, 0o664)
+    _ = output_of("{repair_command} --only ep1/form")
+    expect run_command("{repair_command} --only draft").exit_code == 2
+    expect Map.of_pairs(states("new")) == expected
+  })
+}
+
+test "any name of a hard-linked file chooses it" with scenarios {
+  in_utc(() => {
+    two_folders()
+    main_host().run_function(() => file_details.make_hard_link("new/ep1/a", "new/twin"))
+    output = output_of("{repair_command} --only twin")
+    expect output.contains("\nep1/a\n") and output.contains("\n1 of 1 file repaired.\n")
+    expect state("new/twin") == state("old/ep1/a")
+  })
+}
+
+test "an earlier run's copy dates can be replaced a part at a time" with scenarios {
+  in_utc(() => {
+    two_folders()
+    careless_usb()
+    before = states("new")
+    _ = output_of("apply new usb --record u")
+    with_copy_dates = states("new")
+    expect with_copy_dates[1..] == states("usb")[1..]
+    _ = output_of("apply new usb old --record u --only ep1")
+    expect_just(all_of_ep1, with_copy_dates)
+    _ = output_of("apply new usb old --record u")
+    expect is_as_in_old()
+    _ = output_of("undo new --record u")
+    expect states("new") == before
+  })
+}
+
+test "a path that isn't a file or a folder below the top is refused" with scenarios {
+  in_utc(() => {
+    two_folders()
+    main_host().run_function(() => file_details.make_symlink("ep1", "new/latest"))
+    put_folder("empty", may)  // This backup shows no move.
+    before = states("new")
+    path = each("ep", "new/ep1", "/ep1", "ep1/../ep1", ".", "", "ep1/a/", "latest", "latest/a")
+    for command in [repair_command, "plan new old", "apply new empty --record u"] {
+      for others in ["", "--only ep1 --moved-mode 644"] {
+        expect run_command("{command} {others} --only '{path}'") == CommandResult {
+          exit_code: 2,
+          stderr: "dates-back: --only \"{path}\": no ordinary file or folder has that path in new\n",
+        }
+      }
+    }
+
+    expect states("new") == before and read_file("u") is none
+  })
+}
+
+test "undo doesn't take --only" with scenarios {
+  in_utc(() => {
+    two_folders()
+    _ = output_of("{repair_command} --only ep1")
+    before = (states("new"), read_file("u"))
+    expect run_command("undo new --record u --only ep1").exit_code == 2
+    expect (states("new"), read_file("u")) == before
+  })
+}
+
+test "the hint about the move's mode goes by what's chosen, but other bursts don't" with scenarios {
+  in_utc(() => {
+    two_folders()
+    batch("d", 4, day + o_clock(9))
+    chmod("new/ep1", 0o750)
+    chmod("new/ep1/b", 0o600)
+    (only, has_hint) = each(("ep1/a", false), ("contracts", false), ("ep1/b", true))
+    output = output_of("plan new old --only {only}")
+    expect output.contains("--moved-mode") == has_hint
+    expect bursts_in(output) == [burst_line(4, "{first_day} {second_day}")]
+  })
+}
+
+test "what can't be read stops a repair even if it wasn't chosen" with scenarios {
+  in_utc(() => {
+    two_folders()
+    chmod("new/contracts", 0)
+    result = run_command("{repair_command} --only {each("ep1", "contracts/x")}")
+    expect result.exit_code == 2 and result.stderr.contains("new/contracts: access is denied")
+    expect read_file("u") is none
+  })
+}
+
+test "nothing gains a right below a folder that's to lose one, but wasn't chosen" with scenarios {
+  in_utc(() => {
+    two_folders()
+    chmod("old/contracts/y", 0o600)
+    before = states("new")
+    for _ in 0..2 {
+      result = run_command("{repair_command} --only contracts/x --only contracts/y")
+      expect result.exit_code == 1 and result.stdout.count("FAILED") == 1
+      expect state("new/contracts") == (o_clock(15) + 5, 0o755)
+      expect state("new/contracts/x") == (state("old/contracts/x").0, 0o644)
+      expect state("new/contracts/y") == state("old/contracts/y")
+    }
+
+    if each(false, true) {
+      _ = output_of("{repair_command} {each("", "--only contracts")}")
+      expect states("new/contracts") == states("old/contracts")
+    }
+
+    _ = output_of("undo new --record u")
+    expect states("new") == before
+  })
+}

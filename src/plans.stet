@@ -6,6 +6,7 @@ import ./dates
 import ./matching { Lead }
 import ./modes { Baseline }
 import ./records { Change, Record, State, changes_in }
+import ./selections { Selection }
 import ./stopgaps { GivenDates }
 import ./tree { Digest, File, FileId, Mode, Tree, first_names }
 import ./versions { Sketches }
@@ -106,7 +107,13 @@ pub data Plan {
   usual_mode: Mode,
   named_mode: Mode?,
   shown_rights: Mode,
+  files_in_move: Size,  // whether they're chosen or not
   verdicts: List<Verdict>,
+}
+
+pub fn Plan.within(take self, selection: Selection) -> Plan {
+  @verdicts.retain(verdict => selection.has_file(verdict.file))
+  self
 }
 
 pub fn find_move(moved: Tree, saved: [Tree]) -> bursts.Finding {
@@ -365,7 +372,8 @@ pub fn Evidence.plan(self, sketches: Sketches, record: Record?) -> Plan {
 
   // A further batch isn't redated, so the record's changes won't show its modes to a later run.
   shown_rights = if @move.further.is_empty() { shown } else { baseline.rights }
-  Plan { move: @move, usual_mode, named_mode: @named_mode, shown_rights, verdicts }
+  files_in_move = @files.count(file => @move.has(file.date))
+  Plan { move: @move, usual_mode, named_mode: @named_mode, shown_rights, files_in_move, verdicts }
 }
 
 fn Evidence.usual_mode(self, record: Record?) -> Mode {

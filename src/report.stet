@@ -37,9 +37,9 @@ fn is_older(verdict: Verdict, move: Move) -> Bool {
 
 // `troubles` says what went wrong with some repairs, by path.
 pub fn lines(plan: Plan, troubles: Map<Text, Text>, local: Zone) -> List<Text> {
-  in_move = plan.verdicts.count(verdict => plan.move.has(verdict.file.date))
+  in_move = plan.files_in_move.with_noun("file", "files")
   var out = List<Text>()
-  out.push("The move: {in_move.with_noun("file", "files")} dated {show_span(plan.move, local)}")
+  out.push("The move: {in_move} dated {show_span(plan.move, local)}")
   for verdict in plan.verdicts {
     if is_older(verdict, plan.move) { continue }
     out.push("")
