@@ -83,7 +83,7 @@ pub fn apply(
   }
 
   // The changes that are made are all of the plan's repairs, and no others.
-  claim before repairs.apply(_, made, _) {
+  claim before repairs.apply(_, made, _, _) {
     any Evidence.plan(_, _, _) returned decided { are_repairs_of(made, decided) }
   }
 
@@ -92,14 +92,14 @@ pub fn apply(
   }
 
   // Every repair is in the undo record before it's made.
-  claim before repairs.apply(_, made, _) {
+  claim before repairs.apply(_, made, _, _) {
     made.is_empty() or any save_record(_, saved, _) returned _ {
       every change in made { saved.changes.has(change) }
     }
   }
 
   // The record holds the earlier changes, then this run's, and nothing else.
-  claim before repairs.apply(_, made, _) {
+  claim before repairs.apply(_, made, _, _) {
     every save_record(_, saved, _) returned _ {
       any earlier_record(_, _) returned loaded {
         goes_on_from(saved.changes, records.changes_in(loaded), made)
@@ -118,7 +118,7 @@ pub fn apply(
     }
   }
 
-  claim before repairs.apply(_, _, _) {
+  claim before repairs.apply(_, _, _, _) {
     every save_record(_, saved, _) returned _ {
       any earlier_record(_, _) returned loaded {
         any folder_repairs.change_downward(_, made, _) returned _ {
@@ -129,7 +129,7 @@ pub fn apply(
   }
 
   // The files come after the folders, and wait for any that has yet to lose a right.
-  claim before repairs.apply(_, _, waiting) {
+  claim before repairs.apply(_, _, waiting, _) {
     any folder_repairs.change_downward(_, _, _) returned done { done.waiting == waiting }
   }
 
@@ -144,7 +144,7 @@ pub fn apply(
   }
 
   // That goes even if there's nothing to repair.
-  claim before repairs.apply(_, _, _) {
+  claim before repairs.apply(_, _, _, _) {
     save_record returned _ or any earlier_record(_, _) returned loaded {
       any Evidence.plan(_, _, _) returned decided {
         (loaded is none or loaded?.move == decided.move)
@@ -217,6 +217,7 @@ pub fn apply(
       and earlier?.named_mode == planned.named_mode)
   if is_news { save_record(record_path, record, is_new: earlier is none) }
   progress = folder_repairs.change_downward(folder, folder_changes, for_folders.still_waiting)
+  other_names = tree.other_names(found.moved.files)
   var problems = found.problems
 
   // A file that has its date back looks repaired, so the record has to say first that it isn't.
@@ -224,7 +225,7 @@ pub fn apply(
     if progress.has_setback() {
       noted = Record {
         ..record,
-        changes: records.changes_in(earlier) + progress.mark_held(changes),
+        changes: records.changes_in(earlier) + progress.mark_held(changes, other_names),
         folder_changes: records.folder_changes_in(earlier)
           + progress.as_taken(folder, folder_changes),
       }
@@ -232,7 +233,7 @@ pub fn apply(
       if noted != record { save_record(record_path, noted, is_new: false) }
     }
 
-    repairs.apply(folder, changes, progress.waiting)
+    repairs.apply(folder, changes, progress.waiting, other_names)
   } catch e {
     problems.push(e.unquoted())
     changes.map(_ => Outcome.trouble("the record couldn't be saved"))

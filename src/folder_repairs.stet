@@ -5,6 +5,7 @@ import io
 import ./order
 import ./records { Change }
 import ./repairs { Hold, Outcome }
+import ./tree { OtherNames }
 
 pub data Progress {
   outcomes: Map<Text, Outcome>,  // by path
@@ -90,11 +91,11 @@ pub fn Progress.as_taken(self, top: io.Folder, changes: [Change]) -> List<Change
 }
 
 // Marks the changes of files whose modes have to wait.
-pub fn Progress.mark_held(self, changes: [Change]) -> List<Change> {
+pub fn Progress.mark_held(self, changes: [Change], others: OtherNames) -> List<Change> {
   claim records.are_noted_from(result, changes)
 
   changes.map(change => {
-    is_held = order.gives_a_right(change) and order.is_below(change.path, @waiting)
+    is_held = order.gives_a_right(change) and order.has_name_below(change.path, others, @waiting)
     if is_held { Change { ..change, is_mode_held: true } } else { change }
   })
 }

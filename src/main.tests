@@ -2131,3 +2131,19 @@ test "nothing gains a right below a folder that's to lose one, but wasn't chosen
     expect states("new") == before
   })
 }
+
+test "a hard-linked file waits for the folders above all of its names" with scenarios {
+  in_utc(() => {
+    two_folders()
+    main_host().run_function(() => file_details.make_hard_link("new/contracts/x", "new/alias"))
+    result = if each(false, true) {
+      run_with_refusal(repair_command)
+    } else {
+      run_command("{repair_command} --only {each("alias", "contracts/x")}")
+    }
+
+    expect result.exit_code == 1 and not is_exposed()
+    _ = output_of(repair_command)
+    expect states("new/contracts") == states("old/contracts")
+  })
+}

@@ -1,6 +1,6 @@
 // The rule that nothing gains a right while a folder above it is still waiting to lose one.
 import ./records { Change }
-import ./tree { Mode }
+import ./tree { Mode, OtherNames }
 
 // Whether someone gains a right. Without a sticky bit, whoever may write in a folder may also
 // remove other people's files.
@@ -56,4 +56,10 @@ pub fn is_below(path: Str, folders: Set<Text>) -> Bool {
   }
 
   not folders.is_empty() and folders_above(path).any(folder => folders.has(folder))
+}
+
+// Likewise, for any of a file's names.
+pub fn has_name_below(path: Str, others: OtherNames, folders: Set<Text>) -> Bool {
+  is_below(path, folders)
+    or (others.get(path) is some(names) and names.any(name => is_below(name, folders)))
 }

@@ -6,7 +6,7 @@ import system { FileTime }
 import ./order
 import ./records { Change, State }
 import ./scan { Contents }
-import ./tree { Digest, Mode }
+import ./tree { Digest, Mode, OtherNames }
 
 // Why a file or a folder wasn't changed, or wasn't changed in full.
 table Mishap    | words: Str {
@@ -40,12 +40,20 @@ pub type Outcome =
 
 // Makes each file's change, and returns how it went. The `waiting` folders have yet to lose a
 // right.
-pub fn apply(folder: io.Folder, changes: [Change], waiting: Set<Text>) -> List<Outcome> {
+pub fn apply(
+  folder: io.Folder,
+  changes: [Change],
+  waiting: Set<Text>,
+  others: OtherNames,
+) -> List<Outcome> {
   claim never uses file_details.set_metadata except [apply_one]
   claim before apply_one(_, change, _) { changes.has(change) }
   claim before apply_one(_, change, hold) { heeds(hold, change.path, waiting) }
 
-  cores.map(changes, change => apply_one(folder, change, Hold.if_below(change.path, waiting)))
+  cores.map(changes, change => {
+    hold: Hold? = if order.has_name_below(change.path, others, waiting) { :above } else { none }
+    apply_one(folder, change, hold)
+  })
 }
 
 fn apply_one(folder: io.Folder, change: Change, hold: Hold?) -> Outcome {

@@ -38,6 +38,14 @@ pub fn first_names(files: [File]) -> List<File> {
   first.values()
 }
 
+// The further names of each file that has any, by its first.
+pub type OtherNames = Map<Text, List<Text>>
+
+pub fn other_names(files: [File]) -> OtherNames {
+  by_id = files.filter(file => file.links > 1).group_by(file => file.id)
+  Map.of(by_id.values(), names => (names[0].path, names[1..].map(file => file.path)))
+}
+
 // Splits a path into its folder, which is "" at the top, and its last name.
 pub fn split_path(path: Str) -> (Str, Str) {
   (folder, name) = path.cut_last('/')
