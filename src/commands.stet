@@ -9,9 +9,10 @@ import zone { Zone }
 import ./bursts { Burst, Move }
 import ./folder_plans { FolderEvidence, FolderPlan }
 import ./folder_repairs
+import ./holdups { Holdups }
 import ./plans { Evidence, Plan, Verdict }
 import ./records { Change, Record, State }
-import ./repairs { Outcome }
+import ./repairs { Hold, Outcome }
 import ./report
 import ./reversals { Reversal }
 import ./scan { Scan }
@@ -43,7 +44,9 @@ pub fn plan(
   others = plans.other_bursts(move, found.moved, found.backups, records.changes_in(earlier))
   (planned, for_folders) =
     make_plan(folder, backup_folders, edit found, move, given_mode, earlier, selection)
-  print_report(planned, for_folders, "would be repaired", Map(), others, local)
+  held = holdups.find(planned, for_folders, selection, tree.other_names(found.moved.files))
+  troubles = Map.of(held.keys(), name => (name, Text(Hold.above.words)))
+  print_report(planned, for_folders, "would be repaired", troubles, held, others, local)
   found.problems
 }
 
@@ -246,7 +249,8 @@ pub fn apply(
   problems += problems_of(folder, troubles)
   sync(folder, present, troubles) catch e { problems.push(e.unquoted()) }
 
-  print_report(planned, for_folders, "repaired", troubles, others, local)
+  held = holdups.find(planned, for_folders, selection, other_names)
+  print_report(planned, for_folders, "repaired", troubles, held, others, local)
   if is_news or earlier is not none { print("The undo record is {record_path.display()}") }
   problems
 }
@@ -422,12 +426,13 @@ fn make_plan(
   (evidence.plan(sketches, earlier).within(selection), for_folders.within(selection))
 }
 
-// `verb` says whether the repairs were made, and `troubles` what went wrong with some, by path.
+// `verb` says whether the repairs were made, and `troubles` what goes wrong with some, by path.
 fn print_report(
   planned: Plan,
   for_folders: FolderPlan,
   verb: Str,
   troubles: Map<Text, Text>,
+  held: Holdups,
   others: [Burst],
   local: Zone,
 ) {
@@ -436,6 +441,7 @@ fn print_report(
   print("")
   print(report.summary(planned, verb, troubles))
   if report.folder_summary(for_folders, verb, troubles) is some(line) { print(line) }
+  for line in report.holdup_lines(held) { print(line) }
   for line in report.advice(planned, for_folders, others, local) { print(line) }
 }
 

@@ -2147,3 +2147,24 @@ test "a hard-linked file waits for the folders above all of its names" with scen
     expect states("new/contracts") == states("old/contracts")
   })
 }
+
+test "a plan shows what a folder that wasn't chosen holds up, and names it" with scenarios {
+  in_utc(() => {
+    nested([0o700, 0o775, 0o664])
+    planned = output_of("plan new old --only a/b")
+    expect planned.ends_with("""
+        FAILED: its mode has to wait until a folder above it has lost a right
+
+      0 of 1 file would be repaired.
+      0 of 1 folder would be repaired.
+      a/ has to lose a right before anything below it gains one, so choose it too.
+
+      """)
+
+    expect run_command("{repair_command} --only a/b").stdout
+      == planned.replace("would be repaired", "repaired") + "The undo record is u\n"
+    expect (state("new/a"), state("new/a/b")) == ((0, 0o755), (june, 0o755))
+    _ = output_of("{repair_command} --only a")
+    expect states("new/a") == states("old/a")
+  })
+}

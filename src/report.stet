@@ -5,6 +5,7 @@ import ./bursts { Burst, Move, Span }
 import ./dates
 import ./folder_plans { FolderPlan }
 import ./folders { Match }
+import ./holdups { Holdups }
 import ./matching { Lead }
 import ./plans { Plan, Verdict }
 import ./records { Change, Record }
@@ -230,6 +231,12 @@ pub fn folder_summary(plan: FolderPlan, verb: Str, troubles: Map<Text, Text>) ->
   repairs =
     plan.verdicts.count(verdict => verdict.is_repair() and not troubles.has(verdict.folder.path))
   "{repairs.with_commas()} of {plan.verdicts.size.with_noun("folder", "folders")} {verb}."
+}
+
+pub fn holdup_lines(held: Holdups) -> List<Text> {
+  Set.of(held.values().flat_map(above => above)).keys().sorted().map(folder => {
+    "{folder}/ has to lose a right before anything below it gains one, so choose it too."
+  })
 }
 
 // Says what the disk can't show, and how to name it.
