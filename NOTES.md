@@ -47,6 +47,8 @@ None.
   with a copy date that the record gave to those contents: if an older date turns up, it's repaired
   again, under any name, and even if that date is now between two named spans. Likewise, a file that
   got its date but had no careful copy for its mode takes a later backup's mode.
+- A mode that an earlier run left open, or a folder's date, only passes to another name if something
+  with those contents has left the place where it was redated. A mere lookalike keeps its own.
 
 **Backups**
 - A backup's burst is three or more files at most two minutes apart, or most of its files at most 45

@@ -122,7 +122,8 @@ pub fn FolderEvidence.plan(self, record: Record?) -> FolderPlan {
   baseline = Baseline.new(modes.usual_mode(unrepaired, near), seen, shown | (usual_mode else 0))
   rights = named else baseline.rights
   given = stopgaps.recorded_in(changes)
-  verdicts = @folders.map(folder => @decide(folder, near, usual_mode, rights, given))
+  lookalikes = stopgaps.lookalikes(@folders, changes, given)
+  verdicts = @folders.map(folder => @decide(folder, near, usual_mode, rights, given, lookalikes))
   FolderPlan {
     usual_mode,
     shown_rights: if seen.is_empty() { shown } else { rights },
@@ -164,6 +165,7 @@ fn FolderEvidence.decide(
   usual_mode: Mode?,
   rights: Mode,
   given: GivenDates,
+  lookalikes: Set<Text>,
 ) -> Verdict {
   claim result.folder == folder and has_fair_date(result)
   claim result.state().date == folder.date or false_date(folder, near, given) is not none
@@ -182,11 +184,12 @@ fn FolderEvidence.decide(
   is_locked =
     (rights & ~folder.mode) != 0 or (@named_mode is none and stopgaps.has_kept_mode(folder, given))
   mode_from = folders.showing_modes(matches, usual_mode)
+  has_own_date = not is_moved and lookalikes.has(folder.path)
   Verdict {
     folder,
     is_moved,
     matches,
-    date_from: if false_date(folder, near, given) is some(date) {
+    date_from: if not has_own_date and false_date(folder, near, given) is some(date) {
       folders.choose_date(folder, date, matches)
     } else {
       none

@@ -2168,3 +2168,23 @@ test "a plan shows what a folder that wasn't chosen holds up, and names it" with
     expect states("new/a") == states("old/a")
   })
 }
+
+test "a file or a folder from before the move isn't taken for one that a part repaired"
+    with scenarios {
+  in_utc(() => {
+    // These have the contents and the dates that contracts/x and ep1/stills are about to get.
+    put("new/spare", "INT. x", -427 * day)
+    put_folder("new/inbox", may)
+    put_folder("old/inbox", march)
+    put_folder("new/ep1/stills", o_clock(15))
+    put_folder("old/ep1/stills", may)
+    two_folders()
+    if each(false, true) {
+      expect run_command("{repair_command} --only contracts/x --only ep1").exit_code == 1
+    }
+
+    _ = output_of(repair_command)
+    expect (state("new/contracts/x"), state("new/ep1/stills").0) == ((-427 * day, 0o664), may)
+    expect (state("new/spare"), state("new/inbox").0) == ((-427 * day, 0o644), may)
+  })
+}

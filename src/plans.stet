@@ -361,12 +361,13 @@ pub fn Evidence.plan(self, sketches: Sketches, record: Record?) -> Plan {
   }
 
   given = stopgaps.recorded_in(changes)
+  lookalikes = stopgaps.lookalikes(@files, changes, given)
   earlier = @earlier_versions(sketches, given)
   verdicts = List.filled_by(@files.size, at => {
     file = @files[at]
     leads = with_versions(@leads[at], earlier.get(file.id) else [], usual_mode)
     date_move = move_for_date(file, @move, given, leads)
-    mode_move = @move_for_mode(file, date_move, given, leads)
+    mode_move = @move_for_mode(file, date_move, given, lookalikes, leads)
     decide(file, date_move, mode_move, baseline, leads, has_outside_name: @outside.has(file.id))
   })
 
@@ -407,9 +408,17 @@ fn move_for_date(file: File, move: Move, given: GivenDates, leads: [Lead]) -> Mo
 
 // A file that has only got its date back still counts as moved, as far as its mode goes. But if
 // an earlier run had a careful copy, it doesn't settle for a careless one now.
-fn Evidence.move_for_mode(self, file: File, move: Move, given: GivenDates, leads: [Lead]) -> Move {
+fn Evidence.move_for_mode(
+  self,
+  file: File,
+  move: Move,
+  given: GivenDates,
+  lookalikes: Set<Text>,
+  leads: [Lead],
+) -> Move {
   is_waiting = file.date < move.first
     and @awaits_mode(file, given)
+    and not lookalikes.has(file.path)
     and (stopgaps.lacks_mode(file, given) or leads.any(lead => modes.shows_mode(lead, leads)))
   if is_waiting { Move(file.date, file.date) } else { move }
 }

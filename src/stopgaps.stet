@@ -136,3 +136,26 @@ pub fn has_kept_mode(file: File, dates: GivenDates) -> Bool {
 pub fn has_held_mode(file: File, dates: GivenDates) -> Bool {
   given_to(file, dates).any(given => given.held_mode == file.mode)
 }
+
+// Returns the paths that only happen to have a given date. None of them can be a renamed file,
+// since all of those with the same contents that the changes redate are still in their places.
+pub fn lookalikes(files: [File], changes: [Change], dates: GivenDates) -> Set<Text> {
+  if dates.is_empty() { return Set() }
+  present = Map.of(files, file => ((file.path, file.digest), file.date))
+  var in_place = Map<(Text, Digest?), Bool>()
+  for change in changes {
+    if change.after.date == change.before.date { continue }
+    key = (change.path, change.digest)
+    edit is_there = in_place.get_or_insert(key, false)
+    date = present.get(key) else continue
+    if date == change.before.date or records.is_stored_form(date, change.after.date) {
+      is_there = true
+    }
+  }
+
+  astray = Set.of(in_place.filter_map((key, is_there) => if is_there { none } else { key.1 }))
+  Set.of(files.filter_map(file => {
+    may_be_recorded = in_place.has((file.path, file.digest)) or astray.has(try file.digest)
+    if not may_be_recorded and has_given_date(file, dates) { file.path } else { none }
+  }))
+}

@@ -27,3 +27,18 @@ test "a stopgap is known by its contents and its date, even on a disk that round
   expect date_of(file("a", "B", -day), given(true), []) is none
   expect date_of(file("a", "A", -day), given(false), []) is none
 }
+
+test "a file is only a lookalike while the one that was redated is in its place" {
+  changes = [change(-day, true)]
+  (original, is_in_place) = each(
+    (file("a", "A", -day), true),
+    (file("a", "A", -day + 1), true),
+    (file("a", "A", 0), true),
+    (file("a", "A", day), false),
+    (file("a", "B", -day), false),
+    (file("c", "A", -day), false),
+  )
+
+  found = lookalikes([original, file("b", "A", -day)], changes, recorded_in(changes))
+  expect found.has("b") == is_in_place and not found.has("a")
+}
