@@ -244,11 +244,16 @@ pub fn Move.with_new_batches(self, moved: [File], oldest: Map<Digest, FileTime>)
 
   if @is_named { return self }
   known = @spans + @further
-  files = by_date(moved.filter(file => file.date >= @first))
-  sittings = split_runs(files, break_between_batches)
+
+  // Work from just before the move counts toward its sitting's pace, as it did at first.
+  sittings =
+    split_runs(by_date(moved), break_between_batches).filter(run => span_of(run).last >= @first)
   sitting =
     sittings.first_where(run => known.any(span => run[0].date <= span.last)) else return self
-  added = batches_in(sitting, oldest).filter(batch => not known.any(span => span.overlaps(batch)))
+  added = batches_in(sitting, oldest).filter(batch => {
+    batch.first > @first and not known.any(span => span.overlaps(batch))
+  })
+
   Move { ..self, further: @further + added }
 }
 

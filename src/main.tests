@@ -2188,3 +2188,15 @@ test "a file or a folder from before the move isn't taken for one that a part re
     expect (state("new/spare"), state("new/inbox").0) == ((-427 * day, 0o644), may)
   })
 }
+
+test "a run after a part finds no batch that the first one didn't" with scenarios {
+  in_utc(() => {
+    // Without the idea, the pace would be quick, and the last pair would outnumber any other run.
+    put("new/idea", "A goat testifies.", o_clock(14))
+    for n, offset in [1, 200, 400] { script("s{n}", o_clock(15) + offset) }
+    batch("d", 2, o_clock(16), mode: 0o666)
+    if each(false, true) { _ = output_of("{repair_command} --only s0") }
+    _ = output_of(repair_command)
+    for n in 0..3 { expect state("new/s{n}") == state("old/s{n}") }
+  })
+}

@@ -122,15 +122,20 @@ pub fn find_move(moved: Tree, saved: [Tree]) -> bursts.Finding {
 
 // Returns a record's move, with any further batch that only these backups show.
 pub fn resume_move(record: Record, moved: Tree, saved: [Tree]) -> Move {
-  files = before_repairs(first_names(moved.files), record.move, record.changes)
+  files = as_moved(moved, record.move, record.changes)
   record.move.with_new_batches(files, oldest_dates(saved, record.changes))
 }
 
 // Returns the bursts that may be part of the move too. The dates that `changes` gave make none.
 pub fn other_bursts(move: Move, moved: Tree, saved: [Tree], changes: [Change]) -> List<Burst> {
+  move.other_bursts(as_moved(moved, move, changes), oldest_dates(saved, changes))
+}
+
+// Returns the files as the move left them, with none of the dates that `changes` gave.
+fn as_moved(moved: Tree, move: Move, changes: [Change]) -> List<File> {
   given = stopgaps.recorded_in(changes)
   files = first_names(moved.files).filter(file => not stopgaps.has_given_date(file, given))
-  move.other_bursts(before_repairs(files, move, changes), oldest_dates(saved, changes))
+  before_repairs(files, move, changes)
 }
 
 // The files that were repaired no longer show the move, so the record stands in for them.
