@@ -2200,3 +2200,17 @@ test "a run after a part finds no batch that the first one didn't" with scenario
     for n in 0..3 { expect state("new/s{n}") == state("old/s{n}") }
   })
 }
+
+test "a file stays locked if those that showed it weren't chosen, and are saved" with scenarios {
+  in_utc(() => {
+    two_folders()
+    for name in ["x", "y", "z"] { chmod("new/contracts/{name}", 0o600) }
+    chmod("new/ep1/c", 0o600)  // So most files are locked.
+    _ = output_of("{repair_command} --only contracts/x")
+    for name in ["a", "b", "c"] { put("new/ep1/{name}", "EXT. {name}", day) }
+    _ = output_of(repair_command)
+    for name in ["x", "y", "z"] {
+      expect state("new/contracts/{name}") == (state("old/contracts/{name}").0, 0o600)
+    }
+  })
+}

@@ -107,11 +107,20 @@ pub data Plan {
   usual_mode: Mode,
   named_mode: Mode?,
   shown_rights: Mode,
+  rights: Mode,         // a file that lacks any of these has been locked
   files_in_move: Size,  // whether they're chosen or not
   verdicts: List<Verdict>,
 }
 
 pub fn Plan.within(take self, selection: Selection) -> Plan {
+  // A repair that's left out isn't recorded, so it won't show its file's rights to a later run.
+  for verdict in @verdicts {
+    file = verdict.file
+    if not selection.has_file(file) and verdict.is_repair() and @move.may_have(file.date) {
+      @shown_rights |= file.mode & @rights & 0o666
+    }
+  }
+
   @verdicts.retain(verdict => selection.has_file(verdict.file))
   self
 }
@@ -379,7 +388,15 @@ pub fn Evidence.plan(self, sketches: Sketches, record: Record?) -> Plan {
   // A further batch isn't redated, so the record's changes won't show its modes to a later run.
   shown_rights = if @move.further.is_empty() { shown } else { baseline.rights }
   files_in_move = @files.count(file => @move.has(file.date))
-  Plan { move: @move, usual_mode, named_mode: @named_mode, shown_rights, files_in_move, verdicts }
+  Plan {
+    move: @move,
+    usual_mode,
+    named_mode: @named_mode,
+    shown_rights,
+    rights: baseline.rights,
+    files_in_move,
+    verdicts,
+  }
 }
 
 fn Evidence.usual_mode(self, record: Record?) -> Mode {
