@@ -406,6 +406,7 @@ test "whatever fails during undo, a second one finishes it" with scenarios {
 table Concurrent | arguments: Str {
   plan           | "plan new old"
   apply          | "apply new old --record undo.json"
+  apply_part     | "apply new old --record undo.json --only b"
   undo           | "undo new --record undo.json"
 }
 
@@ -2213,4 +2214,82 @@ test "a file stays locked if those that showed it weren't chosen, and are saved"
       expect state("new/contracts/{name}") == (state("old/contracts/{name}").0, 0o600)
     }
   })
+}
+
+test "whatever fails while a part is held up, the whole can be finished and undone" with scenarios {
+  in_utc(() => {
+    check_order([0o700, 0o775, 0o664], is_undo: false, command => {
+      simulate(() => { _ = run_command("{command} --only a/b") })
+    })
+  })
+}
+
+// Each run's two paths, by their places in a listing.
+type Parts = List<[u8; 2]> where it.size <= 3
+
+test "some parts and then the whole end as one run would, and each changes just what's chosen" (
+  history: History,
+  parts: Parts,
+  folder_rights: [Rights; 2],
+  has_earlier_run: Bool,
+) with scenarios {
+  set_time_limit(120s)
+  on_machine(() => {
+    folders = history.folders()
+    put_all("careful", folders.careful)
+    put_all("careless", folders.careless)
+    put_all("new", folders.moved)
+    put_all("whole", folders.moved)
+    for n, name in ["pilot", "finale"] {
+      put_folder("careful/{name}", may, folder_rights[n] | 0o500)
+      put_folder("new/{name}", 0)
+      put_folder("whole/{name}", 0)
+    }
+
+    for top in ["new", "whole"] {
+      for name in ["done", "drafts"] { put_folder("./{top}/{name}", 0) }
+      put_folder("./{top}", 0)
+    }
+
+    moved = states("new")
+    spans = if history.is_named { both_batches } else { "" }
+    if has_earlier_run {
+      _ = output_of("apply new careless --record u {spans}")
+      _ = output_of("apply whole careless --record w {spans}")
+    }
+
+    _ = output_of("apply whole careless careful --record w {spans}")
+    whole = states("whole")
+    command = "apply new careless careful --record u {spans}"
+    for places in parts {
+      only = places.map(place => moved[1 + Int(place) % (moved.size - 1)].0)
+      (expected, is_held) = after_part(states("new"), whole, only)
+      result = run_command("{command} --only {only.join(" --only ")}")
+      expect states("new") == expected
+      expect result.exit_code == if is_held { 1 } else { 0 }
+    }
+
+    _ = output_of(command)
+    expect states("new") == whole
+    _ = output_of("undo new --record u")
+    expect states("new") == moved
+  })
+}
+
+// Returns what --only should leave, given what a `whole` run does, and whether a mode has to wait.
+fn after_part(now: States, whole: States, only: [Text]) -> (States, Bool) {
+  var expected = copy now, too_open = List<Text>(), is_held = false
+  for n, (path, (date, mode)) in whole {
+    had = now[n].1.1
+    if not only.any(chosen => "{path}/".starts_with("{chosen}/")) {
+      if (had & ~mode) != 0 { too_open.push(path) }
+    } else if (mode & ~had) != 0 and too_open.any(folder => path.starts_with("{folder}/")) {
+      expected[n].1 = (date, had)
+      is_held = true
+    } else {
+      expected[n].1 = (date, mode)
+    }
+  }
+
+  (expected, is_held)
 }

@@ -74,3 +74,10 @@ for folder in range(COUNT // 10):
 run(moved, "plan", "new", "old")
 run(repaired, "apply", "new", "old", "--record", "undo.json")
 run(moved, "undo", "new", "--record", "undo.json")
+
+# Every other folder first, and then the rest.
+chosen = {f"ep{folder + 1}" for folder in range(0, COUNT // 10, 2)}
+half = {path: (repaired if path.split("/")[1] in chosen else moved)[path] for path in moved}
+run(half, "apply", "new", "old", "--record", "parts.json", *(f"--only={name}" for name in chosen))
+run(repaired, "apply", "new", "old", "--record", "parts.json")
+run(moved, "undo", "new", "--record", "parts.json")

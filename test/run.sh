@@ -75,12 +75,32 @@ expect new/idea '2026-03-14 15:00:00 644'
 expect new/pilot '2023-10-01 08:00:00.123456789 2775'
 expect new/pilot/stills '2023-10-01 08:00:00.123456789 1770'
 expect new/ep2 '2023-10-01 08:00:00.123456789 700'
+states new > repaired.states
 states old usb outside | diff others.states -
 contents new old usb | diff all.contents -
 
 "$PROGRAM" undo new --record undo.json > undo.out
 states new | diff moved.states -
 contents new old usb | diff all.contents -
+
+# Some parts and then the whole end as that one run did.
+"$PROGRAM" apply new usb old --record parts.json --only ./ep2/ --only "$not_utf8" > part.out
+expect "new/$not_utf8" '2022-02-02 02:02:02 644'
+expect new/ep2 '2023-10-01 08:00:00.123456789 700'
+expect new/pilot/form '2026-03-14 15:00:00 644'
+"$PROGRAM" apply new usb old --record parts.json --only pilot/form > part.out
+expect new/pilot/form '2023-06-01 08:00:00 664'
+"$PROGRAM" apply new usb old --record parts.json > apply.out
+states new | diff repaired.states -
+"$PROGRAM" undo new --record parts.json > undo.out
+
+for path in pipe link ../outside "$PWD/new/bible"; do
+  status=0
+  "$PROGRAM" apply new old --record refused.json --only ep2 --only "$path" 2> refused.out || status=$?
+  [ "$status" = 2 ] && [ ! -e refused.json ] || { echo "--only $path wasn't refused"; exit 1; }
+  grep -qF "$path" refused.out
+done
+states new | diff moved.states -
 
 # A record that would never end is refused, and not read.
 for command in 'plan new old' 'apply new old' 'undo new'; do
