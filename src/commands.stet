@@ -85,9 +85,24 @@ pub fn apply(
     any earlier_record(_, _) returned loaded { mode == (given_mode else loaded?.named_mode) }
   }
 
-  // The changes that are made are all of the plan's repairs, and no others.
+  // The plans for the whole folder are cut down to the paths that were given.
+  claim before Selection.new(typed, moved) {
+    typed == only and any scan.scan(_, _, _) returned scanned { scanned.moved == moved }
+  }
+
+  claim before Plan.within(whole, chosen) {
+    (any Evidence.plan(_, _, _) returned decided { decided == whole })
+      and any Selection.new(_, _) returned selected { selected == chosen }
+  }
+
+  claim before FolderPlan.within(whole, chosen) {
+    (any FolderEvidence.plan(_, _) returned decided { decided == whole })
+      and any Selection.new(_, _) returned selected { selected == chosen }
+  }
+
+  // The changes that are made are all of the chosen repairs, and no others.
   claim before repairs.apply(_, made, _, _) {
-    any Evidence.plan(_, _, _) returned decided { are_repairs_of(made, decided) }
+    any Plan.within(_, _) returned decided { are_repairs_of(made, decided) }
   }
 
   claim if succeeds {
@@ -110,9 +125,11 @@ pub fn apply(
     }
   }
 
-  // Likewise, the folders' changes are the plan's repairs, and are saved before they're made.
-  claim before folder_repairs.change_downward(_, made, _) {
-    any FolderEvidence.plan(_, _) returned decided { are_folder_repairs_of(made, decided) }
+  // Likewise, the folders' changes are the chosen repairs, and are saved before they're made.
+  claim before folder_repairs.change_downward(_, made, stuck) {
+    any FolderPlan.within(_, _) returned decided {
+      are_folder_repairs_of(made, decided) and stuck == decided.still_waiting
+    }
   }
 
   claim before folder_repairs.change_downward(_, made, _) {
@@ -138,7 +155,7 @@ pub fn apply(
 
   // It has the plan's move, with its spans, for a later run to go on from.
   claim before save_record(_, saved, _) {
-    any Evidence.plan(_, _, _) returned decided {
+    any Plan.within(_, _) returned decided {
       saved.move == decided.move
         and saved.usual_mode == decided.usual_mode
         and saved.named_mode == decided.named_mode
@@ -149,7 +166,7 @@ pub fn apply(
   // That goes even if there's nothing to repair.
   claim before repairs.apply(_, _, _, _) {
     save_record returned _ or any earlier_record(_, _) returned loaded {
-      any Evidence.plan(_, _, _) returned decided {
+      any Plan.within(_, _) returned decided {
         (loaded is none or loaded?.move == decided.move)
           and loaded?.named_mode == decided.named_mode
       }

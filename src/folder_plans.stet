@@ -21,6 +21,15 @@ pub data FolderPlan {
 
 // A folder that's left out goes on waiting, if it was to lose a right.
 pub fn FolderPlan.within(take self, selection: Selection) -> FolderPlan {
+  claim result.verdicts
+    == (old @verdicts).filter(verdict => selection.has_folder(verdict.folder.path))
+  claim every path in old @still_waiting { result.still_waiting.has(path) }
+  claim every verdict in old @verdicts {
+    if (verdict.folder.mode & ~verdict.state().mode & 0o777) != 0 {
+      selection.has_folder(verdict.folder.path) or result.still_waiting.has(verdict.folder.path)
+    }
+  }
+
   for verdict in @verdicts {
     now = verdict.folder
     if not selection.has_folder(now.path) and order.gains(verdict.state().mode, now.mode) {

@@ -40,15 +40,32 @@ pub fn change_downward(top: io.Folder, changes: [Change], stuck: Set<Text>) -> P
     }
   }
 
+  // A stuck folder that has no change holds them up to the end.
+  claim before repairs.apply_to_folder(_, change, hold) {
+    hold is not none or every path in stuck {
+      if order.is_above(path, change.path) {
+        any other in changes { other.path == path }
+      }
+    }
+  }
+
+  claim keeps_stuck(result.waiting, stuck, changes)
+
   var waiting = Set.of(changes.filter(order.takes_a_right).map(change => change.path)).union(stuck)
   var outcomes = Map<Text, Outcome>()
   for level in by_depth(changes) {
+    invariant keeps_stuck(waiting, stuck, changes)
+
     results = cores.map(level, change => {
       repairs.apply_to_folder(top, change, Hold.if_below(change.path, waiting))
     })
 
     var closed = List<Text>()
     for at, change in level {
+      invariant every path in closed {
+        any other in level { other.path == path }
+      }
+
       outcomes[change.path] = results[at]
       if order.takes_a_right(change) and has_lost_rights(top, change, results[at]) {
         closed.push(change.path)
@@ -60,10 +77,20 @@ pub fn change_downward(top: io.Folder, changes: [Change], stuck: Set<Text>) -> P
       continue
     }
 
-    for path in closed { _ = waiting.swap_remove(path) }
+    for path in closed {
+      invariant keeps_stuck(waiting, stuck, changes)
+
+      _ = waiting.swap_remove(path)
+    }
   }
 
   Progress { outcomes, waiting }
+}
+
+spec fn keeps_stuck(waiting: Set<Text>, stuck: Set<Text>, changes: [Change]) -> Bool {
+  every path in stuck {
+    waiting.has(path) or any change in changes { change.path == path }
+  }
 }
 
 // A folder may have taken its mode even if something else went wrong.
@@ -102,6 +129,10 @@ pub fn Progress.mark_held(self, changes: [Change], others: OtherNames) -> List<C
 
 // Groups the changes by how deep their folders are, from the top.
 pub fn by_depth(changes: [Change]) -> List<List<Change>> {
+  claim every level in result {
+    every change in level { changes.has(change) }
+  }
+
   levels = changes.group_by(change => change.path.count("/"))
   levels.entry_list().sorted_by(level => level.key).map(level => level.value)
 }

@@ -40,6 +40,8 @@ pub fn folders_above(path: Str) -> List<Text> {
     if is_above(folder, path) { result.has(folder) }
   }
 
+  claim every folder in result { is_above(folder, path) }
+
   var found = List<Text>()
   for at, byte in path.bytes {
     if byte == '/' { found.push(path[..at]) }
@@ -53,6 +55,10 @@ expect folders_above("a/bc/d") == ["a", "a/bc"]
 pub fn is_below(path: Str, folders: Set<Text>) -> Bool {
   claim every folder in folders {
     if is_above(folder, path) { result }
+  }
+
+  claim if result {
+    any folder in folders { is_above(folder, path) }
   }
 
   not folders.is_empty() and folders_above(path).any(folder => folders.has(folder))

@@ -113,6 +113,14 @@ pub data Plan {
 }
 
 pub fn Plan.within(take self, selection: Selection) -> Plan {
+  claim result.verdicts == (old @verdicts).filter(verdict => selection.has_file(verdict.file))
+  claim result.move == old @move
+    and result.usual_mode == old @usual_mode
+    and result.named_mode == old @named_mode
+  claim (old @shown_rights & ~result.shown_rights) == 0
+  claim result.shown_rights == old @shown_rights
+    or any verdict in old @verdicts { not selection.has_file(verdict.file) }
+
   // A repair that's left out isn't recorded, so it won't show its file's rights to a later run.
   for verdict in @verdicts {
     file = verdict.file

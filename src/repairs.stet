@@ -49,6 +49,11 @@ pub fn apply(
   claim never uses file_details.set_metadata except [apply_one]
   claim before apply_one(_, change, _) { changes.has(change) }
   claim before apply_one(_, change, hold) { heeds(hold, change.path, waiting) }
+  claim before apply_one(_, change, hold) {
+    if others.get(change.path) is some(names) {
+      every name in names { heeds(hold, name, waiting) }
+    }
+  }
 
   cores.map(changes, change => {
     hold: Hold? = if order.has_name_below(change.path, others, waiting) { :above } else { none }

@@ -9,8 +9,28 @@ pub type Selection {
 
 pub data UnknownPath { typed: Text }
 
+// Whether this path was typed, or that of a folder above it.
+spec fn is_named(path: Str, only: [Text]) -> Bool {
+  any typed in only { bare(typed) == path or order.is_above(bare(typed), path) }
+}
+
 // A path has to be one of the tree's. None of those is absolute, has a `..` or goes through a link.
 pub fn Selection.new(only: [Text], moved: Tree) -> Selection {
+  // Just what was named is chosen, and a file by any of its names.
+  claim if succeeds {
+    every path: Text {
+      result.has_folder(path) == (only.is_empty() or is_named(path, only))
+    }
+  }
+
+  claim if succeeds {
+    every file: File {
+      result.has_file(file)
+        == (only.is_empty()
+          or any name in moved.files { name.id == file.id and is_named(name.path, only) })
+    }
+  }
+
   if only.is_empty() { return Selection { paths: Set(), files: Set() } }
   names = Set.of(moved.files.map(file => file.path))
   folders = Set.of(moved.folders.map(folder => folder.path))
@@ -24,7 +44,14 @@ pub fn Selection.new(only: [Text], moved: Tree) -> Selection {
   Selection { paths, files: Set.of(chosen.map(file => file.id)) }
 }
 
-fn bare(typed: Str) -> Text { typed.trim_prefix("./").trim_suffix("/") }
+fn bare(typed: Str) -> Text {
+  claim typed == result
+    or typed == "./" + result
+    or typed == result + "/"
+    or typed == "./" + result + "/"
+
+  typed.trim_prefix("./").trim_suffix("/")
+}
 
 fn is_within(path: Str, paths: Set<Text>) -> Bool { paths.has(path) or order.is_below(path, paths) }
 
