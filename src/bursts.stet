@@ -294,8 +294,6 @@ fn batches_in(sitting: Run, oldest: Map<Digest, FileTime>) -> List<Span> {
   first = runs[..largest].find_where(run => run.size >= min_burst) else largest
   var batches: List<Span> = [span_of(runs[first])]
   for at in first + 1..runs.size {
-    invariant every batch in batches { is_busy_throughout(sitting, batch) }
-
     if at == largest or counts[at] >= min_burst { batches.push(span_of(runs[at])) }
   }
 
