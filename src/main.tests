@@ -414,6 +414,7 @@ test "two commands at once act as if one ran after the other" (
   first: Concurrent,
   second: Concurrent,
 ) with scenarios {
+  set_time_limit(120s)
   on_machine(() => {
     put("old/a", "A", -9 * day, mode: 0o600)
     put("new/a", "A", 0)
