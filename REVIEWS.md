@@ -89,3 +89,103 @@ README.md or NOTES.md allows each of these. I saw each, and each could hurt.
 **`--only` departs from the ticket in one case.** The ticket says that what's chosen gets the repairs of a
 whole run. But if ep1 was 2770, as a team's folder may well be, `--only ep1/a` keeps 644, says `FAILED`
 and exits with 1, because of rule 8. NOTES.md doesn't list that conflict as an open question.
+
+## 2027-01-08, again, of ef0db96
+The code is the same, so this looks where the review above didn't, and numbers its bugs on from there.
+- Matches that compete: merged and renumbered folders, edited documents, hard links and templates.
+- Unreadable files and folders, other owners, and a record that can't be written. For those I ran the
+  program without root's capabilities.
+- Backups with ACLs, FAT's dates or no right to write, one inside another, a Git repository, and 1,100
+  snapshots. Also time zones, the order of options, and odd spellings of FOLDER and the record.
+- 1,500 random trees. All of them ended alike with the backups reordered or repeated, with one that
+  turned up in a later run, and after an undo and a fresh `apply`.
+- 1,305 files saved during `apply` or `undo`, in place or by renaming. Each kept its new date.
+
+The cases start from the same `new` and `old`, and `apply` and `undo` mean the same. Whatever is added to
+both has its stated date and mode in `old`. In `new` it's dated 2026-03-14 15:00:03, at 644 or 755.
+
+### Bugs, worst first
+**7. A private folder goes to 777 because one file was moved into it.**
+- Input: in both trees, x, y and z are in contracts/2025, at 755. Add inbox at 777 and inbox/scan at 664
+  to both, dated 2025-02-01. Then `mv new/inbox/scan new/contracts`, and `apply`.
+- Right: contracts gets 700, as it does without the `mv`. It's at its own path and has all of its old
+  files, which are three of the four below it. inbox is still there too.
+- Seen: `mode 755 -> 777`, `from old/inbox/`, and the contracts go from 644 to 664. The exit code is 0.
+  It also goes to 777 with no subfolder, if inbox had four files and they're all moved.
+
+**8. An edited private file takes another file's mode after a renumbering.**
+- Input: add ep1/deal.docx (600, 2025-02-01), a different ep2/deal.docx (664, 2025-03-01) and a script
+  ep2/d to both. Then `mv new/ep2 new/ep3`, `mv new/ep1 new/ep2`, edit new/ep2/deal.docx, and `apply`.
+- Right: it gets 600, the mode of its earlier version. Its three neighbors came from old/ep1, the program
+  matches its folder with old/ep1, and old/ep2/deal.docx is intact as ep3/deal.docx.
+- Seen: `mode 644 -> 664`, `edited from old/ep2/deal.docx (about 3% alike, same path)`, and exit code 0.
+- Likewise with text: deal1 (600) and deal2 (664) share 40% boilerplate, and become deal2 and deal3. With
+  a line added, the former gets 664 from old deal2, which is 42% alike, though old deal1 is 100% alike.
+
+**9. Undo reopens what I locked by hand, where `apply` had failed to.**
+- Input: `chmod 600 old/ep1/a`, and `apply` while new/ep1/a and new/contracts have another owner, or
+  `chattr +i`. Both are `FAILED: access is denied`. Remove that obstacle, and then `chmod 600 new/ep1/a`,
+  `chmod 700 new/contracts` and `undo`.
+- Right: they stay at 600 and 700. NOTES.md says that undo keeps a mode that was set since, and README.md
+  calls it proved that undo "only changes a file's mode if a repair set it".
+- Seen: they go to 644 and 755, with exit code 0. It's the same for a mode that `--only` held up and that
+  I then set. And a folder that two runs took to 750 and 700, and that I then set to 750, goes to 755.
+
+**10. A hard link that sorts first hides a file's own path, so it gets the wrong date and mode.**
+- Input: add contracts/form (600, 2025-02-01) to both, and an identical ep1/form (664, 2024-02-01) to
+  `old` alone. Then `ln new/contracts/form new/call-sheet`, and `apply`.
+- Right: 2025-02-01 and 600, since NOTES.md ranks the same path first. It gets those if the link is `sheet`.
+- Seen: 2024-02-01 and 664, from `old/ep1/form (under another name and folder)`, with exit code 0.
+- Likewise, an edited ep1/deal.docx gets its 600 back if it's linked as latest.docx. Linked as
+  current.docx, it's `left alone: no match`.
+
+**11. A backup's burst is preferred over an older date, if its files share a name, contents and date.**
+- Input: ep1/form, ep2/form and ep3/form are identical, and in the move. `usb` has just those three, all
+  dated exactly 2026-02-20 09:00:00. old/template is identical, and dated 2024-02-01. `plan new usb old`.
+- Right: 2024-02-01, by SPEC.md and rule 5. Three files at most two minutes apart are a burst.
+- Seen: `-> 2026-02-20 09:00:00`, not marked as a copy date, and `passed over 2024-02-01`. It's right if
+  usb's three are a second apart.
+
+**12. `plan --record` promises repairs that `apply` then refuses.**
+- Input: `chattr +i new/contracts`, `apply`, `chattr -i new/contracts`, and `touch old/contracts` so that
+  it no longer matches. Then `plan new old --record u`, and `apply`.
+- Right: the plan shows that x, y and z have to wait, since README.md offers it as that run's preview.
+- Seen: it says `3 of 6 files would be repaired.`, with no warning and exit code 0. `apply` says
+  `0 of 6 files repaired.`, and exits with 1. Neither names the folder that they wait for.
+
+**13. `plan` takes two minutes on 306 files, if a burst only shows in the later snapshots.**
+- Input: add 300 files to both, dated a day apart, and make 1,100 snapshots of `old` with `cp -al`. The
+  last 550 also have a folder of exports, two for each of those files, dated 20 and 40 seconds after it.
+  `plan new b/*`.
+- Right: some seconds. It takes 5 s without the exports, and 4 s for the last 550 alone.
+- Seen: 113 s, in a release build.
+
+### More gaps for the owner to decide
+README.md or NOTES.md allows each of these, or is silent. I saw each, and each could hurt.
+
+**Something private can be opened up, or stay open.**
+- An ACL's mask is taken for the group's rights. A contract at 600 that an ACL shared with one lawyer goes
+  from 600 to 660, and its folder from 700 to 770. So the whole group gains rights that it never had.
+- A FAT stick that shows its files at 644 outranks a careful backup, if it rounded their dates down. The
+  contracts stay at 644 though `old` has 600, and the report says nothing about their modes.
+- The latest backup is taken to be the one with the newest file. If that file was deleted before the next
+  backup, a `chmod 600` that the next one shows is lost, and the file gets 664.
+- If a careless backup gave 664, a later run with a careful one doesn't give 600 to three contracts that
+  were saved within a minute. It doesn't mention their modes. A first run with both backups gives 600.
+- A new file matches an unrelated one that was deleted, if they're mostly the same boilerplate. It went
+  from 644 to that one's 666.
+- Identical files at 600 and 664 that were merged by a hard link get the first name's mode, even 664.
+- A renamed private folder stays at 755 if two of its three files were edited, and all three go to 664.
+- FOLDER stays at 755 though the backup's top was 700, while a file below it goes to 666.
+- The record is saved at 644 under the usual umask, with the names, sizes and SHA-256 of private files.
+
+**A date or a mode can be wrong, or not come back.**
+- One backup that was protected by `chmod -R a-w` outranks its writable twin. Every file goes to 444, and
+  the folders to 2555 and 500, so nobody can save.
+- After `cp -r` of a Git repository, its objects make 444 the usual mode. Scripts whose backup dates are
+  in a burst then stay at 644 and don't get 664, with no word of it.
+- If the copy stalled for three minutes before its last two files, they keep their false dates as
+  `saved since the move`, and no other burst is listed.
+- With two named batches a week apart, a file that was written and backed up between them, and moved in
+  the second, has `no match`.
+- `plan --record` with a mistyped name plans afresh, and doesn't say that there's no such record.
