@@ -2294,3 +2294,60 @@ fn after_part(now: States, whole: States, only: [Text]) -> (States, Bool) {
 
   (expected, is_held)
 }
+
+// The tests below are about files that have a name outside the folder.
+const undo_all_command = "undo new --record u"
+const scripts: List<Text> = ["ep1/a", "ep1/b", "ep1/c", "contracts/x", "contracts/y", "contracts/z"]
+
+fn below(top: Path, path: Str) -> Path { top.inside(path) else panic("it's a relative path") }
+
+// As `ln -f` does.
+fn link(existing: Path, name: Path) {
+  main_host().run_function(() => {
+    io.remove(name)
+    file_details.make_hard_link(existing, name)
+  })
+}
+
+test "undo leaves alone a file that was merged with a backup's, and says why" with scenarios {
+  in_utc(() => {
+    two_folders()
+    (backup, moved) = (states("old"), states("new"))
+    _ = output_of(repair_command)
+    link("old/ep1/a", "new/ep1/a")
+    undone = run_command(undo_all_command)
+    expect states("old") == backup
+    expect undone.exit_code == 1
+    expect undone.stdout.contains("\nep1/a\n  FAILED: it has another name outside the folder\n")
+    expect undone.stdout.contains("\n5 of 6 files put back.\n")
+    expect states("new").filter(found => not moved.has(found)).map(found => found.0)
+      == ["ep1", "ep1/a"]
+  })
+}
+
+test "a later undo puts back the files of a snapshot that has been removed" with scenarios {
+  in_utc(() => {
+    two_folders()
+    moved = states("new")
+    _ = output_of(repair_command)
+    for name in ["ep1", "contracts"] { put_folder("snap/{name}", 0) }
+    for path in scripts { link(below("new", path), below("snap", path)) }
+    undone = run_command(undo_all_command)
+    expect listing("new") == listing("old") and state("new/contracts").1 == 0o700
+    expect undone.exit_code == 1 and undone.stdout.contains("\n0 of 6 files put back.\n")
+    main_host().run_function(() => io.remove_tree("snap"))
+    _ = output_of(undo_all_command)
+    expect states("new") == moved
+  })
+}
+
+test "a second name inside the folder doesn't stop an undo" with scenarios {
+  in_utc(() => {
+    two_folders()
+    moved = (states("new/ep1"), states("new/contracts"))
+    _ = output_of(repair_command)
+    link("new/ep1/a", "new/current")
+    _ = output_of(undo_all_command)
+    expect (states("new/ep1"), states("new/contracts")) == moved
+  })
+}
