@@ -2351,3 +2351,80 @@ test "a second name inside the folder doesn't stop an undo" with scenarios {
     expect (states("new/ep1"), states("new/contracts")) == moved
   })
 }
+
+type Script = Int where 0 <= it < 3
+
+type Linking =
+  | repair
+  | repair_one(Script)
+  | undo
+  | link_inside(Script)
+  | link_outside(Script)
+  | move_link_outside(Script)
+  | merge_with_backup(Script)
+  | remove_outside(Script)
+
+type Linkings = List<Linking> where it.size <= 8
+
+test "however files are linked between commands, none changes anything outside the folder" (
+  steps: Linkings,
+  starts_repaired: Bool,
+) with scenarios {
+  in_utc(() => {
+    two_folders()
+    put_folder("snap", 0)
+    if starts_repaired { _ = output_of(repair_command) }
+    for step in steps + [Linking.undo] {
+      outside = (states("old"), states("snap"))
+      match step {
+        :repair => _ = run_command(repair_command)
+        :repair_one(n) => _ = run_command("{repair_command} --only {scripts[n]}")
+        :undo => _ = run_command(undo_all_command)
+        :link_inside(n) => link(below("new", scripts[n]), "new/{n}")
+        :link_outside(n) => link(below("new", scripts[n]), "snap/{n}")
+        :move_link_outside(n) => main_host().run_function(() => {
+          if io.exists("new/{n}") { io.rename("new/{n}", "snap/moved{n}") }
+        })
+        :merge_with_backup(n) => link(below("old", scripts[n]), below("new", scripts[n]))
+        :remove_outside(n) => main_host().run_function(() => io.remove("snap/{n}"))
+      }
+
+      if step is :repair | :repair_one(_) | :undo {
+        expect (states("old"), states("snap")) == outside
+      }
+    }
+  })
+}
+
+test "nor does a command that's running when the link is made" with scenarios {
+  in_utc(() => {
+    put("old/a", "A", -9 * day, mode: 0o664)
+    put("new/b", "B", 1)
+    command: Str = each(repair_command, undo_all_command)
+    var losses = 0, operation = 0
+    loop {
+      operation += 1
+      put("new/a", "A", 0)
+      if command == undo_all_command { _ = output_of(repair_command) }
+      (_, linked) = sim.pause_at_file_operation(
+        operation,
+        1m,
+        () => run_command(command),
+        _ => {
+          link("new/a", "./outside")
+          state("./outside")
+        },
+      )
+
+      if state("new/a") != (linked else break) { losses += 1 }
+      main_host().run_function(() => {
+        io.remove("./outside")
+        io.remove("./u")
+      })
+    }
+
+    // Linux can't change a file only if it has no new name, so the instants before its mode and its
+    // date are set are still open.
+    expect losses == 2
+  })
+}
