@@ -22,6 +22,7 @@ None.
 10. With `--only`, a file or a folder that I didn't choose keeps its date and its mode.
 11. Repairing some parts and then the whole, with the same backups and one record, ends as one whole
     run would. One undo takes back all of those runs.
+12. No command changes the date or the mode of a file that also has a name outside the folder.
 
 ## Other rules
 **The move**
@@ -146,8 +147,11 @@ None.
 
 **Files and the record**
 - Symbolic links aren't repaired.
-- Hard links are one file, listed under the first name. One with a name outside the folder is left
-  alone. A `lost+found` at the top of a folder is passed over.
+- Hard links are one file, listed under the first name. A `lost+found` at the top of a folder is passed
+  over. A name in there, one that can't be looked at and one that's made during the run all count as
+  outside the folder.
+- Undo reports a recorded file with an outside name as failed, even if it has nothing to put back, and
+  exits with 1. So does `apply`, if that name is made after it has planned the file's repair.
 - The record is an ordinary file of JSON. `apply` wants it outside the folder and the backups, and
   only starts one if there's a repair or a `--moved-mode`. Once there is one, even a run with no
   repair saves what it names. It only works for the full path in its `folder` field, so edit that if

@@ -101,7 +101,7 @@ pub fn apply(
   }
 
   // The changes that are made are all of the chosen repairs, and no others.
-  claim before repairs.apply(_, made, _, _) {
+  claim before repairs.apply(_, made, _, _, _) {
     any Plan.within(_, _) returned decided { are_repairs_of(made, decided) }
   }
 
@@ -110,14 +110,14 @@ pub fn apply(
   }
 
   // Every repair is in the undo record before it's made.
-  claim before repairs.apply(_, made, _, _) {
+  claim before repairs.apply(_, made, _, _, _) {
     made.is_empty() or any save_record(_, saved, _) returned _ {
       every change in made { saved.changes.has(change) }
     }
   }
 
   // The record holds the earlier changes, then this run's, and nothing else.
-  claim before repairs.apply(_, made, _, _) {
+  claim before repairs.apply(_, made, _, _, _) {
     every save_record(_, saved, _) returned _ {
       any earlier_record(_, _) returned loaded {
         goes_on_from(saved.changes, records.changes_in(loaded), made)
@@ -138,7 +138,7 @@ pub fn apply(
     }
   }
 
-  claim before repairs.apply(_, _, _, _) {
+  claim before repairs.apply(_, _, _, _, _) {
     every save_record(_, saved, _) returned _ {
       any earlier_record(_, _) returned loaded {
         any folder_repairs.change_downward(_, made, _) returned _ {
@@ -149,7 +149,7 @@ pub fn apply(
   }
 
   // The files come after the folders, and wait for any that has yet to lose a right.
-  claim before repairs.apply(_, _, waiting, _) {
+  claim before repairs.apply(_, _, waiting, _, _) {
     any folder_repairs.change_downward(_, _, _) returned done { done.waiting == waiting }
   }
 
@@ -164,7 +164,7 @@ pub fn apply(
   }
 
   // That goes even if there's nothing to repair.
-  claim before repairs.apply(_, _, _, _) {
+  claim before repairs.apply(_, _, _, _, _) {
     save_record returned _ or any earlier_record(_, _) returned loaded {
       any Plan.within(_, _) returned decided {
         (loaded is none or loaded?.move == decided.move)
@@ -238,6 +238,7 @@ pub fn apply(
   if is_news { save_record(record_path, record, is_new: earlier is none) }
   progress = folder_repairs.change_downward(folder, folder_changes, for_folders.still_waiting)
   other_names = tree.other_names(found.moved.files)
+  inside = tree.count_names(found.moved.files)
   var problems = found.problems
 
   // A file that has its date back looks repaired, so the record has to say first that it isn't.
@@ -253,7 +254,7 @@ pub fn apply(
       if noted != record { save_record(record_path, noted, is_new: false) }
     }
 
-    repairs.apply(folder, changes, progress.waiting, other_names)
+    repairs.apply(folder, changes, progress.waiting, other_names, inside)
   } catch e {
     problems.push(e.unquoted())
     changes.map(_ => Outcome.trouble("the record couldn't be saved"))
@@ -278,7 +279,7 @@ pub fn undo(path: Path, record_path: Path, local: Zone) -> List<Text> {
 
   // Each file in the record that was named is undone by all of its changes that still stand, in
   // their order.
-  claim before repairs.undo(_, by_path, _) {
+  claim before repairs.undo(_, by_path, _, _) {
     any load_record(from, _) returned record {
       kept = record.changes.filter(change => not change.is_undone)
       from == record_path
@@ -288,7 +289,7 @@ pub fn undo(path: Path, record_path: Path, local: Zone) -> List<Text> {
   }
 
   // Folders lose their rights before the files are put back, and are reopened after.
-  claim before repairs.undo(_, _, waiting) {
+  claim before repairs.undo(_, _, waiting, _) {
     any Reversal.close(_, _) returned done { done.waiting == waiting }
   }
 
@@ -315,14 +316,15 @@ pub fn undo(path: Path, record_path: Path, local: Zone) -> List<Text> {
   folder = io.Folder.open_to_edit(path)
   _lock = folder.lock()
   loaded = load_record(record_path, path)
+  by_path = records.standing(loaded.changes)
+  inside = scan.count_names(folder, by_path.keys())
   reversal = Reversal.new(folder, records.standing(loaded.folder_changes))
   halfway = reversal.halfway()
   record = loaded.with_folder_changes(halfway)
   var failures = Set<Text>()
   is_recorded = halfway.is_empty() or try_to_save(record_path, record, edit failures)
   closing = reversal.close(folder)
-  by_path = records.standing(record.changes)
-  files = outcomes_by_path(by_path.keys(), repairs.undo(folder, by_path, closing.waiting))
+  files = outcomes_by_path(by_path.keys(), repairs.undo(folder, by_path, closing.waiting, inside))
   troubles = troubles_of(files)
   var is_synced = true
   sync(folder, files.keys(), troubles) catch e {

@@ -2424,7 +2424,7 @@ test "nor does a command that's running when the link is made" with scenarios {
     }
 
     // Linux can't change a file only if it has no new name, so the instants before its mode and its
-    // date are set are still open.
-    expect losses == 2
+    // date are set are still open. Setting a date takes two operations, to keep the access time.
+    expect losses == 3
   })
 }

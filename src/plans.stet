@@ -208,12 +208,12 @@ pub fn Evidence.new(moved: Tree, saved: [Tree], move: Move, named_mode: Mode? = 
 
 // Finds the files with a hard link elsewhere, and those that a mount also puts in a backup.
 fn shared_files(moved: Tree, saved: [Tree]) -> Set<FileId> {
-  var names = Map<FileId, Int>()
-  for file in moved.files { names.increment(file.id) }
-  linked = moved.files.filter(file => names.get(file.id) is some(count) and file.links > count)
+  inside = tree.count_names(moved.files)
+  ids = Set.of(moved.files.map(file => file.id))
+  linked = moved.files.filter(file => tree.has_outside_name(file.id, file.links, inside))
   var found = Set.of(linked.map(file => file.id))
   for backup in saved {
-    found.extend(backup.files.map(file => file.id).filter(id => names.has(id)))
+    found.extend(backup.files.map(file => file.id).filter(id => ids.has(id)))
   }
 
   found

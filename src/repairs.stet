@@ -6,11 +6,12 @@ import system { FileTime }
 import ./order
 import ./records { Change, State }
 import ./scan { Contents }
-import ./tree { Digest, Mode, OtherNames }
+import ./tree { Digest, Mode, NameCounts, OtherNames }
 
 // Why a file or a folder wasn't changed, or wasn't changed in full.
 table Mishap    | words: Str {
   changed       | "it changed during the run"
+  outside_name  | "it has another name outside the folder"
   date_not_kept | "the disk didn't keep the date"
   mode_not_kept | "the mode couldn't be set"
 }
@@ -45,11 +46,12 @@ pub fn apply(
   changes: [Change],
   waiting: Set<Text>,
   others: OtherNames,
+  inside: NameCounts,
 ) -> List<Outcome> {
   claim never uses file_details.set_metadata except [apply_one]
-  claim before apply_one(_, change, _) { changes.has(change) }
-  claim before apply_one(_, change, hold) { heeds(hold, change.path, waiting) }
-  claim before apply_one(_, change, hold) {
+  claim before apply_one(_, change, _, counts) { changes.has(change) and counts == inside }
+  claim before apply_one(_, change, hold, _) { heeds(hold, change.path, waiting) }
+  claim before apply_one(_, change, hold, _) {
     if others.get(change.path) is some(names) {
       every name in names { heeds(hold, name, waiting) }
     }
@@ -57,11 +59,11 @@ pub fn apply(
 
   cores.map(changes, change => {
     hold: Hold? = if order.has_name_below(change.path, others, waiting) { :above } else { none }
-    apply_one(folder, change, hold)
+    apply_one(folder, change, hold, inside)
   })
 }
 
-fn apply_one(folder: io.Folder, change: Change, hold: Hold?) -> Outcome {
+fn apply_one(folder: io.Folder, change: Change, hold: Hold?, inside: NameCounts) -> Outcome {
   claim never uses file_details.set_metadata except [set_state]
   claim before io.Folder.open(_, path) { path == change.path }
 
@@ -71,12 +73,17 @@ fn apply_one(folder: io.Folder, change: Change, hold: Hold?) -> Outcome {
     digest == change.digest
       and now == change.before
       and wanted == allowed(change.before, change.after, hold)
-      and last state_of returned seen
+      and last state_if_inside returned seen
       and seen == change.before
   }
 
+  claim before state_if_inside(_, counts) { counts == inside }
+
   with_file(folder, change.path, file => {
-    if file.size() != change.size or state_of(file) != change.before { fail Mishap.changed }
+    if file.size() != change.size or state_if_inside(file, inside) != change.before {
+      fail Mishap.changed
+    }
+
     set_allowed(file, change.digest, change.before, change.after, hold)
   })
 }
@@ -103,21 +110,28 @@ pub fn undo(
   folder: io.Folder,
   by_path: Map<Text, List<Change>>,
   waiting: Set<Text>,
+  inside: NameCounts,
 ) -> List<Outcome> {
   claim never uses file_details.set_metadata except [undo_one]
-  claim before undo_one(_, path, changes, _) {
-    by_path.get(path) is some(recorded) and recorded == changes
+  claim before undo_one(_, path, changes, _, counts) {
+    by_path.get(path) is some(recorded) and recorded == changes and counts == inside
   }
 
-  claim before undo_one(_, path, _, hold) { heeds(hold, path, waiting) }
+  claim before undo_one(_, path, _, hold, _) { heeds(hold, path, waiting) }
 
   cores.map(
     by_path.entry_list(),
-    entry => undo_one(folder, entry.key, entry.value, Hold.if_below(entry.key, waiting)),
+    entry => undo_one(folder, entry.key, entry.value, Hold.if_below(entry.key, waiting), inside),
   )
 }
 
-fn undo_one(folder: io.Folder, path: Str, changes: [Change], hold: Hold?) -> Outcome {
+fn undo_one(
+  folder: io.Folder,
+  path: Str,
+  changes: [Change],
+  hold: Hold?,
+  inside: NameCounts,
+) -> Outcome {
   claim never uses file_details.set_metadata except [set_state]
   claim before io.Folder.open(_, opened) { opened == path }
 
@@ -126,7 +140,7 @@ fn undo_one(folder: io.Folder, path: Str, changes: [Change], hold: Hold?) -> Out
     undone == changes
       and (last io.File.size returned measured and measured == size)
       and (last scan.digest_of returned found and found == digest)
-      and (last state_of returned seen and seen == now)
+      and (last state_if_inside returned seen and seen == now)
   }
 
   claim before set_state(_, digest, now, wanted) {
@@ -138,15 +152,15 @@ fn undo_one(folder: io.Folder, path: Str, changes: [Change], hold: Hold?) -> Out
     }
   }
 
-  // Reading a file may take long, so its date and its mode are looked at afterward.
-  claim before state_of(_) { scan.digest_of returned _ }
+  // Reading a file may take long, so its names, its date and its mode are looked at afterward.
+  claim before state_if_inside(_, counts) { counts == inside and scan.digest_of returned _ }
 
   claim after records.undo_all returned some(_) { set_state called }
 
   with_file(folder, path, file => {
     digest = scan.digest_of(file)
     size = file.size()
-    now = state_of(file)
+    now = state_if_inside(file, inside)
     wanted = records.undo_all(changes, size, digest, now) else return :edited
     set_allowed(file, digest, now, wanted, hold)
   })
@@ -173,6 +187,25 @@ fn attempt(work: fn() -> Outcome fails Hold | Mishap | io.Error) -> Outcome {
 
 pub fn state_of(file: any Opened) -> State {
   metadata = file_details.metadata_of(file)
+  State { date: metadata.modified, mode: Mode(metadata.mode) }
+}
+
+// Likewise, but fails if changing the file would change one outside the folder, such as a backup's.
+// It may have been linked at any time, so every change to a file starts here.
+fn state_if_inside(file: io.File, inside: NameCounts) -> State {
+  claim if succeeds {
+    last file_details.metadata_of returned seen
+      and (seen.links <= 1
+        or (inside.get((seen.device, seen.inode)) is some(names) and seen.links <= names))
+      and result.date == seen.modified
+      and result.mode == seen.mode
+  }
+
+  metadata = file_details.metadata_of(file)
+  if tree.has_outside_name((metadata.device, metadata.inode), metadata.links, inside) {
+    fail Mishap.outside_name
+  }
+
   State { date: metadata.modified, mode: Mode(metadata.mode) }
 }
 

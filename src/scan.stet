@@ -6,7 +6,7 @@ import sha256 { Sha256 }
 import unix { Metadata }
 import ./records { Change }
 import ./sketches { Sketch }
-import ./tree { Digest, File, FileId, Folder, Mode, Tree, first_names, split_path }
+import ./tree { Digest, File, FileId, Folder, Mode, NameCounts, Tree, first_names, split_path }
 
 // `problems` says what couldn't be read. The trees hold everything else.
 pub data Scan { moved: Tree, backups: List<Tree>, problems: List<Text> }
@@ -29,6 +29,19 @@ pub fn scan(folder: io.Folder, backup_folders: [io.Folder], earlier: [Change]) -
 
   add_digests(folder, edit moved, known_sizes, edit digests, edit problems)
   Scan { moved, backups, problems }
+}
+
+// Counts the names that the files at these paths have in a folder. It's only searched if one of
+// them may have a second name. A name that can't be looked at isn't counted.
+pub fn count_names(folder: io.Folder, paths: [Text]) -> NameCounts {
+  are_linked = cores.map(paths, path => {
+    found = file_details.metadata_in(folder, path) catch _ { return true }
+    found is some(metadata) and metadata.links > 1
+  })
+
+  if not are_linked.has(true) { return NameCounts() }
+  var unread = List<Text>()
+  tree.count_names(list_files(folder, edit unread).files)
 }
 
 // Lists the regular files and the folders below a folder, in the order of their paths. No link is

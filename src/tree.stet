@@ -46,6 +46,22 @@ pub fn other_names(files: [File]) -> OtherNames {
   Map.of(by_id.values(), names => (names[0].path, names[1..].map(file => file.path)))
 }
 
+// How many names each hard-linked file has in a tree.
+pub type NameCounts = Map<FileId, Int>
+
+pub fn count_names(files: [File]) -> NameCounts {
+  var counts = NameCounts()
+  for file in files {
+    if file.links > 1 { counts.increment(file.id) }
+  }
+
+  counts
+}
+
+pub fn has_outside_name(id: FileId, links: Int, inside: NameCounts) -> Bool {
+  links > (inside.get(id) else 1)
+}
+
 // Splits a path into its folder, which is "" at the top, and its last name.
 pub fn split_path(path: Str) -> (Str, Str) {
   (folder, name) = path.cut_last('/')
