@@ -2428,3 +2428,72 @@ test "nor does a command that's running when the link is made" with scenarios {
     expect losses == 3
   })
 }
+
+// The tests below are about folders that files were moved into.
+
+// Adds a file to `old`, with this mode and this day of February 2025, and to `new` as it was moved.
+fn add_file(path: Str, contents: Str, february: Int, mode: Mode) {
+  put(below("old", path), contents, march + (february - 29) * day, mode)
+  put(below("new", path), contents, o_clock(15) + 3)
+}
+
+fn add_folder(path: Str, february: Int, mode: Mode) {
+  put_folder(below("old", path), march + (february - 29) * day, mode)
+  put_folder(below("new", path), o_clock(15) + 3)
+}
+
+fn rename(from: Str, to: Str) {
+  main_host().run_function(() => io.rename(below(".", from), below(".", to)))
+}
+
+test "a private folder of subfolders doesn't take the mode of an inbox" with scenarios {
+  in_utc(() => {
+    two_folders()
+    for top in ["old", "new"] {
+      put_folder("./{top}/contracts/2025", may)
+      for name in ["x", "y", "z"] {
+        rename("{top}/contracts/{name}", "{top}/contracts/2025/{name}")
+      }
+    }
+
+    add_file("inbox/scan", "SCAN", 1, 0o664)
+    add_folder("inbox", 2, 0o777)
+    two_folders_dated()
+    rename("new/inbox/scan", "new/contracts/scan")
+    _ = output_of(repair_command)
+    expect (state("new/contracts").1, state("new/inbox").1) == (0o700, 0o777)
+  })
+}
+
+// Gives the two folders their dates again, after something was added to them.
+fn two_folders_dated() {
+  put_folder("old/ep1", june, 0o2775)
+  put_folder("old/contracts", july, 0o700)
+  put_folder("new/ep1", o_clock(15) + 2)
+  put_folder("new/contracts", o_clock(15) + 5)
+}
+
+test "nor does one whose own files are outnumbered by the inbox's" with scenarios {
+  in_utc(() => {
+    two_folders()
+    for n in 1..=4 { add_file("inbox/scan{n}", "SCAN {n}", n, 0o664) }
+    add_folder("inbox", 5, 0o777)
+    for n in 1..=4 { rename("new/inbox/scan{n}", "new/contracts/scan{n}") }
+    main_host().run_function(() => io.remove("new/inbox"))
+    _ = output_of(repair_command)
+    expect state("new/contracts").1 == 0o700
+  })
+}
+
+test "a renumbered folder isn't held to its path by a file that both had" with scenarios {
+  in_utc(() => {
+    two_folders()
+    for n, name in ["ep1", "ep2"] { add_file("{name}/form", "CALL SHEET", 1 + n, 0o664) }
+    add_folder("ep2", 3, 0o750)
+    two_folders_dated()
+    rename("new/ep2", "new/ep3")
+    rename("new/ep1", "new/ep2")
+    _ = output_of(repair_command)
+    expect state("new/ep2") == (june, 0o2775)
+  })
+}
