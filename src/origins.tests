@@ -54,3 +54,40 @@ test "a folder still matches if its parent couldn't be looked at" {
   _ = moved.folders.remove(0)
   expect matches_in(moved, tree_of("a/e/")) == "a/e<a/e"
 }
+
+table Spot | path: Str {
+  a        | "a"
+  a_deep   | "a/deep"
+  b        | "b"
+  b_deep   | "b/deep"
+  c        | "c"
+}
+
+// A file with no shared text has one of its own.
+type Template = form | letter
+data Filing { was_in: Spot, is_in: Spot?, shared_text: Template? }
+
+test "wherever files go, a folder that keeps most of its own never matches one that lacked them" (
+  filings: List<Filing>,
+) {
+  var before = "", after = ""
+  for n, filing in filings {
+    text = filing.shared_text.map(template => "{template}") else "text{n}"
+    before.add(" {filing.was_in.path}/{n}={text}")
+    if filing.is_in is some(spot) { after.add(" {spot.path}/{n}={text}") }
+  }
+
+  (moved, saved) = (tree_of(after), tree_of(before))
+  found = find_matches(moved, saved, Homes.new(moved.files, saved.files), Move(at(0), at(5)))
+  for folder in moved.folders {
+    had = contents_below(saved, folder.path)
+    kept = had.filter(digest => contents_below(moved, folder.path).has(digest))
+    if 2 * kept.size <= had.size { continue }
+    matched = found.get(folder.path) else panic("{folder.path} has no match")
+    expect kept.all(digest => contents_below(saved, matched.path).has(digest))
+  }
+}
+
+fn contents_below(tree: Tree, folder: Str) -> List<Digest> {
+  tree.files.filter(file => file.path.starts_with("{folder}/")).filter_map(file => file.digest)
+}
