@@ -23,6 +23,8 @@ None.
 11. Repairing some parts and then the whole, with the same backups and one record, ends as one whole
     run would. One undo takes back all of those runs.
 12. No command changes the date or the mode of a file that also has a name outside the folder.
+13. A folder that keeps its path and most of its files never takes its mode from a folder that lacked
+    them.
 
 ## Other rules
 **The move**
@@ -103,6 +105,9 @@ None.
 - In each backup, a folder matches the one that its files came from, as neighbors tell, if it holds
   identical copies of more than half of that one's files, at any depth and of any date. Failing that,
   or in a tie, it matches the one at its own path, allowing for renamed folders above it.
+- But if it still holds identical copies of more than half of the files at its own path, at any depth,
+  it matches that folder, unless the other had all of those too. A folder above that one only had them
+  if it had further copies. The path as it stands outranks the one that allows for renames.
 - If a renamed folder had no subfolder of that name, the path as it stands counts, unless it leads
   through a folder that another one came from.
 - A backup's top is never a match, and a match is ignored if a file with its date would be. Both

@@ -1,8 +1,9 @@
 // Finds the folder of a backup that each moved folder matches.
 import ./backups
 import ./bursts { Move }
+import ./holdings { Holdings }
 import ./neighbors { Homes }
-import ./tree { Digest, File, Folder, Tree, join_path, split_path }
+import ./tree { Folder, Tree, join_path, split_path }
 
 // Returns the match of each moved folder that has one, by its path.
 pub fn find_matches(moved: Tree, saved: Tree, homes: Homes, move: Move) -> Map<Text, Folder> {
@@ -10,7 +11,10 @@ pub fn find_matches(moved: Tree, saved: Tree, homes: Homes, move: Move) -> Map<T
     found.date < move.first and not backups.is_placeholder(found.date)
   }
 
-  sources = confirmed_sources(moved.files, saved.files, homes)
+  // A folder came from another if it has most of that one's files. Otherwise a few were only moved.
+  holdings = Holdings.new(moved.files, saved.files)
+  var sources = copy homes.sources
+  sources.retain((folder, source) => holdings.has_most_of(folder, source))
   taken = Set.of(sources.values())
   by_path = Map.of(saved.folders, folder => (folder.path, folder))
 
@@ -27,7 +31,9 @@ pub fn find_matches(moved: Tree, saved: Tree, homes: Homes, move: Move) -> Map<T
     var here = List<Text>()
 
     // The backup's top isn't among its folders, so it's never a match.
-    if (source + own_paths).filter_map(path => by_path.get(path)).first() is some(found) {
+    likeliest = (source + own_paths).first_where(path => by_path.has(path))
+    origin = origin_of(folder.path, likeliest, own_paths.first_items(1) + [folder.path], holdings)
+    if origin is some(path) and by_path.get(path) is some(found) {
       here.push(found.path)
       if found.date < move.first and not backups.is_placeholder(found.date) {
         matches[folder.path] = found
@@ -41,42 +47,18 @@ pub fn find_matches(moved: Tree, saved: Tree, homes: Homes, move: Move) -> Map<T
   matches
 }
 
-// Returns the folder that each one's files came from, if it has copies of most of that one's files.
-// Otherwise a few files were only moved out of it.
-fn confirmed_sources(moved: [File], saved: [File], homes: Homes) -> Map<Text, Text> {
-  here = holdings(moved)
-  there = holdings(saved)
-  var positions = Map<Digest, List<Size>>()
-  for at, (_, digest) in there {
-    if digest is some(known) { positions.get_or_insert(known, []).push(at) }
-  }
-
-  // Thousands of folders may have come from one, so it's their files that are gone through.
-  Map.of_pairs(homes.sources.filter_map((folder, source) => {
-    (start, end) = range_below(there, source)
-    (from, to) = range_below(here, folder)
-    var copied = 0
-    for digest in Set.of(here[from..to].filter_map(file => file.1)) {
-      found = positions.get(digest) else continue
-      copied += found.partition_point(at => at < end) - found.partition_point(at => at < start)
+// Returns the saved folder that `folder` was. That's the `likeliest`, unless it still has most of
+// the files at one of its `own_paths`. The last of those has the last word.
+fn origin_of(folder: Str, likeliest: Text?, own_paths: [Text], holdings: Holdings) -> Text? {
+  var origin = likeliest
+  for path in own_paths {
+    is_kept = match origin {
+      some(rival) => rival != path and holdings.is_still(folder, path, rival)
+      none => holdings.has_most_of(folder, path)
     }
 
-    if copied > (end - start) / 2 { (folder, source) } else { none }
-  }))
-}
+    if is_kept { origin = path }
+  }
 
-// Files in order of path, so that those below any one folder are together.
-type Holdings = List<(Text, Digest?)>
-
-fn holdings(files: [File]) -> Holdings {
-  var found = files.map(file => (file.path, file.digest))
-  found.sort_with((a, b) => a.0 < b.0)
-  found
-}
-
-// Returns where the files below a folder start and end. "0" is the character after "/".
-fn range_below(files: Holdings, folder: Str) -> (Size, Size) {
-  if folder.is_empty() { return (0, files.size) }
-  (first, past) = ("{folder}/", "{folder}0")
-  (files.partition_point(file => file.0 < first), files.partition_point(file => file.0 < past))
+  origin
 }

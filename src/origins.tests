@@ -1,5 +1,6 @@
 import system { FileTime }
 import ./samples { at, tree_of }
+import ./tree { Digest }
 
 fn matches_in(moved: Tree, saved: Tree) -> Text {
   found = find_matches(moved, saved, Homes.new(moved.files, saved.files), Move(at(0), at(5)))
@@ -36,6 +37,22 @@ test "its own path allows for renamed folders above it, and for no others" {
   expect matches("b/x=X b/e/", "a/x=X b/e/") == "b<a b/e<b/e"
   expect matches("b/x=X b/e/ c/y=Y", "a/x=X b/y=Y b/e/") == "b<a c<b"
   expect matches("x=X e/ f/", "2024/x=X 2024/e/ f/") == "e<2024/e f<f"
+}
+
+test "a folder that has most of the files at its path matches that, whatever was moved in" {
+  expect matches("a/e/x=X a/s=S", "a/e/x=X in/s=S") == "a<a a/e<a/e"
+  expect matches("a/x=X a/y=Y a/r=R a/s=S a/t=T", "a/x=X a/y=Y a/z=Z in/r=R in/s=S in/t=T") == "a<a"
+  expect matches("a/x=X a/s=S a/t=T", "a/x=X a/y=Y in/s=S in/t=T") == "a<in"
+}
+
+test "that goes for files from the folder above it, and below a renamed folder" {
+  expect matches("p/a/e/x=X p/a/s=S", "p/a/e/x=X p/s=S") == "p<p p/a<p/a p/a/e<p/a/e"
+  expect matches("q/y=Y q/a/e/x=X q/a/s=S", "p/y=Y p/a/e/x=X in/s=S") == "q<p q/a<p/a q/a/e<p/a/e"
+}
+
+test "another folder wins if it had all of those files too" {
+  expect matches("b/x=X b/f=F b/g=G c/f=F c/g=G", "a/x=X a/f=F a/e/g=G b/f=F b/g=G") == "b<a"
+  expect matches("b/x=X b/f=F b/g=G c/f=F c/g=G", "a/x=X a/f=F b/f=F b/g=G") == "b<b"
 }
 
 test "a backup's top is never a match, but the folders in it may be" {
