@@ -2497,3 +2497,67 @@ test "a renumbered folder isn't held to its path by a file that both had" with s
     expect state("new/ep2") == (june, 0o2775)
   })
 }
+
+// The tests below are about files that were renumbered, and then edited.
+const edit_date = 6 * day + o_clock(12)
+
+fn edit_file(path: Str, contents: Str) {
+  put(below("new", path), contents, edit_date, Mode(state(below("new", path)).1))
+}
+
+fn add_line(path: Str) {
+  edit_file(path, (read_file("new/{path}") else panic("it's missing")) + "\nFADE OUT.")
+}
+
+// Stands in for a .docx, whose bytes say nothing of its text.
+fn zipped(bytes: Str) -> Text { "PK\u{3}\u{4}{bytes}" }
+
+test "an edited document in a renumbered folder gets its own mode, whatever its bytes are like"
+    with scenarios {
+  in_utc(() => {
+    two_folders()
+    add_file("ep1/deal.docx", zipped(prose(1, 100)), 1, 0o600)
+    add_file("ep2/deal.docx", zipped(prose(2, 100)), 2, 0o664)
+    add_file("ep2/d", "INT. d", 3, 0o664)
+    add_folder("ep2", 4, 0o2775)
+    two_folders_dated()
+    rename("new/ep2", "new/ep3")
+    rename("new/ep1", "new/ep2")
+    edit_file("ep2/deal.docx", zipped(prose(each(1, 2, 3), 90) + prose(4, 20)))
+    output = output_of(repair_command)
+    expect state("new/ep2/deal.docx") == (edit_date, 0o600)
+    expect output.contains("edited from old/ep1/deal.docx")
+    expect state("new/ep3/deal.docx") == state("old/ep2/deal.docx")
+  })
+}
+
+fn two_deals() {
+  two_folders()
+  add_file("ep1/deal1", prose(0, 400) + prose(1, 600), 1, 0o600)
+  add_file("ep1/deal2", prose(0, 400) + prose(2, 600), 2, 0o664)
+  two_folders_dated()
+}
+
+test "so does a renumbered file that shares some text with the one whose name it took"
+    with scenarios {
+  in_utc(() => {
+    two_deals()
+    rename("new/ep1/deal2", "new/ep1/deal3")
+    rename("new/ep1/deal1", "new/ep1/deal2")
+    add_line("ep1/deal2")
+    _ = output_of(repair_command)
+    expect state("new/ep1/deal2") == (edit_date, 0o600)
+    expect state("new/ep1/deal3") == state("old/ep1/deal2")
+  })
+}
+
+test "a version of which a copy was kept still counts, if no rival is more alike" with scenarios {
+  in_utc(() => {
+    two_deals()
+    remove_file("new/ep1/deal2")
+    put("new/ep1/kept", prose(0, 400) + prose(1, 600), edit_date)
+    add_line("ep1/deal1")
+    _ = output_of(repair_command)
+    expect state("new/ep1/deal1") == (edit_date, 0o600)
+  })
+}
