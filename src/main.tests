@@ -2561,3 +2561,96 @@ test "a version of which a copy was kept still counts, if no rival is more alike
     expect state("new/ep1/deal1") == (edit_date, 0o600)
   })
 }
+
+const deal_modes: [Mode; 3] = [0o600, 0o664, 0o640]
+
+type Number = Int where 0 <= it < 4
+
+// Gives three of four numbers to the deals, in any order.
+type Numbering = [Number; 3] where it[0] != it[1] and it[0] != it[2] and it[1] != it[2]
+
+table Keeping | backups: Str {
+  together    | "old"
+  apart       | "old old0 old1 old2"  // each deal is in a backup of its own
+  with_drafts | "drafts old"          // an older backup has earlier drafts
+}
+
+fn deal_text(n: Int) -> Text { prose(0, 200) + prose(1 + n, 300) }
+
+// Backs up a deal, and the scripts beside it. Their folder is `from` there, and `to` in `new`.
+fn back_up_deal(n: Int, from: Str, name: Str, text: Str, to: Str, beside: Int, keeping: Keeping) {
+  backups = if keeping is :with_drafts {
+    "drafts old"
+  } else if keeping is :apart {
+    "old{n}"
+  } else {
+    "old"
+  }
+
+  for backup in backups.words() {
+    (age, ending) = if backup == "drafts" { (100, " TO COME") } else { (50, "") }
+    put("./{backup}/{from}/{name}", text + ending, -(age + n) * day, deal_modes[n])
+    for k in 0..beside {
+      put("./{backup}/{from}/s{n}{k}", "INT. {n}{k}", -(200 + 3 * n + k) * day)
+    }
+  }
+
+  for k in 0..beside { put("new/{to}/s{n}{k}", "INT. {n}{k}", o_clock(15)) }
+}
+
+test "however folders are renumbered, each deal in them gets its own mode" (
+  numbers: Numbering,
+  are_edited: [Bool; 3],
+  has_one_neighbor: Bool,
+  is_zipped: Bool,
+  keeping: Keeping,
+) with scenarios {
+  in_utc(() => {
+    batch("z", 2, o_clock(15))
+    for n, number in numbers {
+      text = if is_zipped { zipped(deal_text(n)) } else { deal_text(n) }
+      back_up_deal(
+        n,
+        "ep{n}",
+        "deal",
+        text,
+        "ep{number}",
+        if has_one_neighbor { 1 } else { 3 },
+        keeping,
+      )
+      put("new/ep{number}/deal", text, o_clock(15))
+      if are_edited[n] {
+        edit_file(
+          "ep{number}/deal",
+          if is_zipped { zipped(deal_text(number) + "!") } else { text + "!" },
+        )
+      }
+    }
+
+    _ = output_of("apply new {keeping.backups} --record u")
+    for n, number in numbers { expect state("new/ep{number}/deal").1 == deal_modes[n] }
+  })
+}
+
+test "however files are renumbered, the one that's edited never gets another's mode" (
+  numbers: Numbering,
+  has_new_deal: Bool,
+  keeping: Keeping,
+) with scenarios {
+  in_utc(() => {
+    batch("z", 2, o_clock(15))
+    if has_new_deal { put("new/ep/deal0", deal_text(9), edit_date) }
+    for n, number in numbers {
+      back_up_deal(n, "ep", "deal{n}", deal_text(n), "ep", 1, keeping)
+      put("new/ep/deal{number}", deal_text(n), o_clock(15))
+    }
+
+    add_line("ep/deal{numbers[0]}")
+    _ = output_of("apply new {keeping.backups} --record u")
+
+    // With no version in its own place, it only matches one whose name is free.
+    has_no_match = numbers[0] == 3 and read_file("new/ep/deal0") is not none
+    expect state("new/ep/deal{numbers[0]}").1 == if has_no_match { 0o644 } else { deal_modes[0] }
+    for n in 1..3 { expect state("new/ep/deal{numbers[n]}").1 == deal_modes[n] }
+  })
+}
