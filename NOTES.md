@@ -74,6 +74,15 @@ None.
   matches one elsewhere if they share half of the larger one, and that version is otherwise gone.
   That's estimated from the first 256 KiB. A PDF or a zip file, such as a .docx, only matches another
   in its own place.
+- If its folder was renamed, a version with its name in the folder that its neighbors came from
+  outranks the one at its path. That goes for another backup's too, if that backup shows the path's
+  folder to be another one now. It's no rename if the folder still has most of its own files, as under
+  Folders, or if the other folder is still there and gave it no more than half of its files.
+- A version in its own place that's still intact elsewhere gives way to a more alike one, from any
+  backup, that shares half and is otherwise gone. So do older backups' less alike versions at that path,
+  which are no rivals to it. A rival's place may have been taken, by a file that was itself renamed,
+  or by an edited or new one that shares less than half with it.
+- If its folder wasn't renamed, a PDF or a zip file prefers the version at its path.
 - Earlier versions count unless the file has a careful identical copy of its own. One that only
   duplicates another file can just match a version in its own place. A version gives no right that
   the file's own copy lacks, if that copy is tighter than the move's usual mode.

@@ -2562,6 +2562,29 @@ test "a version of which a copy was kept still counts, if no rival is more alike
   })
 }
 
+test "the latest version still gives the mode, if it's from after the renumbering" with scenarios {
+  in_utc(() => {
+    two_deals()
+    rename("new/ep1/deal2", "new/ep1/deal3")
+    rename("new/ep1/deal1", "new/ep1/deal2")
+    put("later/ep1/deal2", prose(0, 400) + prose(1, 580), july, 0o640)
+    add_line("ep1/deal2")
+    _ = output_of("apply new old later --record u")
+    expect state("new/ep1/deal2").1 == 0o640
+  })
+}
+
+test "a version that was kept doesn't give way to an older one of the same file" with scenarios {
+  in_utc(() => {
+    two_deals()
+    put("new/ep1/kept", prose(0, 400) + prose(1, 600), edit_date)
+    put("older/ep1/deal1", prose(0, 400) + prose(1, 400), -500 * day, 0o664)
+    edit_file("ep1/deal1", prose(0, 400) + prose(1, 410))
+    _ = output_of("apply new older old --record u")
+    expect state("new/ep1/deal1").1 == 0o600
+  })
+}
+
 const deal_modes: [Mode; 3] = [0o600, 0o664, 0o640]
 
 type Number = Int where 0 <= it < 4

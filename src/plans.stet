@@ -9,7 +9,7 @@ import ./records { Change, Record, State, changes_in }
 import ./selections { Selection }
 import ./stopgaps { GivenDates }
 import ./tree { Digest, File, FileId, Mode, Tree, first_names }
-import ./versions { Sketches }
+import ./versions { Sketches, Version }
 
 pub data Verdict {
   file: File,
@@ -264,14 +264,12 @@ fn Evidence.earlier_versions(
   self,
   sketches: Sketches,
   given: GivenDates,
-) -> Map<FileId, List<Lead>> {
-  var earlier = Map<FileId, List<Lead>>()
+) -> Map<FileId, List<Version>> {
+  var earlier = Map<FileId, List<Version>>()
   for backup in @backups {
     edited = @edited_since(backup, given)
-    for at, found in versions.find_leads(@files, edited, backup, sketches) {
-      lead = found else continue
-      is_identical = lead.saved.digest is some(digest) and edited[at].digest == digest
-      if not is_identical { earlier.get_or_insert(edited[at].id, []).push(lead) }
+    for at, found in versions.find(@files, @leads, edited, backup, sketches) {
+      if not found.is_empty() { earlier.get_or_insert(edited[at].id, []).extend(found) }
     }
   }
 
@@ -281,12 +279,13 @@ fn Evidence.earlier_versions(
 // Adds the earlier versions that count beside a file's identical copies. A mere duplicate resembles
 // whatever its original does, so only its place can tie it to a version. And a copy that's tighter
 // than the move's usual mode may have been made private since that version.
-fn with_versions(copies: [Lead], earlier: [Lead], usual: Mode) -> List<Lead> {
+fn with_versions(file: File, copies: [Lead], earlier: [Version], usual: Mode) -> List<Lead> {
   own = copies.filter(lead => lead.clue is not :duplicate)
   is_duplicate = own.is_empty() and not copies.is_empty()
   private = own.filter(lead => lead.has_mode and (usual & ~lead.saved.mode) != 0)
-  copies + earlier.filter(version => {
-    (not is_duplicate or version.clue is :same_path | :moved_folder)
+  possible = earlier.filter(version => not is_duplicate or version.is_in_place())
+  copies + versions.choose(possible).filter(version => {
+    (file.digest is none or version.saved.digest != file.digest)
       and private.all(lead => (version.saved.mode & ~lead.saved.mode) == 0)
   })
 }
@@ -387,7 +386,7 @@ pub fn Evidence.plan(self, sketches: Sketches, record: Record?) -> Plan {
   earlier = @earlier_versions(sketches, given)
   verdicts = List.filled_by(@files.size, at => {
     file = @files[at]
-    leads = with_versions(@leads[at], earlier.get(file.id) else [], usual_mode)
+    leads = with_versions(file, @leads[at], earlier.get(file.id) else [], usual_mode)
     date_move = move_for_date(file, @move, given, leads)
     mode_move = @move_for_mode(file, date_move, given, lookalikes, leads)
     decide(file, date_move, mode_move, baseline, leads, has_outside_name: @outside.has(file.id))

@@ -1,4 +1,5 @@
 import ./bursts { Move }
+import ./matching
 import ./samples { at, day, file, prose }
 import ./tree { Tree }
 
@@ -10,7 +11,8 @@ fn version(moved_texts: [(Str, Str)], saved_texts: [(Str, Str)]) -> Text? {
   backup = Backup.new(saved, moved, Move(at(0), at(10)))
   wanted = candidates(moved, moved[..1], backup) + [moved[0]]
   sketches.retain((id, _) => wanted.any(file => file.id == id))
-  find_leads(moved, moved[..1], backup, sketches)[0]
+  choose(find(moved, matching.find_leads(moved, backup), moved[..1], backup, sketches)[0])
+    .first()
     .map(lead => "{lead.saved.path}:{lead.clue.name}")
 }
 
@@ -52,6 +54,60 @@ test "a new draft isn't matched to a file that's still there" {
 test "a packed file matches by its place, and never by its bytes" {
   expect version([("a", "%PDF" + other)], [("a", "%PDF" + draft)]) == "a:same_path"
   expect version([("b", "%PDF" + polished)], [("a", "%PDF" + draft)]) is none
+}
+
+const form = prose(5, 400)
+const ours = form + draft
+const theirs = form + other
+
+test "a renamed folder's version outranks one at the file's path, even if that's more alike" {
+  expect version(
+    [("b/a", theirs + "!"), ("b/x", "X")],
+    [("a/a", ours), ("a/x", "X"), ("b/a", theirs)],
+  ) == "a/a:moved_folder"
+}
+
+test "a folder isn't renamed by files that are moved into it" {
+  start: Str = each("", "%PDF")
+  (own, inboxes) = (start + ours, start + theirs)
+  edited = if start.is_empty() { own + "!" } else { inboxes + "!" }
+
+  // It has most of its own files.
+  expect version(
+    [("b/a", edited), ("b/x", "X"), ("b/y", "Y"), ("b/r", "R"), ("b/s", "S"), ("b/t", "T")],
+    [
+      ("b/a", own),
+      ("b/x", "X"),
+      ("b/y", "Y"),
+      ("in/a", inboxes),
+      ("in/r", "R"),
+      ("in/s", "S"),
+      ("in/t", "T"),
+    ],
+  ) == "b/a:same_path"
+
+  // The other folder is still there.
+  expect version(
+    [("b/a", edited), ("b/r", "R"), ("in/a", inboxes)],
+    [("b/a", own), ("in/a", inboxes), ("in/r", "R")],
+  ) == "b/a:same_path"
+}
+
+test "an intact version only gives way to one that's more alike, and gone" {
+  saved = [("1", ours[..]), ("2", theirs[..])]
+  expect version([("2", ours + "!"), ("3", theirs)], saved) == "1:renamed"
+  expect version([("2", theirs + "!"), ("3", theirs)], saved) == "2:same_path"
+  expect version([("2", ours + "!"), ("3", theirs), ("1", ours + each("", "?"))], saved)
+    == "2:same_path"
+  expect version([("2", ours + "!")], saved) == "2:same_path"
+}
+
+test "a packed version never gives way for its bytes" {
+  (first, second) = ("%PDF" + ours, "%PDF" + theirs)
+  expect version(
+    [("b/a", second + "!"), ("b/x", "X"), ("kept", first)],
+    [("a/a", first), ("a/x", "X"), ("b/a", second)],
+  ) == "a/a:moved_folder"
 }
 
 test "a phrase that many files share doesn't hide the right one" {
