@@ -2677,3 +2677,35 @@ test "however files are renumbered, the one that's edited never gets another's m
     for n in 1..3 { expect state("new/ep/deal{numbers[n]}").1 == deal_modes[n] }
   })
 }
+
+// The tests below are about locks that later runs have to keep.
+
+// All six scripts were locked, and only a note with no backup shows what the move gave.
+fn locked_scripts() {
+  two_folders()
+  for path in scripts { chmod(below("new", path), 0o600) }
+  put("new/idea", "A goat testifies.", o_clock(15) + 3)
+}
+
+test "files stay locked after a part, though the note that showed it is edited" with scenarios {
+  in_utc(() => {
+    locked_scripts()
+    _ = output_of("{repair_command} --only {each("ep1", "idea")}")
+    add_line("idea")
+    _ = output_of("{repair_command} {each("", first_day)}")
+    for path in scripts {
+      expect state(below("new", path)) == (state(below("old", path)).0, 0o600)
+    }
+  })
+}
+
+test "naming the move's mode or other spans still judges them afresh" with scenarios {
+  in_utc(() => {
+    two_folders()
+    put("new/rota", "Ada is on Monday.", o_clock(15) + 9, mode: 0o666)
+    _ = output_of("{repair_command} --only ep1/a")
+    expect state("new/ep1/a").1 == 0o644
+    _ = output_of("{repair_command} {each("--moved-mode 644", first_day)}")
+    expect states("new/contracts") == states("old/contracts")
+  })
+}
