@@ -5,7 +5,7 @@ import sim
 import server/scenarios {
   CommandResult, check_concurrent, main_host, read_file, remove_file, run_command, write_file,
 }
-import ./histories { Access, Entry, History }
+import ./histories { Access, Coverage, Entry, History }
 import ./samples { at, day, hour, prose }
 import ./tree { Mode }
 
@@ -2707,5 +2707,62 @@ test "naming the move's mode or other spans still judges them afresh" with scena
     expect state("new/ep1/a").1 == 0o644
     _ = output_of("{repair_command} {each("--moved-mode 644", first_day)}")
     expect states("new/contracts") == states("old/contracts")
+  })
+}
+
+// A file, in a folder of its own.
+data Item { is_locked: Bool, is_folder_locked: Bool, coverage: Coverage, is_saved_since: Bool }
+
+type Which = Int where 0 <= it < 4
+type Interlude = part(Which) | whole | save(Which) | remove(Which) | bring_in_folder
+type Interludes = List<Interlude> where it.size <= 5
+
+fn kept_modes(output: Str) -> List<Text> {
+  output.split_text("\n\n").filter_map(listed => {
+    if listed.contains("mode kept:") { Text(listed.lines()[0]) } else { none }
+  })
+}
+
+test "what one run counts as locked gains no right later, whatever happens in between" (
+  items: [Item; 4],
+  are_folders_moved: Bool,
+  first: Which,
+  interludes: Interludes,
+) with scenarios {
+  in_utc(() => {
+    batch("z", 2, o_clock(15), mode: 0o600)
+    put_folder("usb", may)
+    for n, item in items {
+      if item.coverage is not :neither {
+        backup: Path = if item.coverage.is_in_careful { "old" } else { "usb" }
+        put("{backup}/d{n}/f", "INT. {n}", -(n + 1) * day, 0o664)
+        put_folder("{backup}/d{n}", may, 0o775)
+      }
+
+      date = if item.is_saved_since { edit_date } else { o_clock(15) }
+      put("new/d{n}/f", "INT. {n}", date, if item.is_locked { 0o600 } else { 0o644 })
+      folder_date = if are_folders_moved { o_clock(15) } else { edit_date }
+      put_folder("new/d{n}", folder_date, if item.is_folder_locked { 0o700 } else { 0o755 })
+    }
+
+    locked = kept_modes(output_of("plan new old usb"))
+      .map(path => { (path, state(below("new", path.trim_suffix("/"))).1) })
+
+    _ = output_of("{repair_command} --only z0 --only d{first}")
+    for interlude in interludes {
+      match interlude {
+        :part(n) => _ = output_of("{repair_command} --only d{n}")
+        :whole => _ = output_of(repair_command)
+        :save(n) => if read_file("new/d{n}/f") is some(text) { edit_file("d{n}/f", text) }
+        :remove(n) => main_host().run_function(() => io.remove("new/d{n}/f"))
+        :bring_in_folder => put_folder("new/more", o_clock(15), 0o700)
+      }
+    }
+
+    _ = output_of("apply new old usb --record u")
+    now = Map.of_pairs(states("new"))
+    for (path, mode) in locked {
+      if now.get(path.trim_suffix("/")) is some((_, found)) { expect found == mode }
+    }
   })
 }
