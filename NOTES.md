@@ -95,7 +95,9 @@ None.
 - By default, a file counts as locked if it lacks a right of the move's commonest mode, or a right to
   read or write that any file with the move's date has, or had before its repair. Both take in the
   further batches of a detected move. If no file has or had such a date, every file counts as locked.
-- If a later run names spans that overlap the record's, a file also counts as locked if it lacks a
+- What a run counts as locked in that way stays so in later runs with its record, until one names the
+  move's mode or other spans. Spans that begin and end in the same seconds as the record's aren't others.
+- If a later run names other spans that overlap the record's, a file also counts as locked if it lacks a
   right of the record's usual mode, or one that its further batches showed.
 - `--moved-mode` takes exactly three octal digits, and the last use counts, as for `--record`. That
   mode is then the usual one, and a file is only locked if it lacks one of its rights. The record
@@ -131,8 +133,8 @@ None.
 - A repair never removes a sticky bit or the owner's right to list or enter, or adds set-user-ID.
 - The usual mode is the moved folders' commonest before any repair, and the highest in a tie. With
   `--moved-mode`, it's that mode plus the right to enter for whoever may read.
-- Locks work as they do for files, but folders are only compared with folders. The record remembers
-  the rights that they showed, until a run names spans that don't overlap its own.
+- Locks work as they do for files, but folders are only compared with folders. The record also
+  remembers the rights that they showed, until a run names spans that don't overlap its own.
 - A folder is listed if it's repaired, has its mode kept as deliberate, or is left with the move's
   date. The folders' summary is only printed if one is listed.
 
@@ -155,8 +157,8 @@ None.
 - Rule 8 outranks `--only`. A folder that's to lose a right but wasn't chosen is left alone, and counts
   as waiting. So what's chosen below it, under any of its names, is held up as under Order, until a
   run takes in that folder. `plan` shows that too, and both commands name the folder.
-- The record remembers the rights that the move gave to files whose repairs were left out, so that a
-  locked file stays locked even if those are saved before the next run.
+- The record remembers the rights that the move gave to files whose repairs were left out, even for a
+  run that names other spans, if those overlap its own.
 - What can't be read stops `apply` even if it wasn't chosen, since it may bear on the matches.
 
 **Files and the record**
@@ -167,8 +169,9 @@ None.
 - Undo reports a recorded file with an outside name as failed, even if it has nothing to put back, and
   exits with 1. So does `apply`, if that name is made after it has planned the file's repair.
 - The record is an ordinary file of JSON. `apply` wants it outside the folder and the backups, and
-  only starts one if there's a repair or a `--moved-mode`. Once there is one, even a run with no
-  repair saves what it names. It only works for the full path in its `folder` field, so edit that if
+  only starts one if there's a repair, a `--moved-mode` or a mode that's kept as deliberate. That last
+  needn't be chosen, but some file has to be in the move. Once there is one, even a run with no repair
+  saves what it names and sees. It only works for the full path in its `folder` field, so edit that if
   the folder moves.
 - Undo leaves alone a file that was saved since its repair, and keeps a mode that was set since. It
   reports a file that was renamed or removed, and exits with 1. It leaves alone a folder whose date

@@ -93,6 +93,13 @@ pub fn Move.overlaps(self, other: Move) -> Bool {
   @spans.any(span => other.spans.any(each => span.overlaps(each)))
 }
 
+// Spans are named by the second, so naming the detected one doesn't name another.
+pub fn Move.has_spans_of(self, other: Move) -> Bool {
+  @spans.map(span => span.in_seconds()) == other.spans.map(span => span.in_seconds())
+}
+
+fn Span.in_seconds(self) -> (Int, Int) { (@first.seconds, @last.seconds) }
+
 // Whether a date is more than two seconds after another.
 pub spec fn is_well_after(date: FileTime, other: FileTime) -> Bool {
   date.seconds > other.seconds + 2

@@ -224,12 +224,19 @@ pub fn apply(
     folder_changes: records.folder_changes_in(earlier) + folder_changes,
     usual_folder_mode: for_folders.usual_mode,
     shown_folder_rights: for_folders.shown_rights,
+    file_rights: planned.rights,
+    folder_rights: for_folders.rights,
   }
 
-  // A run that repairs nothing may still have named something that a later one has to know.
+  // A run that repairs nothing may still have named something or seen a lock that a later one has
+  // to know of. But spans that miss every file make everything look locked.
+  sees_a_lock = planned.files_in_move > 0 and (planned.keeps_a_mode or for_folders.keeps_a_mode)
   is_news = match earlier {
     some(known) => record != known
-    none => not changes.is_empty() or not folder_changes.is_empty() or given_mode is not none
+    none => not changes.is_empty()
+      or not folder_changes.is_empty()
+      or given_mode is not none
+      or sees_a_lock
   }
 
   prove is_news

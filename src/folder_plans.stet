@@ -15,6 +15,8 @@ import ./tree { FileId, Folder, Mode, Tree }
 pub data FolderPlan {
   usual_mode: Mode?,
   shown_rights: Mode,
+  rights: Mode,        // a folder that lacks any of these has been locked
+  keeps_a_mode: Bool,  // whether that folder is chosen or not
   verdicts: List<Verdict>,
   still_waiting: Set<Text>,  // to lose a right that this run won't take
 }
@@ -23,6 +25,7 @@ pub data FolderPlan {
 pub fn FolderPlan.within(take self, selection: Selection) -> FolderPlan {
   claim result.verdicts
     == (old @verdicts).filter(verdict => selection.has_folder(verdict.folder.path))
+  claim result.rights == old @rights
   claim every path in old @still_waiting { result.still_waiting.has(path) }
   claim every verdict in old @verdicts {
     if (verdict.folder.mode & ~verdict.state().mode & 0o777) != 0 {
@@ -129,13 +132,15 @@ pub fn FolderEvidence.plan(self, record: Record?) -> FolderPlan {
   shown = @shown_rights(record)
   seen = plans.modes_of_move(@folders, near, changes)
   baseline = Baseline.new(modes.usual_mode(unrepaired, near), seen, shown | (usual_mode else 0))
-  rights = named else baseline.rights
+  rights = named else (baseline.rights | records.rights_in(record, @move).1)
   given = stopgaps.recorded_in(changes)
   lookalikes = stopgaps.lookalikes(@folders, changes, given)
   verdicts = @folders.map(folder => @decide(folder, near, usual_mode, rights, given, lookalikes))
   FolderPlan {
     usual_mode,
-    shown_rights: if seen.is_empty() { shown } else { rights },
+    shown_rights: if seen.is_empty() { shown } else { named else baseline.rights },
+    rights,
+    keeps_a_mode: verdicts.any(verdict => verdict.is_mode_kept()),
     still_waiting: still_waiting(verdicts, changes),
     verdicts,
   }

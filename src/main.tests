@@ -2699,6 +2699,15 @@ test "files stay locked after a part, though the note that showed it is edited" 
   })
 }
 
+test "spans that miss the move start no record, though everything looks locked" with scenarios {
+  in_utc(() => {
+    two_folders()
+    an_hour_early = "--from 2026-03-14T14:00:00Z --until 2026-03-14T14:10:00Z"
+    expect output_of("{repair_command} {an_hour_early} --only ep1").contains("mode kept: 644")
+    expect read_file("u") is none
+  })
+}
+
 test "naming the move's mode or other spans still judges them afresh" with scenarios {
   in_utc(() => {
     two_folders()

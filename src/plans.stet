@@ -109,6 +109,7 @@ pub data Plan {
   shown_rights: Mode,
   rights: Mode,         // a file that lacks any of these has been locked
   files_in_move: Size,  // whether they're chosen or not
+  keeps_a_mode: Bool,   // likewise
   verdicts: List<Verdict>,
 }
 
@@ -117,11 +118,13 @@ pub fn Plan.within(take self, selection: Selection) -> Plan {
   claim result.move == old @move
     and result.usual_mode == old @usual_mode
     and result.named_mode == old @named_mode
+    and result.rights == old @rights
   claim (old @shown_rights & ~result.shown_rights) == 0
   claim result.shown_rights == old @shown_rights
     or any verdict in old @verdicts { not selection.has_file(verdict.file) }
 
-  // A repair that's left out isn't recorded, so it won't show its file's rights to a later run.
+  // A repair that's left out isn't recorded, so it won't show its file's rights to a run with other
+  // spans.
   for verdict in @verdicts {
     file = verdict.file
     if not selection.has_file(file) and verdict.is_repair() and @move.may_have(file.date) {
@@ -378,7 +381,11 @@ pub fn Evidence.plan(self, sketches: Sketches, record: Record?) -> Plan {
   changes = changes_in(record)
   baseline = match @named_mode {
     some(mode) => Baseline { usual: mode, rights: mode }
-    none => Baseline.new(usual_mode, modes_of_move(@files, @move, changes), shown)
+    none => Baseline.new(
+      usual_mode,
+      modes_of_move(@files, @move, changes),
+      shown | records.rights_in(record, @move).0,
+    )
   }
 
   given = stopgaps.recorded_in(changes)
@@ -402,6 +409,7 @@ pub fn Evidence.plan(self, sketches: Sketches, record: Record?) -> Plan {
     shown_rights,
     rights: baseline.rights,
     files_in_move,
+    keeps_a_mode: verdicts.any(verdict => verdict.is_mode_kept()),
     verdicts,
   }
 }

@@ -88,7 +88,11 @@ pub data Record {
   changes: List<Change>,  // oldest first, so a file may have several
   folder_changes: List<Change> = [],  // likewise
   usual_folder_mode: Mode? = none,  // none until a run has seen a moved folder
-  shown_folder_rights: Mode = 0,  // a folder that lacks one of these has been locked
+  shown_folder_rights: Mode = 0,  // like shown_rights
+  // What lacked one of these counted as locked. Unlike the shown ones, they only hold for these
+  // spans.
+  file_rights: Mode = 0,
+  folder_rights: Mode = 0,
 }
 
 // An earlier program mustn't read this version, since it would drop the folders from it.
@@ -117,6 +121,17 @@ data RecordV1 {
 }
 
 pub RecordV1 is Json
+
+// Returns the rights that files and folders had to have in earlier runs, unless this move is
+// another.
+pub fn rights_in(record: Record?, move: Move) -> (Mode, Mode) {
+  earlier = record else return (0, 0)
+  if move.has_spans_of(earlier.move) {
+    (earlier.file_rights, earlier.folder_rights)
+  } else {
+    (0, 0)
+  }
+}
 
 pub fn changes_in(record: Record?) -> [Change] {
   claim if record is some(found) { result == found.changes } else { result.is_empty() }
