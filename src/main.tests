@@ -2775,3 +2775,58 @@ test "what one run counts as locked gains no right later, whatever happens in be
     }
   })
 }
+
+// Makes a script long enough for an edited one to be recognized. That leaves its folder's date.
+fn lengthen(path: Str, tops: Str = "old new") {
+  for top in tops.words() {
+    file = below("./{top}", path)
+    folder = below("./{top}", tree.split_path(path).0)
+    ((date, mode), (folder_date, folder_mode)) = (state(file), state(folder))
+    put(file, prose(path.size, 100), date, Mode(mode))
+    put_folder(folder, folder_date, Mode(folder_mode))
+  }
+}
+
+test "a later run doesn't give back a right that was taken away after a repair" with scenarios {
+  in_utc(() => {
+    two_folders()
+    lengthen("ep1/a")
+    add_line("ep1/a")
+    _ = output_of("{repair_command} --only ep1")
+    expect (state("new/ep1/a").1, state("new/ep1").1) == (0o664, 0o2775)
+    chmod("new/ep1/a", 0o644)
+    chmod("new/ep1", 0o755)
+    output = output_of("{repair_command} {each("", "--moved-mode 644")}")
+    expect (state("new/ep1/a").1, state("new/ep1").1) == (0o644, 0o755)
+    expect kept_modes(output) == ["ep1/a", "ep1/"]
+    expect states("new/contracts") == states("old/contracts")
+  })
+}
+
+test "a repair that was held up or undone gave nothing, so a later run makes it" with scenarios {
+  in_utc(() => {
+    two_folders()
+    lengthen("contracts/x")
+    add_line("contracts/x")
+    expect run_command("{repair_command} --only contracts/x").exit_code == 1
+    for _ in 0..2 {
+      expect (state("new/contracts/x").1, state("new/ep1").1) == (0o644, 0o755)
+      _ = output_of(repair_command)
+      expect (state("new/contracts/x").1, state("new/ep1").1) == (0o664, 0o2775)
+      _ = output_of(undo_all_command)
+    }
+  })
+}
+
+test "a mode that was only loosened after a repair is restored" with scenarios {
+  in_utc(() => {
+    two_folders()
+    lengthen("ep1/a")
+    add_line("ep1/a")
+    _ = output_of(repair_command)
+    chmod("new/ep1/a", 0o666)
+    chmod("new/contracts", 0o755)
+    _ = output_of(repair_command)
+    expect (state("new/ep1/a").1, state("new/contracts").1) == (0o664, 0o700)
+  })
+}
