@@ -2830,3 +2830,63 @@ test "a mode that was only loosened after a repair is restored" with scenarios {
     expect (state("new/ep1/a").1, state("new/contracts").1) == (0o664, 0o700)
   })
 }
+
+const targets: [Str; 4] = ["ep1/a", "contracts/x", "ep1", "contracts"]
+
+table Shelf | backups: Str {
+  careful   | "old"
+  careless  | "usb"
+  tighter   | "jan"
+  all       | "usb old jan"
+}
+
+table Option | words: Str {
+  plain      | ""
+  mode_644   | "--moved-mode 644"
+  mode_600   | "--moved-mode 600"
+  span       | "--from 2026-03-14T14:00:00Z --until 2026-03-14T16:00:00Z"
+}
+
+table Right   | bits: Mode {
+  group_write | 0o020
+  run         | 0o011
+  others      | 0o007
+  nothing     | 0
+}
+
+// What's done to each of the targets, and the run that follows.
+data Round { taken: [Right; 4], is_saved: Bool, is_linked: Bool, shelf: Shelf, option: Option }
+type Rounds = List<Round> where 1 <= it.size <= 3
+
+test "no later run gives back a right that was taken away after a finished repair" (
+  first: Shelf,
+  rounds: Rounds,
+) with scenarios {
+  in_utc(() => {
+    two_folders()
+    careless_usb()
+    careful_backup("jan", mode: 0o660)
+    put_folder("jan/ep1", march, 0o770)
+    put_folder("jan/contracts", march, 0o771)
+    for path in targets[..2] { lengthen(path, "old usb jan new") }
+    chmod("old/contracts/x", 0o775)
+    _ = output_of("apply new {first.backups} --record u")
+    var taken: [Mode; 4] = [0; 4]
+    for round in rounds {
+      for n, path in targets {
+        mode = Mode(state(below("new", path)).1)
+        taken[n] |= mode & round.taken[n].bits
+        chmod(below("new", path), mode & ~taken[n])
+      }
+
+      if round.is_saved {
+        for path in targets[..2] { add_line(path) }
+        put("new/ep1/idea", "A goat testifies.", edit_date)
+      }
+
+      if round.is_linked { link("new/ep1/a", "new/alias") }
+      _ = output_of("apply new {round.shelf.backups} --record u {round.option.words}")
+      for n, path in targets { expect (Mode(state(below("new", path)).1) & taken[n]) == 0 }
+    }
+  })
+}
