@@ -25,6 +25,7 @@ None.
 12. No command changes the date or the mode of a file that also has a name outside the folder.
 13. A folder that keeps its path and most of its files never takes its mode from a folder that lacked
     them.
+14. A later run with the same record never gives back a right that I took away after a finished repair.
 
 ## Other rules
 **The move**
@@ -100,8 +101,15 @@ None.
 - If a later run names other spans that overlap the record's, a file also counts as locked if it lacks a
   right of the record's usual mode, or one that its further batches showed.
 - `--moved-mode` takes exactly three octal digits, and the last use counts, as for `--record`. That
-  mode is then the usual one, and a file is only locked if it lacks one of its rights. The record
-  keeps it until a run names another.
+  mode is then the usual one, and its rights replace those above. The record keeps it until a run
+  names another.
+- Either way, a file also counts as locked if it lacks a right to read, write or run that its latest
+  finished repair left it with, even one that only set its date. That outlasts later repairs, until I
+  give the right back or undo. It goes by path, and by any of a hard-linked file's names.
+- A repair is finished once a run has seen it in effect, synced it and marked it in the record. So one
+  that failed, was held up or was cut short isn't, nor is an older record's, until a later run does so.
+- Repairs don't count for a file that has the date again that one of them replaced. Nor do they for one
+  with the move's date and an identical copy, if they were of other contents.
 - Once it's named, a file that has its date back is judged again if it still has the mode that was
   kept as deliberate. If the earlier run had a careful copy for it, this one needs one too.
 - The line about `--moved-mode` is printed when this run keeps a mode as deliberate, and neither it
@@ -176,6 +184,7 @@ None.
 - Undo leaves alone a file that was saved since its repair, and keeps a mode that was set since. It
   reports a file that was renamed or removed, and exits with 1. It leaves alone a folder whose date
   has changed since its repair, and otherwise treats it as it does a file.
+- If `apply` can't mark its repairs as finished, they stand, and it exits with 1.
 - Undo marks in the record what it has put back, and a later undo passes over that. If it can't
   write the record, it still puts the files back, and exits with 1.
 - Commands on one folder wait for each other. Times are shown in the local zone.

@@ -17,7 +17,7 @@ import ./report
 import ./reversals { Reversal }
 import ./scan { Scan }
 import ./selections { Selection }
-import ./tree { File, Mode }
+import ./tree { File, Mode, Tree }
 import ./versions { Sketches }
 
 // The command can't be carried out, and has changed nothing.
@@ -214,7 +214,7 @@ pub fn apply(
 
   changes = changes_of(planned, local)
   folder_changes = folder_changes_of(for_folders, move, local)
-  record = Record {
+  var record = Record {
     folder: io.real_path(path),
     move,
     usual_mode: planned.usual_mode,
@@ -258,7 +258,10 @@ pub fn apply(
           + progress.as_taken(folder, folder_changes),
       }
 
-      if noted != record { save_record(record_path, noted, is_new: false) }
+      if noted != record {
+        record = noted
+        save_record(record_path, record, is_new: false)
+      }
     }
 
     repairs.apply(folder, changes, progress.waiting, other_names, inside)
@@ -268,11 +271,21 @@ pub fn apply(
   }
 
   paths = changes.map(change => change.path) + progress.outcomes.keys()
-  troubles = troubles_of(outcomes_by_path(paths, outcomes + progress.outcomes.values()))
+  by_path = outcomes_by_path(paths, outcomes + progress.outcomes.values())
+  troubles = troubles_of(by_path)
   present = recorded_paths(found.moved.files, record.changes)
     + recorded_paths(found.moved.folders, record.folder_changes)
   problems += problems_of(folder, troubles)
-  sync(folder, present, troubles) catch e { problems.push(e.unquoted()) }
+
+  // A repair that a power cut may yet take back isn't marked, or it would then look like a lock.
+  {
+    sync(folder, present, troubles)
+    if record.mark_made(states_after(found.moved, by_path)) {
+      save_record(record_path, record, is_new: false)
+    }
+  } catch e {
+    _ = problems.push_unique(e.unquoted())
+  }
 
   held = holdups.find(planned, for_folders, selection, other_names)
   print_report(planned, for_folders, "repaired", troubles, held, others, local)
@@ -581,6 +594,24 @@ pub fn save_record(path: Path, record: Record, is_new: Bool) {
 
   text = json.pretty(json.encode(record)) + "\n"
   if is_new { io.save_new(path, text) } else { io.save(path, text) }
+}
+
+// Returns how a run left each file and folder, apart from those whose repairs failed.
+fn states_after(moved: Tree, outcomes: Map<Text, Outcome>) -> Map<Text, State> {
+  var states = Map<Text, State>()
+  for found in moved.files {
+    states[found.path] = State { date: found.date, mode: found.mode }
+  }
+
+  for found in moved.folders {
+    states[found.path] = State { date: found.date, mode: found.mode }
+  }
+
+  for path, outcome in outcomes {
+    if outcome is :changed(_, to) { states[path] = to } else { _ = states.swap_remove(path) }
+  }
+
+  states
 }
 
 fn recorded_paths(present: [File], changes: [Change]) -> List<Text> {

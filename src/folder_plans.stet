@@ -3,6 +3,7 @@ import system { FileTime }
 import ./backups { Backup }
 import ./bursts { Move }
 import ./folders { Match, Verdict }
+import ./grants { Grants }
 import ./modes { Baseline }
 import ./order
 import ./origins
@@ -135,7 +136,12 @@ pub fn FolderEvidence.plan(self, record: Record?) -> FolderPlan {
   rights = named else (baseline.rights | records.rights_in(record, @move).1)
   given = stopgaps.recorded_in(changes)
   lookalikes = stopgaps.lookalikes(@folders, changes, given)
-  verdicts = @folders.map(folder => @decide(folder, near, usual_mode, rights, given, lookalikes))
+  granted = grants.recorded_in(changes, Map())
+  verdicts = @folders.map(folder => {
+    own_rights = rights | @granted_rights(folder, near, granted)
+    @decide(folder, near, usual_mode, own_rights, given, lookalikes)
+  })
+
   FolderPlan {
     usual_mode,
     shown_rights: if seen.is_empty() { shown } else { named else baseline.rights },
@@ -169,6 +175,12 @@ fn FolderEvidence.usual_mode(self, unrepaired: [Folder], near: Move, record: Rec
 fn FolderEvidence.shown_rights(self, record: Record?) -> Mode {
   earlier = record else return 0
   if @move.overlaps(earlier.move) { earlier.shown_folder_rights } else { 0 }
+}
+
+fn FolderEvidence.granted_rights(self, folder: Folder, near: Move, granted: Grants) -> Mode {
+  has_same_names = @matches.get(folder.path) is some(matches)
+    and matches.any(found => found.saved.digest == folder.digest)
+  grants.rights_of(folder, is_as_moved: near.has(folder.date) and has_same_names, granted)
 }
 
 // A folder that lacks any of `rights` has been locked.

@@ -2831,6 +2831,69 @@ test "a mode that was only loosened after a repair is restored" with scenarios {
   })
 }
 
+// Leaves ep1/a at 664 and ep1 at 2775, with a record as the last version without marks wrote it.
+fn repaired_without_marks() {
+  lengthen("ep1/a")
+  add_line("ep1/a")
+  _ = output_of("{repair_command} --only ep1")
+  lines = (read_file("u") else panic("it was saved")).lines().map(line => Text(line))
+  write_file("u", lines.filter(line => not line.contains("\"is_made\"")).join("\n"))
+}
+
+test "a repair that nothing shows was made is made again, unless a run has seen it" with scenarios {
+  in_utc(() => {
+    two_folders()
+    repaired_without_marks()
+    is_seen = each(false, true)
+    if is_seen { _ = output_of("{repair_command} --only contracts") }
+    chmod("new/ep1/a", 0o644)
+    chmod("new/ep1", 0o755)
+    _ = output_of(repair_command)
+    expect (state("new/ep1/a").1, state("new/ep1").1)
+      == if is_seen { (0o644, 0o755) } else { (0o664, 0o2775) }
+  })
+}
+
+test "whatever fails in a repair of modes alone, it's finished and then heeded" with scenarios {
+  in_utc(() => {
+    batch("z", 2, o_clock(15))
+    put("old/a", prose(1, 100), -9 * day, 0o664)
+    put("new/a", prose(1, 110), edit_date)
+    simulate(() => { _ = run_command(repair_command) })
+    main_host().power_loss()
+    _ = output_of(repair_command)
+    expect state("new/a").1 == 0o664
+    chmod("new/a", 0o644)
+    _ = output_of(repair_command)
+    expect state("new/a").1 == 0o644
+  })
+}
+
+test "what an undo put back is repaired again, even if it couldn't mark that" with scenarios {
+  in_utc(() => {
+    two_folders()
+    _ = output_of(repair_command)
+    chmod("u", 0o444)
+    expect run_command(undo_all_command).exit_code == 1
+    chmod("u", 0o644)
+    _ = output_of(repair_command)
+    expect is_as_in_old()
+  })
+}
+
+test "what has taken a repaired one's path doesn't count as locked" with scenarios {
+  in_utc(() => {
+    two_folders()
+    for n, name in ["a", "d"] { add_file("ep0/{name}", "EXT. {name}", 1 + n, 0o664) }
+    add_folder("ep0", 3, 0o775)
+    _ = output_of("{repair_command} --only ep1")
+    rename("new/ep1", "new/ep2")
+    rename("new/ep0", "new/ep1")
+    _ = output_of(repair_command)
+    expect states("new/ep1") == states("old/ep0")
+  })
+}
+
 const targets: [Str; 4] = ["ep1/a", "contracts/x", "ep1", "contracts"]
 
 table Shelf | backups: Str {

@@ -3,12 +3,13 @@ import system { FileTime }
 import ./backups { Backup }
 import ./bursts { Burst, Move }
 import ./dates
+import ./grants { Grants }
 import ./matching { Lead }
 import ./modes { Baseline }
 import ./records { Change, Record, State, changes_in }
 import ./selections { Selection }
 import ./stopgaps { GivenDates }
-import ./tree { Digest, File, FileId, Mode, Tree, first_names }
+import ./tree { Digest, File, FileId, Mode, OtherNames, Tree, first_names }
 import ./versions { Sketches, Version }
 
 pub data Verdict {
@@ -195,6 +196,7 @@ pub type Evidence {
   files: List<File>,
   leads: List<List<Lead>>,  // for each of `files`
   outside: Set<FileId>,     // the files that can also be reached from outside the folder
+  other_names: OtherNames,
   pub readonly backups: List<Backup>,
 }
 
@@ -206,7 +208,15 @@ pub fn Evidence.new(moved: Tree, saved: [Tree], move: Move, named_mode: Mode? = 
     for at, found in matching.find_leads(files, backup) { leads[at].extend(found) }
   }
 
-  Evidence { move, named_mode, files, leads, outside: shared_files(moved, saved), backups: usable }
+  Evidence {
+    move,
+    named_mode,
+    files,
+    leads,
+    outside: shared_files(moved, saved),
+    other_names: tree.other_names(moved.files),
+    backups: usable,
+  }
 }
 
 // Finds the files with a hard link elsewhere, and those that a mount also puts in a backup.
@@ -390,13 +400,15 @@ pub fn Evidence.plan(self, sketches: Sketches, record: Record?) -> Plan {
 
   given = stopgaps.recorded_in(changes)
   lookalikes = stopgaps.lookalikes(@files, changes, given)
+  granted = grants.recorded_in(changes, @other_names)
   earlier = @earlier_versions(sketches, given)
   verdicts = List.filled_by(@files.size, at => {
     file = @files[at]
     leads = with_versions(file, @leads[at], earlier.get(file.id) else [], usual_mode)
     date_move = move_for_date(file, @move, given, leads)
     mode_move = @move_for_mode(file, date_move, given, lookalikes, leads)
-    decide(file, date_move, mode_move, baseline, leads, has_outside_name: @outside.has(file.id))
+    own = Baseline { ..baseline, rights: baseline.rights | @granted_rights(at, granted) }
+    decide(file, date_move, mode_move, own, leads, has_outside_name: @outside.has(file.id))
   })
 
   // A further batch isn't redated, so the record's changes won't show its modes to a later run.
@@ -412,6 +424,11 @@ pub fn Evidence.plan(self, sketches: Sketches, record: Record?) -> Plan {
     keeps_a_mode: verdicts.any(verdict => verdict.is_mode_kept()),
     verdicts,
   }
+}
+
+fn Evidence.granted_rights(self, at: Size, granted: Grants) -> Mode {
+  file = @files[at]
+  grants.rights_of(file, is_as_moved: @move.has(file.date) and not @leads[at].is_empty(), granted)
 }
 
 fn Evidence.usual_mode(self, record: Record?) -> Mode {

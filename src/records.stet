@@ -17,6 +17,7 @@ pub data Change {
   lacks_mode: Bool = false,     // no careful copy showed its mode, so a later backup still may
   is_mode_kept: Bool = false,   // as deliberate, so naming the move's mode may still restore it
   is_mode_held: Bool = false,   // by a folder above it, so a later run has to restore it
+  is_made: Bool = false,        // and synced, so a right that has gone since was taken by hand
   is_undone: Bool = false,      // so a later undo passes over it
 } where before.date == after.date or digest is not none, "a change of date needs a digest"
 
@@ -190,6 +191,28 @@ pub fn Record.with_undone(self, paths: Set<Text>, folder_paths: Set<Text>) -> Re
 
 fn mark_undone(changes: [Change], paths: Set<Text>) -> List<Change> {
   changes.map(change => Change { ..change, is_undone: change.is_undone or paths.has(change.path) })
+}
+
+// Marks the changes that these states show to have been made. Returns whether that's any more.
+pub fn Record.mark_made(edit self, states: Map<Text, State>) -> Bool {
+  are_files_marked = mark_made(edit @changes, states)
+  are_folders_marked = mark_made(edit @folder_changes, states)
+  are_files_marked or are_folders_marked
+}
+
+fn mark_made(edit changes: List<Change>, states: Map<Text, State>) -> Bool {
+  var is_news = false
+  for edit change in changes {
+    if change.is_made or change.is_undone { continue }
+    now = states.get(change.path) else continue
+    if now.mode == change.after.mode
+        and (now.mode != change.before.mode or is_stored_form(now.date, change.after.date)) {
+      change.is_made = true
+      is_news = true
+    }
+  }
+
+  is_news
 }
 
 pub fn Record.with_folder_changes(take self, added: [Change]) -> Record {
