@@ -160,7 +160,12 @@ pub fn apply(
         and saved.usual_mode == decided.usual_mode
         and saved.named_mode == decided.named_mode
         and saved.shown_rights == decided.shown_rights
+        and saved.file_rights == decided.rights
     }
+  }
+
+  claim before save_record(_, saved, _) {
+    any FolderPlan.within(_, _) returned decided { saved.folder_rights == decided.rights }
   }
 
   // That goes even if there's nothing to repair.
@@ -173,8 +178,10 @@ pub fn apply(
     }
   }
 
-  // The record is saved at the path that was given, and once more at most, after the folders.
-  claim save_record.calls.size <= 2
+  // The record is saved at the path that was given, at most once more after the folders, and again
+  // for its marks once all is synced.
+  claim save_record.calls.size <= 3
+  claim before Record.with_made(_, _) { last io.Folder.sync_all returned _ }
   claim before folder_repairs.change_downward(_, _, _) { save_record.calls.size <= 1 }
   claim before save_record(to, _, _) { to == record_path }
 
@@ -183,8 +190,8 @@ pub fn apply(
   claim before save_record(_, saved, is_new) {
     is_new or save_record(is_new: true) returned _ or any load_record(from, _) returned loaded {
       from == record_path
-        and loaded.changes.is_prefix_of(saved.changes)
-        and loaded.folder_changes.is_prefix_of(saved.folder_changes)
+        and records.starts_with(saved.changes, loaded.changes)
+        and records.starts_with(saved.folder_changes, loaded.folder_changes)
     }
   }
 
@@ -214,7 +221,7 @@ pub fn apply(
 
   changes = changes_of(planned, local)
   folder_changes = folder_changes_of(for_folders, move, local)
-  var record = Record {
+  record = Record {
     folder: io.real_path(path),
     move,
     usual_mode: planned.usual_mode,
@@ -249,21 +256,19 @@ pub fn apply(
   var problems = found.problems
 
   // A file that has its date back looks repaired, so the record has to say first that it isn't.
-  outcomes = {
-    if progress.has_setback() {
-      noted = Record {
-        ..record,
-        changes: records.changes_in(earlier) + progress.mark_held(changes, other_names),
-        folder_changes: records.folder_changes_in(earlier)
-          + progress.as_taken(folder, folder_changes),
-      }
-
-      if noted != record {
-        record = noted
-        save_record(record_path, record, is_new: false)
-      }
+  noted: Record? = if progress.has_setback() {
+    Record {
+      ..record,
+      changes: records.changes_in(earlier) + progress.mark_held(changes, other_names),
+      folder_changes: records.folder_changes_in(earlier)
+        + progress.as_taken(folder, folder_changes),
     }
+  } else {
+    none
+  }
 
+  outcomes = {
+    if noted is some(newer) and newer != record { save_record(record_path, newer, is_new: false) }
     repairs.apply(folder, changes, progress.waiting, other_names, inside)
   } catch e {
     problems.push(e.unquoted())
@@ -280,8 +285,8 @@ pub fn apply(
   // A repair that a power cut may yet take back isn't marked, or it would then look like a lock.
   {
     sync(folder, present, troubles)
-    if record.mark_made(states_after(found.moved, by_path)) {
-      save_record(record_path, record, is_new: false)
+    if (noted else record).with_made(states_after(found.moved, by_path)) is some(marked) {
+      save_record(record_path, marked, is_new: false)
     }
   } catch e {
     _ = problems.push_unique(e.unquoted())

@@ -124,6 +124,18 @@ pub fn FolderEvidence.plan(self, record: Record?) -> FolderPlan {
     }
   }
 
+  // Named or not, a folder gains no right if it lacks one from a finished repair, or one of the
+  // plan's.
+  claim every verdict in result.verdicts {
+    mode = verdict.folder.mode
+    if (result.rights & ~mode) != 0 or (verdict.granted & ~mode) != 0 { gains_no_right(verdict) }
+  }
+
+  // The plan's take in the record's, so what one run counted as locked stays so.
+  claim if @named_mode is none and record is some(known) and known.move.spans == @move.spans {
+    (known.folder_rights & ~result.rights) == 0
+  }
+
   // A folder is dated when a name is put in it, which is a little before or after a file is.
   near = @move.within_two_seconds()
   changes = folder_changes_in(record)
@@ -134,14 +146,16 @@ pub fn FolderEvidence.plan(self, record: Record?) -> FolderPlan {
   seen = plans.modes_of_move(@folders, near, changes)
   baseline = Baseline.new(modes.usual_mode(unrepaired, near), seen, shown | (usual_mode else 0))
   rights = named else (baseline.rights | records.rights_in(record, @move).1)
+  prove if named is none and seen.is_empty() { (rights & 0o777) == 0o777 }
+  prove if named is none {
+    every other in seen { (other & ~rights & 0o666) == 0 }
+  }
+
   given = stopgaps.recorded_in(changes)
   lookalikes = stopgaps.lookalikes(@folders, changes, given)
-  granted = grants.recorded_in(changes, Map())
-  verdicts = @folders.map(folder => {
-    own_rights = rights | @granted_rights(folder, near, granted)
-    @decide(folder, near, usual_mode, own_rights, given, lookalikes)
-  })
-
+  finished = grants.recorded_in(changes, Map())
+  verdicts =
+    @folders.map(folder => @decide(folder, near, usual_mode, rights, finished, given, lookalikes))
   FolderPlan {
     usual_mode,
     shown_rights: if seen.is_empty() { shown } else { named else baseline.rights },
@@ -177,12 +191,6 @@ fn FolderEvidence.shown_rights(self, record: Record?) -> Mode {
   if @move.overlaps(earlier.move) { earlier.shown_folder_rights } else { 0 }
 }
 
-fn FolderEvidence.granted_rights(self, folder: Folder, near: Move, granted: Grants) -> Mode {
-  has_same_names = @matches.get(folder.path) is some(matches)
-    and matches.any(found => found.saved.digest == folder.digest)
-  grants.rights_of(folder, is_as_moved: near.has(folder.date) and has_same_names, granted)
-}
-
 // A folder that lacks any of `rights` has been locked.
 fn FolderEvidence.decide(
   self,
@@ -190,12 +198,14 @@ fn FolderEvidence.decide(
   near: Move,
   usual_mode: Mode?,
   rights: Mode,
+  finished: Grants,
   given: GivenDates,
   lookalikes: Set<Text>,
 ) -> Verdict {
   claim result.folder == folder and has_fair_date(result)
   claim result.state().date == folder.date or false_date(folder, near, given) is not none
-  claim if (rights & ~folder.mode) != 0 or rights == 0o777 { gains_no_right(result) }
+  claim if (rights & ~folder.mode) != 0 or (rights & 0o777) == 0o777 { gains_no_right(result) }
+  claim if (result.granted & ~folder.mode) != 0 { gains_no_right(result) }
   claim every other: Mode {
     if (other & ~rights & 0o666) == 0 and (other & ~folder.mode & 0o666) != 0 {
       gains_no_right(result)
@@ -205,10 +215,12 @@ fn FolderEvidence.decide(
   is_moved = near.has(folder.date)
   if @in_backups.has(folder.id) { return Verdict { folder, is_moved, is_in_backup: true } }
   matches = @matches.get(folder.path) else return Verdict { folder, is_moved }
+  has_same_names = matches.any(found => found.saved.digest == folder.digest)
+  granted = grants.rights_of(folder, is_as_moved: is_moved and has_same_names, finished)
 
   // As for a file, a mode that was kept as deliberate is only judged again if the move's is named.
-  is_locked =
-    (rights & ~folder.mode) != 0 or (@named_mode is none and stopgaps.has_kept_mode(folder, given))
+  is_locked = ((rights | granted) & ~folder.mode) != 0
+    or (@named_mode is none and stopgaps.has_kept_mode(folder, given))
   mode_from = folders.showing_modes(matches, usual_mode)
   has_own_date = not is_moved and lookalikes.has(folder.path)
   Verdict {
@@ -222,6 +234,7 @@ fn FolderEvidence.decide(
     },
     mode: folders.choose_mode(folder.mode, is_locked, mode_from),
     mode_from,
+    granted,
   }
 }
 

@@ -18,6 +18,7 @@ pub data Verdict {
   date_from: Match? = none,
   mode: Choice = :as_it_is,
   mode_from: List<Match> = [],
+  granted: Mode = 0,           // the rights that finished repairs left it with
   is_in_backup: Bool = false,  // a mount shows it there too, so a repair would change the backup
 }
 

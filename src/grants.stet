@@ -11,6 +11,8 @@ pub type Grants = Map<Text, List<Grant>>
 
 // A hard-linked file's repairs are listed under its first name, whichever they were recorded under.
 pub fn recorded_in(changes: [Change], others: OtherNames) -> Grants {
+  claim if every change in changes { not change.is_made or change.is_undone } { result.is_empty() }
+
   var first_names = Map<Text, Text>(), grants = Grants()
   for first, names in others {
     for name in names { first_names[name] = first }
@@ -38,6 +40,16 @@ fn Grant.has_other_contents(self, now: File) -> Bool {
 // `is_as_moved` means that it has the move's date and a backup's very contents. So if a repair
 // found other contents, this one wasn't edited since, but has taken that one's path.
 pub fn rights_of(now: File, is_as_moved: Bool, grants: Grants) -> Mode {
+  claim if not grants.has(now.path) { result == 0 }
+
+  // It has the rights from the latest repair, unless that was put back or was another file's.
+  claim if grants.get(now.path) is some(history) and history.last() is some(latest) {
+    if not (is_as_moved and latest.has_other_contents(now))
+        and not history.any(grant => grant.is_taken_back(now)) {
+      (latest.after.mode & ~result & 0o777) == 0
+    }
+  }
+
   history = grants.get(now.path) else return 0
   if history.any(grant => grant.is_taken_back(now)) { return 0 }
   var rights: Mode = 0

@@ -33,6 +33,10 @@ pub fn Baseline.new(usual: Mode, seen: [Mode], shown: Mode = 0) -> Baseline {
   Baseline { usual, rights }
 }
 
+pub fn Baseline.with_rights(self, more: Mode) -> Baseline {
+  Baseline { ..self, rights: @rights | more }
+}
+
 // Whether a copy has a mode, and no backup shows its date to be a copy date.
 spec fn is_careful(lead: Lead, leads: [Lead]) -> Bool {
   lead.has_mode and every other in leads {

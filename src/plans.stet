@@ -3,7 +3,7 @@ import system { FileTime }
 import ./backups { Backup }
 import ./bursts { Burst, Move }
 import ./dates
-import ./grants { Grants }
+import ./grants
 import ./matching { Lead }
 import ./modes { Baseline }
 import ./records { Change, Record, State, changes_in }
@@ -17,6 +17,7 @@ pub data Verdict {
   leads: List<Lead>,
   date_from: Lead? = none,
   mode: modes.Choice = :no_evidence,
+  granted: Mode = 0,               // the rights that finished repairs left it with
   has_outside_name: Bool = false,  // a repair would change a file outside the folder too
 }
 
@@ -345,13 +346,13 @@ pub fn Evidence.plan(self, sketches: Sketches, record: Record?) -> Plan {
     }
   }
 
-  // If the move's mode is named, a file that lacks one of its rights gains no right. And only such
-  // a file has its mode kept as deliberate.
+  // If the move's mode is named, a file that lacks one of its rights gains no right. Only such
+  // a file has its mode kept as deliberate, or one that lacks a right from a finished repair.
   claim if @named_mode is some(named) {
     every verdict in result.verdicts {
       if (named & ~verdict.file.mode) != 0 {
         (verdict.state().mode & ~verdict.file.mode & 0o777) == 0
-      } else {
+      } else if (verdict.granted & ~verdict.file.mode) == 0 {
         verdict.mode is not :locked(_)
       }
     }
@@ -379,6 +380,19 @@ pub fn Evidence.plan(self, sketches: Sketches, record: Record?) -> Plan {
     }
   }
 
+  // Named or not, a file gains no right if it lacks one from a finished repair, or one of the
+  // plan's.
+  claim every verdict in result.verdicts {
+    if (result.rights & ~verdict.file.mode) != 0 or (verdict.granted & ~verdict.file.mode) != 0 {
+      (verdict.state().mode & ~verdict.file.mode & 0o777) == 0
+    }
+  }
+
+  // The plan's take in the record's, so what one run counted as locked stays so.
+  claim if @named_mode is none and record is some(known) and known.move.spans == @move.spans {
+    (known.file_rights & ~result.rights & 0o777) == 0
+  }
+
   // If nothing shows how the move left the modes, any file may be locked, so none gains a right.
   claim if @named_mode is none
       and (every file in @files { not @move.may_have(file.date) })
@@ -400,15 +414,22 @@ pub fn Evidence.plan(self, sketches: Sketches, record: Record?) -> Plan {
 
   given = stopgaps.recorded_in(changes)
   lookalikes = stopgaps.lookalikes(@files, changes, given)
-  granted = grants.recorded_in(changes, @other_names)
+  granted = @granted_rights(changes)
   earlier = @earlier_versions(sketches, given)
   verdicts = List.filled_by(@files.size, at => {
     file = @files[at]
     leads = with_versions(file, @leads[at], earlier.get(file.id) else [], usual_mode)
     date_move = move_for_date(file, @move, given, leads)
     mode_move = @move_for_mode(file, date_move, given, lookalikes, leads)
-    own = Baseline { ..baseline, rights: baseline.rights | @granted_rights(at, granted) }
-    decide(file, date_move, mode_move, own, leads, has_outside_name: @outside.has(file.id))
+    decide(
+      file,
+      date_move,
+      mode_move,
+      baseline,
+      granted[at],
+      leads,
+      has_outside_name: @outside.has(file.id),
+    )
   })
 
   // A further batch isn't redated, so the record's changes won't show its modes to a later run.
@@ -426,9 +447,19 @@ pub fn Evidence.plan(self, sketches: Sketches, record: Record?) -> Plan {
   }
 }
 
-fn Evidence.granted_rights(self, at: Size, granted: Grants) -> Mode {
-  file = @files[at]
-  grants.rights_of(file, is_as_moved: @move.has(file.date) and not @leads[at].is_empty(), granted)
+// Returns the rights that finished repairs left each of the files with.
+fn Evidence.granted_rights(self, changes: [Change]) -> List<Mode> {
+  claim result.size == @files.size
+
+  finished = grants.recorded_in(changes, @other_names)
+  List.filled_by(@files.size, at => {
+    file = @files[at]
+    grants.rights_of(
+      file,
+      is_as_moved: @move.has(file.date) and not @leads[at].is_empty(),
+      finished,
+    )
+  })
 }
 
 fn Evidence.usual_mode(self, record: Record?) -> Mode {
@@ -513,6 +544,7 @@ fn decide(
   date_move: Move,
   mode_move: Move,
   baseline: Baseline,
+  granted: Mode,
   leads: [Lead],
   has_outside_name: Bool,
 ) -> Verdict {
@@ -527,7 +559,7 @@ fn decide(
   }
 
   claim if not has_outside_name {
-    choice = modes.choose(file, mode_move, baseline, leads)
+    choice = modes.choose(file, mode_move, baseline.with_rights(granted), leads)
     result.state().mode == if choice is :restore(mode, _) { mode } else { file.mode }
   }
 
@@ -542,12 +574,19 @@ fn decide(
   }
 
   claim if baseline.rights == 0o777 { (result.state().mode & ~file.mode & 0o777) == 0 }
+  claim result.granted == granted
+  claim if (baseline.rights & ~file.mode) != 0 or (granted & ~file.mode) != 0 {
+    (result.state().mode & ~file.mode & 0o777) == 0
+  } else {
+    result.mode is not :locked(_)
+  }
 
-  if has_outside_name { return Verdict { file, leads, has_outside_name } }
+  if has_outside_name { return Verdict { file, leads, granted, has_outside_name } }
   Verdict {
     file,
     leads,
     date_from: dates.choose(file, date_move, leads),
-    mode: modes.choose(file, mode_move, baseline, leads),
+    mode: modes.choose(file, mode_move, baseline.with_rights(granted), leads),
+    granted,
   }
 }

@@ -193,14 +193,37 @@ fn mark_undone(changes: [Change], paths: Set<Text>) -> List<Change> {
   changes.map(change => Change { ..change, is_undone: change.is_undone or paths.has(change.path) })
 }
 
-// Marks the changes that these states show to have been made. Returns whether that's any more.
-pub fn Record.mark_made(edit self, states: Map<Text, State>) -> Bool {
+// Whether `changes` starts with the `earlier` ones, of which more may be marked as made.
+pub spec fn starts_with(changes: [Change], earlier: [Change]) -> Bool {
+  earlier.size <= changes.size and every at, change in earlier {
+    changes[at] == change or changes[at] == Change { ..change, is_made: true }
+  }
+}
+
+// Marks the changes that these states show to have been made. Returns none if that's no more of
+// them.
+pub fn Record.with_made(take self, states: Map<Text, State>) -> Record? {
+  claim if result is some(marked) {
+    marked == Record { ..old self, changes: marked.changes, folder_changes: marked.folder_changes }
+      and starts_with(marked.changes, old @changes)
+      and starts_with(marked.folder_changes, old @folder_changes)
+      and not ((old @changes).is_empty() and (old @folder_changes).is_empty())
+  }
+
   are_files_marked = mark_made(edit @changes, states)
   are_folders_marked = mark_made(edit @folder_changes, states)
-  are_files_marked or are_folders_marked
+  if are_files_marked or are_folders_marked { self } else { none }
 }
 
 fn mark_made(edit changes: List<Change>, states: Map<Text, State>) -> Bool {
+  claim changes.size == (old changes).size and starts_with(changes, old changes)
+  claim if result { not changes.is_empty() }
+
+  // Only a change whose mode is there is marked.
+  claim every at, change in changes {
+    change == (old changes)[at] or states.get(change.path)?.mode == change.after.mode
+  }
+
   var is_news = false
   for edit change in changes {
     if change.is_made or change.is_undone { continue }
