@@ -110,3 +110,24 @@ for command in 'plan new old' 'apply new old' 'undo new'; do
   [ "$status" = 2 ] || { echo "$command with a pipe for a record: exit code $status"; exit 1; }
   rm endless
 done
+
+# Undo waits for a snapshot's hard links to go, but not for a second name in the folder.
+"$PROGRAM" apply new usb old --record links.json > apply.out
+cp -al new/ep2 snap
+ln new/pilot/form new/current
+status=0
+"$PROGRAM" undo new --record links.json > undo.out 2> undo.err || status=$?
+[ "$status" = 1 ] || { echo "undo with a snapshot: exit code $status"; exit 1; }
+grep -qxF 'dates-back: new/ep2/form: it has another name outside the folder' undo.err
+expect snap/form '2023-09-01 08:00:00 600'
+expect new/current '2026-03-14 15:00:00 644'
+rm -r snap
+"$PROGRAM" undo new --record links.json > undo.out
+expect new/ep2/form '2026-03-14 15:00:00 644'
+
+# A right that's taken away after a repair stays away.
+"$PROGRAM" apply new usb old --record taken.json --only pilot > apply.out
+chmod 00755 new/pilot
+"$PROGRAM" apply new usb old --record taken.json --moved-mode 644 > apply.out
+grep -q 'mode kept: 755 looks deliberate' apply.out
+expect new/pilot '2023-10-01 08:00:00.123456789 755'
