@@ -2485,6 +2485,37 @@ test "nor does one whose own files are outnumbered by the inbox's" with scenario
   })
 }
 
+test "nor does one whose own files are in another backup than the inbox's" with scenarios {
+  in_utc(() => {
+    two_folders()
+    chmod("old/contracts", 0o755)
+    for n in 1..=4 {
+      put("usb/inbox/scan{n}", "SCAN {n}", march + n * day)
+      put("new/contracts/scan{n}", "SCAN {n}", o_clock(15))
+    }
+
+    if each(false, true) { put("usb/inbox/x", "INT. x", march) }
+    put_folder("usb/inbox", may, 0o777)
+    _ = output_of("apply new {each("old usb", "usb old")} --record u")
+    expect state("new/contracts").1 == 0o755
+  })
+}
+
+test "but an older backup still gives a folder's mode from under its earlier name" with scenarios {
+  in_utc(() => {
+    two_folders(old_episode: "draft")
+    careless_usb()
+    for n in 1..=4 {
+      put("usb/ep1/scene{n}", "SCENE {n}", february_20)
+      put("new/ep1/scene{n}", "SCENE {n}", o_clock(15))
+    }
+
+    put_folder("usb/ep1", february_20)
+    _ = output_of("apply new old usb --record u")
+    expect state("new/ep1").1 == 0o2775
+  })
+}
+
 test "a renumbered folder isn't held to its path by a file that both had" with scenarios {
   in_utc(() => {
     two_folders()
