@@ -1,7 +1,12 @@
 # Notes
 
 ## Open questions
-None.
+- Rule 13 and a folder that was renamed between two backups. If the later one has it at its path, the
+  earlier one's folder of another name may lack files that were written in between. It still gives its
+  mode if most of its own files are among the later one's, or a private folder would stay open whenever
+  the later backup is careless. Is that right?
+- Naming other spans works as it did, so it can still forget a lock that only a file with no repair
+  showed, if that has been saved since. Should spans that take in all of the record's keep its locks?
 
 ## Rules that must always hold
 1. No file's bytes change, and nothing in a backup changes at all.
@@ -127,6 +132,8 @@ None.
 - But if it still holds identical copies of more than half of the files at its own path, at any depth,
   it matches that folder, unless the other had all of those too. A folder above that one only had them
   if it had further copies. The path as it stands outranks the one that allows for renames.
+- Then another backup's match at another path is dropped too, unless it had all of those files, or more
+  than half of its own were among them.
 - If a renamed folder had no subfolder of that name, the path as it stands counts, unless it leads
   through a folder that another one came from.
 - A backup's top is never a match, and a match is ignored if a file with its date would be. Both

@@ -61,9 +61,14 @@ pub fn FolderEvidence.new(
   move: Move,
   named_mode: Mode?,
 ) -> FolderEvidence {
+  var by_backup = List.filled_by(
+    usable.size,
+    at => origins.find_matches(moved, saved[at], usable[at].homes, move),
+  )
+  origins.drop_strangers(moved, saved, edit by_backup)
   var matches = Map<Text, List<Match>>(), in_backups = Set<FileId>()
   for at, backup in usable {
-    for path, folder in origins.find_matches(moved, saved[at], backup.homes, move) {
+    for path, folder in by_backup[at] {
       found = Match { backup: backup.name, saved: folder, has_mode: backup.has_modes }
       matches.get_or_insert(path, []).push(found)
     }

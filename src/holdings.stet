@@ -43,6 +43,19 @@ pub fn Holdings.is_still(self, folder: Str, home: Str, rival: Str) -> Bool {
   })
 }
 
+// Returns the contents that a moved folder has kept from the saved one at its path.
+pub fn Holdings.kept_by(self, folder: Str) -> List<Digest> {
+  own = range_below(@saved, folder)
+  @contents_of(folder).filter(digest => @copies_in(own, digest) > 0)
+}
+
+// Whether a saved folder had all of these contents, or mostly consisted of them.
+pub fn Holdings.was_made_of(self, saved: Str, contents: Set<Digest>) -> Bool {
+  range = range_below(@saved, saved)
+  copies = contents.map(digest => @copies_in(range, digest))
+  not copies.has(0) or copies.sum() > (range.1 - range.0) / 2
+}
+
 fn Holdings.contents_of(self, folder: Str) -> List<Digest> {
   (start, end) = range_below(@moved, folder)
   Set.of(@moved[start..end].filter_map(file => file.1)).keys()

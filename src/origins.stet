@@ -3,7 +3,7 @@ import ./backups
 import ./bursts { Move }
 import ./holdings { Holdings }
 import ./neighbors { Homes }
-import ./tree { Folder, Tree, join_path, split_path }
+import ./tree { Digest, Folder, Tree, join_path, split_path }
 
 // Returns the match of each moved folder that has one, by its path.
 pub fn find_matches(moved: Tree, saved: Tree, homes: Homes, move: Move) -> Map<Text, Folder> {
@@ -45,6 +45,40 @@ pub fn find_matches(moved: Tree, saved: Tree, homes: Homes, move: Move) -> Map<T
   }
 
   matches
+}
+
+// `matches` has those of each of `saved`. A backup that lacks a folder can't show that files were
+// only moved into it, but one in which it has kept its path and most of its files can.
+pub fn drop_strangers(moved: Tree, saved: [Tree], edit matches: List<Map<Text, Folder>>) {
+  renamed = Set.of(matches.flat_map(found => {
+    found.filter_map((path, folder) => if folder.path != path { Text(path) } else { none })
+  }))
+
+  var kept = Map<Text, Set<Digest>>()
+  for at, found in matches {
+    disputed = found.filter_map((path, folder) => if folder.path == path and renamed.has(path) {
+      Text(path)
+    } else {
+      none
+    })
+
+    if disputed.is_empty() { continue }
+    holdings = Holdings.new(moved.files, saved[at].files)
+    for path in disputed {
+      if holdings.has_most_of(path, path) {
+        kept.get_or_insert(path, Set()).extend(holdings.kept_by(path))
+      }
+    }
+  }
+
+  for at, edit found in matches {
+    if not found.any((path, folder) => folder.path != path and kept.has(path)) { continue }
+    holdings = Holdings.new(moved.files, saved[at].files)
+    found.retain((path, folder) => {
+      own = kept.get(path) else return true
+      folder.path == path or holdings.was_made_of(folder.path, own)
+    })
+  }
 }
 
 // Returns the saved folder that `folder` was. That's the `likeliest`, unless it still has most of
