@@ -85,9 +85,9 @@
   folder to be another one now. It's no rename if the folder still has most of its own files, as under
   Folders, or if the other folder is still there and gave it no more than half of its files.
 - A version in its own place that's still intact elsewhere gives way to a more alike one, from any
-  backup, that shares half and is otherwise gone. So do older backups' less alike versions at that path,
-  which are no rivals to it. A rival's place may have been taken, by a file that was itself renamed,
-  or by an edited or new one that shares less than half with it.
+  backup, that shares half and is otherwise gone. So do older backups' less alike versions at that path.
+  What another backup has at that path, or in the file's place, is no rival. A rival's own place may have
+  been taken, by a file that was itself renamed, or by one that shares less than half with it.
 - If its folder wasn't renamed, a PDF or a zip file prefers the version at its path.
 - Earlier versions count unless the file has a careful identical copy of its own. One that only
   duplicates another file can just match a version in its own place. A version gives no right that

@@ -2616,6 +2616,20 @@ test "a version that was kept doesn't give way to an older one of the same file"
   })
 }
 
+test "nor to a later one in a careless backup, even if its folder was renamed" with scenarios {
+  in_utc(() => {
+    two_deals()
+    folder: Str = each("ep1", "pilot")
+    six_scripts("usb", february_20, 0, 0o644, folder)
+    put("usb/{folder}/deal1", prose(0, 400) + prose(1, 700), february_20)
+    put("new/kept", prose(0, 400) + prose(1, 600), edit_date)
+    edit_file("ep1/deal1", prose(0, 400) + prose(1, 710))
+    if folder != "ep1" { rename("new/ep1", "new/{folder}") }
+    _ = output_of("apply new old usb --record u")
+    expect state("new/{folder}/deal1").1 == 0o600
+  })
+}
+
 const deal_modes: [Mode; 3] = [0o600, 0o664, 0o640]
 
 type Number = Int where 0 <= it < 4

@@ -63,6 +63,14 @@ fn Version.leads_up_to(self, other: Version) -> Bool {
   @lead.saved.path == other.lead.saved.path and @lead.backup_date <= other.lead.backup_date
 }
 
+// What another backup has in the file's place is just that file at another time.
+fn Version.displaces(self, other: Version) -> Bool {
+  @is_rival
+    and @likeness() > other.likeness()
+    and @lead.saved.path != other.lead.saved.path
+    and (not @is_in_place() or @lead.backup == other.lead.backup)
+}
+
 fn Version.merit(self) -> (Int, Int, Int, FileTime) {
   (-@lead.clue.rank, if @is_packed { -@standing.rank } else { 0 }, @likeness(), @lead.saved.date)
 }
@@ -79,12 +87,7 @@ pub fn choose(versions: [Version]) -> List<Lead> {
   intact =
     counted.filter(version => version.is_intact).sorted_by(version => version.lead.backup_date)
   for _, doubtful in Map.of(intact, version => (version.lead.saved.path, version)) {
-    rivals = versions.filter(version => {
-      version.is_rival
-        and version.likeness() > doubtful.likeness()
-        and not version.leads_up_to(doubtful)
-    })
-
+    rivals = versions.filter(version => version.displaces(doubtful))
     closest = rivals.map(rival => rival.likeness()).max() else continue
     counted.retain(version => {
       version.is_in_place() and (not version.leads_up_to(doubtful) or version.likeness() >= closest)
