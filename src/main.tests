@@ -1875,14 +1875,18 @@ fn check_order_and_finish(command: Str, from: States, to: States) {
 }
 
 // `run` is given the command that's to go wrong.
-fn check_order(saved: [Mode; 3], is_undo: Bool, run: fn(Str)) {
+fn check_order(saved: [Mode; 3], is_undo: Bool, run: fn(Str), may_be_stranded: Bool = false) {
   nested(saved)
   moved = states("new")
   mended = copy moved[..1] + states("old")[1..]
   if is_undo {
     _ = output_of(repair_command)
     run("undo new --record u")
-    check_order_and_finish("undo new --record u", mended, moved)
+    check_order_and_finish(
+      "undo new --record u",
+      mended,
+      if may_be_stranded { with_stranded(moved) } else { moved },
+    )
   } else {
     run(repair_command)
     check_order_and_finish(repair_command, moved, mended)
@@ -1891,11 +1895,33 @@ fn check_order(saved: [Mode; 3], is_undo: Bool, run: fn(Str)) {
   }
 }
 
+// README.md has this limit: a folder stays halfway if undo couldn't record that, and was cut short.
+fn with_stranded(moved: States) -> States {
+  if (read_file("u") else "").contains("a step of an undo") { return moved }
+  moved.map(((path, (date, mode))) => {
+    is_halfway = path is "a" | "a/b" and state(below("new", path)).1 == 0o750
+    (path, (date, if is_halfway { 0o750 } else { mode }))
+  })
+}
+
+test "no folder is stranded halfway by a kill or a power cut alone" with scenarios {
+  in_utc(() => {
+    check_order([0o770, 0o770, 0o660], is_undo: true, command => {
+      simulate(only: [:crash, :power_loss], () => { _ = run_command(command) })
+    })
+  })
+}
+
 test "whatever fails, rights are lost above before they're gained below" with scenarios {
   set_time_limit(120s)
   in_utc(() => {
     saved: [Mode; 3] = each([0o770, 0o770, 0o660], [0o700, 0o775, 0o664], [0o775, 0o700, 0o600])
-    check_order(saved, each(false, true), command => simulate(() => { _ = run_command(command) }))
+    check_order(
+      saved,
+      each(false, true),
+      command => simulate(() => { _ = run_command(command) }),
+      may_be_stranded: true,
+    )
   })
 }
 
@@ -2793,7 +2819,7 @@ test "what one run counts as locked gains no right later, whatever happens in be
         put_folder("{backup}/d{n}", may, 0o775)
       }
 
-      date = if item.is_saved_since { edit_date } else { o_clock(15) }
+      date = if item.is_saved_since { edit_date + n * day } else { o_clock(15) }
       put("new/d{n}/f", "INT. {n}", date, if item.is_locked { 0o600 } else { 0o644 })
       folder_date = if are_folders_moved { o_clock(15) } else { edit_date }
       put_folder("new/d{n}", folder_date, if item.is_folder_locked { 0o700 } else { 0o755 })
