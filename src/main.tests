@@ -9,8 +9,28 @@ import ./histories { Access, Coverage, Entry, History }
 import ./samples { at, day, hour, prose }
 import ./tree { Mode }
 
-fn on_machine(scene: fn()) {
-  scenarios.run(main, autostart: false, settings: ["TZ=WAT-1"], scene)
+// A zone other than UTC shows that times are printed in the local one.
+const lagos = "WAT-1"
+
+fn on_machine(zone: Str = "UTC", scene: fn()) {
+  scenarios.run(main, autostart: false, settings: ["TZ={zone}"], scene)
+}
+
+const apply_command = "apply new old --record u"
+const undo_command = "undo new --record u"
+
+// Runs a command that has to succeed, and returns what it prints.
+fn output_of(command: Str) -> Text {
+  result = run_command(command)
+  expect (result.exit_code, result.stderr) == (0, "")
+  result.stdout
+}
+
+fn run_ok(command: Str) { _ = output_of(command) }
+
+// Returns what apply should print, given what a plan did.
+fn as_applied(planned: Str) -> Text {
+  planned.replace("would be repaired", "repaired") + "The undo record is u\n"
 }
 
 fn put(path: Path, contents: Str, seconds: Int, mode: Mode = 0o644) {
@@ -68,8 +88,6 @@ fn writers_room() {
   put("new/bible", "Ada runs a buka.", 2 * hour)
 }
 
-const apply_command = "apply new copied old --record undo.json"
-
 const repaired: List<Text> = [
   "bible 7200s 600 Ada runs a buka.",
   "ep2/draft -29d 644 EXT. BALOGUN - NIGHT",
@@ -86,12 +104,11 @@ test "apply makes the repairs that were planned, and changes nothing else" with 
     planned = run_command("plan new copied old").stdout
     expect (listing("new"), listing("old"), listing("copied")) == before
 
-    applied = run_command(apply_command)
+    applied = run_command("apply new copied old --record u")
     expect applied.exit_code == 0
-    expect applied.stdout
-      == planned.replace("would be repaired", "repaired") + "The undo record is undo.json\n"
+    expect applied.stdout == as_applied(planned)
     expect (listing("new"), listing("old"), listing("copied")) == (repaired, before.1, before.2)
-    expect (read_file("undo.json") else "").contains("same contents as old/ep1/draft")
+    expect (read_file("u") else "").contains("same contents as old/ep1/draft")
   })
 }
 
@@ -100,7 +117,7 @@ test "nothing is repaired unless the record can be saved, outside the folders" w
     writers_room()
     write_file("precious", "Not a record.")
     before = listing(".")
-    record = each("precious", "missing/undo.json", "new/undo.json", "old/undo.json")
+    record = each("precious", "missing/u", "new/u", "old/u")
     expect run_command("apply new copied old --record {record}").exit_code == 2
     expect listing(".") == before
   })
@@ -112,7 +129,7 @@ test "a disk without modes still gets its dates, and the modes are reported" wit
     put("new/a", "A", 0)
     put("new/b", "B", 1)
     main_host().edit_disk(disk => { disk.fixed_mode = 0o644 })
-    result = run_command("apply new old --record undo.json")
+    result = run_command(apply_command)
     expect result.exit_code == 1
     expect result.stderr == "dates-back: new/a: the mode couldn't be set\n"
     expect result.stdout.contains("  FAILED: the mode couldn't be set\n")
@@ -129,7 +146,7 @@ test "a file that's saved at any point of a repair keeps a newer date" with scen
     (_, save) = sim.pause_at_file_operation(
       operation,
       1m,
-      () => run_command("apply new old --record undo.json"),
+      () => run_command(apply_command),
       _ => put("new/a", "draft 2", day),
     )
 
@@ -139,13 +156,11 @@ test "a file that's saved at any point of a repair keeps a newer date" with scen
   })
 }
 
-const undo_command = "undo new --record undo.json"
-
 test "undo puts back what was there, and a second one changes nothing" with scenarios {
-  on_machine(() => {
+  on_machine(lagos, () => {
     writers_room()
     before = listing("new")
-    expect run_command(apply_command).exit_code == 0
+    run_ok("apply new copied old --record u")
     undone = run_command(undo_command)
     expect undone.exit_code == 0
     expect undone.stdout.contains(
@@ -161,7 +176,7 @@ test "undo puts back what was there, and a second one changes nothing" with scen
 test "undo leaves later work alone, and reports a file that has gone" with scenarios {
   on_machine(() => {
     writers_room()
-    expect run_command(apply_command).exit_code == 0
+    run_ok("apply new copied old --record u")
     put("new/bible", "Ada owns a buka.", 9 * day, mode: 0o600)
     put("new/ep2/form", "CALL SHEEP", -300 * day)
     put("new/pilot/draft", "INT. DANFO - DAY", -400 * day, mode: 0o400)
@@ -182,10 +197,10 @@ test "undo leaves later work alone, and reports a file that has gone" with scena
 test "a repair that has been undone isn't undone again" with scenarios {
   on_machine(() => {
     writers_room()
-    for command in [apply_command, undo_command] { expect run_command(command).exit_code == 0 }
+    for command in ["apply new copied old --record u", undo_command] { run_ok(command) }
     chmod("new/bible", 0o600)
     before = listing("new")
-    for command in [apply_command, undo_command] { expect run_command(command).exit_code == 0 }
+    for command in ["apply new copied old --record u", undo_command] { run_ok(command) }
     expect listing("new") == before
   })
 }
@@ -194,13 +209,13 @@ test "undo can go on once a file is found again, and works from a read-only reco
   on_machine(() => {
     writers_room()
     before = listing("new")
-    expect run_command(apply_command).exit_code == 0
+    run_ok("apply new copied old --record u")
     main_host().run_function(() => io.rename("new/pilot", "new/mislaid"))
     expect run_command(undo_command).exit_code == 1
     main_host().run_function(() => io.rename("new/mislaid", "new/pilot"))
-    chmod("undo.json", 0o444)
+    chmod("u", 0o444)
     undone = run_command(undo_command)
-    expect (undone.exit_code, undone.stderr) == (1, "dates-back: undo.json: access is denied\n")
+    expect (undone.exit_code, undone.stderr) == (1, "dates-back: u: access is denied\n")
     expect listing("new") == before
   })
 }
@@ -218,13 +233,12 @@ test "each undo takes back just the repairs since the one before" (
       put("new/{name}", name, seconds)
     }
 
-    apply = "apply new old --record undo.json"
-    for command in [apply, undo_command] { expect run_command(command).exit_code == 0 }
+    for command in [apply_command, undo_command] { run_ok(command) }
     for attempt in attempts {
       for name in ["a", "edited"] { chmod("new/{name}", attempt.set_by_hand.mode) }
       before = listing("new")
-      if attempt.is_repaired { expect run_command(apply).exit_code == 0 }
-      expect run_command(undo_command).exit_code == 0
+      if attempt.is_repaired { run_ok(apply_command) }
+      run_ok(undo_command)
       expect listing("new") == before
     }
   })
@@ -238,7 +252,7 @@ test "undo keeps a lock that's set while it reads the file" with scenarios {
     loop {
       operation += 1
       put("new/a", "A", 0)
-      expect run_command("apply new old --record undo.json").exit_code == 0
+      run_ok(apply_command)
       (_, lock) = sim.pause_at_file_operation(
         operation,
         1m,
@@ -248,7 +262,7 @@ test "undo keeps a lock that's set while it reads the file" with scenarios {
 
       if lock is none { break }
       if entries_in("new")[0].mode != 0o600 { losses += 1 }
-      remove_file("undo.json")
+      remove_file("u")
     }
 
     // Linux can't set a mode only if it's unchanged, so the instant before it's set is still open.
@@ -259,10 +273,10 @@ test "undo keeps a lock that's set while it reads the file" with scenarios {
 test "undo refuses another folder, and a record that's damaged or missing" with scenarios {
   on_machine(() => {
     writers_room()
-    expect run_command(apply_command).exit_code == 0
-    write_file("torn.json", (read_file("undo.json") else "").first_bytes(300))
+    run_ok("apply new copied old --record u")
+    write_file("torn.json", (read_file("u") else "").first_bytes(300))
     before = listing(".")
-    (folder, record) = each(("old", "undo.json"), ("new", "torn.json"), ("new", "none.json"))
+    (folder, record) = each(("old", "u"), ("new", "torn.json"), ("new", "none.json"))
     expect run_command("undo {folder} --record {record}").exit_code == 2
     expect listing(".") == before
   })
@@ -271,12 +285,11 @@ test "undo refuses another folder, and a record that's damaged or missing" with 
 test "a second run changes nothing, with the same record or another" with scenarios {
   on_machine(() => {
     writers_room()
-    expect run_command(apply_command).exit_code == 0
-    record = read_file("undo.json")
-    expect run_command("apply new copied old --record {each("undo.json", "other.json")}").exit_code
-      == 0
+    run_ok("apply new copied old --record u")
+    record = read_file("u")
+    run_ok("apply new copied old --record {each("u", "other.json")}")
     expect listing("new") == repaired
-    expect read_file("undo.json") == record and read_file("other.json") is none
+    expect read_file("u") == record and read_file("other.json") is none
   })
 }
 
@@ -284,10 +297,10 @@ test "another backup can be added later, and one undo takes back both runs" with
   on_machine(() => {
     writers_room()
     before = listing("new")
-    expect run_command("apply new old --record undo.json").exit_code == 0
-    expect run_command("apply new copied --record undo.json").exit_code == 0
+    run_ok(apply_command)
+    run_ok("apply new copied --record u")
     expect listing("new") == repaired
-    expect run_command(undo_command).exit_code == 0
+    run_ok(undo_command)
     expect listing("new") == before
   })
 }
@@ -303,7 +316,7 @@ fn three_drafts() {
 // The first run only has the careless backup, so it gives each file a copy date.
 fn repair_with_copy_dates() {
   three_drafts()
-  expect run_command("apply new copied --record undo.json").exit_code == 0
+  run_ok("apply new copied --record u")
   expect listing("new") == ["1 -30d 644 draft 1", "2 -30d 644 draft 2", "3 -30d 644 draft 3"]
 }
 
@@ -311,9 +324,9 @@ const as_moved: List<Text> = ["1 1s 644 draft 1", "2 2s 644 draft 2", "3 3s 644 
 const as_written: List<Text> = ["1 -100d 664 draft 1", "2 -200d 664 draft 2", "3 -300d 664 draft 3"]
 
 test "an earlier run's copy dates give way to a backup that turns up later" with scenarios {
-  on_machine(() => {
+  on_machine(lagos, () => {
     repair_with_copy_dates()
-    output = run_command("apply new {each("copied old", "old")} --record undo.json").stdout
+    output = run_command("apply new {each("copied old", "old")} --record u").stdout
     expect output.contains("""
       1
         date 2026-02-12 14:59:59 -> 2025-12-04 15:00:00
@@ -321,9 +334,9 @@ test "an earlier run's copy dates give way to a backup that turns up later" with
           that replaces the copy date from an earlier run
       """)
 
-    expect output.ends_with("3 of 3 files repaired.\nThe undo record is undo.json\n")
+    expect output.ends_with("3 of 3 files repaired.\nThe undo record is u\n")
     expect listing("new") == as_written
-    expect run_command(undo_command).exit_code == 0
+    run_ok(undo_command)
     expect listing("new") == as_moved
   })
 }
@@ -332,8 +345,8 @@ test "a date that only a later backup shows to be a copy date gives way too" wit
   on_machine(() => {
     three_drafts()
     put("one/1", "draft 1", -30 * day - 1)
-    expect run_command("apply new one --record undo.json").exit_code == 0
-    expect run_command("apply new one copied old --record undo.json").exit_code == 0
+    run_ok("apply new one --record u")
+    run_ok("apply new one copied old --record u")
     expect listing("new") == as_written
   })
 }
@@ -342,11 +355,10 @@ test "a plan that goes on from a record lists just what apply then does" with sc
   on_machine(() => {
     repair_with_copy_dates()
     before = listing(".")
-    arguments = "new {each("copied", "old", "copied old")} --record undo.json"
+    arguments = "new {each("copied", "old", "copied old")} --record u"
     planned = run_command("plan {arguments}").stdout
     expect listing(".") == before
-    expect run_command("apply {arguments}").stdout
-      == planned.replace("would be repaired", "repaired") + "The undo record is undo.json\n"
+    expect run_command("apply {arguments}").stdout == as_applied(planned)
   })
 }
 
@@ -356,7 +368,7 @@ test "a copy date is replaced after a rename or a chmod, but not after a save" w
     put("new/1", "draft 1", day)
     put("new/2", "draft 2", -30 * day - 2, mode: 0o600)
     main_host().run_function(() => io.rename("new/3", "new/final"))
-    expect run_command(apply_command).exit_code == 0
+    run_ok("apply new copied old --record u")
     expect listing("new")
       == ["1 86400s 664 draft 1", "2 -200d 600 draft 2", "final -300d 664 draft 3"]
   })
@@ -365,13 +377,13 @@ test "a copy date is replaced after a rename or a chmod, but not after a save" w
 test "whatever fails while copy dates are replaced, it can be finished or undone" with scenarios {
   on_machine(() => {
     repair_with_copy_dates()
-    simulate(() => { _ = run_command("apply new old --record undo.json") })
+    simulate(() => { _ = run_command(apply_command) })
     if each(true, false) {
-      expect run_command("apply new old --record undo.json").exit_code == 0
+      run_ok(apply_command)
       expect listing("new") == as_written
     }
 
-    expect run_command(undo_command).exit_code == 0
+    run_ok(undo_command)
     expect listing("new") == as_moved
   })
 }
@@ -380,13 +392,13 @@ test "whatever fails during apply, it can be finished or undone" with scenarios 
   on_machine(() => {
     writers_room()
     before = listing("new")
-    simulate(() => { _ = run_command(apply_command) })
+    simulate(() => { _ = run_command("apply new copied old --record u") })
     if each(true, false) {
-      expect run_command(apply_command).exit_code == 0
+      run_ok("apply new copied old --record u")
       expect listing("new") == repaired
     }
 
-    if read_file("undo.json") is not none { expect run_command(undo_command).exit_code == 0 }
+    if read_file("u") is not none { run_ok(undo_command) }
     expect listing("new") == before
   })
 }
@@ -395,9 +407,9 @@ test "whatever fails during undo, a second one finishes it" with scenarios {
   on_machine(() => {
     writers_room()
     before = listing("new")
-    expect run_command(apply_command).exit_code == 0
+    run_ok("apply new copied old --record u")
     simulate(() => { _ = run_command(undo_command) })
-    expect run_command(undo_command).exit_code == 0
+    run_ok(undo_command)
     main_host().power_loss()
     expect listing("new") == before
   })
@@ -405,9 +417,9 @@ test "whatever fails during undo, a second one finishes it" with scenarios {
 
 table Concurrent | arguments: Str {
   plan           | "plan new old"
-  apply          | "apply new old --record undo.json"
-  apply_part     | "apply new old --record undo.json --only b"
-  undo           | "undo new --record undo.json"
+  apply          | "apply new old --record u"
+  apply_part     | "apply new old --record u --only b"
+  undo           | "undo new --record u"
 }
 
 test "two commands at once act as if one ran after the other" (
@@ -419,14 +431,14 @@ test "two commands at once act as if one ran after the other" (
     put("old/a", "A", -9 * day, mode: 0o600)
     put("new/a", "A", 0)
     put("new/b", "B", 1)
-    expect run_command("apply new old --record undo.json").exit_code == 0
+    run_ok(apply_command)
     put("old/b", "B", -5 * day)
     check_concurrent(first.arguments, second.arguments, reads: ["plan new old"])
   })
 }
 
 test "a plan lists each repair with its evidence" with scenarios {
-  on_machine(() => {
+  on_machine(lagos, () => {
     writers_room()
     expect run_command("plan new copied old") == CommandResult {
       stdout: """
@@ -481,7 +493,7 @@ test "an edited file gets its mode back, but never an earlier version's date" wi
 
     // A backup from after the move has the edits, but also the move's mode.
     put("later/locked/ep13", "COLD OPEN. " + finale, day)
-    output = run_command("apply new later old --record undo.json").stdout
+    output = run_command("apply new later old --record u").stdout
     expect output.contains("""
       locked/ep13
         date kept: it was saved since the move
@@ -492,7 +504,7 @@ test "an edited file gets its mode back, but never an earlier version's date" wi
     expect output.contains("pilot\n  date kept: it was edited after the backups were made")
     expected = ["bible -30d 644", "locked/ep13 86400s 640", "new idea 86400s 644", "pilot 1s 600"]
     for n, line in listing("new") { expect line.starts_with(expected[n]) }
-    expect run_command(undo_command).exit_code == 0
+    run_ok(undo_command)
     expect listing("new")[3].starts_with("pilot 1s 644")
   })
 }
@@ -504,7 +516,7 @@ test "a careless copy of an edited file doesn't hide its earlier version's mode"
     put("copied/pilot", prose(1, 110), -30 * day)
     put("new/pilot", prose(1, 110), 0)
     for backups in each("copied old", "copied,old").split(',') {
-      expect run_command("apply new {backups} --record undo.json").exit_code == 0
+      run_ok("apply new {backups} --record u")
     }
 
     expect listing("new")[3] == "pilot -30d 600 {prose(1, 110)}"
@@ -518,7 +530,7 @@ test "an earlier version doesn't open up a file whose own copy is private" with 
     put("old/pilot", prose(1, 100), -90 * day, earlier)
     put("copied/pilot", prose(1, 110), -30 * day, mode: 0o640)
     put("new/pilot", prose(1, 110), 0)
-    expect run_command(apply_command).exit_code == 0
+    run_ok("apply new copied old --record u")
     expect listing("new")[3] == "pilot -30d {expected} {prose(1, 110)}"
   })
 }
@@ -530,7 +542,7 @@ test "a new duplicate doesn't take the mode of a draft that it resembles" with s
     put("old/pilot", prose(1, 110), -80 * day)
     put("new/pilot", prose(1, 110), 0)
     put("new/spare", prose(1, 110), day)
-    expect run_command(apply_command).exit_code == 0
+    run_ok("apply new copied old --record u")
     expect listing("new")[4] == "spare {day}s 644 {prose(1, 110)}"
   })
 }
@@ -543,13 +555,13 @@ test "a careless backup that was made alongside the move still has copy dates" w
       put("new/{n}", "draft {n}", n - 1)
     }
 
-    expect run_command(apply_command).exit_code == 0
+    run_ok("apply new copied old --record u")
     expect listing("new")[0] == "1 -90d 644 draft 1"
   })
 }
 
 test "a careful backup of a careless one is trusted no more than that one" with scenarios {
-  on_machine(() => {
+  on_machine(lagos, () => {
     put("old/first", "A", -90 * day, mode: 0o600)
     for n, (name, contents) in [("a", "A"), ("b", "B"), ("empty", "")] {
       put("copied/{name}", contents, -30 * day - n)
@@ -558,7 +570,7 @@ test "a careful backup of a careless one is trusted no more than that one" with 
 
     put("one/a", "A", -30 * day)
     put("other/empty", "", -30 * day - 2)
-    output = run_command("apply new one other copied old --record undo.json").stdout
+    output = run_command("apply new one other copied old --record u").stdout
     expect listing("new") == ["a -90d 600 A", "b -30d 644 B", "empty 2s 644 "]
     expect output.contains("passed over the copy date 2026-02-12 15:00:00 of one/a\n")
   })
@@ -584,8 +596,8 @@ test "a later backup gives the modes that the first one didn't have" with scenar
       put("new/{n}", "draft {n}", n)
     }
 
-    expect run_command("apply new stick --record undo.json").exit_code == 0
-    output = run_command("apply new stick old --record undo.json").stdout
+    run_ok("apply new stick --record u")
+    output = run_command("apply new stick old --record u").stdout
     expect listing("new") == List.filled_by(5, n => "{n + 1} -{n + 1}d 600 draft {n + 1}")
     expect output.contains("1\n  date kept: an earlier run restored it\n  mode 644 -> 600\n")
   })
@@ -598,7 +610,7 @@ test "a read-only file doesn't make a disk without modes look as if it had them"
       put("new/{n}", "draft {n}", n)
     }
 
-    expect run_command("apply new stick --record undo.json").exit_code == 0
+    run_ok("apply new stick --record u")
     expect listing("new") == List.filled_by(5, n => "{n + 1} -{n + 1}d 644 draft {n + 1}")
   })
 }
@@ -613,11 +625,9 @@ test "locked files stay locked, even if they're most of the move" with scenarios
     }
 
     // After this run, only the record shows how the move left the others.
-    if each(true, false) {
-      expect run_command("apply new partial --record undo.json").exit_code == 0
-    }
+    if each(true, false) { run_ok("apply new partial --record u") }
 
-    expect run_command("apply new old --record undo.json").exit_code == 0
+    run_ok(apply_command)
     expect listing("new") == List.filled_by(7, index => {
       n = index + 1
       "{n} -{n}d {if n <= locked { 600 } else { 664 }} draft {n}"
@@ -626,11 +636,11 @@ test "locked files stay locked, even if they're most of the move" with scenarios
 }
 
 test "a locked file stays locked if --from and --until miss the move" with scenarios {
-  on_machine(() => {
+  on_machine(lagos, () => {
     writers_room()
     put("new/pilot/draft", "INT. DANFO - DAY", 0, mode: 0o600)
     an_hour_early = "--from 2026-03-14T14:00:00+01:00 --until 2026-03-14T14:10:00+01:00"
-    expect run_command("{apply_command} {an_hour_early}").exit_code == 0
+    run_ok("apply new copied old --record u {an_hour_early}")
     expect listing("new")[4] == "pilot/draft 0s 600 INT. DANFO - DAY"
   })
 }
@@ -643,9 +653,9 @@ test "a mode that an earlier run restored doesn't make the rest look locked" wit
     put("new/a", "A", 0)
     put("new/b", "B", 1)
     put("new/edited", prose(1, 60), 2)
-    expect run_command("apply new old --record undo.json").exit_code == 0
+    run_ok(apply_command)
     expect listing("new")[2].starts_with("edited 2s 664")
-    expect run_command("apply new other --record undo.json").exit_code == 0
+    run_ok("apply new other --record u")
     expect listing("new")[1] == "b -5d 664 B"
   })
 }
@@ -665,15 +675,13 @@ const both_batches = "--from 2026-03-14T15:00:00+01:00 --until 2026-03-14T15:01:
   + " --from 2026-03-14T17:00:00+01:00 --until 2026-03-14T17:01:00+01:00"
 
 test "a script that was edited between two batches keeps its date, in any run" with scenarios {
-  on_machine(() => {
+  on_machine(lagos, () => {
     two_batches()
     is_later = each(true, false)
-    if is_later {
-      expect run_command("apply new old --record undo.json {both_batches}").exit_code == 0
-    }
+    if is_later { run_ok("{apply_command} {both_batches}") }
 
     options = if is_later { "" } else { both_batches }
-    expect run_command("apply new old drafts --record undo.json {options}").stdout
+    expect run_command("apply new old drafts --record u {options}").stdout
       .contains("reverted\n  date kept: it was saved between the move's batches\n")
     expect listing("new")
       == List.filled_by(6, n => "{n + 1} -{n + 1}d 644 draft {n + 1}")
@@ -682,15 +690,14 @@ test "a script that was edited between two batches keeps its date, in any run" w
 }
 
 test "a batch that only a later backup shows is repaired once it's named" with scenarios {
-  on_machine(() => {
+  on_machine(lagos, () => {
     two_batches()
     for n in 1..=3 { put("first/{n}", "draft {n}", -n * day) }
-    expect run_command("apply new first --record undo.json").exit_code == 0
-    if each(false, true) { expect run_command(undo_command).exit_code == 0 }
-    expect run_command("apply new first old drafts --record undo.json").exit_code == 0
+    run_ok("apply new first --record u")
+    if each(false, true) { run_ok(undo_command) }
+    run_ok("apply new first old drafts --record u")
     expect listing("new")[3] == "4 7204s 644 draft 4"
-    expect run_command("apply new first old drafts --record undo.json {both_batches}").exit_code
-      == 0
+    run_ok("apply new first old drafts --record u {both_batches}")
     expect listing("new")
       == List.filled_by(6, n => "{n + 1} -{n + 1}d 644 draft {n + 1}")
         + [Text("reverted 3600s 644 first draft")]
@@ -698,7 +705,7 @@ test "a batch that only a later backup shows is repaired once it's named" with s
 }
 
 test "a move that gains a batch keeps the usual mode from its record" with scenarios {
-  on_machine(() => {
+  on_machine(lagos, () => {
     two_batches()
     put("first/1", "draft 1", -day)
     for n in 1..=6 {
@@ -707,16 +714,16 @@ test "a move that gains a batch keeps the usual mode from its record" with scena
     }
 
     chmod("old/4", 0o664)
-    expect run_command("apply new first --record undo.json").exit_code == 0
-    expect run_command("apply new first old --record undo.json").exit_code == 0
+    run_ok("apply new first --record u")
+    run_ok("apply new first old --record u")
     expect listing("new")[3] == "4 7204s 664 draft 4"
-    expect run_command("apply new first old --record undo.json {both_batches}").exit_code == 0
+    run_ok("apply new first old --record u {both_batches}")
     expect listing("new")[3] == "4 -4d 664 draft 4"
   })
 }
 
 test "the options for a doubtful move leave out what's between its batches" with scenarios {
-  on_machine(() => {
+  on_machine(lagos, () => {
     two_batches()
     for n in 1..=8 { put("new/healthy{n}", "H", -n * day) }
     expect run_command("plan new old drafts").stdout.ends_with("""
@@ -729,7 +736,7 @@ test "the options for a doubtful move leave out what's between its batches" with
 }
 
 test "a doubtful burst is only repaired if it's named" with scenarios {
-  on_machine(() => {
+  on_machine(lagos, () => {
     put("old/a", "A", -9 * day)
     for n in 1..=3 { put("new/healthy{n}", "H", -n * day) }
     put("new/a", "A", 0)
@@ -742,7 +749,7 @@ test "a doubtful burst is only repaired if it's named" with scenarios {
 }
 
 test "--from and --until make a span" with scenarios {
-  on_machine(() => {
+  on_machine(lagos, () => {
     writers_room()
     options = each("", "--until 2026-03-13T00:00:00Z")
     expect run_command("plan new old --from 2026-03-14T00:00:00Z {options}").exit_code == 2
@@ -780,9 +787,9 @@ test "apply won't choose dates from a backup that it couldn't read in full, unle
     writers_room()
     put("old/ep2/form", "CALL SHEET", -300 * day, mode: 0)
     before = listing("new")
-    expect run_command(apply_command).exit_code == 2
+    expect run_command("apply new copied old --record u").exit_code == 2
     expect listing("new") == before
-    expect run_command("{apply_command} --skip-unreadable").exit_code == 1
+    expect run_command("apply new copied old --record u --skip-unreadable").exit_code == 1
     expect listing("new").has("pilot/draft -400d 664 INT. DANFO - DAY")
   })
 }
@@ -834,7 +841,7 @@ test "a made-up history is repaired to what really happened, and undone" (
   history: History,
   runs: Runs,
 ) with scenarios {
-  on_machine(() => {
+  on_machine(lagos, () => {
     folders = history.folders()
     put_all("careful", folders.careful)
     put_all("careless", folders.careless)
@@ -844,23 +851,19 @@ test "a made-up history is repaired to what really happened, and undone" (
     put_all("new", folders.moved)
     var options = if history.is_named { both_batches } else { "" }
     for backups in runs.backups.split(',') {
-      expect run_command("apply new {backups} --record undo.json {options}").exit_code == 0
+      run_ok("apply new {backups} --record u {options}")
       options = ""
     }
 
     expect_entries("new", folders.repaired)
-    expect run_command(undo_command).exit_code == 0
+    run_ok(undo_command)
     expect_entries("new", folders.moved)
     expect_entries("careful", folders.careful)
     expect_entries("careless", folders.careless)
   })
 }
 
-// The tests below are in UTC, where the move begins at 15:00 on 2026-03-14.
-fn in_utc(scene: fn()) {
-  scenarios.run(main, autostart: false, settings: ["TZ=UTC"], scene)
-}
-
+// Returns a time in UTC on the day of the move, 2026-03-14.
 fn o_clock(hours: Int) -> Int { (hours - 14) * hour }
 
 // Puts a script in `new`, and in a backup at 664, with a day of 2025 that depends on its name.
@@ -892,13 +895,6 @@ fn entry(name: Str) -> Entry {
   entries_in("new").first_where(found => found.path == name) else panic("no such file")
 }
 
-// Runs a command that has to succeed, and returns what it prints.
-fn output_of(command: Str) -> Text {
-  result = run_command(command)
-  expect (result.exit_code, result.stderr) == (0, "")
-  result.stdout
-}
-
 const first_day = "--from 2026-03-14T15:00:00+00:00 --until 2026-03-14T15:00:05+00:00"
 const second_day = "--from 2026-03-15T09:00:00+00:00 --until 2026-03-15T09:00:03+00:00"
 const both_days = "d0 d1 d2 d3 s0 s1 s2 s3 s4 s5"
@@ -911,7 +907,7 @@ fn two_days(has_usb: Bool = false) {
 }
 
 test "every span that's named is repaired, in any order" with scenarios {
-  in_utc(() => {
+  on_machine(() => {
     two_days()
     pairs = each(
       "{first_day} {second_day}",
@@ -919,7 +915,7 @@ test "every span that's named is repaired, in any order" with scenarios {
       "{first_day} {second_day} {first_day}",
     )
 
-    expect output_of("apply new old --record u {pairs}")
+    expect output_of("{apply_command} {pairs}")
       .starts_with("The move: 10 files dated 2026-03-14 15:00:00 to 2026-03-15 09:00:03 +0000\n")
     expect redated() == both_days
     expect entry("pilot").seconds == o_clock(20)
@@ -927,21 +923,21 @@ test "every span that's named is repaired, in any order" with scenarios {
 }
 
 test "a later run uses all of the record's spans, and one undo takes back both" with scenarios {
-  in_utc(() => {
+  on_machine(() => {
     two_days(has_usb: true)
     before = listing("new")
-    _ = output_of("apply new old --record u {first_day} {second_day}")
+    run_ok("{apply_command} {first_day} {second_day}")
     expect redated() == "d0 d1 d2 s0 s1 s2 s3 s4"
-    _ = output_of("apply new old usb --record u")
+    run_ok("apply new old usb --record u")
     expect redated() == both_days
     expect entry("pilot").seconds == o_clock(20)
-    _ = output_of("undo new --record u")
+    run_ok(undo_command)
     expect listing("new") == before
   })
 }
 
 test "an odd --from or --until is refused, and so is any backward pair" with scenarios {
-  in_utc(() => {
+  on_machine(() => {
     two_days()
     before = listing(".")
     backward = "--from 2026-03-15T09:00:03+00:00 --until 2026-03-15T09:00:00+00:00"
@@ -964,7 +960,7 @@ type Namings = List<Naming> where it.size <= 3
 
 test "each run redates just the files in the spans that were last named" (namings: Namings)
     with scenarios {
-  in_utc(() => {
+  on_machine(() => {
     for n in 0..6 {
       script("s{n}", o_clock(10 + n), backup: if n % 2 == 0 { "old" } else { "usb" })
     }
@@ -976,7 +972,7 @@ test "each run redates just the files in the spans that were last named" (naming
       options = named.map(((from, _)) => "--from 2026-03-14T1{from}:00:00Z")
         + named.map(((_, until)) => "--until 2026-03-14T1{until}:00:00Z")
       backups = if naming.has_usb { "old usb" } else { "old" }
-      _ = output_of("apply new {backups} --record u {options.join(" ")}")
+      run_ok("apply new {backups} --record u {options.join(" ")}")
       for n in 0..6 {
         if (naming.has_usb or n % 2 == 0) and spans.any(((from, until)) => from <= n <= until) {
           expected[n] = written("s{n}")
@@ -989,20 +985,20 @@ test "each run redates just the files in the spans that were last named" (naming
 }
 
 test "a later run's spans replace the record's, even if it repairs nothing" with scenarios {
-  in_utc(() => {
+  on_machine(() => {
     two_days(has_usb: true)
-    _ = output_of("apply new old --record u {first_day} {second_day}")
-    expect output_of("apply new old --record u {second_day}").contains("0 of 11 files repaired.")
-    _ = output_of("apply new old usb --record u")
+    run_ok("{apply_command} {first_day} {second_day}")
+    expect output_of("{apply_command} {second_day}").contains("0 of 11 files repaired.")
+    run_ok("apply new old usb --record u")
     expect redated() == "d0 d1 d2 d3 s0 s1 s2 s3 s4"
   })
 }
 
 test "a restored date is earlier than all of the spans" with scenarios {
-  in_utc(() => {
+  on_machine(() => {
     two_days()
     put("old/d0", "INT. d0", o_clock(20))
-    _ = output_of("apply new old --record u {second_day} {first_day}")
+    run_ok("{apply_command} {second_day} {first_day}")
     expect entry("d0").seconds == day + o_clock(9)
   })
 }
@@ -1021,41 +1017,41 @@ fn repaired_by_older_version() {
 }
 
 test "an older record keeps the batches that it has" with scenarios {
-  in_utc(() => {
+  on_machine(() => {
     repaired_by_older_version()
-    _ = output_of("apply new old usb --record u")
+    run_ok("apply new old usb --record u")
     expect redated() == "d0 d1 d2 d3 s0 s1 s2"
-    _ = output_of("undo new --record u")
+    run_ok(undo_command)
     expect redated() == ""
   })
 }
 
 test "modes that an earlier run restored don't count when a span is added" with scenarios {
-  in_utc(() => {
+  on_machine(() => {
     two_days(has_usb: true)
-    _ = output_of("apply new old --record u {first_day}")
+    run_ok("{apply_command} {first_day}")
     expect entry("d0").mode == 0o664
-    _ = output_of("apply new old usb --record u {first_day} {second_day}")
+    run_ok("apply new old usb --record u {first_day} {second_day}")
     expect entries_in("new").all(found => found.mode == 0o664)
   })
 }
 
 test "naming the move again doesn't unlock a file, when the rest no longer show it" with scenarios {
-  in_utc(() => {
+  on_machine(() => {
     batch("s", 5, o_clock(15), mode: 0o755)
     script("s5", o_clock(15) + 5, backup: "usb")
-    _ = output_of("apply new old --record u")
-    _ = output_of("apply new old --record u {first_day}")
-    _ = output_of("apply new old usb --record u")
+    run_ok(apply_command)
+    run_ok("{apply_command} {first_day}")
+    run_ok("apply new old usb --record u")
     expect (entry("s5").seconds, entry("s5").mode) == (written("s5"), 0o644)
   })
 }
 
 test "a copy date is still replaced once it's between two spans" with scenarios {
-  in_utc(() => {
+  on_machine(() => {
     two_days()
     for n in 0..4 { put("copied/d{n}", "INT. d{n}", o_clock(22) + n) }
-    _ = output_of("apply new copied --record u {second_day}")
+    run_ok("apply new copied --record u {second_day}")
     expect entry("d0").seconds == o_clock(22)
     expect output_of("apply new copied old --record u {first_day} {second_day}")
       .contains("that replaces the copy date from an earlier run")
@@ -1076,9 +1072,9 @@ fn rolled_back(drafts: Path = "old/drafts") {
 const first_batch = "s0 s1 s2 s3 s4 s5"
 
 test "scripts that were rolled back together keep their dates" with scenarios {
-  in_utc(() => {
+  on_machine(() => {
     rolled_back()
-    output = output_of("apply new old --record u")
+    output = output_of(apply_command)
     expect output.starts_with(
       "The move: 6 files dated 2026-03-14 15:00:00 to 2026-03-14 15:00:05 +0000\n"
     )
@@ -1087,24 +1083,24 @@ test "scripts that were rolled back together keep their dates" with scenarios {
     for n in 0..3 { expect entry("e{n}").seconds == o_clock(17) + n }
 
     before = listing(".")
-    _ = output_of("apply new old --record u")
+    run_ok(apply_command)
     expect listing(".") == before
   })
 }
 
 test "they also keep them when their drafts only turn up in a later run" with scenarios {
-  in_utc(() => {
+  on_machine(() => {
     rolled_back(drafts: "usb")
-    for backups in ["old", "old usb"] { _ = output_of("apply new {backups} --record u") }
+    for backups in ["old", "old usb"] { run_ok("apply new {backups} --record u") }
     for n in 0..3 { expect entry("e{n}").seconds == o_clock(17) + n }
   })
 }
 
 test "a further batch keeps its dates, and still shows that the first was locked" with scenarios {
-  in_utc(() => {
+  on_machine(() => {
     batch("s", 6, o_clock(15), mode: 0o600)
     batch("d", 3, o_clock(17))
-    _ = output_of("apply new old --record u")
+    run_ok(apply_command)
     expect redated() == first_batch
     for n in 0..6 { expect entry("s{n}").mode == 0o600 }
     for n in 0..3 { expect entry("d{n}").seconds == o_clock(17) + n }
@@ -1112,16 +1108,16 @@ test "a further batch keeps its dates, and still shows that the first was locked
 }
 
 test "it shows that to a later run too, whatever has become of it" with scenarios {
-  in_utc(() => {
+  on_machine(() => {
     batch("s", 6, o_clock(15), mode: 0o600, on_usb: [5])
     batch("d", 3, o_clock(17))
     for n in 0..3 { chmod("old/d{n}", 0o644) }
-    _ = output_of("apply new old --record u")
+    run_ok(apply_command)
     if each(false, true) {
       for n in 0..3 { remove_file("new/d{n}") }
     }
 
-    _ = output_of("apply new {each("usb", "old usb")} --record u {each("", first_day)}")
+    run_ok("apply new {each("usb", "old usb")} --record u {each("", first_day)}")
     expect (entry("s5").seconds, entry("s5").mode) == (written("s5"), 0o600)
   })
 }
@@ -1135,23 +1131,23 @@ fn bursts_in(output: Str) -> List<Text> {
 }
 
 test "a further batch is listed after the summary, in every run" with scenarios {
-  in_utc(() => {
+  on_machine(() => {
     rolled_back()
     options = "{first_day} --from 2026-03-14T17:00:00+00:00 --until 2026-03-14T17:00:02+00:00"
     ending = "{burst_line(3, options)}\nThe undo record is u\n"
-    expect output_of("apply new old --record u").ends_with("9 of 9 files repaired.\n{ending}")
-    expect output_of("apply new old --record u").ends_with("from before the move.\n{ending}")
+    expect output_of(apply_command).ends_with("9 of 9 files repaired.\n{ending}")
+    expect output_of(apply_command).ends_with("from before the move.\n{ending}")
   })
 }
 
 test "a burst on a later day is listed until it's named" with scenarios {
-  in_utc(() => {
+  on_machine(() => {
     two_days()
     output = output_of("plan new old")
     expect output.count("  date 2026-03-14 15:00:0") == 6 and output.count("  date 2026") == 6
     expect bursts_in(output) == [burst_line(4, "{first_day} {second_day}")]
     expect bursts_in(output_of("plan new old {first_day} {first_day}")) == bursts_in(output)
-    expect bursts_in(output_of("apply new old --record u {first_day} {second_day}")).is_empty()
+    expect bursts_in(output_of("{apply_command} {first_day} {second_day}")).is_empty()
 
     // Nor does a batch that was repaired come back as a burst, if it's no longer named.
     expect bursts_in(output_of("plan new old --record u {first_day}")).is_empty()
@@ -1159,7 +1155,7 @@ test "a burst on a later day is listed until it's named" with scenarios {
 }
 
 test "so is one on an earlier day" with scenarios {
-  in_utc(() => {
+  on_machine(() => {
     batch("s", 6, o_clock(15))
     batch("d", 4, o_clock(21) - day)
     output = output_of("plan new old")
@@ -1173,17 +1169,15 @@ test "the dates that a record gave make no burst, even after a rename" with scen
   on_machine(() => {
     repair_with_copy_dates()
     main_host().run_function(() => io.rename("new/3", "new/final"))
-    expect bursts_in(output_of("plan new copied old --record undo.json")).is_empty()
+    expect bursts_in(output_of("plan new copied old --record u")).is_empty()
   })
 }
 
 test "slow work just after a quick move isn't a burst, in any run" with scenarios {
-  in_utc(() => {
+  on_machine(() => {
     batch("s", 6, o_clock(15))
     for n in 0..3 { script("e{n}", o_clock(16) + n * 600) }
-    for _ in 0..2 {
-      expect bursts_in(output_of("apply new old --record u")).is_empty()
-    }
+    for _ in 0..2 { expect bursts_in(output_of(apply_command)).is_empty() }
   })
 }
 
@@ -1193,7 +1187,7 @@ data Saving { with_copies: Few, without: Few }
 test "each burst with three older copies is listed, and its options repair just that one" (
   savings: [Saving; 4],
 ) with scenarios {
-  in_utc(() => {
+  on_machine(() => {
     batch("s", 6, o_clock(15))
     var expected = List<Text>(), names = List<List<Text>>()
     for n, (letter, hours, clock) in [
@@ -1212,10 +1206,10 @@ test "each burst with three older copies is listed, and its options repair just 
       names.push(List.filled_by(with_copies, k => "{letter}{k}"))
     }
 
-    expect bursts_in(output_of("apply new old --record u {first_day}")) == expected
+    expect bursts_in(output_of("{apply_command} {first_day}")) == expected
     line = expected.last() else return
     options = line.cut_text("use: ").1 else panic("the line has options")
-    expect bursts_in(output_of("apply new old --record u {options}")).size == expected.size - 1
+    expect bursts_in(output_of("{apply_command} {options}")).size == expected.size - 1
     expect redated() == "{names[names.size - 1].join(" ")} {first_batch}"
   })
 }
@@ -1236,19 +1230,19 @@ fn modes_now() -> Text {
 }
 
 test "one opened-up file costs the rest nothing if the move's mode is named" with scenarios {
-  in_utc(() => {
+  on_machine(() => {
     opened_up()
-    _ = output_of("apply new old --record u --moved-mode 644")
+    run_ok("{apply_command} --moved-mode 644")
     expect modes_now() == "600 755 644 664 664 664 664 664 664"
   })
 }
 
 test "files that were all locked alike stay so if it's named, in a later run too" with scenarios {
-  in_utc(() => {
+  on_machine(() => {
     batch("s", 6, o_clock(15), mode: 0o600, on_usb: [5])
-    _ = output_of("apply new old --record u --moved-mode 644")
+    run_ok("{apply_command} --moved-mode 644")
     expect redated() == "s0 s1 s2 s3 s4"
-    _ = output_of("apply new old usb --record u")
+    run_ok("apply new old usb --record u")
     expect redated() == first_batch
     expect modes_now() == "600 600 600 600 600 600"
   })
@@ -1263,7 +1257,7 @@ test "a file gets its mode back unless it lacks a named right and would gain one
   named: Rights,
   files: [Modes; 4],
 ) with scenarios {
-  in_utc(() => {
+  on_machine(() => {
     batch("z", 2, o_clock(15))
     for n, file in files {
       backup: Path = if file.is_on_usb { "usb" } else { "old" }
@@ -1272,8 +1266,8 @@ test "a file gets its mode back unless it lacks a named right and would gain one
     }
 
     script("a", o_clock(15), backup: "usb")
-    _ = output_of("apply new old --record u --moved-mode {Int(named).to_radix(8, 3)}")
-    _ = output_of("apply new old usb --record u")
+    run_ok("{apply_command} --moved-mode {Int(named).to_radix(8, 3)}")
+    run_ok("apply new old usb --record u")
     for n, file in files {
       (now, saved) = (file.now | 0o400, file.saved | 0o400)
       is_kept = (named & ~now) != 0 and (saved & ~now) != 0
@@ -1283,19 +1277,19 @@ test "a file gets its mode back unless it lacks a named right and would gain one
 }
 
 test "the record keeps the last mode that was named, even by a run with no repair" with scenarios {
-  in_utc(() => {
+  on_machine(() => {
     batch("s", 6, o_clock(15), mode: 0o600, on_usb: [5])
     put("other/x", "X", -day)
-    if each(true, false) { _ = output_of("apply new old --record u --moved-mode 600") }
+    if each(true, false) { run_ok("{apply_command} --moved-mode 600") }
     expect output_of("apply new other --record u {first_day} --moved-mode 644")
       .ends_with("The undo record is u\n")
-    _ = output_of("apply new usb --record u")
+    run_ok("apply new usb --record u")
     expect (entry("s5").seconds, entry("s5").mode) == (written("s5"), 0o600)
   })
 }
 
 test "a mode has to be three octal digits" with scenarios {
-  in_utc(() => {
+  on_machine(() => {
     opened_up()
     before = listing(".")
     mode = each("64", "648", "4755", "0644", "+64", "rw-r--r--", "")
@@ -1306,90 +1300,89 @@ test "a mode has to be three octal digits" with scenarios {
 }
 
 test "a later run that names the mode restores those that were kept" with scenarios {
-  in_utc(() => {
+  on_machine(() => {
     opened_up()
     before = listing("new")
     for _ in 0..2 {
-      _ = output_of("apply new old --record u")
+      run_ok(apply_command)
       expect redated() == "deal print.sh rota {first_batch}"
       expect modes_now() == "600 644 644 644 644 644 644 644 644"
     }
 
-    _ = output_of("apply new old --record u --moved-mode 644")
+    run_ok("{apply_command} --moved-mode 644")
     expect modes_now() == "600 755 644 664 664 664 664 664 664"
-    _ = output_of("undo new --record u")
+    run_ok(undo_command)
     expect listing("new") == before
   })
 }
 
 test "it follows a rename, but leaves alone a mode that was set since" with scenarios {
-  in_utc(() => {
+  on_machine(() => {
     opened_up()
-    _ = output_of("apply new old --record u")
+    run_ok(apply_command)
     main_host().run_function(() => io.rename("new/s5", "new/s9"))
     chmod("new/rota", 0o666)
     chmod("new/s0", 0o600)
     chmod("new/s1", 0o755)
-    _ = output_of("apply new old --record u --moved-mode 644")
+    run_ok("{apply_command} --moved-mode 644")
     expect modes_now() == "600 755 666 600 755 664 664 664 664"
   })
 }
 
 test "a kept mode waits for its careful copy, or its earlier version" with scenarios {
-  in_utc(() => {
+  on_machine(() => {
     opened_up()
     put("old/t", prose(1, 100), -90 * day, mode: 0o664)
     put("new/t", prose(1, 110), o_clock(15))
     put("copied/t", prose(1, 110), -30 * day)
     for n in 0..3 { put("copied/s{n}", "INT. s{n}", -30 * day + n, mode: 0o666) }
-    _ = output_of("apply new old copied --record u")
-    _ = output_of("apply new copied --record u --moved-mode 644")
+    run_ok("apply new old copied --record u")
+    run_ok("apply new copied --record u --moved-mode 644")
     expect modes_now() == "600 644 644 644 644 644 644 644 644 644"
-    _ = output_of("apply new old copied --record u")
+    run_ok("apply new old copied --record u")
     expect modes_now() == "600 755 644 664 664 664 664 664 664 664"
   })
 }
 
 test "the modes that an older version kept are restored too" with scenarios {
-  in_utc(() => {
+  on_machine(() => {
     repaired_by_older_version()
-    _ = output_of("apply new old usb --record u --moved-mode 644")
+    run_ok("apply new old usb --record u --moved-mode 644")
     expect modes_now() == "664 664 664 664 664 664 664"
-    _ = output_of("undo new --record u")
+    run_ok(undo_command)
     expect modes_now() == "644 644 644 644 644 644 666"
   })
 }
 
 test "whatever fails while kept modes are restored, it can be finished or undone" with scenarios {
-  in_utc(() => {
+  on_machine(() => {
     script("a", o_clock(15))
     script("b", o_clock(15), mode: 0o666)
     before = listing("new")
-    _ = output_of("apply new old --record u")
-    command = "apply new old --record u --moved-mode 644"
+    run_ok(apply_command)
+    command = "{apply_command} --moved-mode 644"
     simulate(() => { _ = run_command(command) })
     if each(true, false) {
-      _ = output_of(command)
+      run_ok(command)
       expect modes_now() == "664 664"
     }
 
-    _ = output_of("undo new --record u")
+    run_ok(undo_command)
     expect listing("new") == before
   })
 }
 
 test "a kept mode brings a hint after any bursts, unless the move's mode is known" with scenarios {
-  in_utc(() => {
+  on_machine(() => {
     opened_up()
     batch("d", 4, day + o_clock(9))
     burst = burst_line(4, "{first_day} {second_day}")
     hint = "If you know the mode that the move gave, name it with --moved-mode."
     expect output_of("plan new old").ends_with("would be repaired.\n{burst}\n{hint}\n")
-    expect output_of("apply new old --record u")
-      .ends_with("repaired.\n{burst}\n{hint}\nThe undo record is u\n")
+    expect output_of(apply_command).ends_with("repaired.\n{burst}\n{hint}\nThe undo record is u\n")
     chmod("new/d0", 0o600)
     for options in ["--moved-mode 644", ""] {
-      output = output_of("apply new old --record u {options}")
+      output = output_of("{apply_command} {options}")
       expect output.contains("mode kept: 600") and not output.contains(hint)
     }
   })
@@ -1463,7 +1456,7 @@ const both_entries = """
   """
 
 test "a plan lists the folders after the files" with scenarios {
-  in_utc(() => {
+  on_machine(() => {
     two_folders()
     before = states("new")
     summary = "6 of 6 files would be repaired.\n2 of 2 folders would be repaired.\n"
@@ -1473,7 +1466,7 @@ test "a plan lists the folders after the files" with scenarios {
 }
 
 test "a folder without a match is only listed if it has the move's date" with scenarios {
-  in_utc(() => {
+  on_machine(() => {
     two_folders()
     (offset, is_listed) = each((-3, false), (-2, true), (7, true), (8, false))
     put_folder("new/ideas", o_clock(15) + offset)
@@ -1483,42 +1476,40 @@ test "a folder without a match is only listed if it has the move's date" with sc
   })
 }
 
-const repair_command = "apply new old --record u"
-
 // Whether everything below `new` has the date and the mode that it has in `old`.
 fn is_as_in_old() -> Bool { states("new")[1..] == states("old")[1..] }
 
 test "folders get their dates and modes back, but the top is left alone" with scenarios {
-  in_utc(() => {
+  on_machine(() => {
     two_folders()
     backup = states("old")
     summary = "6 of 6 files repaired.\n2 of 2 folders repaired.\nThe undo record is u\n"
-    expect output_of(repair_command).ends_with("{both_entries}\n\n{summary}")
+    expect output_of(apply_command).ends_with("{both_entries}\n\n{summary}")
     record = read_file("u")
     for _ in 0..2 {
       expect is_as_in_old() and states("old") == backup and read_file("u") == record
       expect state("new") == (o_clock(15) + 3, 0o755)
-      again = output_of(repair_command)
+      again = output_of(apply_command)
       expect not again.contains("/") and not again.contains("folder")
     }
   })
 }
 
 test "a renamed folder is repaired, and so is an empty one in it" with scenarios {
-  in_utc(() => {
+  on_machine(() => {
     two_folders(old_episode: "draft")
     (offset, date) = each((6, may), (7, may), (8, o_clock(15) + 8))
     put_folder("old/draft/stills", may, 0o750)
     put_folder("old/draft", june, 0o2775)
     put_folder("new/ep1/stills", o_clock(15) + offset)
     put_folder("new/ep1", o_clock(15) + 2)
-    expect output_of(repair_command).contains("\n3 of 3 folders repaired.\n")
+    expect output_of(apply_command).contains("\n3 of 3 folders repaired.\n")
     expect (state("new/ep1"), state("new/ep1/stills")) == ((june, 0o2775), (date, 0o750))
   })
 }
 
 test "a folder with other names only gets its mode, and a new one gets nothing" with scenarios {
-  in_utc(() => {
+  on_machine(() => {
     two_folders()
     later = 6 * day + o_clock(12)
     remove_file("new/contracts/z")
@@ -1526,7 +1517,7 @@ test "a folder with other names only gets its mode, and a new one gets nothing" 
     put("new/ep1/d", "INT. d", o_clock(15) + 2)
     for name in ["out", "contracts"] { put_folder("new/{name}", later) }
     put_folder("new/ep1", o_clock(15) + 2)
-    output = output_of(repair_command)
+    output = output_of(apply_command)
     expect (state("new/contracts"), state("new/out")) == ((later, 0o700), (later, 0o755))
     expect state("new/ep1") == (o_clock(15) + 2, 0o2775)
     expect output.contains("\nep1/\n  date kept: no backup has it with the same names\n")
@@ -1535,20 +1526,20 @@ test "a folder with other names only gets its mode, and a new one gets nothing" 
 }
 
 test "a folder gets its backups' oldest date, and the rights that they share" with scenarios {
-  in_utc(() => {
+  on_machine(() => {
     two_folders()
     careful_backup("jan")
     put_folder("jan/contracts", march, 0o770)
-    _ = output_of("apply new {each("jan old", "old jan")} --record u")
+    run_ok("apply new {each("jan old", "old jan")} --record u")
     expect state("new/contracts") == (march, 0o700)
   })
 }
 
 test "a locked folder only gets its date" with scenarios {
-  in_utc(() => {
+  on_machine(() => {
     two_folders()
     chmod("new/ep1", 0o750)
-    output = output_of(repair_command)
+    output = output_of(apply_command)
     expect (state("new/ep1"), state("new/contracts")) == ((june, 0o750), (july, 0o700))
     expect output.contains("  mode kept: 750 looks deliberate, though old/ep1/ has 2775\n")
     expect output.ends_with("name it with --moved-mode.\nThe undo record is u\n")
@@ -1556,22 +1547,22 @@ test "a locked folder only gets its date" with scenarios {
 }
 
 test "folders that were all locked alike stay so if the move's mode is named" with scenarios {
-  in_utc(() => {
+  on_machine(() => {
     two_folders()
     for name in ["ep1", "contracts"] { chmod("new/{name}", 0o700) }
     for options in ["--moved-mode 644", ""] {
-      expect not output_of("{repair_command} {options}").contains("--moved-mode")
+      expect not output_of("{apply_command} {options}").contains("--moved-mode")
       expect (state("new/ep1"), state("new/contracts")) == ((june, 0o700), (july, 0o700))
     }
   })
 }
 
 test "a backup without modes only gives folders their dates" with scenarios {
-  in_utc(() => {
+  on_machine(() => {
     two_folders()
     careful_backup("old", mode: 0o777)
     for name in ["ep1", "contracts"] { chmod("old/{name}", 0o777) }
-    _ = output_of(repair_command)
+    run_ok(apply_command)
     expect (state("new/ep1"), state("new/contracts")) == ((june, 0o755), (july, 0o755))
   })
 }
@@ -1585,9 +1576,9 @@ fn run_with_refusal(command: Str, then_after: [Int] = []) -> CommandResult {
 }
 
 test "nothing gains a right below a folder until it has lost one" with scenarios {
-  in_utc(() => {
+  on_machine(() => {
     two_folders()
-    result = run_with_refusal(repair_command)
+    result = run_with_refusal(apply_command)
     expect result.exit_code == 1
     expect result.stdout.contains("    from old/contracts/\n  FAILED: ")
     expect result.stdout.contains("3 of 6 files repaired.\n1 of 2 folders repaired.\n")
@@ -1597,7 +1588,7 @@ test "nothing gains a right below a folder until it has lost one" with scenarios
     }
 
     if each(false, true) { chmod("new/contracts", 0o700) }
-    _ = output_of(repair_command)
+    run_ok(apply_command)
     expect is_as_in_old()
   })
 }
@@ -1610,97 +1601,97 @@ fn careless_usb() {
 }
 
 test "a later run replaces the dates that folders got from a careless backup" with scenarios {
-  in_utc(() => {
+  on_machine(() => {
     two_folders()
     careless_usb()
     before = states("new")
-    _ = output_of("apply new usb --record u")
+    run_ok("apply new usb --record u")
     for name in ["ep1", "contracts"] { expect state("new/{name}") == (february_20, 0o755) }
-    _ = output_of("apply new usb old --record u")
+    run_ok("apply new usb old --record u")
     expect is_as_in_old()
-    _ = output_of("undo new --record u")
+    run_ok(undo_command)
     expect states("new") == before
   })
 }
 
 test "that follows a rename, but leaves a date that the record didn't give" with scenarios {
-  in_utc(() => {
+  on_machine(() => {
     two_folders()
     careless_usb()
     put_folder("new/contracts", february_20)
-    _ = output_of("apply new usb --record u")
+    run_ok("apply new usb --record u")
     main_host().run_function(() => io.rename("new/ep1", "new/pilot"))
-    _ = output_of("apply new usb old --record u")
+    run_ok("apply new usb old --record u")
     expect (state("new/pilot"), state("new/contracts")) == ((june, 0o2775), (february_20, 0o700))
   })
 }
 
 test "a folder stays locked in a later run, whatever became of the others" with scenarios {
-  in_utc(() => {
+  on_machine(() => {
     two_folders()
     put_folder("new/ep1", each(o_clock(15), day), 0o700)
     chmod("new/contracts", 0o700)
     put_folder("new/ideas", o_clock(15))
-    _ = output_of(repair_command)
+    run_ok(apply_command)
     put_folder("new/ideas", day)
-    _ = output_of("{repair_command} {each("", first_day, second_day)}")
+    run_ok("{apply_command} {each("", first_day, second_day)}")
     expect state("new/ep1").1 == 0o700
   })
 }
 
 test "so does one whose mode was kept, if another move is named" with scenarios {
-  in_utc(() => {
+  on_machine(() => {
     two_folders()
     chmod("new/ep1", 0o700)
     put_folder("new/private", day + o_clock(9), 0o700)
-    for options in ["", second_day] { _ = output_of("{repair_command} {options}") }
+    for options in ["", second_day] { run_ok("{apply_command} {options}") }
     expect state("new/ep1") == (june, 0o700)
   })
 }
 
 test "a tighter mode from an earlier run is a lock on a folder too" with scenarios {
-  in_utc(() => {
+  on_machine(() => {
     two_folders()
     careful_backup("jan")
     put_folder("jan/contracts", march, 0o770)
-    for backup in ["old", "jan"] { _ = output_of("apply new {backup} --record u") }
+    for backup in ["old", "jan"] { run_ok("apply new {backup} --record u") }
     expect state("new/contracts") == (march, 0o700)
   })
 }
 
 test "a restored mode doesn't make other folders look locked, and nor does a file" with scenarios {
-  in_utc(() => {
+  on_machine(() => {
     two_folders()
     chmod("new/ep1/a", 0o666)
     put_folder("new/ep1/stills", o_clock(15))
     put_folder("new/ep1", o_clock(15))
     put_folder("jan/ep1/stills", may, 0o775)
-    _ = output_of(repair_command)
+    run_ok(apply_command)
     expect state("new/ep1") == (o_clock(15), 0o2775)
-    _ = output_of("apply new old jan --record u {each("", first_day)}")
+    run_ok("apply new old jan --record u {each("", first_day)}")
     expect state("new/ep1/stills") == (may, 0o775)
   })
 }
 
 test "a further batch's folder keeps its date, but shows that others were locked" with scenarios {
-  in_utc(() => {
+  on_machine(() => {
     two_folders()
     for name in ["ep1", "contracts"] { chmod("new/{name}", 0o700) }
     batch("d", 3, o_clock(17))
     put_folder("old/stills", may)
     put_folder("new/stills", o_clock(17))
-    _ = output_of(repair_command)
+    run_ok(apply_command)
     expect (state("new/ep1"), state("new/stills")) == ((june, 0o700), (o_clock(17), 0o755))
   })
 }
 
 test "a later run that names the mode restores a folder's that was kept" with scenarios {
-  in_utc(() => {
+  on_machine(() => {
     two_folders()
     put_folder("new/inbox", o_clock(15), 0o777)
-    _ = output_of(repair_command)
+    run_ok(apply_command)
     expect state("new/ep1") == (june, 0o755)
-    _ = output_of("{repair_command} --moved-mode 644")
+    run_ok("{apply_command} --moved-mode 644")
     expect state("new/ep1") == (june, 0o2775)
   })
 }
@@ -1709,7 +1700,7 @@ test "a later run that names the mode restores a folder's that was kept" with sc
 const files_only_record: [u8] = embed "golden/record-v3.json"
 
 test "a run with a record of files alone repairs the folders that it left" with scenarios {
-  in_utc(() => {
+  on_machine(() => {
     two_folders()
     before = states("new")
     for found in entries_in("old") {
@@ -1725,32 +1716,32 @@ test "a run with a record of files alone repairs the folders that it left" with 
 
     folder = main_host().run_function(() => io.real_path("new"))
     write_file("u", files_only_record.replace("/scripts", folder))
-    output = output_of(repair_command)
+    output = output_of(apply_command)
     expect output.contains("{both_entries}\n\n0 of 6 files repaired.")
     expect output.contains("\n2 of 2 folders repaired.\n") and is_as_in_old()
-    _ = output_of("undo new --record u")
+    run_ok(undo_command)
     expect states("new") == before
   })
 }
 
 test "it's still waiting in a later run that lacks the backup of its mode" with scenarios {
-  in_utc(() => {
+  on_machine(() => {
     two_folders()
     careful_backup("jan")
     chmod("jan/contracts", 0o755)
-    expect run_with_refusal(repair_command).exit_code == 1
+    expect run_with_refusal(apply_command).exit_code == 1
     expect run_command("apply new jan --record u").exit_code == 1
     expect not is_exposed()
-    _ = output_of("apply new jan old --record u")
+    run_ok("apply new jan old --record u")
     expect is_as_in_old()
   })
 }
 
 test "a disk that can't sync a folder holds nothing up" with scenarios {
-  in_utc(() => {
+  on_machine(() => {
     two_folders()
     main_host().edit_disk(disk => { disk.can_sync_folders = false })
-    _ = output_of(repair_command)
+    run_ok(apply_command)
     expect is_as_in_old()
   })
 }
@@ -1763,23 +1754,23 @@ fn is_exposed() -> Bool {
 
 test "whatever else fails after a folder refuses its mode, the repair can be finished"
     with scenarios {
-  in_utc(() => {
+  on_machine(() => {
     two_folders()
-    _ = run_with_refusal(repair_command, then_after: [each(0..30)])
+    _ = run_with_refusal(apply_command, then_after: [each(0..30)])
     expect not is_exposed()
     main_host().edit_disk(disk => { disk.failing_changes = [] })
-    _ = output_of(repair_command)
+    run_ok(apply_command)
     expect is_as_in_old()
   })
 }
 
 test "undo puts the folders back too, and only once" with scenarios {
-  in_utc(() => {
+  on_machine(() => {
     two_folders()
     chmod("old/contracts", each(0o700, 0o770))
     before = states("new")
-    _ = output_of(repair_command)
-    expect output_of("undo new --record u").ends_with("""
+    run_ok(apply_command)
+    expect output_of(undo_command).ends_with("""
       ep1/
         date 2025-06-01 10:00:00 -> 2026-03-14 15:00:02
         mode 2775 -> 755
@@ -1790,18 +1781,18 @@ test "undo puts the folders back too, and only once" with scenarios {
 
     expect states("new") == before
     chmod("new/ep1", 0o2775)
-    expect output_of("undo new --record u") == "0 of 6 files put back.\n0 of 2 folders put back.\n"
+    expect output_of(undo_command) == "0 of 6 files put back.\n0 of 2 folders put back.\n"
   })
 }
 
 test "undo leaves alone a folder that has changed since its repair" with scenarios {
-  in_utc(() => {
+  on_machine(() => {
     two_folders()
     before = (listing("new"), state("new/contracts"))
-    _ = output_of(repair_command)
+    run_ok(apply_command)
     put("new/ep1/d", "INT. d", day)
     changed = state("new/ep1").0
-    expect output_of("undo new --record u").ends_with("""
+    expect output_of(undo_command).ends_with("""
       ep1/
         left alone: it has changed since the repair
       6 of 6 files put back.
@@ -1815,13 +1806,13 @@ test "undo leaves alone a folder that has changed since its repair" with scenari
 }
 
 test "undo keeps a folder's mode that was set since, and reports one that has gone" with scenarios {
-  in_utc(() => {
+  on_machine(() => {
     two_folders()
     chmod("old/contracts", 0o770)
-    _ = output_of(repair_command)
+    run_ok(apply_command)
     chmod("new/contracts", 0o750)
     main_host().run_function(() => io.rename("new/ep1", "new/pilot"))
-    undone = run_command("undo new --record u")
+    undone = run_command(undo_command)
     expect undone.exit_code == 1
     expect undone.stdout.contains("\nep1/\n  FAILED: no such file or folder\n")
     expect state("new/contracts") == (o_clock(15) + 5, 0o750)
@@ -1829,12 +1820,12 @@ test "undo keeps a folder's mode that was set since, and reports one that has go
 }
 
 test "wherever apply or undo is cut short, no contract is exposed" with scenarios {
-  in_utc(() => {
+  on_machine(() => {
     two_folders()
     is_undo = each(false, true)
-    if is_undo { _ = output_of(repair_command) }
+    if is_undo { run_ok(apply_command) }
     simulate(() => {
-      _ = run_command(if is_undo { "undo new --record u" } else { repair_command })
+      _ = run_command(if is_undo { undo_command } else { apply_command })
     })
 
     expect not is_exposed()
@@ -1869,7 +1860,7 @@ fn check_order_and_finish(command: Str, from: States, to: States) {
     }
   }
 
-  _ = output_of(command)
+  run_ok(command)
   main_host().power_loss()
   expect states("new") == to
 }
@@ -1880,17 +1871,17 @@ fn check_order(saved: [Mode; 3], is_undo: Bool, run: fn(Str), may_be_stranded: B
   moved = states("new")
   mended = copy moved[..1] + states("old")[1..]
   if is_undo {
-    _ = output_of(repair_command)
-    run("undo new --record u")
+    run_ok(apply_command)
+    run(undo_command)
     check_order_and_finish(
-      "undo new --record u",
+      undo_command,
       mended,
       if may_be_stranded { with_stranded(moved) } else { moved },
     )
   } else {
-    run(repair_command)
-    check_order_and_finish(repair_command, moved, mended)
-    _ = output_of("undo new --record u")
+    run(apply_command)
+    check_order_and_finish(apply_command, moved, mended)
+    run_ok(undo_command)
     expect states("new") == moved
   }
 }
@@ -1905,7 +1896,7 @@ fn with_stranded(moved: States) -> States {
 }
 
 test "no folder is stranded halfway by a kill or a power cut alone" with scenarios {
-  in_utc(() => {
+  on_machine(() => {
     check_order([0o770, 0o770, 0o660], is_undo: true, command => {
       simulate(only: [:crash, :power_loss], () => { _ = run_command(command) })
     })
@@ -1914,7 +1905,7 @@ test "no folder is stranded halfway by a kill or a power cut alone" with scenari
 
 test "whatever fails, rights are lost above before they're gained below" with scenarios {
   set_time_limit(120s)
-  in_utc(() => {
+  on_machine(() => {
     saved: [Mode; 3] = each([0o770, 0o770, 0o660], [0o700, 0o775, 0o664], [0o775, 0o700, 0o600])
     check_order(
       saved,
@@ -1938,7 +1929,7 @@ test "that holds for any modes, and any two changes that the disk refuses" (
   is_undo: Bool,
   refusals: (Passed, Passed),
 ) with scenarios {
-  in_utc(() => {
+  on_machine(() => {
     saved: [Mode; 3] = [rights[0] | 0o500, rights[1] | 0o500, rights[2] | 0o400]
     check_order(saved, is_undo, command => run_with_two_refusals(command, refusals))
   })
@@ -1946,7 +1937,7 @@ test "that holds for any modes, and any two changes that the disk refuses" (
 
 test "a folder isn't stranded halfway if undo's first save fails, and then something else"
     with scenarios {
-  in_utc(() => {
+  on_machine(() => {
     check_order(
       [0o500, 0o502, 0o400],
       is_undo: true,
@@ -1956,7 +1947,7 @@ test "a folder isn't stranded halfway if undo's first save fails, and then somet
 }
 
 test "a folder that gets a new file at any point of its repair keeps a newer date" with scenarios {
-  in_utc(() => {
+  on_machine(() => {
     batch("s", 2, 0)
     put_folder("old/a", may)
     var operation = 0
@@ -1966,7 +1957,7 @@ test "a folder that gets a new file at any point of its repair keeps a newer dat
       (_, save) = sim.pause_at_file_operation(
         operation,
         1m,
-        () => run_command(repair_command),
+        () => run_command(apply_command),
         _ => put("new/a/idea", "A goat testifies.", day),
       )
 
@@ -1991,43 +1982,42 @@ fn expect_just(paths: Str, before: States) {
 }
 
 test "one folder can be repaired first, and the rest later" with scenarios {
-  in_utc(() => {
+  on_machine(() => {
     two_folders()
     before = states("new")
     planned = output_of("plan new old --only ep1")
     expect states("new") == before
-    output = output_of("{repair_command} --only ep1")
-    expect output == planned.replace("would be repaired", "repaired") + "The undo record is u\n"
+    output = output_of("{apply_command} --only ep1")
+    expect output == as_applied(planned)
     expect output.starts_with(whole_move) and output.ends_with(episode_summary)
     expect not output.contains("contracts")
     expect_just(all_of_ep1, before)
 
-    expect output_of(repair_command).contains(
+    expect output_of(apply_command).contains(
       "\n3 of 6 files repaired. 3 had dates from before the move.\n1 of 2 folders repaired.\n"
     )
     expect is_as_in_old()
-    expect output_of("undo new --record u")
-      .ends_with("\n6 of 6 files put back.\n2 of 2 folders put back.\n")
+    expect output_of(undo_command).ends_with("\n6 of 6 files put back.\n2 of 2 folders put back.\n")
     expect states("new") == before
   })
 }
 
 test "a file can be chosen without its folder, and a later run may choose others" with scenarios {
-  in_utc(() => {
+  on_machine(() => {
     two_folders()
     before = states("new")
-    output = output_of("{repair_command} --only ep1/a")
+    output = output_of("{apply_command} --only ep1/a")
     expect output.starts_with(whole_move)
     expect output.ends_with("\n1 of 1 file repaired.\nThe undo record is u\n")
     expect_just("ep1/a", before)
-    expect output_of("{repair_command} --only contracts --only ep1/b")
+    expect output_of("{apply_command} --only contracts --only ep1/b")
       .contains("\n4 of 4 files repaired.\n1 of 1 folder repaired.\n")
     expect_just("ep1/a ep1/b contracts contracts/x contracts/y contracts/z", before)
   })
 }
 
 test "paths may overlap, and don't choose a folder whose name begins alike" with scenarios {
-  in_utc(() => {
+  on_machine(() => {
     two_folders()
     april = march + 31 * day
     put("old/ep10/d", "INT. d", april, 0o664)
@@ -2036,13 +2026,13 @@ test "paths may overlap, and don't choose a folder whose name begins alike" with
     put_folder("new/ep10", o_clock(15) + 2)
     before = states("new")
     only = each("ep1/", "./ep1", "ep1/a --only ep1 --only ep1")
-    expect output_of("{repair_command} --only {only}").ends_with(episode_summary)
+    expect output_of("{apply_command} --only {only}").ends_with(episode_summary)
     expect_just(all_of_ep1, before)
   })
 }
 
 test "neighbors that weren't chosen still settle a match" with scenarios {
-  in_utc(() => {
+  on_machine(() => {
     two_folders(old_episode: "draft")
     february_10 = o_clock(8) - 397 * day
     put("old/draft/form", "CALL SHEET", february_10, 0o664)
@@ -2051,47 +2041,47 @@ test "neighbors that weren't chosen still settle a match" with scenarios {
     two_folders(old_episode: "draft")  // The new files redated their folders.
     var expected = Map.of_pairs(states("new"))
     expected["ep1/form"] = (february_10, 0o664)
-    _ = output_of("{repair_command} --only ep1/form")
-    expect run_command("{repair_command} --only draft").exit_code == 2
+    run_ok("{apply_command} --only ep1/form")
+    expect run_command("{apply_command} --only draft").exit_code == 2
     expect Map.of_pairs(states("new")) == expected
   })
 }
 
 test "any name of a hard-linked file chooses it" with scenarios {
-  in_utc(() => {
+  on_machine(() => {
     two_folders()
     main_host().run_function(() => file_details.make_hard_link("new/ep1/a", "new/twin"))
-    output = output_of("{repair_command} --only twin")
+    output = output_of("{apply_command} --only twin")
     expect output.contains("\nep1/a\n") and output.contains("\n1 of 1 file repaired.\n")
     expect state("new/twin") == state("old/ep1/a")
   })
 }
 
 test "an earlier run's copy dates can be replaced a part at a time" with scenarios {
-  in_utc(() => {
+  on_machine(() => {
     two_folders()
     careless_usb()
     before = states("new")
-    _ = output_of("apply new usb --record u")
+    run_ok("apply new usb --record u")
     with_copy_dates = states("new")
     expect with_copy_dates[1..] == states("usb")[1..]
-    _ = output_of("apply new usb old --record u --only ep1")
+    run_ok("apply new usb old --record u --only ep1")
     expect_just(all_of_ep1, with_copy_dates)
-    _ = output_of("apply new usb old --record u")
+    run_ok("apply new usb old --record u")
     expect is_as_in_old()
-    _ = output_of("undo new --record u")
+    run_ok(undo_command)
     expect states("new") == before
   })
 }
 
 test "a path that isn't a file or a folder below the top is refused" with scenarios {
-  in_utc(() => {
+  on_machine(() => {
     two_folders()
     main_host().run_function(() => file_details.make_symlink("ep1", "new/latest"))
     put_folder("empty", may)  // This backup shows no move.
     before = states("new")
     path = each("ep", "new/ep1", "/ep1", "ep1/../ep1", ".", "", "ep1/a/", "latest", "latest/a")
-    for command in [repair_command, "plan new old", "apply new empty --record u"] {
+    for command in [apply_command, "plan new old", "apply new empty --record u"] {
       for others in ["", "--only ep1 --moved-mode 644"] {
         expect run_command("{command} {others} --only '{path}'") == CommandResult {
           exit_code: 2,
@@ -2105,17 +2095,17 @@ test "a path that isn't a file or a folder below the top is refused" with scenar
 }
 
 test "undo doesn't take --only" with scenarios {
-  in_utc(() => {
+  on_machine(() => {
     two_folders()
-    _ = output_of("{repair_command} --only ep1")
+    run_ok("{apply_command} --only ep1")
     before = (states("new"), read_file("u"))
-    expect run_command("undo new --record u --only ep1").exit_code == 2
+    expect run_command("{undo_command} --only ep1").exit_code == 2
     expect (states("new"), read_file("u")) == before
   })
 }
 
 test "the hint about the move's mode goes by what's chosen, but other bursts don't" with scenarios {
-  in_utc(() => {
+  on_machine(() => {
     two_folders()
     batch("d", 4, day + o_clock(9))
     chmod("new/ep1", 0o750)
@@ -2128,22 +2118,22 @@ test "the hint about the move's mode goes by what's chosen, but other bursts don
 }
 
 test "what can't be read stops a repair even if it wasn't chosen" with scenarios {
-  in_utc(() => {
+  on_machine(() => {
     two_folders()
     chmod("new/contracts", 0)
-    result = run_command("{repair_command} --only {each("ep1", "contracts/x")}")
+    result = run_command("{apply_command} --only {each("ep1", "contracts/x")}")
     expect result.exit_code == 2 and result.stderr.contains("new/contracts: access is denied")
     expect read_file("u") is none
   })
 }
 
 test "nothing gains a right below a folder that's to lose one, but wasn't chosen" with scenarios {
-  in_utc(() => {
+  on_machine(() => {
     two_folders()
     chmod("old/contracts/y", 0o600)
     before = states("new")
     for _ in 0..2 {
-      result = run_command("{repair_command} --only contracts/x --only contracts/y")
+      result = run_command("{apply_command} --only contracts/x --only contracts/y")
       expect result.exit_code == 1 and result.stdout.count("FAILED") == 1
       expect state("new/contracts") == (o_clock(15) + 5, 0o755)
       expect state("new/contracts/x") == (state("old/contracts/x").0, 0o644)
@@ -2151,33 +2141,33 @@ test "nothing gains a right below a folder that's to lose one, but wasn't chosen
     }
 
     if each(false, true) {
-      _ = output_of("{repair_command} {each("", "--only contracts")}")
+      run_ok("{apply_command} {each("", "--only contracts")}")
       expect states("new/contracts") == states("old/contracts")
     }
 
-    _ = output_of("undo new --record u")
+    run_ok(undo_command)
     expect states("new") == before
   })
 }
 
 test "a hard-linked file waits for the folders above all of its names" with scenarios {
-  in_utc(() => {
+  on_machine(() => {
     two_folders()
     main_host().run_function(() => file_details.make_hard_link("new/contracts/x", "new/alias"))
     result = if each(false, true) {
-      run_with_refusal(repair_command)
+      run_with_refusal(apply_command)
     } else {
-      run_command("{repair_command} --only {each("alias", "contracts/x")}")
+      run_command("{apply_command} --only {each("alias", "contracts/x")}")
     }
 
     expect result.exit_code == 1 and not is_exposed()
-    _ = output_of(repair_command)
+    run_ok(apply_command)
     expect states("new/contracts") == states("old/contracts")
   })
 }
 
 test "a plan shows what a folder that wasn't chosen holds up, and names it" with scenarios {
-  in_utc(() => {
+  on_machine(() => {
     nested([0o700, 0o775, 0o664])
     planned = output_of("plan new old --only a/b")
     expect planned.ends_with("""
@@ -2189,17 +2179,16 @@ test "a plan shows what a folder that wasn't chosen holds up, and names it" with
 
       """)
 
-    expect run_command("{repair_command} --only a/b").stdout
-      == planned.replace("would be repaired", "repaired") + "The undo record is u\n"
+    expect run_command("{apply_command} --only a/b").stdout == as_applied(planned)
     expect (state("new/a"), state("new/a/b")) == ((0, 0o755), (june, 0o755))
-    _ = output_of("{repair_command} --only a")
+    run_ok("{apply_command} --only a")
     expect states("new/a") == states("old/a")
   })
 }
 
 test "a file or a folder from before the move isn't taken for one that a part repaired"
     with scenarios {
-  in_utc(() => {
+  on_machine(() => {
     // These have the contents and the dates that contracts/x and ep1/stills are about to get.
     put("new/spare", "INT. x", -427 * day)
     put_folder("new/inbox", may)
@@ -2208,35 +2197,35 @@ test "a file or a folder from before the move isn't taken for one that a part re
     put_folder("old/ep1/stills", may)
     two_folders()
     if each(false, true) {
-      expect run_command("{repair_command} --only contracts/x --only ep1").exit_code == 1
+      expect run_command("{apply_command} --only contracts/x --only ep1").exit_code == 1
     }
 
-    _ = output_of(repair_command)
+    run_ok(apply_command)
     expect (state("new/contracts/x"), state("new/ep1/stills").0) == ((-427 * day, 0o664), may)
     expect (state("new/spare"), state("new/inbox").0) == ((-427 * day, 0o644), may)
   })
 }
 
 test "a run after a part finds no batch that the first one didn't" with scenarios {
-  in_utc(() => {
+  on_machine(() => {
     // Without the idea, the pace would be quick, and the last pair would outnumber any other run.
     put("new/idea", "A goat testifies.", o_clock(14))
     for n, offset in [1, 200, 400] { script("s{n}", o_clock(15) + offset) }
     batch("d", 2, o_clock(16), mode: 0o666)
-    if each(false, true) { _ = output_of("{repair_command} --only s0") }
-    _ = output_of(repair_command)
+    if each(false, true) { run_ok("{apply_command} --only s0") }
+    run_ok(apply_command)
     for n in 0..3 { expect state("new/s{n}") == state("old/s{n}") }
   })
 }
 
 test "a file stays locked if those that showed it weren't chosen, and are saved" with scenarios {
-  in_utc(() => {
+  on_machine(() => {
     two_folders()
     for name in ["x", "y", "z"] { chmod("new/contracts/{name}", 0o600) }
     chmod("new/ep1/c", 0o600)  // So most files are locked.
-    _ = output_of("{repair_command} --only contracts/x")
+    run_ok("{apply_command} --only contracts/x")
     for name in ["a", "b", "c"] { put("new/ep1/{name}", "EXT. {name}", day) }
-    _ = output_of(repair_command)
+    run_ok(apply_command)
     for name in ["x", "y", "z"] {
       expect state("new/contracts/{name}") == (state("old/contracts/{name}").0, 0o600)
     }
@@ -2244,7 +2233,7 @@ test "a file stays locked if those that showed it weren't chosen, and are saved"
 }
 
 test "whatever fails while a part is held up, the whole can be finished and undone" with scenarios {
-  in_utc(() => {
+  on_machine(() => {
     check_order([0o700, 0o775, 0o664], is_undo: false, command => {
       simulate(() => { _ = run_command("{command} --only a/b") })
     })
@@ -2261,7 +2250,7 @@ test "some parts and then the whole end as one run would, and each changes just 
   has_earlier_run: Bool,
 ) with scenarios {
   set_time_limit(120s)
-  on_machine(() => {
+  on_machine(lagos, () => {
     folders = history.folders()
     put_all("careful", folders.careful)
     put_all("careless", folders.careless)
@@ -2281,11 +2270,11 @@ test "some parts and then the whole end as one run would, and each changes just 
     moved = states("new")
     spans = if history.is_named { both_batches } else { "" }
     if has_earlier_run {
-      _ = output_of("apply new careless --record u {spans}")
-      _ = output_of("apply whole careless --record w {spans}")
+      run_ok("apply new careless --record u {spans}")
+      run_ok("apply whole careless --record w {spans}")
     }
 
-    _ = output_of("apply whole careless careful --record w {spans}")
+    run_ok("apply whole careless careful --record w {spans}")
     whole = states("whole")
     command = "apply new careless careful --record u {spans}"
     for places in parts {
@@ -2296,9 +2285,9 @@ test "some parts and then the whole end as one run would, and each changes just 
       expect result.exit_code == if is_held { 1 } else { 0 }
     }
 
-    _ = output_of(command)
+    run_ok(command)
     expect states("new") == whole
-    _ = output_of("undo new --record u")
+    run_ok(undo_command)
     expect states("new") == moved
   })
 }
@@ -2322,7 +2311,6 @@ fn after_part(now: States, whole: States, only: [Text]) -> (States, Bool) {
 }
 
 // The tests below are about files that have a name outside the folder.
-const undo_all_command = "undo new --record u"
 const scripts: List<Text> = ["ep1/a", "ep1/b", "ep1/c", "contracts/x", "contracts/y", "contracts/z"]
 
 fn below(top: Path, path: Str) -> Path { top.inside(path) else panic("it's a relative path") }
@@ -2336,12 +2324,12 @@ fn link(existing: Path, name: Path) {
 }
 
 test "undo leaves alone a file that was merged with a backup's, and says why" with scenarios {
-  in_utc(() => {
+  on_machine(() => {
     two_folders()
     (backup, moved) = (states("old"), states("new"))
-    _ = output_of(repair_command)
+    run_ok(apply_command)
     link("old/ep1/a", "new/ep1/a")
-    undone = run_command(undo_all_command)
+    undone = run_command(undo_command)
     expect states("old") == backup
     expect undone.exit_code == 1
     expect undone.stdout.contains("\nep1/a\n  FAILED: it has another name outside the folder\n")
@@ -2352,28 +2340,28 @@ test "undo leaves alone a file that was merged with a backup's, and says why" wi
 }
 
 test "a later undo puts back the files of a snapshot that has been removed" with scenarios {
-  in_utc(() => {
+  on_machine(() => {
     two_folders()
     moved = states("new")
-    _ = output_of(repair_command)
+    run_ok(apply_command)
     for name in ["ep1", "contracts"] { put_folder("snap/{name}", 0) }
     for path in scripts { link(below("new", path), below("snap", path)) }
-    undone = run_command(undo_all_command)
+    undone = run_command(undo_command)
     expect listing("new") == listing("old") and state("new/contracts").1 == 0o700
     expect undone.exit_code == 1 and undone.stdout.contains("\n0 of 6 files put back.\n")
     main_host().run_function(() => io.remove_tree("snap"))
-    _ = output_of(undo_all_command)
+    run_ok(undo_command)
     expect states("new") == moved
   })
 }
 
 test "a second name inside the folder doesn't stop an undo" with scenarios {
-  in_utc(() => {
+  on_machine(() => {
     two_folders()
     moved = (states("new/ep1"), states("new/contracts"))
-    _ = output_of(repair_command)
+    run_ok(apply_command)
     link("new/ep1/a", "new/current")
-    _ = output_of(undo_all_command)
+    run_ok(undo_command)
     expect (states("new/ep1"), states("new/contracts")) == moved
   })
 }
@@ -2396,16 +2384,16 @@ test "however files are linked between commands, none changes anything outside t
   steps: Linkings,
   starts_repaired: Bool,
 ) with scenarios {
-  in_utc(() => {
+  on_machine(() => {
     two_folders()
     put_folder("snap", 0)
-    if starts_repaired { _ = output_of(repair_command) }
+    if starts_repaired { run_ok(apply_command) }
     for step in steps + [Linking.undo] {
       outside = (states("old"), states("snap"))
       match step {
-        :repair => _ = run_command(repair_command)
-        :repair_one(n) => _ = run_command("{repair_command} --only {scripts[n]}")
-        :undo => _ = run_command(undo_all_command)
+        :repair => _ = run_command(apply_command)
+        :repair_one(n) => _ = run_command("{apply_command} --only {scripts[n]}")
+        :undo => _ = run_command(undo_command)
         :link_inside(n) => link(below("new", scripts[n]), "new/{n}")
         :link_outside(n) => link(below("new", scripts[n]), "snap/{n}")
         :move_link_outside(n) => main_host().run_function(() => {
@@ -2423,15 +2411,15 @@ test "however files are linked between commands, none changes anything outside t
 }
 
 test "nor does a command that's running when the link is made" with scenarios {
-  in_utc(() => {
+  on_machine(() => {
     put("old/a", "A", -9 * day, mode: 0o664)
     put("new/b", "B", 1)
-    command: Str = each(repair_command, undo_all_command)
+    command: Str = each(apply_command, undo_command)
     var losses = 0, operation = 0
     loop {
       operation += 1
       put("new/a", "A", 0)
-      if command == undo_all_command { _ = output_of(repair_command) }
+      if command == undo_command { run_ok(apply_command) }
       (_, linked) = sim.pause_at_file_operation(
         operation,
         1m,
@@ -2473,7 +2461,7 @@ fn rename(from: Str, to: Str) {
 }
 
 test "a private folder of subfolders doesn't take the mode of an inbox" with scenarios {
-  in_utc(() => {
+  on_machine(() => {
     two_folders()
     for top in ["old", "new"] {
       put_folder("./{top}/contracts/2025", may)
@@ -2486,7 +2474,7 @@ test "a private folder of subfolders doesn't take the mode of an inbox" with sce
     add_folder("inbox", 2, 0o777)
     two_folders_dated()
     rename("new/inbox/scan", "new/contracts/scan")
-    _ = output_of(repair_command)
+    run_ok(apply_command)
     expect (state("new/contracts").1, state("new/inbox").1) == (0o700, 0o777)
   })
 }
@@ -2500,19 +2488,19 @@ fn two_folders_dated() {
 }
 
 test "nor does one whose own files are outnumbered by the inbox's" with scenarios {
-  in_utc(() => {
+  on_machine(() => {
     two_folders()
     for n in 1..=4 { add_file("inbox/scan{n}", "SCAN {n}", n, 0o664) }
     add_folder("inbox", 5, 0o777)
     for n in 1..=4 { rename("new/inbox/scan{n}", "new/contracts/scan{n}") }
     main_host().run_function(() => io.remove("new/inbox"))
-    _ = output_of(repair_command)
+    run_ok(apply_command)
     expect state("new/contracts").1 == 0o700
   })
 }
 
 test "nor does one whose own files are in another backup than the inbox's" with scenarios {
-  in_utc(() => {
+  on_machine(() => {
     two_folders()
     chmod("old/contracts", 0o755)
     for n in 1..=4 {
@@ -2522,13 +2510,13 @@ test "nor does one whose own files are in another backup than the inbox's" with 
 
     if each(false, true) { put("usb/inbox/x", "INT. x", march) }
     put_folder("usb/inbox", may, 0o777)
-    _ = output_of("apply new {each("old usb", "usb old")} --record u")
+    run_ok("apply new {each("old usb", "usb old")} --record u")
     expect state("new/contracts").1 == 0o755
   })
 }
 
 test "but an older backup still gives a folder's mode from under its earlier name" with scenarios {
-  in_utc(() => {
+  on_machine(() => {
     two_folders(old_episode: "draft")
     careless_usb()
     for n in 1..=4 {
@@ -2537,20 +2525,20 @@ test "but an older backup still gives a folder's mode from under its earlier nam
     }
 
     put_folder("usb/ep1", february_20)
-    _ = output_of("apply new old usb --record u")
+    run_ok("apply new old usb --record u")
     expect state("new/ep1").1 == 0o2775
   })
 }
 
 test "a renumbered folder isn't held to its path by a file that both had" with scenarios {
-  in_utc(() => {
+  on_machine(() => {
     two_folders()
     for n, name in ["ep1", "ep2"] { add_file("{name}/form", "CALL SHEET", 1 + n, 0o664) }
     add_folder("ep2", 3, 0o750)
     two_folders_dated()
     rename("new/ep2", "new/ep3")
     rename("new/ep1", "new/ep2")
-    _ = output_of(repair_command)
+    run_ok(apply_command)
     expect state("new/ep2") == (june, 0o2775)
   })
 }
@@ -2571,7 +2559,7 @@ fn zipped(bytes: Str) -> Text { "PK\u{3}\u{4}{bytes}" }
 
 test "an edited document in a renumbered folder gets its own mode, whatever its bytes are like"
     with scenarios {
-  in_utc(() => {
+  on_machine(() => {
     two_folders()
     add_file("ep1/deal.docx", zipped(prose(1, 100)), 1, 0o600)
     add_file("ep2/deal.docx", zipped(prose(2, 100)), 2, 0o664)
@@ -2581,7 +2569,7 @@ test "an edited document in a renumbered folder gets its own mode, whatever its 
     rename("new/ep2", "new/ep3")
     rename("new/ep1", "new/ep2")
     edit_file("ep2/deal.docx", zipped(prose(each(1, 2, 3), 90) + prose(4, 20)))
-    output = output_of(repair_command)
+    output = output_of(apply_command)
     expect state("new/ep2/deal.docx") == (edit_date, 0o600)
     expect output.contains("edited from old/ep1/deal.docx")
     expect state("new/ep3/deal.docx") == state("old/ep2/deal.docx")
@@ -2597,53 +2585,53 @@ fn two_deals() {
 
 test "so does a renumbered file that shares some text with the one whose name it took"
     with scenarios {
-  in_utc(() => {
+  on_machine(() => {
     two_deals()
     rename("new/ep1/deal2", "new/ep1/deal3")
     rename("new/ep1/deal1", "new/ep1/deal2")
     add_line("ep1/deal2")
-    _ = output_of(repair_command)
+    run_ok(apply_command)
     expect state("new/ep1/deal2") == (edit_date, 0o600)
     expect state("new/ep1/deal3") == state("old/ep1/deal2")
   })
 }
 
 test "a version of which a copy was kept still counts, if no rival is more alike" with scenarios {
-  in_utc(() => {
+  on_machine(() => {
     two_deals()
     remove_file("new/ep1/deal2")
     put("new/ep1/kept", prose(0, 400) + prose(1, 600), edit_date)
     add_line("ep1/deal1")
-    _ = output_of(repair_command)
+    run_ok(apply_command)
     expect state("new/ep1/deal1") == (edit_date, 0o600)
   })
 }
 
 test "the latest version still gives the mode, if it's from after the renumbering" with scenarios {
-  in_utc(() => {
+  on_machine(() => {
     two_deals()
     rename("new/ep1/deal2", "new/ep1/deal3")
     rename("new/ep1/deal1", "new/ep1/deal2")
     put("later/ep1/deal2", prose(0, 400) + prose(1, 580), july, 0o640)
     add_line("ep1/deal2")
-    _ = output_of("apply new old later --record u")
+    run_ok("apply new old later --record u")
     expect state("new/ep1/deal2").1 == 0o640
   })
 }
 
 test "a version that was kept doesn't give way to an older one of the same file" with scenarios {
-  in_utc(() => {
+  on_machine(() => {
     two_deals()
     put("new/ep1/kept", prose(0, 400) + prose(1, 600), edit_date)
     put("older/ep1/deal1", prose(0, 400) + prose(1, 400), -500 * day, 0o664)
     edit_file("ep1/deal1", prose(0, 400) + prose(1, 410))
-    _ = output_of("apply new older old --record u")
+    run_ok("apply new older old --record u")
     expect state("new/ep1/deal1").1 == 0o600
   })
 }
 
 test "nor to a later one in a careless backup, even if its folder was renamed" with scenarios {
-  in_utc(() => {
+  on_machine(() => {
     two_deals()
     folder: Str = each("ep1", "pilot")
     six_scripts("usb", february_20, 0, 0o644, folder)
@@ -2651,7 +2639,7 @@ test "nor to a later one in a careless backup, even if its folder was renamed" w
     put("new/kept", prose(0, 400) + prose(1, 600), edit_date)
     edit_file("ep1/deal1", prose(0, 400) + prose(1, 710))
     if folder != "ep1" { rename("new/ep1", "new/{folder}") }
-    _ = output_of("apply new old usb --record u")
+    run_ok("apply new old usb --record u")
     expect state("new/{folder}/deal1").1 == 0o600
   })
 }
@@ -2699,7 +2687,7 @@ test "however folders are renumbered, each deal in them gets its own mode" (
   is_zipped: Bool,
   keeping: Keeping,
 ) with scenarios {
-  in_utc(() => {
+  on_machine(() => {
     batch("z", 2, o_clock(15))
     for n, number in numbers {
       text = if is_zipped { zipped(deal_text(n)) } else { deal_text(n) }
@@ -2721,7 +2709,7 @@ test "however folders are renumbered, each deal in them gets its own mode" (
       }
     }
 
-    _ = output_of("apply new {keeping.backups} --record u")
+    run_ok("apply new {keeping.backups} --record u")
     for n, number in numbers { expect state("new/ep{number}/deal").1 == deal_modes[n] }
   })
 }
@@ -2731,7 +2719,7 @@ test "however files are renumbered, the one that's edited never gets another's m
   has_new_deal: Bool,
   keeping: Keeping,
 ) with scenarios {
-  in_utc(() => {
+  on_machine(() => {
     batch("z", 2, o_clock(15))
     if has_new_deal { put("new/ep/deal0", deal_text(9), edit_date) }
     for n, number in numbers {
@@ -2740,7 +2728,7 @@ test "however files are renumbered, the one that's edited never gets another's m
     }
 
     add_line("ep/deal{numbers[0]}")
-    _ = output_of("apply new {keeping.backups} --record u")
+    run_ok("apply new {keeping.backups} --record u")
 
     // With no version in its own place, it only matches one whose name is free.
     has_no_match = numbers[0] == 3 and read_file("new/ep/deal0") is not none
@@ -2759,11 +2747,11 @@ fn locked_scripts() {
 }
 
 test "files stay locked after a part, though the note that showed it is edited" with scenarios {
-  in_utc(() => {
+  on_machine(() => {
     locked_scripts()
-    _ = output_of("{repair_command} --only {each("ep1", "idea")}")
+    run_ok("{apply_command} --only {each("ep1", "idea")}")
     add_line("idea")
-    _ = output_of("{repair_command} {each("", first_day)}")
+    run_ok("{apply_command} {each("", first_day)}")
     for path in scripts {
       expect state(below("new", path)) == (state(below("old", path)).0, 0o600)
     }
@@ -2771,21 +2759,21 @@ test "files stay locked after a part, though the note that showed it is edited" 
 }
 
 test "spans that miss the move start no record, though everything looks locked" with scenarios {
-  in_utc(() => {
+  on_machine(() => {
     two_folders()
     an_hour_early = "--from 2026-03-14T14:00:00Z --until 2026-03-14T14:10:00Z"
-    expect output_of("{repair_command} {an_hour_early} --only ep1").contains("mode kept: 644")
+    expect output_of("{apply_command} {an_hour_early} --only ep1").contains("mode kept: 644")
     expect read_file("u") is none
   })
 }
 
 test "naming the move's mode or other spans still judges them afresh" with scenarios {
-  in_utc(() => {
+  on_machine(() => {
     two_folders()
     put("new/rota", "Ada is on Monday.", o_clock(15) + 9, mode: 0o666)
-    _ = output_of("{repair_command} --only ep1/a")
+    run_ok("{apply_command} --only ep1/a")
     expect state("new/ep1/a").1 == 0o644
-    _ = output_of("{repair_command} {each("--moved-mode 644", first_day)}")
+    run_ok("{apply_command} {each("--moved-mode 644", first_day)}")
     expect states("new/contracts") == states("old/contracts")
   })
 }
@@ -2809,7 +2797,7 @@ test "what one run counts as locked gains no right later, whatever happens in be
   first: Which,
   interludes: Interludes,
 ) with scenarios {
-  in_utc(() => {
+  on_machine(() => {
     batch("z", 2, o_clock(15), mode: 0o600)
     put_folder("usb", may)
     for n, item in items {
@@ -2828,18 +2816,18 @@ test "what one run counts as locked gains no right later, whatever happens in be
     locked = kept_modes(output_of("plan new old usb"))
       .map(path => { (path, state(below("new", path.trim_suffix("/"))).1) })
 
-    _ = output_of("{repair_command} --only z0 --only d{first}")
+    run_ok("{apply_command} --only z0 --only d{first}")
     for interlude in interludes {
       match interlude {
-        :part(n) => _ = output_of("{repair_command} --only d{n}")
-        :whole => _ = output_of(repair_command)
+        :part(n) => run_ok("{apply_command} --only d{n}")
+        :whole => run_ok(apply_command)
         :save(n) => if read_file("new/d{n}/f") is some(text) { edit_file("d{n}/f", text) }
         :remove(n) => main_host().run_function(() => io.remove("new/d{n}/f"))
         :bring_in_folder => put_folder("new/more", o_clock(15), 0o700)
       }
     }
 
-    _ = output_of("apply new old usb --record u")
+    run_ok("apply new old usb --record u")
     now = Map.of_pairs(states("new"))
     for (path, mode) in locked {
       if now.get(path.trim_suffix("/")) is some((_, found)) { expect found == mode }
@@ -2859,15 +2847,15 @@ fn lengthen(path: Str, tops: Str = "old new") {
 }
 
 test "a later run doesn't give back a right that was taken away after a repair" with scenarios {
-  in_utc(() => {
+  on_machine(() => {
     two_folders()
     lengthen("ep1/a")
     add_line("ep1/a")
-    _ = output_of("{repair_command} --only ep1")
+    run_ok("{apply_command} --only ep1")
     expect (state("new/ep1/a").1, state("new/ep1").1) == (0o664, 0o2775)
     chmod("new/ep1/a", 0o644)
     chmod("new/ep1", 0o755)
-    output = output_of("{repair_command} {each("", "--moved-mode 644")}")
+    output = output_of("{apply_command} {each("", "--moved-mode 644")}")
     expect (state("new/ep1/a").1, state("new/ep1").1) == (0o644, 0o755)
     expect kept_modes(output) == ["ep1/a", "ep1/"]
     expect states("new/contracts") == states("old/contracts")
@@ -2875,29 +2863,29 @@ test "a later run doesn't give back a right that was taken away after a repair" 
 }
 
 test "a repair that was held up or undone gave nothing, so a later run makes it" with scenarios {
-  in_utc(() => {
+  on_machine(() => {
     two_folders()
     lengthen("contracts/x")
     add_line("contracts/x")
-    expect run_command("{repair_command} --only contracts/x").exit_code == 1
+    expect run_command("{apply_command} --only contracts/x").exit_code == 1
     for _ in 0..2 {
       expect (state("new/contracts/x").1, state("new/ep1").1) == (0o644, 0o755)
-      _ = output_of(repair_command)
+      run_ok(apply_command)
       expect (state("new/contracts/x").1, state("new/ep1").1) == (0o664, 0o2775)
-      _ = output_of(undo_all_command)
+      run_ok(undo_command)
     }
   })
 }
 
 test "a mode that was only loosened after a repair is restored" with scenarios {
-  in_utc(() => {
+  on_machine(() => {
     two_folders()
     lengthen("ep1/a")
     add_line("ep1/a")
-    _ = output_of(repair_command)
+    run_ok(apply_command)
     chmod("new/ep1/a", 0o666)
     chmod("new/contracts", 0o755)
-    _ = output_of(repair_command)
+    run_ok(apply_command)
     expect (state("new/ep1/a").1, state("new/contracts").1) == (0o664, 0o700)
   })
 }
@@ -2906,61 +2894,61 @@ test "a mode that was only loosened after a repair is restored" with scenarios {
 fn repaired_without_marks() {
   lengthen("ep1/a")
   add_line("ep1/a")
-  _ = output_of("{repair_command} --only ep1")
+  run_ok("{apply_command} --only ep1")
   lines = (read_file("u") else panic("it was saved")).lines().map(line => Text(line))
   write_file("u", lines.filter(line => not line.contains("\"is_made\"")).join("\n"))
 }
 
 test "a repair that nothing shows was made is made again, unless a run has seen it" with scenarios {
-  in_utc(() => {
+  on_machine(() => {
     two_folders()
     repaired_without_marks()
     is_seen = each(false, true)
-    if is_seen { _ = output_of("{repair_command} --only contracts") }
+    if is_seen { run_ok("{apply_command} --only contracts") }
     chmod("new/ep1/a", 0o644)
     chmod("new/ep1", 0o755)
-    _ = output_of(repair_command)
+    run_ok(apply_command)
     expect (state("new/ep1/a").1, state("new/ep1").1)
       == if is_seen { (0o644, 0o755) } else { (0o664, 0o2775) }
   })
 }
 
 test "whatever fails in a repair of modes alone, it's finished and then heeded" with scenarios {
-  in_utc(() => {
+  on_machine(() => {
     batch("z", 2, o_clock(15))
     put("old/a", prose(1, 100), -9 * day, 0o664)
     put("new/a", prose(1, 110), edit_date)
-    simulate(() => { _ = run_command(repair_command) })
+    simulate(() => { _ = run_command(apply_command) })
     main_host().power_loss()
-    _ = output_of(repair_command)
+    run_ok(apply_command)
     expect state("new/a").1 == 0o664
     chmod("new/a", 0o644)
-    _ = output_of(repair_command)
+    run_ok(apply_command)
     expect state("new/a").1 == 0o644
   })
 }
 
 test "what an undo put back is repaired again, even if it couldn't mark that" with scenarios {
-  in_utc(() => {
+  on_machine(() => {
     two_folders()
-    _ = output_of(repair_command)
+    run_ok(apply_command)
     chmod("u", 0o444)
-    expect run_command(undo_all_command).exit_code == 1
+    expect run_command(undo_command).exit_code == 1
     chmod("u", 0o644)
-    _ = output_of(repair_command)
+    run_ok(apply_command)
     expect is_as_in_old()
   })
 }
 
 test "what has taken a repaired one's path doesn't count as locked" with scenarios {
-  in_utc(() => {
+  on_machine(() => {
     two_folders()
     for n, name in ["a", "d"] { add_file("ep0/{name}", "EXT. {name}", 1 + n, 0o664) }
     add_folder("ep0", 3, 0o775)
-    _ = output_of("{repair_command} --only ep1")
+    run_ok("{apply_command} --only ep1")
     rename("new/ep1", "new/ep2")
     rename("new/ep0", "new/ep1")
-    _ = output_of(repair_command)
+    run_ok(apply_command)
     expect states("new/ep1") == states("old/ep0")
   })
 }
@@ -2996,7 +2984,7 @@ test "no later run gives back a right that was taken away after a finished repai
   first: Shelf,
   rounds: Rounds,
 ) with scenarios {
-  in_utc(() => {
+  on_machine(() => {
     two_folders()
     careless_usb()
     careful_backup("jan", mode: 0o660)
@@ -3004,7 +2992,7 @@ test "no later run gives back a right that was taken away after a finished repai
     put_folder("jan/contracts", march, 0o771)
     for path in targets[..2] { lengthen(path, "old usb jan new") }
     chmod("old/contracts/x", 0o775)
-    _ = output_of("apply new {first.backups} --record u")
+    run_ok("apply new {first.backups} --record u")
     var taken: [Mode; 4] = [0; 4]
     for round in rounds {
       for n, path in targets {
@@ -3019,7 +3007,7 @@ test "no later run gives back a right that was taken away after a finished repai
       }
 
       if round.is_linked { link("new/ep1/a", "new/alias") }
-      _ = output_of("apply new {round.shelf.backups} --record u {round.option.words}")
+      run_ok("apply new {round.shelf.backups} --record u {round.option.words}")
       for n, path in targets { expect (Mode(state(below("new", path)).1) & taken[n]) == 0 }
     }
   })
