@@ -3,7 +3,7 @@ import file_details
 import io
 import sim
 import server/scenarios {
-  CommandResult, check_concurrent, main_host, read_file, remove_file, run_command, write_file,
+  CommandResult, check_concurrent, main_host, read_file, run_command, write_file,
 }
 import ./histories { Access, Coverage, Entry, History }
 import ./samples { at, day, hour, prose }
@@ -44,6 +44,29 @@ fn put(path: Path, contents: Str, seconds: Int, mode: Mode = 0o644) {
 
 fn chmod(path: Path, mode: Mode) {
   main_host().run_function(() => file_details.chmod(path, Int(mode)))
+}
+
+fn below(top: Path, path: Str) -> Path { top.inside(path) else panic("it's a relative path") }
+
+// As `ln -f` does.
+fn link(existing: Path, name: Path) {
+  main_host().run_function(() => {
+    io.remove(name)
+    file_details.make_hard_link(existing, name)
+  })
+}
+
+fn rename(from: Str, to: Str) {
+  main_host().run_function(() => io.rename(below(".", from), below(".", to)))
+}
+
+// Removes a file or an empty folder, if it's there.
+fn remove(path: Path) { main_host().run_function(() => io.remove(path)) }
+
+// Saves a sample record as u, and makes it that of `new`.
+fn put_record(sample: [u8]) {
+  folder = main_host().run_function(() => io.real_path("new"))
+  write_file("u", sample.replace("/scripts", folder))
 }
 
 fn entries_in(top: Path) -> List<Entry> {
@@ -180,7 +203,7 @@ test "undo leaves later work alone, and reports a file that has gone" with scena
     put("new/bible", "Ada owns a buka.", 9 * day, mode: 0o600)
     put("new/ep2/form", "CALL SHEEP", -300 * day)
     put("new/pilot/draft", "INT. DANFO - DAY", -400 * day, mode: 0o400)
-    remove_file("new/ep2/draft")
+    remove("new/ep2/draft")
     undone = run_command(undo_command)
     expect undone.exit_code == 1
     expect undone.stderr == "dates-back: new/ep2/draft: no such file or folder\n"
@@ -210,9 +233,9 @@ test "undo can go on once a file is found again, and works from a read-only reco
     writers_room()
     before = listing("new")
     run_ok("apply new copied old --record u")
-    main_host().run_function(() => io.rename("new/pilot", "new/mislaid"))
+    rename("new/pilot", "new/mislaid")
     expect run_command(undo_command).exit_code == 1
-    main_host().run_function(() => io.rename("new/mislaid", "new/pilot"))
+    rename("new/mislaid", "new/pilot")
     chmod("u", 0o444)
     undone = run_command(undo_command)
     expect (undone.exit_code, undone.stderr) == (1, "dates-back: u: access is denied\n")
@@ -262,7 +285,7 @@ test "undo keeps a lock that's set while it reads the file" with scenarios {
 
       if lock is none { break }
       if entries_in("new")[0].mode != 0o600 { losses += 1 }
-      remove_file("u")
+      remove("u")
     }
 
     // Linux can't set a mode only if it's unchanged, so the instant before it's set is still open.
@@ -367,7 +390,7 @@ test "a copy date is replaced after a rename or a chmod, but not after a save" w
     repair_with_copy_dates()
     put("new/1", "draft 1", day)
     put("new/2", "draft 2", -30 * day - 2, mode: 0o600)
-    main_host().run_function(() => io.rename("new/3", "new/final"))
+    rename("new/3", "new/final")
     run_ok("apply new copied old --record u")
     expect listing("new")
       == ["1 86400s 664 draft 1", "2 -200d 600 draft 2", "final -300d 664 draft 3"]
@@ -759,11 +782,8 @@ test "--from and --until make a span" with scenarios {
 test "hard links are one file, which is left alone if it has a name elsewhere" with scenarios {
   on_machine(() => {
     writers_room()
-    main_host().run_function(() => {
-      file_details.make_hard_link("new/ep2/form", "new/ep2/form2")
-      file_details.make_hard_link("new/pilot/draft", "copied/linked")
-    })
-
+    link("new/ep2/form", "new/ep2/form2")
+    link("new/pilot/draft", "copied/linked")
     output = run_command("plan new copied old").stdout
     expect output.contains("pilot/draft\n  left alone: it has another name outside the folder\n")
     expect output.ends_with("4 of 6 files would be repaired.\n")
@@ -811,8 +831,7 @@ test "a backup has to exist, and to be apart from the folder" with scenarios {
 
 fn put_all(top: Path, entries: [Entry]) {
   for entry in entries {
-    path = top.inside(entry.path) else panic("a history's paths are relative")
-    put(path, entry.contents, entry.seconds, entry.mode)
+    put(below(top, entry.path), entry.contents, entry.seconds, entry.mode)
   }
 }
 
@@ -1012,8 +1031,7 @@ fn repaired_by_older_version() {
   for name in ["s0", "s1", "d0", "d1", "d2"] { script(name, written(name)) }
   script("s2", written("s2"), mode: 0o664)
   script("d3", o_clock(17) + 3, backup: "usb")
-  folder = main_host().run_function(() => io.real_path("new"))
-  write_file("u", older_record.replace("/scripts", folder))
+  put_record(older_record)
 }
 
 test "an older record keeps the batches that it has" with scenarios {
@@ -1114,7 +1132,7 @@ test "it shows that to a later run too, whatever has become of it" with scenario
     for n in 0..3 { chmod("old/d{n}", 0o644) }
     run_ok(apply_command)
     if each(false, true) {
-      for n in 0..3 { remove_file("new/d{n}") }
+      for n in 0..3 { remove("new/d{n}") }
     }
 
     run_ok("apply new {each("usb", "old usb")} --record u {each("", first_day)}")
@@ -1168,7 +1186,7 @@ test "so is one on an earlier day" with scenarios {
 test "the dates that a record gave make no burst, even after a rename" with scenarios {
   on_machine(() => {
     repair_with_copy_dates()
-    main_host().run_function(() => io.rename("new/3", "new/final"))
+    rename("new/3", "new/final")
     expect bursts_in(output_of("plan new copied old --record u")).is_empty()
   })
 }
@@ -1320,7 +1338,7 @@ test "it follows a rename, but leaves alone a mode that was set since" with scen
   on_machine(() => {
     opened_up()
     run_ok(apply_command)
-    main_host().run_function(() => io.rename("new/s5", "new/s9"))
+    rename("new/s5", "new/s9")
     chmod("new/rota", 0o666)
     chmod("new/s0", 0o600)
     chmod("new/s1", 0o755)
@@ -1428,14 +1446,26 @@ fn six_scripts(top: Path, first: Int, step: Int, mode: Mode, episode: Str = "ep1
 
 fn careful_backup(top: Path, episode: Str = "ep1", mode: Mode = 0o664) {
   six_scripts(top, -430 * day, day, mode, episode)
+  stamp_backup(top, episode)
+}
+
+fn stamp_backup(top: Path, episode: Str) {
   put_folder("{top}/{episode}", june, 0o2775)
   put_folder("{top}/contracts", july, 0o700)
   put_folder(top, march, 0o700)
 }
 
+// Makes `new` as the move left it, and its careful backup `old`.
 fn two_folders(old_episode: Str = "ep1") {
   careful_backup("old", old_episode)
   six_scripts("new", o_clock(15), 1, 0o644)
+  stamp_two_folders(old_episode)
+}
+
+// Gives those folders their dates and modes. Adding a file redates one, so call it again after
+// that.
+fn stamp_two_folders(old_episode: Str = "ep1") {
+  stamp_backup("old", old_episode)
   put_folder("new/ep1", o_clock(15) + 2)
   put_folder("new/contracts", o_clock(15) + 5)
   put_folder("new", o_clock(15) + 3)
@@ -1512,7 +1542,7 @@ test "a folder with other names only gets its mode, and a new one gets nothing" 
   on_machine(() => {
     two_folders()
     later = 6 * day + o_clock(12)
-    remove_file("new/contracts/z")
+    remove("new/contracts/z")
     put("new/out/z", "INT. z", o_clock(15) + 5)
     put("new/ep1/d", "INT. d", o_clock(15) + 2)
     for name in ["out", "contracts"] { put_folder("new/{name}", later) }
@@ -1620,7 +1650,7 @@ test "that follows a rename, but leaves a date that the record didn't give" with
     careless_usb()
     put_folder("new/contracts", february_20)
     run_ok("apply new usb --record u")
-    main_host().run_function(() => io.rename("new/ep1", "new/pilot"))
+    rename("new/ep1", "new/pilot")
     run_ok("apply new usb old --record u")
     expect (state("new/pilot"), state("new/contracts")) == ((june, 0o2775), (february_20, 0o700))
   })
@@ -1714,8 +1744,7 @@ test "a run with a record of files alone repairs the folders that it left" with 
       })
     }
 
-    folder = main_host().run_function(() => io.real_path("new"))
-    write_file("u", files_only_record.replace("/scripts", folder))
+    put_record(files_only_record)
     output = output_of(apply_command)
     expect output.contains("{both_entries}\n\n0 of 6 files repaired.")
     expect output.contains("\n2 of 2 folders repaired.\n") and is_as_in_old()
@@ -1811,7 +1840,7 @@ test "undo keeps a folder's mode that was set since, and reports one that has go
     chmod("old/contracts", 0o770)
     run_ok(apply_command)
     chmod("new/contracts", 0o750)
-    main_host().run_function(() => io.rename("new/ep1", "new/pilot"))
+    rename("new/ep1", "new/pilot")
     undone = run_command(undo_command)
     expect undone.exit_code == 1
     expect undone.stdout.contains("\nep1/\n  FAILED: no such file or folder\n")
@@ -1963,7 +1992,7 @@ test "a folder that gets a new file at any point of its repair keeps a newer dat
 
       expect if save is none { state("new/a").0 == may } else { state("new/a").0 > day }
       if save is none { break }
-      remove_file("new/a/idea")
+      remove("new/a/idea")
     }
   })
 }
@@ -2038,7 +2067,7 @@ test "neighbors that weren't chosen still settle a match" with scenarios {
     put("old/draft/form", "CALL SHEET", february_10, 0o664)
     put("old/contracts/form", "CALL SHEET", february_10 - 366 * day, 0o600)
     for name in ["ep1", "contracts"] { put("new/{name}/form", "CALL SHEET", o_clock(15) + 2) }
-    two_folders(old_episode: "draft")  // The new files redated their folders.
+    stamp_two_folders(old_episode: "draft")
     var expected = Map.of_pairs(states("new"))
     expected["ep1/form"] = (february_10, 0o664)
     run_ok("{apply_command} --only ep1/form")
@@ -2050,7 +2079,7 @@ test "neighbors that weren't chosen still settle a match" with scenarios {
 test "any name of a hard-linked file chooses it" with scenarios {
   on_machine(() => {
     two_folders()
-    main_host().run_function(() => file_details.make_hard_link("new/ep1/a", "new/twin"))
+    link("new/ep1/a", "new/twin")
     output = output_of("{apply_command} --only twin")
     expect output.contains("\nep1/a\n") and output.contains("\n1 of 1 file repaired.\n")
     expect state("new/twin") == state("old/ep1/a")
@@ -2153,7 +2182,7 @@ test "nothing gains a right below a folder that's to lose one, but wasn't chosen
 test "a hard-linked file waits for the folders above all of its names" with scenarios {
   on_machine(() => {
     two_folders()
-    main_host().run_function(() => file_details.make_hard_link("new/contracts/x", "new/alias"))
+    link("new/contracts/x", "new/alias")
     result = if each(false, true) {
       run_with_refusal(apply_command)
     } else {
@@ -2313,16 +2342,6 @@ fn after_part(now: States, whole: States, only: [Text]) -> (States, Bool) {
 // The tests below are about files that have a name outside the folder.
 const scripts: List<Text> = ["ep1/a", "ep1/b", "ep1/c", "contracts/x", "contracts/y", "contracts/z"]
 
-fn below(top: Path, path: Str) -> Path { top.inside(path) else panic("it's a relative path") }
-
-// As `ln -f` does.
-fn link(existing: Path, name: Path) {
-  main_host().run_function(() => {
-    io.remove(name)
-    file_details.make_hard_link(existing, name)
-  })
-}
-
 test "undo leaves alone a file that was merged with a backup's, and says why" with scenarios {
   on_machine(() => {
     two_folders()
@@ -2400,7 +2419,7 @@ test "however files are linked between commands, none changes anything outside t
           if io.exists("new/{n}") { io.rename("new/{n}", "snap/moved{n}") }
         })
         :merge_with_backup(n) => link(below("old", scripts[n]), below("new", scripts[n]))
-        :remove_outside(n) => main_host().run_function(() => io.remove("snap/{n}"))
+        :remove_outside(n) => remove("snap/{n}")
       }
 
       if step is :repair | :repair_one(_) | :undo {
@@ -2431,10 +2450,8 @@ test "nor does a command that's running when the link is made" with scenarios {
       )
 
       if state("new/a") != (linked else break) { losses += 1 }
-      main_host().run_function(() => {
-        io.remove("./outside")
-        io.remove("./u")
-      })
+      remove("./outside")
+      remove("./u")
     }
 
     // Linux can't change a file only if it has no new name, so the instants before its mode and its
@@ -2456,10 +2473,6 @@ fn add_folder(path: Str, february: Int, mode: Mode) {
   put_folder(below("new", path), o_clock(15) + 3)
 }
 
-fn rename(from: Str, to: Str) {
-  main_host().run_function(() => io.rename(below(".", from), below(".", to)))
-}
-
 test "a private folder of subfolders doesn't take the mode of an inbox" with scenarios {
   on_machine(() => {
     two_folders()
@@ -2472,19 +2485,11 @@ test "a private folder of subfolders doesn't take the mode of an inbox" with sce
 
     add_file("inbox/scan", "SCAN", 1, 0o664)
     add_folder("inbox", 2, 0o777)
-    two_folders_dated()
+    stamp_two_folders()
     rename("new/inbox/scan", "new/contracts/scan")
     run_ok(apply_command)
     expect (state("new/contracts").1, state("new/inbox").1) == (0o700, 0o777)
   })
-}
-
-// Gives the two folders their dates again, after something was added to them.
-fn two_folders_dated() {
-  put_folder("old/ep1", june, 0o2775)
-  put_folder("old/contracts", july, 0o700)
-  put_folder("new/ep1", o_clock(15) + 2)
-  put_folder("new/contracts", o_clock(15) + 5)
 }
 
 test "nor does one whose own files are outnumbered by the inbox's" with scenarios {
@@ -2493,7 +2498,7 @@ test "nor does one whose own files are outnumbered by the inbox's" with scenario
     for n in 1..=4 { add_file("inbox/scan{n}", "SCAN {n}", n, 0o664) }
     add_folder("inbox", 5, 0o777)
     for n in 1..=4 { rename("new/inbox/scan{n}", "new/contracts/scan{n}") }
-    main_host().run_function(() => io.remove("new/inbox"))
+    remove("new/inbox")
     run_ok(apply_command)
     expect state("new/contracts").1 == 0o700
   })
@@ -2535,7 +2540,7 @@ test "a renumbered folder isn't held to its path by a file that both had" with s
     two_folders()
     for n, name in ["ep1", "ep2"] { add_file("{name}/form", "CALL SHEET", 1 + n, 0o664) }
     add_folder("ep2", 3, 0o750)
-    two_folders_dated()
+    stamp_two_folders()
     rename("new/ep2", "new/ep3")
     rename("new/ep1", "new/ep2")
     run_ok(apply_command)
@@ -2565,7 +2570,7 @@ test "an edited document in a renumbered folder gets its own mode, whatever its 
     add_file("ep2/deal.docx", zipped(prose(2, 100)), 2, 0o664)
     add_file("ep2/d", "INT. d", 3, 0o664)
     add_folder("ep2", 4, 0o2775)
-    two_folders_dated()
+    stamp_two_folders()
     rename("new/ep2", "new/ep3")
     rename("new/ep1", "new/ep2")
     edit_file("ep2/deal.docx", zipped(prose(each(1, 2, 3), 90) + prose(4, 20)))
@@ -2580,7 +2585,7 @@ fn two_deals() {
   two_folders()
   add_file("ep1/deal1", prose(0, 400) + prose(1, 600), 1, 0o600)
   add_file("ep1/deal2", prose(0, 400) + prose(2, 600), 2, 0o664)
-  two_folders_dated()
+  stamp_two_folders()
 }
 
 test "so does a renumbered file that shares some text with the one whose name it took"
@@ -2599,7 +2604,7 @@ test "so does a renumbered file that shares some text with the one whose name it
 test "a version of which a copy was kept still counts, if no rival is more alike" with scenarios {
   on_machine(() => {
     two_deals()
-    remove_file("new/ep1/deal2")
+    remove("new/ep1/deal2")
     put("new/ep1/kept", prose(0, 400) + prose(1, 600), edit_date)
     add_line("ep1/deal1")
     run_ok(apply_command)
@@ -2822,7 +2827,7 @@ test "what one run counts as locked gains no right later, whatever happens in be
         :part(n) => run_ok("{apply_command} --only d{n}")
         :whole => run_ok(apply_command)
         :save(n) => if read_file("new/d{n}/f") is some(text) { edit_file("d{n}/f", text) }
-        :remove(n) => main_host().run_function(() => io.remove("new/d{n}/f"))
+        :remove(n) => remove("new/d{n}/f")
         :bring_in_folder => put_folder("new/more", o_clock(15), 0o700)
       }
     }
