@@ -2,6 +2,7 @@
 import file_details
 import io
 import sim
+import unix { Metadata }
 import server/scenarios {
   CommandResult, check_concurrent, main_host, read_file, run_command, write_file,
 }
@@ -69,6 +70,11 @@ fn put_record(sample: [u8]) {
   write_file("u", sample.replace("/scripts", folder))
 }
 
+// For each count in turn, the disk takes that many changes and then refuses one.
+fn refuse_changes(counts: [Int]) {
+  main_host().edit_disk(disk => { disk.failing_changes = copy counts })
+}
+
 fn entries_in(top: Path) -> List<Entry> {
   main_host().run_function(() => {
     folder = io.Folder.open_to_read(top)
@@ -123,14 +129,14 @@ const repaired: List<Text> = [
 test "apply makes the repairs that were planned, and changes nothing else" with scenarios {
   on_machine(() => {
     writers_room()
-    before = (listing("new"), listing("old"), listing("copied"))
+    (moved, backups) = (listing("new"), listing("old") + listing("copied"))
     planned = run_command("plan new copied old").stdout
-    expect (listing("new"), listing("old"), listing("copied")) == before
+    expect listing("new") == moved and listing("old") + listing("copied") == backups
 
     applied = run_command("apply new copied old --record u")
     expect applied.exit_code == 0
     expect applied.stdout == as_applied(planned)
-    expect (listing("new"), listing("old"), listing("copied")) == (repaired, before.1, before.2)
+    expect listing("new") == repaired and listing("old") + listing("copied") == backups
     expect (read_file("u") else "").contains("same contents as old/ep1/draft")
   })
 }
@@ -284,7 +290,7 @@ test "undo keeps a lock that's set while it reads the file" with scenarios {
       )
 
       if lock is none { break }
-      if entries_in("new")[0].mode != 0o600 { losses += 1 }
+      if mode_of("new/a") != 0o600 { losses += 1 }
       remove("u")
     }
 
@@ -910,10 +916,6 @@ fn redated() -> Text {
     .join(" ")
 }
 
-fn entry(name: Str) -> Entry {
-  entries_in("new").first_where(found => found.path == name) else panic("no such file")
-}
-
 const first_day = "--from 2026-03-14T15:00:00+00:00 --until 2026-03-14T15:00:05+00:00"
 const second_day = "--from 2026-03-15T09:00:00+00:00 --until 2026-03-15T09:00:03+00:00"
 const both_days = "d0 d1 d2 d3 s0 s1 s2 s3 s4 s5"
@@ -937,7 +939,7 @@ test "every span that's named is repaired, in any order" with scenarios {
     expect output_of("{apply_command} {pairs}")
       .starts_with("The move: 10 files dated 2026-03-14 15:00:00 to 2026-03-15 09:00:03 +0000\n")
     expect redated() == both_days
-    expect entry("pilot").seconds == o_clock(20)
+    expect date_of("new/pilot") == o_clock(20)
   })
 }
 
@@ -949,7 +951,7 @@ test "a later run uses all of the record's spans, and one undo takes back both" 
     expect redated() == "d0 d1 d2 s0 s1 s2 s3 s4"
     run_ok("apply new old usb --record u")
     expect redated() == both_days
-    expect entry("pilot").seconds == o_clock(20)
+    expect date_of("new/pilot") == o_clock(20)
     run_ok(undo_command)
     expect listing("new") == before
   })
@@ -1018,7 +1020,7 @@ test "a restored date is earlier than all of the spans" with scenarios {
     two_days()
     put("old/d0", "INT. d0", o_clock(20))
     run_ok("{apply_command} {second_day} {first_day}")
-    expect entry("d0").seconds == day + o_clock(9)
+    expect date_of("new/d0") == day + o_clock(9)
   })
 }
 
@@ -1048,7 +1050,7 @@ test "modes that an earlier run restored don't count when a span is added" with 
   on_machine(() => {
     two_days(has_usb: true)
     run_ok("{apply_command} {first_day}")
-    expect entry("d0").mode == 0o664
+    expect mode_of("new/d0") == 0o664
     run_ok("apply new old usb --record u {first_day} {second_day}")
     expect entries_in("new").all(found => found.mode == 0o664)
   })
@@ -1061,7 +1063,7 @@ test "naming the move again doesn't unlock a file, when the rest no longer show 
     run_ok(apply_command)
     run_ok("{apply_command} {first_day}")
     run_ok("apply new old usb --record u")
-    expect (entry("s5").seconds, entry("s5").mode) == (written("s5"), 0o644)
+    expect state("new/s5") == (written("s5"), 0o644)
   })
 }
 
@@ -1070,7 +1072,7 @@ test "a copy date is still replaced once it's between two spans" with scenarios 
     two_days()
     for n in 0..4 { put("copied/d{n}", "INT. d{n}", o_clock(22) + n) }
     run_ok("apply new copied --record u {second_day}")
-    expect entry("d0").seconds == o_clock(22)
+    expect date_of("new/d0") == o_clock(22)
     expect output_of("apply new copied old --record u {first_day} {second_day}")
       .contains("that replaces the copy date from an earlier run")
     expect redated() == both_days
@@ -1098,7 +1100,7 @@ test "scripts that were rolled back together keep their dates" with scenarios {
     )
     expect output.contains("e0\n  date kept: it was saved since the move\n")
     expect redated() == first_batch
-    for n in 0..3 { expect entry("e{n}").seconds == o_clock(17) + n }
+    for n in 0..3 { expect date_of("new/e{n}") == o_clock(17) + n }
 
     before = listing(".")
     run_ok(apply_command)
@@ -1110,7 +1112,7 @@ test "they also keep them when their drafts only turn up in a later run" with sc
   on_machine(() => {
     rolled_back(drafts: "usb")
     for backups in ["old", "old usb"] { run_ok("apply new {backups} --record u") }
-    for n in 0..3 { expect entry("e{n}").seconds == o_clock(17) + n }
+    for n in 0..3 { expect date_of("new/e{n}") == o_clock(17) + n }
   })
 }
 
@@ -1120,8 +1122,8 @@ test "a further batch keeps its dates, and still shows that the first was locked
     batch("d", 3, o_clock(17))
     run_ok(apply_command)
     expect redated() == first_batch
-    for n in 0..6 { expect entry("s{n}").mode == 0o600 }
-    for n in 0..3 { expect entry("d{n}").seconds == o_clock(17) + n }
+    for n in 0..6 { expect mode_of("new/s{n}") == 0o600 }
+    for n in 0..3 { expect date_of("new/d{n}") == o_clock(17) + n }
   })
 }
 
@@ -1136,7 +1138,7 @@ test "it shows that to a later run too, whatever has become of it" with scenario
     }
 
     run_ok("apply new {each("usb", "old usb")} --record u {each("", first_day)}")
-    expect (entry("s5").seconds, entry("s5").mode) == (written("s5"), 0o600)
+    expect state("new/s5") == (written("s5"), 0o600)
   })
 }
 
@@ -1226,7 +1228,7 @@ test "each burst with three older copies is listed, and its options repair just 
 
     expect bursts_in(output_of("{apply_command} {first_day}")) == expected
     line = expected.last() else return
-    options = line.cut_text("use: ").1 else panic("the line has options")
+    (_, some(options)) = line.cut_text("use: ") else panic("the line has options")
     expect bursts_in(output_of("{apply_command} {options}")).size == expected.size - 1
     expect redated() == "{names[names.size - 1].join(" ")} {first_batch}"
   })
@@ -1289,7 +1291,7 @@ test "a file gets its mode back unless it lacks a named right and would gain one
     for n, file in files {
       (now, saved) = (file.now | 0o400, file.saved | 0o400)
       is_kept = (named & ~now) != 0 and (saved & ~now) != 0
-      expect entry("s{n}").mode == if is_kept { now } else { saved }
+      expect mode_of("new/s{n}") == if is_kept { now } else { saved }
     }
   })
 }
@@ -1302,7 +1304,7 @@ test "the record keeps the last mode that was named, even by a run with no repai
     expect output_of("apply new other --record u {first_day} --moved-mode 644")
       .ends_with("The undo record is u\n")
     run_ok("apply new usb --record u")
-    expect (entry("s5").seconds, entry("s5").mode) == (written("s5"), 0o600)
+    expect state("new/s5") == (written("s5"), 0o600)
   })
 }
 
@@ -1422,18 +1424,30 @@ fn put_folder(path: Path, seconds: Int, mode: Mode = 0o755) {
   })
 }
 
-// Returns the date and the mode of a file or a folder.
-fn state(path: Path) -> (Int, Int) {
-  found = main_host().run_function(() => file_details.metadata(path, follow: false))
+fn metadata_of(path: Path) -> Metadata {
+  main_host().run_function(() => file_details.metadata(path, follow: false))
     else panic("it's missing")
-  (found.modified.seconds - at(0).seconds, found.mode)
 }
 
-// Likewise for a folder and all that's below it.
-fn states(top: Path) -> List<(Text, (Int, Int))> {
-  below = main_host().run_function(() => io.walk(top, enter: _ => true).map(found => found.name))
-  [(Text(""), state(top))]
-    + below.map(name => (name, state(top.inside(name) else panic("it's below"))))
+fn date_of(path: Path) -> Int { metadata_of(path).modified.seconds - at(0).seconds }
+
+fn mode_of(path: Path) -> Mode { Mode(metadata_of(path).mode) }
+
+fn state(path: Path) -> (Int, Mode) { (date_of(path), mode_of(path)) }
+
+data PathState { path: Text, date: Int, mode: Mode }
+type States = List<PathState>
+
+// Lists a folder, whose path is "", and then all that's below it.
+fn states(top: Path) -> States {
+  main_host().run_function(() => {
+    folder = io.Folder.open_to_read(top)
+    paths = [Text("")] + folder.walk(enter: _ => true).map(found => found.name)
+    paths.map(path => {
+      found = file_details.metadata_in(folder, path) else panic("it was just listed")
+      PathState { path, date: found.modified.seconds - at(0).seconds, mode: Mode(found.mode) }
+    })
+  })
 }
 
 // Puts a, b and c in the episode's folder, and x, y and z in contracts.
@@ -1601,7 +1615,7 @@ test "a backup without modes only gives folders their dates" with scenarios {
 // the mode of the first folder. `then_after` counts the changes up to any further refusal.
 fn run_with_refusal(command: Str, then_after: [Int] = []) -> CommandResult {
   changes_to_save = 5
-  main_host().edit_disk(disk => { disk.failing_changes = [changes_to_save] + then_after })
+  refuse_changes([changes_to_save] + then_after)
   run_command(command)
 }
 
@@ -1614,7 +1628,7 @@ test "nothing gains a right below a folder until it has lost one" with scenarios
     expect result.stdout.contains("3 of 6 files repaired.\n1 of 2 folders repaired.\n")
     expect states("new/ep1") == states("old/ep1")
     for name in ["x", "y", "z"] {
-      expect state("new/contracts/{name}") == (state("old/contracts/{name}").0, 0o644)
+      expect state("new/contracts/{name}") == (date_of("old/contracts/{name}"), 0o644)
     }
 
     if each(false, true) { chmod("new/contracts", 0o700) }
@@ -1665,7 +1679,7 @@ test "a folder stays locked in a later run, whatever became of the others" with 
     run_ok(apply_command)
     put_folder("new/ideas", day)
     run_ok("{apply_command} {each("", first_day, second_day)}")
-    expect state("new/ep1").1 == 0o700
+    expect mode_of("new/ep1") == 0o700
   })
 }
 
@@ -1777,7 +1791,7 @@ test "a disk that can't sync a folder holds nothing up" with scenarios {
 
 // Whether anyone could read a contract that its group may change, which never was so.
 fn is_exposed() -> Bool {
-  (state("new/contracts").1 & 0o005) != 0
+  (mode_of("new/contracts") & 0o005) != 0
     and entries_in("new/contracts").any(found => found.mode == 0o664)
 }
 
@@ -1787,7 +1801,7 @@ test "whatever else fails after a folder refuses its mode, the repair can be fin
     two_folders()
     _ = run_with_refusal(apply_command, then_after: [each(0..30)])
     expect not is_exposed()
-    main_host().edit_disk(disk => { disk.failing_changes = [] })
+    refuse_changes([])
     run_ok(apply_command)
     expect is_as_in_old()
   })
@@ -1817,10 +1831,10 @@ test "undo puts the folders back too, and only once" with scenarios {
 test "undo leaves alone a folder that has changed since its repair" with scenarios {
   on_machine(() => {
     two_folders()
-    before = (listing("new"), state("new/contracts"))
+    (files, contracts) = (listing("new"), state("new/contracts"))
     run_ok(apply_command)
     put("new/ep1/d", "INT. d", day)
-    changed = state("new/ep1").0
+    changed = date_of("new/ep1")
     expect output_of(undo_command).ends_with("""
       ep1/
         left alone: it has changed since the repair
@@ -1829,7 +1843,7 @@ test "undo leaves alone a folder that has changed since its repair" with scenari
 
       """)
 
-    expect listing("new")[..6] == before.0 and state("new/contracts") == before.1
+    expect listing("new")[..6] == files and state("new/contracts") == contracts
     expect state("new/ep1") == (changed, 0o2775)
   })
 }
@@ -1874,18 +1888,16 @@ fn nested(saved: [Mode; 3]) {
   put_folder("new/a/b", 0)
 }
 
-type States = List<(Text, (Int, Int))>
-
 // Checks `new` on its way from one state to another, and then lets the command finish.
 fn check_order_and_finish(command: Str, from: States, to: States) {
   now = states("new")
-  has_gained = List.filled_by(now.size, n => (now[n].1.1 & ~from[n].1.1 & 0o777) != 0)
-  has_to_lose = List.filled_by(now.size, n => (now[n].1.1 & ~to[n].1.1 & 0o777) != 0)
-  for above, (folder, _) in now {
-    for below, (path, _) in now {
-      if not path.starts_with("{folder}/") { continue }
-      expect not (has_gained[below] and has_to_lose[above])
-      if command.starts_with("undo") { expect not (has_gained[above] and has_to_lose[below]) }
+  has_gained = List.filled_by(now.size, n => (now[n].mode & ~from[n].mode & 0o777) != 0)
+  has_to_lose = List.filled_by(now.size, n => (now[n].mode & ~to[n].mode & 0o777) != 0)
+  for upper, folder in now {
+    for lower, inner in now {
+      if not inner.path.starts_with("{folder.path}/") { continue }
+      expect not (has_gained[lower] and has_to_lose[upper])
+      if command.starts_with("undo") { expect not (has_gained[upper] and has_to_lose[lower]) }
     }
   }
 
@@ -1918,9 +1930,9 @@ fn check_order(saved: [Mode; 3], is_undo: Bool, run: fn(Str), may_be_stranded: B
 // README.md has this limit: a folder stays halfway if undo couldn't record that, and was cut short.
 fn with_stranded(moved: States) -> States {
   if (read_file("u") else "").contains("a step of an undo") { return moved }
-  moved.map(((path, (date, mode))) => {
-    is_halfway = path is "a" | "a/b" and state(below("new", path)).1 == 0o750
-    (path, (date, if is_halfway { 0o750 } else { mode }))
+  moved.map(was => {
+    is_halfway = was.path is "a" | "a/b" and mode_of(below("new", was.path)) == 0o750
+    if is_halfway { PathState { ..was, mode: 0o750 } } else { was }
   })
 }
 
@@ -1948,9 +1960,10 @@ test "whatever fails, rights are lost above before they're gained below" with sc
 type Passed = Int where 0 <= it < 24
 
 fn run_with_two_refusals(command: Str, refusals: (Passed, Passed)) {
-  main_host().edit_disk(disk => { disk.failing_changes = [refusals.0, refusals.1] })
+  (first, second) = refusals
+  refuse_changes([first, second])
   _ = run_command(command)
-  main_host().edit_disk(disk => { disk.failing_changes = [] })
+  refuse_changes([])
 }
 
 test "that holds for any modes, and any two changes that the disk refuses" (
@@ -1990,7 +2003,7 @@ test "a folder that gets a new file at any point of its repair keeps a newer dat
         _ => put("new/a/idea", "A goat testifies.", day),
       )
 
-      expect if save is none { state("new/a").0 == may } else { state("new/a").0 > day }
+      expect if save is none { date_of("new/a") == may } else { date_of("new/a") > day }
       if save is none { break }
       remove("new/a/idea")
     }
@@ -2004,9 +2017,10 @@ const episode_summary = "\n3 of 3 files repaired.\n1 of 1 folder repaired.\nThe 
 
 // Checks that these paths are as in `old`, and that the rest of `new` is as it was `before`.
 fn expect_just(paths: Str, before: States) {
-  saved = Map.of_pairs(states("old"))
-  expect states("new") == before.map(((path, was)) => {
-    (path, if paths.words().has(path) { saved.get(path) else panic("it's in old") } else { was })
+  expect states("new") == before.map(was => {
+    if not paths.words().has(was.path) { return was }
+    (date, mode) = state(below("old", was.path))
+    PathState { ..was, date, mode }
   })
 }
 
@@ -2068,11 +2082,11 @@ test "neighbors that weren't chosen still settle a match" with scenarios {
     put("old/contracts/form", "CALL SHEET", february_10 - 366 * day, 0o600)
     for name in ["ep1", "contracts"] { put("new/{name}/form", "CALL SHEET", o_clock(15) + 2) }
     stamp_two_folders(old_episode: "draft")
-    var expected = Map.of_pairs(states("new"))
-    expected["ep1/form"] = (february_10, 0o664)
+    form = PathState { path: "ep1/form", date: february_10, mode: 0o664 }
+    expected = states("new").map(was => if was.path == form.path { form } else { was })
     run_ok("{apply_command} --only ep1/form")
     expect run_command("{apply_command} --only draft").exit_code == 2
-    expect Map.of_pairs(states("new")) == expected
+    expect states("new") == expected
   })
 }
 
@@ -2165,7 +2179,7 @@ test "nothing gains a right below a folder that's to lose one, but wasn't chosen
       result = run_command("{apply_command} --only contracts/x --only contracts/y")
       expect result.exit_code == 1 and result.stdout.count("FAILED") == 1
       expect state("new/contracts") == (o_clock(15) + 5, 0o755)
-      expect state("new/contracts/x") == (state("old/contracts/x").0, 0o644)
+      expect state("new/contracts/x") == (date_of("old/contracts/x"), 0o644)
       expect state("new/contracts/y") == state("old/contracts/y")
     }
 
@@ -2230,8 +2244,8 @@ test "a file or a folder from before the move isn't taken for one that a part re
     }
 
     run_ok(apply_command)
-    expect (state("new/contracts/x"), state("new/ep1/stills").0) == ((-427 * day, 0o664), may)
-    expect (state("new/spare"), state("new/inbox").0) == ((-427 * day, 0o644), may)
+    expect (state("new/contracts/x"), date_of("new/ep1/stills")) == ((-427 * day, 0o664), may)
+    expect (state("new/spare"), date_of("new/inbox")) == ((-427 * day, 0o644), may)
   })
 }
 
@@ -2256,7 +2270,7 @@ test "a file stays locked if those that showed it weren't chosen, and are saved"
     for name in ["a", "b", "c"] { put("new/ep1/{name}", "EXT. {name}", day) }
     run_ok(apply_command)
     for name in ["x", "y", "z"] {
-      expect state("new/contracts/{name}") == (state("old/contracts/{name}").0, 0o600)
+      expect state("new/contracts/{name}") == (date_of("old/contracts/{name}"), 0o600)
     }
   })
 }
@@ -2307,7 +2321,7 @@ test "some parts and then the whole end as one run would, and each changes just 
     whole = states("whole")
     command = "apply new careless careful --record u {spans}"
     for places in parts {
-      only = places.map(place => moved[1 + Int(place) % (moved.size - 1)].0)
+      only = places.map(place => moved[1 + Int(place) % (moved.size - 1)].path)
       (expected, is_held) = after_part(states("new"), whole, only)
       result = run_command("{command} --only {only.join(" --only ")}")
       expect states("new") == expected
@@ -2324,15 +2338,15 @@ test "some parts and then the whole end as one run would, and each changes just 
 // Returns what --only should leave, given what a `whole` run does, and whether a mode has to wait.
 fn after_part(now: States, whole: States, only: [Text]) -> (States, Bool) {
   var expected = copy now, too_open = List<Text>(), is_held = false
-  for n, (path, (date, mode)) in whole {
-    had = now[n].1.1
+  for n, wanted in whole {
+    (path, mode, had) = (wanted.path, wanted.mode, now[n].mode)
     if not only.any(chosen => "{path}/".starts_with("{chosen}/")) {
       if (had & ~mode) != 0 { too_open.push(path) }
     } else if (mode & ~had) != 0 and too_open.any(folder => path.starts_with("{folder}/")) {
-      expected[n].1 = (date, had)
+      expected[n] = PathState { ..wanted, mode: had }
       is_held = true
     } else {
-      expected[n].1 = (date, mode)
+      expected[n] = wanted
     }
   }
 
@@ -2353,7 +2367,7 @@ test "undo leaves alone a file that was merged with a backup's, and says why" wi
     expect undone.exit_code == 1
     expect undone.stdout.contains("\nep1/a\n  FAILED: it has another name outside the folder\n")
     expect undone.stdout.contains("\n5 of 6 files put back.\n")
-    expect states("new").filter(found => not moved.has(found)).map(found => found.0)
+    expect states("new").filter(found => not moved.has(found)).map(found => found.path)
       == ["ep1", "ep1/a"]
   })
 }
@@ -2366,7 +2380,7 @@ test "a later undo puts back the files of a snapshot that has been removed" with
     for name in ["ep1", "contracts"] { put_folder("snap/{name}", 0) }
     for path in scripts { link(below("new", path), below("snap", path)) }
     undone = run_command(undo_command)
-    expect listing("new") == listing("old") and state("new/contracts").1 == 0o700
+    expect listing("new") == listing("old") and mode_of("new/contracts") == 0o700
     expect undone.exit_code == 1 and undone.stdout.contains("\n0 of 6 files put back.\n")
     main_host().run_function(() => io.remove_tree("snap"))
     run_ok(undo_command)
@@ -2488,7 +2502,7 @@ test "a private folder of subfolders doesn't take the mode of an inbox" with sce
     stamp_two_folders()
     rename("new/inbox/scan", "new/contracts/scan")
     run_ok(apply_command)
-    expect (state("new/contracts").1, state("new/inbox").1) == (0o700, 0o777)
+    expect (mode_of("new/contracts"), mode_of("new/inbox")) == (0o700, 0o777)
   })
 }
 
@@ -2500,7 +2514,7 @@ test "nor does one whose own files are outnumbered by the inbox's" with scenario
     for n in 1..=4 { rename("new/inbox/scan{n}", "new/contracts/scan{n}") }
     remove("new/inbox")
     run_ok(apply_command)
-    expect state("new/contracts").1 == 0o700
+    expect mode_of("new/contracts") == 0o700
   })
 }
 
@@ -2516,7 +2530,7 @@ test "nor does one whose own files are in another backup than the inbox's" with 
     if each(false, true) { put("usb/inbox/x", "INT. x", march) }
     put_folder("usb/inbox", may, 0o777)
     run_ok("apply new {each("old usb", "usb old")} --record u")
-    expect state("new/contracts").1 == 0o755
+    expect mode_of("new/contracts") == 0o755
   })
 }
 
@@ -2531,7 +2545,7 @@ test "but an older backup still gives a folder's mode from under its earlier nam
 
     put_folder("usb/ep1", february_20)
     run_ok("apply new old usb --record u")
-    expect state("new/ep1").1 == 0o2775
+    expect mode_of("new/ep1") == 0o2775
   })
 }
 
@@ -2552,7 +2566,7 @@ test "a renumbered folder isn't held to its path by a file that both had" with s
 const edit_date = 6 * day + o_clock(12)
 
 fn edit_file(path: Str, contents: Str) {
-  put(below("new", path), contents, edit_date, Mode(state(below("new", path)).1))
+  put(below("new", path), contents, edit_date, mode_of(below("new", path)))
 }
 
 fn add_line(path: Str) {
@@ -2620,7 +2634,7 @@ test "the latest version still gives the mode, if it's from after the renumberin
     put("later/ep1/deal2", prose(0, 400) + prose(1, 580), july, 0o640)
     add_line("ep1/deal2")
     run_ok("apply new old later --record u")
-    expect state("new/ep1/deal2").1 == 0o640
+    expect mode_of("new/ep1/deal2") == 0o640
   })
 }
 
@@ -2631,7 +2645,7 @@ test "a version that was kept doesn't give way to an older one of the same file"
     put("older/ep1/deal1", prose(0, 400) + prose(1, 400), -500 * day, 0o664)
     edit_file("ep1/deal1", prose(0, 400) + prose(1, 410))
     run_ok("apply new older old --record u")
-    expect state("new/ep1/deal1").1 == 0o600
+    expect mode_of("new/ep1/deal1") == 0o600
   })
 }
 
@@ -2645,7 +2659,7 @@ test "nor to a later one in a careless backup, even if its folder was renamed" w
     edit_file("ep1/deal1", prose(0, 400) + prose(1, 710))
     if folder != "ep1" { rename("new/ep1", "new/{folder}") }
     run_ok("apply new old usb --record u")
-    expect state("new/{folder}/deal1").1 == 0o600
+    expect mode_of("new/{folder}/deal1") == 0o600
   })
 }
 
@@ -2715,7 +2729,7 @@ test "however folders are renumbered, each deal in them gets its own mode" (
     }
 
     run_ok("apply new {keeping.backups} --record u")
-    for n, number in numbers { expect state("new/ep{number}/deal").1 == deal_modes[n] }
+    for n, number in numbers { expect mode_of("new/ep{number}/deal") == deal_modes[n] }
   })
 }
 
@@ -2737,8 +2751,8 @@ test "however files are renumbered, the one that's edited never gets another's m
 
     // With no version in its own place, it only matches one whose name is free.
     has_no_match = numbers[0] == 3 and read_file("new/ep/deal0") is not none
-    expect state("new/ep/deal{numbers[0]}").1 == if has_no_match { 0o644 } else { deal_modes[0] }
-    for n in 1..3 { expect state("new/ep/deal{numbers[n]}").1 == deal_modes[n] }
+    expect mode_of("new/ep/deal{numbers[0]}") == if has_no_match { 0o644 } else { deal_modes[0] }
+    for n in 1..3 { expect mode_of("new/ep/deal{numbers[n]}") == deal_modes[n] }
   })
 }
 
@@ -2758,7 +2772,7 @@ test "files stay locked after a part, though the note that showed it is edited" 
     add_line("idea")
     run_ok("{apply_command} {each("", first_day)}")
     for path in scripts {
-      expect state(below("new", path)) == (state(below("old", path)).0, 0o600)
+      expect state(below("new", path)) == (date_of(below("old", path)), 0o600)
     }
   })
 }
@@ -2777,7 +2791,7 @@ test "naming the move's mode or other spans still judges them afresh" with scena
     two_folders()
     put("new/rota", "Ada is on Monday.", o_clock(15) + 9, mode: 0o666)
     run_ok("{apply_command} --only ep1/a")
-    expect state("new/ep1/a").1 == 0o644
+    expect mode_of("new/ep1/a") == 0o644
     run_ok("{apply_command} {each("--moved-mode 644", first_day)}")
     expect states("new/contracts") == states("old/contracts")
   })
@@ -2818,9 +2832,9 @@ test "what one run counts as locked gains no right later, whatever happens in be
       put_folder("new/d{n}", folder_date, if item.is_folder_locked { 0o700 } else { 0o755 })
     }
 
-    locked = kept_modes(output_of("plan new old usb"))
-      .map(path => { (path, state(below("new", path.trim_suffix("/"))).1) })
-
+    kept = kept_modes(output_of("plan new old usb")).map(path => Text(path.trim_suffix("/")))
+    locked = states("new").filter(found => kept.has(found.path))
+    expect locked.size == kept.size
     run_ok("{apply_command} --only z0 --only d{first}")
     for interlude in interludes {
       match interlude {
@@ -2833,9 +2847,9 @@ test "what one run counts as locked gains no right later, whatever happens in be
     }
 
     run_ok("apply new old usb --record u")
-    now = Map.of_pairs(states("new"))
-    for (path, mode) in locked {
-      if now.get(path.trim_suffix("/")) is some((_, found)) { expect found == mode }
+    now = Map.of(states("new"), found => (found.path, found.mode))
+    for was in locked {
+      if now.get(was.path) is some(mode) { expect mode == was.mode }
     }
   })
 }
@@ -2844,10 +2858,11 @@ test "what one run counts as locked gains no right later, whatever happens in be
 fn lengthen(path: Str, tops: Str = "old new") {
   for top in tops.words() {
     file = below("./{top}", path)
-    folder = below("./{top}", tree.split_path(path).0)
+    (parent, _) = tree.split_path(path)
+    folder = below("./{top}", parent)
     ((date, mode), (folder_date, folder_mode)) = (state(file), state(folder))
-    put(file, prose(path.size, 100), date, Mode(mode))
-    put_folder(folder, folder_date, Mode(folder_mode))
+    put(file, prose(path.size, 100), date, mode)
+    put_folder(folder, folder_date, folder_mode)
   }
 }
 
@@ -2857,11 +2872,11 @@ test "a later run doesn't give back a right that was taken away after a repair" 
     lengthen("ep1/a")
     add_line("ep1/a")
     run_ok("{apply_command} --only ep1")
-    expect (state("new/ep1/a").1, state("new/ep1").1) == (0o664, 0o2775)
+    expect (mode_of("new/ep1/a"), mode_of("new/ep1")) == (0o664, 0o2775)
     chmod("new/ep1/a", 0o644)
     chmod("new/ep1", 0o755)
     output = output_of("{apply_command} {each("", "--moved-mode 644")}")
-    expect (state("new/ep1/a").1, state("new/ep1").1) == (0o644, 0o755)
+    expect (mode_of("new/ep1/a"), mode_of("new/ep1")) == (0o644, 0o755)
     expect kept_modes(output) == ["ep1/a", "ep1/"]
     expect states("new/contracts") == states("old/contracts")
   })
@@ -2874,9 +2889,9 @@ test "a repair that was held up or undone gave nothing, so a later run makes it"
     add_line("contracts/x")
     expect run_command("{apply_command} --only contracts/x").exit_code == 1
     for _ in 0..2 {
-      expect (state("new/contracts/x").1, state("new/ep1").1) == (0o644, 0o755)
+      expect (mode_of("new/contracts/x"), mode_of("new/ep1")) == (0o644, 0o755)
       run_ok(apply_command)
-      expect (state("new/contracts/x").1, state("new/ep1").1) == (0o664, 0o2775)
+      expect (mode_of("new/contracts/x"), mode_of("new/ep1")) == (0o664, 0o2775)
       run_ok(undo_command)
     }
   })
@@ -2891,7 +2906,7 @@ test "a mode that was only loosened after a repair is restored" with scenarios {
     chmod("new/ep1/a", 0o666)
     chmod("new/contracts", 0o755)
     run_ok(apply_command)
-    expect (state("new/ep1/a").1, state("new/contracts").1) == (0o664, 0o700)
+    expect (mode_of("new/ep1/a"), mode_of("new/contracts")) == (0o664, 0o700)
   })
 }
 
@@ -2913,7 +2928,7 @@ test "a repair that nothing shows was made is made again, unless a run has seen 
     chmod("new/ep1/a", 0o644)
     chmod("new/ep1", 0o755)
     run_ok(apply_command)
-    expect (state("new/ep1/a").1, state("new/ep1").1)
+    expect (mode_of("new/ep1/a"), mode_of("new/ep1"))
       == if is_seen { (0o644, 0o755) } else { (0o664, 0o2775) }
   })
 }
@@ -2926,10 +2941,10 @@ test "whatever fails in a repair of modes alone, it's finished and then heeded" 
     simulate(() => { _ = run_command(apply_command) })
     main_host().power_loss()
     run_ok(apply_command)
-    expect state("new/a").1 == 0o664
+    expect mode_of("new/a") == 0o664
     chmod("new/a", 0o644)
     run_ok(apply_command)
-    expect state("new/a").1 == 0o644
+    expect mode_of("new/a") == 0o644
   })
 }
 
@@ -3001,7 +3016,7 @@ test "no later run gives back a right that was taken away after a finished repai
     var taken: [Mode; 4] = [0; 4]
     for round in rounds {
       for n, path in targets {
-        mode = Mode(state(below("new", path)).1)
+        mode = mode_of(below("new", path))
         taken[n] |= mode & round.taken[n].bits
         chmod(below("new", path), mode & ~taken[n])
       }
@@ -3013,7 +3028,7 @@ test "no later run gives back a right that was taken away after a finished repai
 
       if round.is_linked { link("new/ep1/a", "new/alias") }
       run_ok("apply new {round.shelf.backups} --record u {round.option.words}")
-      for n, path in targets { expect (Mode(state(below("new", path)).1) & taken[n]) == 0 }
+      for n, path in targets { expect (mode_of(below("new", path)) & taken[n]) == 0 }
     }
   })
 }
