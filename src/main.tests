@@ -370,7 +370,7 @@ test "an earlier run's copy dates give way to a backup that turns up later" with
   })
 }
 
-test "a date that only a later backup shows to be a copy date gives way too" with scenarios {
+test "a restored date gives way if a later backup shows it to be a copy date" with scenarios {
   on_machine(() => {
     three_drafts()
     put("one/1", "draft 1", -30 * day - 1)
@@ -777,7 +777,7 @@ test "a doubtful burst is only repaired if it's named" with scenarios {
   })
 }
 
-test "--from and --until make a span" with scenarios {
+test "a --from is refused without an --until that follows it" with scenarios {
   on_machine(lagos, () => {
     writers_room()
     options = each("", "--until 2026-03-13T00:00:00Z")
@@ -1108,7 +1108,7 @@ test "scripts that were rolled back together keep their dates" with scenarios {
   })
 }
 
-test "they also keep them when their drafts only turn up in a later run" with scenarios {
+test "rolled-back scripts keep their dates if the drafts turn up in a later run" with scenarios {
   on_machine(() => {
     rolled_back(drafts: "usb")
     for backups in ["old", "old usb"] { run_ok("apply new {backups} --record u") }
@@ -1127,7 +1127,7 @@ test "a further batch keeps its dates, and still shows that the first was locked
   })
 }
 
-test "it shows that to a later run too, whatever has become of it" with scenarios {
+test "a later run keeps the locks that a further batch showed, even if it's gone" with scenarios {
   on_machine(() => {
     batch("s", 6, o_clock(15), mode: 0o600, on_usb: [5])
     batch("d", 3, o_clock(17))
@@ -1174,7 +1174,7 @@ test "a burst on a later day is listed until it's named" with scenarios {
   })
 }
 
-test "so is one on an earlier day" with scenarios {
+test "a burst on a day before the move is listed" with scenarios {
   on_machine(() => {
     batch("s", 6, o_clock(15))
     batch("d", 4, o_clock(21) - day)
@@ -1257,7 +1257,7 @@ test "one opened-up file costs the rest nothing if the move's mode is named" wit
   })
 }
 
-test "files that were all locked alike stay so if it's named, in a later run too" with scenarios {
+test "files that were all locked alike stay so, once the move's mode is named" with scenarios {
   on_machine(() => {
     batch("s", 6, o_clock(15), mode: 0o600, on_usb: [5])
     run_ok("{apply_command} --moved-mode 644")
@@ -1308,7 +1308,7 @@ test "the record keeps the last mode that was named, even by a run with no repai
   })
 }
 
-test "a mode has to be three octal digits" with scenarios {
+test "--moved-mode has to be three octal digits" with scenarios {
   on_machine(() => {
     opened_up()
     before = listing(".")
@@ -1336,7 +1336,7 @@ test "a later run that names the mode restores those that were kept" with scenar
   })
 }
 
-test "it follows a rename, but leaves alone a mode that was set since" with scenarios {
+test "a kept mode is restored after a rename, but not if it was set since" with scenarios {
   on_machine(() => {
     opened_up()
     run_ok(apply_command)
@@ -1364,7 +1364,7 @@ test "a kept mode waits for its careful copy, or its earlier version" with scena
   })
 }
 
-test "the modes that an older version kept are restored too" with scenarios {
+test "naming the move's mode restores those that an older version kept" with scenarios {
   on_machine(() => {
     repaired_by_older_version()
     run_ok("apply new old usb --record u --moved-mode 644")
@@ -1658,7 +1658,7 @@ test "a later run replaces the dates that folders got from a careless backup" wi
   })
 }
 
-test "that follows a rename, but leaves a date that the record didn't give" with scenarios {
+test "a folder's date is replaced after a rename, but only if the record gave it" with scenarios {
   on_machine(() => {
     two_folders()
     careless_usb()
@@ -1683,7 +1683,7 @@ test "a folder stays locked in a later run, whatever became of the others" with 
   })
 }
 
-test "so does one whose mode was kept, if another move is named" with scenarios {
+test "a folder whose mode was kept stays locked if another move is named" with scenarios {
   on_machine(() => {
     two_folders()
     chmod("new/ep1", 0o700)
@@ -1693,7 +1693,7 @@ test "so does one whose mode was kept, if another move is named" with scenarios 
   })
 }
 
-test "a tighter mode from an earlier run is a lock on a folder too" with scenarios {
+test "a tighter mode from an earlier run is a lock on a folder" with scenarios {
   on_machine(() => {
     two_folders()
     careful_backup("jan")
@@ -1767,7 +1767,7 @@ test "a run with a record of files alone repairs the folders that it left" with 
   })
 }
 
-test "it's still waiting in a later run that lacks the backup of its mode" with scenarios {
+test "a folder that refused its mode still waits in a run that lacks its backup" with scenarios {
   on_machine(() => {
     two_folders()
     careful_backup("jan")
@@ -1807,7 +1807,7 @@ test "whatever else fails after a folder refuses its mode, the repair can be fin
   })
 }
 
-test "undo puts the folders back too, and only once" with scenarios {
+test "undo puts the folders back, and only once" with scenarios {
   on_machine(() => {
     two_folders()
     chmod("old/contracts", each(0o700, 0o770))
@@ -1966,7 +1966,7 @@ fn run_with_two_refusals(command: Str, refusals: (Passed, Passed)) {
   refuse_changes([])
 }
 
-test "that holds for any modes, and any two changes that the disk refuses" (
+test "rights are lost above first, for any modes and any two changes that the disk refuses" (
   rights: [Rights; 3],
   is_undo: Bool,
   refusals: (Passed, Passed),
@@ -2443,7 +2443,7 @@ test "however files are linked between commands, none changes anything outside t
   })
 }
 
-test "nor does a command that's running when the link is made" with scenarios {
+test "a running command doesn't change a file that has just got an outside name" with scenarios {
   on_machine(() => {
     put("old/a", "A", -9 * day, mode: 0o664)
     put("new/b", "B", 1)
@@ -2506,7 +2506,7 @@ test "a private folder of subfolders doesn't take the mode of an inbox" with sce
   })
 }
 
-test "nor does one whose own files are outnumbered by the inbox's" with scenarios {
+test "a folder doesn't take the mode of an inbox whose files outnumber its own" with scenarios {
   on_machine(() => {
     two_folders()
     for n in 1..=4 { add_file("inbox/scan{n}", "SCAN {n}", n, 0o664) }
@@ -2518,7 +2518,7 @@ test "nor does one whose own files are outnumbered by the inbox's" with scenario
   })
 }
 
-test "nor does one whose own files are in another backup than the inbox's" with scenarios {
+test "a folder doesn't take the mode of an inbox that's in another backup" with scenarios {
   on_machine(() => {
     two_folders()
     chmod("old/contracts", 0o755)
@@ -2534,7 +2534,7 @@ test "nor does one whose own files are in another backup than the inbox's" with 
   })
 }
 
-test "but an older backup still gives a folder's mode from under its earlier name" with scenarios {
+test "an older backup gives a folder's mode from under its earlier name" with scenarios {
   on_machine(() => {
     two_folders(old_episode: "draft")
     careless_usb()
@@ -2602,7 +2602,7 @@ fn two_deals() {
   stamp_two_folders()
 }
 
-test "so does a renumbered file that shares some text with the one whose name it took"
+test "a renumbered file gets its own mode, though it's like the one whose name it took"
     with scenarios {
   on_machine(() => {
     two_deals()
@@ -2649,7 +2649,7 @@ test "a version that was kept doesn't give way to an older one of the same file"
   })
 }
 
-test "nor to a later one in a careless backup, even if its folder was renamed" with scenarios {
+test "a kept version doesn't give way to a later one in a careless backup" with scenarios {
   on_machine(() => {
     two_deals()
     folder: Str = each("ep1", "pilot")
@@ -2786,7 +2786,7 @@ test "spans that miss the move start no record, though everything looks locked" 
   })
 }
 
-test "naming the move's mode or other spans still judges them afresh" with scenarios {
+test "naming the move's mode or other spans judges the locks afresh" with scenarios {
   on_machine(() => {
     two_folders()
     put("new/rota", "Ada is on Monday.", o_clock(15) + 9, mode: 0o666)
@@ -2960,7 +2960,7 @@ test "what an undo put back is repaired again, even if it couldn't mark that" wi
   })
 }
 
-test "what has taken a repaired one's path doesn't count as locked" with scenarios {
+test "what has taken the path of something repaired doesn't count as locked" with scenarios {
   on_machine(() => {
     two_folders()
     for n, name in ["a", "d"] { add_file("ep0/{name}", "EXT. {name}", 1 + n, 0o664) }
