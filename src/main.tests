@@ -1,101 +1,25 @@
-// These tests run the real main on a simulated machine.
+// These tests run the real main on a simulated machine. Those here are about a command as a whole,
+// and scenes/ has the rest, by topic.
 import file_details
 import io
 import sim
-import unix { Metadata }
 import server/scenarios {
   CommandResult, check_concurrent, main_host, read_file, run_command, write_file,
 }
 import ./histories { Access, Coverage, Entry, History }
 import ./samples { at, day, hour, prose }
+import ./scenes/machine {
+  PathState, States, apply_command, as_applied, below, chmod, date_of, entries_in, link, listing,
+  mode_of, o_clock, output_of, put, put_all, put_folder, put_record, refuse_changes, remove, rename,
+  run_ok, state, states, undo_command,
+}
 import ./tree { Mode }
 
 // A zone other than UTC shows that times are printed in the local one.
-const lagos = "WAT-1"
+pub const lagos = "WAT-1"
 
-fn on_machine(zone: Str = "UTC", scene: fn()) {
+pub fn on_machine(zone: Str = "UTC", scene: fn()) {
   scenarios.run(main, autostart: false, settings: ["TZ={zone}"], scene)
-}
-
-const apply_command = "apply new old --record u"
-const undo_command = "undo new --record u"
-
-// Runs a command that has to succeed, and returns what it prints.
-fn output_of(command: Str) -> Text {
-  result = run_command(command)
-  expect (result.exit_code, result.stderr) == (0, "")
-  result.stdout
-}
-
-fn run_ok(command: Str) { _ = output_of(command) }
-
-// Returns what apply should print, given what a plan did.
-fn as_applied(planned: Str) -> Text {
-  planned.replace("would be repaired", "repaired") + "The undo record is u\n"
-}
-
-fn put(path: Path, contents: Str, seconds: Int, mode: Mode = 0o644) {
-  write_file(path.display(), contents)
-  main_host().run_function(() => {
-    file = io.open_to_write(path)
-    file_details.set_metadata(file, mode: Int(mode), modified: at(seconds))
-    file.sync()
-  })
-}
-
-fn chmod(path: Path, mode: Mode) {
-  main_host().run_function(() => file_details.chmod(path, Int(mode)))
-}
-
-fn below(top: Path, path: Str) -> Path { top.inside(path) else panic("it's a relative path") }
-
-// As `ln -f` does.
-fn link(existing: Path, name: Path) {
-  main_host().run_function(() => {
-    io.remove(name)
-    file_details.make_hard_link(existing, name)
-  })
-}
-
-fn rename(from: Str, to: Str) {
-  main_host().run_function(() => io.rename(below(".", from), below(".", to)))
-}
-
-// Removes a file or an empty folder, if it's there.
-fn remove(path: Path) { main_host().run_function(() => io.remove(path)) }
-
-// Saves a sample record as u, and makes it that of `new`.
-fn put_record(sample: [u8]) {
-  folder = main_host().run_function(() => io.real_path("new"))
-  write_file("u", sample.replace("/scripts", folder))
-}
-
-// For each count in turn, the disk takes that many changes and then refuses one.
-fn refuse_changes(counts: [Int]) {
-  main_host().edit_disk(disk => { disk.failing_changes = copy counts })
-}
-
-fn entries_in(top: Path) -> List<Entry> {
-  main_host().run_function(() => {
-    folder = io.Folder.open_to_read(top)
-    folder.walk(enter: _ => true).filter(entry => entry.stat.kind is :file).map(entry => {
-      found = file_details.metadata_in(folder, entry.name) else panic("it was just listed")
-      Entry {
-        path: entry.name,
-        contents: folder.read_text(entry.name),
-        seconds: found.modified.seconds - at(0).seconds,
-        mode: Mode(found.mode),
-      }
-    })
-  })
-}
-
-// Returns each file's path, date, mode and contents. Dates count seconds from the move.
-fn listing(top: Path) -> List<Text> {
-  entries_in(top).map(entry => {
-    date = if entry.seconds < 0 { "{entry.seconds / day}d" } else { "{entry.seconds}s" }
-    "{entry.path} {date} {Int(entry.mode).to_radix(8, 3)} {entry.contents}"
-  })
 }
 
 // The folder `new` after the move, and two backups. `copied` was itself made by a careless copy.
@@ -835,12 +759,6 @@ test "a backup has to exist, and to be apart from the folder" with scenarios {
   })
 }
 
-fn put_all(top: Path, entries: [Entry]) {
-  for entry in entries {
-    put(below(top, entry.path), entry.contents, entry.seconds, entry.mode)
-  }
-}
-
 fn expect_entries(top: Path, expected: [Entry]) {
   found = entries_in(top)
   expect found.size == expected.size
@@ -887,9 +805,6 @@ test "a made-up history is repaired to what really happened, and undone" (
     expect_entries("careless", folders.careless)
   })
 }
-
-// Returns a time in UTC on the day of the move, 2026-03-14.
-fn o_clock(hours: Int) -> Int { (hours - 14) * hour }
 
 // Puts a script in `new`, and in a backup at 664, with a day of 2025 that depends on its name.
 fn script(name: Str, seconds: Int, mode: Mode = 0o644, backup: Path = "old") {
@@ -1408,47 +1323,11 @@ test "a kept mode brings a hint after any bursts, unless the move's mode is know
   })
 }
 
-// The tests below are about folders. These dates are at 10:00 on the first of a month of 2025.
+// These dates are at 10:00 on the first of a month of 2025.
 const march = o_clock(10) - 378 * day
 const may = o_clock(10) - 317 * day
 const june = o_clock(10) - 286 * day
 const july = o_clock(10) - 256 * day
-
-// Makes a folder if it's missing, and sets its date and its mode.
-fn put_folder(path: Path, seconds: Int, mode: Mode = 0o755) {
-  main_host().run_function(() => {
-    io.make_folders(path)
-    folder = io.Folder.open_to_edit(path)
-    file_details.set_metadata(folder, mode: Int(mode), modified: at(seconds))
-    folder.sync()
-  })
-}
-
-fn metadata_of(path: Path) -> Metadata {
-  main_host().run_function(() => file_details.metadata(path, follow: false))
-    else panic("it's missing")
-}
-
-fn date_of(path: Path) -> Int { metadata_of(path).modified.seconds - at(0).seconds }
-
-fn mode_of(path: Path) -> Mode { Mode(metadata_of(path).mode) }
-
-fn state(path: Path) -> (Int, Mode) { (date_of(path), mode_of(path)) }
-
-data PathState { path: Text, date: Int, mode: Mode }
-type States = List<PathState>
-
-// Lists a folder, whose path is "", and then all that's below it.
-fn states(top: Path) -> States {
-  main_host().run_function(() => {
-    folder = io.Folder.open_to_read(top)
-    paths = [Text("")] + folder.walk(enter: _ => true).map(found => found.name)
-    paths.map(path => {
-      found = file_details.metadata_in(folder, path) else panic("it was just listed")
-      PathState { path, date: found.modified.seconds - at(0).seconds, mode: Mode(found.mode) }
-    })
-  })
-}
 
 // Puts a, b and c in the episode's folder, and x, y and z in contracts.
 fn six_scripts(top: Path, first: Int, step: Int, mode: Mode, episode: Str = "ep1") {
@@ -2010,7 +1889,6 @@ test "a folder that gets a new file at any point of its repair keeps a newer dat
   })
 }
 
-// The tests below are about --only.
 const whole_move = "The move: 6 files dated 2026-03-14 15:00:00 to 2026-03-14 15:00:05 +0000\n"
 const all_of_ep1 = "ep1 ep1/a ep1/b ep1/c"
 const episode_summary = "\n3 of 3 files repaired.\n1 of 1 folder repaired.\nThe undo record is u\n"
@@ -2353,7 +2231,6 @@ fn after_part(now: States, whole: States, only: [Text]) -> (States, Bool) {
   (expected, is_held)
 }
 
-// The tests below are about files that have a name outside the folder.
 const scripts: List<Text> = ["ep1/a", "ep1/b", "ep1/c", "contracts/x", "contracts/y", "contracts/z"]
 
 test "undo leaves alone a file that was merged with a backup's, and says why" with scenarios {
@@ -2474,8 +2351,6 @@ test "a running command doesn't change a file that has just got an outside name"
   })
 }
 
-// The tests below are about folders that files were moved into.
-
 // Adds a file to `old`, with this mode and this day of February 2025, and to `new` as it was moved.
 fn add_file(path: Str, contents: Str, february: Int, mode: Mode) {
   put(below("old", path), contents, march + (february - 29) * day, mode)
@@ -2562,7 +2437,6 @@ test "a renumbered folder isn't held to its path by a file that both had" with s
   })
 }
 
-// The tests below are about files that were renumbered, and then edited.
 const edit_date = 6 * day + o_clock(12)
 
 fn edit_file(path: Str, contents: Str) {
@@ -2755,8 +2629,6 @@ test "however files are renumbered, the one that's edited never gets another's m
     for n in 1..3 { expect mode_of("new/ep/deal{numbers[n]}") == deal_modes[n] }
   })
 }
-
-// The tests below are about locks that later runs have to keep.
 
 // All six scripts were locked, and only a note with no backup shows what the move gave.
 fn locked_scripts() {
