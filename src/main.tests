@@ -7,11 +7,18 @@ import server/scenarios {
   CommandResult, check_concurrent, main_host, read_file, run_command, write_file,
 }
 import ./histories { Access, Coverage, Entry, History }
-import ./samples { at, day, hour, prose }
+import ./samples { at, day, prose }
 import ./scenes/machine {
   PathState, States, apply_command, as_applied, below, chmod, date_of, entries_in, link, listing,
   mode_of, o_clock, output_of, put, put_all, put_folder, put_record, refuse_changes, remove, rename,
   run_ok, state, states, undo_command,
+}
+import ./scenes/rooms {
+  Rights, add_file, add_folder, add_line, batch, both_batches, both_days, burst_line, bursts_in,
+  careful_backup, careless_usb, edit_date, edit_file, february_20, first_batch, first_day,
+  is_as_in_old, july, june, march, may, redated, repair_with_copy_dates, repaired_by_older_version,
+  script, scripts, second_day, six_scripts, stamp_two_folders, three_drafts, two_batches, two_days,
+  two_folders, writers_room, written,
 }
 import ./tree { Mode }
 
@@ -20,25 +27,6 @@ pub const lagos = "WAT-1"
 
 pub fn on_machine(zone: Str = "UTC", scene: fn()) {
   scenarios.run(main, autostart: false, settings: ["TZ={zone}"], scene)
-}
-
-// The folder `new` after the move, and two backups. `copied` was itself made by a careless copy.
-fn writers_room() {
-  put("old/ep1/draft", "INT. DANFO - DAY", -400 * day, mode: 0o664)
-  put("old/ep1/form", "CALL SHEET", -390 * day)
-  put("old/ep2/form", "CALL SHEET", -300 * day)
-  put("old/bible", "Ada runs a buka.", -500 * day, mode: 0o600)
-
-  put("copied/pilot/draft", "INT. DANFO - DAY", -30 * day)
-  put("copied/ep2/draft", "EXT. BALOGUN - NIGHT", -30 * day + 1)
-  put("copied/bible", "Ada runs a buka.", -30 * day + 2)
-
-  put("new/pilot/draft", "INT. DANFO - DAY", 0)
-  put("new/pilot/form", "CALL SHEET", 1)
-  put("new/ep2/draft", "EXT. BALOGUN - NIGHT", 2)
-  put("new/ep2/form", "CALL SHEET", 3)
-  put("new/ideas", "A goat testifies.", 4)
-  put("new/bible", "Ada runs a buka.", 2 * hour)
 }
 
 const repaired: List<Text> = [
@@ -256,21 +244,6 @@ test "another backup can be added later, and one undo takes back both runs" with
     run_ok(undo_command)
     expect listing("new") == before
   })
-}
-
-fn three_drafts() {
-  for n in 1..=3 {
-    put("old/{n}", "draft {n}", -100 * n * day, mode: 0o664)
-    put("copied/{n}", "draft {n}", -30 * day - n)
-    put("new/{n}", "draft {n}", n)
-  }
-}
-
-// The first run only has the careless backup, so it gives each file a copy date.
-fn repair_with_copy_dates() {
-  three_drafts()
-  run_ok("apply new copied --record u")
-  expect listing("new") == ["1 -30d 644 draft 1", "2 -30d 644 draft 2", "3 -30d 644 draft 3"]
 }
 
 const as_moved: List<Text> = ["1 1s 644 draft 1", "2 2s 644 draft 2", "3 3s 644 draft 3"]
@@ -613,20 +586,6 @@ test "a mode that an earlier run restored doesn't make the rest look locked" wit
   })
 }
 
-// The move had batches at 15:00 and 17:00. At 16:00, a script was put back to an earlier draft.
-fn two_batches() {
-  for n in 1..=6 {
-    put("old/{n}", "draft {n}", -n * day)
-    put("new/{n}", "draft {n}", if n <= 3 { n } else { 2 * hour + n })
-  }
-
-  put("drafts/reverted", "first draft", -90 * day)
-  put("new/reverted", "first draft", hour)
-}
-
-const both_batches = "--from 2026-03-14T15:00:00+01:00 --until 2026-03-14T15:01:00+01:00"
-  + " --from 2026-03-14T17:00:00+01:00 --until 2026-03-14T17:01:00+01:00"
-
 test "a script that was edited between two batches keeps its date, in any run" with scenarios {
   on_machine(lagos, () => {
     two_batches()
@@ -806,42 +765,6 @@ test "a made-up history is repaired to what really happened, and undone" (
   })
 }
 
-// Puts a script in `new`, and in a backup at 664, with a day of 2025 that depends on its name.
-fn script(name: Str, seconds: Int, mode: Mode = 0o644, backup: Path = "old") {
-  put("{backup}/{name}", "INT. {name}", written(name), mode: 0o664)
-  put("new/{name}", "INT. {name}", seconds, mode)
-}
-
-fn written(name: Str) -> Int {
-  -(80 + 10 * (Int(name[0]) - Int('a')) + Int(name[name.size - 1]) % 10) * day
-}
-
-// Makes scripts such as d0 to d2, a second apart. Those `on_usb` aren't in `old`.
-fn batch(letter: Str, count: Int, start: Int, mode: Mode = 0o644, on_usb: [Int] = []) {
-  for n in 0..count {
-    script("{letter}{n}", start + n, mode, backup: if on_usb.has(n) { "usb" } else { "old" })
-  }
-}
-
-// Returns the names in `new` that have their true dates.
-fn redated() -> Text {
-  entries_in("new")
-    .filter(entry => entry.seconds == written(entry.path))
-    .map(entry => entry.path)
-    .join(" ")
-}
-
-const first_day = "--from 2026-03-14T15:00:00+00:00 --until 2026-03-14T15:00:05+00:00"
-const second_day = "--from 2026-03-15T09:00:00+00:00 --until 2026-03-15T09:00:03+00:00"
-const both_days = "d0 d1 d2 d3 s0 s1 s2 s3 s4 s5"
-
-// The move went on the next morning, and the pilot was saved in between.
-fn two_days(has_usb: Bool = false) {
-  batch("s", 6, o_clock(15), on_usb: if has_usb { [5][..] } else { [] })
-  batch("d", 4, day + o_clock(9), on_usb: if has_usb { [3][..] } else { [] })
-  script("pilot", o_clock(20))
-}
-
 test "every span that's named is repaired, in any order" with scenarios {
   on_machine(() => {
     two_days()
@@ -939,18 +862,6 @@ test "a restored date is earlier than all of the spans" with scenarios {
   })
 }
 
-// An earlier version wrote this. It took d0 to d3 for a second batch, had no copy of d3, and kept
-// every 644 as deliberate, since s2 was at 666.
-const older_record: [u8] = embed "golden/record-v2.json"
-
-// Leaves `new` and its record as that version did.
-fn repaired_by_older_version() {
-  for name in ["s0", "s1", "d0", "d1", "d2"] { script(name, written(name)) }
-  script("s2", written("s2"), mode: 0o664)
-  script("d3", o_clock(17) + 3, backup: "usb")
-  put_record(older_record)
-}
-
 test "an older record keeps the batches that it has" with scenarios {
   on_machine(() => {
     repaired_by_older_version()
@@ -1004,8 +915,6 @@ fn rolled_back(drafts: Path = "old/drafts") {
   }
 }
 
-const first_batch = "s0 s1 s2 s3 s4 s5"
-
 test "scripts that were rolled back together keep their dates" with scenarios {
   on_machine(() => {
     rolled_back()
@@ -1055,14 +964,6 @@ test "a later run keeps the locks that a further batch showed, even if it's gone
     run_ok("apply new {each("usb", "old usb")} --record u {each("", first_day)}")
     expect state("new/s5") == (written("s5"), 0o600)
   })
-}
-
-fn burst_line(files: Int, options: Str) -> Text {
-  "Another burst: {files} files. If it was part of the move, use: {options}"
-}
-
-fn bursts_in(output: Str) -> List<Text> {
-  output.lines().filter(line => line.starts_with("Another burst")).map(line => Text(line))
 }
 
 test "a further batch is listed after the summary, in every run" with scenarios {
@@ -1182,8 +1083,6 @@ test "files that were all locked alike stay so, once the move's mode is named" w
     expect modes_now() == "600 600 600 600 600 600"
   })
 }
-
-type Rights = Mode where it <= 0o777
 
 // The owner can always read a file, so that the program can too.
 data Modes { saved: Rights, now: Rights, is_on_usb: Bool, is_saved_since: Bool }
@@ -1323,47 +1222,6 @@ test "a kept mode brings a hint after any bursts, unless the move's mode is know
   })
 }
 
-// These dates are at 10:00 on the first of a month of 2025.
-const march = o_clock(10) - 378 * day
-const may = o_clock(10) - 317 * day
-const june = o_clock(10) - 286 * day
-const july = o_clock(10) - 256 * day
-
-// Puts a, b and c in the episode's folder, and x, y and z in contracts.
-fn six_scripts(top: Path, first: Int, step: Int, mode: Mode, episode: Str = "ep1") {
-  for n, name in ["a", "b", "c", "x", "y", "z"] {
-    folder = if n < 3 { episode } else { "contracts" }
-    put("{top}/{folder}/{name}", "INT. {name}", first + n * step, mode)
-  }
-}
-
-fn careful_backup(top: Path, episode: Str = "ep1", mode: Mode = 0o664) {
-  six_scripts(top, -430 * day, day, mode, episode)
-  stamp_backup(top, episode)
-}
-
-fn stamp_backup(top: Path, episode: Str) {
-  put_folder("{top}/{episode}", june, 0o2775)
-  put_folder("{top}/contracts", july, 0o700)
-  put_folder(top, march, 0o700)
-}
-
-// Makes `new` as the move left it, and its careful backup `old`.
-fn two_folders(old_episode: Str = "ep1") {
-  careful_backup("old", old_episode)
-  six_scripts("new", o_clock(15), 1, 0o644)
-  stamp_two_folders(old_episode)
-}
-
-// Gives those folders their dates and modes. Adding a file redates one, so call it again after
-// that.
-fn stamp_two_folders(old_episode: Str = "ep1") {
-  stamp_backup("old", old_episode)
-  put_folder("new/ep1", o_clock(15) + 2)
-  put_folder("new/contracts", o_clock(15) + 5)
-  put_folder("new", o_clock(15) + 3)
-}
-
 const both_entries = """
   contracts/
     date 2026-03-14 15:00:05 -> 2025-07-01 10:00:00
@@ -1398,9 +1256,6 @@ test "a folder without a match is only listed if it has the move's date" with sc
     expect output.ends_with("2 of 3 folders would be repaired.\n")
   })
 }
-
-// Whether everything below `new` has the date and the mode that it has in `old`.
-fn is_as_in_old() -> Bool { states("new")[1..] == states("old")[1..] }
 
 test "folders get their dates and modes back, but the top is left alone" with scenarios {
   on_machine(() => {
@@ -1514,13 +1369,6 @@ test "nothing gains a right below a folder until it has lost one" with scenarios
     run_ok(apply_command)
     expect is_as_in_old()
   })
-}
-
-const february_20 = o_clock(9) - 22 * day
-
-fn careless_usb() {
-  six_scripts("usb", february_20, 0, 0o644)
-  for name in ["ep1", "contracts"] { put_folder("usb/{name}", february_20) }
 }
 
 test "a later run replaces the dates that folders got from a careless backup" with scenarios {
@@ -2231,8 +2079,6 @@ fn after_part(now: States, whole: States, only: [Text]) -> (States, Bool) {
   (expected, is_held)
 }
 
-const scripts: List<Text> = ["ep1/a", "ep1/b", "ep1/c", "contracts/x", "contracts/y", "contracts/z"]
-
 test "undo leaves alone a file that was merged with a backup's, and says why" with scenarios {
   on_machine(() => {
     two_folders()
@@ -2351,17 +2197,6 @@ test "a running command doesn't change a file that has just got an outside name"
   })
 }
 
-// Adds a file to `old`, with this mode and this day of February 2025, and to `new` as it was moved.
-fn add_file(path: Str, contents: Str, february: Int, mode: Mode) {
-  put(below("old", path), contents, march + (february - 29) * day, mode)
-  put(below("new", path), contents, o_clock(15) + 3)
-}
-
-fn add_folder(path: Str, february: Int, mode: Mode) {
-  put_folder(below("old", path), march + (february - 29) * day, mode)
-  put_folder(below("new", path), o_clock(15) + 3)
-}
-
 test "a private folder of subfolders doesn't take the mode of an inbox" with scenarios {
   on_machine(() => {
     two_folders()
@@ -2435,16 +2270,6 @@ test "a renumbered folder isn't held to its path by a file that both had" with s
     run_ok(apply_command)
     expect state("new/ep2") == (june, 0o2775)
   })
-}
-
-const edit_date = 6 * day + o_clock(12)
-
-fn edit_file(path: Str, contents: Str) {
-  put(below("new", path), contents, edit_date, mode_of(below("new", path)))
-}
-
-fn add_line(path: Str) {
-  edit_file(path, (read_file("new/{path}") else panic("it's missing")) + "\nFADE OUT.")
 }
 
 // Stands in for a .docx, whose bytes say nothing of its text.
