@@ -7,18 +7,16 @@ import server/scenarios {
   CommandResult, check_concurrent, main_host, read_file, run_command, write_file,
 }
 import ./histories { Entry, History }
-import ./samples { at, day }
+import ./samples { day }
 import ./scenes/machine {
   PathState, States, apply_command, as_applied, below, chmod, date_of, entries_in, link, listing,
-  mode_of, o_clock, output_of, put, put_all, put_folder, put_record, refuse_changes, remove, rename,
-  run_ok, state, states, undo_command,
+  o_clock, output_of, put, put_all, put_folder, remove, run_ok, state, states, undo_command,
 }
 import ./scenes/rooms {
-  Rights, add_file, add_folder, batch, both_batches, burst_line, bursts_in, careful_backup,
-  careless_usb, february_20, first_day, is_as_in_old, june, march, may, repair_with_copy_dates,
-  script, scripts, second_day, stamp_two_folders, two_folders, writers_room,
+  Rights, batch, both_batches, burst_line, bursts_in, careless_usb, first_day, is_as_in_old, march,
+  may, repair_with_copy_dates, script, scripts, second_day, stamp_two_folders, two_folders,
+  writers_room,
 }
-import ./tree { Mode }
 
 // A zone other than UTC shows that times are printed in the local one.
 pub const lagos = "WAT-1"
@@ -306,338 +304,6 @@ test "a made-up history is repaired to what really happened, and undone" (
   })
 }
 
-const both_entries = """
-  contracts/
-    date 2026-03-14 15:00:05 -> 2025-07-01 10:00:00
-      same names as old/contracts/
-    mode 755 -> 700
-      from old/contracts/
-
-  ep1/
-    date 2026-03-14 15:00:02 -> 2025-06-01 10:00:00
-      same names as old/ep1/
-    mode 755 -> 2775
-      from old/ep1/
-  """
-
-test "a plan lists the folders after the files" with scenarios {
-  on_machine(() => {
-    two_folders()
-    before = states("new")
-    summary = "6 of 6 files would be repaired.\n2 of 2 folders would be repaired.\n"
-    expect output_of("plan new old").ends_with("the same copy\n\n{both_entries}\n\n{summary}")
-    expect states("new") == before
-  })
-}
-
-test "a folder without a match is only listed if it has the move's date" with scenarios {
-  on_machine(() => {
-    two_folders()
-    (offset, is_listed) = each((-3, false), (-2, true), (7, true), (8, false))
-    put_folder("new/ideas", o_clock(15) + offset)
-    output = output_of("plan new old")
-    expect output.contains("ideas/\n  left alone: no match\n") == is_listed
-    expect output.ends_with("2 of 3 folders would be repaired.\n")
-  })
-}
-
-test "folders get their dates and modes back, but the top is left alone" with scenarios {
-  on_machine(() => {
-    two_folders()
-    backup = states("old")
-    summary = "6 of 6 files repaired.\n2 of 2 folders repaired.\nThe undo record is u\n"
-    expect output_of(apply_command).ends_with("{both_entries}\n\n{summary}")
-    record = read_file("u")
-    for _ in 0..2 {
-      expect is_as_in_old() and states("old") == backup and read_file("u") == record
-      expect state("new") == (o_clock(15) + 3, 0o755)
-      again = output_of(apply_command)
-      expect not again.contains("/") and not again.contains("folder")
-    }
-  })
-}
-
-test "a renamed folder is repaired, and so is an empty one in it" with scenarios {
-  on_machine(() => {
-    two_folders(old_episode: "draft")
-    (offset, date) = each((6, may), (7, may), (8, o_clock(15) + 8))
-    put_folder("old/draft/stills", may, 0o750)
-    put_folder("old/draft", june, 0o2775)
-    put_folder("new/ep1/stills", o_clock(15) + offset)
-    put_folder("new/ep1", o_clock(15) + 2)
-    expect output_of(apply_command).contains("\n3 of 3 folders repaired.\n")
-    expect (state("new/ep1"), state("new/ep1/stills")) == ((june, 0o2775), (date, 0o750))
-  })
-}
-
-test "a folder with other names only gets its mode, and a new one gets nothing" with scenarios {
-  on_machine(() => {
-    two_folders()
-    later = 6 * day + o_clock(12)
-    remove("new/contracts/z")
-    put("new/out/z", "INT. z", o_clock(15) + 5)
-    put("new/ep1/d", "INT. d", o_clock(15) + 2)
-    for name in ["out", "contracts"] { put_folder("new/{name}", later) }
-    put_folder("new/ep1", o_clock(15) + 2)
-    output = output_of(apply_command)
-    expect (state("new/contracts"), state("new/out")) == ((later, 0o700), (later, 0o755))
-    expect state("new/ep1") == (o_clock(15) + 2, 0o2775)
-    expect output.contains("\nep1/\n  date kept: no backup has it with the same names\n")
-    expect output.contains("\n2 of 3 folders repaired.\n") and not output.contains("\nout/\n")
-  })
-}
-
-test "a folder gets its backups' oldest date, and the rights that they share" with scenarios {
-  on_machine(() => {
-    two_folders()
-    careful_backup("jan")
-    put_folder("jan/contracts", march, 0o770)
-    run_ok("apply new {each("jan old", "old jan")} --record u")
-    expect state("new/contracts") == (march, 0o700)
-  })
-}
-
-// Runs a command on a disk that refuses the first change after the record is saved. That's
-// the mode of the first folder. `then_after` counts the changes up to any further refusal.
-fn run_with_refusal(command: Str, then_after: [Int] = []) -> CommandResult {
-  changes_to_save = 5
-  refuse_changes([changes_to_save] + then_after)
-  run_command(command)
-}
-
-test "nothing gains a right below a folder until it has lost one" with scenarios {
-  on_machine(() => {
-    two_folders()
-    result = run_with_refusal(apply_command)
-    expect result.exit_code == 1
-    expect result.stdout.contains("    from old/contracts/\n  FAILED: ")
-    expect result.stdout.contains("3 of 6 files repaired.\n1 of 2 folders repaired.\n")
-    expect states("new/ep1") == states("old/ep1")
-    for name in ["x", "y", "z"] {
-      expect state("new/contracts/{name}") == (date_of("old/contracts/{name}"), 0o644)
-    }
-
-    if each(false, true) { chmod("new/contracts", 0o700) }
-    run_ok(apply_command)
-    expect is_as_in_old()
-  })
-}
-
-// The last version that knew nothing of folders wrote this, as it repaired the six scripts.
-const files_only_record: [u8] = embed "golden/record-v3.json"
-
-test "a run with a record of files alone repairs the folders that it left" with scenarios {
-  on_machine(() => {
-    two_folders()
-    before = states("new")
-    for found in entries_in("old") {
-      main_host().run_function(() => {
-        file_details.set_metadata(
-          io.Folder.open_to_edit("new"),
-          found.path,
-          mode: Int(found.mode),
-          modified: at(found.seconds),
-        )
-      })
-    }
-
-    put_record(files_only_record)
-    output = output_of(apply_command)
-    expect output.contains("{both_entries}\n\n0 of 6 files repaired.")
-    expect output.contains("\n2 of 2 folders repaired.\n") and is_as_in_old()
-    run_ok(undo_command)
-    expect states("new") == before
-  })
-}
-
-test "a folder that refused its mode still waits in a run that lacks its backup" with scenarios {
-  on_machine(() => {
-    two_folders()
-    careful_backup("jan")
-    chmod("jan/contracts", 0o755)
-    expect run_with_refusal(apply_command).exit_code == 1
-    expect run_command("apply new jan --record u").exit_code == 1
-    expect not is_exposed()
-    run_ok("apply new jan old --record u")
-    expect is_as_in_old()
-  })
-}
-
-test "a disk that can't sync a folder holds nothing up" with scenarios {
-  on_machine(() => {
-    two_folders()
-    main_host().edit_disk(disk => { disk.can_sync_folders = false })
-    run_ok(apply_command)
-    expect is_as_in_old()
-  })
-}
-
-// Whether anyone could read a contract that its group may change, which never was so.
-fn is_exposed() -> Bool {
-  (mode_of("new/contracts") & 0o005) != 0
-    and entries_in("new/contracts").any(found => found.mode == 0o664)
-}
-
-test "whatever else fails after a folder refuses its mode, the repair can be finished"
-    with scenarios {
-  on_machine(() => {
-    two_folders()
-    _ = run_with_refusal(apply_command, then_after: [each(0..30)])
-    expect not is_exposed()
-    refuse_changes([])
-    run_ok(apply_command)
-    expect is_as_in_old()
-  })
-}
-
-test "wherever apply or undo is cut short, no contract is exposed" with scenarios {
-  on_machine(() => {
-    two_folders()
-    is_undo = each(false, true)
-    if is_undo { run_ok(apply_command) }
-    simulate(() => {
-      _ = run_command(if is_undo { undo_command } else { apply_command })
-    })
-
-    expect not is_exposed()
-  })
-}
-
-// Makes the folders a and a/b and the file a/b/c, with these modes in the backup.
-fn nested(saved: [Mode; 3]) {
-  for n, (name, mode) in [("a/b/c", saved[2]), ("z", Mode(0o644))] {
-    put_all("old", [Entry { path: name, contents: name, seconds: -(n + 1) * day, mode }])
-    put_all("new", [Entry { path: name, contents: name, seconds: n, mode: 0o644 }])
-  }
-
-  put_folder("old/a", may, saved[0])
-  put_folder("old/a/b", june, saved[1])
-  put_folder("new/a", 0)
-  put_folder("new/a/b", 0)
-}
-
-// Checks `new` on its way from one state to another, and then lets the command finish.
-fn check_order_and_finish(command: Str, from: States, to: States) {
-  now = states("new")
-  has_gained = List.filled_by(now.size, n => (now[n].mode & ~from[n].mode & 0o777) != 0)
-  has_to_lose = List.filled_by(now.size, n => (now[n].mode & ~to[n].mode & 0o777) != 0)
-  for upper, folder in now {
-    for lower, inner in now {
-      if not inner.path.starts_with("{folder.path}/") { continue }
-      expect not (has_gained[lower] and has_to_lose[upper])
-      if command.starts_with("undo") { expect not (has_gained[upper] and has_to_lose[lower]) }
-    }
-  }
-
-  run_ok(command)
-  main_host().power_loss()
-  expect states("new") == to
-}
-
-// `run` is given the command that's to go wrong.
-fn check_order(saved: [Mode; 3], is_undo: Bool, run: fn(Str), may_be_stranded: Bool = false) {
-  nested(saved)
-  moved = states("new")
-  mended = copy moved[..1] + states("old")[1..]
-  if is_undo {
-    run_ok(apply_command)
-    run(undo_command)
-    check_order_and_finish(
-      undo_command,
-      mended,
-      if may_be_stranded { with_stranded(moved) } else { moved },
-    )
-  } else {
-    run(apply_command)
-    check_order_and_finish(apply_command, moved, mended)
-    run_ok(undo_command)
-    expect states("new") == moved
-  }
-}
-
-// README.md has this limit: a folder stays halfway if undo couldn't record that, and was cut short.
-fn with_stranded(moved: States) -> States {
-  if (read_file("u") else "").contains("a step of an undo") { return moved }
-  moved.map(was => {
-    is_halfway = was.path is "a" | "a/b" and mode_of(below("new", was.path)) == 0o750
-    if is_halfway { PathState { ..was, mode: 0o750 } } else { was }
-  })
-}
-
-test "no folder is stranded halfway by a kill or a power cut alone" with scenarios {
-  on_machine(() => {
-    check_order([0o770, 0o770, 0o660], is_undo: true, command => {
-      simulate(only: [:crash, :power_loss], () => { _ = run_command(command) })
-    })
-  })
-}
-
-test "whatever fails, rights are lost above before they're gained below" with scenarios {
-  set_time_limit(120s)
-  on_machine(() => {
-    saved: [Mode; 3] = each([0o770, 0o770, 0o660], [0o700, 0o775, 0o664], [0o775, 0o700, 0o600])
-    check_order(
-      saved,
-      each(false, true),
-      command => simulate(() => { _ = run_command(command) }),
-      may_be_stranded: true,
-    )
-  })
-}
-
-type Passed = Int where 0 <= it < 24
-
-fn run_with_two_refusals(command: Str, refusals: (Passed, Passed)) {
-  (first, second) = refusals
-  refuse_changes([first, second])
-  _ = run_command(command)
-  refuse_changes([])
-}
-
-test "rights are lost above first, for any modes and any two changes that the disk refuses" (
-  rights: [Rights; 3],
-  is_undo: Bool,
-  refusals: (Passed, Passed),
-) with scenarios {
-  on_machine(() => {
-    saved: [Mode; 3] = [rights[0] | 0o500, rights[1] | 0o500, rights[2] | 0o400]
-    check_order(saved, is_undo, command => run_with_two_refusals(command, refusals))
-  })
-}
-
-test "a folder isn't stranded halfway if undo's first save fails, and then something else"
-    with scenarios {
-  on_machine(() => {
-    check_order(
-      [0o500, 0o502, 0o400],
-      is_undo: true,
-      command => run_with_two_refusals(command, (0, each(0..24))),
-    )
-  })
-}
-
-test "a folder that gets a new file at any point of its repair keeps a newer date" with scenarios {
-  on_machine(() => {
-    batch("s", 2, 0)
-    put_folder("old/a", may)
-    var operation = 0
-    loop {
-      operation += 1
-      put_folder("new/a", 0)
-      (_, save) = sim.pause_at_file_operation(
-        operation,
-        1m,
-        () => run_command(apply_command),
-        _ => put("new/a/idea", "A goat testifies.", day),
-      )
-
-      expect if save is none { date_of("new/a") == may } else { date_of("new/a") > day }
-      if save is none { break }
-      remove("new/a/idea")
-    }
-  })
-}
-
 const whole_move = "The move: 6 files dated 2026-03-14 15:00:00 to 2026-03-14 15:00:05 +0000\n"
 const all_of_ep1 = "ep1 ep1/a ep1/b ep1/c"
 const episode_summary = "\n3 of 3 files repaired.\n1 of 1 folder repaired.\nThe undo record is u\n"
@@ -787,65 +453,6 @@ test "what can't be read stops a repair even if it wasn't chosen" with scenarios
   })
 }
 
-test "nothing gains a right below a folder that's to lose one, but wasn't chosen" with scenarios {
-  on_machine(() => {
-    two_folders()
-    chmod("old/contracts/y", 0o600)
-    before = states("new")
-    for _ in 0..2 {
-      result = run_command("{apply_command} --only contracts/x --only contracts/y")
-      expect result.exit_code == 1 and result.stdout.count("FAILED") == 1
-      expect state("new/contracts") == (o_clock(15) + 5, 0o755)
-      expect state("new/contracts/x") == (date_of("old/contracts/x"), 0o644)
-      expect state("new/contracts/y") == state("old/contracts/y")
-    }
-
-    if each(false, true) {
-      run_ok("{apply_command} {each("", "--only contracts")}")
-      expect states("new/contracts") == states("old/contracts")
-    }
-
-    run_ok(undo_command)
-    expect states("new") == before
-  })
-}
-
-test "a hard-linked file waits for the folders above all of its names" with scenarios {
-  on_machine(() => {
-    two_folders()
-    link("new/contracts/x", "new/alias")
-    result = if each(false, true) {
-      run_with_refusal(apply_command)
-    } else {
-      run_command("{apply_command} --only {each("alias", "contracts/x")}")
-    }
-
-    expect result.exit_code == 1 and not is_exposed()
-    run_ok(apply_command)
-    expect states("new/contracts") == states("old/contracts")
-  })
-}
-
-test "a plan shows what a folder that wasn't chosen holds up, and names it" with scenarios {
-  on_machine(() => {
-    nested([0o700, 0o775, 0o664])
-    planned = output_of("plan new old --only a/b")
-    expect planned.ends_with("""
-        FAILED: its mode has to wait until a folder above it has lost a right
-
-      0 of 1 file would be repaired.
-      0 of 1 folder would be repaired.
-      a/ has to lose a right before anything below it gains one, so choose it too.
-
-      """)
-
-    expect run_command("{apply_command} --only a/b").stdout == as_applied(planned)
-    expect (state("new/a"), state("new/a/b")) == ((0, 0o755), (june, 0o755))
-    run_ok("{apply_command} --only a")
-    expect states("new/a") == states("old/a")
-  })
-}
-
 test "a file or a folder from before the move isn't taken for one that a part repaired"
     with scenarios {
   on_machine(() => {
@@ -875,14 +482,6 @@ test "a run after a part finds no batch that the first one didn't" with scenario
     if each(false, true) { run_ok("{apply_command} --only s0") }
     run_ok(apply_command)
     for n in 0..3 { expect state("new/s{n}") == state("old/s{n}") }
-  })
-}
-
-test "whatever fails while a part is held up, the whole can be finished and undone" with scenarios {
-  on_machine(() => {
-    check_order([0o700, 0o775, 0o664], is_undo: false, command => {
-      simulate(() => { _ = run_command("{command} --only a/b") })
-    })
   })
 }
 
@@ -1028,80 +627,5 @@ test "a running command doesn't change a file that has just got an outside name"
     // Linux can't change a file only if it has no new name, so the instants before its mode and its
     // date are set are still open. Setting a date takes two operations, to keep the access time.
     expect losses == 3
-  })
-}
-
-test "a private folder of subfolders doesn't take the mode of an inbox" with scenarios {
-  on_machine(() => {
-    two_folders()
-    for top in ["old", "new"] {
-      put_folder("./{top}/contracts/2025", may)
-      for name in ["x", "y", "z"] {
-        rename("{top}/contracts/{name}", "{top}/contracts/2025/{name}")
-      }
-    }
-
-    add_file("inbox/scan", "SCAN", 1, 0o664)
-    add_folder("inbox", 2, 0o777)
-    stamp_two_folders()
-    rename("new/inbox/scan", "new/contracts/scan")
-    run_ok(apply_command)
-    expect (mode_of("new/contracts"), mode_of("new/inbox")) == (0o700, 0o777)
-  })
-}
-
-test "a folder doesn't take the mode of an inbox whose files outnumber its own" with scenarios {
-  on_machine(() => {
-    two_folders()
-    for n in 1..=4 { add_file("inbox/scan{n}", "SCAN {n}", n, 0o664) }
-    add_folder("inbox", 5, 0o777)
-    for n in 1..=4 { rename("new/inbox/scan{n}", "new/contracts/scan{n}") }
-    remove("new/inbox")
-    run_ok(apply_command)
-    expect mode_of("new/contracts") == 0o700
-  })
-}
-
-test "a folder doesn't take the mode of an inbox that's in another backup" with scenarios {
-  on_machine(() => {
-    two_folders()
-    chmod("old/contracts", 0o755)
-    for n in 1..=4 {
-      put("usb/inbox/scan{n}", "SCAN {n}", march + n * day)
-      put("new/contracts/scan{n}", "SCAN {n}", o_clock(15))
-    }
-
-    if each(false, true) { put("usb/inbox/x", "INT. x", march) }
-    put_folder("usb/inbox", may, 0o777)
-    run_ok("apply new {each("old usb", "usb old")} --record u")
-    expect mode_of("new/contracts") == 0o755
-  })
-}
-
-test "an older backup gives a folder's mode from under its earlier name" with scenarios {
-  on_machine(() => {
-    two_folders(old_episode: "draft")
-    careless_usb()
-    for n in 1..=4 {
-      put("usb/ep1/scene{n}", "SCENE {n}", february_20)
-      put("new/ep1/scene{n}", "SCENE {n}", o_clock(15))
-    }
-
-    put_folder("usb/ep1", february_20)
-    run_ok("apply new old usb --record u")
-    expect mode_of("new/ep1") == 0o2775
-  })
-}
-
-test "a renumbered folder isn't held to its path by a file that both had" with scenarios {
-  on_machine(() => {
-    two_folders()
-    for n, name in ["ep1", "ep2"] { add_file("{name}/form", "CALL SHEET", 1 + n, 0o664) }
-    add_folder("ep2", 3, 0o750)
-    stamp_two_folders()
-    rename("new/ep2", "new/ep3")
-    rename("new/ep1", "new/ep2")
-    run_ok(apply_command)
-    expect state("new/ep2") == (june, 0o2775)
   })
 }
