@@ -7,9 +7,12 @@ import server/scenarios {
 import ./histories { Entry, History }
 import ./samples { day }
 import ./scenes/machine {
-  apply_command, as_applied, entries_in, listing, put, put_all, run_ok, undo_command,
+  apply_command, as_applied, chmod, entries_in, listing, mode_of, output_of, put, put_all, remove,
+  run_ok, states, undo_command,
 }
-import ./scenes/rooms { both_batches, repair_with_copy_dates, writers_room }
+import ./scenes/rooms {
+  both_batches, is_as_in_old, repair_with_copy_dates, two_folders, writers_room,
+}
 
 // A zone other than UTC shows that times are printed in the local one.
 pub const lagos = "WAT-1"
@@ -82,6 +85,22 @@ test "a plan lists each repair with its evidence" with scenarios {
 
         """,
     }
+  })
+}
+
+test "a restored mode leaves out set-user-ID, and the report says so" with scenarios {
+  on_machine(() => {
+    two_folders()
+    chmod("old/ep1/a", 0o4755)
+    expect output_of(apply_command).contains("""
+        mode 644 -> 755
+          from the same copy
+          without its set-user-ID and set-group-ID bits
+
+      ep1/b
+      """)
+
+    expect mode_of("new/ep1/a") == 0o755
   })
 }
 
@@ -199,6 +218,27 @@ test "a backup has to exist, and to be apart from the folder" with scenarios {
       exit_code: 2,
       stderr: "dates-back: {backup}: a backup can't overlap the folder to repair\n",
     }
+  })
+}
+
+test "the repairs stand if the disk is too full to mark them, and can be undone" with scenarios {
+  on_machine(() => {
+    two_folders()
+    moved = states("new")
+
+    // A trial shows how large the record is. Saving it again takes room for two.
+    for command in [apply_command, undo_command] { run_ok(command) }
+    size = (read_file("u") else panic("it was saved")).size
+    remove("./u")
+    main_host().edit_disk(disk => { disk.free_bytes = size * 3 / 2 })
+
+    applied = run_command(apply_command)
+    expect applied.stdout.contains("\n6 of 6 files repaired.\n2 of 2 folders repaired.\n")
+    expect (applied.exit_code, applied.stderr) == (1, "dates-back: u: the disk is full\n")
+    expect is_as_in_old()
+    main_host().edit_disk(disk => { disk.free_bytes = 1_000_000 })
+    run_ok(undo_command)
+    expect states("new") == moved
   })
 }
 

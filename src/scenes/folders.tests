@@ -10,8 +10,8 @@ import ./machine {
   put_record, remove, rename, run_ok, state, states, undo_command,
 }
 import ./rooms {
-  add_file, add_folder, batch, careful_backup, careless_usb, february_20, is_as_in_old, june, march,
-  may, stamp_two_folders, two_folders,
+  add_file, add_folder, batch, careful_backup, careless_usb, february_20, is_as_in_old, july, june,
+  march, may, stamp_two_folders, two_folders,
 }
 
 // ---- Dates and modes ----
@@ -104,6 +104,31 @@ test "a folder gets its backups' oldest date, and the rights that they share" wi
     put_folder("jan/contracts", march, 0o770)
     run_ok("apply new {each("jan old", "old jan")} --record u")
     expect state("new/contracts") == (march, 0o700)
+  })
+}
+
+test "the report says what a folder's backups give it, if they differ" with scenarios {
+  on_machine(() => {
+    two_folders()
+    careful_backup("jan")
+    for name in ["ep1", "contracts"] { chmod("jan/{name}", 0o770) }
+    chmod("new/ep1", 0o750)
+    expect output_of("apply new old jan --record u").contains("""
+      contracts/
+        date 2026-03-14 15:00:05 -> 2025-07-01 10:00:00
+          same names as old/contracts/
+        mode 755 -> 700
+          from old/contracts/ and jan/contracts/
+          they differ, so it gets only the rights that they share
+
+      ep1/
+        date 2026-03-14 15:00:02 -> 2025-06-01 10:00:00
+          same names as old/ep1/
+        mode kept: 750 looks deliberate, though old/ep1/ and jan/ep1/ give 770
+
+      """)
+
+    expect (state("new/ep1"), state("new/contracts")) == ((june, 0o750), (july, 0o700))
   })
 }
 

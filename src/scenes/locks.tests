@@ -81,6 +81,22 @@ test "a further batch's folder keeps its date, but shows that others were locked
   })
 }
 
+test "if no folder has the move's date, none gains a right unless its mode is named"
+    with scenarios {
+  on_machine(() => {
+    two_folders()
+    december_1 = july + 153 * day
+    put_folder("new/ep1", edit_date)
+    put_folder("new/contracts", december_1)
+    contracts = "contracts/\n  date kept: it's from before the move\n  mode 755 -> 700\n"
+    episode = "ep1/\n  date kept: it changed since the move\n"
+    output = output_of("plan new old")
+    expect output.contains(contracts)
+    expect output.contains("{episode}  mode kept: 755 looks deliberate, though old/ep1/ has 2775\n")
+    expect output_of("plan new old --moved-mode 644").contains("{episode}  mode 755 -> 2775\n")
+  })
+}
+
 test "spans that miss the move start no record, though everything looks locked" with scenarios {
   on_machine(() => {
     two_folders()
@@ -172,6 +188,17 @@ test "the record keeps the last mode that was named, even by a run with no repai
       .ends_with("The undo record is u\n")
     run_ok("apply new usb --record u")
     expect state("new/s5") == (written("s5"), 0o600)
+  })
+}
+
+test "the last --moved-mode on the command line counts" with scenarios {
+  on_machine(() => {
+    two_folders()
+    run_ok("{apply_command} --moved-mode 644 --moved-mode 664")
+    expect modes_now() == "644 644 644 644 644 644"
+    expect (mode_of("new/ep1"), mode_of("new/contracts")) == (0o755, 0o700)
+    run_ok("{apply_command} --moved-mode 664 --moved-mode 644")
+    expect is_as_in_old()
   })
 }
 

@@ -3,16 +3,27 @@ import server/scenarios { read_file, run_command }
 import ../main { lagos, on_machine }
 import ../samples { day }
 import ./machine {
-  apply_command, date_of, entries_in, listing, o_clock, output_of, put, rename, run_ok,
+  apply_command, date_of, entries_in, listing, o_clock, output_of, put, rename, run_ok, states,
   undo_command,
 }
 import ./rooms {
-  batch, both_batches, both_days, burst_line, bursts_in, first_batch, first_day, redated,
+  batch, both_batches, both_days, burst_line, bursts_in, first_batch, first_day, march, redated,
   repair_with_copy_dates, repaired_by_older_version, script, second_day, two_batches, two_days,
-  writers_room, written,
+  two_folders, writers_room, written,
 }
 
 // ---- A move that is detected ----
+
+test "apply changes nothing and starts no record if the backups show no move" with scenarios {
+  on_machine(() => {
+    two_folders()
+    put("other/menu", "JOLLOF", march - 28 * day)
+    before = states("new")
+    expect output_of("apply new other --record u {each("", "--moved-mode 644")}")
+      == "No move found: the backups don't contradict any burst of dates.\n"
+    expect states("new") == before and read_file("u") is none
+  })
+}
 
 test "a doubtful burst is only repaired if it's named" with scenarios {
   on_machine(lagos, () => {

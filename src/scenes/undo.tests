@@ -6,10 +6,10 @@ import ../histories { Access }
 import ../main { lagos, on_machine }
 import ../samples { day }
 import ./machine {
-  apply_command, below, chmod, date_of, link, listing, mode_of, o_clock, output_of, put, put_folder,
-  remove, rename, run_ok, state, states, undo_command,
+  PathState, apply_command, below, chmod, date_of, link, listing, mode_of, o_clock, output_of, put,
+  put_folder, remove, rename, run_ok, state, states, undo_command,
 }
-import ./rooms { scripts, two_folders, writers_room }
+import ./rooms { add_line, edit_date, june, scripts, two_folders, writers_room }
 
 // ---- Files ----
 
@@ -200,6 +200,35 @@ test "a later undo puts back the files of a snapshot that has been removed" with
     main_host().run_function(() => io.remove_tree("snap"))
     run_ok(undo_command)
     expect states("new") == moved
+  })
+}
+
+test "undo keeps a folder closed over a linked file, and finishes once the links are gone"
+    with scenarios {
+  on_machine(() => {
+    two_folders()
+    moved = states("new")
+    run_ok(apply_command)
+    add_line("ep1/a")
+    put_folder("new/ep1", june, 0o2775)  // An edit in place doesn't redate the folder.
+    link("new/ep1/a", "./a")
+    link("new/contracts/x", "./x")
+    undone = run_command(undo_command)
+    expect undone.exit_code == 1
+    for path in ["ep1/a", "contracts/x"] {
+      expect undone.stdout.contains("{path}\n  FAILED: it has another name outside the folder\n")
+    }
+
+    expect undone.stdout.contains(
+      "\ncontracts/\n  FAILED: it stays closed until what's below it has been put back\n"
+    )
+
+    expect state("new/contracts") == (o_clock(15) + 5, 0o700)
+    remove("./a")
+    remove("./x")
+    expect output_of(undo_command).contains("ep1/a\n  left alone: it was saved since the repair\n")
+    edited = PathState { path: "ep1/a", date: edit_date, mode: 0o664 }
+    expect states("new") == moved.map(was => if was.path == edited.path { edited } else { was })
   })
 }
 
