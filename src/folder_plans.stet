@@ -2,15 +2,13 @@
 import system { FileTime }
 import ./backups { Backup }
 import ./bursts { Move }
+import ./earlier_runs { Past, Redatings }
 import ./folders { Match, Verdict }
-import ./grants { Grants }
 import ./modes { Baseline }
 import ./order
 import ./origins
-import ./plans
 import ./records { Change, Record, folder_changes_in }
 import ./selections { Selection }
-import ./stopgaps { GivenDates }
 import ./tree { FileId, Folder, Mode, Tree }
 
 pub data FolderPlan {
@@ -106,7 +104,8 @@ pub fn FolderEvidence.plan(self, record: Record?) -> FolderPlan {
     now = verdict.folder
     verdict.state().date == now.date
       or (not bursts.is_well_after(now.date, @move.last)
-        and (bursts.is_near(now.date, @move) or plans.is_redated(now, folder_changes_in(record))))
+        and (bursts.is_near(now.date, @move)
+          or earlier_runs.is_redated(now, folder_changes_in(record))))
   }
 
   // If the move's mode is named, a folder that lacks one of its rights gains no right.
@@ -120,7 +119,7 @@ pub fn FolderEvidence.plan(self, record: Record?) -> FolderPlan {
   // had.
   claim if @named_mode is none {
     shown_modes =
-      plans.modes_of_move(@folders, @move.within_two_seconds(), folder_changes_in(record))
+      earlier_runs.modes_of_move(@folders, @move.within_two_seconds(), folder_changes_in(record))
     every verdict in result.verdicts {
       if shown_modes.is_empty()
           or any other in shown_modes { (other & ~verdict.folder.mode & 0o666) != 0 } {
@@ -145,10 +144,10 @@ pub fn FolderEvidence.plan(self, record: Record?) -> FolderPlan {
   near = @move.within_two_seconds()
   changes = folder_changes_in(record)
   named = @named_mode.map(folders.mode_for_folders)
-  unrepaired = plans.before_repairs(@folders, near, changes)
+  unrepaired = earlier_runs.before_repairs(@folders, near, changes)
   usual_mode = named else @usual_mode(unrepaired, near, record)
   shown = @shown_rights(record)
-  seen = plans.modes_of_move(@folders, near, changes)
+  seen = earlier_runs.modes_of_move(@folders, near, changes)
   baseline = Baseline.new(modes.usual_mode(unrepaired, near), seen, shown | (usual_mode else 0))
   rights = named else (baseline.rights | records.rights_in(record, @move).1)
   prove if named is none and seen.is_empty() { (rights & 0o777) == 0o777 }
@@ -156,11 +155,8 @@ pub fn FolderEvidence.plan(self, record: Record?) -> FolderPlan {
     every other in seen { (other & ~rights & 0o666) == 0 }
   }
 
-  given = stopgaps.recorded_in(changes)
-  lookalikes = stopgaps.lookalikes(@folders, changes, given)
-  finished = grants.recorded_in(changes, Map())
-  verdicts =
-    @folders.map(folder => @decide(folder, near, usual_mode, rights, finished, given, lookalikes))
+  past = Past.new(@folders, changes, Map())
+  verdicts = @folders.map(folder => @decide(folder, near, usual_mode, rights, past))
   FolderPlan {
     usual_mode,
     shown_rights: if seen.is_empty() { shown } else { named else baseline.rights },
@@ -203,12 +199,10 @@ fn FolderEvidence.decide(
   near: Move,
   usual_mode: Mode?,
   rights: Mode,
-  finished: Grants,
-  given: GivenDates,
-  lookalikes: Set<Text>,
+  past: Past,
 ) -> Verdict {
   claim result.folder == folder and has_fair_date(result)
-  claim result.state().date == folder.date or false_date(folder, near, given) is not none
+  claim result.state().date == folder.date or false_date(folder, near, past.redatings) is not none
   claim if (rights & ~folder.mode) != 0 or (rights & 0o777) == 0o777 { gains_no_right(result) }
   claim if (result.granted & ~folder.mode) != 0 { gains_no_right(result) }
   claim every other: Mode {
@@ -221,18 +215,18 @@ fn FolderEvidence.decide(
   if @in_backups.has(folder.id) { return Verdict { folder, is_moved, is_in_backup: true } }
   matches = @matches.get(folder.path) else return Verdict { folder, is_moved }
   has_same_names = matches.any(found => found.saved.digest == folder.digest)
-  granted = grants.rights_of(folder, is_as_moved: is_moved and has_same_names, finished)
+  granted = past.granted(folder, is_as_moved: is_moved and has_same_names)
 
   // As for a file, a mode that was kept as deliberate is only judged again if the move's is named.
   is_locked = ((rights | granted) & ~folder.mode) != 0
-    or (@named_mode is none and stopgaps.has_kept_mode(folder, given))
+    or (@named_mode is none and past.redatings.has_kept_mode(folder))
   mode_from = folders.showing_modes(matches, usual_mode)
-  has_own_date = not is_moved and lookalikes.has(folder.path)
+  has_own_date = not is_moved and past.is_lookalike(folder)
   Verdict {
     folder,
     is_moved,
     matches,
-    date_from: if not has_own_date and false_date(folder, near, given) is some(date) {
+    date_from: if not has_own_date and false_date(folder, near, past.redatings) is some(date) {
       folders.choose_date(folder, date, matches)
     } else {
       none
@@ -244,8 +238,8 @@ fn FolderEvidence.decide(
 }
 
 // Returns the date that the move or an earlier run gave the folder, if it still has that.
-fn false_date(folder: Folder, near: Move, given: GivenDates) -> FileTime? {
+fn false_date(folder: Folder, near: Move, redatings: Redatings) -> FileTime? {
   if near.has(folder.date) { return folder.date }
   if folder.date > near.last { return none }
-  min(try stopgaps.given_date(folder, given), folder.date)
+  min(try redatings.given_date(folder), folder.date)
 }

@@ -3,13 +3,12 @@ import system { FileTime }
 import ./backups { Backup }
 import ./bursts { Burst, Move }
 import ./dates
-import ./grants
+import ./earlier_runs { Past, Redatings, is_redated, is_restored }
 import ./matching { Lead }
 import ./modes { Baseline }
 import ./records { Change, Record, State, changes_in }
 import ./selections { Selection }
-import ./stopgaps { GivenDates }
-import ./tree { Digest, File, FileId, Mode, OtherNames, Tree, first_names }
+import ./tree { File, FileId, Mode, OtherNames, Tree, first_names }
 import ./versions { Sketches, Version }
 
 pub data Verdict {
@@ -82,22 +81,6 @@ spec fn has_stopgap(file: File, changes: [Change], leads: [Lead]) -> Bool {
   }
 }
 
-// Whether one of these changes gave the file's contents its date, which its disk may have rounded.
-pub spec fn is_redated(file: File, changes: [Change]) -> Bool {
-  any change in changes {
-    change.digest == file.digest
-      and change.after.date != change.before.date
-      and records.is_stored_form(file.date, change.after.date)
-  }
-}
-
-// Whether one of these changes gave this mode to this path.
-spec fn is_restored(path: Text, mode: Mode, changes: [Change]) -> Bool {
-  any change in changes {
-    change.path == path and change.after.mode == mode and change.before.mode != mode
-  }
-}
-
 // If the file lacks a right to read or write that `other` has, it gains no right.
 spec fn stays_locked(verdict: Verdict, other: Mode) -> Bool {
   (other & ~verdict.file.mode & 0o666) == 0
@@ -144,50 +127,16 @@ pub fn find_move(moved: Tree, saved: [Tree]) -> bursts.Finding {
 
 // Returns a record's move, with any further batch that only these backups show.
 pub fn resume_move(record: Record, moved: Tree, saved: [Tree]) -> Move {
-  files = as_moved(moved, record.move, record.changes)
-  record.move.with_new_batches(files, oldest_dates(saved, record.changes))
+  files = earlier_runs.as_moved(moved, record.move, record.changes)
+  record.move.with_new_batches(files, earlier_runs.oldest_dates(saved, record.changes))
 }
 
 // Returns the bursts that may be part of the move too. The dates that `changes` gave make none.
 pub fn other_bursts(move: Move, moved: Tree, saved: [Tree], changes: [Change]) -> List<Burst> {
-  move.other_bursts(as_moved(moved, move, changes), oldest_dates(saved, changes))
-}
-
-// Returns the files as the move left them, with none of the dates that `changes` gave.
-fn as_moved(moved: Tree, move: Move, changes: [Change]) -> List<File> {
-  given = stopgaps.recorded_in(changes)
-  files = first_names(moved.files).filter(file => not stopgaps.has_given_date(file, given))
-  before_repairs(files, move, changes)
-}
-
-// The files that were repaired no longer show the move, so the record stands in for them.
-pub fn before_repairs(files: [File], move: Move, changes: [Change]) -> List<File> {
-  if changes.is_empty() { return files }
-  var found = Map.of(files, file => ((file.path, file.date), file))
-  for change in reverse changes {
-    Change { path, size, digest, before, after, .. } = change
-    key = (path, before.date)
-    if after.date != before.date and move.has(before.date) {
-      found[key] = File { path, size, date: before.date, mode: before.mode, id: (0, 0), digest }
-    } else if edit found.get(key) is some(file) {
-      file.mode = before.mode
-    }
-  }
-
-  found.values()
-}
-
-// The record also stands in for the backups that it used.
-fn oldest_dates(saved: [Tree], changes: [Change]) -> Map<Digest, FileTime> {
-  var oldest = backups.oldest_dates(saved)
-  for change in changes {
-    if change.after.date != change.before.date and change.digest is some(contents) {
-      edit date = oldest.get_or_insert(contents, change.after.date)
-      date = min(date, change.after.date)
-    }
-  }
-
-  oldest
+  move.other_bursts(
+    earlier_runs.as_moved(moved, move, changes),
+    earlier_runs.oldest_dates(saved, changes),
+  )
 }
 
 // What the identical copies say. `to_compare` lists the files whose sketches would add to that.
@@ -235,7 +184,7 @@ fn shared_files(moved: Tree, saved: [Tree]) -> Set<FileId> {
 
 // Returns the moved files that may have been edited since this backup, and so may have an earlier
 // version there. That's only of use if no careful copy of their own shows their mode.
-fn Evidence.edited_since(self, backup: Backup, given: GivenDates) -> List<File> {
+fn Evidence.edited_since(self, backup: Backup, redatings: Redatings) -> List<File> {
   var found = List<File>()
   for at, file in @files {
     is_settled = @leads[at].any(lead => {
@@ -244,18 +193,12 @@ fn Evidence.edited_since(self, backup: Backup, given: GivenDates) -> List<File> 
     })
 
     if is_settled or file.size == 0 { continue }
-    if file.date >= @move.first or @awaits_mode(file, given) { found.push(file) }
+    if file.date >= @move.first or redatings.awaits_mode(file, @named_mode is not none) {
+      found.push(file)
+    }
   }
 
   found
-}
-
-// Whether an earlier run gave this file its date, but left its mode open. A mode that was kept as
-// deliberate is only judged again if the move's is named.
-fn Evidence.awaits_mode(self, file: File, given: GivenDates) -> Bool {
-  stopgaps.lacks_mode(file, given)
-    or stopgaps.has_held_mode(file, given)
-    or (@named_mode is not none and stopgaps.has_kept_mode(file, given))
 }
 
 // The moved files that may have been edited, and for each backup, what may be their earlier
@@ -263,10 +206,10 @@ fn Evidence.awaits_mode(self, file: File, given: GivenDates) -> Bool {
 pub data Comparison { edited: List<File>, candidates: List<List<File>> }
 
 pub fn Evidence.to_compare(self, record: Record?) -> Comparison {
-  given = stopgaps.recorded_in(changes_in(record))
+  redatings = Redatings.new(changes_in(record))
   var ids = Set<FileId>(), candidates = List<List<File>>()
   for backup in @backups {
-    edited = @edited_since(backup, given)
+    edited = @edited_since(backup, redatings)
     ids.extend(edited.map(file => file.id))
     candidates.push(versions.candidates(@files, edited, backup))
   }
@@ -277,11 +220,11 @@ pub fn Evidence.to_compare(self, record: Record?) -> Comparison {
 fn Evidence.earlier_versions(
   self,
   sketches: Sketches,
-  given: GivenDates,
+  redatings: Redatings,
 ) -> Map<FileId, List<Version>> {
   var earlier = Map<FileId, List<Version>>()
   for backup in @backups {
-    edited = @edited_since(backup, given)
+    edited = @edited_since(backup, redatings)
     for at, found in versions.find(@files, @leads, edited, backup, sketches) {
       if not found.is_empty() { earlier.get_or_insert(edited[at].id, []).extend(found) }
     }
@@ -407,26 +350,24 @@ pub fn Evidence.plan(self, sketches: Sketches, record: Record?) -> Plan {
     some(mode) => Baseline { usual: mode, rights: mode }
     none => Baseline.new(
       usual_mode,
-      modes_of_move(@files, @move, changes),
+      earlier_runs.modes_of_move(@files, @move, changes),
       shown | records.rights_in(record, @move).0,
     )
   }
 
-  given = stopgaps.recorded_in(changes)
-  lookalikes = stopgaps.lookalikes(@files, changes, given)
-  granted = @granted_rights(changes)
-  earlier = @earlier_versions(sketches, given)
+  past = Past.new(@files, changes, @other_names)
+  earlier = @earlier_versions(sketches, past.redatings)
   verdicts = List.filled_by(@files.size, at => {
     file = @files[at]
     leads = with_versions(file, @leads[at], earlier.get(file.id) else [], usual_mode)
-    date_move = move_for_date(file, @move, given, leads)
-    mode_move = @move_for_mode(file, date_move, given, lookalikes, leads)
+    date_move = move_for_date(file, @move, past.redatings, leads)
+    mode_move = @move_for_mode(file, date_move, past, leads)
     decide(
       file,
       date_move,
       mode_move,
       baseline,
-      granted[at],
+      past.granted(file, is_as_moved: @move.has(file.date) and not @leads[at].is_empty()),
       leads,
       has_outside_name: @outside.has(file.id),
     )
@@ -447,28 +388,13 @@ pub fn Evidence.plan(self, sketches: Sketches, record: Record?) -> Plan {
   }
 }
 
-// Returns the rights that finished repairs left each of the files with.
-fn Evidence.granted_rights(self, changes: [Change]) -> List<Mode> {
-  claim result.size == @files.size
-
-  finished = grants.recorded_in(changes, @other_names)
-  List.filled_by(@files.size, at => {
-    file = @files[at]
-    grants.rights_of(
-      file,
-      is_as_moved: @move.has(file.date) and not @leads[at].is_empty(),
-      finished,
-    )
-  })
-}
-
 fn Evidence.usual_mode(self, record: Record?) -> Mode {
   earlier = record else return modes.usual_mode(@files, @move)
   if @move.spans == earlier.move.spans { return earlier.usual_mode }
 
   // A span that's added may hold files whose modes were restored, as if they were saved since.
   if @move.spans.size > 1 {
-    return modes.usual_mode(before_repairs(@files, @move, earlier.changes), @move)
+    return modes.usual_mode(earlier_runs.before_repairs(@files, @move, earlier.changes), @move)
   }
 
   modes.usual_mode(@files, @move)
@@ -484,59 +410,18 @@ fn Evidence.shown_rights(self, record: Record?) -> Mode {
 
 // A stopgap is as false as the move's date was. So if an older date has turned up, the stopgap is
 // treated as that file's move. It may be between two spans, if the first was named since.
-fn move_for_date(file: File, move: Move, given: GivenDates, leads: [Lead]) -> Move {
+fn move_for_date(file: File, move: Move, redatings: Redatings, leads: [Lead]) -> Move {
   if move.has(file.date) or file.date > move.last { return move }
-  stopgap = stopgaps.date_of(file, given, leads) else return move
+  stopgap = redatings.stopgap(file, leads) else return move
   copying = Move(min(min(stopgap, file.date), move.first), file.date)
   if dates.choose(file, copying, leads) is none { move } else { copying }
 }
 
-// A file that has only got its date back still counts as moved, as far as its mode goes. But if
-// an earlier run had a careful copy, it doesn't settle for a careless one now.
-fn Evidence.move_for_mode(
-  self,
-  file: File,
-  move: Move,
-  given: GivenDates,
-  lookalikes: Set<Text>,
-  leads: [Lead],
-) -> Move {
-  is_waiting = file.date < move.first
-    and @awaits_mode(file, given)
-    and not lookalikes.has(file.path)
-    and (stopgaps.lacks_mode(file, given) or leads.any(lead => modes.shows_mode(lead, leads)))
+// A file that has only got its date back still counts as moved, as far as its mode goes.
+fn Evidence.move_for_mode(self, file: File, move: Move, past: Past, leads: [Lead]) -> Move {
+  is_waiting =
+    file.date < move.first and past.leaves_mode_open(file, leads, @named_mode is not none)
   if is_waiting { Move(file.date, file.date) } else { move }
-}
-
-// Returns the modes that the files of the move and its further batches have, or had before a
-// repair. A mode that a repair set says nothing about the move, so it's left out.
-pub fn modes_of_move(files: [File], move: Move, changes: [Change]) -> List<Mode> {
-  claim every file in files {
-    if move.may_have(file.date) and not is_restored(file.path, file.mode, changes) {
-      result.has(file.mode)
-    }
-  }
-
-  claim every change in changes {
-    if move.may_have(change.before.date)
-        and not is_restored(change.path, change.before.mode, changes) {
-      result.has(change.before.mode)
-    }
-  }
-
-  claim result.is_empty()
-    or (any file in files { move.may_have(file.date) })
-    or any change in changes { move.may_have(change.before.date) }
-
-  restored = Set.of(changes.filter_map(change => {
-    if change.after.mode != change.before.mode { (change.path, change.after.mode) } else { none }
-  }))
-
-  states = files.map(file => (file.path, file.date, file.mode))
-    + changes.map(change => (change.path, change.before.date, change.before.mode))
-  states.filter_map(((path, date, mode)) => {
-    if move.may_have(date) and not restored.has((path, mode)) { mode } else { none }
-  })
 }
 
 fn decide(

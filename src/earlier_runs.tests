@@ -1,4 +1,3 @@
-import ./records { State }
 import ./samples { at, day, file }
 
 fn change(seconds: Int, has_copy_date: Bool) -> Change {
@@ -14,18 +13,18 @@ fn change(seconds: Int, has_copy_date: Bool) -> Change {
   }
 }
 
-fn given(has_copy_date: Bool) -> GivenDates { recorded_in([change(-day, has_copy_date)]) }
+fn given(has_copy_date: Bool) -> Redatings { Redatings([change(-day, has_copy_date)]) }
 
 test "a file's exact date wins over a stopgap that it could have been rounded from" {
-  dates = recorded_in([change(-day - 1, true), change(-day, true)])
-  expect date_of(file("a", "A", -day), dates, []) == at(-day)
+  redatings = Redatings([change(-day - 1, true), change(-day, true)])
+  expect redatings.stopgap(file("a", "A", -day), []) == at(-day)
 }
 
 test "a stopgap is known by its contents and its date, even on a disk that rounds dates" {
-  expect date_of(file(each("a", "b"), "A", -day + each(-1, 0, 1)), given(true), []) == at(-day)
-  expect date_of(file("a", "A", -day + each(-2, 2)), given(true), []) is none
-  expect date_of(file("a", "B", -day), given(true), []) is none
-  expect date_of(file("a", "A", -day), given(false), []) is none
+  expect given(true).stopgap(file(each("a", "b"), "A", -day + each(-1, 0, 1)), []) == at(-day)
+  expect given(true).stopgap(file("a", "A", -day + each(-2, 2)), []) is none
+  expect given(true).stopgap(file("a", "B", -day), []) is none
+  expect given(false).stopgap(file("a", "A", -day), []) is none
 }
 
 test "a file is only a lookalike while the one that was redated is in its place" {
@@ -39,6 +38,6 @@ test "a file is only a lookalike while the one that was redated is in its place"
     (file("c", "A", -day), false),
   )
 
-  found = lookalikes([original, file("b", "A", -day)], changes, recorded_in(changes))
+  found = Redatings(changes).lookalikes([original, file("b", "A", -day)], changes)
   expect found.has("b") == is_in_place and not found.has("a")
 }
