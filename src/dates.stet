@@ -1,14 +1,15 @@
 // The rules for which date a file gets back.
+import system { FileTime }
 import ./bursts { Move }
 import ./matching { Lead }
 import ./tree { File }
 
-// Returns the lead whose date the file should get, or none if it should keep its own.
-pub fn choose(file: File, move: Move, leads: [Lead]) -> Lead? {
-  // A file that was edited since the move, or that the move didn't touch, keeps its date.
-  claim if file.date > move.last or file.date < move.first or not move.has(file.date) {
-    result is none
-  }
+// Returns the lead whose date the file should get, or none if it should keep its own. `stopgap` is
+// the copy date that an earlier run gave it, if it still has that.
+pub fn choose(file: File, move: Move, leads: [Lead], stopgap: FileTime? = none) -> Lead? {
+  // A file that was edited since the move keeps its date. So does one that the move didn't touch,
+  // unless that date is a stopgap.
+  claim if file.date > move.last or (not move.has(file.date) and stopgap is none) { result is none }
 
   // A date comes from a backup of the same contents, and is earlier than the move.
   claim if result is some(chosen) {
@@ -29,21 +30,37 @@ pub fn choose(file: File, move: Move, leads: [Lead]) -> Lead? {
   // An empty file never takes a copy date.
   claim if result is some(chosen) and file.size == 0 { not is_copy_date(chosen, leads) }
 
-  // A file in the move does get a date, if there's one to be had.
+  // A file in the move does get a date, if there's one to be had. So does one with a stopgap.
   claim if move.has(file.date) and file.size > 0 and file.digest is not none {
     every lead in leads {
       if lead.saved.digest == file.digest and lead.saved.date < move.first { result is not none }
     }
   }
 
-  if not move.has(file.date) or file.digest is none { return none }
-  identical =
-    leads.filter(lead => lead.saved.digest == file.digest and lead.saved.date < move.first)
+  claim if stopgap == file.date and file.date <= move.last and file.size > 0 {
+    every lead in leads {
+      is_identical = file.digest is not none and lead.saved.digest == file.digest
+      if is_identical and lead.saved.date < min(file.date, move.first) { result is not none }
+    }
+  }
+
+  limit = try date_limit(file, move, stopgap)
+  if file.digest is none { return none }
+  identical = leads.filter(lead => lead.saved.digest == file.digest and lead.saved.date < limit)
   chosen = try most_credible(identical)
 
   // Some unrelated empty file is nearly always older, but its date is no use either.
   if file.size == 0 and is_copy_date(chosen, leads) { return none }
   chosen
+}
+
+// Returns the date that a new one has to be older than, or none if the file's own isn't false. A
+// stopgap is as false as the move's date. It may be between two spans, if the first was named
+// since.
+fn date_limit(file: File, move: Move, stopgap: FileTime?) -> FileTime? {
+  if move.has(file.date) { return move.first }
+  if file.date > move.last { return none }
+  min(min(try stopgap, file.date), move.first)
 }
 
 // The best clue wins, and then the oldest date. But a copy date gives way to any older one.

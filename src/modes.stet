@@ -51,8 +51,20 @@ pub fn shows_mode(lead: Lead, leads: [Lead]) -> Bool {
   lead.has_mode and not dates.is_copy_date(lead, leads)
 }
 
-pub fn choose(file: File, move: Move, baseline: Baseline, leads: [Lead]) -> Choice {
-  claim if leads.is_empty() or file.date < move.first { result is :no_evidence }
+// `is_unsettled` means that an earlier run redated the file, and left its date or its mode for this
+// one to settle. It then counts as moved, whatever its date.
+pub fn choose(
+  file: File,
+  move: Move,
+  baseline: Baseline,
+  leads: [Lead],
+  is_unsettled: Bool = false,
+) -> Choice {
+  spec counts_as_moved = move.has(file.date) or is_unsettled
+
+  claim if leads.is_empty() or (file.date < move.first and not is_unsettled) {
+    result is :no_evidence
+  }
 
   // A restored mode is a backup's, apart from set-user-ID and set-group-ID.
   claim if result is :restore(mode, lead) {
@@ -68,12 +80,12 @@ pub fn choose(file: File, move: Move, baseline: Baseline, leads: [Lead]) -> Choi
   }
 
   // A file that's still as the move left it does get a mode, if there's one to be had.
-  claim if move.has(file.date) and file.mode == baseline.usual and baseline.rights == file.mode {
+  claim if counts_as_moved and file.mode == baseline.usual and baseline.rights == file.mode {
     if leads.any(lead => lead.has_mode) { result is :restore(_, _) | :already_right }
   }
 
   // A careless copy never decides the mode of a file in the move that has a careful one.
-  claim if move.has(file.date) and any lead in leads { is_careful(lead, leads) } {
+  claim if counts_as_moved and any lead in leads { is_careful(lead, leads) } {
     mode = if result is :restore(restored, _) { restored } else { file.mode }
     any lead in leads {
       is_careful(lead, leads)
@@ -81,10 +93,11 @@ pub fn choose(file: File, move: Move, baseline: Baseline, leads: [Lead]) -> Choi
     }
   }
 
-  if file.date < move.first { return :no_evidence }
+  is_moved = move.has(file.date) or is_unsettled
+  if not is_moved and file.date < move.first { return :no_evidence }
 
   // A duplicate that was made since the move never had a mode to lose.
-  own = leads.filter(lead => lead.has_mode and (move.has(file.date) or lead.clue is not :duplicate))
+  own = leads.filter(lead => lead.has_mode and (is_moved or lead.clue is not :duplicate))
   lead = own.min_by(each => credibility(each, leads)) else return :no_evidence
   mode = lead.saved.mode & (file.mode | ~set_id_bits)
   if mode == file.mode { return :already_right }

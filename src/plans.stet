@@ -360,17 +360,8 @@ pub fn Evidence.plan(self, sketches: Sketches, record: Record?) -> Plan {
   verdicts = List.filled_by(@files.size, at => {
     file = @files[at]
     leads = with_versions(file, @leads[at], earlier.get(file.id) else [], usual_mode)
-    date_move = move_for_date(file, @move, past.redatings, leads)
-    mode_move = @move_for_mode(file, date_move, past, leads)
-    decide(
-      file,
-      date_move,
-      mode_move,
-      baseline,
-      past.granted(file, is_as_moved: @move.has(file.date) and not @leads[at].is_empty()),
-      leads,
-      has_outside_name: @outside.has(file.id),
-    )
+    traces = @traces_of(file, has_copy: not @leads[at].is_empty(), leads, past)
+    decide(file, @move, baseline, leads, traces, has_outside_name: @outside.has(file.id))
   })
 
   // A further batch isn't redated, so the record's changes won't show its modes to a later run.
@@ -408,29 +399,29 @@ fn Evidence.shown_rights(self, record: Record?) -> Mode {
   if @move.overlaps(earlier.move) { earlier.shown_rights | earlier.usual_mode } else { 0 }
 }
 
-// A stopgap is as false as the move's date was. So if an older date has turned up, the stopgap is
-// treated as that file's move. It may be between two spans, if the first was named since.
-fn move_for_date(file: File, move: Move, redatings: Redatings, leads: [Lead]) -> Move {
-  if move.has(file.date) or file.date > move.last { return move }
-  stopgap = redatings.stopgap(file, leads) else return move
-  copying = Move(min(min(stopgap, file.date), move.first), file.date)
-  if dates.choose(file, copying, leads) is none { move } else { copying }
+// Returns what the earlier runs left a file with. It `has_copy` if a backup has its very contents.
+fn Evidence.traces_of(self, file: File, has_copy: Bool, leads: [Lead], past: Past) -> Traces {
+  is_moved = @move.has(file.date)
+  Traces {
+    stopgap: if is_moved { none } else { past.redatings.stopgap(file, leads) },
+    is_mode_open: file.date < @move.first
+      and past.leaves_mode_open(file, leads, @named_mode is not none),
+    granted: past.granted(file, is_as_moved: is_moved and has_copy),
+  }
 }
 
-// A file that has only got its date back still counts as moved, as far as its mode goes.
-fn Evidence.move_for_mode(self, file: File, move: Move, past: Past, leads: [Lead]) -> Move {
-  is_waiting =
-    file.date < move.first and past.leaves_mode_open(file, leads, @named_mode is not none)
-  if is_waiting { Move(file.date, file.date) } else { move }
+data Traces {
+  stopgap: FileTime?,  // a backup's copy date, which gives way to an older one
+  is_mode_open: Bool,  // it has its date back, but may not have its mode yet
+  granted: Mode,       // the rights that finished repairs left it with
 }
 
 fn decide(
   file: File,
-  date_move: Move,
-  mode_move: Move,
+  move: Move,
   baseline: Baseline,
-  granted: Mode,
   leads: [Lead],
+  traces: Traces,
   has_outside_name: Bool,
 ) -> Verdict {
   // A file without a match is left alone, and so is one that may be part of a backup.
@@ -440,17 +431,19 @@ fn decide(
 
   // Any other file gets what the rules choose, so their claims hold for its new state.
   claim if not has_outside_name {
-    result.state().date == (dates.choose(file, date_move, leads)?.saved.date else file.date)
+    result.state().date
+      == (dates.choose(file, move, leads, traces.stopgap)?.saved.date else file.date)
   }
 
   claim if not has_outside_name {
-    choice = modes.choose(file, mode_move, baseline.with_rights(granted), leads)
+    is_unsettled = traces.is_mode_open or result.date_from is not none
+    choice = modes.choose(file, move, baseline.with_rights(traces.granted), leads, is_unsettled)
     result.state().mode == if choice is :restore(mode, _) { mode } else { file.mode }
   }
 
   // Nobody's work comes to look newer than it did, and later work doesn't come to look older.
   claim result.state().date <= file.date
-  claim if file.date > date_move.last or not date_move.has(file.date) {
+  claim if file.date > move.last or (not move.has(file.date) and traces.stopgap is none) {
     result.state().date == file.date
   }
 
@@ -459,19 +452,19 @@ fn decide(
   }
 
   claim if baseline.rights == 0o777 { (result.state().mode & ~file.mode & 0o777) == 0 }
-  claim result.granted == granted
-  claim if (baseline.rights & ~file.mode) != 0 or (granted & ~file.mode) != 0 {
+  claim result.granted == traces.granted
+  claim if (baseline.rights & ~file.mode) != 0 or (traces.granted & ~file.mode) != 0 {
     (result.state().mode & ~file.mode & 0o777) == 0
   } else {
     result.mode is not :locked(_)
   }
 
+  granted = traces.granted
   if has_outside_name { return Verdict { file, leads, granted, has_outside_name } }
-  Verdict {
-    file,
-    leads,
-    date_from: dates.choose(file, date_move, leads),
-    mode: modes.choose(file, mode_move, baseline.with_rights(granted), leads),
-    granted,
-  }
+  date_from = dates.choose(file, move, leads, traces.stopgap)
+
+  // The backup that replaces a stopgap may show the file's true mode too.
+  is_unsettled = traces.is_mode_open or date_from is not none
+  mode = modes.choose(file, move, baseline.with_rights(granted), leads, is_unsettled)
+  Verdict { file, leads, date_from, mode, granted }
 }
