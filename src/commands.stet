@@ -159,13 +159,13 @@ pub fn apply(
       saved.move == decided.move
         and saved.usual_mode == decided.usual_mode
         and saved.named_mode == decided.named_mode
-        and saved.shown_rights == decided.shown_rights
-        and saved.file_rights == decided.rights
+        and saved.shown_rights == decided.rights.shown
+        and saved.file_rights == decided.rights.required
     }
   }
 
   claim before save_record(_, saved, _) {
-    any FolderPlan.within(_, _) returned decided { saved.folder_rights == decided.rights }
+    any FolderPlan.within(_, _) returned decided { saved.folder_rights == decided.rights.required }
   }
 
   // That goes even if there's nothing to repair.
@@ -226,13 +226,13 @@ pub fn apply(
     move,
     usual_mode: planned.usual_mode,
     named_mode: planned.named_mode,
-    shown_rights: planned.shown_rights,
+    shown_rights: planned.rights.shown,
     changes: records.changes_in(earlier) + changes,
     folder_changes: records.folder_changes_in(earlier) + folder_changes,
     usual_folder_mode: for_folders.usual_mode,
-    shown_folder_rights: for_folders.shown_rights,
-    file_rights: planned.rights,
-    folder_rights: for_folders.rights,
+    shown_folder_rights: for_folders.rights.shown,
+    file_rights: planned.rights.required,
+    folder_rights: for_folders.rights.required,
   }
 
   // A run that repairs nothing may still have named something or seen a lock that a later one has

@@ -4,7 +4,8 @@ import ./backups { Backup }
 import ./bursts { Move }
 import ./earlier_runs { Past, Redatings }
 import ./folders { Match, Verdict }
-import ./modes { Baseline }
+import ./locks { Rights }
+import ./modes
 import ./order
 import ./origins
 import ./records { Change, Record, folder_changes_in }
@@ -13,8 +14,7 @@ import ./tree { FileId, Folder, Mode, Tree }
 
 pub data FolderPlan {
   usual_mode: Mode?,
-  shown_rights: Mode,
-  rights: Mode,        // a folder that lacks any of these has been locked
+  rights: Rights,
   keeps_a_mode: Bool,  // whether that folder is chosen or not
   verdicts: List<Verdict>,
   still_waiting: Set<Text>,  // to lose a right that this run won't take
@@ -131,13 +131,14 @@ pub fn FolderEvidence.plan(self, record: Record?) -> FolderPlan {
   // Named or not, a folder gains no right if it lacks one from a finished repair, or one of the
   // plan's.
   claim every verdict in result.verdicts {
-    mode = verdict.folder.mode
-    if (result.rights & ~mode) != 0 or (verdict.granted & ~mode) != 0 { gains_no_right(verdict) }
+    if ((result.rights.required | verdict.granted) & ~verdict.folder.mode) != 0 {
+      gains_no_right(verdict)
+    }
   }
 
   // The plan's take in the record's, so what one run counted as locked stays so.
   claim if @named_mode is none and record is some(known) and known.move.spans == @move.spans {
-    (known.folder_rights & ~result.rights) == 0
+    (known.folder_rights & ~result.rights.required) == 0
   }
 
   // A folder is dated when a name is put in it, which is a little before or after a file is.
@@ -146,20 +147,14 @@ pub fn FolderEvidence.plan(self, record: Record?) -> FolderPlan {
   named = @named_mode.map(folders.mode_for_folders)
   unrepaired = earlier_runs.before_repairs(@folders, near, changes)
   usual_mode = named else @usual_mode(unrepaired, near, record)
-  shown = @shown_rights(record)
-  seen = earlier_runs.modes_of_move(@folders, near, changes)
-  baseline = Baseline.new(modes.usual_mode(unrepaired, near), seen, shown | (usual_mode else 0))
-  rights = named else (baseline.rights | records.rights_in(record, @move).1)
-  prove if named is none and seen.is_empty() { (rights & 0o777) == 0o777 }
-  prove if named is none {
-    every other in seen { (other & ~rights & 0o666) == 0 }
-  }
 
+  // Unlike the files' usual mode, that leaves out any further batch, which bears on locks too.
+  usual_rights = (usual_mode else 0) | modes.usual_mode(unrepaired, near)
+  rights = locks.for_folders(@folders, @move, named, usual_rights, record)
   past = Past.new(@folders, changes, Map())
   verdicts = @folders.map(folder => @decide(folder, near, usual_mode, rights, past))
   FolderPlan {
     usual_mode,
-    shown_rights: if seen.is_empty() { shown } else { named else baseline.rights },
     rights,
     keeps_a_mode: verdicts.any(verdict => verdict.is_mode_kept()),
     still_waiting: still_waiting(verdicts, changes),
@@ -186,30 +181,17 @@ fn FolderEvidence.usual_mode(self, unrepaired: [Folder], near: Move, record: Rec
   if moved.is_empty() { known } else { modes.usual_mode(moved, near) }
 }
 
-// Any new file redates its folder, so the rights that an earlier run saw may no longer show.
-fn FolderEvidence.shown_rights(self, record: Record?) -> Mode {
-  earlier = record else return 0
-  if @move.overlaps(earlier.move) { earlier.shown_folder_rights } else { 0 }
-}
-
-// A folder that lacks any of `rights` has been locked.
 fn FolderEvidence.decide(
   self,
   folder: Folder,
   near: Move,
   usual_mode: Mode?,
-  rights: Mode,
+  rights: Rights,
   past: Past,
 ) -> Verdict {
   claim result.folder == folder and has_fair_date(result)
   claim result.state().date == folder.date or false_date(folder, near, past.redatings) is not none
-  claim if (rights & ~folder.mode) != 0 or (rights & 0o777) == 0o777 { gains_no_right(result) }
-  claim if (result.granted & ~folder.mode) != 0 { gains_no_right(result) }
-  claim every other: Mode {
-    if (other & ~rights & 0o666) == 0 and (other & ~folder.mode & 0o666) != 0 {
-      gains_no_right(result)
-    }
-  }
+  claim if ((rights.required | result.granted) & ~folder.mode) != 0 { gains_no_right(result) }
 
   is_moved = near.has(folder.date)
   if @in_backups.has(folder.id) { return Verdict { folder, is_moved, is_in_backup: true } }
@@ -218,7 +200,7 @@ fn FolderEvidence.decide(
   granted = past.granted(folder, is_as_moved: is_moved and has_same_names)
 
   // As for a file, a mode that was kept as deliberate is only judged again if the move's is named.
-  is_locked = ((rights | granted) & ~folder.mode) != 0
+  is_locked = rights.is_locked(folder.mode, granted)
     or (@named_mode is none and past.redatings.has_kept_mode(folder))
   mode_from = folders.showing_modes(matches, usual_mode)
   has_own_date = not is_moved and past.is_lookalike(folder)

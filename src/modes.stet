@@ -12,31 +12,6 @@ pub type Choice =
   | locked(Lead)  // someone has taken access away, and the backup's mode would give some
   | restore(Mode, Lead)
 
-// How the move left the modes, as far as its files still show.
-pub data Baseline {
-  usual: Mode,   // the commonest
-  rights: Mode,  // a file that lacks any of these has been locked
-}
-
-// Most files may have been locked since, so a single one can show that the move gave a right to
-// read or write. That doesn't go for running, or one program would make every script look locked.
-// If no file shows what the move gave, it may have given every right. `shown` has the rights that
-// earlier runs saw.
-pub fn Baseline.new(usual: Mode, seen: [Mode], shown: Mode = 0) -> Baseline {
-  claim ((usual | shown) & ~result.rights & 0o777) == 0
-  claim every mode in seen { (mode & ~result.rights & 0o666) == 0 }
-  claim if seen.is_empty() { result.rights == 0o777 }
-
-  var rights: Mode = if seen.is_empty() { 0o777 } else { (usual | shown) & 0o777 }
-  for mode in seen { rights |= mode & 0o666 }
-
-  Baseline { usual, rights }
-}
-
-pub fn Baseline.with_rights(self, more: Mode) -> Baseline {
-  Baseline { ..self, rights: @rights | more }
-}
-
 // Whether a copy has a mode, and no backup shows its date to be a copy date.
 spec fn is_careful(lead: Lead, leads: [Lead]) -> Bool {
   lead.has_mode and every other in leads {
@@ -56,7 +31,8 @@ pub fn shows_mode(lead: Lead, leads: [Lead]) -> Bool {
 pub fn choose(
   file: File,
   move: Move,
-  baseline: Baseline,
+  usual: Mode,
+  is_locked: Bool,
   leads: [Lead],
   is_unsettled: Bool = false,
 ) -> Choice {
@@ -74,13 +50,12 @@ pub fn choose(
   // No file comes to run with its owner's or its group's rights.
   claim if result is :restore(mode, _) { (mode & ~file.mode & 0o6000) == 0 }
 
-  // A file that lacks any of the move's rights gains no right at all.
-  claim if result is :restore(mode, _) and (baseline.rights & ~file.mode) != 0 {
-    (mode & ~file.mode & 0o777) == 0
-  }
+  // A locked file gains no right at all, and no other has its mode kept as deliberate.
+  claim if result is :locked(_) { is_locked }
+  claim if result is :restore(mode, _) and is_locked { (mode & ~file.mode & 0o777) == 0 }
 
   // A file that's still as the move left it does get a mode, if there's one to be had.
-  claim if counts_as_moved and file.mode == baseline.usual and baseline.rights == file.mode {
+  claim if counts_as_moved and file.mode == usual and not is_locked {
     if leads.any(lead => lead.has_mode) { result is :restore(_, _) | :already_right }
   }
 
@@ -103,8 +78,7 @@ pub fn choose(
   if mode == file.mode { return :already_right }
 
   // A careless copy's mode is only better than one that the move certainly made up.
-  if dates.is_copy_date(lead, leads) and file.mode != baseline.usual { return :no_evidence }
-  is_locked = (baseline.rights & ~file.mode) != 0
+  if dates.is_copy_date(lead, leads) and file.mode != usual { return :no_evidence }
   if is_locked and (mode & ~file.mode & 0o777) != 0 { return :locked(lead) }
   :restore(mode, lead)
 }

@@ -1,3 +1,4 @@
+import ./locks
 import ./matching { Clue }
 import ./samples { at, day, file }
 
@@ -9,7 +10,8 @@ fn lead(mode: Mode, clue: Clue = :same_path, days_ago: Int = 9) -> Lead {
 
 // Returns the mode that a file ends up with, after a move that gave most files 644.
 fn mode_after(mode: Mode, leads: [Lead], seconds: Int = 5) -> Mode {
-  choice = choose(file("a", "A", seconds, mode), move, Baseline.new(0o644, [0o644]), leads)
+  rights = locks.for_files([file("b", "B", 0)], move, none, 0o644, none)
+  choice = choose(file("a", "A", seconds, mode), move, 0o644, rights.is_locked(mode, 0), leads)
   if choice is :restore(restored, _) { restored } else { mode }
 }
 
@@ -34,12 +36,6 @@ test "a file that was locked stays locked" {
 test "a locked file doesn't gain a right that the usual mode lacks either" {
   expect mode_after(0o600, [lead(each(0o620, 0o602, 0o611, 0o700))]) == 0o600
   expect mode_after(0o750, [lead(0o770)]) == 0o750
-}
-
-test "one file shows that the move gave a right to read or write, but not to run" {
-  expect Baseline.new(0o600, [0o600, 0o600, 0o644]).rights == 0o644
-  expect Baseline.new(0o644, [0o644, 0o644, 0o4755]).rights == 0o644
-  expect Baseline.new(0o2755, [0o2755]).rights == 0o755
 }
 
 test "set-user-ID and set-group-ID are kept, but never added" {

@@ -4,8 +4,9 @@ import ./backups { Backup }
 import ./bursts { Burst, Move }
 import ./dates
 import ./earlier_runs { Past, Redatings, is_redated, is_restored }
+import ./locks { Rights }
 import ./matching { Lead }
-import ./modes { Baseline }
+import ./modes
 import ./records { Change, Record, State, changes_in }
 import ./selections { Selection }
 import ./tree { File, FileId, Mode, OtherNames, Tree, first_names }
@@ -91,8 +92,7 @@ pub data Plan {
   move: Move,
   usual_mode: Mode,
   named_mode: Mode?,
-  shown_rights: Mode,
-  rights: Mode,         // a file that lacks any of these has been locked
+  rights: Rights,
   files_in_move: Size,  // whether they're chosen or not
   keeps_a_mode: Bool,   // likewise
   verdicts: List<Verdict>,
@@ -103,19 +103,16 @@ pub fn Plan.within(take self, selection: Selection) -> Plan {
   claim result.move == old @move
     and result.usual_mode == old @usual_mode
     and result.named_mode == old @named_mode
-    and result.rights == old @rights
-  claim (old @shown_rights & ~result.shown_rights) == 0
-  claim result.shown_rights == old @shown_rights
+    and result.rights.required == old @rights.required
+  claim (old @rights.shown & ~result.rights.shown) == 0
+  claim result.rights.shown == old @rights.shown
     or any verdict in old @verdicts { not selection.has_file(verdict.file) }
 
-  // A repair that's left out isn't recorded, so it won't show its file's rights to a run with other
-  // spans.
-  for verdict in @verdicts {
+  @rights = @rights.with_unrecorded(@verdicts.filter_map(verdict => {
     file = verdict.file
-    if not selection.has_file(file) and verdict.is_repair() and @move.may_have(file.date) {
-      @shown_rights |= file.mode & @rights & 0o666
-    }
-  }
+    is_left_out = not selection.has_file(file) and verdict.is_repair()
+    if is_left_out and @move.may_have(file.date) { file.mode } else { none }
+  }))
 
   @verdicts.retain(verdict => selection.has_file(verdict.file))
   self
@@ -326,14 +323,14 @@ pub fn Evidence.plan(self, sketches: Sketches, record: Record?) -> Plan {
   // Named or not, a file gains no right if it lacks one from a finished repair, or one of the
   // plan's.
   claim every verdict in result.verdicts {
-    if (result.rights & ~verdict.file.mode) != 0 or (verdict.granted & ~verdict.file.mode) != 0 {
+    if ((result.rights.required | verdict.granted) & ~verdict.file.mode) != 0 {
       (verdict.state().mode & ~verdict.file.mode & 0o777) == 0
     }
   }
 
   // The plan's take in the record's, so what one run counted as locked stays so.
   claim if @named_mode is none and record is some(known) and known.move.spans == @move.spans {
-    (known.file_rights & ~result.rights & 0o777) == 0
+    (known.file_rights & ~result.rights.required & 0o777) == 0
   }
 
   // If nothing shows how the move left the modes, any file may be locked, so none gains a right.
@@ -344,35 +341,22 @@ pub fn Evidence.plan(self, sketches: Sketches, record: Record?) -> Plan {
   }
 
   usual_mode = @named_mode else @usual_mode(record)
-  shown = @shown_rights(record)
-  changes = changes_in(record)
-  baseline = match @named_mode {
-    some(mode) => Baseline { usual: mode, rights: mode }
-    none => Baseline.new(
-      usual_mode,
-      earlier_runs.modes_of_move(@files, @move, changes),
-      shown | records.rights_in(record, @move).0,
-    )
-  }
-
-  past = Past.new(@files, changes, @other_names)
+  rights = locks.for_files(@files, @move, @named_mode, usual_mode, record)
+  past = Past.new(@files, changes_in(record), @other_names)
   earlier = @earlier_versions(sketches, past.redatings)
   verdicts = List.filled_by(@files.size, at => {
     file = @files[at]
     leads = with_versions(file, @leads[at], earlier.get(file.id) else [], usual_mode)
     traces = @traces_of(file, has_copy: not @leads[at].is_empty(), leads, past)
-    decide(file, @move, baseline, leads, traces, has_outside_name: @outside.has(file.id))
+    decide(file, @move, usual_mode, rights, leads, traces, has_outside_name: @outside.has(file.id))
   })
 
-  // A further batch isn't redated, so the record's changes won't show its modes to a later run.
-  shown_rights = if @move.further.is_empty() { shown } else { baseline.rights }
   files_in_move = @files.count(file => @move.has(file.date))
   Plan {
     move: @move,
     usual_mode,
     named_mode: @named_mode,
-    shown_rights,
-    rights: baseline.rights,
+    rights,
     files_in_move,
     keeps_a_mode: verdicts.any(verdict => verdict.is_mode_kept()),
     verdicts,
@@ -389,14 +373,6 @@ fn Evidence.usual_mode(self, record: Record?) -> Mode {
   }
 
   modes.usual_mode(@files, @move)
-}
-
-// Returns the rights that the move gave, and that its files may no longer show. If it's named
-// afresh, only the files that are left give its usual mode, and those may all be locked.
-fn Evidence.shown_rights(self, record: Record?) -> Mode {
-  earlier = record else return 0
-  if @move.spans == earlier.move.spans { return earlier.shown_rights }
-  if @move.overlaps(earlier.move) { earlier.shown_rights | earlier.usual_mode } else { 0 }
 }
 
 // Returns what the earlier runs left a file with. It `has_copy` if a backup has its very contents.
@@ -419,7 +395,8 @@ data Traces {
 fn decide(
   file: File,
   move: Move,
-  baseline: Baseline,
+  usual: Mode,
+  rights: Rights,
   leads: [Lead],
   traces: Traces,
   has_outside_name: Bool,
@@ -437,7 +414,8 @@ fn decide(
 
   claim if not has_outside_name {
     is_unsettled = traces.is_mode_open or result.date_from is not none
-    choice = modes.choose(file, move, baseline.with_rights(traces.granted), leads, is_unsettled)
+    is_locked = ((rights.required | traces.granted) & ~file.mode) != 0
+    choice = modes.choose(file, move, usual, is_locked, leads, is_unsettled)
     result.state().mode == if choice is :restore(mode, _) { mode } else { file.mode }
   }
 
@@ -447,13 +425,9 @@ fn decide(
     result.state().date == file.date
   }
 
-  claim every other: Mode {
-    if (other & ~baseline.rights & 0o666) == 0 { stays_locked(result, other) }
-  }
-
-  claim if baseline.rights == 0o777 { (result.state().mode & ~file.mode & 0o777) == 0 }
+  // A file gains no right if it lacks one, and otherwise its mode is never kept as deliberate.
   claim result.granted == traces.granted
-  claim if (baseline.rights & ~file.mode) != 0 or (traces.granted & ~file.mode) != 0 {
+  claim if ((rights.required | traces.granted) & ~file.mode) != 0 {
     (result.state().mode & ~file.mode & 0o777) == 0
   } else {
     result.mode is not :locked(_)
@@ -465,6 +439,6 @@ fn decide(
 
   // The backup that replaces a stopgap may show the file's true mode too.
   is_unsettled = traces.is_mode_open or date_from is not none
-  mode = modes.choose(file, move, baseline.with_rights(granted), leads, is_unsettled)
+  mode = modes.choose(file, move, usual, rights.is_locked(file.mode, granted), leads, is_unsettled)
   Verdict { file, leads, date_from, mode, granted }
 }

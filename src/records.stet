@@ -80,20 +80,20 @@ data ChangeV1 {
 pub ChangeV1 is Json
 
 // A later run goes on from a record, since a half-repaired folder no longer shows how it was moved.
+// Its four fields of rights are the files' and the folders' locks.Rights, as older versions named
+// and ordered them.
 pub data Record {
   folder: Text,  // its full path, so that the record isn't used on any other
   move: Move,
   usual_mode: Mode,
-  named_mode: Mode? = none,  // the last that --moved-mode gave
-  shown_rights: Mode = 0,  // more rights that the move gave, which its files may no longer show
-  changes: List<Change>,  // oldest first, so a file may have several
+  named_mode: Mode? = none,           // the last that --moved-mode gave
+  shown_rights: Mode = 0,             // the files' `shown`
+  changes: List<Change>,              // oldest first, so a file may have several
   folder_changes: List<Change> = [],  // likewise
-  usual_folder_mode: Mode? = none,  // none until a run has seen a moved folder
-  shown_folder_rights: Mode = 0,  // like shown_rights
-  // What lacked one of these counted as locked. Unlike the shown ones, they only hold for these
-  // spans.
-  file_rights: Mode = 0,
-  folder_rights: Mode = 0,
+  usual_folder_mode: Mode? = none,    // none until a run has seen a moved folder
+  shown_folder_rights: Mode = 0,      // the folders' `shown`
+  file_rights: Mode = 0,              // the files' `required`
+  folder_rights: Mode = 0,            // the folders' `required`
 }
 
 // An earlier program mustn't read this version, since it would drop the folders from it.
@@ -122,17 +122,6 @@ data RecordV1 {
 }
 
 pub RecordV1 is Json
-
-// Returns the rights that files and folders had to have in earlier runs, unless this move is
-// another.
-pub fn rights_in(record: Record?, move: Move) -> (Mode, Mode) {
-  earlier = record else return (0, 0)
-  if move.has_spans_of(earlier.move) {
-    (earlier.file_rights, earlier.folder_rights)
-  } else {
-    (0, 0)
-  }
-}
 
 pub fn changes_in(record: Record?) -> [Change] {
   claim if record is some(found) { result == found.changes } else { result.is_empty() }
