@@ -2,15 +2,14 @@
 import cli
 import file_details
 import io
-import json
-import printf
-import system
 import zone { Zone }
 import ./bursts { Burst, Move }
 import ./folder_plans { FolderEvidence, FolderPlan }
 import ./folder_repairs
 import ./holdups { Holdups }
+import ./messages { Refusal, complain, print }
 import ./plans { Evidence, Plan, Verdict }
+import ./record_files
 import ./records { Change, Record, State }
 import ./repairs { Hold, Outcome }
 import ./report
@@ -19,9 +18,6 @@ import ./scan { Scan }
 import ./selections { Selection }
 import ./tree { File, Mode, Tree }
 import ./versions { Sketches }
-
-// The command can't be carried out, and has changed nothing.
-pub data Refusal { reason: Text }
 
 pub fn plan(
   path: Path,
@@ -37,7 +33,7 @@ pub fn plan(
   folder = io.Folder.open_to_read(path)
   _lock = folder.lock(shared: true)
   backup_folders = open_backups(path, backups)
-  earlier = if record_path is some(named) { earlier_record(named, path) } else { none }
+  earlier = if record_path is some(named) { record_files.load_if_any(named, path) } else { none }
   var found = scan.scan(folder, backup_folders, records.changes_in(earlier))
   selection = select(only, found)
   move = choose_move(given, earlier, found, local) else return found.problems
@@ -63,11 +59,13 @@ pub fn apply(
   // The plan goes on from the record that was read, and uses the move that was named, or else the
   // record's with any new further batches.
   claim before Evidence.plan(_, _, record) {
-    any earlier_record(from, _) returned loaded { from == record_path and loaded == record }
+    any record_files.load_if_any(from, _) returned loaded {
+      from == record_path and loaded == record
+    }
   }
 
   claim before Evidence.new(_, _, used, _) {
-    any earlier_record(_, _) returned loaded {
+    any record_files.load_if_any(_, _) returned loaded {
       if given is some(named) {
         used == named
       } else if loaded is some(record) {
@@ -82,7 +80,9 @@ pub fn apply(
 
   // Likewise, it uses the mode that was named, or else the one that the record keeps.
   claim before Evidence.new(_, _, _, mode) {
-    any earlier_record(_, _) returned loaded { mode == (given_mode else loaded?.named_mode) }
+    any record_files.load_if_any(_, _) returned loaded {
+      mode == (given_mode else loaded?.named_mode)
+    }
   }
 
   // The plans for the whole folder are cut down to the paths that were given.
@@ -106,20 +106,20 @@ pub fn apply(
   }
 
   claim if succeeds {
-    Evidence.plan never called or repairs.apply called or save_record failed _
+    Evidence.plan never called or repairs.apply called or record_files.save failed _
   }
 
   // Every repair is in the undo record before it's made.
   claim before repairs.apply(_, made, _, _, _) {
-    made.is_empty() or any save_record(_, saved, _) returned _ {
+    made.is_empty() or any record_files.save(_, saved, _) returned _ {
       every change in made { saved.changes.has(change) }
     }
   }
 
   // The record holds the earlier changes, then this run's, and nothing else.
   claim before repairs.apply(_, made, _, _, _) {
-    every save_record(_, saved, _) returned _ {
-      any earlier_record(_, _) returned loaded {
+    every record_files.save(_, saved, _) returned _ {
+      any record_files.load_if_any(_, _) returned loaded {
         goes_on_from(saved.changes, records.changes_in(loaded), made)
       }
     }
@@ -133,14 +133,14 @@ pub fn apply(
   }
 
   claim before folder_repairs.change_downward(_, made, _) {
-    made.is_empty() or any save_record(_, saved, _) returned _ {
+    made.is_empty() or any record_files.save(_, saved, _) returned _ {
       every change in made { saved.folder_changes.has(change) }
     }
   }
 
   claim before repairs.apply(_, _, _, _, _) {
-    every save_record(_, saved, _) returned _ {
-      any earlier_record(_, _) returned loaded {
+    every record_files.save(_, saved, _) returned _ {
+      any record_files.load_if_any(_, _) returned loaded {
         any folder_repairs.change_downward(_, made, _) returned _ {
           goes_on_from(saved.folder_changes, records.folder_changes_in(loaded), made)
         }
@@ -154,7 +154,7 @@ pub fn apply(
   }
 
   // It has the plan's move, with its spans, for a later run to go on from.
-  claim before save_record(_, saved, _) {
+  claim before record_files.save(_, saved, _) {
     any Plan.within(_, _) returned decided {
       saved.move == decided.move
         and saved.usual_mode == decided.usual_mode
@@ -164,13 +164,13 @@ pub fn apply(
     }
   }
 
-  claim before save_record(_, saved, _) {
+  claim before record_files.save(_, saved, _) {
     any FolderPlan.within(_, _) returned decided { saved.folder_rights == decided.rights.required }
   }
 
   // That goes even if there's nothing to repair.
   claim before repairs.apply(_, _, _, _, _) {
-    save_record returned _ or any earlier_record(_, _) returned loaded {
+    record_files.save returned _ or any record_files.load_if_any(_, _) returned loaded {
       any Plan.within(_, _) returned decided {
         (loaded is none or loaded?.move == decided.move)
           and loaded?.named_mode == decided.named_mode
@@ -180,19 +180,21 @@ pub fn apply(
 
   // The record is saved at the path that was given, at most once more after the folders, and again
   // for its marks once all is synced.
-  claim save_record.calls.size <= 3
+  claim record_files.save.calls.size <= 3
   claim before Record.with_made(_, _) { last io.Folder.sync_all returned _ }
-  claim before folder_repairs.change_downward(_, _, _) { save_record.calls.size <= 1 }
-  claim before save_record(to, _, _) { to == record_path }
+  claim before folder_repairs.change_downward(_, _, _) { record_files.save.calls.size <= 1 }
+  claim before record_files.save(to, _, _) { to == record_path }
 
   // It only replaces a record that it started, or else one that was read from there, and then it
   // starts with all of that one's changes.
-  claim before save_record(_, saved, is_new) {
-    is_new or save_record(is_new: true) returned _ or any load_record(from, _) returned loaded {
-      from == record_path
-        and records.starts_with(saved.changes, loaded.changes)
-        and records.starts_with(saved.folder_changes, loaded.folder_changes)
-    }
+  claim before record_files.save(_, saved, is_new) {
+    is_new
+      or record_files.save(is_new: true) returned _
+      or any record_files.load(from, _) returned loaded {
+        from == record_path
+          and records.starts_with(saved.changes, loaded.changes)
+          and records.starts_with(saved.folder_changes, loaded.folder_changes)
+      }
   }
 
   claim never uses file_details.set_metadata except [repairs.apply, folder_repairs.change_downward]
@@ -205,7 +207,7 @@ pub fn apply(
   }
 
   _lock = folder.lock()
-  earlier = earlier_record(record_path, path)
+  earlier = record_files.load_if_any(record_path, path)
   var found = scan.scan(folder, backup_folders, records.changes_in(earlier))
   selection = select(only, found)
   move = choose_move(given, earlier, found, local) else return found.problems
@@ -249,7 +251,10 @@ pub fn apply(
   prove is_news
     or ((earlier is none or earlier?.move == planned.move)
       and earlier?.named_mode == planned.named_mode)
-  if is_news { save_record(record_path, record, is_new: earlier is none) }
+  if is_news {
+    record_files.save(record_path, record, is_new: earlier is none)
+  }
+
   progress = folder_repairs.change_downward(folder, folder_changes, for_folders.still_waiting)
   other_names = tree.other_names(found.moved.files)
   inside = tree.count_names(found.moved.files)
@@ -268,7 +273,10 @@ pub fn apply(
   }
 
   outcomes = {
-    if noted is some(newer) and newer != record { save_record(record_path, newer, is_new: false) }
+    if noted is some(newer) and newer != record {
+      record_files.save(record_path, newer, is_new: false)
+    }
+
     repairs.apply(folder, changes, progress.waiting, other_names, inside)
   } catch e {
     problems.push(e.unquoted())
@@ -286,7 +294,7 @@ pub fn apply(
   {
     sync(folder, present, troubles)
     if (noted else record).with_made(states_after(found.moved, by_path)) is some(marked) {
-      save_record(record_path, marked, is_new: false)
+      record_files.save(record_path, marked, is_new: false)
     }
   } catch e {
     _ = problems.push_unique(e.unquoted())
@@ -305,7 +313,7 @@ pub fn undo(path: Path, record_path: Path, local: Zone) -> List<Text> {
   // Each file in the record that was named is undone by all of its changes that still stand, in
   // their order.
   claim before repairs.undo(_, by_path, _, _) {
-    any load_record(from, _) returned record {
+    any record_files.load(from, _) returned record {
       kept = record.changes.filter(change => not change.is_undone)
       from == record_path
         and (every change in kept { by_path.has(change.path) })
@@ -323,11 +331,11 @@ pub fn undo(path: Path, record_path: Path, local: Zone) -> List<Text> {
   // The record only gains the folders' halfway steps, and marks. It only gains those after the undo
   // and a sync that succeeded.
   claim before Record.with_folder_changes(record, added) {
-    (any load_record(_, _) returned loaded { loaded == record })
+    (any record_files.load(_, _) returned loaded { loaded == record })
       and any Reversal.halfway(_) returned steps { steps == added }
   }
 
-  claim before save_record(to, saved, _) {
+  claim before record_files.save(to, saved, _) {
     to == record_path
       and any Record.with_folder_changes(_, _) returned begun {
         saved == begun
@@ -340,7 +348,7 @@ pub fn undo(path: Path, record_path: Path, local: Zone) -> List<Text> {
 
   folder = io.Folder.open_to_edit(path)
   _lock = folder.lock()
-  loaded = load_record(record_path, path)
+  loaded = record_files.load(record_path, path)
   by_path = records.standing(loaded.changes)
   inside = scan.count_names(folder, by_path.keys())
   reversal = Reversal.new(folder, records.standing(loaded.folder_changes))
@@ -371,7 +379,7 @@ pub fn undo(path: Path, record_path: Path, local: Zone) -> List<Text> {
     sync(folder, folders.keys(), troubles_of(folders))
     (paths, folder_paths) = (put_back(files), put_back(folders))
     if is_synced and not (paths.is_empty() and folder_paths.is_empty()) {
-      save_record(record_path, record.with_undone(paths, folder_paths), is_new: false)
+      record_files.save(record_path, record.with_undone(paths, folder_paths), is_new: false)
     }
   } catch e {
     failures.add(e.unquoted())
@@ -382,7 +390,7 @@ pub fn undo(path: Path, record_path: Path, local: Zone) -> List<Text> {
 }
 
 fn try_to_save(path: Path, record: Record, edit failures: Set<Text>) -> Bool {
-  save_record(path, record, is_new: false) catch e {
+  record_files.save(path, record, is_new: false) catch e {
     failures.add(e.unquoted())
     return false
   }
@@ -552,55 +560,6 @@ fn folder_changes_of(planned: FolderPlan, move: Move, local: Zone) -> List<Chang
   })
 }
 
-fn earlier_record(path: Path, folder: Path) -> Record? {
-  if io.exists(path) { load_record(path, folder) } else { none }
-}
-
-// A backup's files look just like repaired ones, so a record is refused for any folder but its own.
-fn load_record(path: Path, folder: Path) -> Record {
-  claim if succeeds {
-    any io.read(from, _) returned text {
-      from == path and json.decode_saved<Record>(text) returns decoded and decoded == result
-    }
-  }
-
-  claim if succeeds {
-    any io.real_path(of) returned full { of == folder and full == result.folder }
-  }
-
-  // A device or a pipe may never end, so it isn't read.
-  claim before io.read(from, _) {
-    any io.stat(of) returned found { of == from and (found is none or found?.kind == :file) }
-  }
-
-  if io.stat(path) is some(stat) and stat.kind is not :file {
-    fail Refusal { reason: "{path.display()}: the record has to be an ordinary file" }
-  }
-
-  record = json.decode_saved<Record>(io.read(path)) catch json.Error(e) {
-    fail Refusal { reason: "{path.display()} isn't an undo record: {e}" }
-  }
-
-  if record.folder != io.real_path(folder) {
-    fail Refusal { reason: "{path.display()} is the record of another folder, {record.folder}" }
-  }
-
-  record
-}
-
-pub fn save_record(path: Path, record: Record, is_new: Bool) {
-  claim if succeeds { io.save_new returned _ or io.save returned _ }
-  claim before io.save(to, text, durable) {
-    to == path and json.means_as_saved(text, record) and durable and not is_new
-  }
-
-  claim before io.save_new(to, text, _) { to == path and json.means_as_saved(text, record) }
-  claim never uses files except [io.save, io.save_new]
-
-  text = json.pretty(json.encode(record)) + "\n"
-  if is_new { io.save_new(path, text) } else { io.save(path, text) }
-}
-
 // Returns how a run left each file and folder, apart from those whose repairs failed.
 fn states_after(moved: Tree, outcomes: Map<Text, Outcome>) -> Map<Text, State> {
   var states = Map<Text, State>()
@@ -646,8 +605,3 @@ fn troubles_of(outcomes: Map<Text, Outcome>) -> Map<Text, Text> {
 
   troubles
 }
-
-// File names may hold anything, so they're made safe for a terminal.
-fn print(line: Str) { Console.print(printf.replace_control_chars(line)) }
-
-pub fn complain(message: Str) { Log.line("dates-back: {system.unquoted_line(message)}") }

@@ -5,21 +5,23 @@ import io
 import system { FileTime }
 import zone
 import ./bursts { Move, Span }
-import ./commands { Refusal, complain }
+import ./commands
+import ./messages { Refusal, complain }
+import ./record_files
 import ./tree { Mode }
 
 // No file's bytes change: the program sets metadata and saves its record, and writes nothing else.
 claim never uses files except [
   files.read,
   file_details.set_metadata,
-  commands.save_record,
+  record_files.save,
   io.Folder.open_to_edit,
   io.Folder.lock,
   io.Folder.sync_all,
 ]
 
 // Only apply and undo save a record, so their claims cover every save.
-claim never uses commands.save_record except [commands.apply, commands.undo]
+claim never uses record_files.save except [commands.apply, commands.undo]
 
 // Restores the dates and modes that files lost in a careless copy, from older backups.
 type Command =
