@@ -4,16 +4,17 @@ import file_details
 import io
 import zone { Zone }
 import ./bursts { Burst, Move }
-import ./folder_plans { FolderEvidence, FolderPlan }
+import ./folder_plans { FolderEvidence }
 import ./folder_repairs
 import ./holdups { Holdups }
 import ./messages { Refusal, complain, print }
-import ./plans { Evidence, Plan, Verdict }
+import ./plans { Evidence, Verdict }
 import ./record_files
 import ./records { Change, Record, State }
 import ./repairs { Hold, Outcome }
 import ./report
 import ./reversals { Reversal }
+import ./runs { Run }
 import ./scan { Scan }
 import ./selections { Selection }
 import ./tree { File, Mode, Tree }
@@ -38,11 +39,10 @@ pub fn plan(
   selection = select(only, found)
   move = choose_move(given, earlier, found, local) else return found.problems
   others = plans.other_bursts(move, found.moved, found.backups, records.changes_in(earlier))
-  (planned, for_folders) =
-    make_plan(folder, backup_folders, edit found, move, given_mode, earlier, selection)
-  held = holdups.find(planned, for_folders, selection, tree.other_names(found.moved.files))
+  run = make_plan(folder, backup_folders, edit found, move, given_mode, earlier, selection)
+  held = holdups.find(run, selection, tree.other_names(found.moved.files))
   troubles = Map.of(held.keys(), name => (name, Text(Hold.above.words)))
-  print_report(planned, for_folders, "would be repaired", troubles, held, others, local)
+  print_report(run, "would be repaired", troubles, held, others, local)
   found.problems
 }
 
@@ -90,19 +90,15 @@ pub fn apply(
     typed == only and any scan.scan(_, _, _) returned scanned { scanned.moved == moved }
   }
 
-  claim before Plan.within(whole, chosen) {
-    (any Evidence.plan(_, _, _) returned decided { decided == whole })
-      and any Selection.new(_, _) returned selected { selected == chosen }
-  }
-
-  claim before FolderPlan.within(whole, chosen) {
-    (any FolderEvidence.plan(_, _) returned decided { decided == whole })
+  claim before Run.new(for_files, for_folders, chosen) {
+    (any Evidence.plan(_, _, _) returned decided { decided == for_files })
+      and (any FolderEvidence.plan(_, _) returned decided { decided == for_folders })
       and any Selection.new(_, _) returned selected { selected == chosen }
   }
 
   // The changes that are made are all of the chosen repairs, and no others.
   claim before repairs.apply(_, made, _, _, _) {
-    any Plan.within(_, _) returned decided { are_repairs_of(made, decided) }
+    any Run.new(_, _, _) returned decided { are_repairs_of(made, decided) }
   }
 
   claim if succeeds {
@@ -127,7 +123,7 @@ pub fn apply(
 
   // Likewise, the folders' changes are the chosen repairs, and are saved before they're made.
   claim before folder_repairs.change_downward(_, made, stuck) {
-    any FolderPlan.within(_, _) returned decided {
+    any Run.new(_, _, _) returned decided {
       are_folder_repairs_of(made, decided) and stuck == decided.still_waiting
     }
   }
@@ -155,23 +151,20 @@ pub fn apply(
 
   // It has the plan's move, with its spans, for a later run to go on from.
   claim before record_files.save(_, saved, _) {
-    any Plan.within(_, _) returned decided {
+    any Run.new(_, _, _) returned decided {
       saved.move == decided.move
         and saved.usual_mode == decided.usual_mode
         and saved.named_mode == decided.named_mode
-        and saved.shown_rights == decided.rights.shown
-        and saved.file_rights == decided.rights.required
+        and saved.shown_rights == decided.file_rights.shown
+        and saved.file_rights == decided.file_rights.required
+        and saved.folder_rights == decided.folder_rights.required
     }
-  }
-
-  claim before record_files.save(_, saved, _) {
-    any FolderPlan.within(_, _) returned decided { saved.folder_rights == decided.rights.required }
   }
 
   // That goes even if there's nothing to repair.
   claim before repairs.apply(_, _, _, _, _) {
     record_files.save returned _ or any record_files.load_if_any(_, _) returned loaded {
-      any Plan.within(_, _) returned decided {
+      any Run.new(_, _, _) returned decided {
         (loaded is none or loaded?.move == decided.move)
           and loaded?.named_mode == decided.named_mode
       }
@@ -212,8 +205,7 @@ pub fn apply(
   selection = select(only, found)
   move = choose_move(given, earlier, found, local) else return found.problems
   others = plans.other_bursts(move, found.moved, found.backups, records.changes_in(earlier))
-  (planned, for_folders) =
-    make_plan(folder, backup_folders, edit found, move, given_mode, earlier, selection)
+  run = make_plan(folder, backup_folders, edit found, move, given_mode, earlier, selection)
 
   // What couldn't be read may hold a better date, and a later run only replaces a copy date.
   if not found.problems.is_empty() and not skips_unreadable {
@@ -221,25 +213,25 @@ pub fn apply(
     fail Refusal { reason: "nothing was changed. To go on without those, add --skip-unreadable" }
   }
 
-  changes = changes_of(planned, local)
-  folder_changes = folder_changes_of(for_folders, move, local)
+  changes = changes_of(run, local)
+  folder_changes = folder_changes_of(run, local)
   record = Record {
     folder: io.real_path(path),
     move,
-    usual_mode: planned.usual_mode,
-    named_mode: planned.named_mode,
-    shown_rights: planned.rights.shown,
+    usual_mode: run.usual_mode,
+    named_mode: run.named_mode,
+    shown_rights: run.file_rights.shown,
     changes: records.changes_in(earlier) + changes,
     folder_changes: records.folder_changes_in(earlier) + folder_changes,
-    usual_folder_mode: for_folders.usual_mode,
-    shown_folder_rights: for_folders.rights.shown,
-    file_rights: planned.rights.required,
-    folder_rights: for_folders.rights.required,
+    usual_folder_mode: run.usual_folder_mode,
+    shown_folder_rights: run.folder_rights.shown,
+    file_rights: run.file_rights.required,
+    folder_rights: run.folder_rights.required,
   }
 
   // A run that repairs nothing may still have named something or seen a lock that a later one has
   // to know of. But spans that miss every file make everything look locked.
-  sees_a_lock = planned.files_in_move > 0 and (planned.keeps_a_mode or for_folders.keeps_a_mode)
+  sees_a_lock = run.files_in_move > 0 and run.sees_a_lock
   is_news = match earlier {
     some(known) => record != known
     none => not changes.is_empty()
@@ -249,13 +241,12 @@ pub fn apply(
   }
 
   prove is_news
-    or ((earlier is none or earlier?.move == planned.move)
-      and earlier?.named_mode == planned.named_mode)
+    or ((earlier is none or earlier?.move == run.move) and earlier?.named_mode == run.named_mode)
   if is_news {
     record_files.save(record_path, record, is_new: earlier is none)
   }
 
-  progress = folder_repairs.change_downward(folder, folder_changes, for_folders.still_waiting)
+  progress = folder_repairs.change_downward(folder, folder_changes, run.still_waiting)
   other_names = tree.other_names(found.moved.files)
   inside = tree.count_names(found.moved.files)
   var problems = found.problems
@@ -300,8 +291,8 @@ pub fn apply(
     _ = problems.push_unique(e.unquoted())
   }
 
-  held = holdups.find(planned, for_folders, selection, other_names)
-  print_report(planned, for_folders, "repaired", troubles, held, others, local)
+  held = holdups.find(run, selection, other_names)
+  print_report(run, "repaired", troubles, held, others, local)
   if is_news or earlier is not none { print("The undo record is {record_path.display()}") }
   problems
 }
@@ -461,7 +452,7 @@ fn make_plan(
   given_mode: Mode?,
   earlier: Record?,
   selection: Selection,
-) -> (Plan, FolderPlan) {
+) -> Run {
   named_mode = given_mode else earlier?.named_mode
   evidence = Evidence.new(found.moved, found.backups, move, named_mode)
   for_folders =
@@ -475,34 +466,33 @@ fn make_plan(
 
   // A file that couldn't be read for its digest has just failed again.
   found.problems = Set.of(found.problems).keys()
-  (evidence.plan(sketches, earlier).within(selection), for_folders.within(selection))
+  Run.new(evidence.plan(sketches, earlier), for_folders, selection)
 }
 
 // `verb` says whether the repairs were made, and `troubles` what goes wrong with some, by path.
 fn print_report(
-  planned: Plan,
-  for_folders: FolderPlan,
+  run: Run,
   verb: Str,
   troubles: Map<Text, Text>,
   held: Holdups,
   others: [Burst],
   local: Zone,
 ) {
-  for line in report.lines(planned, troubles, local) { print(line) }
-  for line in report.folder_lines(for_folders, planned.move, troubles, local) { print(line) }
+  for line in report.lines(run, troubles, local) { print(line) }
+  for line in report.folder_lines(run, troubles, local) { print(line) }
   print("")
-  print(report.summary(planned, verb, troubles))
-  if report.folder_summary(for_folders, verb, troubles) is some(line) { print(line) }
+  print(report.summary(run, verb, troubles))
+  if report.folder_summary(run, verb, troubles) is some(line) { print(line) }
   for line in report.holdup_lines(held) { print(line) }
-  for line in report.advice(planned, for_folders, others, local) { print(line) }
+  for line in report.advice(run, others, local) { print(line) }
 }
 
 spec fn goes_on_from(saved: [Change], earlier: [Change], made: [Change]) -> Bool {
   earlier.is_prefix_of(saved) and records.are_noted_from(saved[earlier.size..], made)
 }
 
-spec fn are_repairs_of(changes: [Change], planned: Plan) -> Bool {
-  wanted = planned.verdicts.filter(verdict => verdict.is_repair())
+spec fn are_repairs_of(changes: [Change], run: Run) -> Bool {
+  wanted = run.files.filter(verdict => verdict.is_repair())
   changes.size == wanted.size and every at, change in changes { carries_out(change, wanted[at]) }
 }
 
@@ -519,24 +509,24 @@ spec fn carries_out(change: Change, verdict: Verdict) -> Bool {
     and change.is_mode_kept == verdict.is_mode_kept()
 }
 
-fn changes_of(planned: Plan, local: Zone) -> List<Change> {
-  claim are_repairs_of(result, planned)
+fn changes_of(run: Run, local: Zone) -> List<Change> {
+  claim are_repairs_of(result, run)
 
-  planned.verdicts.filter(verdict => verdict.is_repair()).map(verdict => Change {
+  run.files.filter(verdict => verdict.is_repair()).map(verdict => Change {
     path: verdict.file.path,
     size: verdict.file.size,
     digest: verdict.file.digest,
     before: State { date: verdict.file.date, mode: verdict.file.mode },
     after: verdict.state(),
-    evidence: report.verdict_lines(verdict, planned.move, local),
+    evidence: report.verdict_lines(verdict, run.move, local),
     has_copy_date: verdict.has_copy_date(),
     lacks_mode: verdict.lacks_mode(),
     is_mode_kept: verdict.is_mode_kept(),
   })
 }
 
-spec fn are_folder_repairs_of(changes: [Change], planned: FolderPlan) -> Bool {
-  wanted = planned.verdicts.filter(verdict => verdict.is_repair())
+spec fn are_folder_repairs_of(changes: [Change], run: Run) -> Bool {
+  wanted = run.folders.filter(verdict => verdict.is_repair())
   changes.size == wanted.size and every at, change in changes {
     now = wanted[at].folder
     change.path == now.path
@@ -546,16 +536,16 @@ spec fn are_folder_repairs_of(changes: [Change], planned: FolderPlan) -> Bool {
   }
 }
 
-fn folder_changes_of(planned: FolderPlan, move: Move, local: Zone) -> List<Change> {
-  claim are_folder_repairs_of(result, planned)
+fn folder_changes_of(run: Run, local: Zone) -> List<Change> {
+  claim are_folder_repairs_of(result, run)
 
-  planned.verdicts.filter(verdict => verdict.is_repair()).map(verdict => Change {
+  run.folders.filter(verdict => verdict.is_repair()).map(verdict => Change {
     path: verdict.folder.path,
     size: 0,
     digest: verdict.folder.digest,
     before: State { date: verdict.folder.date, mode: verdict.folder.mode },
     after: verdict.state(),
-    evidence: report.folder_verdict_lines(verdict, move, local),
+    evidence: report.folder_verdict_lines(verdict, run.move, local),
     is_mode_kept: verdict.is_mode_kept(),
   })
 }

@@ -9,38 +9,14 @@ import ./modes
 import ./order
 import ./origins
 import ./records { Change, Record, folder_changes_in }
-import ./selections { Selection }
 import ./tree { FileId, Folder, Mode, Tree }
 
+// The verdicts on all of the folders, and what they were judged by.
 pub data FolderPlan {
   usual_mode: Mode?,
   rights: Rights,
-  keeps_a_mode: Bool,  // whether that folder is chosen or not
   verdicts: List<Verdict>,
   still_waiting: Set<Text>,  // to lose a right that this run won't take
-}
-
-// A folder that's left out goes on waiting, if it was to lose a right.
-pub fn FolderPlan.within(take self, selection: Selection) -> FolderPlan {
-  claim result.verdicts
-    == (old @verdicts).filter(verdict => selection.has_folder(verdict.folder.path))
-  claim result.rights == old @rights
-  claim every path in old @still_waiting { result.still_waiting.has(path) }
-  claim every verdict in old @verdicts {
-    if (verdict.folder.mode & ~verdict.state().mode & 0o777) != 0 {
-      selection.has_folder(verdict.folder.path) or result.still_waiting.has(verdict.folder.path)
-    }
-  }
-
-  for verdict in @verdicts {
-    now = verdict.folder
-    if not selection.has_folder(now.path) and order.gains(verdict.state().mode, now.mode) {
-      @still_waiting.add(now.path)
-    }
-  }
-
-  @verdicts.retain(verdict => selection.has_folder(verdict.folder.path))
-  self
 }
 
 pub type FolderEvidence {
@@ -153,13 +129,7 @@ pub fn FolderEvidence.plan(self, record: Record?) -> FolderPlan {
   rights = locks.for_folders(@folders, @move, named, usual_rights, record)
   past = Past.new(@folders, changes, Map())
   verdicts = @folders.map(folder => @decide(folder, near, usual_mode, rights, past))
-  FolderPlan {
-    usual_mode,
-    rights,
-    keeps_a_mode: verdicts.any(verdict => verdict.is_mode_kept()),
-    still_waiting: still_waiting(verdicts, changes),
-    verdicts,
-  }
+  FolderPlan { usual_mode, rights, still_waiting: still_waiting(verdicts, changes), verdicts }
 }
 
 // This run may lack the backup that showed a folder's mode, and then it can't finish that repair.

@@ -8,7 +8,6 @@ import ./locks { Rights }
 import ./matching { Lead }
 import ./modes
 import ./records { Change, Record, State, changes_in }
-import ./selections { Selection }
 import ./tree { File, FileId, Mode, OtherNames, Tree, first_names }
 import ./versions { Sketches, Version }
 
@@ -88,34 +87,13 @@ spec fn stays_locked(verdict: Verdict, other: Mode) -> Bool {
     or (verdict.state().mode & ~verdict.file.mode & 0o777) == 0
 }
 
+// The verdicts on all of the files, and what they were judged by.
 pub data Plan {
   move: Move,
   usual_mode: Mode,
   named_mode: Mode?,
   rights: Rights,
-  files_in_move: Size,  // whether they're chosen or not
-  keeps_a_mode: Bool,   // likewise
   verdicts: List<Verdict>,
-}
-
-pub fn Plan.within(take self, selection: Selection) -> Plan {
-  claim result.verdicts == (old @verdicts).filter(verdict => selection.has_file(verdict.file))
-  claim result.move == old @move
-    and result.usual_mode == old @usual_mode
-    and result.named_mode == old @named_mode
-    and result.rights.required == old @rights.required
-  claim (old @rights.shown & ~result.rights.shown) == 0
-  claim result.rights.shown == old @rights.shown
-    or any verdict in old @verdicts { not selection.has_file(verdict.file) }
-
-  @rights = @rights.with_unrecorded(@verdicts.filter_map(verdict => {
-    file = verdict.file
-    is_left_out = not selection.has_file(file) and verdict.is_repair()
-    if is_left_out and @move.may_have(file.date) { file.mode } else { none }
-  }))
-
-  @verdicts.retain(verdict => selection.has_file(verdict.file))
-  self
 }
 
 pub fn find_move(moved: Tree, saved: [Tree]) -> bursts.Finding {
@@ -351,16 +329,7 @@ pub fn Evidence.plan(self, sketches: Sketches, record: Record?) -> Plan {
     decide(file, @move, usual_mode, rights, leads, traces, has_outside_name: @outside.has(file.id))
   })
 
-  files_in_move = @files.count(file => @move.has(file.date))
-  Plan {
-    move: @move,
-    usual_mode,
-    named_mode: @named_mode,
-    rights,
-    files_in_move,
-    keeps_a_mode: verdicts.any(verdict => verdict.is_mode_kept()),
-    verdicts,
-  }
+  Plan { move: @move, usual_mode, named_mode: @named_mode, rights, verdicts }
 }
 
 fn Evidence.usual_mode(self, record: Record?) -> Mode {

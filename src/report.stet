@@ -3,13 +3,13 @@ import system { FileTime }
 import zone { Zone }
 import ./bursts { Burst, Move, Span }
 import ./dates
-import ./folder_plans { FolderPlan }
 import ./folders { Match }
 import ./holdups { Holdups }
 import ./matching { Lead }
-import ./plans { Plan, Verdict }
+import ./plans { Verdict }
 import ./records { Change, Record }
 import ./repairs { Outcome }
+import ./runs { Run }
 import ./tree { Mode }
 
 fn show_date(date: FileTime, local: Zone) -> Text { local.format("%F %T", date.moment()) }
@@ -37,15 +37,15 @@ fn is_older(verdict: Verdict, move: Move) -> Bool {
 }
 
 // `troubles` says what went wrong with some repairs, by path.
-pub fn lines(plan: Plan, troubles: Map<Text, Text>, local: Zone) -> List<Text> {
-  in_move = plan.files_in_move.with_noun("file", "files")
+pub fn lines(run: Run, troubles: Map<Text, Text>, local: Zone) -> List<Text> {
+  in_move = run.files_in_move.with_noun("file", "files")
   var out = List<Text>()
-  out.push("The move: {in_move} dated {show_span(plan.move, local)}")
-  for verdict in plan.verdicts {
-    if is_older(verdict, plan.move) { continue }
+  out.push("The move: {in_move} dated {show_span(run.move, local)}")
+  for verdict in run.files {
+    if is_older(verdict, run.move) { continue }
     out.push("")
     out.push(verdict.file.path)
-    out.extend(verdict_lines(verdict, plan.move, local).map(line => "  {line}"))
+    out.extend(verdict_lines(verdict, run.move, local).map(line => "  {line}"))
     if troubles.get(verdict.file.path) is some(trouble) { out.push("  FAILED: {trouble}") }
   }
 
@@ -135,18 +135,13 @@ fn is_listed(verdict: folders.Verdict) -> Bool {
   verdict.is_repair() or verdict.is_mode_kept() or verdict.is_moved
 }
 
-pub fn folder_lines(
-  plan: FolderPlan,
-  move: Move,
-  troubles: Map<Text, Text>,
-  local: Zone,
-) -> List<Text> {
+pub fn folder_lines(run: Run, troubles: Map<Text, Text>, local: Zone) -> List<Text> {
   var out = List<Text>()
-  for verdict in plan.verdicts {
+  for verdict in run.folders {
     if not is_listed(verdict) { continue }
     out.push("")
     out.push("{verdict.folder.path}/")
-    out.extend(folder_verdict_lines(verdict, move, local).map(line => "  {line}"))
+    out.extend(folder_verdict_lines(verdict, run.move, local).map(line => "  {line}"))
     if troubles.get(verdict.folder.path) is some(trouble) { out.push("  FAILED: {trouble}") }
   }
 
@@ -213,11 +208,10 @@ fn why_folder_date_is_kept(verdict: folders.Verdict, move: Move) -> Str {
 fn folder_location(found: Match) -> Text { "{found.backup.trim_suffix("/")}/{found.saved.path}/" }
 
 // Counts what a plan holds. `verb` says whether the repairs were made.
-pub fn summary(plan: Plan, verb: Str, troubles: Map<Text, Text>) -> Text {
-  repairs =
-    plan.verdicts.count(verdict => verdict.is_repair() and not troubles.has(verdict.file.path))
-  older = plan.verdicts.count(verdict => is_older(verdict, plan.move))
-  var text = "{repairs.with_commas()} of {plan.verdicts.size.with_noun("file", "files")} {verb}."
+pub fn summary(run: Run, verb: Str, troubles: Map<Text, Text>) -> Text {
+  repairs = run.files.count(verdict => verdict.is_repair() and not troubles.has(verdict.file.path))
+  older = run.files.count(verdict => is_older(verdict, run.move))
+  var text = "{repairs.with_commas()} of {run.files.size.with_noun("file", "files")} {verb}."
   if older > 0 {
     text.add(" {older.with_commas()} had dates from before the move.")
   }
@@ -226,11 +220,11 @@ pub fn summary(plan: Plan, verb: Str, troubles: Map<Text, Text>) -> Text {
 }
 
 // Returns none if no folder is listed.
-pub fn folder_summary(plan: FolderPlan, verb: Str, troubles: Map<Text, Text>) -> Text? {
-  if not plan.verdicts.any(is_listed) { return none }
+pub fn folder_summary(run: Run, verb: Str, troubles: Map<Text, Text>) -> Text? {
+  if not run.folders.any(is_listed) { return none }
   repairs =
-    plan.verdicts.count(verdict => verdict.is_repair() and not troubles.has(verdict.folder.path))
-  "{repairs.with_commas()} of {plan.verdicts.size.with_noun("folder", "folders")} {verb}."
+    run.folders.count(verdict => verdict.is_repair() and not troubles.has(verdict.folder.path))
+  "{repairs.with_commas()} of {run.folders.size.with_noun("folder", "folders")} {verb}."
 }
 
 pub fn holdup_lines(held: Holdups) -> List<Text> {
@@ -240,17 +234,15 @@ pub fn holdup_lines(held: Holdups) -> List<Text> {
 }
 
 // Says what the disk can't show, and how to name it.
-pub fn advice(plan: Plan, for_folders: FolderPlan, others: [Burst], local: Zone) -> List<Text> {
+pub fn advice(run: Run, others: [Burst], local: Zone) -> List<Text> {
   var out = others.map(burst => {
-    spans = (copy plan.move.spans + [burst.span]).sorted_by(span => span.first)
+    spans = (copy run.move.spans + [burst.span]).sorted_by(span => span.first)
     options = spans.map(span => as_options(span, local)).join(" ")
     count = burst.files.with_noun("file", "files")
     "Another burst: {count}. If it was part of the move, use: {options}"
   })
 
-  keeps_a_mode = plan.verdicts.any(verdict => verdict.is_mode_kept())
-    or for_folders.verdicts.any(verdict => verdict.is_mode_kept())
-  if plan.named_mode is none and keeps_a_mode {
+  if run.named_mode is none and runs.keeps_a_mode(run.files, run.folders) {
     out.push("If you know the mode that the move gave, name it with --moved-mode.")
   }
 
