@@ -3,11 +3,9 @@ import cli
 import file_details
 import io
 import zone { Zone }
-import ./bursts { Burst, Move }
-import ./folder_plans { FolderEvidence }
 import ./folder_repairs
-import ./holdups { Holdups }
 import ./messages { Refusal, complain, print }
+import ./planning { Request, Survey }
 import ./plans { Evidence, Verdict }
 import ./record_files
 import ./records { Change, Record, State }
@@ -15,18 +13,14 @@ import ./repairs { Hold, Outcome }
 import ./report
 import ./reversals { Reversal }
 import ./runs { Run }
-import ./scan { Scan }
-import ./selections { Selection }
-import ./tree { File, Mode, Tree }
-import ./versions { Sketches }
+import ./scan
+import ./tree { File, Tree }
 
 pub fn plan(
   path: Path,
   backups: [cli.File],
   record_path: Path?,
-  only: [Text],
-  given: Move?,
-  given_mode: Mode?,
+  request: Request,
   local: Zone,
 ) -> List<Text> {
   claim never uses files except [files.read, io.Folder.lock]
@@ -35,15 +29,12 @@ pub fn plan(
   _lock = folder.lock(shared: true)
   backup_folders = open_backups(path, backups)
   earlier = if record_path is some(named) { record_files.load_if_any(named, path) } else { none }
-  var found = scan.scan(folder, backup_folders, records.changes_in(earlier))
-  selection = select(only, found)
-  move = choose_move(given, earlier, found, local) else return found.problems
-  others = plans.other_bursts(move, found.moved, found.backups, records.changes_in(earlier))
-  run = make_plan(folder, backup_folders, edit found, move, given_mode, earlier, selection)
-  held = holdups.find(run, selection, tree.other_names(found.moved.files))
-  troubles = Map.of(held.keys(), name => (name, Text(Hold.above.words)))
-  print_report(run, "would be repaired", troubles, held, others, local)
-  found.problems
+  var problems = List<Text>()
+  survey = planning.survey(folder, backup_folders, earlier, request, local, edit problems)
+    else return problems
+  troubles = Map.of(survey.holdups.keys(), name => (name, Text(Hold.above.words)))
+  print_report(survey, "would be repaired", troubles, local)
+  problems
 }
 
 pub fn apply(
@@ -51,49 +42,14 @@ pub fn apply(
   backups: [cli.File],
   record_path: Path,
   skips_unreadable: Bool,
-  only: [Text],
-  given: Move?,
-  given_mode: Mode?,
+  request: Request,
   local: Zone,
 ) -> List<Text> {
-  // The plan goes on from the record that was read, and uses the move that was named, or else the
-  // record's with any new further batches.
-  claim before Evidence.plan(_, _, record) {
-    any record_files.load_if_any(from, _) returned loaded {
+  // The run is planned as it was asked for, and goes on from the record that was read.
+  claim before planning.survey(_, _, record, asked, _, _) {
+    asked == request and any record_files.load_if_any(from, _) returned loaded {
       from == record_path and loaded == record
     }
-  }
-
-  claim before Evidence.new(_, _, used, _) {
-    any record_files.load_if_any(_, _) returned loaded {
-      if given is some(named) {
-        used == named
-      } else if loaded is some(record) {
-        any bursts.Move.with_new_batches(known, _, _) returned widened {
-          known == record.move and widened == used
-        }
-      } else {
-        bursts.find_move returned :found(used)
-      }
-    }
-  }
-
-  // Likewise, it uses the mode that was named, or else the one that the record keeps.
-  claim before Evidence.new(_, _, _, mode) {
-    any record_files.load_if_any(_, _) returned loaded {
-      mode == (given_mode else loaded?.named_mode)
-    }
-  }
-
-  // The plans for the whole folder are cut down to the paths that were given.
-  claim before Selection.new(typed, moved) {
-    typed == only and any scan.scan(_, _, _) returned scanned { scanned.moved == moved }
-  }
-
-  claim before Run.new(for_files, for_folders, chosen) {
-    (any Evidence.plan(_, _, _) returned decided { decided == for_files })
-      and (any FolderEvidence.plan(_, _) returned decided { decided == for_folders })
-      and any Selection.new(_, _) returned selected { selected == chosen }
   }
 
   // The changes that are made are all of the chosen repairs, and no others.
@@ -201,15 +157,14 @@ pub fn apply(
 
   _lock = folder.lock()
   earlier = record_files.load_if_any(record_path, path)
-  var found = scan.scan(folder, backup_folders, records.changes_in(earlier))
-  selection = select(only, found)
-  move = choose_move(given, earlier, found, local) else return found.problems
-  others = plans.other_bursts(move, found.moved, found.backups, records.changes_in(earlier))
-  run = make_plan(folder, backup_folders, edit found, move, given_mode, earlier, selection)
+  var problems = List<Text>()
+  survey = planning.survey(folder, backup_folders, earlier, request, local, edit problems)
+    else return problems
+  run = survey.run
 
   // What couldn't be read may hold a better date, and a later run only replaces a copy date.
-  if not found.problems.is_empty() and not skips_unreadable {
-    for problem in found.problems { complain(problem) }
+  if not problems.is_empty() and not skips_unreadable {
+    for problem in problems { complain(problem) }
     fail Refusal { reason: "nothing was changed. To go on without those, add --skip-unreadable" }
   }
 
@@ -217,7 +172,7 @@ pub fn apply(
   folder_changes = folder_changes_of(run, local)
   record = Record {
     folder: io.real_path(path),
-    move,
+    move: run.move,
     usual_mode: run.usual_mode,
     named_mode: run.named_mode,
     shown_rights: run.file_rights.shown,
@@ -236,7 +191,7 @@ pub fn apply(
     some(known) => record != known
     none => not changes.is_empty()
       or not folder_changes.is_empty()
-      or given_mode is not none
+      or run.named_mode is not none
       or sees_a_lock
   }
 
@@ -247,9 +202,8 @@ pub fn apply(
   }
 
   progress = folder_repairs.change_downward(folder, folder_changes, run.still_waiting)
-  other_names = tree.other_names(found.moved.files)
-  inside = tree.count_names(found.moved.files)
-  var problems = found.problems
+  other_names = tree.other_names(survey.moved.files)
+  inside = tree.count_names(survey.moved.files)
 
   // A file that has its date back looks repaired, so the record has to say first that it isn't.
   noted: Record? = if progress.has_setback() {
@@ -277,22 +231,21 @@ pub fn apply(
   paths = changes.map(change => change.path) + progress.outcomes.keys()
   by_path = outcomes_by_path(paths, outcomes + progress.outcomes.values())
   troubles = troubles_of(by_path)
-  present = recorded_paths(found.moved.files, record.changes)
-    + recorded_paths(found.moved.folders, record.folder_changes)
+  present = recorded_paths(survey.moved.files, record.changes)
+    + recorded_paths(survey.moved.folders, record.folder_changes)
   problems += problems_of(folder, troubles)
 
   // A repair that a power cut may yet take back isn't marked, or it would then look like a lock.
   {
     sync(folder, present, troubles)
-    if (noted else record).with_made(states_after(found.moved, by_path)) is some(marked) {
+    if (noted else record).with_made(states_after(survey.moved, by_path)) is some(marked) {
       record_files.save(record_path, marked, is_new: false)
     }
   } catch e {
     _ = problems.push_unique(e.unquoted())
   }
 
-  held = holdups.find(run, selection, other_names)
-  print_report(run, "repaired", troubles, held, others, local)
+  print_report(survey, "repaired", troubles, local)
   if is_news or earlier is not none { print("The undo record is {record_path.display()}") }
   problems
 }
@@ -409,82 +362,16 @@ fn open_backups(folder: Path, backups: [cli.File]) -> List<io.Folder> {
   opened
 }
 
-fn select(only: [Text], found: Scan) -> Selection {
-  Selection.new(only, found.moved) catch e {
-    // The path may be in a folder that couldn't be read.
-    for problem in found.problems { complain(problem) }
-    fail Refusal {
-      reason: "--only \"{e.typed}\": no ordinary file or folder has that path in {found.moved.name}",
-    }
-  }
-}
-
-fn choose_move(given: Move?, earlier: Record?, found: Scan, local: Zone) -> Move? {
-  given
-    else earlier.map(record => plans.resume_move(record, found.moved, found.backups))
-    else detect_move(found, local)
-}
-
-// Returns the move that the backups point to, or else says why there's none.
-fn detect_move(found: Scan, local: Zone) -> Move? {
-  match plans.find_move(found.moved, found.backups) {
-    :found(move) => return move
-    :no_burst => print("No move found: the backups don't contradict any burst of dates.")
-    :doubtful(move) => {
-      how = if move.further.is_empty() { "add" } else { "add each of these that was part of it" }
-      whole = Move(move.first, move.further.last()?.last else move.last)
-      print("No move found. The backups contradict the dates {report.show_span(whole, local)},")
-      print("but more files than those have older dates. If that was a move, {how}:")
-      for batch in move.spans + move.further { print("  {report.as_options(batch, local)}") }
-    }
-  }
-
-  none
-}
-
-// Plans for the whole folder, and returns the part that's chosen. It reads what else is needed to
-// match edited files, and adds any problems to the scan's.
-fn make_plan(
-  folder: io.Folder,
-  backups: [io.Folder],
-  edit found: Scan,
-  move: Move,
-  given_mode: Mode?,
-  earlier: Record?,
-  selection: Selection,
-) -> Run {
-  named_mode = given_mode else earlier?.named_mode
-  evidence = Evidence.new(found.moved, found.backups, move, named_mode)
-  for_folders =
-    FolderEvidence.new(found.moved, found.backups, evidence.backups, move, named_mode).plan(earlier)
-  var sketches = Sketches()
-  comparison = evidence.to_compare(earlier)
-  scan.add_sketches(folder, comparison.edited, edit sketches, edit found.problems)
-  for at, candidates in comparison.candidates {
-    scan.add_sketches(backups[at], candidates, edit sketches, edit found.problems)
-  }
-
-  // A file that couldn't be read for its digest has just failed again.
-  found.problems = Set.of(found.problems).keys()
-  Run.new(evidence.plan(sketches, earlier), for_folders, selection)
-}
-
 // `verb` says whether the repairs were made, and `troubles` what goes wrong with some, by path.
-fn print_report(
-  run: Run,
-  verb: Str,
-  troubles: Map<Text, Text>,
-  held: Holdups,
-  others: [Burst],
-  local: Zone,
-) {
+fn print_report(survey: Survey, verb: Str, troubles: Map<Text, Text>, local: Zone) {
+  run = survey.run
   for line in report.lines(run, troubles, local) { print(line) }
   for line in report.folder_lines(run, troubles, local) { print(line) }
   print("")
   print(report.summary(run, verb, troubles))
   if report.folder_summary(run, verb, troubles) is some(line) { print(line) }
-  for line in report.holdup_lines(held) { print(line) }
-  for line in report.advice(run, others, local) { print(line) }
+  for line in report.holdup_lines(survey.holdups) { print(line) }
+  for line in report.advice(run, survey.other_bursts, local) { print(line) }
 }
 
 spec fn goes_on_from(saved: [Change], earlier: [Change], made: [Change]) -> Bool {

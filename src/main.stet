@@ -7,6 +7,7 @@ import zone
 import ./bursts { Move, Span }
 import ./commands
 import ./messages { Refusal, complain }
+import ./planning { Request }
 import ./record_files
 import ./tree { Mode }
 
@@ -78,6 +79,8 @@ fn Known.mode(self) -> Mode? {
   Mode(digits.parse_digits(8) else panic("it's three octal digits"))
 }
 
+fn Known.request(self, only: [Text]) -> Request { Request { only, move: @move(), mode: @mode() } }
+
 // Returns the problems that it met and went past.
 fn run(command: Command) -> List<Text> {
   local = zone.local(system.time_zone())
@@ -86,9 +89,7 @@ fn run(command: Command) -> List<Text> {
       folder.path(),
       backups,
       options.record?.path(),
-      options.only,
-      known.move(),
-      known.mode(),
+      known.request(options.only),
       local,
     )
     :apply(folder, backups, options, known) => commands.apply(
@@ -96,9 +97,7 @@ fn run(command: Command) -> List<Text> {
       backups,
       options.record.path(),
       options.skip_unreadable,
-      options.only,
-      known.move(),
-      known.mode(),
+      known.request(options.only),
       local,
     )
     :undo(folder, options) => commands.undo(folder.path(), options.record.path(), local)
