@@ -6,8 +6,9 @@ import zone { Zone }
 import ./folder_repairs
 import ./messages { Refusal, complain, print }
 import ./planning { Request, Survey }
-import ./plans { Evidence, Verdict }
+import ./plans { Evidence }
 import ./record_files
+import ./recording
 import ./records { Change, Record, State }
 import ./repairs { Hold, Outcome }
 import ./report
@@ -54,7 +55,7 @@ pub fn apply(
 
   // The changes that are made are all of the chosen repairs, and no others.
   claim before repairs.apply(_, made, _, _, _) {
-    any Run.new(_, _, _) returned decided { are_repairs_of(made, decided) }
+    any Run.new(_, _, _) returned decided { recording.are_file_repairs_of(made, decided) }
   }
 
   claim if succeeds {
@@ -80,7 +81,7 @@ pub fn apply(
   // Likewise, the folders' changes are the chosen repairs, and are saved before they're made.
   claim before folder_repairs.change_downward(_, made, stuck) {
     any Run.new(_, _, _) returned decided {
-      are_folder_repairs_of(made, decided) and stuck == decided.still_waiting
+      recording.are_folder_repairs_of(made, decided) and stuck == decided.still_waiting
     }
   }
 
@@ -168,33 +169,10 @@ pub fn apply(
     fail Refusal { reason: "nothing was changed. To go on without those, add --skip-unreadable" }
   }
 
-  changes = changes_of(run, local)
-  folder_changes = folder_changes_of(run, local)
-  record = Record {
-    folder: io.real_path(path),
-    move: run.move,
-    usual_mode: run.usual_mode,
-    named_mode: run.named_mode,
-    shown_rights: run.file_rights.shown,
-    changes: records.changes_in(earlier) + changes,
-    folder_changes: records.folder_changes_in(earlier) + folder_changes,
-    usual_folder_mode: run.usual_folder_mode,
-    shown_folder_rights: run.folder_rights.shown,
-    file_rights: run.file_rights.required,
-    folder_rights: run.folder_rights.required,
-  }
-
-  // A run that repairs nothing may still have named something or seen a lock that a later one has
-  // to know of. But spans that miss every file make everything look locked.
-  sees_a_lock = run.files_in_move > 0 and run.sees_a_lock
-  is_news = match earlier {
-    some(known) => record != known
-    none => not changes.is_empty()
-      or not folder_changes.is_empty()
-      or run.named_mode is not none
-      or sees_a_lock
-  }
-
+  planned = recording.changes_of(run, local)
+  (changes, folder_changes) = (planned.files, planned.folders)
+  record = recording.record_of(run, io.real_path(path), earlier, planned)
+  is_news = recording.is_news(record, earlier, run)
   prove is_news
     or ((earlier is none or earlier?.move == run.move) and earlier?.named_mode == run.named_mode)
   if is_news {
@@ -376,65 +354,6 @@ fn print_report(survey: Survey, verb: Str, troubles: Map<Text, Text>, local: Zon
 
 spec fn goes_on_from(saved: [Change], earlier: [Change], made: [Change]) -> Bool {
   earlier.is_prefix_of(saved) and records.are_noted_from(saved[earlier.size..], made)
-}
-
-spec fn are_repairs_of(changes: [Change], run: Run) -> Bool {
-  wanted = run.files.filter(verdict => verdict.is_repair())
-  changes.size == wanted.size and every at, change in changes { carries_out(change, wanted[at]) }
-}
-
-spec fn carries_out(change: Change, verdict: Verdict) -> Bool {
-  file = verdict.file
-  change.path == file.path
-    and change.size == file.size
-    and change.digest == file.digest
-    and change.before.date == file.date
-    and change.before.mode == file.mode
-    and change.after == verdict.state()
-    and change.has_copy_date == verdict.has_copy_date()
-    and change.lacks_mode == verdict.lacks_mode()
-    and change.is_mode_kept == verdict.is_mode_kept()
-}
-
-fn changes_of(run: Run, local: Zone) -> List<Change> {
-  claim are_repairs_of(result, run)
-
-  run.files.filter(verdict => verdict.is_repair()).map(verdict => Change {
-    path: verdict.file.path,
-    size: verdict.file.size,
-    digest: verdict.file.digest,
-    before: State { date: verdict.file.date, mode: verdict.file.mode },
-    after: verdict.state(),
-    evidence: report.verdict_lines(verdict, run.move, local),
-    has_copy_date: verdict.has_copy_date(),
-    lacks_mode: verdict.lacks_mode(),
-    is_mode_kept: verdict.is_mode_kept(),
-  })
-}
-
-spec fn are_folder_repairs_of(changes: [Change], run: Run) -> Bool {
-  wanted = run.folders.filter(verdict => verdict.is_repair())
-  changes.size == wanted.size and every at, change in changes {
-    now = wanted[at].folder
-    change.path == now.path
-      and change.before.date == now.date
-      and change.before.mode == now.mode
-      and change.after == wanted[at].state()
-  }
-}
-
-fn folder_changes_of(run: Run, local: Zone) -> List<Change> {
-  claim are_folder_repairs_of(result, run)
-
-  run.folders.filter(verdict => verdict.is_repair()).map(verdict => Change {
-    path: verdict.folder.path,
-    size: 0,
-    digest: verdict.folder.digest,
-    before: State { date: verdict.folder.date, mode: verdict.folder.mode },
-    after: verdict.state(),
-    evidence: report.folder_verdict_lines(verdict, run.move, local),
-    is_mode_kept: verdict.is_mode_kept(),
-  })
 }
 
 // Returns how a run left each file and folder, apart from those whose repairs failed.
