@@ -8,7 +8,7 @@ import io
 import zone { Zone }
 import ./folder_repairs { Progress }
 import ./messages { Refusal, complain, print }
-import ./planning { Request, Survey }
+import ./planning { Request }
 import ./plans { Evidence }
 import ./record_files
 import ./recording { Changes }
@@ -37,7 +37,7 @@ pub fn plan(
   survey = planning.survey(folder, backup_folders, earlier, request, local, edit problems)
     else return problems
   troubles = Map.of(survey.holdups.keys(), name => (name, Text(Hold.above.words)))
-  print_report(survey, "would be repaired", troubles, local)
+  for line in report.run_lines(survey, "would be repaired", troubles, local) { print(line) }
   problems
 }
 
@@ -51,18 +51,6 @@ fn open_backups(folder: Path, backups: [cli.File]) -> List<io.Folder> {
   }
 
   opened
-}
-
-// `verb` says whether the repairs were made, and `troubles` what goes wrong with some, by path.
-fn print_report(survey: Survey, verb: Str, troubles: Map<Text, Text>, local: Zone) {
-  run = survey.run
-  for line in report.lines(run, troubles, local) { print(line) }
-  for line in report.folder_lines(run, troubles, local) { print(line) }
-  print("")
-  print(report.summary(run, verb, troubles))
-  if report.folder_summary(run, verb, troubles) is some(line) { print(line) }
-  for line in report.holdup_lines(survey.holdups) { print(line) }
-  for line in report.advice(run, survey.other_bursts, local) { print(line) }
 }
 
 // Syncs these paths, apart from any whose change failed.

@@ -1,4 +1,4 @@
-// Words a plan for people: each repair with its evidence, and each file that's left alone.
+// Words a run for people: each repair with its evidence, and each file that's left alone.
 import system { FileTime }
 import zone { Zone }
 import ./bursts { Burst, Move, Span }
@@ -6,6 +6,7 @@ import ./dates
 import ./folders { Match }
 import ./holdups { Holdups }
 import ./matching { Lead }
+import ./planning { Survey }
 import ./plans { Verdict }
 import ./records { Change, Record }
 import ./repairs { Outcome }
@@ -36,20 +37,41 @@ fn is_older(verdict: Verdict, move: Move) -> Bool {
   verdict.file.date < move.first and not verdict.is_repair()
 }
 
-// `troubles` says what went wrong with some repairs, by path.
-pub fn lines(run: Run, troubles: Map<Text, Text>, local: Zone) -> List<Text> {
+// Returns the whole report. `verb` says whether the repairs were made, and `troubles` what goes
+// wrong with some, by path.
+pub fn run_lines(survey: Survey, verb: Str, troubles: Map<Text, Text>, local: Zone) -> List<Text> {
+  run = survey.run
   in_move = run.files_in_move.with_noun("file", "files")
-  var out = List<Text>()
-  out.push("The move: {in_move} dated {show_span(run.move, local)}")
+  var out: List<Text> = ["The move: {in_move} dated {show_span(run.move, local)}"]
   for verdict in run.files {
     if is_older(verdict, run.move) { continue }
-    out.push("")
-    out.push(verdict.file.path)
-    out.extend(verdict_lines(verdict, run.move, local).map(line => "  {line}"))
-    if troubles.get(verdict.file.path) is some(trouble) { out.push("  FAILED: {trouble}") }
+    path = verdict.file.path
+    add_entry(edit out, path, verdict_lines(verdict, run.move, local), troubles.get(path))
   }
 
+  for verdict in run.folders {
+    if not is_listed(verdict) { continue }
+    path = verdict.folder.path
+    add_entry(
+      edit out,
+      "{path}/",
+      folder_verdict_lines(verdict, run.move, local),
+      troubles.get(path),
+    )
+  }
+
+  out.push("")
+  out.append(summary(run, verb, troubles))
+  out.append(holdup_lines(survey.holdups))
+  out.append(advice(run, survey.other_bursts, local))
   out
+}
+
+fn add_entry(edit out: List<Text>, name: Str, details: [Text], trouble: Str?) {
+  out.push("")
+  out.push(name)
+  for line in details { out.push("  {line}") }
+  if trouble is some(reason) { out.push("  FAILED: {reason}") }
 }
 
 pub fn verdict_lines(verdict: Verdict, move: Move, local: Zone) -> List<Text> {
@@ -135,19 +157,6 @@ fn is_listed(verdict: folders.Verdict) -> Bool {
   verdict.is_repair() or verdict.is_mode_kept() or verdict.is_moved
 }
 
-pub fn folder_lines(run: Run, troubles: Map<Text, Text>, local: Zone) -> List<Text> {
-  var out = List<Text>()
-  for verdict in run.folders {
-    if not is_listed(verdict) { continue }
-    out.push("")
-    out.push("{verdict.folder.path}/")
-    out.extend(folder_verdict_lines(verdict, run.move, local).map(line => "  {line}"))
-    if troubles.get(verdict.folder.path) is some(trouble) { out.push("  FAILED: {trouble}") }
-  }
-
-  out
-}
-
 pub fn folder_verdict_lines(verdict: folders.Verdict, move: Move, local: Zone) -> List<Text> {
   if verdict.is_in_backup { return ["left alone: it's also part of a backup"] }
   if verdict.matches.is_empty() { return ["left alone: no match"] }
@@ -207,34 +216,34 @@ fn why_folder_date_is_kept(verdict: folders.Verdict, move: Move) -> Str {
 
 fn folder_location(found: Match) -> Text { "{found.backup.trim_suffix("/")}/{found.saved.path}/" }
 
-// Counts what a plan holds. `verb` says whether the repairs were made.
-pub fn summary(run: Run, verb: Str, troubles: Map<Text, Text>) -> Text {
-  repairs = run.files.count(verdict => verdict.is_repair() and not troubles.has(verdict.file.path))
+// Counts the files, and then the folders if any is listed.
+fn summary(run: Run, verb: Str, troubles: Map<Text, Text>) -> List<Text> {
+  done = run.files.count(verdict => verdict.is_repair() and not troubles.has(verdict.file.path))
   older = run.files.count(verdict => is_older(verdict, run.move))
-  var text = "{repairs.with_commas()} of {run.files.size.with_noun("file", "files")} {verb}."
+  var of_files = tally(done, run.files.size, "file", verb)
   if older > 0 {
-    text.add(" {older.with_commas()} had dates from before the move.")
+    of_files.add(" {older.with_commas()} had dates from before the move.")
   }
 
-  text
-}
+  if not run.folders.any(is_listed) { return [of_files] }
 
-// Returns none if no folder is listed.
-pub fn folder_summary(run: Run, verb: Str, troubles: Map<Text, Text>) -> Text? {
-  if not run.folders.any(is_listed) { return none }
-  repairs =
+  folders_done =
     run.folders.count(verdict => verdict.is_repair() and not troubles.has(verdict.folder.path))
-  "{repairs.with_commas()} of {run.folders.size.with_noun("folder", "folders")} {verb}."
+  [of_files, tally(folders_done, run.folders.size, "folder", verb)]
 }
 
-pub fn holdup_lines(held: Holdups) -> List<Text> {
+fn tally(done: Int, total: Int, noun: Str, verb: Str) -> Text {
+  "{done.with_commas()} of {total.with_noun(noun, "{noun}s")} {verb}."
+}
+
+fn holdup_lines(held: Holdups) -> List<Text> {
   Set.of(held.values().flat_map(above => above)).keys().sorted().map(folder => {
     "{folder}/ has to lose a right before anything below it gains one, so choose it too."
   })
 }
 
 // Says what the disk can't show, and how to name it.
-pub fn advice(run: Run, others: [Burst], local: Zone) -> List<Text> {
+fn advice(run: Run, others: [Burst], local: Zone) -> List<Text> {
   var out = others.map(burst => {
     spans = (copy run.move.spans + [burst.span]).sorted_by(span => span.first)
     options = spans.map(span => as_options(span, local)).join(" ")
@@ -264,9 +273,9 @@ pub fn undo_lines(
     out.append(outcome_lines("{path}/", outcome, "it has changed", local))
   }
 
-  out.push(undo_summary(record.changes, files, "file", "files"))
+  out.push(undo_summary(record.changes, files, "file"))
   if not record.folder_changes.is_empty() {
-    out.push(undo_summary(record.folder_changes, subfolders, "folder", "folders"))
+    out.push(undo_summary(record.folder_changes, subfolders, "folder"))
   }
 
   out
@@ -288,8 +297,8 @@ fn outcome_lines(name: Str, outcome: Outcome, why_left: Str, local: Zone) -> Lis
 }
 
 // The total includes what an earlier undo put back.
-fn undo_summary(changes: [Change], outcomes: Map<Text, Outcome>, one: Str, many: Str) -> Text {
+fn undo_summary(changes: [Change], outcomes: Map<Text, Outcome>, noun: Str) -> Text {
   recorded = Set.of(changes.map(change => change.path)).size
   undone = outcomes.count((_, outcome) => outcome is :changed(_, _))
-  "{undone.with_commas()} of {recorded.with_noun(one, many)} put back."
+  tally(undone, recorded, noun, "put back")
 }

@@ -157,7 +157,7 @@ pub fn apply(
     _ = problems.push_unique(e.unquoted())
   }
 
-  print_report(survey, "repaired", troubles, local)
+  for line in report.run_lines(survey, "repaired", troubles, local) { print(line) }
   if is_news or earlier is not none { print("The undo record is {record_path.display()}") }
   problems
 }
