@@ -36,7 +36,7 @@ pub fn plan(
   var problems = List<Text>()
   survey = planning.survey(folder, backup_folders, earlier, request, local, edit problems)
     else return problems
-  troubles = Map.of(survey.holdups.keys(), name => (name, Text(Hold.above.words)))
+  troubles = Map.of(survey.blockers.keys(), name => (name, Text(Hold.above.words)))
   for line in report.run_lines(survey, "would be repaired", troubles, local) { print(line) }
   problems
 }

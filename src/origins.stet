@@ -1,7 +1,7 @@
 // Finds the folder of a backup that each moved folder matches.
 import ./backups
 import ./bursts { Move }
-import ./holdings { Holdings }
+import ./inventories { Inventory }
 import ./neighbors { Homes }
 import ./tree { Digest, Folder, Tree, join_path, split_path }
 
@@ -12,9 +12,9 @@ pub fn find_matches(moved: Tree, saved: Tree, homes: Homes, move: Move) -> Map<T
   }
 
   // A folder came from another if it has most of that one's files. Otherwise a few were only moved.
-  holdings = Holdings.new(moved.files, saved.files)
+  inventory = Inventory.new(moved.files, saved.files)
   var sources = copy homes.sources
-  sources.retain((folder, source) => holdings.has_most_of(folder, source))
+  sources.retain((folder, source) => inventory.has_most_of(folder, source))
   taken = Set.of(sources.values())
   by_path = Map.of(saved.folders, folder => (folder.path, folder))
 
@@ -32,7 +32,7 @@ pub fn find_matches(moved: Tree, saved: Tree, homes: Homes, move: Move) -> Map<T
 
     // The backup's top isn't among its folders, so it's never a match.
     likeliest = (source + own_paths).first_where(path => by_path.has(path))
-    origin = origin_of(folder.path, likeliest, own_paths.first_items(1) + [folder.path], holdings)
+    origin = origin_of(folder.path, likeliest, own_paths.first_items(1) + [folder.path], inventory)
     if origin is some(path) and by_path.get(path) is some(found) {
       here.push(found.path)
       if found.date < move.first and not backups.is_placeholder(found.date) {
@@ -63,32 +63,32 @@ pub fn drop_strangers(moved: Tree, saved: [Tree], edit matches: List<Map<Text, F
     })
 
     if disputed.is_empty() { continue }
-    holdings = Holdings.new(moved.files, saved[at].files)
+    inventory = Inventory.new(moved.files, saved[at].files)
     for path in disputed {
-      if holdings.has_most_of(path, path) {
-        kept.get_or_insert(path, Set()).extend(holdings.kept_by(path))
+      if inventory.has_most_of(path, path) {
+        kept.get_or_insert(path, Set()).extend(inventory.kept_by(path))
       }
     }
   }
 
   for at, edit found in matches {
     if not found.any((path, folder) => folder.path != path and kept.has(path)) { continue }
-    holdings = Holdings.new(moved.files, saved[at].files)
+    inventory = Inventory.new(moved.files, saved[at].files)
     found.retain((path, folder) => {
       own = kept.get(path) else return true
-      folder.path == path or holdings.was_made_of(folder.path, own)
+      folder.path == path or inventory.was_made_of(folder.path, own)
     })
   }
 }
 
 // Returns the saved folder that `folder` was. That's the `likeliest`, unless it still has most of
 // the files at one of its `own_paths`. The last of those has the last word.
-fn origin_of(folder: Str, likeliest: Text?, own_paths: [Text], holdings: Holdings) -> Text? {
+fn origin_of(folder: Str, likeliest: Text?, own_paths: [Text], inventory: Inventory) -> Text? {
   var origin = likeliest
   for path in own_paths {
     is_kept = match origin {
-      some(rival) => rival != path and holdings.is_still(folder, path, rival)
-      none => holdings.has_most_of(folder, path)
+      some(rival) => rival != path and inventory.is_still(folder, path, rival)
+      none => inventory.has_most_of(folder, path)
     }
 
     if is_kept { origin = path }

@@ -4,7 +4,7 @@ import io
 import zone { Zone }
 import ./bursts { Burst, Move }
 import ./folder_plans { FolderEvidence }
-import ./holdups { Holdups }
+import ./blockers { Blockers }
 import ./messages { Refusal, complain, print }
 import ./plans { Evidence }
 import ./records { Record, changes_in }
@@ -22,7 +22,7 @@ pub data Survey {
   run: Run,
   moved: Tree,  // as it was before any repair
   other_bursts: List<Burst>,
-  holdups: Holdups,
+  blockers: Blockers,
 }
 
 // Returns none if there's no move, after saying why. `problems` gets what couldn't be read.
@@ -76,8 +76,12 @@ pub fn survey(
   sketches = read_sketches(folder, backups, evidence.to_compare(earlier), edit problems)
   run = Run.new(evidence.plan(sketches, earlier), for_folders, selection)
 
-  held = holdups.find(run, selection, tree.other_names(found.moved.files))
-  Survey { run, moved: take found.moved, other_bursts, holdups: held }
+  Survey {
+    blockers: blockers.find(run, selection, tree.other_names(found.moved.files)),
+    run,
+    moved: take found.moved,
+    other_bursts,
+  }
 }
 
 fn select(only: [Text], found: Scan) -> Selection {

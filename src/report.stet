@@ -4,7 +4,7 @@ import zone { Zone }
 import ./bursts { Burst, Move, Span }
 import ./dates
 import ./folders { Match }
-import ./holdups { Holdups }
+import ./blockers { Blockers }
 import ./matching { Lead }
 import ./planning { Survey }
 import ./plans { Verdict }
@@ -62,7 +62,7 @@ pub fn run_lines(survey: Survey, verb: Str, troubles: Map<Text, Text>, local: Zo
 
   out.push("")
   out.append(summary(run, verb, troubles))
-  out.append(holdup_lines(survey.holdups))
+  out.append(blocker_lines(survey.blockers))
   out.append(advice(run, survey.other_bursts, local))
   out
 }
@@ -236,8 +236,8 @@ fn tally(done: Int, total: Int, noun: Str, verb: Str) -> Text {
   "{done.with_commas()} of {total.with_noun(noun, "{noun}s")} {verb}."
 }
 
-fn holdup_lines(held: Holdups) -> List<Text> {
-  Set.of(held.values().flat_map(above => above)).keys().sorted().map(folder => {
+fn blocker_lines(by_path: Blockers) -> List<Text> {
+  Set.of(by_path.values().flat_map(above => above)).keys().sorted().map(folder => {
     "{folder}/ has to lose a right before anything below it gains one, so choose it too."
   })
 }

@@ -1,7 +1,7 @@
 // Finds the earlier version, in a backup, of a file that was edited and so has no identical copy.
 import system { FileTime }
 import ./backups { Backup }
-import ./holdings { Holdings }
+import ./inventories { Inventory }
 import ./matching { Clue, Lead }
 import ./neighbors { Place }
 import ./sketches { Sketch }
@@ -163,10 +163,10 @@ fn Renames.new(moved: [File], edited: [File], backup: Backup) -> Renames {
   // It's no rename if the folder still has its own files, or if the other is still there.
   pairs.retain(((folder, home)) => folder != home)
   if not pairs.is_empty() {
-    holdings = Holdings.new(moved, backup.files)
+    inventory = Inventory.new(moved, backup.files)
     pairs.retain(((folder, home)) => {
-      not holdings.is_still(folder, folder, home)
-        and (sources.get(home) != home or holdings.has_most_of(folder, home))
+      not inventory.is_still(folder, folder, home)
+        and (sources.get(home) != home or inventory.has_most_of(folder, home))
     })
   }
 

@@ -1,13 +1,14 @@
-// Foresees which modes will have to wait for folders that weren't chosen, for the report.
+// Finds the folders that `--only` left out, and that keep chosen modes waiting. This only foresees
+// it, for the report. The waiting itself is a repairs.Hold.
 import ./order
 import ./runs { Run }
 import ./selections { Selection }
 import ./tree { OtherNames }
 
-// For each such file or folder, the folders that it waits for.
-pub type Holdups = Map<Text, List<Text>>
+// For each file or folder whose mode will wait, the folders that it waits for.
+pub type Blockers = Map<Text, List<Text>>
 
-pub fn find(run: Run, selection: Selection, others: OtherNames) -> Holdups {
+pub fn find(run: Run, selection: Selection, others: OtherNames) -> Blockers {
   if run.still_waiting.is_empty() { return Map() }
   files = run.files.filter_map(verdict => {
     if order.gains(verdict.file.mode, verdict.state().mode) { verdict.file.path } else { none }
@@ -17,7 +18,7 @@ pub fn find(run: Run, selection: Selection, others: OtherNames) -> Holdups {
     if order.gains(verdict.folder.mode, verdict.state().mode) { verdict.folder.path } else { none }
   })
 
-  var found = Holdups()
+  var found = Blockers()
   for path in files + folders {
     names: List<Text> = [Text(path)] + (others.get(path) else [])
     left_out = names.flat_map(order.folders_above).filter(above => {
