@@ -35,11 +35,7 @@ pub fn FolderEvidence.new(
   move: Move,
   named_mode: Mode?,
 ) -> FolderEvidence {
-  var by_backup = List.filled_by(
-    usable.size,
-    at => origins.find_matches(moved, saved[at], usable[at].homes, move),
-  )
-  origins.drop_strangers(moved, saved, edit by_backup)
+  by_backup = origins.match_folders(moved, saved, usable, move)
   var matches = Map<Text, List<Match>>(), in_backups = Set<FileId>()
   for at, backup in usable {
     for path, folder in by_backup[at] {

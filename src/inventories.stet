@@ -2,25 +2,26 @@
 import ./tree { Digest, File }
 
 // Files in order of path, so that those below any one folder are together.
-type Listing = List<(Text, Digest?)>
+pub type Listing = List<(Str, Digest?)>
 
 // Where the files below a folder start and end in a Listing.
 type Range = (Size, Size)
 
 pub type Inventory {
-  moved: Listing,
+  moved: read Listing,
   saved: Listing,
   positions: Map<Digest, List<Size>>,  // in `saved`
 }
 
-pub fn Inventory.new(moved: [File], saved: [File]) -> Inventory {
+// The moved files are listed beforehand, so that all of the backups can share that.
+pub fn Inventory.new(moved: Listing, saved: [File]) -> Inventory {
   listed = listing_of(saved)
   var positions = Map<Digest, List<Size>>()
   for at, (_, digest) in listed {
     if digest is some(known) { positions.get_or_insert(known, []).push(at) }
   }
 
-  Inventory { moved: listing_of(moved), saved: listed, positions }
+  Inventory { moved, saved: listed, positions }
 }
 
 // Whether a moved folder has identical copies of more than half of a saved one's files.
@@ -66,8 +67,8 @@ fn Inventory.copies_in(self, range: Range, digest: Digest) -> Int {
   found.partition_point(at => at < range.1) - found.partition_point(at => at < range.0)
 }
 
-fn listing_of(files: [File]) -> Listing {
-  var found = files.map(file => (file.path, file.digest))
+pub fn listing_of(files: [File]) -> Listing {
+  var found = files.map(file => (file.path[..], file.digest))
   found.sort_with((a, b) => a.0 < b.0)
   found
 }

@@ -2,8 +2,14 @@ import system { FileTime }
 import ./samples { at, tree_of }
 import ./tree { Digest }
 
+fn matches_of(moved: Tree, saved: Tree) -> Matches {
+  listing = inventories.listing_of(moved.files)
+  homes = Homes.new(moved.files, saved.files)
+  find_matches(moved, saved, homes, Inventory.new(listing, saved.files), Move(at(0), at(5)))
+}
+
 fn matches_in(moved: Tree, saved: Tree) -> Text {
-  found = find_matches(moved, saved, Homes.new(moved.files, saved.files), Move(at(0), at(5)))
+  found = matches_of(moved, saved)
   found.map((path, folder) => "{path}<{folder.path}").join(" ")
 }
 
@@ -95,7 +101,7 @@ test "wherever files go, a folder that keeps most of its own never matches one t
   }
 
   (moved, saved) = (tree_of(after), tree_of(before))
-  found = find_matches(moved, saved, Homes.new(moved.files, saved.files), Move(at(0), at(5)))
+  found = matches_of(moved, saved)
   for folder in moved.folders {
     had = contents_below(saved, folder.path)
     kept = had.filter(digest => contents_below(moved, folder.path).has(digest))

@@ -1,9 +1,9 @@
 // Finds the earlier version, in a backup, of a file that was edited and so has no identical copy.
 import system { FileTime }
 import ./backups { Backup }
-import ./inventories { Inventory }
 import ./matching { Clue, Lead }
 import ./neighbors { Place }
+import ./renames { Renames }
 import ./sketches { Sketch }
 import ./tree { Digest, File, FileId, join_path }
 
@@ -126,7 +126,7 @@ pub fn find(
       lead = lead_of(file, saved, likeness.of_larger, backup)
       heirs = losses.heirs.get(path)
       Version {
-        standing: renames.standing(file, lead, places),
+        standing: standing_of(file, lead, places, renames),
         lead,
         is_packed,
         is_intact: heirs is none,
@@ -148,40 +148,13 @@ pub fn find(
   })
 }
 
-// What has become of a backup's folders.
-type Renames {
-  pairs: Set<(Text, Text)>,  // an edited file's folder, and the one that it was renamed from
-  left: Set<Text>,           // the folders whose files have gone to another
-}
-
-fn Renames.new(moved: [File], edited: [File], backup: Backup) -> Renames {
-  sources = backup.homes.sources
-  var pairs = Set.of(edited.flat_map(file => {
-    backup.homes.places(file).map(place => (Text(file.folder()), place.folder))
-  }))
-
-  // It's no rename if the folder still has its own files, or if the other is still there.
-  pairs.retain(((folder, home)) => folder != home)
-  if not pairs.is_empty() {
-    inventory = Inventory.new(moved, backup.files)
-    pairs.retain(((folder, home)) => {
-      not inventory.is_still(folder, folder, home)
-        and (sources.get(home) != home or inventory.has_most_of(folder, home))
-    })
-  }
-
-  left = sources.filter_map((folder, source) => if folder != source { Text(source) } else { none })
-  Renames { pairs, left: Set.of(left) }
-}
-
-fn Renames.standing(self, file: File, lead: Lead, places: [Place]) -> Standing {
-  folder = Text(file.folder())
+fn standing_of(file: File, lead: Lead, places: [Place], renames: Renames) -> Standing {
   if lead.clue is not :same_path {
-    return if @pairs.has((folder, Text(lead.saved.folder()))) { :followed } else { :by_neighbors }
+    is_followed = renames.came_from(file.folder(), lead.saved.folder())
+    return if is_followed { :followed } else { :by_neighbors }
   }
 
-  is_anothers = @left.has(folder) or places.any(place => @pairs.has((folder, place.folder)))
-  if is_anothers and lead.neighbors == 0 { :ceded } else { :at_path }
+  if lead.neighbors == 0 and renames.was_another(file.folder(), places) { :ceded } else { :at_path }
 }
 
 // Returns the paths that a file would have in the backup if it had kept its name.
