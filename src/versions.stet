@@ -42,21 +42,22 @@ table Standing | rank: Int {
   by_neighbors | 2  // in a folder that some files were only moved from
   ceded        | 3  // at the file's path, but in what was then another folder
   elsewhere    | 4
-  rival_only   | 5  // elsewhere, and only counts if one in the file's place gives way to it
 }
 
+// What has become of a version's contents decides its part in a renumbering. There, an intact
+// version may only have had the file's name, and a rival may be the file's true one.
+type Role =
+  | intact    // the moved folder still has these contents, so it gives way to a more alike rival
+  | rival     // it's otherwise gone, and mostly like the edited file
+  | reserve   // likewise, but it only counts if an intact one gives way to it
+  | ordinary  // it's none of those, so it counts but displaces nothing
+
 // What may be an earlier version of an edited file.
-pub type Version {
-  lead: Lead,
-  standing: Standing,
-  is_packed: Bool = false,
-  is_intact: Bool = false,  // the moved folder still has these contents
-  is_rival: Bool = false,   // it's otherwise gone, and mostly like the edited file
-}
+pub type Version { lead: Lead, standing: Standing, role: Role, is_packed: Bool = false }
 
 fn Version.likeness(self) -> Int { @lead.likeness else panic("a version has a likeness") }
 
-pub fn Version.is_in_place(self) -> Bool { @standing is not :elsewhere | :rival_only }
+pub fn Version.is_in_place(self) -> Bool { @standing is not :elsewhere }
 
 // Whether this has the other's path, in its backup or an older one.
 fn Version.leads_up_to(self, other: Version) -> Bool {
@@ -65,7 +66,7 @@ fn Version.leads_up_to(self, other: Version) -> Bool {
 
 // What another backup has in the file's place is just that file at another time.
 fn Version.displaces(self, other: Version) -> Bool {
-  @is_rival
+  @role is :rival | :reserve
     and @likeness() > other.likeness()
     and @lead.saved.path != other.lead.saved.path
     and (not @is_in_place() or @lead.backup == other.lead.backup)
@@ -78,26 +79,43 @@ fn Version.merit(self) -> (Int, Int, Int, FileTime) {
 // Returns each backup's best version of one file. They're weighed together, since it may only be
 // another backup that shows one to be some other file's.
 pub fn choose(versions: [Version]) -> List<Lead> {
+  // 1. If any backup shows that the folder was renamed, what was at the file's path is another's.
   is_renamed = versions.any(version => version.standing is :followed)
   var counted = versions.filter(version => {
-    version.standing is not :rival_only and not (is_renamed and version.standing is :ceded)
+    version.role is not :reserve and not (is_renamed and version.standing is :ceded)
   })
 
-  // A version that's still intact may only have had the file's name before a renumbering.
-  intact =
-    counted.filter(version => version.is_intact).sorted_by(version => version.lead.backup_date)
-  for _, doubtful in Map.of(intact, version => (version.lead.saved.path, version)) {
-    rivals = versions.filter(version => version.displaces(doubtful))
-    closest = rivals.map(rival => rival.likeness()).max() else continue
-    counted.retain(version => {
-      version.is_in_place() and (not version.leads_up_to(doubtful) or version.likeness() >= closest)
-    })
+  // 2. Intact versions give way to their rivals.
+  for doubtful in latest_intact(counted) { give_way(edit counted, doubtful, versions) }
 
-    counted.append(rivals)
-  }
-
+  // 3. The rest compete within each backup.
   by_backup = counted.group_by(version => version.lead.backup).values()
   by_backup.filter_map(found => found.max_by(version => version.merit())?.lead)
+}
+
+// Returns just the latest intact version at each path, which is the one that a rival has to beat.
+// An earlier draft may be less alike only for being older, so beating that would show nothing.
+fn latest_intact(versions: [Version]) -> List<Version> {
+  intact = versions.filter(version => version.role is :intact)
+  var latest = Map<Text, Version>()
+  for version in take intact.sorted_by(version => version.lead.backup_date) {
+    latest[version.lead.saved.path] = version
+  }
+
+  latest.values()
+}
+
+// If any of `all` displace the `doubtful` version, they count in its stead. They also replace the
+// drafts at its path that are less alike than the closest of them, and whatever was found
+// elsewhere.
+fn give_way(edit counted: List<Version>, doubtful: Version, all: [Version]) {
+  rivals = all.filter(version => version.displaces(doubtful))
+  closest = rivals.map(rival => rival.likeness()).max() else return
+  counted.retain(version => {
+    version.is_in_place() and (not version.leads_up_to(doubtful) or version.likeness() >= closest)
+  })
+
+  counted.append(rivals)
 }
 
 // Returns the versions of each file in `edited`, which are some of those in `moved`. `copies` has
@@ -124,16 +142,12 @@ pub fn find(
       is_packed = sketch.is_packed and earlier.is_packed
       if likeness.of_smaller < min_likeness_in_place and not is_packed { return none }
       lead = lead_of(file, saved, likeness.of_larger, backup)
-      heirs = losses.heirs.get(path)
+      is_close = not is_packed and likeness.of_larger >= min_likeness_elsewhere
       Version {
         standing: standing_of(file, lead, places, renames),
+        role: losses.role_of(saved, file, is_close),
         lead,
         is_packed,
-        is_intact: heirs is none,
-        is_rival: not is_packed
-          and likeness.of_larger >= min_likeness_elsewhere
-          and heirs is some(ids)
-          and ids.all(id => id == file.id),
       }
     })
 
@@ -141,7 +155,7 @@ pub fn find(
     if elsewhere.max_by(version => version.merit()) is some(best) { found.push(best) }
     gone = elsewhere + replaced.versions(file, sketch, backup, sketches)
     if gone.max_by(version => version.likeness()) is some(closest) {
-      found.push(Version { ..closest, standing: :rival_only })
+      found.push(Version { ..closest, role: :reserve })
     }
 
     found
@@ -197,6 +211,13 @@ fn Losses.new(moved: [File], copies: [List<Lead>], backup: Backup, sketches: Ske
   losses
 }
 
+// Returns the role of a version that's in a file's own place. It `is_close` if they're mostly
+// alike.
+fn Losses.role_of(self, saved: File, file: File, is_close: Bool) -> Role {
+  heirs = @heirs.get(saved.path) else return :intact
+  if is_close and heirs.all(id => id == file.id) { :rival } else { :ordinary }
+}
+
 // A file that has no sketch is judged by where its identical copies are.
 fn is_heir(file: File, copies: [Lead], saved: File, sketches: Sketches) -> Bool {
   if sketches.get(file.id) is some(ours) and sketches.get(saved.id) is some(theirs) {
@@ -226,7 +247,7 @@ fn Pool.versions(
     Version {
       lead: lead_of(file, @files[at], likeness, backup),
       standing: :elsewhere,
-      is_rival: true,
+      role: :rival,
     }
   })
 }
