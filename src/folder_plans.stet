@@ -103,7 +103,8 @@ pub fn FolderEvidence.plan(self, record: Record?) -> FolderPlan {
   // Named or not, a folder gains no right if it lacks one from a finished repair, or one of the
   // plan's.
   claim every verdict in result.verdicts {
-    if ((result.rights.required | verdict.granted) & ~verdict.folder.mode) != 0 {
+    mode = verdict.folder.mode
+    if (result.rights.required & ~mode) != 0 or (verdict.granted & ~mode) != 0 {
       gains_no_right(verdict)
     }
   }
@@ -157,7 +158,17 @@ fn FolderEvidence.decide(
 ) -> Verdict {
   claim result.folder == folder and has_fair_date(result)
   claim result.state().date == folder.date or false_date(folder, near, past.redatings) is not none
-  claim if ((rights.required | result.granted) & ~folder.mode) != 0 { gains_no_right(result) }
+  claim if (rights.required & ~folder.mode) != 0 or (result.granted & ~folder.mode) != 0 {
+    gains_no_right(result)
+  }
+
+  // That covers these two, but the proof of `plan` needs them spelled out.
+  claim if (rights.required & 0o777) == 0o777 { gains_no_right(result) }
+  claim every other: Mode {
+    if (other & ~rights.required & 0o666) == 0 and (other & ~folder.mode & 0o666) != 0 {
+      gains_no_right(result)
+    }
+  }
 
   is_moved = near.has(folder.date)
   if @in_backups.has(folder.id) { return Verdict { folder, is_moved, is_in_backup: true } }

@@ -25,7 +25,30 @@ pub fn Rights.is_locked(self, mode: Mode, granted: Mode) -> Bool {
   ((@required | granted) & ~mode) != 0
 }
 
+// Whether these have every right to read or write that was `seen`, or every right if none was.
+pub spec fn takes_in(rights: Mode, seen: [Mode]) -> Bool {
+  (every mode in seen { (mode & ~rights & 0o666) == 0 })
+    and if seen.is_empty() { (rights & 0o777) == 0o777 }
+}
+
+// What lacks a right that `other` has also lacks a required one, if those take in the other's.
+pub proof fn lacks_a_required_right(mode: Mode, other: Mode, required: Mode) {
+  claim if (other & ~required & 0o666) == 0 and (other & ~mode & 0o666) != 0 {
+    (required & ~mode) != 0
+  }
+}
+
 pub fn for_files(files: [File], move: Move, named: Mode?, usual: Mode, record: Record?) -> Rights {
+  claim if named is some(mode) {
+    result.required == mode
+  } else {
+    takes_in(result.required, earlier_runs.modes_of_move(files, move, changes_in(record)))
+  }
+
+  claim if named is none and record is some(known) and known.move.spans == move.spans {
+    (known.file_rights & ~result.required & 0o777) == 0
+  }
+
   kept = kept_for_files(record, move)
   required = named else given_by_move(
     earlier_runs.modes_of_move(files, move, changes_in(record)),
@@ -45,6 +68,17 @@ pub fn for_folders(
   usual: Mode,
   record: Record?,
 ) -> Rights {
+  claim if named is some(mode) {
+    result.required == mode
+  } else {
+    near = move.within_two_seconds()
+    takes_in(result.required, earlier_runs.modes_of_move(folders, near, folder_changes_in(record)))
+  }
+
+  claim if named is none and record is some(known) and known.move.spans == move.spans {
+    (known.folder_rights & ~result.required) == 0
+  }
+
   kept = kept_for_folders(record, move)
   seen = earlier_runs.modes_of_move(folders, move.within_two_seconds(), folder_changes_in(record))
   given = named else given_by_move(seen, known: usual | kept.shown)

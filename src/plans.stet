@@ -301,7 +301,8 @@ pub fn Evidence.plan(self, sketches: Sketches, record: Record?) -> Plan {
   // Named or not, a file gains no right if it lacks one from a finished repair, or one of the
   // plan's.
   claim every verdict in result.verdicts {
-    if ((result.rights.required | verdict.granted) & ~verdict.file.mode) != 0 {
+    mode = verdict.file.mode
+    if (result.rights.required & ~mode) != 0 or (verdict.granted & ~mode) != 0 {
       (verdict.state().mode & ~verdict.file.mode & 0o777) == 0
     }
   }
@@ -328,6 +329,14 @@ pub fn Evidence.plan(self, sketches: Sketches, record: Record?) -> Plan {
     traces = @traces_of(file, has_copy: not @leads[at].is_empty(), leads, past)
     decide(file, @move, usual_mode, rights, leads, traces, has_outside_name: @outside.has(file.id))
   })
+
+  prove every verdict in verdicts {
+    every other: Mode {
+      if (other & ~rights.required & 0o666) == 0 { stays_locked(verdict, other) }
+    }
+  } by {
+    locks.lacks_a_required_right(verdict.file.mode, other, rights.required)
+  }
 
   Plan { move: @move, usual_mode, named_mode: @named_mode, rights, verdicts }
 }
@@ -396,7 +405,7 @@ fn decide(
 
   // A file gains no right if it lacks one, and otherwise its mode is never kept as deliberate.
   claim result.granted == traces.granted
-  claim if ((rights.required | traces.granted) & ~file.mode) != 0 {
+  claim if (rights.required & ~file.mode) != 0 or (traces.granted & ~file.mode) != 0 {
     (result.state().mode & ~file.mode & 0o777) == 0
   } else {
     result.mode is not :locked(_)

@@ -181,6 +181,12 @@ fn check_all_was_read(problems: [Text]) {
 
 // Returns the changes with notes of how far their modes can get, or none if all is as planned.
 fn note_setbacks(folder: io.Folder, planned: Changes, progress: Progress, moved: Tree) -> Changes? {
+  claim if result is some(noted) {
+    records.are_noted_from(noted.files, planned.files)
+      and records.are_noted_from(noted.folders, planned.folders)
+      and not (planned.files.is_empty() and planned.folders.is_empty())
+  }
+
   if not progress.has_setback() { return none }
   noted = Changes {
     files: progress.mark_held(planned.files, tree.other_names(moved.files)),
