@@ -13,8 +13,8 @@ README.md's limits give the cases in which the program is known to fall short of
 6. Every repair is in the undo record before it's made, and one undo puts back what was there before
    all of the record's runs, folders included.
 7. A repair never makes anything set-user-ID, or gives a right to a file or a folder that I've locked.
-   I've locked it if it's tighter than the move left the rest, or lacks a right of the mode that I name
-   as the move's. So I have if I took a right away after a finished repair with the same record.
+   It's locked if it's tighter than the move left the rest, or lacks a right of the mode that I name as
+   the move's. It's also locked if I took a right away after a finished repair in the same record.
 8. Nothing gains a right while a folder above it is still waiting to lose one, even if the run fails
    or is cut short, or that folder wasn't chosen.
 9. A folder that changed more than two seconds after the move keeps its date.
@@ -23,8 +23,8 @@ README.md's limits give the cases in which the program is known to fall short of
     run would.
 12. No command changes the date or the mode of a file that also has a name outside the folder.
 13. A folder that keeps its path and most of its files never takes its mode from a folder that lacked
-    them. The exception is another backup's folder of another name, as from before a rename. That
-    still gives its mode if most of its own files are among those that the folder has kept.
+    them. The exception is an earlier backup's folder of another name, as from before a rename. That
+    still gives its mode if most of its own files are among those kept from the later backup's folder.
 
 ## Other rules
 **The move**
@@ -77,6 +77,7 @@ README.md's limits give the cases in which the program is known to fall short of
 - In each backup, a folder matches the one that its files came from, as neighbors tell. Failing that,
   or in a tie, it matches the one at its own path, allowing for renamed folders above it. Its files
   count at any depth and of any date.
+- Rule 13's exception holds whichever of the two backups is really the earlier.
 - Where a folder keeps its own match by rule 13, the path as it stands outranks the one that allows for
   renames. A folder above it only counts as having had its files if it had further copies of them.
 - If a renamed folder had no subfolder of that name, the path as it stands counts, unless it leads
