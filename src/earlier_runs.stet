@@ -23,9 +23,33 @@ pub fn Past.new(files: [File], changes: [Change], others: OtherNames) -> Past {
 // Whether a file only happens to have the contents and the date of one that was redated.
 pub fn Past.is_lookalike(self, file: File) -> Bool { @lookalikes.has(file.path) }
 
+// What the earlier runs left one file with.
+pub data Traces {
+  stopgap: FileTime?,  // a backup's copy date, which gives way to an older one
+  is_mode_open: Bool,  // it has its date back, but may not have its mode yet
+  granted: Mode,       // the rights that finished repairs left it with
+}
+
+// A file `has_copy` if a backup has its very contents.
+pub fn Past.traces_on(
+  self,
+  file: File,
+  move: Move,
+  leads: [Lead],
+  has_copy: Bool,
+  is_mode_named: Bool,
+) -> Traces {
+  is_moved = move.has(file.date)
+  Traces {
+    stopgap: if is_moved { none } else { @redatings.stopgap(file, leads) },
+    is_mode_open: file.date < move.first and @leaves_mode_open(file, leads, is_mode_named),
+    granted: @granted(file, is_as_moved: is_moved and has_copy),
+  }
+}
+
 // Whether this run is to settle the mode of a file that has its date back. If the earlier run had a
 // careful copy, this one doesn't settle for a careless one.
-pub fn Past.leaves_mode_open(self, file: File, leads: [Lead], is_mode_named: Bool) -> Bool {
+fn Past.leaves_mode_open(self, file: File, leads: [Lead], is_mode_named: Bool) -> Bool {
   @redatings.awaits_mode(file, is_mode_named)
     and not @is_lookalike(file)
     and (@redatings.lacks_mode(file) or leads.any(lead => modes.shows_mode(lead, leads)))

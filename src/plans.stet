@@ -3,7 +3,7 @@ import system { FileTime }
 import ./backups { Backup }
 import ./bursts { Burst, Move }
 import ./dates
-import ./earlier_runs { Past, Redatings, is_redated, is_restored }
+import ./earlier_runs { Past, Redatings, Traces, is_redated, is_restored }
 import ./locks { Rights }
 import ./matching { Lead }
 import ./modes
@@ -326,10 +326,12 @@ pub fn Evidence.plan(self, sketches: Sketches, record: Record?) -> Plan {
   verdicts = List.filled_by(@files.size, at => {
     file = @files[at]
     leads = with_versions(file, @leads[at], earlier.get(file.id) else [], usual_mode)
-    traces = @traces_of(file, has_copy: not @leads[at].is_empty(), leads, past)
+    has_copy = not @leads[at].is_empty()
+    traces = past.traces_on(file, @move, leads, has_copy, is_mode_named: @named_mode is not none)
     decide(file, @move, usual_mode, rights, leads, traces, has_outside_name: @outside.has(file.id))
   })
 
+  // The required rights take in those of every moved file, so this gives the claims about locks.
   prove every verdict in verdicts {
     every other: Mode {
       if (other & ~rights.required & 0o666) == 0 { stays_locked(verdict, other) }
@@ -351,23 +353,6 @@ fn Evidence.usual_mode(self, record: Record?) -> Mode {
   }
 
   modes.usual_mode(@files, @move)
-}
-
-// Returns what the earlier runs left a file with. It `has_copy` if a backup has its very contents.
-fn Evidence.traces_of(self, file: File, has_copy: Bool, leads: [Lead], past: Past) -> Traces {
-  is_moved = @move.has(file.date)
-  Traces {
-    stopgap: if is_moved { none } else { past.redatings.stopgap(file, leads) },
-    is_mode_open: file.date < @move.first
-      and past.leaves_mode_open(file, leads, @named_mode is not none),
-    granted: past.granted(file, is_as_moved: is_moved and has_copy),
-  }
-}
-
-data Traces {
-  stopgap: FileTime?,  // a backup's copy date, which gives way to an older one
-  is_mode_open: Bool,  // it has its date back, but may not have its mode yet
-  granted: Mode,       // the rights that finished repairs left it with
 }
 
 fn decide(
@@ -403,8 +388,9 @@ fn decide(
     result.state().date == file.date
   }
 
-  // A file gains no right if it lacks one, and otherwise its mode is never kept as deliberate.
   claim result.granted == traces.granted
+
+  // A file gains no right if it lacks one, and otherwise its mode is never kept as deliberate.
   claim if (rights.required & ~file.mode) != 0 or (traces.granted & ~file.mode) != 0 {
     (result.state().mode & ~file.mode & 0o777) == 0
   } else {
